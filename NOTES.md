@@ -1,0 +1,40 @@
+# Notes
+
+## Open questions
+- **May a section change hands?** The brief says that saving never undoes another family's work, and
+  doesn't say what happens if a family goes quiet, which could leave the puzzle unsolvable. So the
+  organizer may give a gap to another family. That alters nothing in the drawing, but the new family
+  may then alter what the old one chose there.
+- **Who is an organizer?** Whoever starts a kolam organizes that one, and anyone with an account may
+  start one. The site's admins and staff only look after accounts.
+
+## Rules that must always hold
+A *gap* is the place between two neighboring dots. Its *copies* are the gaps that the kolam's
+symmetry takes it to.
+
+**The drawing**
+1. A gap and its copies always show the same choice, so the kolam is always symmetrical.
+2. A family can alter only its own section, and that section's copies.
+3. A gap is in at most one family's section, and its copies go with it.
+4. Saving never undoes another family's work, however out of date the screen was.
+5. The loop count is exact.
+6. A suggested join lowers the count when it's made alone, copies included.
+7. A save never does worse for the count than the screen said it would.
+8. Once a kolam is one line, nobody can break it.
+9. A kolam's grid and symmetry never change, and only a grid that can become one line is accepted.
+
+**Who may see and do what**
+
+| Person | May see | May do |
+|-|-|-|
+| A visitor | The welcome page | Create an account, and sign in |
+| Anyone signed in | With a family's link, the names of that family, its kolam and its organizer | Start a kolam, and join a family by its link |
+| A family's member | The whole kolam, its families and their members' names, and its history | Alter their family's section, and leave |
+| A kolam's organizer | All that a member sees, and the families' links | Rename or delete the kolam, add, rename and remove families, give out sections, replace a link, and remove a member |
+| The site's staff and admins | Everyone's email address, and no kolam that they aren't part of | Invite and disable accounts |
+
+10. Someone who isn't part of a kolam can't see it, or tell that it exists.
+11. A person is in at most one family in each kolam, and nobody else can put them in one.
+12. Only the organizer gives out sections. To draw, they have to join a family, as anyone does.
+13. Someone who has been removed can't get back in with the link that they had.
+14. The history says who really saved each change, and is never rewritten.
