@@ -1,0 +1,62 @@
+// What has been chosen at each of a grid's gaps.
+import ./grid { Grid }
+import ./points { Point, copies, is_gap, original, point_count }
+
+pub table Choice | label: Str {
+  turn           | "Turn away"
+  cross          | "Cross"
+}
+
+pub fn Choice.other(self) -> Choice {
+  if self is :turn { :cross } else { :turn }
+}
+
+// A choice to make at a gap and its copies. It isn't a toggle, since a screen may be out of date.
+pub data Change { gap: Point, choice: Choice }
+
+// Only originals have a choice, so there's no way to write down a kolam that isn't symmetrical.
+pub type Drawing { pub readonly grid: Grid, choices: List<Choice> }
+  claim @choices.size == point_count
+
+// The line turns away everywhere but at `crossings` and their copies.
+pub fn Drawing.new(grid: Grid, crossings: [Point]) -> Drawing {
+  var drawing = Drawing { grid, choices: List.filled(point_count, Choice.turn) }
+  for gap in crossings { drawing.choose(Change { gap, choice: :cross }) }
+  drawing
+}
+
+// At the grid's edge there's no gap, and the line always turns.
+pub fn Drawing.choice_at(self, point: Point) -> Choice {
+  if @choices[original(@grid.symmetry, point).number()] is :turn { return :turn }
+  if is_gap(@grid, point) { :cross } else { :turn }
+}
+
+pub fn Drawing.choose(edit self, change: Change) {
+  claim @grid == old @grid
+  claim every point: Point {
+    if is_gap(@grid, point) and copies(@grid.symmetry, change.gap).has(point) {
+      @choice_at(point) == change.choice
+    } else {
+      @choice_at(point) == (old self).choice_at(point)
+    }
+  }
+
+  @choices[original(@grid.symmetry, change.gap).number()] = change.choice
+}
+
+pub fn Drawing.after(self, changes: [Change]) -> Drawing {
+  var changed = copy self
+  for change in changes { changed.choose(change) }
+  changed
+}
+
+// The change that would make the other choice at this gap.
+pub fn Drawing.flip_at(self, gap: Point) -> Change {
+  Change { gap, choice: @choice_at(gap).other() }
+}
+
+pub proof fn is_symmetrical(drawing: Drawing, point: Point) {
+  claim every other in copies(drawing.grid.symmetry, point) {
+    drawing.choice_at(other) == drawing.choice_at(point)
+  }
+}
