@@ -41,24 +41,46 @@ pub fn is_gap(grid: Grid, point: Point) -> Bool {
 }
 
 // In reading order, as are the lists below.
-pub fn dots(grid: Grid) -> List<Point> { points_of(grid).filter(it => has_dot(grid, it.x, it.y)) }
+pub fn dots(grid: Grid) -> List<Point> {
+  claim every point: Point { result.has(point) == has_dot(grid, point.x, point.y) }
+
+  points_of(grid).filter(it => has_dot(grid, it.x, it.y))
+}
 
 pub fn gaps(grid: Grid) -> List<Point> { points_of(grid).filter(it => is_gap(grid, it)) }
 
 // One gap from each set of copies. Choices and sections are only kept for these.
-pub fn originals(grid: Grid) -> List<Point> { points_of(grid).filter(it => is_original(grid, it)) }
+pub fn originals(grid: Grid) -> List<Point> {
+  claim every point: Point { result.has(point) == is_original(grid, point) }
+
+  points_of(grid).filter(it => is_original(grid, it))
+}
 
 pub fn is_original(grid: Grid, point: Point) -> Bool {
   is_gap(grid, point) and original(grid.symmetry, point) == point
 }
 
 fn points_of(grid: Grid) -> List<Point> {
+  claim every point: Point { if is_within(grid, point) { result.has(point) } }
+
   var points = List<Point>()
   for y in 1 - grid.rows..grid.rows {
-    for x in 1 - grid.columns..grid.columns { points.push(Point { x, y }) }
+    invariant every point: Point { if is_within(grid, point) and point.y < y { points.has(point) } }
+
+    for x in 1 - grid.columns..grid.columns {
+      invariant every point: Point {
+        if is_within(grid, point) and (point.y, point.x) < (y, x) { points.has(point) }
+      }
+
+      points.push(Point { x, y })
+    }
   }
 
   points
+}
+
+spec fn is_within(grid: Grid, point: Point) -> Bool {
+  point.x.abs() < grid.columns and point.y.abs() < grid.rows
 }
 
 // All the points that the symmetry takes this one to, including itself. One that's on a mirror or
