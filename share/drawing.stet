@@ -44,7 +44,13 @@ pub fn Drawing.choose(edit self, change: Change) {
   @choices[original(@grid.symmetry, change.gap).number()] = change.choice
 }
 
-pub fn Drawing.after(self, changes: [Change]) -> Drawing {
+pub fn Drawing.after(self, change: Change) -> Drawing {
+  var changed = copy self
+  changed.choose(change)
+  changed
+}
+
+pub fn Drawing.after_all(self, changes: [Change]) -> Drawing {
   var changed = copy self
   for change in changes { changed.choose(change) }
   changed

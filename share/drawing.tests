@@ -16,7 +16,7 @@ test "each symmetry copies a crossing to the right places" {
 
 test "a change at a copy changes the original too" {
   drawing = Drawing(square(3, :mirror), [at(-1, -2), at(0, 1)])
-  expect crossings_of(drawing.after([drawing.flip_at(at(1, -2))])) == [at(0, 1)]
+  expect crossings_of(drawing.after(drawing.flip_at(at(1, -2)))) == [at(0, 1)]
 }
 
 test "the line never crosses off the edge of the grid" {

@@ -1,0 +1,101 @@
+// Changes that bring a kolam closer to one line.
+import ./drawing { Change, Drawing }
+import ./grid { Grid }
+import ./loops { count_loops }
+import ./points { Point, is_in_row, is_original, originals }
+
+// A change, and how many loops there are once it and its copies have been made.
+pub data Move { change: Change, loops: Int }
+
+// Every change that lowers the count when it's made alone, with the best first. That two loops
+// meet at a gap isn't enough, since its copies may part them again, so each is tried in full.
+pub fn joins(drawing: Drawing) -> List<Move> {
+  claim every join in result {
+    is_original(drawing.grid, join.change.gap)
+      and join.loops == count_loops(drawing.after(join.change))
+      and join.loops < count_loops(drawing)
+  }
+
+  claim every gap: Point {
+    if is_original(drawing.grid, gap) and move_at(drawing, gap).loops < count_loops(drawing) {
+      result.has(move_at(drawing, gap))
+    }
+  }
+
+  loops = count_loops(drawing)
+  moves(drawing).filter(move => move.loops < loops)
+}
+
+fn moves(drawing: Drawing) -> List<Move> {
+  originals(drawing.grid).map(gap => move_at(drawing, gap)).sorted_by(move => move.loops)
+}
+
+fn move_at(drawing: Drawing, gap: Point) -> Move {
+  change = drawing.flip_at(gap)
+  Move { change, loops: count_loops(drawing.after(change)) }
+}
+
+// ## When there's no join
+// About one game in three gets to where no single change lowers the count.
+
+const first_moves_to_try = 4
+
+// A few moves that lower the count when they're all made. It's empty for a kolam that's one line.
+pub fn detour(drawing: Drawing) -> List<Move> {
+  loops = count_loops(drawing)
+  if loops == 1 { return [] }
+
+  for i, first in moves(drawing) {
+    if i == first_moves_to_try { break }
+    if moves(drawing.after(first.change)).first() is some(second) and second.loops < loops {
+      return [first, second]
+    }
+  }
+
+  with_counts(drawing, without_needless(drawing, toward_one_line(drawing, loops), loops))
+}
+
+// Makes the drawing more like a known answer, until it has fewer than `loops`. It starts with the
+// gaps that are on or near the middle lines, since it's usually those that are in the way.
+fn toward_one_line(drawing: Drawing, loops: Int) -> List<Change> {
+  answer = one_line(drawing.grid)
+  var changes = List<Change>(), changed = copy drawing
+  for gap in originals(drawing.grid).sorted_by(gap => min(gap.x.abs(), gap.y.abs())) {
+    if drawing.choice_at(gap) == answer.choice_at(gap) { continue }
+    changes.push(drawing.flip_at(gap))
+    changed.choose(drawing.flip_at(gap))
+    if count_loops(changed) < loops { break }
+  }
+
+  changes
+}
+
+fn without_needless(drawing: Drawing, changes: [Change], loops: Int) -> List<Change> {
+  var kept: List<Change> = changes
+  for change in changes {
+    others = kept.filter(other => other != change)
+    if count_loops(drawing.after_all(others)) < loops { kept = others }
+  }
+
+  kept
+}
+
+fn with_counts(drawing: Drawing, changes: [Change]) -> List<Move> {
+  List.filled_by(changes.size, i => Move {
+    change: changes[i],
+    loops: count_loops(drawing.after_all(changes[..i + 1])),
+  })
+}
+
+// One way to draw this grid in one line. Its crossings link the dots into a comb or a pinwheel,
+// and the line goes once round the outside of any such tree.
+pub fn one_line(grid: Grid) -> Drawing {
+  spine_row = if grid.rows % 2 == 1 { 0 } else { 1 - grid.rows }
+  crossings = originals(grid).filter(gap => {
+    if grid.symmetry is :quarter_turn { return is_in_row(grid, gap) }
+    if grid.columns % 2 == 1 { return is_in_row(grid, gap) or gap.x == 0 }
+    not is_in_row(grid, gap) or gap.y == spine_row
+  })
+
+  Drawing(grid, crossings)
+}
