@@ -1,6 +1,6 @@
 // What has been chosen at each of a grid's gaps.
 import ./grid { Grid }
-import ./points { Point, copies, is_gap, original, point_count }
+import ./points { Point, copies, is_gap, original, originals, point_count }
 
 pub table Choice | label: Str {
   turn           | "Turn away"
@@ -59,6 +59,11 @@ pub fn Drawing.after_all(self, changes: [Change]) -> Drawing {
 // The change that would make the other choice at this gap.
 pub fn Drawing.flip_at(self, gap: Point) -> Change {
   Change { gap, choice: @choice_at(gap).other() }
+}
+
+// The originals where the line crosses, from which `Drawing.new` makes this drawing again.
+pub fn Drawing.crossings(self) -> List<Point> {
+  originals(@grid).filter(gap => @choice_at(gap) is :cross)
 }
 
 pub proof fn is_symmetrical(drawing: Drawing, point: Point) {

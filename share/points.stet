@@ -61,11 +61,15 @@ pub fn is_original(grid: Grid, point: Point) -> Bool {
 }
 
 fn points_of(grid: Grid) -> List<Point> {
-  claim every point: Point { if is_within(grid, point) { result.has(point) } }
+  claim every point: Point {
+    if is_within(grid, point) { result.has(point) }
+  }
 
   var points = List<Point>()
   for y in 1 - grid.rows..grid.rows {
-    invariant every point: Point { if is_within(grid, point) and point.y < y { points.has(point) } }
+    invariant every point: Point {
+      if is_within(grid, point) and point.y < y { points.has(point) }
+    }
 
     for x in 1 - grid.columns..grid.columns {
       invariant every point: Point {

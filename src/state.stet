@@ -3,7 +3,9 @@
 import server/members
 import server/saved_state
 import server/store
+import ../share/drawing { Choice, Drawing }
 import ../share/grid { Grid }
+import ../share/points { originals }
 import ./roles { Role }
 
 // A form shows the message that follows each `where`.
@@ -25,6 +27,9 @@ pub type State {
   // By user id. Show these to others, and not email addresses.
   pub names: store.Table<Text, UserName> = store.Table(),
   pub kolams: store.Table<Text, Kolam, store.InMemory, KolamIndexes> = store.Table(),
+
+  // By kolam, and the number of an original gap. The line turns wherever there's no row.
+  pub choices: store.Table<(Text, Int), Choice> = store.Table(),
 }
 
 pub State is store.Tables
@@ -49,7 +54,7 @@ pub State is saved_state.Stored {
   // This runs after every change, whichever mutation, job or sign-up made it. If a rule is broken,
   // nothing is saved.
   fn rules(before: State, after: State, edit tx: saved_state.Tx) {
-    State { names, kolams } = after
+    State { names, kolams, choices } = after
 
     only_own_name = names.all_changes(before.names, (member_id, _, _) => member_id == tx.user_id)
     tx.guard_rule(
@@ -63,5 +68,13 @@ pub State is saved_state.Stored {
     })
 
     tx.guard_rule("only its organizer can change a kolam", only_own_kolams)
+
+    only_at_start =
+      choices.all_changes(before.choices, ((id, _), _, _) => not before.kolams.has(id))
+    tx.guard_rule("a kolam's choices are only made as it starts", only_at_start)
   }
+}
+
+pub fn State.drawing(self, kolam_id: Str, grid: Grid) -> Drawing {
+  Drawing(grid, originals(grid).filter(gap => @choices.get((kolam_id, gap.number())) == :cross))
 }

@@ -1,0 +1,38 @@
+// A kolam as it looks on the floor.
+import ../../share/drawing { Drawing }
+import ../../share/grid { Grid }
+import ../../share/picture { DrawnLoop, dots_path, drawn_loops, view_box }
+import ../../share/points { dots }
+
+pub fn describe_count(loops: Int) -> Text {
+  if loops == 1 { "One line" } else { "{loops} loops" }
+}
+
+pub view Picture(drawing: Drawing) {
+  live loops = drawn_loops(drawing)
+
+  <div class="floor">
+    <svg
+      viewBox={view_box(drawing.grid)}
+      role="img"
+      aria-label="A kolam: {describe_count(@loops.size)}"
+    >
+      <Lines grid={drawing.grid} loops={@loops}/>
+    </svg>
+  </div>
+}
+
+// The dots and the loops, for inside an <svg>.
+pub view Lines(grid: Grid, loops: List<DrawnLoop>) {
+  <g class="lines">
+    <path class="dots" d={dots_path(dots(grid))}/>
+    for i, drawn in loops key i {
+      color = drawn.color
+      <path
+        class="loop"
+        d={drawn.path}
+        stroke="hsl({color.hue} {color.saturation}% {color.lightness}%)"
+      />
+    }
+  </g>
+}
