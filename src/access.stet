@@ -1,9 +1,64 @@
 // Who may see and do what. Queries and mutations get their rows from these functions, and don't
 // test the user themselves.
+import calls
+import sha256
 import server/backend { User }
-import ./state { State }
+import server/private_rows
+import ./state { Family, Kolam, State }
+
+// Someone who is part of a kolam. Only this module can make one.
+pub check Viewer {
+  pub readonly kolam: Kolam,
+  pub readonly is_organizer: Bool,
+  pub readonly family_id: Text?,
+}
+
+// A stranger gets the same answer as they would if there were no such kolam.
+pub fn viewer(db: State, user: User, kolam_id: Str) -> Viewer {
+  claim succeeds
+    == (db.kolams.get(kolam_id)?.organizer_id == user.id
+      or (db.kolams.has(kolam_id) and db.memberships.has((kolam_id, user.id))))
+
+  if db.kolams.get(kolam_id) is some(kolam) {
+    (is_organizer, family_id) = (kolam.organizer_id == user.id, db.family_of(kolam_id, user.id))
+    if is_organizer or family_id is not none { return Viewer { kolam, is_organizer, family_id } }
+  }
+
+  fail calls.not_found("That kolam has been deleted, or you aren't part of it.")
+}
 
 // The ids of the kolams that the user is part of, newest first.
 pub fn kolam_ids(db: State, user: User) -> List<Text> {
-  db.kolams.all_with_key(it => it.organizer, user.id).keys().reversed()
+  organized = db.kolams.all_with_key(it => it.organizer, user.id).keys()
+  joined = db.memberships.all_with_key(it => it.user, user.id).keys().map(key => key.0)
+  (organized + joined.filter(id => not organized.has(id))).sorted().reversed()
+}
+
+pub fn kolam_to_organize(db: State, user: User, kolam_id: Str) -> Kolam {
+  seen = viewer(db, user, kolam_id)
+  if not seen.is_organizer {
+    fail calls.forbidden("Only this kolam's organizer can do that.")
+  }
+
+  seen.kolam
+}
+
+pub fn family_to_organize(db: State, user: User, kolam_id: Str, family_id: Str) -> Family {
+  _ = kolam_to_organize(db, user, kolam_id)
+  db.families.get((kolam_id, family_id)) else fail calls.not_found("That family has been removed.")
+}
+
+// This is the only way to see a family's code, and it's none for all but the organizer.
+pub fn invitation_code(db: State, user: User, kolam_id: Str, family_id: Str) -> Text? {
+  claim if result is not none { db.invitations.get((kolam_id, family_id))?.owner == user.id }
+
+  stored = try db.invitations.get((kolam_id, family_id))
+  stored.read(private_rows.read_as(user.id))?.code
+}
+
+// The kolam and the family that a code lets someone into.
+pub fn invited_to(db: State, code: Str) -> (Text, Text) {
+  (key, _) = db.invitations.find(it => it.code_hash, sha256.sha256(code))
+    else fail calls.not_found("That link doesn't work any more. Ask the organizer for a new one.")
+  key
 }

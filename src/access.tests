@@ -1,9 +1,13 @@
 import server/access_test { Customer }
-import server/scenarios { anonymous }
+import server/scenarios { Call, TestClient, anonymous }
 import server/two_worlds
 import ./account { joined, signed_in }
+import ./families
+import ./invitations
+import ./kolams
 import ./main { play }
 import ./people { invited }
+import ./street { Street, new_street, small_grid }
 
 // This fails if a user can see or change what's another's, or use what's only for staff. It finds
 // each export by itself.
@@ -12,21 +16,36 @@ test "each route keeps users apart" with scenarios {
   access_test.run(play, set_up_users, [
     :shared("/_calls/account/join"),
     :shared("/_calls/reset/*"),
+    :shared_input("/_calls/invitations/offer", "code"),  // A link works for whoever has it.
+    :shared_input("/_calls/invitations/accept", "code"),
   ])
 }
 
 // The test above lets a `:shared` route send anything. This one plays a scene twice, changing only
-// a secret, and fails if any route then sends an outsider something different. Copy it for each
-// thing that your app hides, such as a private title or a bid.
+// a secret, and fails if any route then sends an outsider something different.
 test "only staff can tell what a member's email address is" with scenarios {
   set_time_limit(5m)
   two_worlds.run(play, worlds => {
     (admin, (bo, _)) = (signed_in("admin"), invited("bo"))
+    _ = bo.send(Server.kolams.create("Margazhi", small_grid, :rings))
     _ = worlds.secretly_either(
       owner: admin,
       outsiders: [bo, anonymous()],
       () => admin.post_call(Server.people.invite("Ann", "ann@example.com", :member)),
       () => admin.post_call(Server.people.invite("Ann", "amy@example.com", :member)),
+    )
+  })
+}
+
+test "someone who isn't part of a kolam can't tell that it exists" with scenarios {
+  set_time_limit(5m)
+  two_worlds.run(play, worlds => {
+    (ann, bo) = (joined("ann"), joined("bo"))
+    _ = bo.send(Server.kolams.create("Margazhi", small_grid, :rings))
+    _ = worlds.secretly(
+      owner: ann,
+      outsiders: [bo, anonymous()],
+      () => ann.post_call(Server.kolams.create("Pongal", small_grid, :rings)),
     )
   })
 }
@@ -44,11 +63,28 @@ fn set_up_users(name: Str) -> Customer {
   expect signed_out.post("/_calls/sign_out", "").status() == 204
   ((clerk, _), (leaver, leaver_id)) =
     (invited("clerk-{name}", :staff), invited("left-{name}", :staff))
+  (street, removal) = set_up_kolam(name, user)
   Customer {
-    people: [user],
-    staff: [copy admin, copy clerk],  // They may see every user's data.
+    people: [user, street.bo],
+    staff: [copy admin, copy clerk],
     staff_only: ["/_calls/people/*"],
     refused: [(signed_out, "/_calls/account/my_name"), (clerk, only_for_admins)],
-    leavers: [(leaver, admin.new_call(Server.people.set_disabled(leaver_id, true)))],
+    leavers: [
+      (leaver, admin.new_call(Server.people.set_disabled(leaver_id, true))),
+      (street.cy, removal),
+    ],
   }
+}
+
+// Returns a kolam with two families, and the call that would remove the second one's member.
+fn set_up_kolam(name: Str, organizer: TestClient) -> (Street, Call) {
+  id = organizer.send(Server.kolams.create("{name}'s Pongal", small_grid, :rings))
+  street = Street { id, ann: organizer, bo: joined("bo-{name}"), cy: joined("cy-{name}") }
+  for (member, family) in [(street.bo, "Iyer {name}"), (street.cy, "Rao {name}")] {
+    organizer.send(Server.families.add(id, family))
+    member.send(Server.invitations.accept(street.code_of(family)))
+  }
+
+  rao = street.family("Rao {name}")
+  (street, organizer.new_call(Server.families.remove_member(id, rao.id, rao.members[0].id)))
 }

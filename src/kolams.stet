@@ -1,9 +1,11 @@
-// Starting a kolam, and listing one's own.
+// Starting a kolam, and looking at one.
 import server/backend { Tx, User }
 import ../share/grid { Grid }
 import ../share/points { Point }
 import ../share/starts { Start, starting_drawing }
 import ./access
+import ./account
+import ./families { ShownFamily }
 import ./state { Kolam, State }
 
 pub type Title = state.Title
@@ -20,6 +22,30 @@ export query list(user: User, db: State) -> List<ListedKolam> {
       crossings: db.drawing(id, kolam.grid).crossings(),
     }
   })
+}
+
+pub data ShownKolam {
+  title: Title,
+  grid: Grid,
+  crossings: List<Point>,
+  organizer: Text,
+  families: List<ShownFamily>,
+  is_organizer: Bool,
+  my_family_id: Text?,
+}
+
+export query show(user: User, db: State, id: Text) -> ShownKolam {
+  viewer = access.viewer(db, user, id)
+  Kolam { title, organizer_id, grid } = viewer.kolam
+  ShownKolam {
+    title,
+    grid,
+    crossings: db.drawing(id, grid).crossings(),
+    organizer: account.name_of(db, organizer_id),
+    families: families.all_shown(db, id),
+    is_organizer: viewer.is_organizer,
+    my_family_id: viewer.family_id,
+  }
 }
 
 // Returns the new kolam's id.

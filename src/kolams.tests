@@ -2,8 +2,7 @@ import test_tabs { css }
 import server/scenarios { anonymous }
 import ./account { joined }
 import ./main { play }
-
-const small_grid = Grid { shape: :rectangle, columns: 3, rows: 3, symmetry: :mirror }
+import ./street { small_grid }
 
 test "each person's home lists only their own kolams, newest first" with scenarios, test_tabs {
   play(() => {

@@ -1,12 +1,16 @@
-// What the server saves, and the rules that it follows. Rows are held in memory, and each change is
-// synced to a log on disk before the reply is sent.
+// What the server saves. Rows are held in memory, and each change is synced to a log on disk before
+// the reply is sent. rules.stet says how they may change.
+import sha256
 import server/members
+import server/private_rows { Private }
 import server/saved_state
 import server/store
 import ../share/drawing { Choice, Drawing }
 import ../share/grid { Grid }
 import ../share/points { originals }
+import ../share/sections { most_families }
 import ./roles { Role }
+import ./rules
 
 // A form shows the message that follows each `where`.
 pub type UserName = Text
@@ -14,6 +18,9 @@ pub type UserName = Text
 
 pub type Title = Text
   where not it.is_blank() and it.char_count() <= 80, "Enter a title of up to 80 characters."
+
+pub type FamilyName = Text
+  where not it.is_blank() and it.char_count() <= 40, "Enter a name of up to 40 characters."
 
 pub data Kolam { title: Title, organizer_id: Text, grid: Grid }
 
@@ -23,10 +30,47 @@ pub KolamIndexes is store.Indexes<Text, Kolam> {
   fn add_keys(edit self, _id: Text, kolam: Kolam) { @organizer.add(kolam.organizer_id) }
 }
 
+// A family's number marks its section, and gives it a color.
+pub data Family { name: FamilyName, number: Int } where 1 <= number <= most_families
+
+pub data Membership { family_id: Text }
+
+pub data MembershipIndexes { user: store.Index<Text>, family: store.Index<(Text, Text)> }
+
+pub MembershipIndexes is store.Indexes<(Text, Text), Membership> {
+  fn add_keys(edit self, key: (Text, Text), membership: Membership) {
+    @user.add(key.1)
+    @family.add((key.0, membership.family_id))
+  }
+}
+
+// Whoever has the code may join the family. The row's owner is the organizer.
+pub data Invitation { code: Text }
+
+pub data InvitationIndexes { code_hash: store.Index<[u8; 32]> }
+
+pub InvitationIndexes is store.Indexes<(Text, Text), Private<Invitation>> {
+  fn add_keys(edit self, _key: (Text, Text), stored: Private<Invitation>) {
+    code_hash = sha256.sha256(stored.read_for_index(@code_hash).code)
+    @code_hash.add_unique(code_hash)
+  }
+}
+
 pub type State {
   // By user id. Show these to others, and not email addresses.
   pub names: store.Table<Text, UserName> = store.Table(),
   pub kolams: store.Table<Text, Kolam, store.InMemory, KolamIndexes> = store.Table(),
+
+  // By kolam and family.
+  pub families: store.Table<(Text, Text), Family> = store.Table(),
+  pub invitations: store.Table<(
+    Text,
+    Text,
+  ), Private<Invitation>, store.InMemory, InvitationIndexes> = store.Table(),
+
+  // By kolam and user, so nobody can be in two of a kolam's families.
+  pub memberships: store.Table<(Text, Text), Membership, store.InMemory, MembershipIndexes> =
+    store.Table(),
 
   // By kolam, and the number of an original gap. The line turns wherever there's no row.
   pub choices: store.Table<(Text, Int), Choice> = store.Table(),
@@ -52,29 +96,59 @@ pub State is saved_state.Stored {
   staff_role = Role.staff.rank()  // The lowest rank for an export that takes `Staff`.
 
   // This runs after every change, whichever mutation, job or sign-up made it. If a rule is broken,
-  // nothing is saved.
+  // nothing is saved. `stet prove` shows that no change can break one that has a `proved require`.
   fn rules(before: State, after: State, edit tx: saved_state.Tx) {
-    State { names, kolams, choices } = after
+    // A new table won't compile until it's listed here.
+    State { names: _, kolams: _, families: _, invitations: _, memberships: _, choices: _ } = after
 
-    only_own_name = names.all_changes(before.names, (member_id, _, _) => member_id == tx.user_id)
+    user_id = copy tx.user_id
+
     tx.guard_rule(
       "only staff can set someone else's name",
-      only_own_name or tx.role >= Role.staff.rank(),
+      rules.sets_own_name(before, after, user_id) or tx.role >= Role.staff.rank(),
     )
 
-    only_own_kolams = kolams.all_changes(before.kolams, (_, old_kolam, new_kolam) => {
-      (old_kolam?.organizer_id else tx.user_id) == tx.user_id
-        and (new_kolam?.organizer_id else tx.user_id) == tx.user_id
-    })
+    kept_joining = tx.keeps_rule(
+      "people join by themselves, and only the organizer can remove them",
+      rules.joins_by_choice(before, after, user_id),
+    )
+    proved require kept_joining
 
-    tx.guard_rule("only its organizer can change a kolam", only_own_kolams)
+    kept_kolams = tx.keeps_rule(
+      "only its organizer can change a kolam",
+      rules.changes_own_kolams(before, after, user_id),
+    )
+    proved require kept_kolams
 
-    only_at_start =
-      choices.all_changes(before.choices, ((id, _), _, _) => not before.kolams.has(id))
-    tx.guard_rule("a kolam's choices are only made as it starts", only_at_start)
+    kept_grids = tx.keeps_rule("a kolam's grid never changes", rules.keeps_grids(before, after))
+    proved require kept_grids
+
+    kept_families = tx.keeps_rule(
+      "only the organizer manages the families",
+      rules.manages_own_families(before, after, user_id),
+    )
+    proved require kept_families
+
+    tx.guard_rule("choices are only made at the start", rules.chooses_only_at_start(before, after))
+  }
+
+  fn invariants(before: State, after: State, edit checks: saved_state.Checks) {
+    checks.guard_rule("a member's family exists", rules.families_exist(before, after))
+    checks.guard_rule(
+      "a removed family leaves nothing",
+      rules.families_leave_nothing(before, after),
+    )
   }
 }
 
 pub fn State.drawing(self, kolam_id: Str, grid: Grid) -> Drawing {
   Drawing(grid, originals(grid).filter(gap => @choices.get((kolam_id, gap.number())) == :cross))
+}
+
+pub fn State.family_of(self, kolam_id: Str, user_id: Str) -> Text? {
+  @memberships.get((kolam_id, user_id))?.family_id
+}
+
+pub fn State.family_name(self, kolam_id: Str, family_id: Str) -> Text {
+  @families.get((kolam_id, family_id))?.name else panic("what refers to a family goes with it")
 }

@@ -7,10 +7,15 @@ fn kolam_of(organizer_id: Str) -> Kolam {
 }
 
 // Returns whether the rules let `user_id` make this edit, starting from a State in which Ann
-// organizes one kolam.
+// organizes one kolam, with Bo in family 1 and Cy in family 2.
 fn is_allowed(user_id: Str, role: Int = 0, make_edit: fn(edit State)) -> Bool {
   var before = State {}
   before.kolams.insert("k", kolam_of("ann"))
+  for number, member in ["bo", "cy"] {
+    before.families.insert(("k", "{number + 1}"), Family { name: "{member}'s", number: number + 1 })
+    before.memberships.insert(("k", member), Membership { family_id: "{number + 1}" })
+  }
+
   var after = copy before, tx = saved_state.fake_tx(user_id, Moment.epoch(), role)
   make_edit(edit after)
   saved_state.run_rules(before, after, edit tx)
@@ -28,4 +33,29 @@ test "only its organizer can change a kolam" {
   expect not is_allowed("bo", current => current.kolams.remove("k"))
   expect not is_allowed("bo", current => current.kolams.put("k", kolam_of("bo")))
   expect not is_allowed("bo", current => current.kolams.put("new", kolam_of("ann")))
+}
+
+test "a kolam's grid never changes" {
+  grid = Grid { shape: :rectangle, columns: 3, rows: 3, symmetry: :half_turn }
+  expect not is_allowed("ann", current => current.kolams.put("k", Kolam {
+    ..kolam_of("ann"),
+    grid,
+  }))
+}
+
+test "only the organizer manages the families" {
+  (family, invitation) =
+    (Family { name: "Rao", number: 3 }, Private("ann", Invitation { code: "c" }))
+  user = each("ann", "bo")
+  expect is_allowed(user, current => current.families.put(("k", "3"), family)) == (user == "ann")
+  expect is_allowed(user, current => current.invitations.put(("k", "1"), invitation))
+    == (user == "ann")
+}
+
+test "people join by themselves, and only the organizer can remove someone else" {
+  membership = Membership { family_id: "1" }
+  expect is_allowed("di", current => current.memberships.put(("k", "di"), membership))
+  expect not is_allowed("ann", current => current.memberships.put(("k", "di"), membership))
+  expect is_allowed(each("ann", "bo"), current => current.memberships.remove(("k", "bo")))
+  expect not is_allowed("cy", current => current.memberships.remove(("k", "bo")))
 }

@@ -1,0 +1,92 @@
+// What the organizer does with a kolam's families.
+import calls { Edit, Seen }
+import unicode
+import server/backend { Tx, User }
+import ../share/sections { most_families }
+import ./access
+import ./account
+import ./invitations
+import ./state { Family, State }
+
+pub type FamilyName = state.FamilyName
+
+pub data Member { key id: Text, name: Text }
+pub data ShownFamily { key id: Text, name: FamilyName, number: Int, members: List<Member> }
+
+// In the order that they were added.
+pub fn all_shown(db: State, kolam_id: Str) -> List<ShownFamily> {
+  db.families.all().under(kolam_id).map(row => shown(db, kolam_id, row.key().1, row.value()))
+}
+
+fn shown(db: State, kolam_id: Str, id: Str, family: Family) -> ShownFamily {
+  members = member_ids(db, kolam_id, id).map(it => Member { id: it, name: account.name_of(db, it) })
+  ShownFamily { id, name: family.name, number: family.number, members }
+}
+
+fn member_ids(db: State, kolam_id: Str, id: Str) -> List<Text> {
+  db.memberships.all_with_key(it => it.family, (kolam_id, id)).keys().map(key => key.1)
+}
+
+export mutation add(user: User, edit db: State, edit tx: Tx, kolam_id: Text, name: FamilyName) {
+  _ = access.kolam_to_organize(db, user, kolam_id)
+  id = tx.new_id()
+  check_name_is_free(db, kolam_id, id, name)
+  db.families.insert((kolam_id, id), Family { name, number: free_number(db, kolam_id) })
+  invitations.issue(edit db, edit tx, kolam_id, id)
+}
+
+fn free_number(db: State, kolam_id: Str) -> Int {
+  taken = db.families.all().under(kolam_id).map(row => row.value().number)
+  for number in 1..=most_families {
+    if not taken.has(number) { return number }
+  }
+
+  fail calls.invalid("A kolam has room for {most_families} families.")
+}
+
+fn check_name_is_free(db: State, kolam_id: Str, id: Str, name: Str) {
+  for row in db.families.all().under(kolam_id) {
+    if row.key().1 != id and unicode.name_key(row.value().name) == unicode.name_key(name) {
+      fail calls.invalid("This kolam already has a family called {row.value().name}.")
+    }
+  }
+}
+
+export mutation rename(
+  user: User,
+  edit db: State,
+  kolam_id: Text,
+  id: Text,
+  change: Edit<FamilyName>,
+) -> FamilyName {
+  family = access.family_to_organize(db, user, kolam_id, id)
+  name = change.over(family.name)
+  check_name_is_free(db, kolam_id, id, name)
+  db.families.put((kolam_id, id), Family { ..family, name })
+  name
+}
+
+// What the family drew stays.
+export mutation remove(user: User, edit db: State, kolam_id: Text, seen: Seen<ShownFamily>) {
+  id = seen.value.id
+  family = access.family_to_organize(db, user, kolam_id, id)
+  seen.check_unchanged(shown(db, kolam_id, id, family))
+  for member_id in member_ids(db, kolam_id, id) { db.memberships.remove((kolam_id, member_id)) }
+  db.invitations.remove((kolam_id, id))
+  db.families.remove((kolam_id, id))
+}
+
+// The family gets a new link, or they could come straight back in.
+export mutation remove_member(
+  user: User,
+  edit db: State,
+  edit tx: Tx,
+  kolam_id: Text,
+  id: Text,
+  member_id: Text,
+) {
+  _ = access.family_to_organize(db, user, kolam_id, id)
+  if db.family_of(kolam_id, member_id) != id { fail calls.invalid("They've already left.") }
+  db.memberships.remove((kolam_id, member_id))
+  invitations.issue(edit db, edit tx, kolam_id, id)
+}

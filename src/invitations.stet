@@ -1,0 +1,59 @@
+// Each family has a link, by which its members join.
+import calls
+import server/backend { Tx, User }
+import server/private_rows { Private }
+import ./access
+import ./account
+import ./state { Invitation, Membership, State }
+
+// Gives the family a new code, which ends its old one. The caller has to be the organizer.
+pub fn issue(edit db: State, edit tx: Tx, kolam_id: Str, family_id: Str) {
+  code = tx.new_id()  // This has 72 bits that can't be guessed.
+  db.invitations.put((kolam_id, family_id), Private(tx.user_id, Invitation { code }))
+}
+
+pub data FamilyCode { family_id: Text, code: Text }
+
+export query codes(user: User, db: State, kolam_id: Text) -> List<FamilyCode> {
+  _ = access.kolam_to_organize(db, user, kolam_id)
+  db.families.all().under(kolam_id).keys().filter_map(((_, family_id)) => FamilyCode {
+    family_id,
+    code: try access.invitation_code(db, user, kolam_id, family_id),
+  })
+}
+
+export mutation renew(user: User, edit db: State, edit tx: Tx, kolam_id: Text, family_id: Text) {
+  _ = access.family_to_organize(db, user, kolam_id, family_id)
+  issue(edit db, edit tx, kolam_id, family_id)
+}
+
+// `current_family` is the one that the user is already in, for this kolam.
+pub data Offer { kolam_id: Text, title: Text, organizer: Text, family: Text, current_family: Text? }
+
+export query offer(user: User, db: State, code: Text) -> Offer {
+  (kolam_id, family_id) = access.invited_to(db, code)
+  kolam = db.kolams.get(kolam_id) else panic("a kolam's invitations go with it")
+  Offer {
+    kolam_id,
+    title: kolam.title,
+    organizer: account.name_of(db, kolam.organizer_id),
+    family: db.family_name(kolam_id, family_id),
+    current_family: db.family_of(kolam_id, user.id).map(id => db.family_name(kolam_id, id)),
+  }
+}
+
+export mutation accept(user: User, edit db: State, code: Text) {
+  (kolam_id, family_id) = access.invited_to(db, code)
+  if db.family_of(kolam_id, user.id) is some(current) and current != family_id {
+    fail calls.invalid(
+      "You already draw with {db.family_name(kolam_id, current)}. Leave them first."
+    )
+  }
+
+  db.memberships.put((kolam_id, user.id), Membership { family_id })
+}
+
+export mutation leave(user: User, edit db: State, kolam_id: Text) {
+  _ = access.viewer(db, user, kolam_id)
+  db.memberships.remove((kolam_id, user.id))
+}

@@ -1,0 +1,71 @@
+// What each rule about the saved data means. `State.rules` and `State.invariants` apply them to
+// every change. Each compares the data before and after a change that `user_id` makes.
+import ./state { State }
+
+// ## People
+
+pub fn sets_own_name(before: State, after: State, user_id: Str) -> Bool {
+  after.names.all_changes(before.names, (id, _, _) => id == user_id)
+}
+
+pub fn joins_by_choice(before: State, after: State, user_id: Str) -> Bool {
+  after.memberships.all_changes(before.memberships, (key, _, membership) => {
+    key.1 == user_id or (membership is none and organizes(before, user_id, key.0))
+  })
+}
+
+// ## Organizing
+
+pub fn changes_own_kolams(before: State, after: State, user_id: Str) -> Bool {
+  after.kolams.all_changes(before.kolams, (_, old_kolam, new_kolam) => {
+    (old_kolam?.organizer_id else user_id) == user_id
+      and (new_kolam?.organizer_id else user_id) == user_id
+  })
+}
+
+pub fn keeps_grids(before: State, after: State) -> Bool {
+  after.kolams.all_changes(before.kolams, (_, old_kolam, new_kolam) => {
+    old_kolam is none or new_kolam is none or old_kolam?.grid == new_kolam?.grid
+  })
+}
+
+pub fn manages_own_families(before: State, after: State, user_id: Str) -> Bool {
+  after.families.all_changes(
+    before.families,
+    (key, _, _) => may_manage(before, after, user_id, key.0),
+  )
+    and after.invitations.all_changes(
+      before.invitations,
+      (key, _, _) => may_manage(before, after, user_id, key.0),
+    )
+}
+
+fn organizes(db: State, user_id: Str, kolam_id: Str) -> Bool {
+  db.kolams.get(kolam_id) is some(kolam) and kolam.organizer_id == user_id
+}
+
+// This covers the change that starts the kolam, and the one that deletes it.
+fn may_manage(before: State, after: State, user_id: Str, kolam_id: Str) -> Bool {
+  organizes(before, user_id, kolam_id) or organizes(after, user_id, kolam_id)
+}
+
+// ## Drawing
+
+pub fn chooses_only_at_start(before: State, after: State) -> Bool {
+  after.choices.all_changes(before.choices, (key, _, _) => not before.kolams.has(key.0))
+}
+
+// ## References
+
+pub fn families_exist(before: State, after: State) -> Bool {
+  after.memberships.all_changes(before.memberships, (key, _, membership) => {
+    membership is not some(joined) or after.families.has((key.0, joined.family_id))
+  })
+}
+
+pub fn families_leave_nothing(before: State, after: State) -> Bool {
+  after.families.all_changes(before.families, (key, _, family) => {
+    family is not none
+      or (not after.invitations.has(key) and after.memberships.count_by(it => it.family, key) == 0)
+  })
+}

@@ -1,0 +1,34 @@
+// The kolam that most scenes begin with. Ann organizes it, Bo is an Iyer and Cy is a Rao.
+import server/scenarios { TestClient }
+import ../share/grid { Grid }
+import ./account { joined }
+import ./families { ShownFamily }
+import ./invitations
+import ./kolams { ShownKolam }
+
+// Nine dots, whose original gaps are at (-1, -2), (-2, -1), (0, -1), (-1, 0), (-2, 1), (0, 1) and
+// (-1, 2).
+pub const small_grid = Grid { shape: :rectangle, columns: 3, rows: 3, symmetry: :mirror }
+
+pub data Street { id: Text, ann: TestClient, bo: TestClient, cy: TestClient }
+
+pub fn new_street(grid: Grid = small_grid) -> Street {
+  ann = joined("ann")
+  id = ann.send(Server.kolams.create("Pongal", grid, :rings))
+  for name in ["Iyer", "Rao"] { ann.send(Server.families.add(id, name)) }
+  street = Street { id, ann, bo: joined("bo"), cy: joined("cy") }
+  street.bo.send(Server.invitations.accept(street.code_of("Iyer")))
+  street.cy.send(Server.invitations.accept(street.code_of("Rao")))
+  street
+}
+
+pub fn Street.shown(self) -> ShownKolam { @ann.send(Server.kolams.show(@id)) }
+
+pub fn Street.family(self, name: Str) -> ShownFamily {
+  copy (@shown().families.first_where(it => it.name == name) else panic("no such family"))
+}
+
+pub fn Street.code_of(self, name: Str) -> Text {
+  (codes, family) = (@ann.send(Server.invitations.codes(@id)), @family(name))
+  copy (codes.first_where(it => it.family_id == family.id) else panic("no code")).code
+}
