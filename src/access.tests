@@ -1,12 +1,14 @@
 import server/access_test { Customer }
 import server/scenarios { Call, TestClient, anonymous }
 import server/two_worlds
+import ../share/points { at }
 import ./account { joined, signed_in }
 import ./families
 import ./invitations
 import ./kolams
 import ./main { play }
 import ./people { invited }
+import ./sections
 import ./street { Street, new_street, small_grid }
 
 // This fails if a user can see or change what's another's, or use what's only for staff. It finds
@@ -18,6 +20,11 @@ test "each route keeps users apart" with scenarios {
     :shared("/_calls/reset/*"),
     :shared_input("/_calls/invitations/offer", "code"),  // A link works for whoever has it.
     :shared_input("/_calls/invitations/accept", "code"),
+
+    // Someone who is removed from a family keeps the kolams that they started. families.tests shows
+    // that they lose the one that they were removed from.
+    :outlives_removal("/_calls/kolams/list"),
+    :outlives_removal("/_calls/kolams/show"),
   ])
 }
 
@@ -27,7 +34,7 @@ test "only staff can tell what a member's email address is" with scenarios {
   set_time_limit(5m)
   two_worlds.run(play, worlds => {
     (admin, (bo, _)) = (signed_in("admin"), invited("bo"))
-    _ = bo.send(Server.kolams.create("Margazhi", small_grid, :rings))
+    _ = bo.send(Server.kolams.create("Margazhi", small_grid, :rings, []))
     _ = worlds.secretly_either(
       owner: admin,
       outsiders: [bo, anonymous()],
@@ -41,11 +48,11 @@ test "someone who isn't part of a kolam can't tell that it exists" with scenario
   set_time_limit(5m)
   two_worlds.run(play, worlds => {
     (ann, bo) = (joined("ann"), joined("bo"))
-    _ = bo.send(Server.kolams.create("Margazhi", small_grid, :rings))
+    _ = bo.send(Server.kolams.create("Margazhi", small_grid, :rings, []))
     _ = worlds.secretly(
       owner: ann,
       outsiders: [bo, anonymous()],
-      () => ann.post_call(Server.kolams.create("Pongal", small_grid, :rings)),
+      () => ann.post_call(Server.kolams.create("Pongal", small_grid, :rings, [])),
     )
   })
 }
@@ -78,13 +85,15 @@ fn set_up_users(name: Str) -> Customer {
 
 // Returns a kolam with two families, and the call that would remove the second one's member.
 fn set_up_kolam(name: Str, organizer: TestClient) -> (Street, Call) {
-  id = organizer.send(Server.kolams.create("{name}'s Pongal", small_grid, :rings))
+  id = organizer.send(Server.kolams.create("{name}'s Pongal", small_grid, :rings, []))
   street = Street { id, ann: organizer, bo: joined("bo-{name}"), cy: joined("cy-{name}") }
   for (member, family) in [(street.bo, "Iyer {name}"), (street.cy, "Rao {name}")] {
     organizer.send(Server.families.add(id, family))
     member.send(Server.invitations.accept(street.code_of(family)))
   }
 
+  organizer.send(Server.sections.share_out(id))
   rao = street.family("Rao {name}")
+  organizer.send(Server.sections.assign(id, at(0, -1), rao.id))
   (street, organizer.new_call(Server.families.remove_member(id, rao.id, rao.members[0].id)))
 }

@@ -2,7 +2,9 @@
 import calls { Edit, Seen }
 import unicode
 import server/backend { Tx, User }
-import ../share/sections { most_families }
+import ../share/grid { Grid }
+import ../share/points { Point, originals }
+import ../share/dividing { most_families }
 import ./access
 import ./account
 import ./invitations
@@ -11,22 +13,28 @@ import ./state { Family, State }
 pub type FamilyName = state.FamilyName
 
 pub data Member { key id: Text, name: Text }
-pub data ShownFamily { key id: Text, name: FamilyName, number: Int, members: List<Member> }
+
+pub data ShownFamily {
+  key id: Text,
+  name: FamilyName,
+  number: Int,
+  members: List<Member>,
+  section: List<Point>,
+}
 
 // In the order that they were added.
-pub fn all_shown(db: State, kolam_id: Str) -> List<ShownFamily> {
-  db.families.all().under(kolam_id).map(row => shown(db, kolam_id, row.key().1, row.value()))
+pub fn all_shown(db: State, kolam_id: Str, grid: Grid) -> List<ShownFamily> {
+  db.families.all().under(kolam_id).map(row => shown(db, kolam_id, grid, row.key().1, row.value()))
 }
 
-fn shown(db: State, kolam_id: Str, id: Str, family: Family) -> ShownFamily {
-  members = member_ids(db, kolam_id, id).map(it => Member { id: it, name: account.name_of(db, it) })
-  ShownFamily { id, name: family.name, number: family.number, members }
+fn shown(db: State, kolam_id: Str, grid: Grid, id: Str, family: Family) -> ShownFamily {
+  member_keys = db.memberships.all_with_key(it => it.family, (kolam_id, id)).keys()
+  members = member_keys.map(key => Member { id: key.1, name: account.name_of(db, key.1) })
+  section = originals(grid).filter(gap => db.holder_of(kolam_id, gap) == id)
+  ShownFamily { id, name: family.name, number: family.number, members, section }
 }
 
-fn member_ids(db: State, kolam_id: Str, id: Str) -> List<Text> {
-  db.memberships.all_with_key(it => it.family, (kolam_id, id)).keys().map(key => key.1)
-}
-
+// A new family has no section until the organizer gives it one.
 export mutation add(user: User, edit db: State, edit tx: Tx, kolam_id: Text, name: FamilyName) {
   _ = access.kolam_to_organize(db, user, kolam_id)
   id = tx.new_id()
@@ -66,12 +74,20 @@ export mutation rename(
   name
 }
 
-// What the family drew stays.
+// What the family drew stays, and its gaps become nobody's.
 export mutation remove(user: User, edit db: State, kolam_id: Text, seen: Seen<ShownFamily>) {
   id = seen.value.id
   family = access.family_to_organize(db, user, kolam_id, id)
-  seen.check_unchanged(shown(db, kolam_id, id, family))
-  for member_id in member_ids(db, kolam_id, id) { db.memberships.remove((kolam_id, member_id)) }
+  grid = access.kolam_to_organize(db, user, kolam_id).grid
+  seen.check_unchanged(shown(db, kolam_id, grid, id, family))
+  for key in db.memberships.all_with_key(it => it.family, (kolam_id, id)).keys() {
+    db.memberships.remove(key)
+  }
+
+  for key in db.sections.all_with_key(it => it.family, (kolam_id, id)).keys() {
+    db.sections.remove(key)
+  }
+
   db.invitations.remove((kolam_id, id))
   db.families.remove((kolam_id, id))
 }

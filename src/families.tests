@@ -38,6 +38,7 @@ test "someone who is removed can't get back in with the link that they had" {
     removal = Server.families.remove_member(street.id, rao.id, rao.members[0].id)
     street.ann.send(removal)
     expect street.cy.send(Server.kolams.show(street.id)) fails e and e.kind is :not_found
+    expect street.cy.send(Server.kolams.list()).is_empty()
     expect street.cy.send(Server.invitations.accept(code)) fails e and e.kind is :not_found
     expect street.ann.send(removal) fails e and e.message == "They've already left."
   })

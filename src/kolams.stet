@@ -6,6 +6,7 @@ import ../share/starts { Start, starting_drawing }
 import ./access
 import ./account
 import ./families { ShownFamily }
+import ./sections
 import ./state { Kolam, State }
 
 pub type Title = state.Title
@@ -42,7 +43,7 @@ export query show(user: User, db: State, id: Text) -> ShownKolam {
     grid,
     crossings: db.drawing(id, grid).crossings(),
     organizer: account.name_of(db, organizer_id),
-    families: families.all_shown(db, id),
+    families: families.all_shown(db, id, grid),
     is_organizer: viewer.is_organizer,
     my_family_id: viewer.family_id,
   }
@@ -56,6 +57,7 @@ export mutation create(
   title: Title,
   grid: Grid,
   start: Start,
+  family_names: List<families.FamilyName>,
 ) -> Text {
   id = tx.new_id()
   db.kolams.insert(id, Kolam { title, organizer_id: user.id, grid })
@@ -63,5 +65,7 @@ export mutation create(
     db.choices.put((id, gap.number()), :cross)
   }
 
+  for name in family_names { families.add(user, edit db, edit tx, id, name) }
+  if not family_names.is_empty() { sections.share_out(user, edit db, id) }
   id
 }

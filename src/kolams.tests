@@ -8,7 +8,7 @@ test "each person's home lists only their own kolams, newest first" with scenari
   play(() => {
     (ann, bo) = (joined("ann"), joined("bo"))
     for title in ["Margazhi", "Pongal"] {
-      _ = ann.send(Server.kolams.create(title, small_grid, :rings))
+      _ = ann.send(Server.kolams.create(title, small_grid, :rings, []))
     }
 
     expect ann.open_tab("/").texts(css(".kolam-cards h2")) == ["Pongal", "Margazhi"]
@@ -21,8 +21,10 @@ test "each person's home lists only their own kolams, newest first" with scenari
 test "the server refuses a grid that can't become one line" with scenarios {
   play(() => {
     grid = `{"shape":"rectangle","columns":4,"rows":4,"symmetry":"half_turn"}`
-    reply = joined("ann")
-      .post("/_calls/kolams/create", "\{\"title\":\"Pongal\",\"grid\":{grid},\"start\":\"rings\"}")
+    reply = joined("ann").post(
+      "/_calls/kolams/create",
+      "\{\"title\":\"Pongal\",\"grid\":{grid},\"start\":\"rings\",\"family_names\":[]}",
+    )
     expect reply.contains("That grid can't become one line.")
   })
 }

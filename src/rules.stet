@@ -30,14 +30,13 @@ pub fn keeps_grids(before: State, after: State) -> Bool {
 }
 
 pub fn manages_own_families(before: State, after: State, user_id: Str) -> Bool {
-  after.families.all_changes(
-    before.families,
-    (key, _, _) => may_manage(before, after, user_id, key.0),
-  )
+  State { families, invitations, sections, .. } = before
+  after.families.all_changes(families, (key, _, _) => manages(before, after, user_id, key.0))
     and after.invitations.all_changes(
-      before.invitations,
-      (key, _, _) => may_manage(before, after, user_id, key.0),
+      invitations,
+      (key, _, _) => manages(before, after, user_id, key.0),
     )
+    and after.sections.all_changes(sections, (key, _, _) => manages(before, after, user_id, key.0))
 }
 
 fn organizes(db: State, user_id: Str, kolam_id: Str) -> Bool {
@@ -45,7 +44,7 @@ fn organizes(db: State, user_id: Str, kolam_id: Str) -> Bool {
 }
 
 // This covers the change that starts the kolam, and the one that deletes it.
-fn may_manage(before: State, after: State, user_id: Str, kolam_id: Str) -> Bool {
+fn manages(before: State, after: State, user_id: Str, kolam_id: Str) -> Bool {
   organizes(before, user_id, kolam_id) or organizes(after, user_id, kolam_id)
 }
 
@@ -58,14 +57,22 @@ pub fn chooses_only_at_start(before: State, after: State) -> Bool {
 // ## References
 
 pub fn families_exist(before: State, after: State) -> Bool {
-  after.memberships.all_changes(before.memberships, (key, _, membership) => {
+  for_members = after.memberships.all_changes(before.memberships, (key, _, membership) => {
     membership is not some(joined) or after.families.has((key.0, joined.family_id))
   })
+
+  for_sections = after.sections.all_changes(before.sections, (key, _, holder) => {
+    holder is not some(held) or after.families.has((key.0, held.family_id))
+  })
+
+  for_members and for_sections
 }
 
 pub fn families_leave_nothing(before: State, after: State) -> Bool {
   after.families.all_changes(before.families, (key, _, family) => {
     family is not none
-      or (not after.invitations.has(key) and after.memberships.count_by(it => it.family, key) == 0)
+      or (not after.invitations.has(key)
+        and after.memberships.count_by(it => it.family, key) == 0
+        and after.sections.count_by(it => it.family, key) == 0)
   })
 }

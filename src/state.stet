@@ -7,8 +7,8 @@ import server/saved_state
 import server/store
 import ../share/drawing { Choice, Drawing }
 import ../share/grid { Grid }
-import ../share/points { originals }
-import ../share/sections { most_families }
+import ../share/points { Point, originals }
+import ../share/dividing { most_families }
 import ./roles { Role }
 import ./rules
 
@@ -44,6 +44,17 @@ pub MembershipIndexes is store.Indexes<(Text, Text), Membership> {
   }
 }
 
+// The family whose section a gap is in.
+pub data Holder { family_id: Text }
+
+pub data HolderIndexes { family: store.Index<(Text, Text)> }
+
+pub HolderIndexes is store.Indexes<(Text, Int), Holder> {
+  fn add_keys(edit self, key: (Text, Int), holder: Holder) {
+    @family.add((key.0, holder.family_id))
+  }
+}
+
 // Whoever has the code may join the family. The row's owner is the organizer.
 pub data Invitation { code: Text }
 
@@ -72,7 +83,9 @@ pub type State {
   pub memberships: store.Table<(Text, Text), Membership, store.InMemory, MembershipIndexes> =
     store.Table(),
 
-  // By kolam, and the number of an original gap. The line turns wherever there's no row.
+  // By kolam, and the number of an original gap. A gap that has no row is nobody's, and the line
+  // turns there.
+  pub sections: store.Table<(Text, Int), Holder, store.InMemory, HolderIndexes> = store.Table(),
   pub choices: store.Table<(Text, Int), Choice> = store.Table(),
 }
 
@@ -99,7 +112,15 @@ pub State is saved_state.Stored {
   // nothing is saved. `stet prove` shows that no change can break one that has a `proved require`.
   fn rules(before: State, after: State, edit tx: saved_state.Tx) {
     // A new table won't compile until it's listed here.
-    State { names: _, kolams: _, families: _, invitations: _, memberships: _, choices: _ } = after
+    State {
+      names: _,
+      kolams: _,
+      families: _,
+      invitations: _,
+      memberships: _,
+      sections: _,
+      choices: _,
+    } = after
 
     user_id = copy tx.user_id
 
@@ -124,7 +145,7 @@ pub State is saved_state.Stored {
     proved require kept_grids
 
     kept_families = tx.keeps_rule(
-      "only the organizer manages the families",
+      "only the organizer manages the families and their sections",
       rules.manages_own_families(before, after, user_id),
     )
     proved require kept_families
@@ -133,7 +154,10 @@ pub State is saved_state.Stored {
   }
 
   fn invariants(before: State, after: State, edit checks: saved_state.Checks) {
-    checks.guard_rule("a member's family exists", rules.families_exist(before, after))
+    checks.guard_rule(
+      "a member's or a section's family exists",
+      rules.families_exist(before, after),
+    )
     checks.guard_rule(
       "a removed family leaves nothing",
       rules.families_leave_nothing(before, after),
@@ -151,4 +175,8 @@ pub fn State.family_of(self, kolam_id: Str, user_id: Str) -> Text? {
 
 pub fn State.family_name(self, kolam_id: Str, family_id: Str) -> Text {
   @families.get((kolam_id, family_id))?.name else panic("what refers to a family goes with it")
+}
+
+pub fn State.holder_of(self, kolam_id: Str, gap: Point) -> Text? {
+  @sections.get((kolam_id, gap.number()))?.family_id
 }

@@ -59,3 +59,8 @@ test "people join by themselves, and only the organizer can remove someone else"
   expect is_allowed(each("ann", "bo"), current => current.memberships.remove(("k", "bo")))
   expect not is_allowed("cy", current => current.memberships.remove(("k", "bo")))
 }
+
+test "only the organizer gives out sections" {
+  (user, holder) = (each("ann", "bo"), Holder { family_id: "1" })
+  expect is_allowed(user, current => current.sections.put(("k", 0), holder)) == (user == "ann")
+}

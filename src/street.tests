@@ -6,16 +6,15 @@ import ./families { ShownFamily }
 import ./invitations
 import ./kolams { ShownKolam }
 
-// Nine dots, whose original gaps are at (-1, -2), (-2, -1), (0, -1), (-1, 0), (-2, 1), (0, 1) and
-// (-1, 2).
+// Nine dots. The Iyers get the gaps at (-1, -2), (-2, -1) and (0, -1), and the Raos get those at
+// (-1, 0), (-2, 1), (0, 1) and (-1, 2).
 pub const small_grid = Grid { shape: :rectangle, columns: 3, rows: 3, symmetry: :mirror }
 
 pub data Street { id: Text, ann: TestClient, bo: TestClient, cy: TestClient }
 
 pub fn new_street(grid: Grid = small_grid) -> Street {
   ann = joined("ann")
-  id = ann.send(Server.kolams.create("Pongal", grid, :rings))
-  for name in ["Iyer", "Rao"] { ann.send(Server.families.add(id, name)) }
+  id = ann.send(Server.kolams.create("Pongal", grid, :rings, ["Iyer", "Rao"]))
   street = Street { id, ann, bo: joined("bo"), cy: joined("cy") }
   street.bo.send(Server.invitations.accept(street.code_of("Iyer")))
   street.cy.send(Server.invitations.accept(street.code_of("Rao")))

@@ -1,0 +1,42 @@
+// How the organizer gives out sections. None of this alters the drawing.
+import calls
+import server/backend { User }
+import ../share/grid { Grid }
+import ../share/points { Point, is_gap, original }
+import ../share/dividing { even_sections }
+import ./access
+import ./state { Holder, State }
+
+// Replaces all of the sections with even ones.
+export mutation share_out(user: User, edit db: State, kolam_id: Text) {
+  kolam = access.kolam_to_organize(db, user, kolam_id)
+  family_ids = db.families.all().under(kolam_id).keys().map(key => key.1)
+  if family_ids.is_empty() { fail calls.invalid("Add a family first.") }
+
+  for i, section in even_sections(kolam.grid, family_ids.size) {
+    if section.is_empty() {
+      fail calls.invalid("This grid is too small to give {family_ids.size} families a gap each.")
+    }
+
+    for gap in section {
+      db.sections.put((kolam_id, gap.number()), Holder { family_id: family_ids[i] })
+    }
+  }
+}
+
+// Gives a gap and its copies to a family, or to nobody.
+export mutation assign(user: User, edit db: State, kolam_id: Text, gap: Point, family_id: Text?) {
+  kolam = access.kolam_to_organize(db, user, kolam_id)
+  key = (kolam_id, checked_original(kolam.grid, gap).number())
+  if family_id is some(id) {
+    _ = access.family_to_organize(db, user, kolam_id, id)
+    db.sections.put(key, Holder { family_id: id })
+  } else {
+    db.sections.remove(key)
+  }
+}
+
+pub fn checked_original(grid: Grid, gap: Point) -> Point {
+  if not is_gap(grid, gap) { fail calls.invalid("That isn't a gap between two dots.") }
+  original(grid.symmetry, gap)
+}

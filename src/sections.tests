@@ -1,0 +1,68 @@
+import calls { Seen }
+import server/scenarios
+import ../share/points { at }
+import ./families
+import ./kolams
+import ./main { play }
+import ./street { new_street, small_grid }
+
+with scenarios
+
+test "a new kolam is shared out evenly among its families" {
+  play(() => {
+    street = new_street()
+    expect street.family("Iyer").section == [at(-1, -2), at(-2, -1), at(0, -1)]
+    expect street.family("Rao").section == [at(-1, 0), at(-2, 1), at(0, 1), at(-1, 2)]
+  })
+}
+
+test "giving away a copy gives away its original, and takes it from whoever had it" {
+  play(() => {
+    street = new_street()
+    street.ann.send(Server.sections.assign(street.id, at(1, 2), street.family("Iyer").id))
+    street.ann.send(Server.sections.assign(street.id, at(0, 1), none))
+    expect street.family("Iyer").section == [at(-1, -2), at(-2, -1), at(0, -1), at(-1, 2)]
+    expect street.family("Rao").section == [at(-1, 0), at(-2, 1)]
+  })
+}
+
+test "a removed family's gaps are nobody's until they're shared out again" {
+  play(() => {
+    street = new_street()
+    (ann, rao) = (street.ann, street.family("Rao"))
+    ann.send(Server.families.remove(street.id, Seen.of(rao)))
+    expect street.family("Iyer").section.size == 3
+    expect ann.send(Server.sections.assign(street.id, at(0, 1), rao.id)) fails e
+      and e.message == "That family has been removed."
+
+    ann.send(Server.sections.share_out(street.id))
+    expect street.family("Iyer").section.size == 7
+    ann.send(Server.families.remove(street.id, Seen.of(street.family("Iyer"))))
+    expect ann.send(Server.sections.share_out(street.id)) fails e
+      and e.message == "Add a family first."
+  })
+}
+
+test "only the organizer gives out sections, and only real gaps" {
+  play(() => {
+    street = new_street()
+    iyer = street.family("Iyer").id
+    expect street.bo.send(Server.sections.assign(street.id, at(0, 1), iyer)) fails e
+      and e.kind is :forbidden
+    expect street.bo.send(Server.sections.share_out(street.id)) fails e and e.kind is :forbidden
+    for point in [at(0, 0), at(1, 1), at(3, 0)] {
+      expect street.ann.send(Server.sections.assign(street.id, point, iyer)) fails e
+        and e.message == "That isn't a gap between two dots."
+    }
+  })
+}
+
+test "a kolam isn't started with more families than gaps" {
+  play(() => {
+    ann = new_street().ann
+    names = List.filled_by(8, door => state.FamilyName("Door {door}"))
+    expect ann.send(Server.kolams.create("Tiny", small_grid, :rings, names)) fails e
+      and e.message == "This grid is too small to give 8 families a gap each."
+    expect ann.send(Server.kolams.list()).size == 1
+  })
+}
