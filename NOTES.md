@@ -19,7 +19,8 @@ symmetry takes it to.
 4. Saving never undoes another family's work, however out of date the screen was.
 5. The loop count is exact.
 6. A suggested join lowers the count when it's made alone, copies included.
-7. A save never does worse for the count than the screen said it would.
+7. A save that was shown to lower the count does lower it, and no other raises it by more than was
+   shown.
 8. Once a kolam is one line, nobody can break it.
 9. A kolam's grid and symmetry never change, and only a grid that can become one line is accepted.
 

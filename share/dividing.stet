@@ -13,6 +13,8 @@ pub fn even_sections(grid: Grid, count: Size) -> List<List<Point>> {
 }
 
 fn cut(gaps: [Point], count: Size) -> List<List<Point>> {
+  claim terminates
+
   if count <= 1 { return [gaps] }
 
   // Cutting across the longer side keeps the patches from getting thin.

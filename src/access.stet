@@ -4,6 +4,7 @@ import calls
 import sha256
 import server/backend { User }
 import server/private_rows
+import ../share/points { Point }
 import ./state { Family, Kolam, State }
 
 // Someone who is part of a kolam. Only this module can make one.
@@ -32,6 +33,16 @@ pub fn kolam_ids(db: State, user: User) -> List<Text> {
   organized = db.kolams.all_with_key(it => it.organizer, user.id).keys()
   joined = db.memberships.all_with_key(it => it.user, user.id).keys().map(key => key.0)
   (organized + joined.filter(id => not organized.has(id))).sorted().reversed()
+}
+
+pub fn family_to_draw_with(db: State, user: User, kolam_id: Str) -> Text {
+  viewer(db, user, kolam_id).family_id else fail calls.forbidden("Join a family to draw.")
+}
+
+pub fn check_in_section(db: State, family_id: Str, kolam_id: Str, gap: Point) {
+  if db.holder_of(kolam_id, gap) != family_id {
+    fail calls.forbidden("One of those gaps isn't in your family's section, so nothing was saved.")
+  }
 }
 
 pub fn kolam_to_organize(db: State, user: User, kolam_id: Str) -> Kolam {

@@ -93,6 +93,7 @@ fn set_up_kolam(name: Str, organizer: TestClient) -> (Street, Call) {
   }
 
   organizer.send(Server.sections.share_out(id))
+  street.bo.send(street.flipping([at(-1, -2)]))
   rao = street.family("Rao {name}")
   organizer.send(Server.sections.assign(id, at(0, -1), rao.id))
   (street, organizer.new_call(Server.families.remove_member(id, rao.id, rao.members[0].id)))

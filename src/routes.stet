@@ -8,6 +8,7 @@ import ./invitations
 import ./kolams
 import ./people
 import ./reset
+import ./saving
 import ./sections
 import ./state { database }
 
@@ -26,6 +27,7 @@ pub fn add(edit router: backend.Router) {
   kolams.add_routes(edit router)
   people.add_routes(edit router)
   reset.add_routes(edit router)
+  saving.add_routes(edit router)
   sections.add_routes(edit router)
   backend.add_sign_out(edit router, database)
   router.background(() => account_mail.send_codes(database))

@@ -1,5 +1,6 @@
 // What each rule about the saved data means. `State.rules` and `State.invariants` apply them to
 // every change. Each compares the data before and after a change that `user_id` makes.
+import ../share/loops { count_loops }
 import ./state { State }
 
 // ## People
@@ -50,8 +51,35 @@ fn manages(before: State, after: State, user_id: Str, kolam_id: Str) -> Bool {
 
 // ## Drawing
 
-pub fn chooses_only_at_start(before: State, after: State) -> Bool {
-  after.choices.all_changes(before.choices, (key, _, _) => not before.kolams.has(key.0))
+// The organizer lays out a kolam's start, and its choices go when it's deleted. In between, each
+// can only be changed by someone in the family that has that gap.
+pub fn alters_own_section(before: State, after: State, user_id: Str) -> Bool {
+  after.choices.all_changes(before.choices, (key, _, _) => {
+    if not before.kolams.has(key.0) or not after.kolams.has(key.0) { return true }
+    before.sections.get(key) is some(holder)
+      and before.memberships.get((key.0, user_id)) is some(membership)
+      and membership.family_id == holder.family_id
+  })
+}
+
+pub fn only_adds_own_history(before: State, after: State, user_id: Str) -> Bool {
+  after.saves.all_changes(before.saves, (key, old_save, new_save) => {
+    if new_save is some(save) {
+      old_save is none and save.user_id == user_id
+    } else {
+      not after.kolams.has(key.0)
+    }
+  })
+}
+
+pub fn keeps_lines_whole(before: State, after: State) -> Bool {
+  after.choices.all_changes(before.choices, (key, _, _) => {
+    not after.kolams.has(key.0) or not is_one_line(before, key.0) or is_one_line(after, key.0)
+  })
+}
+
+fn is_one_line(db: State, kolam_id: Str) -> Bool {
+  db.kolams.get(kolam_id) is some(kolam) and count_loops(db.drawing(kolam_id, kolam.grid)) == 1
 }
 
 // ## References

@@ -5,8 +5,9 @@ import server/members
 import server/private_rows { Private }
 import server/saved_state
 import server/store
-import ../share/drawing { Choice, Drawing }
+import ../share/drawing { Change, Choice, Drawing }
 import ../share/grid { Grid }
+import ../share/outcome { Outcome }
 import ../share/points { Point, originals }
 import ../share/dividing { most_families }
 import ./roles { Role }
@@ -67,6 +68,9 @@ pub InvitationIndexes is store.Indexes<(Text, Text), Private<Invitation>> {
   }
 }
 
+// `family` is the name that the family had then, since it may have been removed.
+pub data Save { user_id: Text, family: Text, at: Moment, changes: List<Change>, outcome: Outcome }
+
 pub type State {
   // By user id. Show these to others, and not email addresses.
   pub names: store.Table<Text, UserName> = store.Table(),
@@ -87,6 +91,9 @@ pub type State {
   // turns there.
   pub sections: store.Table<(Text, Int), Holder, store.InMemory, HolderIndexes> = store.Table(),
   pub choices: store.Table<(Text, Int), Choice> = store.Table(),
+
+  // By kolam, and then in order.
+  pub saves: store.Table<(Text, Text), Save> = store.Table(),
 }
 
 pub State is store.Tables
@@ -120,6 +127,7 @@ pub State is saved_state.Stored {
       memberships: _,
       sections: _,
       choices: _,
+      saves: _,
     } = after
 
     user_id = copy tx.user_id
@@ -150,7 +158,19 @@ pub State is saved_state.Stored {
     )
     proved require kept_families
 
-    tx.guard_rule("choices are only made at the start", rules.chooses_only_at_start(before, after))
+    kept_sections = tx.keeps_rule(
+      "a family can alter only its own section",
+      rules.alters_own_section(before, after, user_id),
+    )
+    proved require kept_sections
+
+    kept_history = tx.keeps_rule(
+      "the history says who saved, and is never rewritten",
+      rules.only_adds_own_history(before, after, user_id),
+    )
+    proved require kept_history
+
+    tx.guard_rule("one line stays one line", rules.keeps_lines_whole(before, after))
   }
 
   fn invariants(before: State, after: State, edit checks: saved_state.Checks) {

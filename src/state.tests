@@ -1,9 +1,25 @@
 // These tests break each rule in `State.rules` on purpose. The mutations never do, so nothing else
 // would notice if a rule were weakened or removed.
+import ../share/joins
 
 fn kolam_of(organizer_id: Str) -> Kolam {
   grid = Grid { shape: :rectangle, columns: 3, rows: 3, symmetry: :mirror }
   Kolam { title: "Pongal", organizer_id, grid }
+}
+
+// The number of the one gap that this member's family has.
+fn gap_of(member: Str) -> Int {
+  Point { x: -1, y: if member == "bo" { -2 } else { 2 } }.number()
+}
+
+fn save_by(user_id: Str) -> Save {
+  Save {
+    user_id,
+    family: "Iyer",
+    at: Moment.epoch(),
+    changes: [],
+    outcome: Outcome { before: 9, after: 7 },
+  }
 }
 
 // Returns whether the rules let `user_id` make this edit, starting from a State in which Ann
@@ -13,9 +29,11 @@ fn is_allowed(user_id: Str, role: Int = 0, make_edit: fn(edit State)) -> Bool {
   before.kolams.insert("k", kolam_of("ann"))
   for number, member in ["bo", "cy"] {
     before.families.insert(("k", "{number + 1}"), Family { name: "{member}'s", number: number + 1 })
+    before.sections.insert(("k", gap_of(member)), Holder { family_id: "{number + 1}" })
     before.memberships.insert(("k", member), Membership { family_id: "{number + 1}" })
   }
 
+  before.saves.insert(("k", "1"), save_by("bo"))
   var after = copy before, tx = saved_state.fake_tx(user_id, Moment.epoch(), role)
   make_edit(edit after)
   saved_state.run_rules(before, after, edit tx)
@@ -63,4 +81,30 @@ test "people join by themselves, and only the organizer can remove someone else"
 test "only the organizer gives out sections" {
   (user, holder) = (each("ann", "bo"), Holder { family_id: "1" })
   expect is_allowed(user, current => current.sections.put(("k", 0), holder)) == (user == "ann")
+}
+
+test "a family can alter only its own section, and the organizer can alter none" {
+  (user, holder) = (each("ann", "bo", "cy", "di"), each("bo", "cy"))
+  is_let = is_allowed(user, current => current.choices.put(("k", gap_of(holder)), :cross))
+  expect is_let == (user == holder)
+  expect not is_allowed(user, current => current.choices.put(("k", 0), :cross))
+}
+
+test "the history says who saved, and is never rewritten" {
+  expect is_allowed("bo", current => current.saves.put(("k", "2"), save_by("bo")))
+  expect not is_allowed("cy", current => current.saves.put(("k", "2"), save_by("bo")))
+  expect not is_allowed("cy", current => current.saves.put(("k", "1"), save_by("cy")))
+  expect not is_allowed(each("ann", "bo"), current => current.saves.remove(("k", "1")))
+}
+
+test "one line stays one line" {
+  var before = State {}
+  before.kolams.insert("k", kolam_of("ann"))
+  for gap in joins.one_line(kolam_of("ann").grid).crossings() {
+    before.choices.put(("k", gap.number()), :cross)
+  }
+
+  var after = copy before
+  after.choices.put(("k", gap_of("bo")), :turn)
+  expect not rules.keeps_lines_whole(before, after) and rules.keeps_lines_whole(after, before)
 }

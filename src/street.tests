@@ -1,10 +1,16 @@
 // The kolam that most scenes begin with. Ann organizes it, Bo is an Iyer and Cy is a Rao.
+import calls { ExportCall }
 import server/scenarios { TestClient }
+import ../share/drawing { Drawing }
 import ../share/grid { Grid }
+import ../share/loops { count_loops }
+import ../share/outcome { Outcome }
+import ../share/points { Point, at }
 import ./account { joined }
 import ./families { ShownFamily }
 import ./invitations
 import ./kolams { ShownKolam }
+import ./saving
 
 // Nine dots. The Iyers get the gaps at (-1, -2), (-2, -1) and (0, -1), and the Raos get those at
 // (-1, 0), (-2, 1), (0, 1) and (-1, 2).
@@ -30,4 +36,24 @@ pub fn Street.family(self, name: Str) -> ShownFamily {
 pub fn Street.code_of(self, name: Str) -> Text {
   (codes, family) = (@ann.send(Server.invitations.codes(@id)), @family(name))
   copy (codes.first_where(it => it.family_id == family.id) else panic("no code")).code
+}
+
+pub fn Street.drawing(self) -> Drawing {
+  kolam = @shown()
+  Drawing(kolam.grid, kolam.crossings)
+}
+
+// The call that would flip these gaps, from a screen that shows the kolam as it is now.
+pub fn Street.flipping(self, gaps: [Point]) -> ExportCall<()> {
+  drawing = @drawing()
+  changes = gaps.map(gap => drawing.flip_at(gap))
+  shown = Outcome { before: count_loops(drawing), after: count_loops(drawing.after_all(changes)) }
+  Server.saving.save(@id, changes, shown)
+}
+
+// Makes the small grid one line. The Iyers join the top row to the middle dot, and the Raos do the
+// rest.
+pub fn Street.finish(self) {
+  @bo.send(@flipping([at(-1, -2), at(0, -1)]))
+  @cy.send(@flipping([at(-1, 0), at(0, 1), at(-1, 2)]))
 }

@@ -1,0 +1,103 @@
+import tasks
+import server/scenarios { kill, start }
+import ../share/points { at }
+import ./account { joined }
+import ./main { play }
+import ./sections
+import ./street { Street, new_street }
+
+with scenarios
+
+// Each save's family and the count that it left, oldest first.
+fn story(street: Street) -> List<Text> {
+  saves = street.ann.send(Server.saving.history(street.id))
+  saves.reversed().map(it => "{it.family} {it.outcome.after}")
+}
+
+test "a save from an old screen leaves another family's work as it is" {
+  play(() => {
+    street = new_street()
+    from_old_screen = street.flipping([at(-1, 2)])
+    street.bo.send(street.flipping([at(1, -2)]))  // This is a copy, which is theirs too.
+    street.cy.send(from_old_screen)
+    expect street.shown().crossings == [at(-1, -2), at(-1, 2)]
+    expect story(street) == ["Iyer 7", "Rao 5"]
+  })
+}
+
+test "two families who save at the same moment both keep their work" {
+  play(() => {
+    street = new_street()
+    (top, bottom) = (street.flipping([at(-1, -2)]), street.flipping([at(-1, 2)]))
+    simulate(only: [], () => {
+      _ = tasks.all(() => street.bo.send(top), () => street.cy.send(bottom))
+      expect street.shown().crossings == [at(-1, -2), at(-1, 2)]
+    })
+  })
+}
+
+test "nothing is saved if any gap is outside the family's section" {
+  play(() => {
+    street = new_street()
+    for theirs in [at(-1, 2), at(1, 2)] {
+      expect street.bo.send(street.flipping([at(-1, -2), theirs])) fails e
+        and e.message == "One of those gaps isn't in your family's section, so nothing was saved."
+    }
+
+    expect street.bo.send(street.flipping([at(-3, 0)])) fails e and e.kind is :invalid
+    expect street.ann.send(street.flipping([at(-1, -2)])) fails e
+      and e.message == "Join a family to draw."
+    expect joined("di").send(street.flipping([at(-1, -2)])) fails e and e.kind is :not_found
+    expect street.shown().crossings.is_empty() and story(street).is_empty()
+  })
+}
+
+test "a gap that has changed hands keeps its choice, and its old family can't alter it" {
+  play(() => {
+    street = new_street()
+    street.bo.send(street.flipping([at(-1, -2)]))
+    street.ann.send(Server.sections.assign(street.id, at(-1, -2), street.family("Rao").id))
+    expect street.bo.send(street.flipping([at(-1, -2)])) fails e and e.kind is :forbidden
+    expect street.shown().crossings == [at(-1, -2)]
+  })
+}
+
+test "a join is refused once another family's save has spoiled it" {
+  play(() => {
+    street = new_street()
+    street.bo.send(street.flipping([at(-1, -2), at(0, -1)]))
+
+    // Each of these takes in the two side dots, so whichever comes second has nothing to join.
+    (from_above, from_the_middle) = (street.flipping([at(-2, -1)]), street.flipping([at(-1, 0)]))
+    street.bo.send(from_above)
+    expect street.cy.send(from_the_middle) fails e and e.message.contains("from 4 to 4")
+    expect story(street) == ["Iyer 6", "Iyer 4"]
+
+    street.cy.send(street.flipping([at(-1, 0)]))  // Once they've seen that, they may still want it.
+    expect story(street) == ["Iyer 6", "Iyer 4", "Rao 4"]
+  })
+}
+
+test "once it's one line, it can be reshaped but not broken" {
+  play(() => {
+    street = new_street()
+    street.finish()
+    expect street.bo.send(street.flipping([at(-1, -2)])) fails e
+      and e.message == "The kolam is one line now, and these changes would break it."
+
+    street.bo.send(street.flipping([at(-1, -2), at(-2, -1)]))
+    expect story(street) == ["Iyer 6", "Rao 1", "Iyer 1"]
+  })
+}
+
+test "the same choice is saved once, and outlasts a restart" {
+  play(() => {
+    street = new_street()
+    joining = street.flipping([at(-1, -2)])
+    street.bo.send(joining)
+    kill()
+    start([])
+    street.bo.send(joining)
+    expect street.shown().crossings == [at(-1, -2)] and story(street) == ["Iyer 7"]
+  })
+}
