@@ -29,6 +29,16 @@ h2 { font-size: 1.25rem }
 .dots { stroke: var(--flour); stroke-width: 2.8 }
 .loop { stroke-width: 1.5 }
 
+/* A kolam, with a panel beside it */
+.workspace { display: grid; grid-template-columns: minmax(0, 1fr); gap: 1.5rem 2.5rem; align-items: start }
+.workspace > figure { margin: 0 }
+.workspace figcaption { margin-top: .75rem; text-align: center }
+.workspace .floor svg { max-height: max(22rem, 100dvh - 18rem) }
+@media (min-width: 56rem) {
+  .workspace { grid-template-columns: minmax(0, 1fr) 23rem }
+  .workspace > figure { position: sticky; top: 4.5rem }
+}
+
 /* The home screen */
 .kolam-cards {
   display: grid;

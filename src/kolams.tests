@@ -1,5 +1,7 @@
 import test_tabs { css }
 import server/scenarios { anonymous }
+import ../share/drawing { Drawing }
+import ../share/picture { drawn_loops }
 import ./account { joined }
 import ./main { play }
 import ./street { small_grid }
@@ -26,5 +28,46 @@ test "the server refuses a grid that can't become one line" with scenarios {
       "\{\"title\":\"Pongal\",\"grid\":{grid},\"start\":\"rings\",\"family_names\":[]}",
     )
     expect reply.contains("That grid can't become one line.")
+  })
+}
+
+test "an organizer gets the kolam that they previewed" with scenarios, test_tabs {
+  play(() => {
+    ann = joined("ann")
+    tab = ann.open_tab("/")
+    tab.click("Start a kolam")
+    tab.type("Title", "Pongal")
+    tab.type("Dots each way", "7")
+    tab.click("Shuffle")
+    tab.type(css("textarea"), "Iyer\n\n Rao ")
+    previewed = tab.attribute(css(".loop:nth-of-type(2)"), "d")
+    tab.click("Lay the dots")
+
+    kolam = ann.send(Server.kolams.show(ann.send(Server.kolams.list())[0].id))
+    expect kolam.grid == Grid { shape: :diamond, columns: 7, rows: 7, symmetry: :quarter_turn }
+    expect kolam.families.map(it => "{it.name} {it.section.size}") == ["Iyer 4", "Rao 5"]
+    expect previewed == drawn_loops(Drawing(kolam.grid, kolam.crossings))[0].path
+  })
+}
+
+test "the form says why a grid or a list of families won't do" with scenarios, test_tabs {
+  play(() => {
+    tab = joined("ann").open_tab("/new")
+    tab.click("Rectangle")
+    tab.click("Plain rings")
+    tab.type("Symmetry", "Half turn")
+    tab.type("Dots across", "4")
+    expect tab.is_visible("28 dots, 28 loops, and 23 choices to share out")
+    tab.type("Dots down", "6")
+    expect tab.is_visible(
+      "With this symmetry, one line needs an odd number of dots across or down."
+    )
+    expect tab.is_disabled("Lay the dots")
+
+    tab.type("Dots down", "5")
+    tab.type("Title", "Pongal")
+    tab.type(css("textarea"), "Iyer\niyer")
+    tab.click("Lay the dots")
+    expect tab.is_visible("This kolam already has a family called Iyer.")
   })
 }

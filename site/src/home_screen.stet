@@ -1,4 +1,5 @@
 // The kolams that someone organizes or draws in.
+import icons { Icon }
 import ../../share/drawing { Drawing }
 import ../../share/loops { count_loops }
 import ../../src/kolams
@@ -9,8 +10,16 @@ view HomeScreen() at "/" in Shell {
   live listed = await Server.kolams.list()
 
   <main class="flow">
-    <header><h1>"Your kolams"</h1></header>
-    if @listed.is_empty() { <div class="empty"><h2>"No kolams yet"</h2></div> }
+    <header>
+      <h1>"Your kolams"</h1>
+      <a class="button primary" href="/new"><Icon name={icons.plus}/>"Start a kolam"</a>
+    </header>
+    if @listed.is_empty() {
+      <div class="empty">
+        <h2>"No kolams yet"</h2>
+        <p>"To join one, open the link that its organizer sent your family. Or start your own."</p>
+      </div>
+    }
     <ul class="kolam-cards">
       for kolam in @listed { <KolamCard kolam={kolam}/> }
     </ul>
