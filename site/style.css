@@ -21,22 +21,66 @@ h2 { font-size: 1.25rem }
 .floor {
   background: radial-gradient(circle, #52231c, var(--floor) 85%);
   border-radius: var(--radius);
-  padding: 4%;
+  padding: 1rem;
   print-color-adjust: exact;
 }
 .floor svg { display: block; width: 100%; height: auto }
 .lines { fill: none; stroke-linecap: round; stroke-linejoin: round; pointer-events: none }
 .dots { stroke: var(--flour); stroke-width: 2.8 }
-.loop { stroke-width: 1.5 }
+.loop { stroke-width: 1.5; transition: opacity .2s }
+.loop.faded { opacity: .15 }
 
 /* A kolam, with a panel beside it */
 .workspace { display: grid; grid-template-columns: minmax(0, 1fr); gap: 1.5rem 2.5rem; align-items: start }
 .workspace > figure { margin: 0 }
 .workspace figcaption { margin-top: .75rem; text-align: center }
-.workspace .floor svg { max-height: max(22rem, 100dvh - 18rem) }
+.workspace .floor svg { max-height: max(22rem, 100dvh - 16rem) }
 @media (min-width: 56rem) {
   .workspace { grid-template-columns: minmax(0, 1fr) 23rem }
   .workspace > figure { position: sticky; top: 4.5rem }
+}
+
+.panel { display: grid; gap: 1.25rem }
+.panel section { display: grid; gap: .6rem; margin: 0; padding: 0; border: 0 }
+.panel section ~ section { padding-top: 1.25rem; border-top: 1px solid var(--border) }
+
+.kolam-header { align-items: end; overflow-wrap: anywhere }
+.kolam-header nav { display: flex; gap: .25rem; padding: .2rem; border-radius: 2rem; background: var(--muted) }
+.kolam-header nav a { padding: .45rem 1rem; border-radius: 2rem; color: inherit; font-weight: 500; text-decoration: none }
+.kolam-header nav a[aria-current] { background: var(--primary); color: var(--primary-foreground) }
+
+/* The board */
+.board .zoomable-frame { border-radius: var(--radius); background: var(--floor) }
+.gap { fill: transparent; outline: none }
+.gap.enabled { cursor: pointer }
+.my-copies, .my-section { fill: var(--flour); fill-opacity: .1; stroke: var(--floor); stroke-width: .6 }
+.unsaved { fill: var(--turmeric); fill-opacity: .3 }
+.pointed { fill: none; stroke: var(--turmeric); stroke-width: .7; stroke-linejoin: round }
+
+.loop-count h2 { font-size: 2.75rem; line-height: 1 }
+.swatches { display: flex; flex-wrap: wrap; gap: .35rem; align-items: center }
+.swatches button {
+  width: 1.9rem;
+  height: 1.9rem;
+  min-height: 0;
+  border-radius: 50%;
+  background: radial-gradient(circle closest-side, var(--floor) 42%, currentColor 48% 66%, var(--floor) 72%);
+}
+.swatches [aria-pressed=true] { outline: 2px solid var(--primary-text); outline-offset: 1px }
+
+.save-bar {
+  display: flex;
+  gap: .5rem;
+  align-items: center;
+  padding: .75rem 1rem;
+  border: 1px solid var(--turmeric);
+  border-radius: var(--radius);
+  background: color-mix(in srgb, var(--turmeric) 16%, var(--card));
+}
+.save-bar p { display: grid; flex: 1 }
+@media (max-width: 56rem) {
+  .save-bar { position: fixed; inset: auto .75rem .75rem; z-index: 5; box-shadow: 0 4px 24px #0004 }
+  .panel { padding-bottom: 5rem }
 }
 
 /* The home screen */

@@ -1,7 +1,7 @@
 import test_tabs { css }
 import server/scenarios { anonymous }
 import ../share/drawing { Drawing }
-import ../share/picture { drawn_loops }
+import ../share/paths { drawn_loops }
 import ./account { joined }
 import ./main { play }
 import ./street { small_grid }

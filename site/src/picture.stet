@@ -1,7 +1,7 @@
 // A kolam as it looks on the floor.
 import ../../share/drawing { Drawing }
 import ../../share/grid { Grid }
-import ../../share/picture { DrawnLoop, dots_path, drawn_loops, view_box }
+import ../../share/paths { DrawnLoop, dots_path, drawn_loops, view_box }
 import ../../share/points { dots }
 
 pub fn describe_count(loops: Int) -> Text {
@@ -22,14 +22,15 @@ pub view Picture(drawing: Drawing) {
   </div>
 }
 
-// The dots and the loops, for inside an <svg>.
-pub view Lines(grid: Grid, loops: List<DrawnLoop>) {
+// The dots and the loops, for inside an <svg>. If one loop is `picked`, the others fade.
+pub view Lines(grid: Grid, loops: List<DrawnLoop>, picked: Int? = none) {
   <g class="lines">
     <path class="dots" d={dots_path(dots(grid))}/>
     for i, drawn in loops key i {
       color = drawn.color
       <path
         class="loop"
+        class.faded={picked is some(chosen) and chosen != i and chosen < loops.size}
         d={drawn.path}
         stroke="hsl({color.hue} {color.saturation}% {color.lightness}%)"
       />

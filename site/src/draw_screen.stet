@@ -1,0 +1,117 @@
+// Where a family tries out choices, and saves them.
+import router
+import widgets/toasts
+import ../../share/drawing { Change, Drawing }
+import ../../share/loops { count_loops }
+import ../../share/outcome { Outcome, outcome_refusal }
+import ../../share/paths { drawn_loops, tiles_path }
+import ../../share/points { Point }
+import ../../src/kolams { ShownKolam }
+import ../../src/saving
+import ./board { Board, with_copies }
+import ./wayfinding { gap_name }
+import ./kolam_layout { KolamLayout, holder_of, my_family }
+import ./loop_count { LoopCount }
+import ./picture { Lines, describe_count }
+
+view DrawScreen(id: Text) at "/kolams/{id}" in KolamLayout {
+  live kolam = await Server.kolams.show(id)
+  live grid = @kolam.grid
+  live section = my_family(@kolam)?.section else []
+  live saved = Drawing(@grid, @kolam.crossings)
+
+  // The draft is only this person's changes, and is laid over whatever has been saved meanwhile.
+  var draft: List<Change> = []
+  live unsaved = @draft.filter(it => @section.has(it.gap) and @saved.choice_at(it.gap) != it.choice)
+  live drawing = @saved.after_all(@unsaved)
+  live loops = drawn_loops(@drawing)
+
+  var pointed: Point? = none
+  var picked_loop: Int? = none
+
+  // Otherwise a change that has been saved would come back if a relative later reversed it.
+  task forget_settled {
+    restart on @unsaved
+    if @draft != @unsaved { @draft = @unsaved }
+  }
+
+  task protect_draft {
+    run while not @unsaved.is_empty()
+    await router.ask_before_leaving("Leave without saving your changes?")
+  }
+
+  fn try_change(change: Change) {
+    if not @section.has(change.gap) { return toasts.show(whose(@kolam, change.gap)) }
+    @draft = @unsaved.filter(it => it.gap != change.gap) + [change]
+    @picked_loop = none
+  }
+
+  <div class="workspace">
+    <figure>
+      <Board
+        grid={@grid}
+        enabled={@section}
+        pressed={@drawing.crossings()}
+        pointed={edit @pointed}
+        on.press={try_change(@drawing.flip_at(value))}
+      >
+        <path class="my-copies" d={tiles_path(with_copies(@grid, @section))}/>
+        <path class="my-section" d={tiles_path(@section)}/>
+        <path class="unsaved" d={tiles_path(with_copies(@grid, @unsaved.map(it => it.gap)))}/>
+        <Lines grid={@grid} loops={@loops} picked={@picked_loop}/>
+      </Board>
+      <figcaption class="muted">{caption(@kolam, @drawing, @pointed)}</figcaption>
+    </figure>
+    <div class="panel">
+      <LoopCount loops={@loops} is_saved={@unsaved.is_empty()} picked={edit @picked_loop}/>
+      if not @unsaved.is_empty() {
+        outcome = Outcome { before: count_loops(@saved), after: @loops.size }
+        <SaveBar id={id} changes={@unsaved} outcome={outcome} on.discard={@draft = []}/>
+      }
+    </div>
+  </div>
+}
+
+fn whose(kolam: ShownKolam, gap: Point) -> Text {
+  family = holder_of(kolam, gap) else return "That gap hasn't been given to a family yet."
+  if kolam.my_family_id == family.id {
+    "That gap is yours."
+  } else {
+    "That gap is for {family.name}."
+  }
+}
+
+fn caption(kolam: ShownKolam, drawing: Drawing, pointed: Point?) -> Text {
+  if pointed is some(gap) {
+    verb = if drawing.choice_at(gap) is :cross { "crosses" } else { "turns away" }
+    return "The line {verb} in {gap_name(kolam.grid, gap)}. {whose(kolam, gap)}"
+  }
+
+  family = my_family(kolam) else return "You're watching. To draw, join a family."
+  if family.section.is_empty() {
+    return "{family.name} has no section yet. Ask {kolam.organizer} for one."
+  }
+
+  "The lit tiles are for {family.name}. Press one to make the line cross or turn away."
+}
+
+view SaveBar(id: Text, changes: List<Change>, outcome: Outcome, on.discard) {
+  live refusal = outcome_refusal(outcome, outcome)
+
+  <div class="save-bar">
+    <p role="status">
+      <strong>{changes.size.with_noun("unsaved change", "unsaved changes")}</strong>
+      <small>
+        {@refusal else "{describe_count(outcome.before)} → {describe_count(outcome.after)}"}
+      </small>
+    </p>
+    <button class="ghost" on.click={on.discard()}>"Discard"</button>
+    <button
+      class="primary"
+      disabled={@refusal is not none}
+      on.click={await Server.saving.save(id, changes, outcome)}
+    >
+      "Save"
+    </button>
+  </div>
+}

@@ -1,0 +1,36 @@
+// What a kolam's screens share.
+import router
+import ../../share/points { Point, original }
+import ../../src/families { ShownFamily }
+import ../../src/kolams { ShownKolam }
+import ./layout { Shell }
+
+pub view KolamLayout(id: Text, children: view()) at "/kolams/{id}" in Shell {
+  live kolam = await Server.kolams.show(id)
+  live screen = router.segments().get(2) else ""
+
+  <title>{@kolam.title}</title>
+  <main class="flow">
+    <header class="kolam-header">
+      <hgroup>
+        <h1>{@kolam.title}</h1>
+        <p>"{@kolam.grid.summary()} · Organized by {@kolam.organizer}"</p>
+      </hgroup>
+      <nav aria-label="This kolam">
+        <a href="/kolams/{id}" aria-current={if @screen == "" { "page" }}>
+          "Draw"
+        </a>
+      </nav>
+    </header>
+    children()
+  </main>
+}
+
+pub fn my_family(kolam: ShownKolam) -> ShownFamily? {
+  kolam.families.first_where(family => kolam.my_family_id == family.id)
+}
+
+// The family whose section has this gap, or has it as a copy.
+pub fn holder_of(kolam: ShownKolam, gap: Point) -> ShownFamily? {
+  kolam.families.first_where(family => family.section.has(original(kolam.grid.symmetry, gap)))
+}

@@ -1,0 +1,122 @@
+// Drawing through the page.
+import test_tabs { BrowserTab, css }
+import server/scenarios { becomes_true, wait }
+import ../share/points { at }
+import ./account { joined }
+import ./main { play }
+import ./sections
+import ./street { new_street }
+import ./saving
+
+with scenarios, test_tabs
+
+const top_left = "row 1, between dots 1 and 2"
+const top_right = "row 1, between dots 2 and 3"
+const bottom_left = "row 3, between dots 1 and 2"
+
+// The count, once it's been checked against the number of loops that are drawn.
+fn count_shown(tab: BrowserTab) -> Int {
+  drawn = tab.count(css(".board .loop"))
+  expect tab.texts(css(".loop-count h2")) == [if drawn == 1 { "One line" } else { "{drawn} loops" }]
+  drawn
+}
+
+test "a change and its copy show at once, and others see them once they're saved" {
+  play(() => {
+    street = new_street()
+    (bo, cy) =
+      (street.bo.open_tab("/kolams/{street.id}"), street.cy.open_tab("/kolams/{street.id}"))
+    bo.click(top_right)
+    expect bo.attribute(top_left, "aria-pressed") == "true" and bo.is_visible("9 loops → 7 loops")
+    expect count_shown(bo) == 7 and count_shown(cy) == 9
+
+    bo.click("Save")
+    expect not bo.is_visible("Save") and count_shown(bo) == 7
+    expect becomes_true(2s, () => count_shown(cy) == 7)
+  })
+}
+
+test "a draft is laid over another family's save, and doesn't undo it" {
+  play(() => {
+    street = new_street()
+    cy = street.cy.open_tab("/kolams/{street.id}")
+    cy.click(bottom_left)
+    street.bo.send(street.flipping([at(-1, -2)]))
+    expect becomes_true(2s, () => cy.is_visible("7 loops → 5 loops"))
+    wait(1s)
+    cy.click("Save")
+    expect street.shown().crossings == [at(-1, -2), at(-1, 2)]
+  })
+}
+
+test "a change can be taken back or discarded, and goes if its gap changes hands" {
+  play(() => {
+    street = new_street()
+    bo = street.bo.open_tab("/kolams/{street.id}")
+    bo.click(top_left)
+    bo.click(top_right)
+    expect not bo.is_visible("Save")
+    bo.click(top_left)
+    bo.click("Discard")
+    expect count_shown(bo) == 9
+
+    bo.click(top_left)
+    street.ann.send(Server.sections.assign(street.id, at(-1, -2), none))
+    expect becomes_true(2s, () => count_shown(bo) == 9)
+    bo.click(top_left)
+    expect bo.is_visible("That gap hasn't been given to a family yet.")
+  })
+}
+
+test "only the family's own gaps are lit, and pressing another says whose it is" {
+  play(() => {
+    street = new_street()
+    bo = street.bo.open_tab("/kolams/{street.id}")
+    expect bo.count(css(".gap")) == 12 and bo.count(css(".gap.enabled")) == 5
+    bo.click(bottom_left)
+    expect bo.is_visible("That gap is for Rao.") and count_shown(bo) == 9
+    expect street.ann.open_tab("/kolams/{street.id}").count(css(".gap.enabled")) == 0
+    expect joined("di")
+      .open_tab("/kolams/{street.id}")
+      .is_visible("That kolam has been deleted, or you aren't part of it.")
+  })
+}
+
+test "the board works by the keys, and a swatch picks out one loop" {
+  play(() => {
+    street = new_street()
+    bo = street.bo.open_tab("/kolams/{street.id}")
+    bo.press_in(top_left, "down")
+    expect bo.is_visible(
+      "The line turns away in column 2, between dots 1 and 2. That gap is yours."
+    )
+    bo.press("enter")
+    expect count_shown(bo) == 8
+    bo.click("Follow loop 1")
+    expect bo.count(css(".loop.faded")) == 7
+  })
+}
+
+test "a save whose reply is lost is made once" {
+  play(() => {
+    street = new_street()
+    bo = street.bo.open_tab("/kolams/{street.id}")
+    bo.click(top_left)
+    bo.set_network(:lost_reply(1), only: "/_calls/saving/save")
+    bo.click("Save")
+    expect becomes_true(30s, () => not bo.is_visible("Save"))
+    expect count_shown(bo) == 7 and street.bo.send(Server.saving.history(street.id)).size == 1
+  })
+}
+
+test "a change that would break the finished line can't be saved" {
+  play(() => {
+    street = new_street()
+    street.finish()
+    bo = street.bo.open_tab("/kolams/{street.id}")
+    expect count_shown(bo) == 1
+    bo.click(top_left)
+    expect bo.is_disabled("Save")
+    expect bo.is_visible("The kolam is one line now, and these changes would break it.")
+  })
+}
