@@ -68,6 +68,25 @@ h2 { font-size: 1.25rem }
 }
 .swatches [aria-pressed=true] { outline: 2px solid var(--primary-text); outline-offset: 1px }
 
+.hints ol { display: grid; margin: 0; padding: 0; list-style: none; outline: none }
+.hints li { display: flex; gap: .75rem; align-items: center; margin: 0 -.5rem; padding: .45rem .5rem; border-radius: var(--radius) }
+.hints li:hover { background: var(--muted) }
+.hints li > div { display: grid; flex: 1 }
+.hints .badge { max-width: 7rem; white-space: normal; overflow-wrap: anywhere }
+.hint-number {
+  display: grid;
+  place-items: center;
+  flex: none;
+  width: 1.6rem;
+  height: 1.6rem;
+  border-radius: 50%;
+  background: var(--turmeric);
+  color: var(--floor);
+  font-weight: 700;
+}
+.hint-marker circle { fill: var(--turmeric); stroke: var(--floor); stroke-width: .6 }
+.board text { fill: var(--floor); font-size: 4.6px; font-weight: 700; text-anchor: middle; dominant-baseline: central }
+
 .save-bar {
   display: flex;
   gap: .5rem;

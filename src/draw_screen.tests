@@ -120,3 +120,53 @@ test "a change that would break the finished line can't be saved" {
     expect bo.is_visible("The kolam is one line now, and these changes would break it.")
   })
 }
+
+test "a family is offered its own joins, and trying one gives the count that it promised" {
+  play(() => {
+    street = new_street()
+    bo = street.bo.open_tab("/kolams/{street.id}")
+    expect bo.texts(css(".hints strong"))
+      == ["Cross → 7 loops", "Cross → 7 loops", "Cross → 8 loops"]
+    expect bo.texts(css(".hints small"))[2] == "In column 2, between dots 1 and 2"
+    expect bo.attribute(css(".hint-marker", text: "3"), "transform") == "translate(0 -10)"
+    expect bo.is_visible("Joins open now: Iyer (3), Rao (4)")
+
+    bo.click("Try 3")
+    expect count_shown(bo) == 8 and bo.is_visible("Joins open now: Iyer (2), Rao (4)")
+    bo.click("Show suggestions")
+    expect bo.count(css(".hints, .hint-marker")) == 0
+  })
+}
+
+test "a family that has no joins left is shown whose turn it is" {
+  play(() => {
+    street = new_street()
+    street.bo.send(street.flipping([at(-1, -2), at(-2, -1), at(0, -1)]))
+    street.ann.send(Server.sections.assign(street.id, at(0, 1), none))
+    bo = street.bo.open_tab("/kolams/{street.id}")
+    expect bo.texts(css(".hints .badge")) == ["Rao", "Rao", "Not given out"]
+    expect bo.is_visible("Joins open now: Rao (2), not given out (1)")
+      and not bo.is_visible("Try 1")
+  })
+}
+
+test "where no single change helps, a detour is offered and isn't called a join" {
+  play(() => {
+    street = new_street()
+
+    // A band of eight dots has two loops, and here the middle dot hangs from it.
+    street.bo.send(street.flipping([at(-1, -2), at(-2, -1), at(0, -1)]))
+    street.cy.send(street.flipping([at(-2, 1), at(-1, 2)]))
+    cy = street.cy.open_tab("/kolams/{street.id}")
+    expect cy.is_visible("Take a detour") and not cy.is_visible("Suggested joins")
+    expect cy.texts(css(".hints strong")) == ["Turn away → 2 loops", "Cross → One line"]
+    expect cy.texts(css(".hints .badge")) == ["Iyer", "Rao"]
+
+    street.bo.send(street.flipping([at(-1, -2)]))
+    expect becomes_true(2s, () => cy.is_visible("Suggested joins"))
+    wait(1s)
+    cy.click("Try 1")
+    cy.click("Save")
+    expect count_shown(cy) == 1 and cy.count(css(".hints")) == 0
+  })
+}

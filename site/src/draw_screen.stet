@@ -8,8 +8,9 @@ import ../../share/paths { drawn_loops, tiles_path }
 import ../../share/points { Point }
 import ../../src/kolams { ShownKolam }
 import ../../src/saving
-import ./board { Board, with_copies }
+import ./board { Board, Marker, with_copies }
 import ./wayfinding { gap_name }
+import ./hints { HintList, hints_for }
 import ./kolam_layout { KolamLayout, holder_of, my_family }
 import ./loop_count { LoopCount }
 import ./picture { Lines, describe_count }
@@ -25,7 +26,9 @@ view DrawScreen(id: Text) at "/kolams/{id}" in KolamLayout {
   live unsaved = @draft.filter(it => @section.has(it.gap) and @saved.choice_at(it.gap) != it.choice)
   live drawing = @saved.after_all(@unsaved)
   live loops = drawn_loops(@drawing)
+  live hints = hints_for(@drawing, @section)
 
+  var shows_hints = true
   var pointed: Point? = none
   var picked_loop: Int? = none
 
@@ -59,6 +62,11 @@ view DrawScreen(id: Text) at "/kolams/{id}" in KolamLayout {
         <path class="my-section" d={tiles_path(@section)}/>
         <path class="unsaved" d={tiles_path(with_copies(@grid, @unsaved.map(it => it.gap)))}/>
         <Lines grid={@grid} loops={@loops} picked={@picked_loop}/>
+        if @shows_hints {
+          for i, move in @hints.listed key i {
+            <Marker class="hint-marker" gap={move.change.gap} text="{i + 1}"/>
+          }
+        }
       </Board>
       <figcaption class="muted">{caption(@kolam, @drawing, @pointed)}</figcaption>
     </figure>
@@ -67,6 +75,19 @@ view DrawScreen(id: Text) at "/kolams/{id}" in KolamLayout {
       if not @unsaved.is_empty() {
         outcome = Outcome { before: count_loops(@saved), after: @loops.size }
         <SaveBar id={id} changes={@unsaved} outcome={outcome} on.discard={@draft = []}/>
+      }
+      if @loops.size > 1 {
+        if @shows_hints {
+          <HintList
+            kolam={@kolam}
+            hints={@hints}
+            pointed={edit @pointed}
+            on.try={try_change(value)}
+          />
+        }
+        <label>
+          <input type="checkbox" role="switch" checked={edit @shows_hints}/>"Show suggestions"
+        </label>
       }
     </div>
   </div>

@@ -1,0 +1,73 @@
+// The joins that are suggested, or a detour if there are none.
+import ../../share/drawing { Change, Drawing }
+import ../../share/joins { Move, detour, joins }
+import ../../share/points { Point }
+import ../../src/kolams { ShownKolam }
+import ./kolam_layout { holder_of }
+import ./picture { describe_count }
+import ./wayfinding { gap_name }
+
+const most_joins_listed = 4
+
+// `listed` are numbered, both in the panel and on the board.
+pub data Hints { listed: List<Move>, is_detour: Bool, all_joins: List<Move> }
+
+// A family is shown its own best joins. If it has none, it's shown the others'.
+pub fn hints_for(drawing: Drawing, section: [Point]) -> Hints {
+  all_joins = joins(drawing)
+  if all_joins.is_empty() {
+    return Hints { listed: detour(drawing), is_detour: true, all_joins }
+  }
+
+  own = all_joins.filter(join => section.has(join.change.gap))
+  best = if own.is_empty() { copy all_joins } else { own }
+  Hints { listed: best[..min(best.size, most_joins_listed)], is_detour: false, all_joins }
+}
+
+pub view HintList(kolam: ShownKolam, hints: Hints, edit pointed: Point?, on.try: Change) {
+  <section class="hints">
+    if hints.is_detour {
+      <h2>"Take a detour"</h2>
+      <p class="muted">"No single change lowers the count now, but these do, one after another."</p>
+    } else {
+      <h2>"Suggested joins"</h2>
+      <p class="muted">"Each lowers the count when it's made alone, with its copies."</p>
+    }
+    <ol tabindex="-1">
+      for i, move in hints.listed key move.change.gap.number() {
+        gap = move.change.gap
+        holder = holder_of(kolam, gap)
+        <li on.pointerenter={@pointed = gap} on.pointerleave={@pointed = none}>
+          <span class="hint-number">{i + 1}</span>
+          <div>
+            <strong>"{move.change.choice.label} → {describe_count(move.loops)}"</strong>
+            <small>"In {gap_name(kolam.grid, gap)}"</small>
+          </div>
+          if holder is some(family)
+              and kolam.my_family_id == family.id
+              and (i == 0 or not hints.is_detour) {
+            <button aria-label="Try {i + 1}" on.click={on.try(move.change)}>"Try"</button>
+          } else {
+            <span class="badge">{holder?.name else "Not given out"}</span>
+          }
+        </li>
+      }
+    </ol>
+    if not hints.is_detour {
+      <p class="muted joins-open">{joins_by_family(kolam, hints.all_joins)}</p>
+    }
+  </section>
+}
+
+// Such as "Joins open now: Iyer (3), Rao (1)".
+fn joins_by_family(kolam: ShownKolam, all_joins: [Move]) -> Text {
+  var counts = List<Text>(), left = all_joins.size
+  for family in kolam.families {
+    count = all_joins.count(join => family.section.has(join.change.gap))
+    if count > 0 { counts.push("{family.name} ({count})") }
+    left -= count
+  }
+
+  if left > 0 { counts.push("not given out ({left})") }
+  "Joins open now: {counts.join(", ")}"
+}
