@@ -13,7 +13,7 @@
 
 body { background: light-dark(#fdf9f2, var(--background)) }
 h1 { font-size: 2rem }
-h2 { font-size: 1.25rem }
+h2 { font-family: var(--font-heading); font-size: 1.35rem }
 .brand { font-family: var(--font-heading); font-size: 1.25rem }
 .account-link { display: flex; align-items: center; gap: .5rem; color: inherit; text-decoration: none }
 
@@ -32,7 +32,7 @@ h2 { font-size: 1.25rem }
 
 /* A kolam, with a panel beside it */
 .workspace { display: grid; grid-template-columns: minmax(0, 1fr); gap: 1.5rem 2.5rem; align-items: start }
-.workspace > figure { margin: 0 }
+.workspace > figure { margin: 0; container-type: inline-size }
 .workspace figcaption { margin-top: .75rem; text-align: center }
 .workspace .floor svg { max-height: max(22rem, 100dvh - 16rem) }
 @media (min-width: 56rem) {
@@ -42,6 +42,7 @@ h2 { font-size: 1.25rem }
 
 .panel { display: grid; gap: 1.25rem }
 .panel section { display: grid; gap: .6rem; margin: 0; padding: 0; border: 0 }
+.panel :is(h2, p) { margin: 0 }
 .panel section ~ section { padding-top: 1.25rem; border-top: 1px solid var(--border) }
 
 .kolam-header { align-items: end; overflow-wrap: anywhere }
@@ -51,6 +52,11 @@ h2 { font-size: 1.25rem }
 
 /* The board */
 .board .zoomable-frame { border-radius: var(--radius); background: var(--floor) }
+.board .floor { width: 100cqw }
+@container (max-width: 40rem) {
+  /* This leaves room for the zoom buttons, which would hide a corner. */
+  .board .floor { padding: .5rem .5rem 2.75rem }
+}
 .gap { fill: transparent; outline: none }
 .gap.enabled { cursor: pointer }
 .my-copies, .my-section { fill: var(--flour); fill-opacity: .1; stroke: var(--floor); stroke-width: .6 }
@@ -73,7 +79,7 @@ h2 { font-size: 1.25rem }
 .hints li:hover { background: var(--muted) }
 .hints li > div { display: grid; flex: 1 }
 .hints .badge { max-width: 7rem; white-space: normal; overflow-wrap: anywhere }
-.hint-number {
+.hint-number, .family-number {
   display: grid;
   place-items: center;
   flex: none;
@@ -97,10 +103,27 @@ h2 { font-size: 1.25rem }
   background: color-mix(in srgb, var(--turmeric) 16%, var(--card));
 }
 .save-bar p { display: grid; flex: 1 }
+.save-bar.idle { border-color: var(--border); background: none; color: var(--muted-foreground) }
 @media (max-width: 56rem) {
+  .save-bar.idle { display: none }
   .save-bar { position: fixed; inset: auto .75rem .75rem; z-index: 5; box-shadow: 0 4px 24px #0004 }
   .panel { padding-bottom: 5rem }
 }
+
+/* The families */
+.family-tiles { fill-opacity: .75; stroke: var(--floor); stroke-width: .6 }
+.family-tiles.copies { fill-opacity: .28 }
+.no-family { fill: none; stroke: var(--flour); stroke-width: .3; stroke-dasharray: 1 1; opacity: .6 }
+.section-marker circle { fill: none }
+.families { display: grid; gap: .75rem; margin: 0; padding: 0; list-style: none; outline: none }
+.family { display: grid; gap: .6rem; padding: .85rem 1rem; overflow-wrap: anywhere }
+.family > header { display: flex; gap: .75rem; align-items: center; margin: 0 }
+.family > header > div { display: grid; flex: 1 }
+.family h2 { font-size: 1.15rem }
+.family .row { --gap: .4rem }
+.family-number { width: 2rem; height: 2rem }
+.member button { min-height: 0; margin-inline-start: .15rem; line-height: 0 }
+.invitation { justify-items: center; padding: 2rem; text-align: center; overflow-wrap: anywhere }
 
 /* The home screen */
 .kolam-cards {

@@ -4,7 +4,9 @@ import site
 import ./layout { Layout }
 import ./account_screen
 import ./draw_screen
+import ./families_screen
 import ./home_screen
+import ./join_screen
 import ./new_kolam_screen
 import ./people_screen
 import ./reset_screens

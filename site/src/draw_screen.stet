@@ -11,7 +11,7 @@ import ../../src/saving
 import ./board { Board, Marker, with_copies }
 import ./wayfinding { gap_name }
 import ./hints { HintList, hints_for }
-import ./kolam_layout { KolamLayout, holder_of, my_family }
+import ./kolam_layout { KolamLayout, my_family, whose }
 import ./loop_count { LoopCount }
 import ./picture { Lines, describe_count }
 
@@ -75,6 +75,13 @@ view DrawScreen(id: Text) at "/kolams/{id}" in KolamLayout {
       if not @unsaved.is_empty() {
         outcome = Outcome { before: count_loops(@saved), after: @loops.size }
         <SaveBar id={id} changes={@unsaved} outcome={outcome} on.discard={@draft = []}/>
+      } else if not @section.is_empty() {
+        // This holds the bar's place, so that the suggestions don't jump.
+        <div class="save-bar idle">
+          <p>
+            <strong>"All saved"</strong><small>"Only you see a change until you save it."</small>
+          </p>
+        </div>
       }
       if @loops.size > 1 {
         if @shows_hints {
@@ -91,15 +98,6 @@ view DrawScreen(id: Text) at "/kolams/{id}" in KolamLayout {
       }
     </div>
   </div>
-}
-
-fn whose(kolam: ShownKolam, gap: Point) -> Text {
-  family = holder_of(kolam, gap) else return "That gap hasn't been given to a family yet."
-  if kolam.my_family_id == family.id {
-    "That gap is yours."
-  } else {
-    "That gap is for {family.name}."
-  }
 }
 
 fn caption(kolam: ShownKolam, drawing: Drawing, pointed: Point?) -> Text {

@@ -20,6 +20,9 @@ pub view KolamLayout(id: Text, children: view()) at "/kolams/{id}" in Shell {
         <a href="/kolams/{id}" aria-current={if @screen == "" { "page" }}>
           "Draw"
         </a>
+        <a href="/kolams/{id}/families" aria-current={if @screen == "families" { "page" }}>
+          "Families"
+        </a>
       </nav>
     </header>
     children()
@@ -33,4 +36,13 @@ pub fn my_family(kolam: ShownKolam) -> ShownFamily? {
 // The family whose section has this gap, or has it as a copy.
 pub fn holder_of(kolam: ShownKolam, gap: Point) -> ShownFamily? {
   kolam.families.first_where(family => family.section.has(original(kolam.grid.symmetry, gap)))
+}
+
+pub fn whose(kolam: ShownKolam, gap: Point) -> Text {
+  family = holder_of(kolam, gap) else return "That gap hasn't been given to a family yet."
+  if kolam.my_family_id == family.id {
+    "That gap is yours."
+  } else {
+    "That gap is for {family.name}."
+  }
 }

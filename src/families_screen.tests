@@ -1,0 +1,74 @@
+// Managing and joining families through the page.
+import test_tabs { css, open_tab }
+import server/scenarios { becomes_true }
+import ./account { join_by_form }
+import ./main { play }
+import ./street { new_street }
+
+with scenarios, test_tabs
+
+test "a newcomer follows the link that the organizer copied, makes an account and can draw" {
+  play(() => {
+    street = new_street()
+    ann = street.ann.open_tab("/kolams/{street.id}/families")
+    ann.click("Invite Rao")
+    first_link = ann.value("Link")
+    ann.click("Replace it")
+    ann.click("Copy the link")
+    path: Text = "/join/{street.code_of("Rao")}"
+    expect ann.copied() is some(link)
+      and link != first_link
+      and link.starts_with("http")
+      and link.ends_with(path)
+
+    di = open_tab(path, browser: "phone")
+    join_by_form(di, "di")
+    expect di.is_visible("ann invites you to")
+    di.click("Draw with Rao")
+    expect di.count(css(".gap.enabled")) == 7
+    expect becomes_true(2s, () => ann.texts(css(".member")).sorted() == ["bo", "cy", "di"])
+
+    di.visit("/join/{street.code_of("Iyer")}")
+    expect di.is_visible("You already draw with Rao. To join Iyer, leave them first.")
+  })
+}
+
+test "the organizer adds, renames, joins and removes a family, and removes a member" {
+  play(() => {
+    street = new_street()
+    ann = street.ann.open_tab("/kolams/{street.id}/families")
+    ann.type("New family", "Nair")
+    ann.click("Add")
+    ann.click("More for Nair")
+    ann.click("Rename")
+    ann.type("Family's name", "Menon")
+    ann.click("Save")
+    ann.click("More for Menon")
+    ann.click("Draw with this family")
+    expect ann.texts(css(".family h2")) == ["Iyer", "Rao", "Menon"]
+    expect ann.texts(css(".family header small"))
+      == ["3 gaps", "4 gaps", "No section yet · Your family"]
+
+    ann.click("Remove bo")
+    ann.click("Remove")
+    ann.click("More for Rao")
+    ann.click("Remove the family")
+    ann.click("Remove")
+    expect ann.texts(css(".family h2")) == ["Iyer", "Menon"]
+      and ann.texts(css(".member")) == ["ann"]
+  })
+}
+
+test "a member sees the sections but none of the organizer's tools, and can leave" {
+  play(() => {
+    street = new_street()
+    bo = street.bo.open_tab("/kolams/{street.id}/families")
+    expect bo.texts(css(".section-marker")) == ["1", "1", "1", "2", "2", "2", "2"]
+    expect bo.texts(css(".panel button")) == ["Leave"]
+    expect not bo.received_text().contains(street.code_of("Iyer"))
+
+    bo.click("Leave Iyer")
+    bo.click(css("dialog button", text: "Leave"))
+    expect bo.is_visible("No kolams yet") and street.family("Iyer").members.is_empty()
+  })
+}
