@@ -111,10 +111,14 @@ h2 { font-family: var(--font-heading); font-size: 1.35rem }
 }
 
 /* The families */
-.family-tiles { fill-opacity: .75; stroke: var(--floor); stroke-width: .6 }
-.family-tiles.copies { fill-opacity: .28 }
+.family-tiles { stroke: var(--floor); stroke-width: .6 }
+.family-tiles.copies { fill-opacity: .5 }
 .no-family { fill: none; stroke: var(--flour); stroke-width: .3; stroke-dasharray: 1 1; opacity: .6 }
 .section-marker circle { fill: none }
+.brushes { --gap: .4rem; margin-bottom: .75rem }
+.brushes [aria-pressed=true] { background: var(--primary); color: var(--primary-foreground) }
+.workspace .brushes ~ .board svg[role=group] { max-height: max(22rem, 100dvh - 19rem) }
+figure > .alert { margin-top: .75rem }
 .families { display: grid; gap: .75rem; margin: 0; padding: 0; list-style: none; outline: none }
 .family { display: grid; gap: .6rem; padding: .85rem 1rem; overflow-wrap: anywhere }
 .family > header { display: flex; gap: .75rem; align-items: center; margin: 0 }

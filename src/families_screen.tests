@@ -1,6 +1,7 @@
 // Managing and joining families through the page.
 import test_tabs { css, open_tab }
 import server/scenarios { becomes_true }
+import ../share/points { at }
 import ./account { join_by_form }
 import ./main { play }
 import ./street { new_street }
@@ -70,5 +71,29 @@ test "a member sees the sections but none of the organizer's tools, and can leav
     bo.click("Leave Iyer")
     bo.click(css("dialog button", text: "Leave"))
     expect bo.is_visible("No kolams yet") and street.family("Iyer").members.is_empty()
+  })
+}
+
+test "the organizer hands gaps over on the map, and shares them out again" {
+  play(() => {
+    street = new_street()
+    ann = street.ann.open_tab("/kolams/{street.id}/families")
+    ann.click("row 3, between dots 2 and 3")
+    expect ann.count(css(".section-1 .section-marker")) == 3
+
+    ann.click("1 · Iyer")
+    ann.click("row 3, between dots 2 and 3")
+    expect street.family("Iyer").section.last() == at(-1, 2)
+    expect ann.attribute(css(".section-1 .section-marker:last-child"), "transform")
+      == "translate(-10 20)"
+    ann.click("Nobody")
+    ann.click("column 2, between dots 2 and 3")
+    expect ann.texts(css(".family header small")) == ["4 gaps", "2 gaps"]
+    expect ann.is_visible("Nobody can draw in 1 gap yet. The organizer gives them out.")
+
+    ann.click("Share out evenly")
+    ann.click("Share out")
+    expect ann.texts(css(".family header small")) == ["3 gaps", "4 gaps"]
+    expect ann.count(css(".alert")) == 0
   })
 }

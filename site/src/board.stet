@@ -11,7 +11,7 @@ import ./wayfinding { gap_after, gap_name }
 pub view Board(
   grid: Grid,
   enabled: List<Point>,
-  pressed: List<Point>,
+  pressed: List<Point>?,
   edit pointed: Point?,
   children: view(),
   on.press: Point,
@@ -42,7 +42,7 @@ pub view Board(
             d={tiles_path([gap])}
             role="button"
             aria-label={gap_name(grid, gap)}
-            aria-pressed={pressed.has(source)}
+            aria-pressed={pressed?.has(source)}
             tabindex={if gap == @tab_stop { 0 } else { -1 }}
             on.pointerenter={@pointed = gap}
             on.focus={(@focused, @pointed) = (gap, gap)}

@@ -9,7 +9,7 @@ view FamiliesScreen(id: Text) at "/kolams/{id}/families" in KolamLayout {
   live kolam = await Server.kolams.show(id)
 
   <div class="workspace">
-    <SectionMap kolam={@kolam}/>
+    <SectionMap id={id} kolam={@kolam}/>
     <div class="panel">
       if @kolam.families.is_empty() {
         <p class="empty">"There are no families yet."</p>
