@@ -60,7 +60,7 @@ h2 { font-family: var(--font-heading); font-size: 1.35rem }
 .gap { fill: transparent; outline: none }
 .gap.enabled { cursor: pointer }
 .my-copies, .my-section { fill: var(--flour); fill-opacity: .1; stroke: var(--floor); stroke-width: .6 }
-.unsaved { fill: var(--turmeric); fill-opacity: .3 }
+.unsaved, .changed { fill: var(--turmeric); fill-opacity: .3 }
 .pointed { fill: none; stroke: var(--turmeric); stroke-width: .7; stroke-linejoin: round }
 
 .loop-count h2 { font-size: 2.75rem; line-height: 1 }
@@ -128,6 +128,14 @@ figure > .alert { margin-top: .75rem }
 .family-number { width: 2rem; height: 2rem }
 .member button { min-height: 0; margin-inline-start: .15rem; line-height: 0 }
 .invitation { justify-items: center; padding: 2rem; text-align: center; overflow-wrap: anywhere }
+
+/* The history */
+.replay input { flex: 1; width: auto }
+.saves { display: grid; margin: 0 -.5rem; padding: 0; list-style: none }
+.saves button { display: flex; gap: .75rem; align-items: center; width: 100%; padding: .55rem .5rem; border-radius: var(--radius) }
+.saves button:hover { background: var(--muted) }
+.saves button[aria-pressed=true] { background: color-mix(in srgb, var(--turmeric) 20%, transparent) }
+.saves button > :first-child { display: grid; flex: 1; text-align: start; overflow-wrap: anywhere }
 
 /* The home screen */
 .kolam-cards {

@@ -5,6 +5,7 @@ import ./layout { Layout }
 import ./account_screen
 import ./draw_screen
 import ./families_screen
+import ./history_screen
 import ./home_screen
 import ./join_screen
 import ./new_kolam_screen

@@ -23,6 +23,9 @@ pub view KolamLayout(id: Text, children: view()) at "/kolams/{id}" in Shell {
         <a href="/kolams/{id}/families" aria-current={if @screen == "families" { "page" }}>
           "Families"
         </a>
+        <a href="/kolams/{id}/history" aria-current={if @screen == "history" { "page" }}>
+          "History"
+        </a>
       </nav>
     </header>
     children()

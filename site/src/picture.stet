@@ -8,7 +8,8 @@ pub fn describe_count(loops: Int) -> Text {
   if loops == 1 { "One line" } else { "{loops} loops" }
 }
 
-pub view Picture(drawing: Drawing) {
+// `children` are drawn under the line.
+pub view Picture(drawing: Drawing, children: view()) {
   live loops = drawn_loops(drawing)
 
   <div class="floor">
@@ -17,6 +18,7 @@ pub view Picture(drawing: Drawing) {
       role="img"
       aria-label="A kolam: {describe_count(@loops.size)}"
     >
+      children()
       <Lines grid={drawing.grid} loops={@loops}/>
     </svg>
   </div>

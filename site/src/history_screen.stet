@@ -1,0 +1,91 @@
+// Who saved what, and the kolam as it was after each save.
+import widgets/relative_time { RelativeTime }
+import ../../share/drawing { Change, Drawing }
+import ../../share/paths { tiles_path }
+import ../../src/kolams
+import ../../src/saving { ShownSave }
+import ./board { with_copies }
+import ./kolam_layout { KolamLayout }
+import ./picture { Picture, describe_count }
+
+// Takes back these saves, which are the latest ones, newest first.
+fn without(drawing: Drawing, saves: [ShownSave]) -> Drawing {
+  changes = saves.flat_map(save => save.changes)
+  drawing.after_all(changes.map(it => Change { gap: it.gap, choice: it.choice.other() }))
+}
+
+// A new save moves the others down the list, so the one that's being looked at goes by its id.
+type Stop = latest | after(id: Text) | earliest
+
+// How many of the saves came after this stop.
+fn Stop.saves_since(self, saves: [ShownSave]) -> Int {
+  match self {
+    :latest => 0
+    :after(id) => saves.find_where(save => save.id == id) else saves.size
+    :earliest => saves.size
+  }
+}
+
+fn stop_at(saves: [ShownSave], saves_since: Int) -> Stop {
+  if saves_since == 0 { return :latest }
+  if saves.get(saves_since) is some(save) { :after(save.id) } else { :earliest }
+}
+
+view HistoryScreen(id: Text) at "/kolams/{id}/history" in KolamLayout {
+  live kolam = await Server.kolams.show(id)
+  live saves = await Server.saving.history(id)
+  var stop = Stop.latest
+  live since = @stop.saves_since(@saves)
+  live drawing = without(Drawing(@kolam.grid, @kolam.crossings), @saves[..@since])
+  live changed = (@saves.get(@since)?.changes else []).map(change => change.gap)
+
+  <div class="workspace">
+    <figure>
+      <Picture drawing={@drawing}>
+        <path class="changed" d={tiles_path(with_copies(@kolam.grid, @changed))}/>
+      </Picture>
+      if not @saves.is_empty() {
+        <figcaption class="row replay">
+          <span class="muted">"Earlier"</span>
+          <input
+            type="range"
+            aria-label="Replay the saves"
+            min="0"
+            max={@saves.size}
+            value={@saves.size - @since}
+            on.input={@stop = stop_at(@saves, @saves.size - value)}
+          />
+          <span class="muted">"Now"</span>
+        </figcaption>
+      }
+    </figure>
+    <div class="panel">
+      <h2>"How it came together"</h2>
+      if @saves.is_empty() { <p class="empty">"Nobody has saved a change yet."</p> }
+      <ol class="saves">
+        for i, save in @saves key save.id {
+          <SaveRow save={save} is_shown={i == @since} on.show={@stop = stop_at(@saves, i)}/>
+        }
+      </ol>
+    </div>
+  </div>
+}
+
+view SaveRow(save: ShownSave, is_shown: Bool, on.show) {
+  live outcome = save.outcome
+
+  <li>
+    <button class="plain" aria-pressed={is_shown} on.click={on.show()}>
+      <span>
+        <strong>"{save.person} for {save.family}"</strong>
+        <small>
+          "{save.changes.size.with_noun("change", "changes")} · "
+          <RelativeTime at={save.at} is_past={true}/>
+        </small>
+      </span>
+      <span class="badge" class.success={@outcome.after < @outcome.before}>
+        "{@outcome.before} → {describe_count(@outcome.after)}"
+      </span>
+    </button>
+  </li>
+}
