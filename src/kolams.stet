@@ -1,4 +1,5 @@
-// Starting a kolam, and looking at one.
+// Starting a kolam, looking at one, and renaming or deleting it.
+import calls { Edit }
 import server/backend { Tx, User }
 import ../share/grid { Grid }
 import ../share/points { Point }
@@ -68,4 +69,22 @@ export mutation create(
   for name in family_names { families.add(user, edit db, edit tx, id, name) }
   if not family_names.is_empty() { sections.share_out(user, edit db, id) }
   id
+}
+
+export mutation rename(user: User, edit db: State, id: Text, change: Edit<Title>) -> Title {
+  kolam = access.kolam_to_organize(db, user, id)
+  title = change.over(kolam.title)
+  db.kolams.put(id, Kolam { ..kolam, title })
+  title
+}
+
+export mutation delete(user: User, edit db: State, id: Text) {
+  _ = access.kolam_to_organize(db, user, id)
+  for key in db.saves.all().under(id).keys() { db.saves.remove(key) }
+  for key in db.choices.all().under(id).keys() { db.choices.remove(key) }
+  for key in db.sections.all().under(id).keys() { db.sections.remove(key) }
+  for key in db.memberships.all().under(id).keys() { db.memberships.remove(key) }
+  for key in db.invitations.all().under(id).keys() { db.invitations.remove(key) }
+  for key in db.families.all().under(id).keys() { db.families.remove(key) }
+  db.kolams.remove(id)
 }

@@ -1,10 +1,10 @@
 import test_tabs { css }
-import server/scenarios { anonymous }
+import server/scenarios { anonymous, stored_rows }
 import ../share/drawing { Drawing }
 import ../share/paths { drawn_loops }
 import ./account { joined }
 import ./main { play }
-import ./street { small_grid }
+import ./street { new_street, small_grid }
 
 test "each person's home lists only their own kolams, newest first" with scenarios, test_tabs {
   play(() => {
@@ -69,5 +69,33 @@ test "the form says why a grid or a list of families won't do" with scenarios, t
     tab.type(css("textarea"), "Iyer\niyer")
     tab.click("Lay the dots")
     expect tab.is_visible("This kolam already has a family called Iyer.")
+  })
+}
+
+test "only the organizer can rename or delete a kolam, and nothing of it is left"
+    with scenarios, test_tabs {
+  play(() => {
+    street = new_street()
+    street.finish()
+    other = street.bo.send(Server.kolams.create("Margazhi", small_grid, :rings, ["Nair"]))
+    expect street.bo.send(Server.kolams.delete(street.id)) fails e and e.kind is :forbidden
+    expect street.bo.send(Server.kolams.rename(street.id, Edit.of("Pongal", "Ours"))) fails e
+      and e.kind is :forbidden
+
+    ann = street.ann.open_tab("/kolams/{street.id}")
+    ann.click("More for this kolam")
+    ann.click("Rename the kolam")
+    ann.type("Title", "Thai Pongal")
+    ann.click("Rename")
+    expect ann.texts(css("h1")) == ["Thai Pongal"]
+
+    ann.click("More for this kolam")
+    ann.click("Delete the kolam")
+    ann.click("Delete")
+    expect ann.is_visible("No kolams yet")
+    expect street.bo.send(Server.kolams.list()).map(it => it.id) == [other]
+    for table in ["families", "invitations", "memberships", "sections", "choices", "saves"] {
+      expect not stored_rows(table).any(row => row.key.contains(street.id))
+    }
   })
 }

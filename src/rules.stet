@@ -104,3 +104,13 @@ pub fn families_leave_nothing(before: State, after: State) -> Bool {
         and after.sections.count_by(it => it.family, key) == 0)
   })
 }
+
+// A kolam's members, sections and links go with its families.
+pub fn kolams_leave_nothing(before: State, after: State) -> Bool {
+  after.kolams.all_changes(before.kolams, (id, _, kolam) => {
+    kolam is not none
+      or (after.families.count_under(id) == 0
+        and after.choices.count_under(id) == 0
+        and after.saves.count_under(id) == 0)
+  })
+}

@@ -174,6 +174,7 @@ pub State is saved_state.Stored {
   }
 
   fn invariants(before: State, after: State, edit checks: saved_state.Checks) {
+    checks.guard_rule("a deleted kolam leaves nothing", rules.kolams_leave_nothing(before, after))
     checks.guard_rule(
       "a member's or a section's family exists",
       rules.families_exist(before, after),

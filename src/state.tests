@@ -1,6 +1,8 @@
 // These tests break each rule in `State.rules` on purpose. The mutations never do, so nothing else
 // would notice if a rule were weakened or removed.
+import server/backend
 import ../share/joins
+import ./kolams
 
 fn kolam_of(organizer_id: Str) -> Kolam {
   grid = Grid { shape: :rectangle, columns: 3, rows: 3, symmetry: :mirror }
@@ -47,8 +49,12 @@ test "only staff can set someone else's name" {
 }
 
 test "only its organizer can change a kolam" {
-  expect is_allowed("ann", current => current.kolams.remove("k"))
-  expect not is_allowed("bo", current => current.kolams.remove("k"))
+  (user, renamed) = (each("ann", "bo"), Kolam { ..kolam_of("ann"), title: "Margazhi" })
+  expect is_allowed(user, current => current.kolams.put("k", renamed)) == (user == "ann")
+  expect is_allowed(
+    user,
+    current => kolams.delete(backend.fake_user("ann"), edit current, "k") catch _ {},
+  ) == (user == "ann")
   expect not is_allowed("bo", current => current.kolams.put("k", kolam_of("bo")))
   expect not is_allowed("bo", current => current.kolams.put("new", kolam_of("ann")))
 }
@@ -107,4 +113,19 @@ test "one line stays one line" {
   var after = copy before
   after.choices.put(("k", gap_of("bo")), :turn)
   expect not rules.keeps_lines_whole(before, after) and rules.keeps_lines_whole(after, before)
+}
+
+test "nothing refers to a kolam or a family that has gone" {
+  var before = State {}
+  before.kolams.insert("k", kolam_of("ann"))
+  before.families.insert(("k", "1"), Family { name: "Iyer", number: 1 })
+  before.sections.insert(("k", 0), Holder { family_id: "1" })
+
+  var after = copy before
+  after.kolams.remove("k")
+  expect not rules.kolams_leave_nothing(before, after)
+  after.families.remove(("k", "1"))
+  expect not rules.families_leave_nothing(before, after)
+  after.memberships.put(("k", "bo"), Membership { family_id: "1" })
+  expect not rules.families_exist(before, after)
 }

@@ -3,6 +3,7 @@ import router
 import ../../share/points { Point, original }
 import ../../src/families { ShownFamily }
 import ../../src/kolams { ShownKolam }
+import ./kolam_menu { KolamMenu }
 import ./layout { Shell }
 
 pub view KolamLayout(id: Text, children: view()) at "/kolams/{id}" in Shell {
@@ -27,6 +28,7 @@ pub view KolamLayout(id: Text, children: view()) at "/kolams/{id}" in Shell {
           "History"
         </a>
       </nav>
+      <KolamMenu id={id} kolam={@kolam}/>
     </header>
     children()
   </main>
