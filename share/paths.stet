@@ -2,7 +2,7 @@
 import ./drawing { Drawing }
 import ./grid { Grid }
 import ./loops { Loop, find_loops }
-import ./points { Point }
+import ./points { Point, dots }
 import ./strands { Strand }
 
 // The picture's units for each of the grid's. It's even, so the middle of a strand is a whole
@@ -80,4 +80,19 @@ const first_colors: List<Color> = [
 pub fn loop_color(position: Size) -> Color {
   first_colors.get(position)
     else Color { hue: position * 137 % 360, saturation: 80, lightness: 62 + position % 3 * 8 }
+}
+
+// A file to print or pass round. It has only numbers in it, so nothing needs escaping.
+pub fn svg_file(drawing: Drawing) -> Text {
+  var svg: Text = "<svg xmlns='http://www.w3.org/2000/svg' viewBox='{view_box(drawing.grid)}' fill='none' stroke-linecap='round'>\n"
+  svg.add("<rect x='-999' y='-999' width='1998' height='1998' fill='#3b1a16'/>\n")
+  svg.add("<path d='{dots_path(dots(drawing.grid))}' stroke='#fff9eb' stroke-width='2.8'/>\n")
+  for drawn in drawn_loops(drawing) {
+    Color { hue, saturation, lightness } = drawn.color
+    svg.add(
+      "<path d='{drawn.path}' stroke='hsl({hue},{saturation}%,{lightness}%)' stroke-width='1.5'/>\n"
+    )
+  }
+
+  svg + "</svg>\n"
 }

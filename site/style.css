@@ -22,7 +22,6 @@ h2 { font-family: var(--font-heading); font-size: 1.35rem }
   background: radial-gradient(circle, #52231c, var(--floor) 85%);
   border-radius: var(--radius);
   padding: 1rem;
-  print-color-adjust: exact;
 }
 .floor svg { display: block; width: 100%; height: auto }
 .lines { fill: none; stroke-linecap: round; stroke-linejoin: round; pointer-events: none }
@@ -62,6 +61,17 @@ h2 { font-family: var(--font-heading); font-size: 1.35rem }
 .my-copies, .my-section { fill: var(--flour); fill-opacity: .1; stroke: var(--floor); stroke-width: .6 }
 .unsaved, .changed { fill: var(--turmeric); fill-opacity: .3 }
 .pointed { fill: none; stroke: var(--turmeric); stroke-width: .7; stroke-linejoin: round }
+
+.lines:has(+ .trace) .loop { opacity: .2 }
+.trace {
+  fill: none;
+  stroke: var(--turmeric);
+  stroke-width: 1.7;
+  stroke-linejoin: round;
+  stroke-dasharray: 1;
+  animation: trace linear;
+}
+@keyframes trace { from { stroke-dashoffset: 1 } }
 
 .loop-count h2 { font-size: 2.75rem; line-height: 1 }
 .swatches { display: flex; flex-wrap: wrap; gap: .35rem; align-items: center }
@@ -176,3 +186,12 @@ figure > .alert { margin-top: .75rem }
 .sign-in-again > .row { order: -1 }
 .sign-in-again::backdrop { background: var(--background) }
 fieldset[name=code] { display: contents }
+
+/* A printout is a pattern to copy, so it's just dark dots and lines on white. */
+@media print {
+  .workspace { display: block }
+  .floor, .board .zoomable-frame { background: none }
+  .workspace .floor svg { max-height: 21cm }
+  .lines path { stroke: #000; opacity: 1 }
+  .panel, figcaption, button, .board svg[role=group] > :not(.lines) { display: none }
+}

@@ -170,3 +170,22 @@ test "where no single change helps, a detour is offered and isn't called a join"
     expect count_shown(cy) == 1 and cy.count(css(".hints")) == 0
   })
 }
+
+test "a finished kolam can be watched being drawn, and downloaded" {
+  play(() => {
+    street = new_street()
+    ann = street.ann.open_tab("/kolams/{street.id}")
+    expect not ann.is_visible("Watch it being drawn")
+    street.finish()
+    expect becomes_true(2s, () => ann.is_visible("Watch it being drawn"))
+    wait(1s)
+    ann.click("Watch it being drawn")
+    line = ann.attribute(css(".loop"), "d") else panic("it's drawn")
+    expect ann.attribute(css(".trace"), "d") == line
+
+    ann.click("More for this kolam")
+    ann.click("Download the picture")
+    file = ann.downloads()[0].text()
+    expect file.contains(line) and file.split_text("<path").list().size == 3
+  })
+}

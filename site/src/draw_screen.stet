@@ -10,6 +10,7 @@ import ../../src/kolams { ShownKolam }
 import ../../src/saving
 import ./board { Board, Marker, with_copies }
 import ./wayfinding { gap_name }
+import ./finished { Finished, Trace }
 import ./hints { HintList, hints_for }
 import ./kolam_layout { KolamLayout, my_family, whose }
 import ./loop_count { LoopCount }
@@ -29,6 +30,7 @@ view DrawScreen(id: Text) at "/kolams/{id}" in KolamLayout {
   live hints = hints_for(@drawing, @section)
 
   var shows_hints = true
+  var is_tracing = false
   var pointed: Point? = none
   var picked_loop: Int? = none
 
@@ -46,7 +48,7 @@ view DrawScreen(id: Text) at "/kolams/{id}" in KolamLayout {
   fn try_change(change: Change) {
     if not @section.has(change.gap) { return toasts.show(whose(@kolam, change.gap)) }
     @draft = @unsaved.filter(it => it.gap != change.gap) + [change]
-    @picked_loop = none
+    (@picked_loop, @is_tracing) = (none, false)
   }
 
   <div class="workspace">
@@ -62,6 +64,7 @@ view DrawScreen(id: Text) at "/kolams/{id}" in KolamLayout {
         <path class="my-section" d={tiles_path(@section)}/>
         <path class="unsaved" d={tiles_path(with_copies(@grid, @unsaved.map(it => it.gap)))}/>
         <Lines grid={@grid} loops={@loops} picked={@picked_loop}/>
+        if @is_tracing and @loops.size == 1 { <Trace line={@loops[0]}/> }
         if @shows_hints {
           for i, move in @hints.listed key i {
             <Marker class="hint-marker" gap={move.change.gap} text="{i + 1}"/>
@@ -95,6 +98,8 @@ view DrawScreen(id: Text) at "/kolams/{id}" in KolamLayout {
         <label>
           <input type="checkbox" role="switch" checked={edit @shows_hints}/>"Show suggestions"
         </label>
+      } else {
+        <Finished is_tracing={edit @is_tracing}/>
       }
     </div>
   </div>

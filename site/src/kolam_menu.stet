@@ -1,13 +1,20 @@
 // What can be done with a kolam as a whole.
+import browser
 import editing { Draft }
 import icons { Icon }
 import router
 import widgets/dialog
 import widgets/menus
+import ../../share/drawing { Drawing }
+import ../../share/paths { svg_file }
 import ../../src/kolams { ShownKolam }
 
 pub view KolamMenu(id: Text, kolam: ShownKolam) {
   var is_renaming = false
+
+  fn download() {
+    Files.download(File([svg_file(Drawing(kolam.grid, kolam.crossings))], "kolam.svg"))
+  }
 
   fn delete() {
     question: Text = "Delete {kolam.title}?"
@@ -21,6 +28,7 @@ pub view KolamMenu(id: Text, kolam: ShownKolam) {
 
   <menus.Menu class="ghost icon" aria-label="More for this kolam">
     view label() { <Icon name={icons.ellipsis}/> }
+    <menus.MenuItem on.click={download()}>"Download the picture"</menus.MenuItem>
     if kolam.is_organizer {
       <menus.MenuItem on.click={@is_renaming = true}>"Rename the kolam"</menus.MenuItem>
       <menus.MenuItem on.click={await delete()}>"Delete the kolam"</menus.MenuItem>
