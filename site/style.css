@@ -15,6 +15,7 @@ body { background: light-dark(#fdf9f2, var(--background)) }
 h1 { font-size: 2rem }
 h2 { font-family: var(--font-heading); font-size: 1.35rem }
 .brand { font-family: var(--font-heading); font-size: 1.25rem }
+.brand .logo { width: 2.4rem; height: 1.3rem; fill: none; stroke: var(--primary-text); stroke-linecap: round }
 .account-link { display: flex; align-items: center; gap: .5rem; color: inherit; text-decoration: none }
 
 /* A kolam on its floor */
@@ -179,6 +180,12 @@ figure > .alert { margin-top: .75rem }
 .kolam-cards p { grid-column: 1 / -1 }
 
 /* Signing in */
+.welcome { padding-top: 2.5rem }
+.welcome .workspace { align-items: center }
+.welcome h1 { font-size: clamp(2rem, 5vw, 3rem); line-height: 1.05 }
+.welcome h1 + p { font-size: 1.1rem; color: var(--muted-foreground) }
+.how { display: grid; gap: .6rem; margin-top: .5rem; padding-inline-start: 1.5rem }
+.how ::marker { color: var(--primary-text); font-weight: 700 }
 .sign-in { width: 100%; max-width: 24rem; margin-inline: auto }
 .signed-out { visibility: hidden }
 .sign-in-again { width: 26rem; border: 0; background: none; box-shadow: none }

@@ -23,6 +23,7 @@ test "a newcomer follows the link that the organizer copied, makes an account an
       and link.ends_with(path)
 
     di = open_tab(path, browser: "phone")
+    expect di.has_text(css(".alert"), "You're invited to a kolam.")
     join_by_form(di, "di")
     expect di.is_visible("ann invites you to")
     di.click("Draw with Rao")

@@ -27,7 +27,7 @@ pub view Shell(children: view()) in Layout {
 
   <div class="shell">
     <header>
-      <a class="brand" href="/">"One Line"</a>
+      <a class="brand" href="/"><Logo/>"One Line"</a>
       <div class="row end">
         <a class="account-link" href="/account" aria-label="Your account">
           <Avatar name={@name}/>
@@ -38,6 +38,14 @@ pub view Shell(children: view()) in Layout {
     </header>
     children()
   </div>
+}
+
+// The smallest kolam: a figure of eight round two dots.
+view Logo() {
+  <svg class="logo" viewBox="-19 -10 38 20" aria-hidden="true">
+    <path d="M-5 -5L5 5A7.07 7.07 0 1 0 5 -5L-5 5A7.07 7.07 0 1 1 -5 -5Z" stroke-width="2.4"/>
+    <path d="M-10 0h0M10 0h0" stroke-width="4.5"/>
+  </svg>
 }
 
 // Goes around the screens about accounts, which are mostly a form.
