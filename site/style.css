@@ -45,7 +45,7 @@ h2 { font-family: var(--font-heading); font-size: 1.35rem }
 .panel :is(h2, p) { margin: 0 }
 .panel section ~ section { padding-top: 1.25rem; border-top: 1px solid var(--border) }
 
-.kolam-header { align-items: end; overflow-wrap: anywhere }
+.kolam-header { align-items: center; overflow-wrap: anywhere }
 .kolam-header nav { display: flex; gap: .25rem; padding: .2rem; border-radius: 2rem; background: var(--muted) }
 .kolam-header nav a { padding: .45rem 1rem; border-radius: 2rem; color: inherit; font-weight: 500; text-decoration: none }
 .kolam-header nav a[aria-current] { background: var(--primary); color: var(--primary-foreground) }
@@ -60,6 +60,7 @@ h2 { font-family: var(--font-heading); font-size: 1.35rem }
 .gap { fill: transparent; outline: none }
 .gap.enabled { cursor: pointer }
 .my-copies, .my-section { fill: var(--flour); fill-opacity: .1; stroke: var(--floor); stroke-width: .6 }
+.finished:not(:hover, :focus-within) :is(.my-copies, .my-section) { opacity: 0 }
 .unsaved, .changed { fill: var(--turmeric); fill-opacity: .3 }
 .pointed { fill: none; stroke: var(--turmeric); stroke-width: .7; stroke-linejoin: round }
 
@@ -177,6 +178,7 @@ figure > .alert { margin-top: .75rem }
   padding: 1rem;
   overflow-wrap: anywhere;
 }
+.kolam-cards :is(h2, p) { margin: 0 }
 .kolam-cards p { grid-column: 1 / -1 }
 
 /* Signing in */
@@ -199,6 +201,6 @@ fieldset[name=code] { display: contents }
   .workspace { display: block }
   .floor, .board .zoomable-frame { background: none }
   .workspace .floor svg { max-height: 21cm }
-  .lines path { stroke: #000; opacity: 1 }
-  .panel, figcaption, button, .board svg[role=group] > :not(.lines) { display: none }
+  .lines path { stroke: #000; opacity: 1 !important }
+  .panel, .kolam-header nav, figcaption, button, .board svg[role=group] > :not(.lines) { display: none }
 }

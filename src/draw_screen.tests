@@ -182,6 +182,7 @@ test "a finished kolam can be watched being drawn, and downloaded" {
     ann.click("Watch it being drawn")
     line = ann.attribute(css(".loop"), "d") else panic("it's drawn")
     expect ann.attribute(css(".trace"), "d") == line
+    expect becomes_true(10s, () => ann.is_visible("Watch it being drawn"))
 
     ann.click("More for this kolam")
     ann.click("Download the picture")

@@ -27,6 +27,7 @@ view DrawScreen(id: Text) at "/kolams/{id}" in KolamLayout {
   live unsaved = @draft.filter(it => @section.has(it.gap) and @saved.choice_at(it.gap) != it.choice)
   live drawing = @saved.after_all(@unsaved)
   live loops = drawn_loops(@drawing)
+  live is_finished = @loops.size == 1 and @unsaved.is_empty()
   live hints = hints_for(@drawing, @section)
 
   var shows_hints = true
@@ -52,7 +53,7 @@ view DrawScreen(id: Text) at "/kolams/{id}" in KolamLayout {
   }
 
   <div class="workspace">
-    <figure>
+    <figure class.finished={@is_finished}>
       <Board
         grid={@grid}
         enabled={@section}
@@ -64,7 +65,9 @@ view DrawScreen(id: Text) at "/kolams/{id}" in KolamLayout {
         <path class="my-section" d={tiles_path(@section)}/>
         <path class="unsaved" d={tiles_path(with_copies(@grid, @unsaved.map(it => it.gap)))}/>
         <Lines grid={@grid} loops={@loops} picked={@picked_loop}/>
-        if @is_tracing and @loops.size == 1 { <Trace line={@loops[0]}/> }
+        if @is_tracing and @loops.size == 1 {
+          <Trace line={@loops[0]} on.end={@is_tracing = false}/>
+        }
         if @shows_hints {
           for i, move in @hints.listed key i {
             <Marker class="hint-marker" gap={move.change.gap} text="{i + 1}"/>
@@ -116,6 +119,7 @@ fn caption(kolam: ShownKolam, drawing: Drawing, pointed: Point?) -> Text {
     return "{family.name} has no section yet. Ask {kolam.organizer} for one."
   }
 
+  if count_loops(drawing) == 1 { return "Point at the kolam to see your section again." }
   "The lit tiles are for {family.name}. Press one to make the line cross or turn away."
 }
 

@@ -9,7 +9,7 @@ pub view Finished(edit is_tracing: Bool) {
       "Lay the dots first, and then follow the line round without lifting your hand."
     </p>
     <div class="row">
-      <button aria-pressed={@is_tracing} on.click={@is_tracing = not @is_tracing}>
+      <button on.click={@is_tracing = not @is_tracing}>
         if @is_tracing {
           <Icon name={icons.square}/>"Stop"
         } else {
@@ -22,11 +22,14 @@ pub view Finished(edit is_tracing: Bool) {
 }
 
 // Draws the line from end to end, at about the pace of a quick hand.
-pub view Trace(line: DrawnLoop) {
-  <path
-    class="trace"
-    d={line.path}
-    pathLength="1"
-    style.animation-duration="{line.strands * 100}ms"
-  />
+pub view Trace(line: DrawnLoop, on.end) {
+  live duration = 100ms * line.strands
+
+  // The whole line stays lit for a moment at the end.
+  task finish {
+    await sleep(@duration + 1s)
+    await on.end()
+  }
+
+  <path class="trace" d={line.path} pathLength="1" style.animation-duration="{@duration.ms()}ms"/>
 }
