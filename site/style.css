@@ -52,11 +52,8 @@ h2 { font-family: var(--font-heading); font-size: 1.35rem }
 
 /* The board */
 .board .zoomable-frame { border-radius: var(--radius); background: var(--floor) }
-.board .floor { width: 100cqw }
-@container (max-width: 40rem) {
-  /* This leaves room for the zoom buttons, which would hide a corner. */
-  .board .floor { padding: .5rem .5rem 2.75rem }
-}
+/* The padding at the bottom is for the zoom buttons, which would hide a corner. */
+.board .floor { width: 100cqw; padding: .25rem .5rem 2.25rem }
 .gap { fill: transparent; outline: none }
 .gap.enabled { cursor: pointer }
 .my-copies, .my-section { fill: var(--flour); fill-opacity: .1; stroke: var(--floor); stroke-width: .6 }

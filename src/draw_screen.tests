@@ -1,5 +1,5 @@
 // Drawing through the page.
-import test_tabs { BrowserTab, css }
+import test_tabs { BrowserTab, css, open_blank_tab }
 import server/scenarios { becomes_true, wait }
 import ../share/points { at }
 import ./account { joined }
@@ -188,5 +188,52 @@ test "a finished kolam can be watched being drawn, and downloaded" {
     ann.click("Download the picture")
     file = ann.downloads()[0].text()
     expect file.contains(line) and file.split_text("<path").list().size == 3
+  })
+}
+
+test "a finger can press a gap, even on a board that's zoomed in" {
+  play(() => {
+    street = new_street()
+    _ = street.bo.open_tab("/", browser: "phone")  // This signs the phone in.
+    bo = open_blank_tab(browser: "phone")
+    bo.add_touch_screen()
+    bo.resize(390, 800)
+    bo.visit("/kolams/{street.id}")
+    bo.tap(top_left)
+    expect count_shown(bo) == 7
+    bo.click("Zoom in")
+    bo.tap("column 2, between dots 1 and 2")
+    expect count_shown(bo) == 6
+
+    // Dragging moves the board, and chooses nothing.
+    bo.drag("column 2, between dots 1 and 2", "column 2, between dots 2 and 3")
+    expect count_shown(bo) == 6
+  })
+}
+
+test "a quick second press takes a change back, and doesn't zoom" {
+  play(() => {
+    street = new_street()
+    bo = street.bo.open_tab("/kolams/{street.id}")
+    width = bo.bounding_box(top_left).width
+    bo.double_click(top_left)
+    wait(1s)
+    expect count_shown(bo) == 9 and bo.bounding_box(top_left).width == width
+  })
+}
+
+test "Save on a screen that's out of date says why it's refused, and keeps the draft" {
+  play(() => {
+    street = new_street()
+    street.bo.send(street.flipping([at(-1, -2), at(0, -1)]))
+    cy = street.cy.open_tab("/kolams/{street.id}")
+    cy.click("row 2, between dots 1 and 2")
+    cy.set_network(:late_request(5s), only: "/_calls/saving/save")
+    cy.click("Save")
+    street.bo.send(street.flipping([at(-2, -1)]))
+    expect becomes_true(30s, () => cy.has_text(css("body"), "Someone else has just saved"))
+    wait(10s)  // The page's second try arrives late too.
+    expect cy.is_visible("4 loops → 4 loops")
+    expect street.cy.send(Server.saving.history(street.id)).size == 2
   })
 }

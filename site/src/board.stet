@@ -1,5 +1,5 @@
 // A kolam whose gaps can be pressed.
-import extra/zoomable { Zoomable }
+import extra/zoomable { Zoom, Zoomable }
 import ../../share/grid { Grid }
 import ../../share/paths { scale, tiles_path, view_box }
 import ../../share/points { Point, copies, gaps, original }
@@ -20,8 +20,17 @@ pub view Board(
   var focused: Point? = none
   live all_gaps = gaps(grid)
   live tab_stop = @focused else enabled.first() else @all_gaps[0]
+  var zoom = Zoom.new()
+  var zoom_at_press: Zoom? = none
 
-  <Zoomable label="The kolam" class="board" most={4.0}>
+  // The frame takes two quick presses as a wish to zoom, but on a gap they're two choices.
+  fn press(gap: Point) {
+    @zoom = @zoom_at_press else @zoom
+    @zoom_at_press = none
+    on.press(gap)
+  }
+
+  <Zoomable label="The kolam" zoom={edit @zoom} class="board" most={4.0}>
     <div class="floor">
       <svg
         viewBox={view_box(grid)}
@@ -47,8 +56,8 @@ pub view Board(
             on.pointerenter={@pointed = gap}
             on.focus={(@focused, @pointed) = (gap, gap)}
             on.blur={@pointed = none}
-            on.click={on.press(source)}
-            on.dblclick={event.stop_propagation()}
+            on.pointerdown={@zoom_at_press = @zoom}
+            on.click={press(source)}
             on.keydown={
               if event.key is "Enter" | " " {
                 on.press(source)
