@@ -1,4 +1,6 @@
+import calls { Edit }
 import server/access_test { Customer }
+import server/request_search
 import server/scenarios { Call, TestClient, anonymous }
 import server/two_worlds
 import ../share/points { at }
@@ -28,7 +30,12 @@ test "each route keeps users apart" with scenarios {
   ])
 }
 
-// The test above lets a `:shared` route send anything. This one plays a scene twice, changing only
+test "no request breaks a rule or panics" (seed: request_search.Seed) with scenarios {
+  set_time_limit(5m)
+  request_search.run(play, seed, set_up_users)
+}
+
+// The first test lets a `:shared` route send anything. This one plays a scene twice, changing only
 // a secret, and fails if any route then sends an outsider something different.
 test "only staff can tell what a member's email address is" with scenarios {
   set_time_limit(5m)
@@ -83,18 +90,22 @@ fn set_up_users(name: Str) -> Customer {
   }
 }
 
-// Returns a kolam with two families, and the call that would remove the second one's member.
+// Returns a kolam that has been drawn in, and the call that would remove one of its members.
 fn set_up_kolam(name: Str, organizer: TestClient) -> (Street, Call) {
-  id = organizer.send(Server.kolams.create("{name}'s Pongal", small_grid, :rings, []))
+  id = organizer.send(Server.kolams.create("Pongal", small_grid, :rings, ["Nair", "Menon"]))
+  _ = organizer.send(Server.kolams.rename(id, Edit.of("Pongal", "{name}'s Pongal")))
   street = Street { id, ann: organizer, bo: joined("bo-{name}"), cy: joined("cy-{name}") }
+  _ = organizer.send(
+    Server.families.rename(id, street.family("Nair").id, Edit.of("Nair", "Pillai"))
+  )
   for (member, family) in [(street.bo, "Iyer {name}"), (street.cy, "Rao {name}")] {
     organizer.send(Server.families.add(id, family))
     member.send(Server.invitations.accept(street.code_of(family)))
   }
 
   organizer.send(Server.sections.share_out(id))
+  organizer.send(Server.sections.assign(id, at(-1, -2), street.family("Iyer {name}").id))
   street.bo.send(street.flipping([at(-1, -2)]))
   rao = street.family("Rao {name}")
-  organizer.send(Server.sections.assign(id, at(0, -1), rao.id))
   (street, organizer.new_call(Server.families.remove_member(id, rao.id, rao.members[0].id)))
 }
