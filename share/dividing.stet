@@ -12,8 +12,9 @@ pub fn even_sections(grid: Grid, count: Size) -> List<List<Point>> {
   cut(originals(grid), count)
 }
 
+// allow(deep-input): `count` is a number of families, and is halved at each level.
 fn cut(gaps: [Point], count: Size) -> List<List<Point>> {
-  claim terminates
+  decreases count
 
   if count <= 1 { return [gaps] }
 

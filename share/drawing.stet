@@ -20,9 +20,25 @@ pub type Drawing { pub readonly grid: Grid, choices: List<Choice> }
 
 // The line turns away everywhere but at `crossings` and their copies.
 pub fn Drawing.new(grid: Grid, crossings: [Point]) -> Drawing {
+  claim result.grid == grid and crosses_just_at(result, crossings)
+
   var drawing = Drawing { grid, choices: List.filled(point_count, Choice.turn) }
-  for gap in crossings { drawing.choose(Change { gap, choice: :cross }) }
+  for done, gap in crossings {
+    invariant drawing.grid == grid and crosses_just_at(drawing, crossings[..done])
+
+    drawing.choose(Change { gap, choice: :cross })
+  }
+
   drawing
+}
+
+pub spec fn crosses_just_at(drawing: Drawing, crossings: [Point]) -> Bool {
+  every point: Point {
+    (drawing.choice_at(point) is :cross)
+      == (is_gap(drawing.grid, point) and any gap in crossings {
+        original(drawing.grid.symmetry, gap) == original(drawing.grid.symmetry, point)
+      })
+  }
 }
 
 // At the grid's edge there's no gap, and the line always turns.

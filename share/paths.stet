@@ -1,7 +1,7 @@
 // The shapes and colors that a kolam is drawn with, in SVG's terms.
 import ./drawing { Drawing }
 import ./grid { Grid }
-import ./loops { Loop, find_loops }
+import ./loops { Loop, count_loops, find_loops }
 import ./points { Point, dots }
 import ./strands { Strand }
 
@@ -22,6 +22,8 @@ pub fn view_box(grid: Grid) -> Text {
 
 // The longest comes first, so the line that's growing stays the white of rice flour.
 pub fn drawn_loops(drawing: Drawing) -> List<DrawnLoop> {
+  claim result.size == count_loops(drawing)
+
   loops = find_loops(drawing).sorted_by(found => -found.size)
   List.filled_by(loops.size, i => DrawnLoop {
     path: loop_path(loops[i]),

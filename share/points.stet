@@ -18,6 +18,10 @@ pub fn Point.number(self) -> Int {
   (@y + 16) * 32 + @x + 16
 }
 
+pub proof fn numbers_differ(point: Point, other: Point) {
+  claim (point.number() == other.number()) == (point == other)
+}
+
 pub fn has_dot(grid: Grid, x: Int, y: Int) -> Bool {
   x.abs() < grid.columns
     and y.abs() < grid.rows

@@ -80,11 +80,11 @@ export mutation rename(user: User, edit db: State, id: Text, change: Edit<Title>
 
 export mutation delete(user: User, edit db: State, id: Text) {
   _ = access.kolam_to_organize(db, user, id)
+  db.kolams.remove(id)
   for key in db.saves.all().under(id).keys() { db.saves.remove(key) }
   for key in db.choices.all().under(id).keys() { db.choices.remove(key) }
   for key in db.sections.all().under(id).keys() { db.sections.remove(key) }
   for key in db.memberships.all().under(id).keys() { db.memberships.remove(key) }
   for key in db.invitations.all().under(id).keys() { db.invitations.remove(key) }
   for key in db.families.all().under(id).keys() { db.families.remove(key) }
-  db.kolams.remove(id)
 }

@@ -8,7 +8,7 @@ import server/store
 import ../share/drawing { Change, Choice, Drawing }
 import ../share/grid { Grid }
 import ../share/outcome { Outcome }
-import ../share/points { Point, originals }
+import ../share/points { Point, is_gap, original, originals }
 import ../share/dividing { most_families }
 import ./roles { Role }
 import ./rules
@@ -187,6 +187,14 @@ pub State is saved_state.Stored {
 }
 
 pub fn State.drawing(self, kolam_id: Str, grid: Grid) -> Drawing {
+  // Each gap shows just what's saved for its original, so no other row can alter it.
+  claim every gap: Point {
+    if is_gap(grid, gap) {
+      result.choice_at(gap)
+        == (@choices.row((kolam_id, original(grid.symmetry, gap).number())) else :turn)
+    }
+  }
+
   Drawing(grid, originals(grid).filter(gap => @choices.get((kolam_id, gap.number())) == :cross))
 }
 
