@@ -124,6 +124,7 @@ h2 { font-family: var(--font-heading); font-size: 1.35rem }
 .family-tiles.copies { fill-opacity: .5 }
 .no-family { fill: none; stroke: var(--flour); stroke-width: .3; stroke-dasharray: 1 1; opacity: .6 }
 .section-marker circle { fill: none }
+.family-names { --gap: .4rem }
 .brushes { --gap: .4rem; margin-bottom: .75rem }
 .brushes [aria-pressed=true] { background: var(--primary); color: var(--primary-foreground) }
 .workspace .brushes ~ .board svg[role=group] { max-height: max(22rem, 100dvh - 19rem) }

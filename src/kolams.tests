@@ -39,7 +39,7 @@ test "an organizer gets the kolam that they previewed" with scenarios, test_tabs
     tab.type("Title", "Pongal")
     tab.type("Dots each way", "7")
     tab.click("Shuffle")
-    tab.type(css("textarea"), "Iyer\n\n Rao ")
+    tab.paste("Families", "Iyer, Rao,")
     previewed = tab.attribute(css(".loop:nth-of-type(2)"), "d")
     tab.click("Lay the dots")
 
@@ -66,7 +66,7 @@ test "the form says why a grid or a list of families won't do" with scenarios, t
 
     tab.type("Dots down", "5")
     tab.type("Title", "Pongal")
-    tab.type(css("textarea"), "Iyer\niyer")
+    tab.paste("Families", "Iyer, iyer,")
     tab.click("Lay the dots")
     expect tab.is_visible("This kolam already has a family called Iyer.")
   })

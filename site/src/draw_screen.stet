@@ -114,7 +114,8 @@ fn caption(kolam: ShownKolam, drawing: Drawing, pointed: Point?) -> Text {
     return "The line {verb} in {gap_name(kolam.grid, gap)}. {whose(kolam, gap)}"
   }
 
-  family = my_family(kolam) else return "You're watching. To draw, join a family."
+  family = my_family(kolam)
+    else return "You're watching. To draw too, go to Families, and join one from its menu."
   if family.section.is_empty() {
     return "{family.name} has no section yet. Ask {kolam.organizer} for one."
   }

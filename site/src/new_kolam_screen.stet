@@ -1,8 +1,7 @@
 // Starting a kolam, with a preview of it.
-import calls
 import icons { Icon }
 import router
-import unicode
+import widgets/combobox
 import ../../share/grid { DotCount, Grid, Shape, Symmetry, grid_problem, most_dots_across }
 import ../../share/loops { count_loops }
 import ../../share/points { dots, originals }
@@ -34,25 +33,16 @@ fn Plan.grid(self) -> Grid? {
   Grid { shape: @shape, columns: @size().0, rows: @size().1, symmetry: @symmetry }
 }
 
-fn names_in(lines: Str) -> List<FamilyName> {
-  names = lines.lines().map(line => Text(unicode.trim(line))).filter(name => not name.is_empty())
-  names.map(name => {
-    FamilyName.of(name) else fail calls.invalid(
-      "Keep each name to 40 characters, on a line of its own.",
-      field: "families",
-    )
-  })
-}
-
 view NewKolamScreen() at "/new" in Shell {
   var plan = Plan {}
+  var family_chips: List<combobox.Option> = []
   var is_woven = true
   var seed: u16 = 1
   live start: Start = if @is_woven { :woven(@seed) } else { :rings }
 
-  fn create(title: kolams.Title, families: Text) {
+  fn create(title: kolams.Title, family_names: List<FamilyName>) {
     grid = @plan.grid() else return
-    id = await Server.kolams.create(title, grid, @start, names_in(families))
+    id = await Server.kolams.create(title, grid, @start, family_names)
     router.push("/kolams/{id}/families")
   }
 
@@ -96,12 +86,20 @@ view NewKolamScreen() at "/new" in Shell {
             </button>
           }
         </div>
-        <div>
-          <label>
-            "Families"
-            <textarea name="families" rows="3" placeholder="Iyer\nRao\nNo. 12"></textarea>
-            <small>"One on each line. Each gets an even share, and a link to join by."</small>
-          </label>
+        <div class="stack family-names">
+          <label for="family-names">"Families"</label>
+          <combobox.MultiSelect
+            id="family-names"
+            name="family_names"
+            placeholder="Iyer, Rao, No. 12"
+            allows_custom={true}
+            options={[]}
+            chosen={@family_chips}
+            on.change={@family_chips = value}
+          />
+          <small class="muted">
+            "Put a comma after each. They all get even shares."
+          </small>
         </div>
         <button class="primary" disabled={@plan.grid() is none}>"Lay the dots"</button>
       </form>
