@@ -137,7 +137,8 @@ figure > .alert { margin-top: .75rem }
 .family .row { --gap: .4rem }
 .family-number { width: 2rem; height: 2rem }
 .member button { min-height: 0; margin-inline-start: .15rem; line-height: 0 }
-.invitation { justify-items: center; padding: 2rem; text-align: center; overflow-wrap: anywhere }
+.invitation { padding: 2rem; text-align: center; overflow-wrap: anywhere }
+.invitation > .primary { place-self: center; height: auto; white-space: normal }
 
 /* The history */
 .replay input { flex: 1; width: auto }

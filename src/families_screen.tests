@@ -15,6 +15,7 @@ test "a newcomer follows the link that the organizer copied, makes an account an
     ann.click("Invite Rao")
     first_link = ann.value("Link")
     ann.click("Replace it")
+    expect ann.is_visible("This is the new link. The old one no longer works.")
     ann.click("Copy the link")
     path: Text = "/join/{street.code_of("Rao")}"
     expect ann.copied() is some(link)

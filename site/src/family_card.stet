@@ -132,6 +132,11 @@ view InviteDialog(id: Text, family: ShownFamily, code: Text, on.close) {
   var origin = window.location.origin
   live link: Text = "{@origin}/join/{code}"
 
+  fn replace_link() {
+    await Server.invitations.renew(id, family.id)
+    toasts.show("This is the new link. The old one no longer works.")
+  }
+
   fn copy_link() {
     is_copied = await Clipboard.write(@link)
     toasts.show(
@@ -146,7 +151,7 @@ view InviteDialog(id: Text, family: ShownFamily, code: Text, on.close) {
       <input aria-label="Link" readonly value={@link} data-never-store=""/>
       <div class="row">
         <button class="primary" autofocus on.click={await copy_link()}>"Copy the link"</button>
-        <button on.click={await Server.invitations.renew(id, family.id)}>"Replace it"</button>
+        <button on.click={await replace_link()}>"Replace it"</button>
         <button class="ghost end" on.click={on.close()}>"Close"</button>
       </div>
     </div>

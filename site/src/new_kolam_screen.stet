@@ -97,9 +97,7 @@ view NewKolamScreen() at "/new" in Shell {
             chosen={@family_chips}
             on.change={@family_chips = value}
           />
-          <small class="muted">
-            "Put a comma after each. They all get even shares."
-          </small>
+          <small class="muted">"Put a comma after each. They all get even shares."</small>
         </div>
         <button class="primary" disabled={@plan.grid() is none}>"Lay the dots"</button>
       </form>
