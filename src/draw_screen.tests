@@ -1,6 +1,7 @@
 // Drawing through the page.
 import test_tabs { BrowserTab, css, open_blank_tab }
 import server/scenarios { becomes_true, wait }
+import ../share/paths { tiles_path }
 import ../share/points { at }
 import ./account { joined }
 import ./main { play }
@@ -73,6 +74,8 @@ test "only the family's own gaps are lit, and pressing another says whose it is"
     street = new_street()
     bo = street.bo.open_tab("/kolams/{street.id}")
     expect bo.count(css(".gap")) == 12 and bo.count(css(".gap.enabled")) == 5
+    lit = [at(-1, -2), at(1, -2), at(-2, -1), at(0, -1), at(2, -1)]
+    expect bo.attribute(css(".my-copies"), "d") == tiles_path(lit)
     bo.click(bottom_left)
     expect bo.is_visible("That gap is for Rao.") and count_shown(bo) == 9
     expect street.ann.open_tab("/kolams/{street.id}").count(css(".gap.enabled")) == 0
@@ -235,5 +238,27 @@ test "Save on a screen that's out of date says why it's refused, and keeps the d
     wait(10s)  // The page's second try arrives late too.
     expect cy.is_visible("4 loops → 4 loops")
     expect street.cy.send(Server.saving.history(street.id)).size == 2
+  })
+}
+
+test "each loop is drawn in a color of its own" {
+  play(() => {
+    street = new_street()
+    bo = street.bo.open_tab("/kolams/{street.id}")
+
+    // The dots come before the nine rings.
+    colors = List.filled_by(9, i => bo.attribute(css(".loop:nth-child({i + 2})"), "stroke") else "")
+    expect Set.of(colors).size == 9 and colors[..2] == ["hsl(42 100% 96%)", "hsl(44 100% 55%)"]
+  })
+}
+
+test "a saved change doesn't come back when a relative reverses it" {
+  play(() => {
+    street = new_street()
+    bo = street.bo.open_tab("/kolams/{street.id}")
+    bo.click(top_left)
+    bo.click("Save")
+    street.bo.send(street.flipping([at(-1, -2)]))
+    expect becomes_true(2s, () => count_shown(bo) == 9) and bo.is_visible("All saved")
   })
 }

@@ -25,6 +25,11 @@ test "the history lists each save, and replays the kolam as it was then" {
       expect tab.count(css(".loop")) == loops
     }
 
+    tab.click(css(".saves li:nth-child(2) button"))
+    expect tab.count(css(".loop")) == 4
+    expect tab.attribute(css(".changed"), "d")
+      == "M-10 10l10 10 -10 10 -10 -10zM10 10l10 10 -10 10 -10 -10z"
+
     tab.type("Replay the saves", "1")
     street.cy.send(street.flipping([at(-1, 0)]))
     expect becomes_true(2s, () => tab.count(css(".saves li")) == 4)

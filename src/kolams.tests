@@ -1,5 +1,5 @@
 import test_tabs { css }
-import server/scenarios { anonymous, stored_rows }
+import server/scenarios { anonymous, becomes_true, stored_rows }
 import ../share/drawing { Drawing }
 import ../share/paths { drawn_loops }
 import ./account { joined }
@@ -97,5 +97,16 @@ test "only the organizer can rename or delete a kolam, and nothing of it is left
     for table in ["families", "invitations", "memberships", "sections", "choices", "saves"] {
       expect not stored_rows(table).any(row => row.key.contains(street.id))
     }
+  })
+}
+
+test "a kolam's card has its count, and says when it's one line" with scenarios, test_tabs {
+  play(() => {
+    street = new_street()
+    tab = street.cy.open_tab("/")
+    expect tab.texts(css(".kolam-cards .badge")) == ["9 loops"]
+      and tab.is_visible("3 × 3 dots · Mirror")
+    street.finish()
+    expect becomes_true(2s, () => tab.texts(css(".kolam-cards .badge")) == ["One line"])
   })
 }
