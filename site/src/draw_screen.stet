@@ -3,18 +3,18 @@ import router
 import widgets/toasts
 import ../../share/drawing { Change, Drawing }
 import ../../share/loops { count_loops }
-import ../../share/outcome { Outcome, outcome_refusal }
+import ../../share/outcome { Outcome }
 import ../../share/paths { drawn_loops, tiles_path }
 import ../../share/points { Point }
 import ../../src/kolams { ShownKolam }
-import ../../src/saving
-import ./board { Board, Marker, with_copies }
-import ./wayfinding { gap_name }
+import ./board { Board, with_copies }
 import ./finished { Finished, Trace }
-import ./hints { HintList, hints_for }
+import ./hints { HintList, HintMarkers, hints_for }
 import ./kolam_layout { KolamLayout, my_family, whose }
 import ./loop_count { LoopCount }
-import ./picture { Lines, describe_count }
+import ./picture { Lines }
+import ./save_bar { AllSaved, SaveBar }
+import ./wayfinding { gap_name }
 
 view DrawScreen(id: Text) at "/kolams/{id}" in KolamLayout {
   live kolam = await Server.kolams.show(id)
@@ -68,11 +68,7 @@ view DrawScreen(id: Text) at "/kolams/{id}" in KolamLayout {
         if @is_tracing and @loops.size == 1 {
           <Trace line={@loops[0]} on.end={@is_tracing = false}/>
         }
-        if @shows_hints {
-          for i, move in @hints.listed key i {
-            <Marker class="hint-marker" gap={move.change.gap} text="{i + 1}"/>
-          }
-        }
+        if @shows_hints { <HintMarkers hints={@hints}/> }
       </Board>
       <figcaption class="muted">{caption(@kolam, @drawing, @pointed)}</figcaption>
     </figure>
@@ -82,12 +78,7 @@ view DrawScreen(id: Text) at "/kolams/{id}" in KolamLayout {
         outcome = Outcome { before: count_loops(@saved), after: @loops.size }
         <SaveBar id={id} changes={@unsaved} outcome={outcome} on.discard={@draft = []}/>
       } else if not @section.is_empty() {
-        // This holds the bar's place, so that the suggestions don't jump.
-        <div class="save-bar idle">
-          <p>
-            <strong>"All saved"</strong><small>"Only you see a change until you save it."</small>
-          </p>
-        </div>
+        <AllSaved/>
       }
       if @loops.size > 1 {
         if @shows_hints {
@@ -122,25 +113,4 @@ fn caption(kolam: ShownKolam, drawing: Drawing, pointed: Point?) -> Text {
 
   if count_loops(drawing) == 1 { return "Point at the kolam to see your section again." }
   "The lit tiles are for {family.name}. Press one to make the line cross or turn away."
-}
-
-view SaveBar(id: Text, changes: List<Change>, outcome: Outcome, on.discard) {
-  live refusal = outcome_refusal(outcome, outcome)
-
-  <div class="save-bar">
-    <p role="status">
-      <strong>{changes.size.with_noun("unsaved change", "unsaved changes")}</strong>
-      <small>
-        {@refusal else "{describe_count(outcome.before)} → {describe_count(outcome.after)}"}
-      </small>
-    </p>
-    <button class="ghost" on.click={on.discard()}>"Discard"</button>
-    <button
-      class="primary"
-      disabled={@refusal is not none}
-      on.click={await Server.saving.save(id, changes, outcome)}
-    >
-      "Save"
-    </button>
-  </div>
 }

@@ -3,6 +3,7 @@ import ../../share/drawing { Change, Drawing }
 import ../../share/joins { Move, detour, joins }
 import ../../share/points { Point }
 import ../../src/kolams { ShownKolam }
+import ./board { Marker }
 import ./kolam_layout { holder_of }
 import ./picture { describe_count }
 import ./wayfinding { gap_name }
@@ -22,6 +23,12 @@ pub fn hints_for(drawing: Drawing, section: [Point]) -> Hints {
   own = all_joins.filter(join => section.has(join.change.gap))
   best = if own.is_empty() { copy all_joins } else { own }
   Hints { listed: best[..min(best.size, most_joins_listed)], is_detour: false, all_joins }
+}
+
+pub view HintMarkers(hints: Hints) {
+  for i, move in hints.listed key i {
+    <Marker class="hint-marker" gap={move.change.gap} text="{i + 1}"/>
+  }
 }
 
 pub view HintList(kolam: ShownKolam, hints: Hints, edit pointed: Point?, on.try: Change) {

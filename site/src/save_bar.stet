@@ -1,0 +1,33 @@
+// The changes that haven't been saved, and what they'd do to the count.
+import ../../share/drawing { Change }
+import ../../share/outcome { Outcome, outcome_refusal }
+import ../../src/saving
+import ./picture { describe_count }
+
+pub view SaveBar(id: Text, changes: List<Change>, outcome: Outcome, on.discard) {
+  live refusal = outcome_refusal(outcome, outcome)
+
+  <div class="save-bar">
+    <p role="status">
+      <strong>{changes.size.with_noun("unsaved change", "unsaved changes")}</strong>
+      <small>
+        {@refusal else "{describe_count(outcome.before)} → {describe_count(outcome.after)}"}
+      </small>
+    </p>
+    <button class="ghost" on.click={on.discard()}>"Discard"</button>
+    <button
+      class="primary"
+      disabled={@refusal is not none}
+      on.click={await Server.saving.save(id, changes, outcome)}
+    >
+      "Save"
+    </button>
+  </div>
+}
+
+// This holds the bar's place, so that the suggestions below it don't jump.
+pub view AllSaved() {
+  <div class="save-bar idle">
+    <p><strong>"All saved"</strong><small>"Only you see a change until you save it."</small></p>
+  </div>
+}
