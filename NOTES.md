@@ -39,3 +39,23 @@ symmetry takes it to.
 12. Only the organizer gives out sections. To draw, they have to join a family, as anyone does.
 13. Someone who has been removed can't get back in with the link that they had.
 14. The history says who really saved each change, and is never rewritten.
+
+## Other rules
+- A grid is a rectangle or a diamond, 3 to 15 dots each way. Its symmetry is a mirror, two mirrors,
+  a half turn or a quarter turn.
+- A kolam starts as plain rings or as a tangle that the organizer previews, and never as one line.
+- A kolam has up to 12 families, with different names. One that's added later has no section until
+  the organizer gives it one.
+- Nobody can alter a gap that's in no section. A removed family's gaps become nobody's, and what it
+  drew stays.
+- A link works for any number of people, until the organizer replaces it or removes one of that
+  family's members. Someone who leaves by themselves can use it again.
+- Changes are seen only by the person who is trying them, until they save. Unsaved ones don't
+  outlast the screen, which asks before it's left. One is dropped if its gap changes hands.
+- A save is all or nothing. It may add loops on purpose, unless the kolam is already one line.
+- Suggestions go by what's on the screen, including unsaved changes. A family is shown its four best
+  joins, or the other families' if it has none.
+- A detour isn't a join. Only its last step has to leave fewer loops than there are now, and its
+  steps may be in different sections.
+- The longest loop is white. Colors go by length, so they may change as loops join.
+- The history shows the latest 200 saves.
