@@ -47,20 +47,26 @@ pub fn Drawing.choice_at(self, point: Point) -> Choice {
   if is_gap(@grid, point) { :cross } else { :turn }
 }
 
-pub fn Drawing.choose(edit self, change: Change) {
-  claim @grid == old @grid
-  claim every point: Point {
-    if is_gap(@grid, point) and copies(@grid.symmetry, change.gap).has(point) {
-      @choice_at(point) == change.choice
+// The gap and all of its copies have the new choice, and nothing else is different.
+pub spec fn is_changed_by(before: Drawing, after: Drawing, change: Change) -> Bool {
+  after.grid == before.grid and every point: Point {
+    if is_gap(before.grid, point) and copies(before.grid.symmetry, change.gap).has(point) {
+      after.choice_at(point) == change.choice
     } else {
-      @choice_at(point) == (old self).choice_at(point)
+      after.choice_at(point) == before.choice_at(point)
     }
   }
+}
+
+pub fn Drawing.choose(edit self, change: Change) {
+  claim is_changed_by(old self, self, change)
 
   @choices[original(@grid.symmetry, change.gap).number()] = change.choice
 }
 
 pub fn Drawing.after(self, change: Change) -> Drawing {
+  claim is_changed_by(self, result, change)
+
   var changed = copy self
   changed.choose(change)
   changed

@@ -17,8 +17,10 @@ pub fn joins(drawing: Drawing) -> List<Move> {
   }
 
   claim every gap: Point {
-    if is_original(drawing.grid, gap) and move_at(drawing, gap).loops < count_loops(drawing) {
-      result.has(move_at(drawing, gap))
+    change = Change { gap, choice: if drawing.choice_at(gap) is :cross { :turn } else { :cross } }
+    if is_original(drawing.grid, gap)
+        and count_loops(drawing.after(change)) < count_loops(drawing) {
+      result.has(Move { change, loops: count_loops(drawing.after(change)) })
     }
   }
 

@@ -42,6 +42,9 @@ pub fn next_step(drawing: Drawing, step: Step) -> Step {
   // It only goes over to another dot where a crossing was chosen.
   claim (result.strand.dot != step.strand.dot) == (drawing.choice_at(step.end()) is :cross)
 
+  // There it goes straight on, which takes it round that dot the other way.
+  claim (result.is_clockwise != step.is_clockwise) == (result.strand.dot != step.strand.dot)
+
   Strand { dot, is_east, is_south } = step.strand
   end = step.end()
   if drawing.choice_at(end) is :cross {

@@ -62,6 +62,7 @@ view NewKolamScreen() at "/new" in Shell {
           <p class="alert warning" role="status">{@plan.problem() else ""}</p>
         }
       </figure>
+      // allow(unchecked-edit): this only adds a kolam, and none of its fields is a saved value.
       <form on.submit={await create(form)}>
         <Field
           label="Title"
