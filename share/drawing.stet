@@ -80,6 +80,8 @@ pub fn Drawing.after_all(self, changes: [Change]) -> Drawing {
 
 // The change that would make the other choice at this gap.
 pub fn Drawing.flip_at(self, gap: Point) -> Change {
+  claim result.gap == gap and result.choice != @choice_at(gap)
+
   Change { gap, choice: @choice_at(gap).other() }
 }
 

@@ -7,13 +7,19 @@ import ./points { Point, is_in_row, is_original, originals }
 // A change, and how many loops there are once it and its copies have been made.
 pub data Move { change: Change, loops: Int }
 
+// Made alone with its copies, it lowers the count to the number that it gives.
+pub spec fn is_join(drawing: Drawing, move: Move) -> Bool {
+  is_original(drawing.grid, move.change.gap)
+    and move.loops == count_loops(drawing.after(move.change))
+    and move.loops < count_loops(drawing)
+}
+
 // Every change that lowers the count when it's made alone, with the best first. That two loops
 // meet at a gap isn't enough, since its copies may part them again, so each is tried in full.
 pub fn joins(drawing: Drawing) -> List<Move> {
-  claim every join in result {
-    is_original(drawing.grid, join.change.gap)
-      and join.loops == count_loops(drawing.after(join.change))
-      and join.loops < count_loops(drawing)
+  claim every join in result { is_join(drawing, join) }
+  claim every i in 0..result.size {
+    every j in i..result.size { result[i].loops <= result[j].loops }
   }
 
   claim every gap: Point {

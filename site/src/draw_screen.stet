@@ -2,6 +2,7 @@
 import router
 import widgets/toasts
 import ../../share/drawing { Change, Drawing }
+import ../../share/hints { hints_for }
 import ../../share/loops { count_loops }
 import ../../share/outcome { Outcome }
 import ../../share/paths { drawn_loops, tiles_path }
@@ -9,7 +10,7 @@ import ../../share/points { Point }
 import ../../src/kolams { ShownKolam }
 import ./board { Board, with_copies }
 import ./finished { Finished, Trace }
-import ./hints { HintList, HintMarkers, hints_for }
+import ./hint_list { HintList, HintMarkers }
 import ./kolam_layout { KolamLayout, my_family, whose }
 import ./loop_count { LoopCount }
 import ./picture { Lines }

@@ -1,29 +1,13 @@
 // The joins that are suggested, or a detour if there are none.
-import ../../share/drawing { Change, Drawing }
-import ../../share/joins { Move, detour, joins }
+import ../../share/drawing { Change }
+import ../../share/hints { Hints }
+import ../../share/joins { Move }
 import ../../share/points { Point }
 import ../../src/kolams { ShownKolam }
 import ./board { Marker }
 import ./kolam_layout { holder_of }
 import ./picture { describe_count }
 import ./wayfinding { gap_name }
-
-const most_joins_listed = 4
-
-// `listed` are numbered, both in the panel and on the board.
-pub data Hints { listed: List<Move>, is_detour: Bool, all_joins: List<Move> }
-
-// A family is shown its own best joins. If it has none, it's shown the others'.
-pub fn hints_for(drawing: Drawing, section: [Point]) -> Hints {
-  all_joins = joins(drawing)
-  if all_joins.is_empty() {
-    return Hints { listed: detour(drawing), is_detour: true, all_joins }
-  }
-
-  own = all_joins.filter(join => section.has(join.change.gap))
-  best = if own.is_empty() { copy all_joins } else { own }
-  Hints { listed: best[..min(best.size, most_joins_listed)], is_detour: false, all_joins }
-}
 
 pub view HintMarkers(hints: Hints) {
   for i, move in hints.listed key i {

@@ -1,0 +1,43 @@
+// Which joins a family is shown, or a detour if there are none.
+import ./drawing { Drawing }
+import ./joins { Move, detour, is_join, joins }
+import ./loops { count_loops }
+import ./points { Point, is_original }
+
+const most_joins_listed = 4
+
+// `listed` are numbered, both in the panel and on the board.
+pub data Hints { listed: List<Move>, is_detour: Bool, all_joins: List<Move> }
+
+// A family is shown its own best joins. If it has none, it's shown the others'.
+pub fn hints_for(drawing: Drawing, section: [Point]) -> Hints {
+  // Whatever is shown as a join is one, and there's always one to show unless none exists.
+  claim if result.is_detour {
+    result.listed == detour(drawing) and every gap: Point { not joins_at(drawing, gap) }
+  } else {
+    1 <= result.listed.size <= 4 and every move in result.listed { is_join(drawing, move) }
+  }
+
+  // A family that has a join is shown only its own, and the first is its best.
+  claim every gap in section {
+    if joins_at(drawing, gap) {
+      not result.is_detour
+        and result.listed[0].loops <= count_loops(drawing.after(drawing.flip_at(gap)))
+        and every move in result.listed { section.has(move.change.gap) }
+    }
+  }
+
+  all_joins = joins(drawing)
+  if all_joins.is_empty() {
+    return Hints { listed: detour(drawing), is_detour: true, all_joins }
+  }
+
+  own = all_joins.filter(join => section.has(join.change.gap))
+  best = if own.is_empty() { copy all_joins } else { own }
+  Hints { listed: best[..min(best.size, most_joins_listed)], is_detour: false, all_joins }
+}
+
+pub spec fn joins_at(drawing: Drawing, gap: Point) -> Bool {
+  is_original(drawing.grid, gap)
+    and count_loops(drawing.after(drawing.flip_at(gap))) < count_loops(drawing)
+}
