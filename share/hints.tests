@@ -1,6 +1,8 @@
+import random
 import ./dividing { even_sections }
+import ./grid { Grid }
 import ./loops { count_by_algebra, random_drawing }
-import ./points { originals }
+import ./points { all_grids, originals, square }
 
 // The counts that this section's joins would leave, lowest first.
 fn counts_by_algebra(drawing: Drawing, section: [Point]) -> List<Int> {
@@ -27,4 +29,99 @@ test "a family is shown its four best joins, or else the others'" (seed: u32) {
       expect section.has(join.change.gap) == not own.is_empty()
     }
   }
+}
+
+// Plays as the page does, with fresh hints after each change. Families take turns at random, and
+// each makes any join of its own that it's shown. But once a detour has raised the count, the next
+// turn goes to the family that has the best join, since any other might just take that step back.
+fn hints_lead_to_one_line(start: Drawing, families: Size, seed: u32) -> Bool {
+  sections = even_sections(start.grid, families)
+  var drawing = copy start, rng = random.new(seed), dead_ends = List<Drawing>(), has_risen = false
+  while count_loops(drawing) > 1 {
+    section = sections[rng.below(families)]
+    hints = hints_for(drawing, section)
+    var move = copy hints.listed[0]
+    if hints.is_detour {
+      if dead_ends.has(drawing) { return false }
+      dead_ends.push(copy drawing)
+    } else if has_risen {
+      holder = sections.first_where(it => it.has(hints.all_joins[0].change.gap)) else []
+      move = hints_for(drawing, holder).listed[0]
+    } else {
+      move = hints.listed[rng.below(hints.listed.size)]
+    }
+
+    has_risen = move.loops > count_loops(drawing)
+    drawing.choose(move.change)
+  }
+
+  true
+}
+
+test "following the hints one at a time ends in one line" (seed: u32) {
+  set_time_limit(2m)
+  expect hints_lead_to_one_line(random_drawing(seed), 1 + seed % 4, seed)
+}
+
+test "no drawing of a small grid sends the hints round in circles" {
+  set_time_limit(2m)
+  grid = each(all_grids(7).filter(it => originals(it).size <= 10))
+  gaps = originals(grid)
+  for bits in 0..(1 << gaps.size) {
+    drawing = Drawing(grid, gaps.filter(gap => (bits >> (gaps.find(gap) else 0)) % 2 == 1))
+    if joins(drawing).is_empty() { expect hints_lead_to_one_line(drawing, 2, u32(bits)) }
+  }
+}
+
+// `picture` is the grid's top left, with an o for each dot and an x for each crossing.
+fn drawn_as(grid: Grid, picture: Str) -> Drawing {
+  (rows, left, top) = (picture.lines(), 1 - grid.columns, 1 - grid.rows)
+  Drawing(grid, originals(grid).filter(gap => rows[gap.y - top][gap.x - left] == 'x'))
+}
+
+// The detour here once went by 4, 5 and 3 loops, and the best join after its first step undid that.
+test "a long detour doesn't begin with a step that the next hint takes back" {
+  set_time_limit(2m)
+  picture = """
+    oxo.oxo.o
+    x.x.x...x
+    o.oxoxoxo
+    x...x.x.x
+    o.oxoxo.o
+    x.x.x.x.x
+    o.oxo.oxo
+    x...x...x
+    oxo.oxoxo
+    x.x.x....
+    oxo.oxo.o
+    x.x.x.x.x
+    oxo.oxoxo
+    x.x.x.x.x
+    o.o.oxo.o
+    """
+
+  stuck = drawn_as(Grid { shape: :rectangle, columns: 9, rows: 8, symmetry: :mirror }, picture)
+  expect count_loops(stuck) == 2 and joins(stuck).is_empty()
+  expect hints_lead_to_one_line(stuck, 1, 0)
+}
+
+test "a detour that has to add loops wins them back with its next step" {
+  set_time_limit(2m)
+  picture = """
+    oxoxoxoxo.o
+    ......x....
+    oxoxoxoxoxo
+    x.x...x.x..
+    o.o.o.oxo.o
+    x.x.x.x.x..
+    o.o.oxoxoxo
+    x...x.x.x..
+    oxo.o.oxoxo
+    x...x.x....
+    oxo.o.o.o.o
+    """
+
+  stuck = drawn_as(square(11, :quarter_turn), picture)
+  expect count_loops(stuck) == 3
+  expect hints_for(stuck, []).listed.map(move => move.loops) == [5, 1]
 }

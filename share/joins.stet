@@ -52,15 +52,38 @@ const first_moves_to_try = 4
 pub fn detour(drawing: Drawing) -> List<Move> {
   loops = count_loops(drawing)
   if loops == 1 { return [] }
+  with_counts(drawing, plan_detour(drawing, loops))
+}
 
-  for i, first in moves(drawing) {
-    if i == first_moves_to_try { break }
-    if moves(drawing.after(first.change)).first() is some(second) and second.loops < loops {
-      return [first, second]
+// The hints are worked out afresh after each step. So the first step either opens a join that
+// finishes the job, or leaves the count alone. Otherwise the next hint could be to take it back.
+fn plan_detour(drawing: Drawing, loops: Int) -> List<Change> {
+  all_moves = moves(drawing)
+  likeliest = all_moves[..min(all_moves.size, first_moves_to_try)].map(move => move.change)
+  if two_steps(drawing, likeliest, loops) is some(pair) { return pair }
+
+  // A step that heads for the known answer isn't undone by the next detour either.
+  (answer, steps) = (one_line(drawing.grid), toward_one_line(drawing, loops))
+  level = all_moves.filter(move => move.loops == loops).map(move => move.change)
+  safe = level.filter(change => change.choice == answer.choice_at(change.gap))
+  if steps.first() is some(first) and safe.has(first) { return steps }
+  if (steps.filter(step => safe.has(step)) + safe).first() is some(first) {
+    return [first] + toward_one_line(drawing.after(first), loops)
+  }
+
+  // With a quarter turn, sometimes every way on starts by adding loops.
+  two_steps(drawing, steps + all_moves.map(move => move.change), loops) else steps
+}
+
+// The first of `first_steps` that opens a join to fewer than `loops`, and that join.
+fn two_steps(drawing: Drawing, first_steps: [Change], loops: Int) -> List<Change>? {
+  for first in first_steps {
+    if moves(drawing.after(first)).first() is some(second) and second.loops < loops {
+      return [first, second.change]
     }
   }
 
-  with_counts(drawing, without_needless(drawing, toward_one_line(drawing, loops), loops))
+  none
 }
 
 // Makes the drawing more like a known answer, until it has fewer than `loops`. It starts with the
@@ -75,7 +98,7 @@ fn toward_one_line(drawing: Drawing, loops: Int) -> List<Change> {
     if count_loops(changed) < loops { break }
   }
 
-  changes
+  without_needless(drawing, changes, loops)
 }
 
 fn without_needless(drawing: Drawing, changes: [Change], loops: Int) -> List<Change> {

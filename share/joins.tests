@@ -26,7 +26,7 @@ test "two loops that meet aren't a join if the copies would part them again" {
   expect not joins(band).any(join => join.change.gap == at(-1, -2))
 }
 
-test "following the hints always ends in one line" (seed: u32) {
+test "joins and whole detours always end in one line" (seed: u32) {
   set_time_limit(2m)
   var drawing = random_drawing(seed)
   while count_loops(drawing) > 1 {
