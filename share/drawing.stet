@@ -1,6 +1,8 @@
 // What has been chosen at each of a grid's gaps.
 import ./grid { Grid }
-import ./points { Point, copies, is_gap, original, originals, point_count }
+import ./points {
+  Point, copies, is_gap, is_original, is_original_number, original, originals, point_count,
+}
 
 pub table Choice | label: Str {
   turn           | "Turn away"
@@ -17,6 +19,7 @@ pub data Change { gap: Point, choice: Choice }
 // Only originals have a choice, so there's no way to write down a kolam that isn't symmetrical.
 pub type Drawing { pub readonly grid: Grid, choices: List<Choice> }
   claim @choices.size == point_count
+  claim every number, choice in @choices { choice is :turn or is_original_number(@grid, number) }
 
 // The line turns away everywhere but at `crossings` and their copies.
 pub fn Drawing.new(grid: Grid, crossings: [Point]) -> Drawing {
@@ -61,6 +64,7 @@ pub spec fn is_changed_by(before: Drawing, after: Drawing, change: Change) -> Bo
 pub fn Drawing.choose(edit self, change: Change) {
   claim is_changed_by(old self, self, change)
 
+  if not is_gap(@grid, change.gap) { return }
   @choices[original(@grid.symmetry, change.gap).number()] = change.choice
 }
 
@@ -72,9 +76,31 @@ pub fn Drawing.after(self, change: Change) -> Drawing {
   changed
 }
 
+// Each gap has the choice of the last change to it or to a copy, or else the one that it had.
+pub spec fn is_changed_by_all(before: Drawing, after: Drawing, changes: [Change]) -> Bool {
+  after.grid == before.grid and every point: Point {
+    after.choice_at(point) == choice_after(before, changes, point)
+  }
+}
+
+pub spec fn choice_after(drawing: Drawing, changes: [Change], point: Point) -> Choice {
+  last = changes.last() else return drawing.choice_at(point)
+  is_hit = is_gap(drawing.grid, point) and copies(drawing.grid.symmetry, last.gap).has(point)
+  if is_hit { last.choice } else { choice_after(drawing, changes[..changes.size - 1], point) }
+}
+
 pub fn Drawing.after_all(self, changes: [Change]) -> Drawing {
+  claim is_changed_by_all(self, result, changes)
+  claim if changes.is_empty() { result == self }
+
   var changed = copy self
-  for change in changes { changed.choose(change) }
+  for done, change in changes {
+    invariant is_changed_by_all(self, changed, changes[..done])
+    invariant if done == 0 { changed == self }
+
+    changed.choose(change)
+  }
+
   changed
 }
 
@@ -87,6 +113,10 @@ pub fn Drawing.flip_at(self, gap: Point) -> Change {
 
 // The originals where the line crosses, from which `Drawing.new` makes this drawing again.
 pub fn Drawing.crossings(self) -> List<Point> {
+  claim every point: Point {
+    result.has(point) == (is_original(@grid, point) and @choice_at(point) is :cross)
+  }
+
   originals(@grid).filter(gap => @choice_at(gap) is :cross)
 }
 
@@ -94,4 +124,59 @@ pub proof fn is_symmetrical(drawing: Drawing, point: Point) {
   claim every other in copies(drawing.grid.symmetry, point) {
     drawing.choice_at(other) == drawing.choice_at(point)
   }
+}
+
+// So two drawings that look alike have the same loops, however each was arrived at.
+pub proof fn is_settled_by_originals(drawing: Drawing, other: Drawing) {
+  require drawing.grid == other.grid
+  require every gap: Point {
+    if is_original(drawing.grid, gap) { drawing.choice_at(gap) == other.choice_at(gap) }
+  }
+
+  claim drawing == other
+}
+
+// The page gets a drawing as its crossings.
+pub proof fn is_rebuilt_from_crossings(drawing: Drawing) {
+  claim Drawing(drawing.grid, drawing.crossings()) == drawing
+
+  is_settled_by_originals(Drawing(drawing.grid, drawing.crossings()), drawing)
+}
+
+// Changes can be made all at once, or a few at a time.
+pub proof fn follows_on(drawing: Drawing, earlier: [Change], later: [Change]) {
+  claim if earlier.size + later.size <= Size.max_items() {
+    drawing.after_all(earlier + later) == drawing.after_all(earlier).after_all(later)
+  }
+
+  if earlier.size + later.size > Size.max_items() { return }
+  between = drawing.after_all(earlier)
+  prove every point: Point {
+    choice_after(drawing, earlier + later, point) == choice_after(between, later, point)
+  } by {
+    follows_on_at(drawing, between, earlier, later, point)
+  }
+
+  is_settled_by_originals(drawing.after_all(earlier + later), between.after_all(later))
+}
+
+proof fn follows_on_at(
+  drawing: Drawing,
+  between: Drawing,
+  earlier: [Change],
+  later: [Change],
+  point: Point,
+) {
+  require is_changed_by_all(drawing, between, earlier)
+  claim choice_after(drawing, earlier + later, point) == choice_after(between, later, point)
+
+  if later.size > 0 {
+    follows_on_at(drawing, between, earlier, later[..later.size - 1], point)
+  }
+}
+
+pub proof fn one_change(drawing: Drawing, change: Change) {
+  claim drawing.after_all([change]) == drawing.after(change)
+
+  is_settled_by_originals(drawing.after_all([change]), drawing.after(change))
 }

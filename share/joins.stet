@@ -1,5 +1,5 @@
 // Changes that bring a kolam closer to one line.
-import ./drawing { Change, Drawing }
+import ./drawing { Change, Drawing, follows_on, one_change, is_settled_by_originals }
 import ./grid { Grid }
 import ./loops { count_loops }
 import ./points { Point, is_in_row, is_original, originals }
@@ -35,6 +35,11 @@ pub fn joins(drawing: Drawing) -> List<Move> {
 }
 
 fn moves(drawing: Drawing) -> List<Move> {
+  claim every move in result {
+    is_original(drawing.grid, move.change.gap)
+      and move.loops == count_loops(drawing.after(move.change))
+  }
+
   originals(drawing.grid).map(gap => move_at(drawing, gap)).sorted_by(move => move.loops)
 }
 
@@ -50,6 +55,17 @@ const first_moves_to_try = 4
 
 // A few moves that lower the count when they're all made. It's empty for a kolam that's one line.
 pub fn detour(drawing: Drawing) -> List<Move> {
+  // Each step gives the count once it and those before it have been made.
+  claim every i, move in result {
+    is_original(drawing.grid, move.change.gap)
+      and move.loops == count_loops(drawing.after_all(result[..i + 1].map(it => it.change)))
+  }
+
+  // A test shows that `one_line` is one line on every grid there is.
+  claim if count_loops(one_line(drawing.grid)) == 1 and count_loops(drawing) > 1 {
+    result.last() is some(last) and last.loops < count_loops(drawing)
+  }
+
   loops = count_loops(drawing)
   if loops == 1 { return [] }
   with_counts(drawing, plan_detour(drawing, loops))
@@ -58,6 +74,8 @@ pub fn detour(drawing: Drawing) -> List<Move> {
 // The hints are worked out afresh after each step. So the first step either opens a join that
 // finishes the job, or leaves the count alone. Otherwise the next hint could be to take it back.
 fn plan_detour(drawing: Drawing, loops: Int) -> List<Change> {
+  claim is_way_down(drawing, result, loops)
+
   all_moves = moves(drawing)
   likeliest = all_moves[..min(all_moves.size, first_moves_to_try)].map(move => move.change)
   if two_steps(drawing, likeliest, loops) is some(pair) { return pair }
@@ -66,9 +84,14 @@ fn plan_detour(drawing: Drawing, loops: Int) -> List<Change> {
   (answer, steps) = (one_line(drawing.grid), toward_one_line(drawing, loops))
   level = all_moves.filter(move => move.loops == loops).map(move => move.change)
   safe = level.filter(change => change.choice == answer.choice_at(change.gap))
+  prove are_at_originals(drawing.grid, safe)
   if steps.first() is some(first) and safe.has(first) { return steps }
   if (steps.filter(step => safe.has(step)) + safe).first() is some(first) {
-    return [first] + toward_one_line(drawing.after(first), loops)
+    prove is_original(drawing.grid, first.gap)
+    rest = toward_one_line(drawing.after(first), loops)
+    proof one_change(drawing, first)
+    proof follows_on(drawing, [first], rest)
+    return [first] + rest
   }
 
   // With a quarter turn, sometimes every way on starts by adding loops.
@@ -77,8 +100,15 @@ fn plan_detour(drawing: Drawing, loops: Int) -> List<Change> {
 
 // The first of `first_steps` that opens a join to fewer than `loops`, and that join.
 fn two_steps(drawing: Drawing, first_steps: [Change], loops: Int) -> List<Change>? {
+  claim if result is some(pair) and are_at_originals(drawing.grid, first_steps) {
+    is_way_down(drawing, pair, loops)
+  }
+
   for first in first_steps {
     if moves(drawing.after(first)).first() is some(second) and second.loops < loops {
+      proof one_change(drawing, first)
+      proof one_change(drawing.after(first), second.change)
+      proof follows_on(drawing, [first], [second.change])
       return [first, second.change]
     }
   }
@@ -89,26 +119,56 @@ fn two_steps(drawing: Drawing, first_steps: [Change], loops: Int) -> List<Change
 // Makes the drawing more like a known answer, until it has fewer than `loops`. It starts with the
 // gaps that are on or near the middle lines, since it's usually those that are in the way.
 fn toward_one_line(drawing: Drawing, loops: Int) -> List<Change> {
+  claim is_way_down(drawing, result, loops)
+
   answer = one_line(drawing.grid)
   var changes = List<Change>(), changed = copy drawing
-  for gap in originals(drawing.grid).sorted_by(gap => min(gap.x.abs(), gap.y.abs())) {
+  gaps = originals(drawing.grid).sorted_by(gap => min(gap.x.abs(), gap.y.abs()))
+  for done, gap in gaps {
+    invariant are_at_originals(drawing.grid, changes) and changed == drawing.after_all(changes)
+    invariant every i in 0..done { changed.choice_at(gaps[i]) == answer.choice_at(gaps[i]) }
+    invariant every point: Point {
+      changed.choice_at(point) == drawing.choice_at(point)
+        or changed.choice_at(point) == answer.choice_at(point)
+    }
+
     if drawing.choice_at(gap) == answer.choice_at(gap) { continue }
+    proof one_change(changed, drawing.flip_at(gap))
+    proof follows_on(drawing, changes, [drawing.flip_at(gap)])
     changes.push(drawing.flip_at(gap))
     changed.choose(drawing.flip_at(gap))
-    if count_loops(changed) < loops { break }
+    if count_loops(changed) < loops { return without_needless(drawing, changes, loops) }
   }
 
-  without_needless(drawing, changes, loops)
+  proof is_settled_by_originals(changed, answer)
+  changes
 }
 
 fn without_needless(drawing: Drawing, changes: [Change], loops: Int) -> List<Change> {
+  proved require are_at_originals(drawing.grid, changes)
+    and count_loops(drawing.after_all(changes)) < loops
+  claim is_way_down(drawing, result, loops)
+
   var kept: List<Change> = changes
   for change in changes {
+    invariant are_at_originals(drawing.grid, kept) and count_loops(drawing.after_all(kept)) < loops
+
     others = kept.filter(other => other != change)
     if count_loops(drawing.after_all(others)) < loops { kept = others }
   }
 
   kept
+}
+
+spec fn are_at_originals(grid: Grid, changes: [Change]) -> Bool {
+  every change in changes { is_original(grid, change.gap) }
+}
+
+// These changes leave fewer than `loops`, provided that the known answer has fewer.
+spec fn is_way_down(drawing: Drawing, changes: [Change], loops: Int) -> Bool {
+  are_at_originals(drawing.grid, changes)
+    and (count_loops(drawing.after_all(changes)) < loops
+      or count_loops(one_line(drawing.grid)) >= loops)
 }
 
 fn with_counts(drawing: Drawing, changes: [Change]) -> List<Move> {

@@ -18,6 +18,13 @@ pub fn Point.number(self) -> Int {
   (@y + 16) * 32 + @x + 16
 }
 
+// The point that has this number, if there is one.
+pub fn Point.numbered(number: Int) -> Point? {
+  claim every point: Point { (result == point) == (point.number() == number) }
+
+  Point { x: try Coordinate.of(number % 32 - 16), y: try Coordinate.of(number / 32 - 16) }
+}
+
 pub proof fn numbers_differ(point: Point, other: Point) {
   claim (point.number() == other.number()) == (point == other)
 }
@@ -62,6 +69,10 @@ pub fn originals(grid: Grid) -> List<Point> {
 
 pub fn is_original(grid: Grid, point: Point) -> Bool {
   is_gap(grid, point) and original(grid.symmetry, point) == point
+}
+
+pub fn is_original_number(grid: Grid, number: Int) -> Bool {
+  Point.numbered(number) is some(point) and is_original(grid, point)
 }
 
 fn points_of(grid: Grid) -> List<Point> {
