@@ -1,6 +1,7 @@
 // What each rule about the saved data means. `State.rules` and `State.invariants` apply them to
 // every change. Each compares the data before and after a change that `user_id` makes.
 import ../share/loops { count_loops }
+import ../share/points { is_original_number }
 import ./state { State }
 
 // ## People
@@ -83,6 +84,16 @@ fn is_one_line(db: State, kolam_id: Str) -> Bool {
 }
 
 // ## References
+
+// A row for a copy would give it a choice or a family of its own.
+pub fn only_has_originals(before: State, after: State) -> Bool {
+  after.choices.all_changes(before.choices, (key, _, choice) => choice is none or is_original_key(after, key))
+    and after.sections.all_changes(before.sections, (key, _, holder) => holder is none or is_original_key(after, key))
+}
+
+fn is_original_key(db: State, key: (Text, Int)) -> Bool {
+  db.kolams.get(key.0) is some(kolam) and is_original_number(kolam.grid, key.1)
+}
 
 pub fn families_exist(before: State, after: State) -> Bool {
   for_members = after.memberships.all_changes(before.memberships, (key, _, membership) => {

@@ -174,6 +174,12 @@ pub State is saved_state.Stored {
   }
 
   fn invariants(before: State, after: State, edit checks: saved_state.Checks) {
+    kept_originals = checks.keeps_rule(
+      "choices and sections are only saved for original gaps",
+      rules.only_has_originals(before, after),
+    )
+    proved require kept_originals
+
     checks.guard_rule("a deleted kolam leaves nothing", rules.kolams_leave_nothing(before, after))
     checks.guard_rule(
       "a member's or a section's family exists",

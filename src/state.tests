@@ -14,6 +14,8 @@ fn gap_of(member: Str) -> Int {
   Point { x: -1, y: if member == "bo" { -2 } else { 2 } }.number()
 }
 
+const free_gap = Point { x: -1, y: 0 }.number()
+
 fn save_by(user_id: Str) -> Save {
   Save {
     user_id,
@@ -86,14 +88,15 @@ test "people join by themselves, and only the organizer can remove someone else"
 
 test "only the organizer gives out sections" {
   (user, holder) = (each("ann", "bo"), Holder { family_id: "1" })
-  expect is_allowed(user, current => current.sections.put(("k", 0), holder)) == (user == "ann")
+  expect is_allowed(user, current => current.sections.put(("k", free_gap), holder))
+    == (user == "ann")
 }
 
 test "a family can alter only its own section, and the organizer can alter none" {
   (user, holder) = (each("ann", "bo", "cy", "di"), each("bo", "cy"))
   is_let = is_allowed(user, current => current.choices.put(("k", gap_of(holder)), :cross))
   expect is_let == (user == holder)
-  expect not is_allowed(user, current => current.choices.put(("k", 0), :cross))
+  expect not is_allowed(user, current => current.choices.put(("k", free_gap), :cross))
 }
 
 test "the history says who saved, and is never rewritten" {
@@ -128,4 +131,18 @@ test "nothing refers to a kolam or a family that has gone" {
   expect not rules.families_leave_nothing(before, after)
   after.memberships.put(("k", "bo"), Membership { family_id: "1" })
   expect not rules.families_exist(before, after)
+}
+
+test "choices and sections are only saved for original gaps" {
+  var before = State {}
+  before.kolams.insert("k", kolam_of("ann"))
+
+  // An original, its copy, a dot, a gap of a larger grid, and numbers that no point has.
+  numbers = [(-1, 0), (1, 0), (0, 0), (-3, 0)].map(((x, y)) => Point { x, y }.number())
+  key = (Text(each("k", "no such kolam")), each(numbers + [-1, 0, 1024 + free_gap]))
+  holder = Holder { family_id: "1" }
+  var with_choice = copy before
+  with_choice.choices.put(key, :cross)
+  expect rules.only_has_originals(before, with_choice) == (key == ("k", free_gap))
+  expect is_allowed("ann", current => current.sections.put(key, holder)) == (key == ("k", free_gap))
 }
