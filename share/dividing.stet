@@ -10,7 +10,9 @@ pub fn even_sections(grid: Grid, count: Size) -> List<List<Point>> {
   require count >= 1
   claim result.size == count
   claim is_permutation(result.flat_map(section => section), originals(grid))
-  claim every section in result { every gap in section { is_original(grid, gap) } }
+  claim every section in result {
+    every gap in section { is_original(grid, gap) }
+  }
 
   cut(originals(grid), count)
 }
@@ -19,7 +21,10 @@ pub fn even_sections(grid: Grid, count: Size) -> List<List<Point>> {
 fn cut(gaps: [Point], count: Size) -> List<List<Point>> {
   claim result.size == max(count, 1)
   claim is_permutation(result.flat_map(section => section), gaps)
-  claim every section in result { every gap in section { gaps.has(gap) } }
+  claim every section in result {
+    every gap in section { gaps.has(gap) }
+  }
+
   decreases count
 
   if count <= 1 { return [gaps] }

@@ -71,5 +71,6 @@ pub fn invitation_code(db: State, user: User, kolam_id: Str, family_id: Str) -> 
 pub fn invited_to(db: State, code: Str) -> (Text, Text) {
   (key, _) = db.invitations.find(it => it.code_hash, sha256.sha256(code))
     else fail calls.not_found("That link doesn't work any more. Ask the organizer for a new one.")
+  if not db.families.has(key) { panic("a family's link goes with it") }
   key
 }

@@ -80,16 +80,35 @@ export mutation remove(user: User, edit db: State, kolam_id: Text, seen: Seen<Sh
   family = access.family_to_organize(db, user, kolam_id, id)
   grid = access.kolam_to_organize(db, user, kolam_id).grid
   seen.check_unchanged(shown(db, kolam_id, grid, id, family))
-  for key in db.memberships.all_with_key(it => it.family, (kolam_id, id)).keys() {
+  release_members_and_gaps(edit db, kolam_id, id)
+  db.invitations.remove((kolam_id, id))
+  db.families.remove((kolam_id, id))
+}
+
+fn release_members_and_gaps(edit db: State, kolam_id: Str, id: Str) {
+  claim db.memberships.all().under(kolam_id).values().all(it => it.family_id != id)
+  claim db.sections.all().under(kolam_id).values().all(it => it.family_id != id)
+  claim every key: (Text, Text) {
+    db.memberships.row(key) is none or db.memberships.row(key) == (old db).memberships.row(key)
+  }
+
+  claim every key: (Text, Int) {
+    db.sections.row(key) is none or db.sections.row(key) == (old db).sections.row(key)
+  }
+
+  member_keys = db.memberships.all_with_key(it => it.family, (kolam_id, id)).keys()
+  for done, key in member_keys {
+    invariant every i in 0..done { db.memberships.row(member_keys[i]) is none }
+
     db.memberships.remove(key)
   }
 
-  for key in db.sections.all_with_key(it => it.family, (kolam_id, id)).keys() {
+  gap_keys = db.sections.all_with_key(it => it.family, (kolam_id, id)).keys()
+  for done, key in gap_keys {
+    invariant every i in 0..done { db.sections.row(gap_keys[i]) is none }
+
     db.sections.remove(key)
   }
-
-  db.invitations.remove((kolam_id, id))
-  db.families.remove((kolam_id, id))
 }
 
 // The family gets a new link, or they could come straight back in.

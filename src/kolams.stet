@@ -66,7 +66,17 @@ export mutation create(
     db.choices.put((id, gap.number()), :cross)
   }
 
-  for name in family_names { families.add(user, edit db, edit tx, id, name) }
+  for name in family_names {
+    // No family goes, and a new link comes with its family.
+    invariant every key: (Text, Text) {
+      db.families.has(key)
+        or (not (old db).families.has(key)
+          and identical(db.invitations.row(key), (old db).invitations.row(key)))
+    }
+
+    families.add(user, edit db, edit tx, id, name)
+  }
+
   if not family_names.is_empty() { sections.share_out(user, edit db, id) }
   id
 }
@@ -81,10 +91,10 @@ export mutation rename(user: User, edit db: State, id: Text, change: Edit<Title>
 export mutation delete(user: User, edit db: State, id: Text) {
   _ = access.kolam_to_organize(db, user, id)
   db.kolams.remove(id)
-  for key in db.saves.all().under(id).keys() { db.saves.remove(key) }
-  for key in db.choices.all().under(id).keys() { db.choices.remove(key) }
-  for key in db.sections.all().under(id).keys() { db.sections.remove(key) }
-  for key in db.memberships.all().under(id).keys() { db.memberships.remove(key) }
-  for key in db.invitations.all().under(id).keys() { db.invitations.remove(key) }
-  for key in db.families.all().under(id).keys() { db.families.remove(key) }
+  _ = db.saves.remove_range(:under(id))
+  _ = db.choices.remove_range(:under(id))
+  _ = db.sections.remove_range(:under(id))
+  _ = db.memberships.remove_range(:under(id))
+  _ = db.invitations.remove_range(:under(id))
+  _ = db.families.remove_range(:under(id))
 }

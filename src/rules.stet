@@ -87,8 +87,14 @@ fn is_one_line(db: State, kolam_id: Str) -> Bool {
 
 // A row for a copy would give it a choice or a family of its own.
 pub fn only_has_originals(before: State, after: State) -> Bool {
-  after.choices.all_changes(before.choices, (key, _, choice) => choice is none or is_original_key(after, key))
-    and after.sections.all_changes(before.sections, (key, _, holder) => holder is none or is_original_key(after, key))
+  after.choices.all_changes(
+    before.choices,
+    (key, _, choice) => choice is none or is_original_key(after, key),
+  )
+    and after.sections.all_changes(
+      before.sections,
+      (key, _, holder) => holder is none or is_original_key(after, key),
+    )
 }
 
 fn is_original_key(db: State, key: (Text, Int)) -> Bool {
@@ -104,15 +110,30 @@ pub fn families_exist(before: State, after: State) -> Bool {
     holder is not some(held) or after.families.has((key.0, held.family_id))
   })
 
-  for_members and for_sections
+  for_links = after.invitations.all_changes(before.invitations, (key, _, link) => {
+    link is none or after.families.has(key)
+  })
+
+  for_members and for_sections and for_links
+}
+
+pub fn kolams_exist(before: State, after: State) -> Bool {
+  after.families.all_changes(
+    before.families,
+    (key, _, family) => family is none or after.kolams.has(key.0),
+  )
+    and after.saves.all_changes(
+      before.saves,
+      (key, _, save) => save is none or after.kolams.has(key.0),
+    )
 }
 
 pub fn families_leave_nothing(before: State, after: State) -> Bool {
   after.families.all_changes(before.families, (key, _, family) => {
     family is not none
       or (not after.invitations.has(key)
-        and after.memberships.count_by(it => it.family, key) == 0
-        and after.sections.count_by(it => it.family, key) == 0)
+        and after.memberships.all().under(key.0).values().all(it => it.family_id != key.1)
+        and after.sections.all().under(key.0).values().all(it => it.family_id != key.1))
   })
 }
 

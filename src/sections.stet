@@ -12,6 +12,7 @@ export mutation share_out(user: User, edit db: State, kolam_id: Text) {
   kolam = access.kolam_to_organize(db, user, kolam_id)
   family_ids = db.families.all().under(kolam_id).keys().map(key => key.1)
   if family_ids.is_empty() { fail calls.invalid("Add a family first.") }
+  prove every id in family_ids { db.families.has((kolam_id, id)) }
 
   for i, section in even_sections(kolam.grid, family_ids.size) {
     if section.is_empty() {

@@ -180,15 +180,25 @@ pub State is saved_state.Stored {
     )
     proved require kept_originals
 
-    checks.guard_rule("a deleted kolam leaves nothing", rules.kolams_leave_nothing(before, after))
-    checks.guard_rule(
-      "a member's or a section's family exists",
+    kept_kolams =
+      checks.keeps_rule("a family's or a save's kolam exists", rules.kolams_exist(before, after))
+    proved require kept_kolams
+
+    kept_deleting =
+      checks.keeps_rule("a deleted kolam leaves nothing", rules.kolams_leave_nothing(before, after))
+    proved require kept_deleting
+
+    kept_families = checks.keeps_rule(
+      "a member's, a section's or a link's family exists",
       rules.families_exist(before, after),
     )
-    checks.guard_rule(
+    proved require kept_families
+
+    kept_removing = checks.keeps_rule(
       "a removed family leaves nothing",
       rules.families_leave_nothing(before, after),
     )
+    proved require kept_removing
   }
 }
 

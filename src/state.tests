@@ -133,6 +133,47 @@ test "nothing refers to a kolam or a family that has gone" {
   expect not rules.families_exist(before, after)
 }
 
+test "a family, a link, a member and a section each need what they belong to" {
+  (kolam_id, family_id) = each(("k", "1"), ("k", "9"), ("gone", "1"))
+  link = Private("ann", Invitation { code: "new" })
+  var before = State {}
+  before.kolams.insert("k", kolam_of("ann"))
+  before.families.insert(("k", "1"), Family { name: "Iyer", number: 1 })
+
+  var after = copy before
+  match each(0..3) {
+    0 => after.invitations.put((kolam_id, family_id), link)
+    1 => after.sections.put((kolam_id, free_gap), Holder { family_id })
+    else => after.memberships.put((kolam_id, "di"), Membership { family_id })
+  }
+
+  expect rules.families_exist(before, after) == (kolam_id == "k" and family_id == "1")
+
+  // Whichever row it was, its family can't go while it stays.
+  var without_family = copy after
+  without_family.families.remove(("k", "1"))
+  expect rules.families_leave_nothing(after, without_family)
+    != (kolam_id == "k" and family_id == "1")
+}
+
+test "a family, a choice and a save each need their kolam" {
+  var before = State {}
+  before.kolams.insert("k", kolam_of("ann"))
+  var after = copy before
+  match each(0..3) {
+    0 => after.families.put(("k", "1"), Family { name: "Iyer", number: 1 })
+    1 => after.choices.put(("k", free_gap), :cross)
+    else => after.saves.put(("k", "1"), save_by("bo"))
+  }
+
+  var without_kolam = copy after
+  without_kolam.kolams.remove("k")
+  expect rules.kolams_exist(before, after) and rules.only_has_originals(before, after)
+  expect not (rules.kolams_exist(before, without_kolam)
+    and rules.only_has_originals(before, without_kolam))
+  expect not rules.kolams_leave_nothing(after, without_kolam)
+}
+
 test "choices and sections are only saved for original gaps" {
   var before = State {}
   before.kolams.insert("k", kolam_of("ann"))
