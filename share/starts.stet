@@ -12,6 +12,8 @@ const weaves_to_try = 8
 
 // There's always something left to solve.
 pub fn starting_drawing(grid: Grid, start: Start) -> Drawing {
+  claim result.grid == grid
+
   rings = Drawing(grid, [])
   :woven(seed) = start else return rings
 

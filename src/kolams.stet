@@ -1,8 +1,9 @@
 // Starting a kolam, looking at one, and renaming or deleting it.
 import calls { Edit }
 import server/backend { Tx, User }
+import ../share/drawing { Drawing }
 import ../share/grid { Grid }
-import ../share/points { Point }
+import ../share/points { Point, is_original_number }
 import ../share/starts { Start, starting_drawing }
 import ./access
 import ./account
@@ -62,10 +63,7 @@ export mutation create(
 ) -> Text {
   id = tx.new_id()
   db.kolams.insert(id, Kolam { title, organizer_id: user.id, grid })
-  for gap in starting_drawing(grid, start).crossings() {
-    db.choices.put((id, gap.number()), :cross)
-  }
-
+  lay_out(edit db, id, starting_drawing(grid, start))
   for name in family_names {
     // No family goes, and a new link comes with its family.
     invariant every key: (Text, Text) {
@@ -79,6 +77,15 @@ export mutation create(
 
   if not family_names.is_empty() { sections.share_out(user, edit db, id) }
   id
+}
+
+fn lay_out(edit db: State, id: Str, drawing: Drawing) {
+  claim every key: (Text, Int) {
+    db.choices.row(key) == (old db).choices.row(key)
+      or (key.0 == id and is_original_number(drawing.grid, key.1))
+  }
+
+  for gap in drawing.crossings() { db.choices.put((id, gap.number()), :cross) }
 }
 
 export mutation rename(user: User, edit db: State, id: Text, change: Edit<Title>) -> Title {

@@ -2,13 +2,22 @@
 import calls
 import server/backend { User }
 import ../share/grid { Grid }
-import ../share/points { Point, is_gap, original }
+import ../share/points { Point, is_gap, is_original_number, original }
 import ../share/dividing { even_sections }
 import ./access
 import ./state { Holder, State }
 
 // Replaces all of the sections with even ones.
 export mutation share_out(user: User, edit db: State, kolam_id: Text) {
+  claim every key: (Text, Int) {
+    db.sections.row(key) == (old db).sections.row(key)
+      or (key.0 == kolam_id
+        and db.kolams.row(kolam_id) is some(kolam)
+        and is_original_number(kolam.grid, key.1)
+        and db.sections.row(key) is some(holder)
+        and db.families.has((kolam_id, holder.family_id)))
+  }
+
   kolam = access.kolam_to_organize(db, user, kolam_id)
   family_ids = db.families.all().under(kolam_id).keys().map(key => key.1)
   if family_ids.is_empty() { fail calls.invalid("Add a family first.") }

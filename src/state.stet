@@ -170,7 +170,8 @@ pub State is saved_state.Stored {
     )
     proved require kept_history
 
-    tx.guard_rule("one line stays one line", rules.keeps_lines_whole(before, after))
+    kept_lines = tx.keeps_rule("one line stays one line", rules.keeps_lines_whole(before, after))
+    proved require kept_lines
   }
 
   fn invariants(before: State, after: State, edit checks: saved_state.Checks) {
@@ -203,6 +204,8 @@ pub State is saved_state.Stored {
 }
 
 pub fn State.drawing(self, kolam_id: Str, grid: Grid) -> Drawing {
+  claim result.grid == grid
+
   // Each gap shows just what's saved for its original, so no other row can alter it.
   claim every gap: Point {
     if is_gap(grid, gap) {
