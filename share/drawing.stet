@@ -104,6 +104,20 @@ pub fn Drawing.after_all(self, changes: [Change]) -> Drawing {
   changed
 }
 
+// Whether these are just the changes from one drawing to the other, each at its original gap.
+pub fn is_difference(changes: [Change], before: Drawing, after: Drawing) -> Bool {
+  are_real = changes.all(change => {
+    is_original(before.grid, change.gap)
+      and change.choice == after.choice_at(change.gap)
+      and change.choice != before.choice_at(change.gap)
+  })
+
+  are_real and before.grid == after.grid and originals(before.grid).all(gap => {
+    before.choice_at(gap) == after.choice_at(gap)
+      or changes.has(Change { gap, choice: after.choice_at(gap) })
+  })
+}
+
 // The change that would make the other choice at this gap.
 pub fn Drawing.flip_at(self, gap: Point) -> Change {
   claim result.gap == gap and result.choice != @choice_at(gap)

@@ -1,5 +1,6 @@
 // What each rule about the saved data means. `State.rules` and `State.invariants` apply them to
 // every change. Each compares the data before and after a change that `user_id` makes.
+import ../share/drawing { is_difference }
 import ../share/loops { count_loops }
 import ../share/points { is_original_number }
 import ./state { State }
@@ -63,6 +64,18 @@ pub fn alters_own_section(before: State, after: State, user_id: Str) -> Bool {
   })
 }
 
+pub fn keeps_lines_whole(before: State, after: State) -> Bool {
+  after.choices.all_changes(before.choices, (key, _, _) => {
+    not after.kolams.has(key.0) or not is_one_line(before, key.0) or is_one_line(after, key.0)
+  })
+}
+
+fn is_one_line(db: State, kolam_id: Str) -> Bool {
+  db.kolams.get(kolam_id) is some(kolam) and count_loops(db.drawing(kolam_id, kolam.grid)) == 1
+}
+
+// ## History
+
 pub fn only_adds_own_history(before: State, after: State, user_id: Str) -> Bool {
   after.saves.all_changes(before.saves, (key, old_save, new_save) => {
     if new_save is some(save) {
@@ -73,14 +86,36 @@ pub fn only_adds_own_history(before: State, after: State, user_id: Str) -> Bool 
   })
 }
 
-pub fn keeps_lines_whole(before: State, after: State) -> Bool {
-  after.choices.all_changes(before.choices, (key, _, _) => {
-    not after.kolams.has(key.0) or not is_one_line(before, key.0) or is_one_line(after, key.0)
+// A gap that has no row turns, so saving a turn there changes nothing.
+pub fn records_each_change(before: State, after: State) -> Bool {
+  after.choices.all_changes(before.choices, (key, old_choice, new_choice) => {
+    if not before.kolams.has(key.0) or not after.kolams.has(key.0) { return true }
+    (old_choice else :turn) == (new_choice else :turn)
+      or after.saves.count_under(key.0) > before.saves.count_under(key.0)
   })
 }
 
-fn is_one_line(db: State, kolam_id: Str) -> Bool {
-  db.kolams.get(kolam_id) is some(kolam) and count_loops(db.drawing(kolam_id, kolam.grid)) == 1
+pub fn records_the_truth(before: State, after: State, now: Moment) -> Bool {
+  after.saves.all_changes(before.saves, (key, _, entry) => {
+    save = entry else return true
+    kolam = before.kolams.get(key.0) else return false
+    membership = before.memberships.get((key.0, save.user_id)) else return false
+    (was, is_now) = (before.drawing(key.0, kolam.grid), after.drawing(key.0, kolam.grid))
+    after.saves.count_under(key.0) == before.saves.count_under(key.0) + 1
+      and before.families.get((key.0, membership.family_id))?.name == save.family
+      and save.at == now
+      and not save.changes.is_empty()
+      and is_difference(save.changes, was, is_now)
+      and save.outcome.before == count_loops(was)
+      and save.outcome.after == count_loops(is_now)
+  })
+}
+
+pub fn records_in_order(before: State, after: State) -> Bool {
+  after.saves.all_changes(before.saves, (key, _, entry) => {
+    entry is none
+      or before.saves.all().under(key.0).reversed().limit(1).keys().all(last => last.1 < key.1)
+  })
 }
 
 // ## References

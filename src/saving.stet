@@ -1,7 +1,7 @@
 // How a family saves its choices, and the history of those saves.
 import calls
 import server/backend { Tx, User }
-import ../share/drawing { Change, Drawing, choice_after, is_settled_by_originals }
+import ../share/drawing { Change, Drawing, choice_after, is_difference, is_settled_by_originals }
 import ../share/grid { Grid }
 import ../share/loops { count_loops }
 import ../share/outcome { Outcome, outcome_refusal }
@@ -21,15 +21,11 @@ export mutation save(
   changes: List<Change>,
   shown: Outcome,
 ) {
-  // Just what was asked for is saved, in this kolam and no other.
+  // Just what was asked for is saved.
   claim if succeeds {
     (old db).kolams.row(kolam_id) is some(kolam)
       and db.drawing(kolam_id, kolam.grid)
         == (old db).drawing(kolam_id, kolam.grid).after_all(changes)
-  }
-
-  claim every key: (Text, Int) {
-    key.0 == kolam_id or db.choices.row(key) == (old db).choices.row(key)
   }
 
   // Unless it alters nothing, a save that was shown as a join lowers the count, and no other raises
@@ -37,19 +33,15 @@ export mutation save(
   claim if succeeds and (old db).kolams.row(kolam_id) is some(kolam) {
     (was, now) = ((old db).drawing(kolam_id, kolam.grid), db.drawing(kolam_id, kolam.grid))
     (from, to) = (count_loops(was), count_loops(now))
-    (now == was
-        or if shown.after < shown.before {
-          to < from
-        } else {
-          to - from <= shown.after - shown.before
-        })
-      and (from != 1 or to == 1)
+    most_added = if shown.after < shown.before { -1 } else { shown.after - shown.before }
+    (now == was or to - from <= most_added) and (from != 1 or to == 1)
   }
 
   // A family's save in its own section is accepted if it lowers the count, or if the screen was up
   // to date and no finished line is broken.
   claim if (old db).kolams.row(kolam_id) is some(kolam)
-      and are_in_own_section(old db, user.id, kolam_id, kolam.grid, changes) {
+      and (old db).memberships.row((kolam_id, user.id)) is some(membership)
+      and are_in_section(old db, kolam_id, kolam.grid, membership.family_id, changes) {
     was = (old db).drawing(kolam_id, kolam.grid)
     (from, to) = (count_loops(was), count_loops(was.after_all(changes)))
     if to < from or (shown.before == from and shown.after == to and (from > 1 or to == 1)) {
@@ -60,19 +52,7 @@ export mutation save(
   grid = access.viewer(db, user, kolam_id).kolam.grid
   family_id = access.family_to_draw_with(db, user, kolam_id)
   before = db.drawing(kolam_id, grid)
-  for done, change in changes {
-    invariant every gap: Point {
-      if is_original(grid, gap) {
-        (db.choices.row((kolam_id, gap.number())) else :turn)
-          == choice_after(before, changes[..done], gap)
-      }
-    }
-
-    gap = checked_original(grid, change.gap)
-    access.check_in_section(db, family_id, kolam_id, gap)
-    db.choices.put((kolam_id, gap.number()), change.choice)
-  }
-
+  put_choices(edit db, kolam_id, grid, family_id, changes)
   after = db.drawing(kolam_id, grid)
   proof is_settled_by_originals(after, before.after_all(changes))
   made = differences(before, after)
@@ -91,28 +71,54 @@ export mutation save(
   })
 }
 
-spec fn are_in_own_section(
+fn put_choices(edit db: State, kolam_id: Str, grid: Grid, family_id: Str, changes: [Change]) {
+  claim succeeds == are_in_section(old db, kolam_id, grid, family_id, changes)
+  claim if succeeds { shows_changes(old db, db, kolam_id, grid, changes) }
+
+  for done, change in changes {
+    invariant are_in_section(db, kolam_id, grid, family_id, changes[..done])
+    invariant shows_changes(old db, db, kolam_id, grid, changes[..done])
+
+    gap = checked_original(grid, change.gap)
+    access.check_in_section(db, family_id, kolam_id, gap)
+    db.choices.put((kolam_id, gap.number()), change.choice)
+  }
+}
+
+spec fn are_in_section(
   db: State,
-  user_id: Str,
+  kolam_id: Str,
+  grid: Grid,
+  family_id: Str,
+  changes: [Change],
+) -> Bool {
+  every change in changes {
+    key = (kolam_id, original(grid.symmetry, change.gap).number())
+    is_gap(grid, change.gap) and db.sections.row(key)?.family_id == family_id
+  }
+}
+
+// The rows for this kolam's originals have the changes, and all other rows are as they were.
+spec fn shows_changes(
+  before: State,
+  after: State,
   kolam_id: Str,
   grid: Grid,
   changes: [Change],
 ) -> Bool {
-  db.memberships.row((kolam_id, user_id)) is some(membership) and every change in changes {
-    is_gap(grid, change.gap)
-      and db.sections.row((kolam_id, original(grid.symmetry, change.gap).number()))?.family_id
-        == membership.family_id
+  every key: (Text, Int) {
+    if key.0 == kolam_id and Point.numbered(key.1) is some(gap) and is_original(grid, gap) {
+      (after.choices.row(key) else :turn)
+        == choice_after(before.drawing(kolam_id, grid), changes, gap)
+    } else {
+      after.choices.row(key) == before.choices.row(key)
+    }
   }
 }
 
 fn differences(before: Drawing, after: Drawing) -> List<Change> {
   claim if before.grid == after.grid { result.is_empty() == (before == after) }
-  claim every change: Change {
-    result.has(change)
-      == (is_original(before.grid, change.gap)
-        and change.choice == after.choice_at(change.gap)
-        and change.choice != before.choice_at(change.gap))
-  }
+  claim if before.grid == after.grid { is_difference(result, before, after) }
 
   changed = originals(before.grid).filter(gap => before.choice_at(gap) != after.choice_at(gap))
   proof if changed.is_empty() and before.grid == after.grid {

@@ -170,6 +170,21 @@ pub State is saved_state.Stored {
     )
     proved require kept_history
 
+    kept_entries = tx.keeps_rule(
+      "each change to a drawing is in the history",
+      rules.records_each_change(before, after),
+    )
+    proved require kept_entries
+
+    kept_truth = tx.keeps_rule(
+      "an entry has the real family, time, changes and counts",
+      rules.records_the_truth(before, after, tx.now),
+    )
+    proved require kept_truth
+
+    // A proof doesn't know that each new id sorts after the earlier ones.
+    tx.guard_rule("a new entry comes last", rules.records_in_order(before, after))
+
     kept_lines = tx.keeps_rule("one line stays one line", rules.keeps_lines_whole(before, after))
     proved require kept_lines
   }

@@ -16,19 +16,21 @@ fn gap_of(member: Str) -> Int {
 
 const free_gap = Point { x: -1, y: 0 }.number()
 
-fn save_by(user_id: Str) -> Save {
+// The entry for crossing one of those gaps, which joins two pairs of rings.
+fn save_by(user_id: Str, holder: Str = "bo") -> Save {
+  gap = Point.numbered(gap_of(holder)) else panic("it's a point's number")
   Save {
     user_id,
-    family: "Iyer",
+    family: "{holder}'s",
     at: Moment.epoch(),
-    changes: [],
+    changes: [Change { gap, choice: :cross }],
     outcome: Outcome { before: 9, after: 7 },
   }
 }
 
-// Returns whether the rules let `user_id` make this edit, starting from a State in which Ann
-// organizes one kolam, with Bo in family 1 and Cy in family 2.
-fn is_allowed(user_id: Str, role: Int = 0, make_edit: fn(edit State)) -> Bool {
+// Returns the first rule that stops `user_id` from making this edit, starting from a State in which
+// Ann organizes one kolam, with Bo in family 1 and Cy in family 2.
+fn broken_rule(user_id: Str, role: Int = 0, make_edit: fn(edit State)) -> Text? {
   var before = State {}
   before.kolams.insert("k", kolam_of("ann"))
   for number, member in ["bo", "cy"] {
@@ -41,7 +43,17 @@ fn is_allowed(user_id: Str, role: Int = 0, make_edit: fn(edit State)) -> Bool {
   var after = copy before, tx = saved_state.fake_tx(user_id, Moment.epoch(), role)
   make_edit(edit after)
   saved_state.run_rules(before, after, edit tx)
-  tx.broken_rule is none  // It's an Error, whose text() is the rule's message, or else its name.
+  tx.broken_rule.map(error => "{error.text()}")
+}
+
+fn is_allowed(user_id: Str, role: Int = 0, make_edit: fn(edit State)) -> Bool {
+  broken_rule(user_id, role, make_edit) is none
+}
+
+// Crosses a gap, and adds an entry to the history.
+fn draw(edit db: State, gap: Int, entry: Save, id: Str = "2") {
+  db.choices.put(("k", gap), :cross)
+  db.saves.put(("k", id), entry)
 }
 
 test "only staff can set someone else's name" {
@@ -94,16 +106,51 @@ test "only the organizer gives out sections" {
 
 test "a family can alter only its own section, and the organizer can alter none" {
   (user, holder) = (each("ann", "bo", "cy", "di"), each("bo", "cy"))
-  is_let = is_allowed(user, current => current.choices.put(("k", gap_of(holder)), :cross))
-  expect is_let == (user == holder)
-  expect not is_allowed(user, current => current.choices.put(("k", free_gap), :cross))
+  (entry, rule) = (save_by(user, holder), "a family can alter only its own section")
+  refusal = broken_rule(user, current => draw(edit current, gap_of(holder), entry))
+  expect if user == holder { refusal is none } else { refusal == rule }
+  expect broken_rule(user, current => draw(edit current, free_gap, entry)) == rule
 }
 
 test "the history says who saved, and is never rewritten" {
-  expect is_allowed("bo", current => current.saves.put(("k", "2"), save_by("bo")))
-  expect not is_allowed("cy", current => current.saves.put(("k", "2"), save_by("bo")))
-  expect not is_allowed("cy", current => current.saves.put(("k", "1"), save_by("cy")))
-  expect not is_allowed(each("ann", "bo"), current => current.saves.remove(("k", "1")))
+  rule = "the history says who saved, and is never rewritten"
+  expect is_allowed("bo", current => draw(edit current, gap_of("bo"), save_by("bo")))
+  expect broken_rule("cy", current => draw(edit current, gap_of("cy"), save_by("bo", "cy"))) == rule
+  expect broken_rule("cy", current => current.saves.put(("k", "1"), save_by("cy"))) == rule
+  expect broken_rule(each("ann", "bo"), current => current.saves.remove(("k", "1"))) == rule
+}
+
+test "each change to a drawing is in the history, and a new entry comes last" {
+  key = (Text("k"), gap_of("bo"))
+  expect broken_rule("bo", current => current.choices.put(key, :cross))
+    == "each change to a drawing is in the history"
+  expect is_allowed("bo", current => current.choices.put(key, :turn))
+  expect broken_rule("bo", current => draw(edit current, key.1, save_by("bo"), id: "0"))
+    == "a new entry comes last"
+}
+
+test "an entry has the real family, time, changes and counts" {
+  (real, rule) = (save_by("bo"), "an entry has the real family, time, changes and counts")
+  gap = real.changes[0].gap
+  for false_entry in [
+    Save { ..real, family: "cy's" },
+    Save { ..real, at: real.at + 1s },
+    Save { ..real, changes: [] },
+    Save { ..real, changes: [Change { gap, choice: :turn }] },
+    Save { ..real, changes: [Change { gap: Point { ..gap, x: 1 }, choice: :cross }] },
+    Save { ..real, changes: real.changes + save_by("cy", "cy").changes },
+    Save { ..real, outcome: Outcome { before: 8, after: 7 } },
+    Save { ..real, outcome: Outcome { before: 9, after: 1 } },
+  ] {
+    expect broken_rule("bo", current => draw(edit current, gap_of("bo"), false_entry)) == rule
+  }
+
+  // Nothing was drawn, or it was entered twice.
+  idle = Save { ..real, changes: [], outcome: Outcome { before: 9, after: 9 } }
+  expect broken_rule("bo", current => current.saves.put(("k", "2"), each(real, idle))) == rule
+  expect broken_rule("bo", current => {
+    for id in ["2", "3"] { draw(edit current, gap_of("bo"), real, id) }
+  }) == rule
 }
 
 test "one line stays one line" {
