@@ -22,3 +22,13 @@ test "a change at a copy changes the original too" {
 test "the line never crosses off the edge of the grid" {
   expect Drawing(square(3, :mirror), [at(-3, 0)]).choice_at(at(-3, 0)) is :turn
 }
+
+test "a difference has each gap that changed, and no other" {
+  rings = Drawing(square(3, :mirror), [])
+  (top, middle, bottom) =
+    (rings.flip_at(at(-1, -2)), rings.flip_at(at(-1, 0)), rings.flip_at(at(-1, 2)))
+  after = rings.after_all([top, bottom])
+  expect is_difference([bottom, top], rings, after)
+  expect not is_difference([top], rings, after)
+  expect not is_difference([top, middle, bottom], rings, after)
+}

@@ -1,5 +1,5 @@
 import test_tabs { css }
-import server/scenarios { becomes_true }
+import server/scenarios { becomes_true, stored_rows }
 import ../share/points { at }
 import ./main { play }
 import ./street { new_street }
@@ -34,5 +34,33 @@ test "the history lists each save, and replays the kolam as it was then" {
     street.cy.send(street.flipping([at(-1, 0)]))
     expect becomes_true(2s, () => tab.count(css(".saves li")) == 4)
     expect tab.count(css(".loop")) == 6
+  })
+}
+
+test "past 200 saves, the history has the latest, and replays back to just before them" {
+  set_time_limit(2m)
+  play(() => {
+    street = new_street()
+    street.cy.send(street.flipping([at(-1, 2)]))
+    street.cy.send(street.flipping([at(0, 1)]))
+    street.bo.send(street.flipping([at(0, -1)]))
+    for _ in 0..199 { street.bo.send(street.flipping([at(-1, -2)])) }
+
+    // The Raos' two saves have dropped off the list, but what they drew stays.
+    tab = street.ann.open_tab("/kolams/{street.id}/history")
+    counts = tab.texts(css(".saves .badge"))
+    expect tab.texts(css(".saves strong")) == List.filled(200, Text("bo for Iyer"))
+    expect counts[..2] == ["5 → 3 loops", "3 → 5 loops"] and counts[199] == "6 → 5 loops"
+    for (position, loops) in [(0, 6), (1, 5), (2, 3), (199, 5), (200, 3)] {
+      tab.type("Replay the saves", "{position}")
+      expect tab.count(css(".loop")) == loops
+    }
+
+    // Someone is looking at the oldest save when it drops off too.
+    tab.type("Replay the saves", "1")
+    street.cy.send(street.flipping([at(-1, 0)]))
+    expect becomes_true(2s, () => tab.texts(css(".saves strong"))[0] == "cy for Rao")
+    expect tab.count(css(".saves li")) == 200 and tab.count(css(".loop")) == 5
+    expect stored_rows("saves").size == 203
   })
 }

@@ -141,6 +141,15 @@ const most_saves_shown = 200
 
 // The latest saves, newest first.
 export query history(user: User, db: State, kolam_id: Text) -> List<ShownSave> {
+  claim if succeeds {
+    every shown in result {
+      db.saves.row((kolam_id, shown.id)) is some(save)
+        and (shown.family, shown.at, shown.changes, shown.outcome)
+          == (save.family, save.at, save.changes, save.outcome)
+        and shown.person == (db.names.row(save.user_id) else "")
+    }
+  }
+
   _ = access.viewer(db, user, kolam_id)
   db.saves.all().under(kolam_id).reversed().limit(most_saves_shown).map(row => {
     Save { user_id, family, at, changes, outcome } = row.value()

@@ -1,18 +1,13 @@
 // Who saved what, and the kolam as it was after each save.
 import widgets/relative_time { RelativeTime }
-import ../../share/drawing { Change, Drawing }
+import ../../share/drawing { Drawing }
 import ../../share/paths { tiles_path }
+import ../../share/replay { rewound }
 import ../../src/kolams
 import ../../src/saving { ShownSave }
 import ./board { with_copies }
 import ./kolam_layout { KolamLayout }
 import ./picture { Picture, describe_count }
-
-// Takes back these saves, which are the latest ones, newest first.
-fn without(drawing: Drawing, saves: [ShownSave]) -> Drawing {
-  changes = saves.flat_map(save => save.changes)
-  drawing.after_all(changes.map(it => Change { gap: it.gap, choice: it.choice.other() }))
-}
 
 // A new save moves the others down the list, so the one that's being looked at goes by its id.
 type Stop = latest | after(id: Text) | earliest
@@ -36,7 +31,8 @@ view HistoryScreen(id: Text) at "/kolams/{id}/history" in KolamLayout {
   live saves = await Server.saving.history(id)
   var stop = Stop.latest
   live since = @stop.saves_since(@saves)
-  live drawing = without(Drawing(@kolam.grid, @kolam.crossings), @saves[..@since])
+  live drawing =
+    rewound(Drawing(@kolam.grid, @kolam.crossings), @saves[..@since].map(save => save.changes))
   live changed = (@saves.get(@since)?.changes else []).map(change => change.gap)
 
   <div class="workspace">
