@@ -88,17 +88,25 @@ export mutation remove(user: User, edit db: State, kolam_id: Text, seen: Seen<Sh
 fn release_members_and_gaps(edit db: State, kolam_id: Str, id: Str) {
   claim db.memberships.all().under(kolam_id).values().all(it => it.family_id != id)
   claim db.sections.all().under(kolam_id).values().all(it => it.family_id != id)
+
+  // No other family loses anything.
   claim every key: (Text, Text) {
-    db.memberships.row(key) is none or db.memberships.row(key) == (old db).memberships.row(key)
+    (was, now) = ((old db).memberships.row(key), db.memberships.row(key))
+    identical(now, was) or (now is none and key.0 == kolam_id and was?.family_id == id)
   }
 
   claim every key: (Text, Int) {
-    db.sections.row(key) is none or db.sections.row(key) == (old db).sections.row(key)
+    (was, now) = ((old db).sections.row(key), db.sections.row(key))
+    identical(now, was) or (now is none and key.0 == kolam_id and was?.family_id == id)
   }
 
   member_keys = db.memberships.all_with_key(it => it.family, (kolam_id, id)).keys()
   for done, key in member_keys {
     invariant every i in 0..done { db.memberships.row(member_keys[i]) is none }
+    invariant every other: (Text, Text) {
+      identical(db.memberships.row(other), (old db).memberships.row(other))
+        or (db.memberships.row(other) is none and member_keys.has(other))
+    }
 
     db.memberships.remove(key)
   }
@@ -106,6 +114,10 @@ fn release_members_and_gaps(edit db: State, kolam_id: Str, id: Str) {
   gap_keys = db.sections.all_with_key(it => it.family, (kolam_id, id)).keys()
   for done, key in gap_keys {
     invariant every i in 0..done { db.sections.row(gap_keys[i]) is none }
+    invariant every other: (Text, Int) {
+      identical(db.sections.row(other), (old db).sections.row(other))
+        or (db.sections.row(other) is none and gap_keys.has(other))
+    }
 
     db.sections.remove(key)
   }

@@ -1,5 +1,6 @@
 // Each family has a link, by which its members join.
 import calls
+import sha256
 import server/backend { Tx, User }
 import server/private_rows { Private }
 import ./access
@@ -9,6 +10,10 @@ import ./state { Invitation, Membership, State }
 // Gives the family a new code, which ends its old one. The caller has to be the organizer.
 pub fn issue(edit db: State, edit tx: Tx, kolam_id: Str, family_id: Str) {
   code = tx.new_id()  // This has 72 bits that can't be guessed.
+  if db.invitations.find(it => it.code_hash, sha256.sha256(code)) is not none {
+    panic("each id is new")
+  }
+
   db.invitations.put((kolam_id, family_id), Private(tx.user_id, Invitation { code }))
 }
 
@@ -43,6 +48,14 @@ export query offer(user: User, db: State, code: Text) -> Offer {
 }
 
 export mutation accept(user: User, edit db: State, code: Text) {
+  // A current link always works, for anyone who isn't in another of that kolam's families.
+  claim if (old db).invitations.find(it => it.code_hash, sha256.sha256(code)) is some((key, _)) {
+    was_in = (old db).memberships.row((key.0, user.id))?.family_id else key.1
+    succeeds == (was_in == key.1) and db.memberships.row((key.0, user.id))?.family_id == was_in
+  } else {
+    fails
+  }
+
   (kolam_id, family_id) = access.invited_to(db, code)
   if db.family_of(kolam_id, user.id) is some(current) and current != family_id {
     fail calls.invalid(
@@ -50,7 +63,10 @@ export mutation accept(user: User, edit db: State, code: Text) {
     )
   }
 
-  db.memberships.put((kolam_id, user.id), Membership { family_id })
+  db.memberships.put((kolam_id, user.id), Membership {
+    family_id,
+    link: Private(user.id, Invitation { code }),
+  })
 }
 
 export mutation leave(user: User, edit db: State, kolam_id: Text) {

@@ -17,8 +17,9 @@ import ./people
 import ./routes
 import ./state { database }
 
-// Only this function can read a family's code, which it does for the organizer alone.
-claim never uses private_rows.read_as except [access.invitation_code]
+// Only `invitation_code` gives out a family's code, which it does for the organizer alone. The
+// rules just compare codes.
+claim never uses private_rows.read_as except [access.invitation_code, state.State.rules]
 
 fn main() {
   system.private_file_modes()  // so that this machine's other users can't read what it saves

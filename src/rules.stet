@@ -1,9 +1,11 @@
 // What each rule about the saved data means. `State.rules` and `State.invariants` apply them to
 // every change. Each compares the data before and after a change that `user_id` makes.
+import sha256
+import server/private_rows { Private }
 import ../share/drawing { is_difference }
 import ../share/loops { count_loops }
 import ../share/points { is_original_number }
-import ./state { State }
+import ./state { Invitation, State }
 
 // ## People
 
@@ -15,6 +17,55 @@ pub fn joins_by_choice(before: State, after: State, user_id: Str) -> Bool {
   after.memberships.all_changes(before.memberships, (key, _, membership) => {
     key.1 == user_id or (membership is none and organizes(before, user_id, key.0))
   })
+}
+
+// ## Links
+
+// Nobody goes straight from one family to another either.
+pub fn joins_by_link(before: State, after: State) -> Bool {
+  after.memberships.all_changes(before.memberships, (key, old_membership, new_membership) => {
+    joined = new_membership else return true
+    shown = joined.link else return false
+    current = before.invitations.get((key.0, joined.family_id)) else return false
+    shown.owner == key.1
+      and have_same_code(shown, current)
+      and (old_membership is none or old_membership?.family_id == joined.family_id)
+  })
+}
+
+pub fn removals_end_links(before: State, after: State, user_id: Str) -> Bool {
+  after.memberships.all_changes(before.memberships, (key, old_membership, new_membership) => {
+    if key.1 == user_id or new_membership is not none { return true }
+    removed = old_membership else return true
+    old_link = before.invitations.get((key.0, removed.family_id)) else return true
+    new_link = after.invitations.get((key.0, removed.family_id)) else return true
+    not have_same_code(old_link, new_link)
+  })
+}
+
+// Only the organizer can issue a link, so only they can read one.
+pub fn issues_own_links(before: State, after: State, user_id: Str) -> Bool {
+  after.invitations.all_changes(
+    before.invitations,
+    (_, _, link) => link is none or link?.owner == user_id,
+  )
+}
+
+// A code is an id, which sorts after all the earlier ones.
+pub fn links_only_move_on(before: State, after: State) -> Bool {
+  after.invitations.all_changes(before.invitations, (_, old_link, new_link) => {
+    (some(earlier), some(later)) = (old_link, new_link) else return true
+    code_in(earlier) < code_in(later)
+  })
+}
+
+// A link is looked up by its hash.
+fn have_same_code(link: Private<Invitation>, other: Private<Invitation>) -> Bool {
+  sha256.sha256(code_in(link)) == sha256.sha256(code_in(other))
+}
+
+fn code_in(link: Private<Invitation>) -> Text {
+  link.read(private_rows.read_as(link.owner))?.code else panic("its owner can read it")
 }
 
 // ## Organizing

@@ -34,7 +34,9 @@ pub KolamIndexes is store.Indexes<Text, Kolam> {
 // A family's number marks its section, and gives it a color.
 pub data Family { name: FamilyName, number: Int } where 1 <= number <= most_families
 
-pub data Membership { family_id: Text }
+// `link` has the code that the member joined with, so that a rule can test it. They're its owner,
+// so nobody else can join by copying it. Members who joined before it was saved have none.
+pub data Membership { family_id: Text, link: Private<Invitation>? = none }
 
 pub data MembershipIndexes { user: store.Index<Text>, family: store.Index<(Text, Text)> }
 
@@ -143,6 +145,22 @@ pub State is saved_state.Stored {
     )
     proved require kept_joining
 
+    kept_links =
+      tx.keeps_rule("joining a family takes its current link", rules.joins_by_link(before, after))
+    proved require kept_links
+
+    kept_removals = tx.keeps_rule(
+      "removing someone ends their family's link",
+      rules.removals_end_links(before, after, user_id),
+    )
+    proved require kept_removals
+
+    kept_owners = tx.keeps_rule(
+      "a link belongs to whoever issued it",
+      rules.issues_own_links(before, after, user_id),
+    )
+    proved require kept_owners
+
     kept_kolams = tx.keeps_rule(
       "only its organizer can change a kolam",
       rules.changes_own_kolams(before, after, user_id),
@@ -182,11 +200,12 @@ pub State is saved_state.Stored {
     )
     proved require kept_truth
 
-    // A proof doesn't know that each new id sorts after the earlier ones.
-    tx.guard_rule("a new entry comes last", rules.records_in_order(before, after))
-
     kept_lines = tx.keeps_rule("one line stays one line", rules.keeps_lines_whole(before, after))
     proved require kept_lines
+
+    // These are only checked, since a proof doesn't know that each new id sorts after the others.
+    tx.guard_rule("a new entry comes last", rules.records_in_order(before, after))
+    tx.guard_rule("an old link never comes back", rules.links_only_move_on(before, after))
   }
 
   fn invariants(before: State, after: State, edit checks: saved_state.Checks) {

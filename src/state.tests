@@ -16,6 +16,14 @@ fn gap_of(member: Str) -> Int {
 
 const free_gap = Point { x: -1, y: 0 }.number()
 
+fn link_with(code: Str, owner: Str = "ann") -> Private<Invitation> {
+  Private(owner, Invitation { code })
+}
+
+fn joined_by(user_id: Str, family_id: Str, code: Str) -> Membership {
+  Membership { family_id, link: link_with(code, user_id) }
+}
+
 // The entry for crossing one of those gaps, which joins two pairs of rings.
 fn save_by(user_id: Str, holder: Str = "bo") -> Save {
   gap = Point.numbered(gap_of(holder)) else panic("it's a point's number")
@@ -36,7 +44,8 @@ fn broken_rule(user_id: Str, role: Int = 0, make_edit: fn(edit State)) -> Text? 
   for number, member in ["bo", "cy"] {
     before.families.insert(("k", "{number + 1}"), Family { name: "{member}'s", number: number + 1 })
     before.sections.insert(("k", gap_of(member)), Holder { family_id: "{number + 1}" })
-    before.memberships.insert(("k", member), Membership { family_id: "{number + 1}" })
+    before.invitations.insert(("k", "{number + 1}"), link_with("code {number + 1}"))
+    before.memberships.insert(("k", member), joined_by(member, "{number + 1}", "code {number + 1}"))
   }
 
   before.saves.insert(("k", "1"), save_by("bo"))
@@ -82,20 +91,64 @@ test "a kolam's grid never changes" {
 }
 
 test "only the organizer manages the families" {
-  (family, invitation) =
-    (Family { name: "Rao", number: 3 }, Private("ann", Invitation { code: "c" }))
   user = each("ann", "bo")
+  (family, invitation) = (Family { name: "Rao", number: 3 }, link_with("code 3", user))
   expect is_allowed(user, current => current.families.put(("k", "3"), family)) == (user == "ann")
   expect is_allowed(user, current => current.invitations.put(("k", "1"), invitation))
     == (user == "ann")
 }
 
+// Takes Bo out of family 1, and gives that family this code.
+fn remove_bo(edit db: State, code: Str) {
+  db.memberships.remove(("k", "bo"))
+  db.invitations.put(("k", "1"), link_with(code))
+}
+
 test "people join by themselves, and only the organizer can remove someone else" {
-  membership = Membership { family_id: "1" }
+  membership = joined_by("di", "1", "code 1")
+  rule = "people join by themselves, and only the organizer can remove them"
   expect is_allowed("di", current => current.memberships.put(("k", "di"), membership))
-  expect not is_allowed("ann", current => current.memberships.put(("k", "di"), membership))
-  expect is_allowed(each("ann", "bo"), current => current.memberships.remove(("k", "bo")))
-  expect not is_allowed("cy", current => current.memberships.remove(("k", "bo")))
+  expect broken_rule("ann", current => current.memberships.put(("k", "di"), membership)) == rule
+  expect is_allowed("bo", current => current.memberships.remove(("k", "bo")))
+  expect is_allowed("ann", current => remove_bo(edit current, "code 3"))
+  expect broken_rule("cy", current => current.memberships.remove(("k", "bo"))) == rule
+}
+
+test "joining a family takes its current link" {
+  rule = "joining a family takes its current link"
+  for membership in [
+    Membership { family_id: "1" },
+    joined_by("di", "1", "a guess"),
+    joined_by("di", "1", "code 2"),  // This is another family's.
+    joined_by("bo", "1", "code 1"),  // This is a copy of a member's row.
+    // And this has a copy of the family's.
+    Membership { family_id: "1", link: link_with("code 1") },
+  ] {
+    expect broken_rule("di", current => current.memberships.put(("k", "di"), membership)) == rule
+  }
+
+  // Bo has the other family's link, but hasn't left his own.
+  moved = joined_by("bo", "2", "code 2")
+  expect broken_rule("bo", current => current.memberships.put(("k", "bo"), moved)) == rule
+}
+
+test "removing someone ends their family's link, and it never comes back" {
+  rule = "removing someone ends their family's link"
+  expect broken_rule("ann", current => remove_bo(edit current, "code 1")) == rule
+  expect broken_rule("ann", current => {
+    current.memberships.remove(("k", "bo"))
+    current.invitations.put(("k", "2"), link_with("code 3"))
+  }) == rule
+
+  expect broken_rule("ann", current => remove_bo(edit current, "code 0"))
+    == "an old link never comes back"
+}
+
+test "the organizer can't issue a link that a member could read" {
+  expect broken_rule(
+    "ann",
+    current => current.invitations.put(("k", "1"), link_with("code 3", "bo")),
+  ) == "a link belongs to whoever issued it"
 }
 
 test "only the organizer gives out sections" {
@@ -182,14 +235,13 @@ test "nothing refers to a kolam or a family that has gone" {
 
 test "a family, a link, a member and a section each need what they belong to" {
   (kolam_id, family_id) = each(("k", "1"), ("k", "9"), ("gone", "1"))
-  link = Private("ann", Invitation { code: "new" })
   var before = State {}
   before.kolams.insert("k", kolam_of("ann"))
   before.families.insert(("k", "1"), Family { name: "Iyer", number: 1 })
 
   var after = copy before
   match each(0..3) {
-    0 => after.invitations.put((kolam_id, family_id), link)
+    0 => after.invitations.put((kolam_id, family_id), link_with("new"))
     1 => after.sections.put((kolam_id, free_gap), Holder { family_id })
     else => after.memberships.put((kolam_id, "di"), Membership { family_id })
   }
