@@ -30,8 +30,14 @@ pub fn viewer(db: State, user: User, kolam_id: Str) -> Viewer {
 
 // The ids of the kolams that the user is part of, newest first.
 pub fn kolam_ids(db: State, user: User) -> List<Text> {
+  claim every id in result {
+    db.kolams.row(id)?.organizer_id == user.id or db.memberships.has((id, user.id))
+  }
+
   organized = db.kolams.all_with_key(it => it.organizer, user.id).keys()
   joined = db.memberships.all_with_key(it => it.user, user.id).keys().map(key => key.0)
+  prove every id in organized { db.kolams.row(id)?.organizer_id == user.id }
+  prove every id in joined { db.memberships.has((id, user.id)) }
   (organized + joined.filter(id => not organized.has(id))).sorted().reversed()
 }
 

@@ -1,4 +1,4 @@
-import calls { Edit }
+import calls { Edit, Seen }
 import server/access_test { Customer }
 import server/request_search
 import server/scenarios { Call, TestClient, anonymous }
@@ -103,6 +103,7 @@ fn set_up_kolam(name: Str, organizer: TestClient) -> (Street, Call) {
     member.send(Server.invitations.accept(street.code_of(family)))
   }
 
+  organizer.send(Server.families.remove(id, Seen.of(street.family("Menon"))))
   organizer.send(Server.sections.share_out(id))
   organizer.send(Server.sections.assign(id, at(-1, -2), street.family("Iyer {name}").id))
   street.bo.send(street.flipping([at(-1, -2)]))

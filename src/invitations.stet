@@ -20,6 +20,8 @@ pub fn issue(edit db: State, edit tx: Tx, kolam_id: Str, family_id: Str) {
 pub data FamilyCode { family_id: Text, code: Text }
 
 export query codes(user: User, db: State, kolam_id: Text) -> List<FamilyCode> {
+  claim succeeds == (db.kolams.row(kolam_id)?.organizer_id == user.id)
+
   _ = access.kolam_to_organize(db, user, kolam_id)
   db.families.all().under(kolam_id).keys().filter_map(((_, family_id)) => FamilyCode {
     family_id,

@@ -1,7 +1,7 @@
 // Starting a kolam, looking at one, and renaming or deleting it.
 import calls { Edit }
 import server/backend { Tx, User }
-import ../share/drawing { Drawing }
+import ../share/drawing { Drawing, is_rebuilt_from_crossings }
 import ../share/grid { Grid }
 import ../share/points { Point, is_original_number }
 import ../share/starts { Start, starting_drawing }
@@ -16,6 +16,12 @@ pub type Title = state.Title
 pub data ListedKolam { key id: Text, title: Text, grid: Grid, crossings: List<Point> }
 
 export query list(user: User, db: State) -> List<ListedKolam> {
+  claim if succeeds {
+    every listed in result {
+      db.kolams.row(listed.id)?.organizer_id == user.id or db.memberships.has((listed.id, user.id))
+    }
+  }
+
   access.kolam_ids(db, user).filter_map(id => {
     kolam = try db.kolams.get(id)
     ListedKolam {
@@ -38,8 +44,15 @@ pub data ShownKolam {
 }
 
 export query show(user: User, db: State, id: Text) -> ShownKolam {
+  // The page is sent just the drawing that's saved.
+  claim if succeeds {
+    db.kolams.row(id) is some(kolam)
+      and Drawing(result.grid, result.crossings) == db.drawing(id, kolam.grid)
+  }
+
   viewer = access.viewer(db, user, id)
   Kolam { title, organizer_id, grid } = viewer.kolam
+  proof is_rebuilt_from_crossings(db.drawing(id, grid))
   ShownKolam {
     title,
     grid,
