@@ -1,3 +1,4 @@
+import tasks
 import server/scenarios
 import ./account { joined }
 import ./kolams
@@ -41,6 +42,20 @@ test "someone who is removed can't get back in with the link that they had" {
     expect street.cy.send(Server.kolams.list()).is_empty()
     expect street.cy.send(Server.invitations.accept(code)) fails e and e.kind is :not_found
     expect street.ann.send(removal) fails e and e.message == "They've already left."
+  })
+}
+
+test "someone who uses their link just as they're removed ends up outside" {
+  play(() => {
+    street = new_street()
+    (rao, code) = (street.family("Rao"), street.code_of("Rao"))
+    simulate(only: [], () => {
+      _ = tasks.all(
+        () => street.ann.send(Server.families.remove_member(street.id, rao.id, rao.members[0].id)),
+        () => street.cy.post_call(Server.invitations.accept(code)),
+      )
+      expect street.family("Rao").members.is_empty()
+    })
   })
 }
 

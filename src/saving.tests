@@ -36,6 +36,21 @@ test "two families who save at the same moment both keep their work" {
   })
 }
 
+test "of two joins that spoil each other and come at once, just one is saved" {
+  play(() => {
+    street = new_street()
+    street.bo.send(street.flipping([at(-1, -2), at(0, -1)]))
+    (from_above, from_the_middle) = (street.flipping([at(-2, -1)]), street.flipping([at(-1, 0)]))
+    simulate(only: [], () => {
+      (bo, cy) =
+        tasks.all(() => street.bo.post_call(from_above), () => street.cy.post_call(from_the_middle))
+      is_bo_late = bo.contains("Someone else has just saved")
+      expect cy.contains("Someone else has just saved") != is_bo_late
+      expect story(street) == ["Iyer 6", if is_bo_late { "Rao 4" } else { "Iyer 4" }]
+    })
+  })
+}
+
 test "nothing is saved if any gap is outside the family's section" {
   play(() => {
     street = new_street()
