@@ -94,12 +94,7 @@ pub fn Drawing.after_all(self, changes: [Change]) -> Drawing {
   claim if changes.is_empty() { result == self }
 
   var changed = copy self
-  for done, change in changes {
-    invariant is_changed_by_all(self, changed, changes[..done])
-    invariant if done == 0 { changed == self }
-
-    changed.choose(change)
-  }
+  for change in changes { changed.choose(change) }
 
   changed
 }
@@ -170,8 +165,6 @@ pub proof fn follows_on(drawing: Drawing, earlier: [Change], later: [Change]) {
   } by {
     follows_on_at(drawing, between, earlier, later, point)
   }
-
-  is_settled_by_originals(drawing.after_all(earlier + later), between.after_all(later))
 }
 
 proof fn follows_on_at(
@@ -191,6 +184,4 @@ proof fn follows_on_at(
 
 pub proof fn one_change(drawing: Drawing, change: Change) {
   claim drawing.after_all([change]) == drawing.after(change)
-
-  is_settled_by_originals(drawing.after_all([change]), drawing.after(change))
 }

@@ -1,9 +1,10 @@
+import ./grid { most_dots_across }
 import ./loops { count_by_algebra, random_drawing }
 import ./points { all_grids, at, square }
 
 test "every grid that's accepted can become one line" {
   set_time_limit(2m)
-  for grid in all_grids(15) { expect count_loops(one_line(grid)) == 1 }
+  for grid in all_grids(most_dots_across) { expect count_loops(one_line(grid)) == 1 }
 }
 
 test "the joins are just the changes that lower the count, best first" (seed: u32) {
