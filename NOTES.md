@@ -7,6 +7,12 @@
   may then alter what the old one chose there.
 - **Who is an organizer?** Whoever starts a kolam organizes that one, and anyone with an account may
   start one. The site's admins and staff only look after accounts.
+- **Should a family be shown a join that undoes a detour?** With a quarter turn, sometimes the only way
+  on starts by adding loops. Taking that step back does lower the count, so if the next step is
+  another family's, the family that made the first is shown its own undoing as a join. The other
+  family is shown the way on. Hiding it would mean remembering that a detour is under way.
+- **Should a removal end the other families' links?** It ends only that family's. Someone who also
+  has another family's link, as from having been in it earlier, can still join that one.
 
 ## Rules that must always hold
 A *gap* is the place between two neighboring dots. Its *copies* are the gaps that the kolam's
@@ -20,7 +26,7 @@ symmetry takes it to.
 5. The loop count is exact.
 6. A suggested join lowers the count when it's made alone, copies included.
 7. A save that was shown to lower the count does lower it, and no other raises it by more than was
-   shown.
+   shown. One whose changes have all been saved already is accepted, and does nothing.
 8. Once a kolam is one line, nobody can break it.
 9. A kolam's grid and symmetry never change, and only a grid that can become one line is accepted.
 
@@ -37,8 +43,10 @@ symmetry takes it to.
 10. Someone who isn't part of a kolam can't see it, or tell that it exists.
 11. A person is in at most one family in each kolam, and nobody else can put them in one.
 12. Only the organizer gives out sections. To draw, they have to join a family, as anyone does.
-13. Someone who has been removed can't get back in with the link that they had.
-14. The history says who really saved each change, and is never rewritten.
+13. Joining a family takes its current link, and someone who has been removed can't get back in with
+    the link that they had.
+14. The history has each change, with who really saved it and what it did to the count, and is never
+    rewritten.
 
 ## Other rules
 - A grid is a rectangle or a diamond, 3 to 15 dots each way. Its symmetry is a mirror, two mirrors,
@@ -56,6 +64,7 @@ symmetry takes it to.
 - Suggestions go by what's on the screen, including unsaved changes. A family is shown its four best
   joins, or the other families' if it has none.
 - A detour isn't a join. Only its last step has to leave fewer loops than there are now, and its
-  steps may be in different sections.
+  steps may be in different sections. It's worked out afresh after each step, so it starts with one
+  that leaves the count alone, or with one whose loops the next step more than wins back.
 - The longest loop is white. Colors go by length, so they may change as loops join.
 - The history shows the latest 200 saves.
