@@ -5,6 +5,7 @@ import ./account { joined }
 import ./main { play }
 import ./sections
 import ./street { Street, new_street }
+import ./families
 
 with scenarios
 
@@ -74,6 +75,30 @@ test "a gap that has changed hands keeps its choice, and its old family can't al
     street.ann.send(Server.sections.assign(street.id, at(-1, -2), street.family("Rao").id))
     expect street.bo.send(street.flipping([at(-1, -2)])) fails e and e.kind is :forbidden
     expect street.shown().crossings == [at(-1, -2)]
+  })
+}
+
+test "a family can't undo another's work by being given its gap" {
+  play(() => {
+    street = new_street()
+    (ann, id, gap) = (street.ann, street.id, at(0, -1))
+    street.bo.send(street.flipping([gap]))
+    giving = Server.sections.assign(id, gap, street.family("Rao").id)
+    match each("directly", "by way of nobody", "by sharing out") {
+      "directly" => _ = ann.post_call(giving)
+      "by way of nobody" => {
+        _ = ann.post_call(Server.sections.assign(id, gap, none))
+        _ = ann.post_call(giving)
+      }
+      else => {
+        // Cut in three, the grid has that gap in the Raos' patch.
+        ann.send(Server.families.add(id, "Nair"))
+        ann.send(Server.sections.share_out(id))
+      }
+    }
+
+    _ = street.cy.post_call(street.flipping([gap]))
+    expect street.shown().crossings == [gap]
   })
 }
 
