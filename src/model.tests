@@ -35,15 +35,20 @@ type Step =
   | join(Person, Side, has_first_link: Bool)
   | remove(Person)
   | assign(Gap, Side?)
+  | share_out
   | crash
 
 type Steps = List<Step> where it.size <= 24
 
+const even_holders: List<Side?> = [:iyer, :iyer, :iyer, :rao, :rao, :rao, :rao]
+
+// The kolam starts as rings, so each crossing is some family's work.
 data Model {
   crossings: List<Point> = [],
   screens: List<List<Point>> = [[], []],
   sides: List<Side?> = [:iyer, :rao],
-  holders: List<Side?> = [:iyer, :iyer, :iyer, :rao, :rao, :rao, :rao],
+  holders: List<Side?> = even_holders,
+  crossed_by: Map<Point, Side?> = Map(),
   has_new_link: List<Bool> = [false, false],
   story: List<Text> = [],
 }
@@ -77,8 +82,14 @@ fn Model.flip(edit self, street: Street, person: Person, picked: [Gap]) {
   is_harmless = wanted == @crossings or (keeps_promise and (from > 1 or to == 1))
   expect is_saved == (is_theirs and is_harmless)
   if is_saved and wanted != @crossings {
-    changed = gaps.count(gap => wanted.has(gap) != @crossings.has(gap))
-    @story.insert(0, "{person.name} {side?.family else ""} {changed} {from} {to}")
+    changed = gaps.filter(gap => wanted.has(gap) != @crossings.has(gap))
+    for gap in changed {
+      // Whatever has happened to the sections, no save undoes another family's work.
+      expect wanted.has(gap) or @crossed_by[gap] == side
+      @crossed_by[gap] = side
+    }
+
+    @story.insert(0, "{person.name} {side?.family else ""} {changed.size} {from} {to}")
     (@crossings, @screens[Int(person)]) = (copy wanted, wanted)
   }
 }
@@ -112,8 +123,16 @@ fn Model.play(edit self, street: Street, first_codes: [Text], step: Step) {
     }
     :assign(i, side) => {
       family_id = side.map(it => street.family(it.family).id)
-      street.ann.send(Server.sections.assign(street.id, gaps[i], family_id))
-      @holders[i] = side
+      is_given =
+        accepts(() => street.ann.send(Server.sections.assign(street.id, gaps[i], family_id)))
+      expect is_given == (@holders[i] == side or not @crossings.has(gaps[i]))
+      if is_given { @holders[i] = side }
+    }
+    :share_out => {
+      street.ann.send(Server.sections.share_out(street.id))
+      for i, gap in gaps {
+        if not @crossings.has(gap) { @holders[i] = even_holders[i] }
+      }
     }
     :crash => {
       kill()

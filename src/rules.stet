@@ -115,6 +115,19 @@ pub fn alters_own_section(before: State, after: State, user_id: Str) -> Bool {
   })
 }
 
+// With the rule above, this keeps each family from undoing another's work. Where it isn't known how
+// a gap was found, any save in that kolam may have altered it.
+pub fn leaves_work_with_its_family(before: State, after: State) -> Bool {
+  after.sections.all_changes(before.sections, (key, old_holder, new_holder) => {
+    choice = after.choices.get(key) else :turn
+    if new_holder is some(given) and given.found != choice { return false }
+    held = old_holder else return true
+    not after.families.has((key.0, held.family_id))
+      or held.found == choice
+      or (held.found is none and after.saves.count_under(key.0) == 0)
+  })
+}
+
 pub fn keeps_lines_whole(before: State, after: State) -> Bool {
   after.choices.all_changes(before.choices, (key, _, _) => {
     not after.kolams.has(key.0) or not is_one_line(before, key.0) or is_one_line(after, key.0)

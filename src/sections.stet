@@ -28,9 +28,7 @@ export mutation share_out(user: User, edit db: State, kolam_id: Text) {
       fail calls.invalid("This grid is too small to give {family_ids.size} families a gap each.")
     }
 
-    for gap in section {
-      db.sections.put((kolam_id, gap.number()), Holder { family_id: family_ids[i] })
-    }
+    for gap in section { give(edit db, (kolam_id, gap.number()), family_ids[i]) }
   }
 }
 
@@ -40,10 +38,14 @@ export mutation assign(user: User, edit db: State, kolam_id: Text, gap: Point, f
   key = (kolam_id, checked_original(kolam.grid, gap).number())
   if family_id is some(id) {
     _ = access.family_to_organize(db, user, kolam_id, id)
-    db.sections.put(key, Holder { family_id: id })
+    give(edit db, key, id)
   } else {
     db.sections.remove(key)
   }
+}
+
+fn give(edit db: State, key: (Text, Int), family_id: Str) {
+  db.sections.put(key, Holder { family_id, found: db.choices.get(key) else :turn })
 }
 
 pub fn checked_original(grid: Grid, gap: Point) -> Point {

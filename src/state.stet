@@ -47,8 +47,9 @@ pub MembershipIndexes is store.Indexes<(Text, Text), Membership> {
   }
 }
 
-// The family whose section a gap is in.
-pub data Holder { family_id: Text }
+// The family whose section a gap is in, and the choice that was there when it got the gap. Any
+// other choice is that family's work. Gaps that were given out before `found` was saved have none.
+pub data Holder { family_id: Text, found: Choice? = none }
 
 pub data HolderIndexes { family: store.Index<(Text, Text)> }
 
@@ -181,6 +182,12 @@ pub State is saved_state.Stored {
       rules.alters_own_section(before, after, user_id),
     )
     proved require kept_sections
+
+    kept_work = tx.keeps_rule(
+      "a gap stays with the family that has drawn in it",
+      rules.leaves_work_with_its_family(before, after),
+    )
+    proved require kept_work
 
     kept_history = tx.keeps_rule(
       "the history says who saved, and is never rewritten",

@@ -16,6 +16,8 @@ fn gap_of(member: Str) -> Int {
 
 const free_gap = Point { x: -1, y: 0 }.number()
 
+fn held_by(family_id: Str, found: Choice? = :turn) -> Holder { Holder { family_id, found } }
+
 fn link_with(code: Str, owner: Str = "ann") -> Private<Invitation> {
   Private(owner, Invitation { code })
 }
@@ -43,7 +45,7 @@ fn broken_rule(user_id: Str, role: Int = 0, make_edit: fn(edit State)) -> Text? 
   before.kolams.insert("k", kolam_of("ann"))
   for number, member in ["bo", "cy"] {
     before.families.insert(("k", "{number + 1}"), Family { name: "{member}'s", number: number + 1 })
-    before.sections.insert(("k", gap_of(member)), Holder { family_id: "{number + 1}" })
+    before.sections.insert(("k", gap_of(member)), held_by("{number + 1}"))
     before.invitations.insert(("k", "{number + 1}"), link_with("code {number + 1}"))
     before.memberships.insert(("k", member), joined_by(member, "{number + 1}", "code {number + 1}"))
   }
@@ -152,7 +154,7 @@ test "the organizer can't issue a link that a member could read" {
 }
 
 test "only the organizer gives out sections" {
-  (user, holder) = (each("ann", "bo"), Holder { family_id: "1" })
+  (user, holder) = (each("ann", "bo"), held_by("1"))
   expect is_allowed(user, current => current.sections.put(("k", free_gap), holder))
     == (user == "ann")
 }
@@ -163,6 +165,36 @@ test "a family can alter only its own section, and the organizer can alter none"
   refusal = broken_rule(user, current => draw(edit current, gap_of(holder), entry))
   expect if user == holder { refusal is none } else { refusal == rule }
   expect broken_rule(user, current => draw(edit current, free_gap, entry)) == rule
+}
+
+test "a gap stays with the family that has drawn in it, until that family goes" {
+  key = (Text("k"), free_gap)
+  found = each(some(Choice.turn), some(Choice.cross), none)
+  var before = State {}
+  before.families.insert(("k", "1"), Family { name: "Iyer", number: 1 })
+  before.sections.insert(key, held_by("1", found: found))
+  before.choices.insert(key, :cross)
+  has_saves = each(false, true)
+  if has_saves { before.saves.insert(("k", "1"), save_by("bo")) }
+
+  // Giving it to the same family again would only make its work look like how it was found.
+  var after = copy before
+  match each(0..3) {
+    0 => after.sections.remove(key)
+    1 => after.sections.put(key, held_by("2", found: :cross))
+    else => after.sections.put(key, held_by("1", found: :cross))
+  }
+
+  is_work = found == :turn or (found is none and has_saves)
+  expect rules.leaves_work_with_its_family(before, after) != is_work
+  after.families.remove(("k", "1"))
+  expect rules.leaves_work_with_its_family(before, after)
+}
+
+test "a gap that's given out is saved with the choice that was really there" {
+  holder = held_by("1", found: each(some(Choice.cross), none))
+  expect broken_rule("ann", current => current.sections.put(("k", free_gap), holder))
+    == "a gap stays with the family that has drawn in it"
 }
 
 test "the history says who saved, and is never rewritten" {
@@ -280,7 +312,7 @@ test "choices and sections are only saved for original gaps" {
   // An original, its copy, a dot, a gap of a larger grid, and numbers that no point has.
   numbers = [(-1, 0), (1, 0), (0, 0), (-3, 0)].map(((x, y)) => Point { x, y }.number())
   key = (Text(each("k", "no such kolam")), each(numbers + [-1, 0, 1024 + free_gap]))
-  holder = Holder { family_id: "1" }
+  holder = held_by("1")
   var with_choice = copy before
   with_choice.choices.put(key, :cross)
   expect rules.only_has_originals(before, with_choice) == (key == ("k", free_gap))
