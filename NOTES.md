@@ -1,10 +1,9 @@
 # Notes
 
 ## Open questions
-- **May a section change hands?** The brief says that saving never undoes another family's work, and
-  doesn't say what happens if a family goes quiet, which could leave the puzzle unsolvable. So the
-  organizer may give a gap to another family. That alters nothing in the drawing, but the new family
-  may then alter what the old one chose there.
+- **May a removed family's work be altered?** The brief says that saving never undoes another family's
+  work, so a family keeps each gap that it has drawn in. But once it's removed, those gaps can be
+  given to another, which may alter them. Freezing them could leave the puzzle unsolvable.
 - **Who is an organizer?** Whoever starts a kolam organizes that one, and anyone with an account may
   start one. The site's admins and staff only look after accounts.
 - **Should a family be shown a join that undoes a detour?** With a quarter turn, sometimes the only way
@@ -22,7 +21,9 @@ symmetry takes it to.
 1. A gap and its copies always show the same choice, so the kolam is always symmetrical.
 2. A family can alter only its own section, and that section's copies.
 3. A gap is in at most one family's section, and its copies go with it.
-4. Saving never undoes another family's work, however out of date the screen was.
+4. Saving never undoes another family's work, however out of date the screen was. A family's *work*
+   is each gap that it has left different from how it found it. Such a gap stays in its section for
+   as long as the family is in the kolam.
 5. The loop count is exact.
 6. A suggested join lowers the count when it's made alone, copies included.
 7. A save that was shown to lower the count does lower it, and no other raises it by more than was
@@ -54,6 +55,10 @@ symmetry takes it to.
 - A kolam starts as plain rings or as a tangle that the organizer previews, and never as one line.
 - A kolam has up to 12 families, with different names. One that's added later has no section until
   the organizer gives it one.
+- Sharing out again skips the gaps that have a family's work, so it may be uneven, or leave a family
+  with none. If a family goes quiet, the organizer can draw with it, or remove it.
+- A gap that was given out before the server kept how it was found counts as its family's work once
+  that kolam has any save.
 - Nobody can alter a gap that's in no section. A removed family's gaps become nobody's, and what it
   drew stays.
 - A link works for any number of people, until the organizer replaces it or removes one of that

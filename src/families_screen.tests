@@ -97,5 +97,9 @@ test "the organizer hands gaps over on the map, and shares them out again" {
     ann.click("Share out")
     expect ann.texts(css(".family header small")) == ["3 gaps", "4 gaps"]
     expect ann.count(css(".alert")) == 0
+
+    street.bo.send(street.flipping([at(0, -1)]))
+    ann.click("column 2, between dots 1 and 2")
+    expect ann.has_text(css("body"), "That gap stays with Iyer")
   })
 }

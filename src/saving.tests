@@ -68,13 +68,12 @@ test "nothing is saved if any gap is outside the family's section" {
   })
 }
 
-test "a gap that has changed hands keeps its choice, and its old family can't alter it" {
+test "once a gap has changed hands, its old family can't alter it" {
   play(() => {
     street = new_street()
-    street.bo.send(street.flipping([at(-1, -2)]))
     street.ann.send(Server.sections.assign(street.id, at(-1, -2), street.family("Rao").id))
     expect street.bo.send(street.flipping([at(-1, -2)])) fails e and e.kind is :forbidden
-    expect street.shown().crossings == [at(-1, -2)]
+    expect street.shown().crossings.is_empty()
   })
 }
 
@@ -99,6 +98,18 @@ test "a family can't undo another's work by being given its gap" {
 
     _ = street.cy.post_call(street.flipping([gap]))
     expect street.shown().crossings == [gap]
+  })
+}
+
+test "of a save and a handover of its gap that come at once, just one is made" {
+  play(() => {
+    street = new_street()
+    crossing = street.flipping([at(0, -1)])
+    giving = Server.sections.assign(street.id, at(0, -1), street.family("Rao").id)
+    simulate(only: [], () => {
+      _ = tasks.all(() => street.bo.post_call(crossing), () => street.ann.post_call(giving))
+      expect street.shown().crossings.is_empty() == street.family("Rao").section.has(at(0, -1))
+    })
   })
 }
 

@@ -7,7 +7,8 @@ import ../share/dividing { even_sections }
 import ./access
 import ./state { Holder, State }
 
-// Replaces all of the sections with even ones.
+// Replaces the sections with even ones, except that each family keeps the gaps that it has drawn
+// in.
 export mutation share_out(user: User, edit db: State, kolam_id: Text) {
   claim every key: (Text, Int) {
     db.sections.row(key) == (old db).sections.row(key)
@@ -15,7 +16,9 @@ export mutation share_out(user: User, edit db: State, kolam_id: Text) {
         and db.kolams.row(kolam_id) is some(kolam)
         and is_original_number(kolam.grid, key.1)
         and db.sections.row(key) is some(holder)
-        and db.families.has((kolam_id, holder.family_id)))
+        and db.families.has((kolam_id, holder.family_id))
+        and holder.found == (db.choices.row(key) else :turn)
+        and not has_work(old db, key))
   }
 
   kolam = access.kolam_to_organize(db, user, kolam_id)
@@ -28,7 +31,10 @@ export mutation share_out(user: User, edit db: State, kolam_id: Text) {
       fail calls.invalid("This grid is too small to give {family_ids.size} families a gap each.")
     }
 
-    for gap in section { give(edit db, (kolam_id, gap.number()), family_ids[i]) }
+    for gap in section {
+      key = (kolam_id, gap.number())
+      if not has_work(db, key) { give(edit db, key, family_ids[i]) }
+    }
   }
 }
 
@@ -36,12 +42,25 @@ export mutation share_out(user: User, edit db: State, kolam_id: Text) {
 export mutation assign(user: User, edit db: State, kolam_id: Text, gap: Point, family_id: Text?) {
   kolam = access.kolam_to_organize(db, user, kolam_id)
   key = (kolam_id, checked_original(kolam.grid, gap).number())
+  if db.sections.get(key) is some(holder) and has_work(db, key) {
+    if family_id == holder.family_id { return }
+    name = db.family_name(kolam_id, holder.family_id)
+    fail calls.invalid("That gap stays with {name}, so that nobody can undo what they've drawn.")
+  }
+
   if family_id is some(id) {
     _ = access.family_to_organize(db, user, kolam_id, id)
     give(edit db, key, id)
   } else {
     db.sections.remove(key)
   }
+}
+
+// Whether this gap's family has left it different from how they found it, or may have.
+fn has_work(db: State, key: (Text, Int)) -> Bool {
+  holder = db.sections.get(key) else return false
+  found = holder.found else return db.saves.count_under(key.0) > 0
+  found != (db.choices.get(key) else :turn)
 }
 
 fn give(edit db: State, key: (Text, Int), family_id: Str) {

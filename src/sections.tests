@@ -1,10 +1,13 @@
 import calls { Seen }
 import server/scenarios
 import ../share/points { at }
+import ./account { joined }
 import ./families
 import ./kolams
 import ./main { play }
-import ./street { new_street, small_grid }
+import ./state { save_by }
+import ./street { Street, new_street, small_grid }
+import ./invitations
 
 with scenarios
 
@@ -41,6 +44,52 @@ test "a removed family's gaps are nobody's until they're shared out again" {
     expect ann.send(Server.sections.share_out(street.id)) fails e
       and e.message == "Add a family first."
   })
+}
+
+test "a family keeps a gap that it has drawn in, until it puts that back or is removed" {
+  play(() => {
+    street = new_street()
+    (ann, id, gap) = (street.ann, street.id, at(0, -1))
+    (iyer, rao) = (street.family("Iyer").id, street.family("Rao").id)
+    street.bo.send(street.flipping([gap]))
+    ann.send(Server.sections.assign(id, gap, iyer))
+    for other in [some(rao), none] {
+      expect ann.send(Server.sections.assign(id, gap, other)) fails e
+        and e.message == "That gap stays with Iyer, so that nobody can undo what they've drawn."
+    }
+
+    street.bo.send(street.flipping([gap]))
+    ann.send(Server.sections.assign(id, gap, rao))
+    street.cy.send(street.flipping([gap]))
+    ann.send(Server.families.remove(id, Seen.of(street.family("Rao"))))
+    ann.send(Server.sections.assign(id, gap, iyer))
+    expect street.shown().crossings == [gap] and street.family("Iyer").section.has(gap)
+  })
+}
+
+test "a tangle's own crossings are nobody's work, but turning one away is" {
+  play(() => {
+    (ann, bo) = (joined("ann"), joined("bo"))
+    id = ann.send(Server.kolams.create("Pongal", small_grid, :woven(1), ["Iyer"]))
+    street = Street { id, ann, bo, cy: copy bo }
+    bo.send(Server.invitations.accept(street.code_of("Iyer")))
+    turned = street.shown().crossings.last() else panic("it's a tangle")
+    bo.send(street.flipping([turned]))
+
+    ann.send(Server.families.add(id, "Rao"))
+    ann.send(Server.sections.share_out(id))
+    bottom = [at(-1, 0), at(-2, 1), at(0, 1), at(-1, 2)]
+    expect bottom.has(turned) and bottom.any(gap => street.shown().crossings.has(gap))
+    expect street.family("Rao").section == bottom.filter(gap => gap != turned)
+  })
+}
+
+test "a gap from before `found` was saved counts as work once its kolam has any save" {
+  var db = State {}
+  db.sections.put(("k", 0), Holder { family_id: "1" })
+  expect not has_work(db, ("k", 0))
+  db.saves.put(("k", "1"), save_by("bo"))
+  expect has_work(db, ("k", 0)) and not has_work(db, ("k", 1))
 }
 
 test "only the organizer gives out sections, and only real gaps" {

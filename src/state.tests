@@ -27,7 +27,7 @@ fn joined_by(user_id: Str, family_id: Str, code: Str) -> Membership {
 }
 
 // The entry for crossing one of those gaps, which joins two pairs of rings.
-fn save_by(user_id: Str, holder: Str = "bo") -> Save {
+pub fn save_by(user_id: Str, holder: Str = "bo") -> Save {
   gap = Point.numbered(gap_of(holder)) else panic("it's a point's number")
   Save {
     user_id,

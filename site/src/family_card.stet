@@ -99,7 +99,7 @@ view OrganizerTools(id: Text, family: ShownFamily, may_join: Bool, on.rename) {
   var is_inviting = false
 
   fn remove() {
-    detail = "Its members lose this kolam, and its gaps become nobody's. What they drew stays."
+    detail = "Its members lose this kolam, and its gaps become nobody's. What they drew stays, but whoever gets those gaps can alter it."
     if await dialog.confirm(
       "Remove {family.name}?",
       detail: detail,

@@ -47,7 +47,7 @@ pub view SectionMap(id: Text, kolam: ShownKolam) {
       if @pointed is some(gap) {
         {whose(kolam, gap)}
       } else if @brush is not :look {
-        "Press a tile to hand it over with its copies. What's drawn there stays as it is."
+        "Press a tile to hand it over with its copies. A family keeps those that it has drawn in."
       } else {
         "Each tile is a gap between two dots. The fainter ones are copies."
       }
@@ -62,7 +62,7 @@ pub view SectionMap(id: Text, kolam: ShownKolam) {
 
 view Brushes(id: Text, kolam: ShownKolam, edit brush: Brush) {
   fn share_out() {
-    detail = "This replaces every family's section. What they've drawn stays."
+    detail = "This replaces every family's section, but each keeps the gaps that it has drawn in."
     if await dialog.confirm("Share the gaps out evenly?", detail: detail, accept: "Share out") {
       await Server.sections.share_out(id)
     }
