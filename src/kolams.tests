@@ -20,6 +20,23 @@ test "each person's home lists only their own kolams, newest first" with scenari
   })
 }
 
+test "one account can't fill the server with kolams" with scenarios {
+  set_time_limit(2m)
+  play(() => {
+    (street, starting) = (new_street(), Server.kolams.create("More", small_grid, :rings, []))
+    for _ in 0..99 { _ = street.ann.send(starting) }
+    expect street.ann.send(starting) fails e
+      and e.message == "You already organize 100 kolams. Delete one to start another."
+
+    // They can still look after those, and it makes no difference to anyone else.
+    _ = street.ann.send(Server.kolams.rename(street.id, Edit.of("Pongal", "Margazhi")))
+    _ = street.bo.send(starting)
+    street.ann.send(Server.kolams.delete(street.id))
+    _ = street.ann.send(starting)
+    expect street.ann.send(Server.kolams.list()).size == 100
+  })
+}
+
 test "the server refuses a grid that can't become one line" with scenarios {
   play(() => {
     grid = `{"shape":"rectangle","columns":4,"rows":4,"symmetry":"half_turn"}`
