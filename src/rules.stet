@@ -5,7 +5,7 @@ import server/private_rows { Private }
 import ../share/drawing { is_difference }
 import ../share/loops { count_loops }
 import ../share/points { is_original_number }
-import ./state { Invitation, State }
+import ./state { Invitation, State, most_kolams_organized }
 
 // ## People
 
@@ -75,6 +75,15 @@ pub fn changes_own_kolams(before: State, after: State, user_id: Str) -> Bool {
     (old_kolam?.organizer_id else user_id) == user_id
       and (new_kolam?.organizer_id else user_id) == user_id
   })
+}
+
+// Someone who already has more can still rename and delete them.
+pub fn stays_within_quota(before: State, after: State) -> Bool {
+  after.kolams.all_new_values(
+    before.kolams,
+    kolam => kolam.organizer_id,
+    id => after.kolams.count_by(it => it.organizer, id) <= most_kolams_organized,
+  )
 }
 
 pub fn keeps_grids(before: State, after: State) -> Bool {

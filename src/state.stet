@@ -25,6 +25,9 @@ pub type FamilyName = Text
 
 pub data Kolam { title: Title, organizer_id: Text, grid: Grid }
 
+// Anyone can make an account, and every kolam is held in memory.
+pub const most_kolams_organized = 100
+
 pub data KolamIndexes { organizer: store.Index<Text> }
 
 pub KolamIndexes is store.Indexes<Text, Kolam> {
@@ -167,6 +170,10 @@ pub State is saved_state.Stored {
       rules.changes_own_kolams(before, after, user_id),
     )
     proved require kept_kolams
+
+    kept_quota =
+      tx.keeps_rule("nobody organizes too many kolams", rules.stays_within_quota(before, after))
+    proved require kept_quota
 
     kept_grids = tx.keeps_rule("a kolam's grid never changes", rules.keeps_grids(before, after))
     proved require kept_grids

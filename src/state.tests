@@ -84,6 +84,20 @@ test "only its organizer can change a kolam" {
   expect not is_allowed("bo", current => current.kolams.put("new", kolam_of("ann")))
 }
 
+test "nobody organizes more than 100 kolams, unless they already did" {
+  count = each(100, 101)
+  expect is_allowed("bo", current => {
+    for i in 0..count { current.kolams.put("{i}", kolam_of("bo")) }
+  }) == (count == 100)
+
+  var before = State {}
+  for i in 0..102 { before.kolams.put("{i}", kolam_of("bo")) }
+  var after = copy before
+  after.kolams.remove("0")
+  after.kolams.put("1", Kolam { ..kolam_of("bo"), title: "Margazhi" })
+  expect rules.stays_within_quota(before, after)
+}
+
 test "a kolam's grid never changes" {
   grid = Grid { shape: :rectangle, columns: 3, rows: 3, symmetry: :half_turn }
   expect not is_allowed("ann", current => current.kolams.put("k", Kolam {
