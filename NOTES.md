@@ -53,6 +53,7 @@ symmetry takes it to.
 - A grid is a rectangle or a diamond, 3 to 15 dots each way. Its symmetry is a mirror, two mirrors,
   a half turn or a quarter turn.
 - A kolam starts as plain rings or as a tangle that the organizer previews, and never as one line.
+- A person can organize up to 100 kolams at a time, and join any number.
 - A kolam has up to 12 families, with different names. One that's added later has no section until
   the organizer gives it one.
 - Sharing out again skips the gaps that have a family's work, so it may be uneven, or leave a family

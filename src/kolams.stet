@@ -9,7 +9,7 @@ import ./access
 import ./account
 import ./families { ShownFamily }
 import ./sections
-import ./state { Kolam, State }
+import ./state { Kolam, State, most_kolams_organized }
 
 pub type Title = state.Title
 
@@ -74,6 +74,11 @@ export mutation create(
   start: Start,
   family_names: List<families.FamilyName>,
 ) -> Text {
+  count = db.kolams.count_by(it => it.organizer, user.id)
+  if count >= most_kolams_organized {
+    fail calls.invalid("You already organize {count} kolams. Delete one to start another.")
+  }
+
   id = tx.new_id()
   db.kolams.insert(id, Kolam { title, organizer_id: user.id, grid })
   lay_out(edit db, id, starting_drawing(grid, start))

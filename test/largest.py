@@ -1,5 +1,6 @@
 #!/usr/bin/env python3
-"""Solves the largest kolam in one save through the built server, and finds it after a restart."""
+"""Solves the largest kolam in one save through the built server, starts as many more as one person
+may, and finds them after a restart."""
 import http.cookiejar
 import json
 import os
@@ -11,6 +12,7 @@ import uuid
 
 URL = os.environ["URL"]
 ACCOUNT = {"email": "admin@example.com", "password": "a-long-password"}
+GRID = {"shape": "rectangle", "columns": 15, "rows": 15, "symmetry": "mirror"}
 browser = urllib.request.build_opener(
     urllib.request.ProxyHandler({}), urllib.request.HTTPCookieProcessor(http.cookiejar.CookieJar())
 )
@@ -37,8 +39,7 @@ def start(data):
 
 
 def solve():
-    grid = {"shape": "rectangle", "columns": 15, "rows": 15, "symmetry": "mirror"}
-    id = call("kolams/create", title="Largest", grid=grid, start="rings", family_names=["Iyer"])
+    id = call("kolams/create", title="Largest", grid=GRID, start="rings", family_names=["Iyer"])
     call("invitations/accept", code=call("invitations/codes", kolam_id=id)[0]["code"])
 
     # Crossing along every row and down the middle makes a comb, which is one line.
@@ -50,7 +51,14 @@ def solve():
     return id
 
 
+def start_the_most():
+    families = [f"Door {door}" for door in range(12)]
+    for seed in range(99):
+        call("kolams/create", title="More", grid=GRID, start={"woven": seed}, family_names=families)
+
+
 def check(id):
+    assert len(call("kolams/list")) == 100
     assert call("saving/history", kolam_id=id)[0]["outcome"] == {"before": 225, "after": 1}
     with browser.open(f"{URL}/kolams/{id}", timeout=30) as page:
         assert "You did it together!" in page.read().decode()
@@ -62,6 +70,7 @@ with tempfile.TemporaryDirectory() as folder:
     try:
         call("account/sign_in", **ACCOUNT)
         id = solve()
+        start_the_most()
         server.kill()
         server.wait()
         server = start(data)
