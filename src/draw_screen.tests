@@ -112,6 +112,34 @@ test "a save whose reply is lost is made once" {
   })
 }
 
+test "a press that's made while a save is on its way isn't lost" {
+  play(() => {
+    street = new_street()
+    bo = street.bo.open_tab("/kolams/{street.id}")
+    bo.click(top_left)
+    bo.set_network(:late_reply(1500ms), only: "/_calls/saving/save")
+    bo.click("Save")
+    wait(700ms)
+    bo.click(top_left)
+    expect count_shown(bo) == 9 and not bo.is_visible("All saved")
+    wait(5s)
+    expect count_shown(bo) == 9 and bo.is_visible("7 loops → 9 loops")
+  })
+}
+
+test "Discard isn't offered for a save that's already on its way" {
+  play(() => {
+    street = new_street()
+    bo = street.bo.open_tab("/kolams/{street.id}")
+    bo.click(top_left)
+    bo.set_network(:late_request(1500ms), only: "/_calls/saving/save")
+    bo.click("Save")
+    expect bo.is_disabled("Discard")
+    wait(5s)
+    expect count_shown(bo) == 7 and bo.is_visible("All saved")
+  })
+}
+
 test "a change that would break the finished line can't be saved" {
   play(() => {
     street = new_street()
