@@ -140,6 +140,41 @@ test "Discard isn't offered for a save that's already on its way" {
   })
 }
 
+type Press = left_gap | middle_gap | save | slow_save | discard | pause
+type Presses = List<Press> where it.size <= 12
+
+// Bo is alone, so only his own presses may alter what he sees.
+test "however slow a save is, the board stays as it was left" (presses: Presses) {
+  set_time_limit(2m)
+  play(() => {
+    street = new_street()
+    bo = street.bo.open_tab("/kolams/{street.id}")
+    gaps = [top_left, "column 2, between dots 1 and 2"]
+    for press in [Press.left_gap, :slow_save] + presses + [:pause] {
+      button = if press is :discard { "Discard" } else { "Save" }
+      can_press = bo.is_visible(button) and bo.is_enabled(button)
+      match press {
+        :left_gap => bo.click(gaps[0])
+        :middle_gap => bo.click(gaps[1])
+        :save | :discard => if can_press { bo.click(button) }
+        :slow_save => if can_press {
+          bo.set_network(:late_request(1900ms), only: "/_calls/saving/save", optional: true)
+          bo.click(button)
+        }
+        :pause => {}
+      }
+
+      left = gaps.map(gap => bo.attribute(gap, "aria-pressed"))
+      wait(if press is :pause { 5s } else { 600ms })
+      expect gaps.map(gap => bo.attribute(gap, "aria-pressed")) == left
+      if bo.is_visible("All saved") {
+        saved = street.shown().crossings
+        expect left == [at(-1, -2), at(0, -1)].map(gap => some(Text("{saved.has(gap)}")))
+      }
+    }
+  })
+}
+
 test "a change that would break the finished line can't be saved" {
   play(() => {
     street = new_street()
