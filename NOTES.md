@@ -66,6 +66,8 @@ symmetry takes it to.
   family's members. Someone who leaves by themselves can use it again.
 - Changes are seen only by the person who is trying them, until they save. Unsaved ones don't
   outlast the screen, which asks before it's left. One is dropped if its gap changes hands.
+- A gap can be pressed while a save is on its way, and that becomes the next unsaved change. Discard
+  waits for the save's answer.
 - A save is all or nothing. It may add loops on purpose, unless the kolam is already one line.
 - Suggestions go by what's on the screen, including unsaved changes. A family is shown its four best
   joins, or the other families' if it has none.

@@ -8,13 +8,14 @@ import ../../share/outcome { Outcome }
 import ../../share/paths { drawn_loops, tiles_path }
 import ../../share/points { Point }
 import ../../src/kolams { ShownKolam }
+import ../../src/saving
 import ./board { Board, with_copies }
 import ./finished { Finished, Trace }
 import ./hint_list { HintList, HintMarkers }
 import ./kolam_layout { KolamLayout, my_family, whose }
 import ./loop_count { LoopCount }
 import ./picture { Lines }
-import ./save_bar { AllSaved, SaveBar }
+import ./save_bar { IdleBar, SaveBar }
 import ./wayfinding { gap_name }
 
 view DrawScreen(id: Text) at "/kolams/{id}" in KolamLayout {
@@ -26,6 +27,7 @@ view DrawScreen(id: Text) at "/kolams/{id}" in KolamLayout {
   // The draft is only this person's changes, and is laid over whatever has been saved meanwhile.
   var draft: List<Change> = []
   live unsaved = @draft.filter(it => @section.has(it.gap) and @saved.choice_at(it.gap) != it.choice)
+  live is_saving = not Server.saving.save.pending.is_empty()
   live drawing = @saved.after_all(@unsaved)
   live loops = drawn_loops(@drawing)
   live is_finished = @loops.size == 1 and @unsaved.is_empty()
@@ -36,20 +38,22 @@ view DrawScreen(id: Text) at "/kolams/{id}" in KolamLayout {
   var pointed: Point? = none
   var picked_loop: Int? = none
 
-  // Otherwise a change that has been saved would come back if a relative later reversed it.
+  // Otherwise a change that has been saved would come back if a relative later reversed it. But
+  // while a save is on its way, one that matches what's saved may be taking that save back.
   task forget_settled {
+    run while not @is_saving
     restart on @unsaved
     if @draft != @unsaved { @draft = @unsaved }
   }
 
   task protect_draft {
-    run while not @unsaved.is_empty()
+    run while not @draft.is_empty()
     await router.ask_before_leaving("Leave without saving your changes?")
   }
 
   fn try_change(change: Change) {
     if not @section.has(change.gap) { return toasts.show(whose(@kolam, change.gap)) }
-    @draft = @unsaved.filter(it => it.gap != change.gap) + [change]
+    @draft = @draft.filter(it => it.gap != change.gap) + [change]
     (@picked_loop, @is_tracing) = (none, false)
   }
 
@@ -77,9 +81,15 @@ view DrawScreen(id: Text) at "/kolams/{id}" in KolamLayout {
       <LoopCount loops={@loops} is_saved={@unsaved.is_empty()} picked={edit @picked_loop}/>
       if not @unsaved.is_empty() {
         outcome = Outcome { before: count_loops(@saved), after: @loops.size }
-        <SaveBar id={id} changes={@unsaved} outcome={outcome} on.discard={@draft = []}/>
+        <SaveBar
+          id={id}
+          changes={@unsaved}
+          outcome={outcome}
+          is_saving={@is_saving}
+          on.discard={@draft = []}
+        />
       } else if not @section.is_empty() {
-        <AllSaved/>
+        <IdleBar is_saving={@is_saving}/>
       }
       if @loops.size > 1 {
         if @shows_hints {

@@ -4,7 +4,8 @@ import ../../share/outcome { Outcome, outcome_refusal }
 import ../../src/saving
 import ./picture { describe_count }
 
-pub view SaveBar(id: Text, changes: List<Change>, outcome: Outcome, on.discard) {
+// A save that's on its way can't be called back, so Discard waits for it.
+pub view SaveBar(id: Text, changes: List<Change>, outcome: Outcome, is_saving: Bool, on.discard) {
   live refusal = outcome_refusal(outcome, outcome)
 
   <div class="save-bar">
@@ -14,7 +15,7 @@ pub view SaveBar(id: Text, changes: List<Change>, outcome: Outcome, on.discard) 
         {@refusal else "{describe_count(outcome.before)} → {describe_count(outcome.after)}"}
       </small>
     </p>
-    <button class="ghost" on.click={on.discard()}>"Discard"</button>
+    <button class="ghost" disabled={is_saving} on.click={on.discard()}>"Discard"</button>
     <button
       class="primary"
       disabled={@refusal is not none}
@@ -26,8 +27,13 @@ pub view SaveBar(id: Text, changes: List<Change>, outcome: Outcome, on.discard) 
 }
 
 // This holds the bar's place, so that the suggestions below it don't jump.
-pub view AllSaved() {
+pub view IdleBar(is_saving: Bool) {
   <div class="save-bar idle">
-    <p><strong>"All saved"</strong><small>"Only you see a change until you save it."</small></p>
+    <p>
+      <strong>
+        if is_saving { "Saving…" } else { "All saved" }
+      </strong>
+      <small>"Only you see a change until you save it."</small>
+    </p>
   </div>
 }
