@@ -257,6 +257,20 @@ test "a finished kolam can be watched being drawn, and downloaded" {
   })
 }
 
+test "a kolam is printed whole, even if the board is zoomed in" {
+  play(() => {
+    street = new_street()
+    street.finish()
+    bo = street.bo.open_tab("/kolams/{street.id}")
+    bo.click("Zoom in")
+    wait(1s)
+    bo.set_printing(true)
+    (line, frame) = (bo.bounding_box(css(".loop")), bo.bounding_box(css(".zoomable-frame")))
+    expect frame.x <= line.x and line.x + line.width <= frame.x + frame.width
+    expect frame.y <= line.y and line.y + line.height <= frame.y + frame.height
+  })
+}
+
 test "a finger can press a gap, even on a board that's zoomed in" {
   play(() => {
     street = new_street()
