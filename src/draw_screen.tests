@@ -271,6 +271,34 @@ test "a kolam is printed whole, even if the board is zoomed in" {
   })
 }
 
+// The line's place and size, measured from the title, since the window may have scrolled.
+fn place_on_paper(tab: BrowserTab) -> List<F64> {
+  (line, title) = (tab.bounding_box(css(".loop")), tab.bounding_box(css("h1")))
+  [line.x - title.x, line.y - title.y, line.width, line.height].map(pixels => pixels.round())
+}
+
+test "nothing that's done to the view moves what's printed" {
+  set_time_limit(2m)
+  play(() => {
+    street = new_street()
+    street.finish()
+    bo = street.bo.open_tab("/kolams/{street.id}")
+    bo.set_printing(true)
+    printed = place_on_paper(bo)
+    bo.set_printing(false)
+    for _ in 0..each(0..=2) { bo.click("Zoom in") }
+    match each("pan", "point", "trace") {
+      "pan" => bo.press_in("The kolam", "left")
+      "point" => bo.focus(bottom_left)
+      else => bo.click("Watch it being drawn")
+    }
+
+    wait(1s)
+    bo.set_printing(true)
+    expect place_on_paper(bo) == printed
+  })
+}
+
 test "a finger can press a gap, even on a board that's zoomed in" {
   play(() => {
     street = new_street()
