@@ -199,6 +199,7 @@ fieldset[name=code] { display: contents }
 @media print {
   .workspace { display: block }
   .floor, .board .zoomable-frame { background: none }
+  .board .zoomable-picture { scale: none !important; translate: none !important; transition: none }
   .workspace .floor svg { max-height: 21cm }
   .lines path { stroke: #000; opacity: 1 !important }
   .panel, .kolam-header nav, figcaption, button, .board svg[role=group] > :not(.lines) { display: none }
