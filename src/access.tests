@@ -77,6 +77,9 @@ fn set_up_users(name: Str) -> Customer {
   expect signed_out.post("/_calls/sign_out", "").status() == 204
   ((clerk, _), (leaver, leaver_id)) =
     (invited("clerk-{name}", :staff), invited("left-{name}", :staff))
+
+  // This invitation is left open, so that the search has one to withdraw.
+  admin.send(Server.people.invite("Guest", "guest-{name}@example.com", :member))
   (street, removal) = set_up_kolam(name, user)
   Customer {
     people: [user, street.bo],
