@@ -9,9 +9,18 @@
 - **Should a family be shown a join that undoes a detour?** With a quarter turn, sometimes the only way
   on starts by adding loops. Taking that step back does lower the count, so if the next step is
   another family's, the family that made the first is shown its own undoing as a join. The other
-  family is shown the way on. Hiding it would mean remembering that a detour is under way.
+  family is shown the way on, once that step is saved. On the default grid with four families, about
+  one game in nine gets there. The page could keep showing the detour, or leave out a join that leads
+  to a dead end when another family has a better one.
 - **Should a removal end the other families' links?** It ends only that family's. Someone who also
-  has another family's link, as from having been in it earlier, can still join that one.
+  has another family's link, as from having been in it earlier, can still join that one. And someone
+  who leaves before they can be removed keeps a working link, until the organizer replaces it. The
+  alternative is to bar the person from that kolam.
+- **Should old saves be dropped?** The history is never rewritten, so it grows without limit, and is
+  held in memory. An account that saves all day on purpose could add about 170 MB. Keeping only the
+  200 saves that are shown would stop that.
+- **Is 100 kolams for each organizer enough?** The brief sets no limit, but without one anybody could
+  fill the server in seconds. Many accounts together still could.
 
 ## Rules that must always hold
 A *gap* is the place between two neighboring dots. Its *copies* are the gaps that the kolam's
@@ -44,8 +53,8 @@ symmetry takes it to.
 10. Someone who isn't part of a kolam can't see it, or tell that it exists.
 11. A person is in at most one family in each kolam, and nobody else can put them in one.
 12. Only the organizer gives out sections. To draw, they have to join a family, as anyone does.
-13. Joining a family takes its current link, and someone who has been removed can't get back in with
-    the link that they had.
+13. Joining a family takes its current link, and someone who has been removed from one can't get back
+    in with that family's old link.
 14. The history has each change, with who really saved it and what it did to the count, and is never
     rewritten.
 

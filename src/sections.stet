@@ -7,8 +7,7 @@ import ../share/dividing { even_sections }
 import ./access
 import ./state { Holder, State }
 
-// Replaces the sections with even ones, except that each family keeps the gaps that it has drawn
-// in.
+// Replaces the sections with even ones, but each family keeps the gaps that it has drawn in.
 export mutation share_out(user: User, edit db: State, kolam_id: Text) {
   claim every key: (Text, Int) {
     db.sections.row(key) == (old db).sections.row(key)
