@@ -24,7 +24,14 @@ const gaps: List<Point> = [
 ]
 
 type Gap = Int where 0 <= it < 7
-type Gaps = List<Gap> where 1 <= it.size <= 2
+type Gaps = one(Gap) | two(Gap, Gap)
+
+fn Gaps.list(self) -> List<Gap> {
+  match self {
+    :one(gap) => [gap]
+    :two(first, second) => [first, second]
+  }
+}
 
 // A person's screen shows the kolam as it was when they last looked.
 type Step =
@@ -97,11 +104,11 @@ fn Model.flip(edit self, street: Street, person: Person, picked: [Gap]) {
 fn Model.play(edit self, street: Street, first_codes: [Text], step: Step) {
   match step {
     :look(person) => @screens[Int(person)] = copy @crossings
-    :flip(person, picked) => @flip(street, person, picked)
+    :flip(person, picked) => @flip(street, person, picked.list())
     :flip_own(person, picked) => {
       own = gaps.filter_map(gap => gaps.find(gap)).filter(i => @holders[i] == @sides[Int(person)])
       if not own.is_empty() {
-        @flip(street, person, picked.map(i => Gap(own[i % own.size])))
+        @flip(street, person, picked.list().map(i => Gap(own[i % own.size])))
       }
     }
     :leave(person) => {
