@@ -50,6 +50,16 @@ pub fn Drawing.choice_at(self, point: Point) -> Choice {
   if is_gap(@grid, point) { :cross } else { :turn }
 }
 
+// The choice at the original that has this number, and so at its copies.
+pub fn Drawing.choice_numbered(self, number: Int) -> Choice {
+  require 0 <= number < point_count
+  claim every point: Point {
+    if original(@grid.symmetry, point).number() == number { result == @choice_at(point) }
+  }
+
+  @choices[number]
+}
+
 // The gap and all of its copies have the new choice, and nothing else is different.
 pub spec fn is_changed_by(before: Drawing, after: Drawing, change: Change) -> Bool {
   after.grid == before.grid and every point: Point {

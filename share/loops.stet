@@ -1,5 +1,9 @@
 // Following the line round, to find a drawing's loops.
+part tracks
+
 import ./drawing { Drawing }
+import ./grid { Grid }
+import ./points { is_gap, original }
 import ./strands { Step, Strand, next_step, retraces, strand_count, strands }
 
 pub type Loop = List<Step>

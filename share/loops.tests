@@ -41,6 +41,7 @@ test "with crossings everywhere, a rectangle has as many loops as its sides' com
   (columns, rows, divisor) = each((3, 4, 1), (4, 6, 2), (5, 5, 5), (15, 9, 3), (15, 15, 15))
   grid = Grid { shape: :rectangle, columns, rows, symmetry: :mirror }
   expect count_loops(Drawing(grid, gaps(grid))) == divisor
+  expect count_on_tracks(Drawing(grid, gaps(grid)), Tracks(grid)) == divisor
 }
 
 test "a crossing and its three copies join eight rings in pairs" {
@@ -50,4 +51,5 @@ test "a crossing and its three copies join eight rings in pairs" {
 test "following the line gives the same count as algebra does" (seed: u32) {
   drawing = random_drawing(seed)
   expect count_loops(drawing) == count_by_algebra(drawing)
+  expect count_on_tracks(drawing, Tracks(drawing.grid)) == count_by_algebra(drawing)
 }

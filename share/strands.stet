@@ -1,7 +1,7 @@
 // How the line moves. Four strands go round each dot, one past each corner, and each ends in a gap
 // or at the edge of the grid. There the line either turns on round the same dot, or crosses to the
 // next dot and goes round that the other way.
-import ./drawing { Drawing }
+import ./drawing { Choice, Drawing }
 import ./grid { Grid }
 import ./points { Point, dots, has_dot, point_count }
 
@@ -21,6 +21,12 @@ pub fn Strand.is_on(self, grid: Grid) -> Bool { has_dot(grid, @dot.x, @dot.y) }
 pub data Step { strand: Strand, is_clockwise: Bool }
 
 pub fn Step.reversed(self) -> Step { Step { strand: @strand, is_clockwise: not @is_clockwise } }
+
+pub fn Step.number(self) -> Int {
+  claim 0 <= result < 2 * strand_count and result / 2 == @strand.number()
+
+  2 * @strand.number() + Int(@is_clockwise)
+}
 
 // Where this step ends, which is beside, above or below its dot.
 pub fn Step.end(self) -> Point {
@@ -45,17 +51,22 @@ pub fn next_step(drawing: Drawing, step: Step) -> Step {
   // There it goes straight on, which takes it round that dot the other way.
   claim (result.is_clockwise != step.is_clockwise) == (result.strand.dot != step.strand.dot)
 
-  Strand { dot, is_east, is_south } = step.strand
-  end = step.end()
-  if drawing.choice_at(end) is :cross {
+  step.after(drawing.choice_at(step.end()))
+}
+
+// The step that follows this one, if that's the choice where it ends.
+pub fn Step.after(self, choice: Choice) -> Step {
+  Strand { dot, is_east, is_south } = @strand
+  end = @end()
+  if choice is :cross {
     neighbor = Point { x: 2 * end.x - dot.x, y: 2 * end.y - dot.y }
     strand = Strand { dot: neighbor, is_east: not is_east, is_south: not is_south }
-    return Step { strand, is_clockwise: not step.is_clockwise }
+    return Step { strand, is_clockwise: not @is_clockwise }
   }
 
   is_beside = end.y == dot.y
   strand = Strand { dot, is_east: is_east == is_beside, is_south: is_south != is_beside }
-  Step { strand, is_clockwise: step.is_clockwise }
+  Step { strand, is_clockwise: @is_clockwise }
 }
 
 // Walking back along the line retraces it.
