@@ -1,4 +1,5 @@
 // Which joins a family is shown, or a detour if there are none.
+import ./dead_ends { is_dead_end }
 import ./drawing { Drawing }
 import ./joins { Move, detour, is_join, joins }
 import ./loops { count_loops }
@@ -16,6 +17,13 @@ pub fn hints_for(drawing: Drawing, section: [Point]) -> Hints {
     result.listed == detour(drawing) and every gap: Point { not joins_at(drawing, gap) }
   } else {
     1 <= result.listed.size <= 4 and every move in result.listed { is_join(drawing, move) }
+  }
+
+  // Nobody is led into a dead end while there's a join that leaves fewer loops.
+  claim every move in result.listed {
+    if not result.is_detour and is_dead_end(drawing.after(move.change)) {
+      every other in joins(drawing) { move.loops <= other.loops }
+    }
   }
 
   // A family that has a join is shown only its own, and the first is its best.

@@ -3,6 +3,7 @@ import ./dividing { even_sections }
 import ./grid { Grid }
 import ./loops { count_by_algebra, random_drawing }
 import ./points { all_grids, originals, square }
+import ./starts { starting_drawing }
 
 // The counts that this section's joins would leave, lowest first.
 fn counts_by_algebra(drawing: Drawing, section: [Point]) -> List<Int> {
@@ -31,28 +32,29 @@ test "a family is shown its four best joins, or else the others'" (seed: u32) {
   }
 }
 
+// Whether the hints lead from here to fewer than `loops`, whichever family goes next and whichever
+// join it takes. They mustn't come back to a drawing that's on the `way` here.
+fn always_gets_below(drawing: Drawing, loops: Int, way: [Drawing]) -> Bool {
+  if count_loops(drawing) < loops { return true }
+  if way.has(drawing) { return false }
+  hints = hints_for(drawing, [])
+  choices = if hints.is_detour { hints.listed[..1] } else { hints.all_joins[..] }
+  not choices.is_empty()
+    and choices.all(move => always_gets_below(drawing.after(move.change), loops, way + [drawing]))
+}
+
 // Plays as the page does, with fresh hints after each change. Families take turns at random, and
-// each makes any join of its own that it's shown. But once a detour has raised the count, the next
-// turn goes to the family that has the best join, since any other might just take that step back.
+// each takes any join that it's shown. Only a dead end can start a circle, so there it tries every
+// way on.
 fn hints_lead_to_one_line(start: Drawing, families: Size, seed: u32) -> Bool {
   sections = even_sections(start.grid, families)
-  var drawing = copy start, rng = random.new(seed), dead_ends = List<Drawing>(), has_risen = false
+  var drawing = copy start, rng = random.new(seed)
   while count_loops(drawing) > 1 {
-    section = sections[rng.below(families)]
-    hints = hints_for(drawing, section)
-    var move = copy hints.listed[0]
-    if hints.is_detour {
-      if dead_ends.has(drawing) { return false }
-      dead_ends.push(copy drawing)
-    } else if has_risen {
-      holder = sections.first_where(it => it.has(hints.all_joins[0].change.gap)) else []
-      move = hints_for(drawing, holder).listed[0]
-    } else {
-      move = hints.listed[rng.below(hints.listed.size)]
-    }
-
-    has_risen = move.loops > count_loops(drawing)
-    drawing.choose(move.change)
+    hints = hints_for(drawing, sections[rng.below(families)])
+    if hints.is_detour and not always_gets_below(drawing, count_loops(drawing), []) { return false }
+    drawing.choose(
+      hints.listed[if hints.is_detour { 0 } else { rng.below(hints.listed.size) }].change
+    )
   }
 
   true
@@ -61,6 +63,12 @@ fn hints_lead_to_one_line(start: Drawing, families: Size, seed: u32) -> Bool {
 test "following the hints one at a time ends in one line" (seed: u32) {
   set_time_limit(2m)
   expect hints_lead_to_one_line(random_drawing(seed), 1 + seed % 4, seed)
+}
+
+test "following the hints ends in one line from the default grid's tangles" (seed: u16) {
+  set_time_limit(2m)
+  grid = Grid { shape: :diamond, columns: 9, rows: 9, symmetry: :quarter_turn }
+  expect hints_lead_to_one_line(starting_drawing(grid, :woven(seed)), 4, seed)
 }
 
 test "no drawing of a small grid sends the hints round in circles" {
