@@ -6,12 +6,6 @@
   given to another, which may alter them. Freezing them could leave the puzzle unsolvable.
 - **Who is an organizer?** Whoever starts a kolam organizes that one, and anyone with an account may
   start one. The site's admins and staff only look after accounts.
-- **Should a family be shown a join that undoes a detour?** With a quarter turn, sometimes the only way
-  on starts by adding loops. Taking that step back does lower the count, so if the next step is
-  another family's, the family that made the first is shown its own undoing as a join. The other
-  family is shown the way on, once that step is saved. On the default grid with four families, about
-  one game in nine gets there. The page could keep showing the detour, or leave out a join that leads
-  to a dead end when another family has a better one.
 - **Should a removal end the other families' links?** It ends only that family's. Someone who also
   has another family's link, as from having been in it earlier, can still join that one. And someone
   who leaves before they can be removed keeps a working link, until the organizer replaces it. The
@@ -24,7 +18,8 @@
 
 ## Rules that must always hold
 A *gap* is the place between two neighboring dots. Its *copies* are the gaps that the kolam's
-symmetry takes it to.
+symmetry takes it to. A drawing is a *dead end* if it has more than one loop, and no single change,
+with its copies, lowers the count.
 
 **The drawing**
 1. A gap and its copies always show the same choice, so the kolam is always symmetrical.
@@ -34,7 +29,9 @@ symmetry takes it to.
    is each gap that it has left different from how it found it. Such a gap stays in its section for
    as long as the family is in the kolam.
 5. The loop count is exact.
-6. A suggested join lowers the count when it's made alone, copies included.
+6. A suggested join lowers the count when it's made alone, copies included. There's always a join or
+   a detour to show until the line is whole, and families who follow their suggestions reach one
+   line, whichever family goes next.
 7. A save that was shown to lower the count does lower it, and no other raises it by more than was
    shown. One whose changes have all been saved already is accepted, and does nothing.
 8. Once a kolam is one line, nobody can break it.
@@ -78,10 +75,15 @@ symmetry takes it to.
 - A gap can be pressed while a save is on its way, and that becomes the next unsaved change. Discard
   waits for the save's answer.
 - A save is all or nothing. It may add loops on purpose, unless the kolam is already one line.
+- A join that leads to a dead end is left out of the suggestions while any other join leaves fewer
+  loops, whether that's in a family's section or in nobody's. It can still be pressed and saved. The
+  rest are the *open* joins, and "Joins open now" counts only those.
 - Suggestions go by what's on the screen, including unsaved changes. A family is shown its four best
-  joins, or the other families' if it has none.
-- A detour isn't a join. Only its last step has to leave fewer loops than there are now, and its
-  steps may be in different sections. It's worked out afresh after each step, so it starts with one
-  that leaves the count alone, or with one whose loops the next step more than wins back.
+  open joins, or the other families' if it has none. On the largest grid too, a press is answered
+  without a noticeable wait.
+- A detour is offered only at a dead end, and isn't a join. Only its last step has to leave fewer
+  loops than there are now, and its steps may be in different sections. It's worked out afresh after
+  each step, so it starts with one that leaves the count alone, or with one whose loops the next step
+  more than wins back.
 - The longest loop is white. Colors go by length, so they may change as loops join.
 - The history shows the latest 200 saves.

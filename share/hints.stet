@@ -1,5 +1,5 @@
 // Which joins a family is shown, or a detour if there are none.
-import ./dead_ends { is_dead_end }
+import ./dead_ends { is_dead_end, open_joins }
 import ./drawing { Drawing }
 import ./joins { Move, detour, is_join, joins }
 import ./loops { count_loops }
@@ -7,10 +7,10 @@ import ./points { Point, is_original }
 
 const most_joins_listed = 4
 
-// `listed` are numbered, both in the panel and on the board.
-pub data Hints { listed: List<Move>, is_detour: Bool, all_joins: List<Move> }
+// `listed` are numbered, both in the panel and on the board. `open` has every family's open joins.
+pub data Hints { listed: List<Move>, is_detour: Bool, open: List<Move> }
 
-// A family is shown its own best joins. If it has none, it's shown the others'.
+// A family is shown its own best open joins. If it has none, it's shown the others'.
 pub fn hints_for(drawing: Drawing, section: [Point]) -> Hints {
   // Whatever is shown as a join is one, and there's always one to show unless none exists.
   claim if result.is_detour {
@@ -26,23 +26,24 @@ pub fn hints_for(drawing: Drawing, section: [Point]) -> Hints {
     }
   }
 
-  // A family that has a join is shown only its own, and the first is its best.
-  claim every gap in section {
-    if joins_at(drawing, gap) {
+  // A family that has an open join is shown only its own, and the first is its best.
+  claim result.open == open_joins(drawing)
+  claim every join in result.open {
+    if section.has(join.change.gap) {
       not result.is_detour
-        and result.listed[0].loops <= count_loops(drawing.after(drawing.flip_at(gap)))
+        and result.listed[0].loops <= join.loops
         and every move in result.listed { section.has(move.change.gap) }
     }
   }
 
-  all_joins = joins(drawing)
-  if all_joins.is_empty() {
-    return Hints { listed: detour(drawing), is_detour: true, all_joins }
+  open = open_joins(drawing)
+  if open.is_empty() {
+    return Hints { listed: detour(drawing), is_detour: true, open }
   }
 
-  own = all_joins.filter(join => section.has(join.change.gap))
-  best = if own.is_empty() { copy all_joins } else { own }
-  Hints { listed: best[..min(best.size, most_joins_listed)], is_detour: false, all_joins }
+  own = open.filter(join => section.has(join.change.gap))
+  best = if own.is_empty() { copy open } else { own }
+  Hints { listed: best[..min(best.size, most_joins_listed)], is_detour: false, open }
 }
 
 pub spec fn joins_at(drawing: Drawing, gap: Point) -> Bool {

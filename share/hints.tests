@@ -5,31 +5,56 @@ import ./loops { count_by_algebra, random_drawing }
 import ./points { all_grids, originals, square }
 import ./starts { starting_drawing }
 
-// The counts that this section's joins would leave, lowest first.
-fn counts_by_algebra(drawing: Drawing, section: [Point]) -> List<Int> {
-  loops = count_by_algebra(drawing)
-  counts = section.map(gap => count_by_algebra(drawing.after(drawing.flip_at(gap))))
-  counts.filter(count => count < loops).sorted()
+// A slow model of which joins may be suggested: the best first, and then in reading order.
+fn open_by_algebra(drawing: Drawing) -> List<Move> {
+  (gaps, loops) = (originals(drawing.grid), count_by_algebra(drawing))
+  changes = gaps.map(gap => drawing.flip_at(gap))
+  moves = changes.map(change => Move { change, loops: count_by_algebra(drawing.after(change)) })
+  lower = moves.filter(move => move.loops < loops)
+  remaining = lower.filter(join => {
+    next = drawing.after(join.change)
+    is_left_out = lower.any(other => other.loops < join.loops)
+      and join.loops > 1
+      and gaps.all(gap => count_by_algebra(next.after(next.flip_at(gap))) >= join.loops)
+    not is_left_out
+  })
+
+  remaining.sorted_by(join => (join.loops, join.change.gap.y, join.change.gap.x))
 }
 
-test "a family is shown its four best joins, or else the others'" (seed: u32) {
-  set_time_limit(2m)
-  drawing = random_drawing(seed)
-  everyones = counts_by_algebra(drawing, originals(drawing.grid))
-  for section in even_sections(drawing.grid, 1 + seed % 5) + [[]] {
-    (hints, own) = (hints_for(drawing, section), counts_by_algebra(drawing, section))
-    expect hints.is_detour == everyones.is_empty()
-    expect hints.all_joins.map(join => join.loops) == everyones
+fn expect_hints_as_in_model(drawing: Drawing, families: Size) {
+  everyones = open_by_algebra(drawing)
+  for section in even_sections(drawing.grid, families) + [[]] {
+    hints = hints_for(drawing, section)
+    expect hints.is_detour == everyones.is_empty() and hints.open == everyones
     if hints.is_detour { continue }
 
-    best = if own.is_empty() { copy everyones } else { copy own }
-    expect hints.listed.map(join => join.loops) == best[..min(best.size, 4)]
-    expect Set.of(hints.listed.map(join => join.change.gap)).size == hints.listed.size
-    for join in hints.listed {
-      expect count_by_algebra(drawing.after(join.change)) == join.loops
-      expect section.has(join.change.gap) == not own.is_empty()
-    }
+    own = everyones.filter(join => section.has(join.change.gap))
+    best = if own.is_empty() { copy everyones } else { own }
+    expect hints.listed == best[..min(best.size, 4)]
   }
+}
+
+test "a family is shown its four best open joins, or else the others'" (seed: u32) {
+  set_time_limit(2m)
+  expect_hints_as_in_model(random_drawing(seed), 1 + seed % 5)
+}
+
+fn all_drawings(grid: Grid) -> List<Drawing> {
+  gaps = originals(grid)
+  List.filled_by(1 << gaps.size, bits => {
+    Drawing(grid, gaps.filter(gap => (bits >> (gaps.find(gap) else 0)) % 2 == 1))
+  })
+}
+
+// Few random drawings have a join that's left out, and some of these do.
+test "just the right joins are left out, in every drawing of a small grid" {
+  set_time_limit(2m)
+  four_by_three = Grid { shape: :rectangle, columns: 4, rows: 3, symmetry: :mirror }
+  three_by_seven = Grid { shape: :rectangle, columns: 3, rows: 7, symmetry: :two_mirrors }
+  drawings = all_drawings(each(square(5, :quarter_turn), three_by_seven, four_by_three))
+  for drawing in drawings { expect_hints_as_in_model(drawing, 2) }
+  expect drawings.any(drawing => hints_for(drawing, []).open != joins(drawing))
 }
 
 // Whether the hints lead from here to fewer than `loops`, whichever family goes next and whichever
@@ -38,7 +63,7 @@ fn always_gets_below(drawing: Drawing, loops: Int, way: [Drawing]) -> Bool {
   if count_loops(drawing) < loops { return true }
   if way.has(drawing) { return false }
   hints = hints_for(drawing, [])
-  choices = if hints.is_detour { hints.listed[..1] } else { hints.all_joins[..] }
+  choices = if hints.is_detour { hints.listed[..1] } else { hints.open[..] }
   not choices.is_empty()
     and choices.all(move => always_gets_below(drawing.after(move.change), loops, way + [drawing]))
 }
@@ -74,15 +99,13 @@ test "following the hints ends in one line from the default grid's tangles" (see
 test "no drawing of a small grid sends the hints round in circles" {
   set_time_limit(2m)
   grid = each(all_grids(7).filter(it => originals(it).size <= 10))
-  gaps = originals(grid)
-  for bits in 0..(1 << gaps.size) {
-    drawing = Drawing(grid, gaps.filter(gap => (bits >> (gaps.find(gap) else 0)) % 2 == 1))
-    if joins(drawing).is_empty() { expect hints_lead_to_one_line(drawing, 2, u32(bits)) }
+  for seed, drawing in all_drawings(grid) {
+    if joins(drawing).is_empty() { expect hints_lead_to_one_line(drawing, 2, u32(seed)) }
   }
 }
 
 // `picture` is the grid's top left, with an o for each dot and an x for each crossing.
-fn drawn_as(grid: Grid, picture: Str) -> Drawing {
+pub fn drawn_as(grid: Grid, picture: Str) -> Drawing {
   (rows, left, top) = (picture.lines(), 1 - grid.columns, 1 - grid.rows)
   Drawing(grid, originals(grid).filter(gap => rows[gap.y - top][gap.x - left] == 'x'))
 }

@@ -2,11 +2,15 @@
 import test_tabs { BrowserTab, css }
 import server/scenarios { wait }
 import ../share/grid { Grid }
+import ../share/hints { drawn_as }
+import ../share/joins { joins }
+import ../share/points { square }
 import ../share/starts { Start }
 import ./account { joined }
 import ./invitations
 import ./kolams
 import ./main { play }
+import ./street { new_street }
 
 with scenarios, test_tabs
 
@@ -51,5 +55,100 @@ test "a family that has taken a detour's step isn't told to undo it" {
     expect nair.texts(css(".hints .badge"))[0] == "Das" and not nair.is_visible("Try 1")
     save(das, ["Try 1"])
     expect nair.is_visible("One line")
+  })
+}
+
+const das_finishes = "Cross → One line | In row 3, between dots 2 and 3"
+
+test "a join into a dead end is left out, but can still be saved, and the detour gets out of it" {
+  set_time_limit(2m)
+  play(() => {
+    screens = four_screens(square(5, :quarter_turn), :rings)
+    [iyer, rao, nair, das] = screens else panic("there are four")
+    save(iyer, ["row 1, between dots 1 and 2", "column 1, between dots 1 and 2"])
+    save(rao, ["row 1, between dots 2 and 3", "column 2, between dots 1 and 2"])
+    expect nair.is_visible("9 loops") and nair.is_visible("Joins open now: Nair (2), Das (3)")
+    expect listed(nair) == [
+      "Cross → 5 loops | In row 3, between dots 1 and 2 | Try",
+      "Cross → 7 loops | In column 1, between dots 2 and 3 | Try",
+    ]
+
+    // Two other joins would each leave a dead end of 3 loops.
+    save(nair, ["Try 1"])
+    expect nair.is_visible("5 loops")
+    expect_only_das_to_finish(screens)
+
+    save(nair, ["column 1, between dots 2 and 3"])
+    expect iyer.is_visible("3 loops") and iyer.is_visible("Take a detour")
+    expect listed(iyer)
+      == ["Turn away → 5 loops | In row 1, between dots 1 and 2 | Try", "{das_finishes} | Das"]
+
+    iyer.click("Try 1")
+    expect listed(iyer) == ["{das_finishes} | Das"] and rao.is_visible("Take a detour")
+    save(iyer, [])
+    expect_only_das_to_finish(screens)
+
+    save(das, ["Try 1"])
+    expect screens.all(tab => tab.texts(css(".loop-count h2")) == ["One line"])
+  })
+}
+
+fn expect_only_das_to_finish(screens: [BrowserTab]) {
+  for i, tab in screens {
+    expect listed(tab) == ["{das_finishes} | {if i == 3 { "Try" } else { "Das" }}"]
+    expect tab.count(css(".hint-marker")) == 1 and tab.is_visible("Joins open now: Das (1)")
+  }
+}
+
+test "the best joins are still suggested when they lead to dead ends" {
+  set_time_limit(2m)
+  play(() => {
+    [_, rao, nair, das] = four_screens(default_grid, :woven(70)) else panic("there are four")
+    expect das.is_visible("7 loops")
+      and das.is_visible("Joins open now: Rao (3), Nair (1), Das (2)")
+    rows = [listed(rao), listed(nair), listed(das)]
+    expect rows.map(it => it.size) == [3, 1, 2]
+    expect rows.all(own => own.all(row => row.contains("→ 3 loops") and row.ends_with("Try")))
+
+    // Das's third join is the one that's left out.
+    das.click("column 4, between dots 3 and 4")
+    expect das.is_visible("7 loops → 5 loops") and das.is_visible("Take a detour")
+  })
+}
+
+// A search found this drawing, where 78 dead ends each take a count at every gap to confirm. To
+// time a press in a browser, run `stet profile src/suggestions.tests --only largest`.
+test "on the largest grid, a press can leave out most of the joins" {
+  set_time_limit(2m)
+  picture = """
+    oxo.o.oxoxoxo.
+    x.x.x.x.....x.
+    o.oxoxoxoxo.ox
+    x...x.....x...
+    o.oxo.o.oxo.ox
+    x.x...x.x...x.
+    o.oxo.oxo.o.ox
+    x...x...x.x...
+    oxo.oxoxoxoxo.
+    x.x...x.x.....
+    o.oxo.o.oxoxo.
+    x...x.x...x.x.
+    oxo.oxoxo.o.ox
+    ..x...x.x...x.
+    oxoxo.o.oxoxo.
+    """
+
+  play(() => {
+    grid = square(15, :quarter_turn)
+    street = new_street(grid: grid)
+    crossings = drawn_as(grid, picture).crossings()
+    for (name, member) in [("Iyer", street.bo), ("Rao", street.cy)] {
+      member.send(street.flipping(street.family(name).section.filter(gap => crossings.has(gap))))
+    }
+
+    bo = street.bo.open_tab("/kolams/{street.id}")
+    for _ in 0..2 { bo.click("row 1, between dots 1 and 2") }
+    expect bo.is_visible("5 loops") and joins(street.drawing()).size == 79
+    expect bo.is_visible("Joins open now: Rao (1)")
   })
 }

@@ -45,16 +45,16 @@ pub view HintList(kolam: ShownKolam, hints: Hints, edit pointed: Point?, on.try:
       }
     </ol>
     if not hints.is_detour {
-      <p class="muted joins-open">{joins_by_family(kolam, hints.all_joins)}</p>
+      <p class="muted joins-open">{joins_by_family(kolam, hints.open)}</p>
     }
   </section>
 }
 
 // Such as "Joins open now: Iyer (3), Rao (1)".
-fn joins_by_family(kolam: ShownKolam, all_joins: [Move]) -> Text {
-  var counts = List<Text>(), left = all_joins.size
+fn joins_by_family(kolam: ShownKolam, open_joins: [Move]) -> Text {
+  var counts = List<Text>(), left = open_joins.size
   for family in kolam.families {
-    count = all_joins.count(join => family.section.has(join.change.gap))
+    count = open_joins.count(join => family.section.has(join.change.gap))
     if count > 0 { counts.push("{family.name} ({count})") }
     left -= count
   }
