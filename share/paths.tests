@@ -1,3 +1,4 @@
+import colors
 import ./points { at, square }
 
 test "a lone dot is drawn with a circle round it" {
@@ -17,4 +18,29 @@ test "a crossing makes a figure of eight, which goes the other way round the sec
 test "even on the largest grid, no two loops have the same color" {
   loops = drawn_loops(Drawing(square(15, :mirror), []))
   expect loops.size == 225 and Set.of(loops.map(it => it.color)).size == 225
+}
+
+// How different two CSS colors look: their distance in Oklab, where black is 1 from white, and 0.02
+// can just be seen.
+fn color_distance(one: Str, other: Str) -> F64 {
+  (a, b) = (parsed(one).to_oklab(), parsed(other).to_oklab())
+  (lightness, red, yellow) = (a.0 - b.0, a.1 - b.1, a.2 - b.2)
+  (lightness * lightness + red * red + yellow * yellow).sqrt()
+}
+
+fn parsed(color: Str) -> colors.Color { colors.parse(color) else panic("it isn't a color") }
+
+// Players took two violets that were 0.07 apart for the same color.
+const plainly_different = 0.12
+
+// The loops' colors in a downloaded picture, whose first stroke is the dots'.
+pub fn loop_colors_in(svg: Str) -> List<Text> {
+  svg.split_text(" stroke='").list()[2..].map(rest => Text(rest.cut('\'').0))
+}
+
+test "with 14 loops, there aren't two pinks or two violets" {
+  drawing = Drawing(square(4, :mirror), [at(-2, -3)])
+  drawn = loop_colors_in(svg_file(drawing))
+  (one, other) = each((4, 14), (6, 11))
+  expect drawn.size == 14 and color_distance(drawn[one - 1], drawn[other - 1]) >= plainly_different
 }
