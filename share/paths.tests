@@ -1,4 +1,6 @@
 import colors
+import palette
+import ./dividing { most_families }
 import ./points { at, square }
 
 test "a lone dot is drawn with a circle round it" {
@@ -28,7 +30,7 @@ fn color_distance(one: Str, other: Str) -> F64 {
   (lightness * lightness + red * red + yellow * yellow).sqrt()
 }
 
-fn parsed(color: Str) -> colors.Color { colors.parse(color) else panic("it isn't a color") }
+pub fn parsed(color: Str) -> colors.Color { colors.parse(color) else panic("it isn't a color") }
 
 // Players took two violets that were 0.07 apart for the same color.
 const plainly_different = 0.12
@@ -43,4 +45,33 @@ test "with 14 loops, there aren't two pinks or two violets" {
   drawn = loop_colors_in(svg_file(drawing))
   (one, other) = each((4, 14), (6, 11))
   expect drawn.size == 14 and color_distance(drawn[one - 1], drawn[other - 1]) >= plainly_different
+}
+
+// No two of these look alike, and each stands out from the floor.
+pub fn expect_plainly_different(drawn: [Text], floor: Str) {
+  for i, color in drawn {
+    for other in drawn[..i] { expect color_distance(color, other) >= plainly_different }
+    expect color_distance(color, floor) >= 2.0 * plainly_different
+    expect palette.contrast(parsed(color), parsed(floor)) >= 3.0
+  }
+}
+
+test "in a downloaded picture, the first 16 colors are plainly different, and the first is white" {
+  svg = svg_file(Drawing(square(4, :mirror), []))
+  (drawn, floor) = (loop_colors_in(svg), svg.split_text(" fill='").list()[2].cut('\'').0)
+  expect drawn.size == 16 and color_distance(drawn[0], "white") < 0.03
+  expect_plainly_different(drawn, floor)
+}
+
+// The families' colors come from the same list.
+test "no two families look alike, and their numbers can be read" {
+  drawn = List.filled_by(most_families, i => {
+    Color { hue, saturation, lightness } = loop_color(i + 1)
+    Text("hsl({hue} {saturation}% {lightness}%)")
+  })
+
+  expect_plainly_different(drawn, "#3b1a16")
+  for color in drawn {
+    expect palette.contrast(parsed(color), parsed("#3b1a16")) >= 4.5
+  }
 }

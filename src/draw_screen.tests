@@ -1,8 +1,8 @@
 // Drawing through the page.
 import test_tabs { BrowserTab, css, open_blank_tab }
 import server/scenarios { becomes_true, wait }
-import ../share/paths { tiles_path }
-import ../share/points { at }
+import ../share/paths { expect_plainly_different, loop_colors_in, parsed, tiles_path }
+import ../share/points { at, square }
 import ./account { joined }
 import ./main { play }
 import ./sections
@@ -354,6 +354,35 @@ test "each loop is drawn in a color of its own" {
     // The dots come before the nine rings.
     colors = List.filled_by(9, i => bo.attribute(css(".loop:nth-child({i + 2})"), "stroke") else "")
     expect Set.of(colors).size == 9 and colors[..2] == ["hsl(42 100% 96%)", "hsl(44 100% 55%)"]
+  })
+}
+
+test "16 loops have plainly different colors, on the board, in the swatches and when downloaded" {
+  play(() => {
+    street = new_street(grid: square(4, :mirror))
+    ann = street.ann.open_tab("/kolams/{street.id}")
+    expect count_shown(ann) == 16
+    drawn =
+      List.filled_by(16, i => ann.attribute(css(".loop:nth-child({i + 2})"), "stroke") else "")
+    expect drawn[0] == "hsl(42 100% 96%)"
+    for floor in floor_colors() { expect_plainly_different(drawn, floor) }
+
+    swatches = List.filled_by(16, i => ann.attribute("Follow loop {i + 1}", "style") else "")
+    expect swatches.map(style => parsed(style.replace("color:", "").replace(";", "").trim()))
+      == drawn.map(parsed)
+
+    ann.click("More for this kolam")
+    ann.click("Download the picture")
+    expect loop_colors_in(ann.downloads()[0].text()).map(parsed) == drawn.map(parsed)
+  })
+}
+
+const style_sheet: Str = embed "../site/style.css"
+
+// The floor's colors at its edge and in its middle.
+fn floor_colors() -> List<Text> {
+  ["--floor: ", "radial-gradient(circle, "].map(before => {
+    Text((style_sheet.cut_text(before).1 else panic("the floor has moved")).first_bytes(7))
   })
 }
 
