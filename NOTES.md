@@ -85,5 +85,7 @@ with its copies, lowers the count.
   loops than there are now, and its steps may be in different sections. It's worked out afresh after
   each step, so it starts with one that leaves the count alone, or with one whose loops the next step
   more than wins back.
-- The longest loop is white. Colors go by length, so they may change as loops join.
+- The longest loop is white. Colors go by length, so they may change as loops join. The first 16 are
+  plainly different from each other and from the floor, in the downloaded picture too. The families'
+  colors come from those 16.
 - The history shows the latest 200 saves.

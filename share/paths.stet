@@ -64,7 +64,7 @@ pub fn tiles_path(gaps: [Point]) -> Text {
   gaps.map(gap => "M{gap.x * scale} {(gap.y - 1) * scale}{tile}").join("")
 }
 
-// These are picked to be easy to tell apart on a dark floor.
+// These are plainly different from each other and from the floor, which paths.tests measures.
 const first_colors: List<Color> = [
   Color { hue: 42, saturation: 100, lightness: 96 },
   Color { hue: 44, saturation: 100, lightness: 55 },
@@ -76,6 +76,12 @@ const first_colors: List<Color> = [
   Color { hue: 160, saturation: 75, lightness: 74 },
   Color { hue: 218, saturation: 100, lightness: 68 },
   Color { hue: 8, saturation: 100, lightness: 84 },
+  Color { hue: 165, saturation: 80, lightness: 35 },
+  Color { hue: 63, saturation: 100, lightness: 50 },
+  Color { hue: 298, saturation: 100, lightness: 52 },
+  Color { hue: 54, saturation: 95, lightness: 32 },
+  Color { hue: 228, saturation: 100, lightness: 90 },
+  Color { hue: 278, saturation: 7, lightness: 57 },
 ]
 
 // After those, the hue goes round by the golden angle, and doesn't repeat for 360 loops.
