@@ -1,20 +1,7 @@
 # Notes
 
 ## Open questions
-- **May a removed family's work be altered?** The brief says that saving never undoes another family's
-  work, so a family keeps each gap that it has drawn in. But once it's removed, those gaps can be
-  given to another, which may alter them. Freezing them could leave the puzzle unsolvable.
-- **Who is an organizer?** Whoever starts a kolam organizes that one, and anyone with an account may
-  start one. The site's admins and staff only look after accounts.
-- **Should a removal end the other families' links?** It ends only that family's. Someone who also
-  has another family's link, as from having been in it earlier, can still join that one. And someone
-  who leaves before they can be removed keeps a working link, until the organizer replaces it. The
-  alternative is to bar the person from that kolam.
-- **Should old saves be dropped?** The history is never rewritten, so it grows without limit, and is
-  held in memory. An account that saves all day on purpose could add about 170 MB. Keeping only the
-  200 saves that are shown would stop that.
-- **Is 100 kolams for each organizer enough?** The brief sets no limit, but without one anybody could
-  fill the server in seconds. Many accounts together still could.
+There are none.
 
 ## Rules that must always hold
 A *gap* is the place between two neighboring dots. Its *copies* are the gaps that the kolam's
@@ -59,7 +46,8 @@ with its copies, lowers the count.
 - A grid is a rectangle or a diamond, 3 to 15 dots each way. Its symmetry is a mirror, two mirrors,
   a half turn or a quarter turn.
 - A kolam starts as plain rings or as a tangle that the organizer previews, and never as one line.
-- A person can organize up to 100 kolams at a time, and join any number.
+- Anyone with an account may start a kolam, and organizes that one. A person can organize up to 100
+  at a time, and join any number.
 - A kolam has up to 12 families, with different names. One that's added later has no section until
   the organizer gives it one.
 - Sharing out again skips the gaps that have a family's work, so it may be uneven, or leave a family
@@ -67,9 +55,11 @@ with its copies, lowers the count.
 - A gap that was given out before the server kept how it was found counts as its family's work once
   that kolam has any save.
 - Nobody can alter a gap that's in no section. A removed family's gaps become nobody's, and what it
-  drew stays.
+  drew stays. They may then go to another family, which may alter them.
 - A link works for any number of people, until the organizer replaces it or removes one of that
   family's members. Someone who leaves by themselves can use it again.
+- Removing a member ends only that family's link, and bars nobody, so they can still join by another
+  family's. The organizer can replace any other link.
 - Changes are seen only by the person who is trying them, until they save. Unsaved ones don't
   outlast the screen, which asks before it's left. One is dropped if its gap changes hands.
 - A gap can be pressed while a save is on its way, and that becomes the next unsaved change. Discard
@@ -88,4 +78,4 @@ with its copies, lowers the count.
 - The longest loop is white. Colors go by length, so they may change as loops join. The first 16 are
   plainly different from each other and from the floor, in the downloaded picture too. The families'
   colors come from those 16.
-- The history shows the latest 200 saves.
+- The history stays whole, however long it grows, and shows the latest 200 saves.
