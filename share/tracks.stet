@@ -19,7 +19,6 @@ pub fn Tracks.new(grid: Grid) -> Tracks {
   var forks = List.filled(2 * strand_count, Fork { gap: 0, turn: 0, cross: 0 })
   all_strands = strands(grid)
   for done, strand in all_strands {
-    invariant forks.size == 2 * strand_count
     invariant every other: Step {
       if all_strands[..done].has(other.strand) { forks[other.number()] == fork_after(grid, other) }
     }
