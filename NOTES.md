@@ -6,15 +6,17 @@ There are none.
 ## Rules that must always hold
 A *gap* is the place between two neighboring dots. Its *copies* are the gaps that the kolam's
 symmetry takes it to. A drawing is a *dead end* if it has more than one loop, and no single change,
-with its copies, lowers the count.
+with its copies, lowers the count. A *proposal* is a set of changes that several families make
+together, and it *needs* each family whose section it changes.
 
 **The drawing**
 1. A gap and its copies always show the same choice, so the kolam is always symmetrical.
-2. A family can alter only its own section, and that section's copies.
+2. A gap and its copies change only when someone in the family that has the gap saves that change,
+   or agrees to the very proposal that makes it.
 3. A gap is in at most one family's section, and its copies go with it.
-4. Saving never undoes another family's work, however out of date the screen was. A family's *work*
-   is each gap that it has left different from how it found it. Such a gap stays in its section for
-   as long as the family is in the kolam.
+4. No family's work is undone without its say, however out of date a screen was. A family's *work*
+   is each gap that it has left different from how it found it, by a save or by a proposal. Such a
+   gap stays in its section for as long as the family is in the kolam.
 5. The loop count is exact.
 6. A suggested join lowers the count when it's made alone, copies included. There's always a join or
    a detour to show until the line is whole, and families who follow their suggestions reach one
@@ -30,17 +32,32 @@ with its copies, lowers the count.
 |-|-|-|
 | A visitor | The welcome page | Create an account, and sign in |
 | Anyone signed in | With a family's link, the names of that family, its kolam and its organizer | Start a kolam, and join a family by its link |
-| A family's member | The whole kolam, its families and their members' names, and its history | Alter their family's section, and leave |
-| A kolam's organizer | All that a member sees, and the families' links | Rename or delete the kolam, add, rename and remove families, give out sections, replace a link, and remove a member |
+| A family's member | The whole kolam, its families and their members' names, its history, its open proposals, and how their family's last one ended | Alter their family's section, send, answer and end proposals for their family, and leave |
+| A kolam's organizer | All that every member sees, and the families' links | Rename or delete the kolam, add, rename and remove families, give out sections, replace a link, remove a member, and end a proposal |
 | The site's staff and admins | Everyone's email address, and no kolam that they aren't part of | Invite and disable accounts |
 
-10. Someone who isn't part of a kolam can't see it, or tell that it exists.
+10. Someone who isn't part of a kolam can't see it or its proposals, or tell that it exists.
 11. A person is in at most one family in each kolam, and nobody else can put them in one.
 12. Only the organizer gives out sections. To draw, they have to join a family, as anyone does.
 13. Joining a family takes its current link, and someone who has been removed from one can't get back
     in with that family's old link.
 14. The history has each change, with who really saved it and what it did to the count, and is never
-    rewritten.
+    rewritten. A proposal has one entry, which names its sender and who agreed for each family.
+
+**Proposals**
+
+15. A proposal is saved whole and once, or not at all. The last agreement saves it, and it then
+    lowers the count, or keeps a finished line whole.
+16. Any one member answers for their family, and nobody answers for another. Sending counts as
+    agreeing. An answer to a proposal that has ended alters nothing, and the person is told so.
+17. A family has one open proposal at most, which can't be edited.
+18. An open proposal never holds up a save or the organizer. It lapses, for good, as soon as:
+    - one of its gaps is altered, or changes hands;
+    - it was sent to lower the count and no longer would, or to keep one line and no longer would;
+    - the sender's family or a needed one is removed;
+    - the organizer removes a member who sent it or agreed to it.
+
+    Any other change leaves it open with its agreements, as when that member leaves by themselves.
 
 ## Other rules
 - A grid is a rectangle or a diamond, 3 to 15 dots each way. Its symmetry is a mirror, two mirrors,
@@ -75,6 +92,22 @@ with its copies, lowers the count.
   loops than there are now, and its steps may be in different sections. It's worked out afresh after
   each step, so it starts with one that leaves the count alone, or with one whose loops the next step
   more than wins back.
+- The suggestions' numbers on the board can be read without zooming, on every grid and on a phone.
+- A proposal starts from the unsaved changes, or from a detour in one press, and is private until
+  it's sent. Sending it clears them. Canceling keeps those that are in the family's own section.
+- A proposal must change a gap of another family's, and none that's in nobody's section. It must
+  lower the saved count or, if the kolam is finished, keep one line. That goes by the kolam as it is
+  when the proposal arrives, and a change that has been saved by then is left out.
+- Any needed family can say no, even after agreeing. The sender's family and the organizer can end a
+  proposal too. Until a family sends another, it sees how its last one ended.
+- A family's agreement is that of the first member to give it, and a second adds nothing. Someone
+  who sent or agreed to a proposal and has since moved to another family still makes it lapse if the
+  organizer removes them, or removes that family.
+- Everyone in a kolam sees who sent each open proposal, who has agreed, who is awaited, and what it
+  would do to the count now. An awaited family is told so in "Your kolams", and at the top of the
+  drawing screen.
+- A preview shows a proposal on the saved drawing, with the family's own gaps told apart. Unsaved
+  changes are put aside until it's closed, and no gap can be pressed meanwhile.
 - The longest loop is white. Colors go by length, so they may change as loops join. The first 16 are
   plainly different from each other and from the floor, in the downloaded picture too. The families'
   colors come from those 16.
