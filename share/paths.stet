@@ -15,9 +15,12 @@ pub data Color { hue: Int, saturation: Int, lightness: Int }
 
 pub data DrawnLoop { path: Text, color: Color, strands: Int }
 
+// How long the picture is along a side that has this many dots.
+pub fn extent(dots: Int) -> Int { 2 * (dots * scale + margin) }
+
 pub fn view_box(grid: Grid) -> Text {
-  (across, down) = (grid.columns * scale + margin, grid.rows * scale + margin)
-  "{-across} {-down} {2 * across} {2 * down}"
+  (across, down) = (extent(grid.columns), extent(grid.rows))
+  "{-across / 2} {-down / 2} {across} {down}"
 }
 
 // The longest comes first, so the line that's growing stays the white of rice flour.

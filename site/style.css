@@ -34,7 +34,7 @@ h2 { font-family: var(--font-heading); font-size: 1.35rem }
 .workspace { display: grid; grid-template-columns: minmax(0, 1fr); gap: 1.5rem 2.5rem; align-items: start }
 .workspace > figure { margin: 0; container-type: inline-size }
 .workspace figcaption { margin-top: .75rem; text-align: center }
-.workspace .floor svg { max-height: max(22rem, 100dvh - 16rem) }
+.workspace .floor svg { --tallest: max(22rem, 100dvh - 16rem); max-height: var(--tallest) }
 @media (min-width: 56rem) {
   .workspace { grid-template-columns: minmax(0, 1fr) 23rem }
   .workspace > figure { position: sticky; top: 4.5rem }
@@ -101,6 +101,16 @@ h2 { font-family: var(--font-heading); font-size: 1.35rem }
 }
 .hint-marker circle { fill: var(--turmeric); stroke: var(--floor); stroke-width: .6 }
 .board text { fill: var(--floor); font-size: 4.6px; font-weight: 700; text-anchor: middle; dominant-baseline: central }
+
+/* However small a unit of the picture is on the screen, a suggestion's number is at least 13px.
+   tan(atan2(a, b)) is a / b, for browsers that can't divide two lengths. */
+@property --unit { syntax: "<length>"; inherits: true; initial-value: 1px }
+.hint-marker {
+  --unit: calc(var(--zoom) * min((100cqw - 1rem) / var(--across), var(--tallest) / var(--down)));
+  --growth: max(1, tan(atan2(13px / 5.2, var(--unit))));
+}
+.hint-marker circle { scale: var(--growth) }
+.hint-marker text { font-size: calc(5.2px * var(--growth)) }
 
 .save-bar {
   display: flex;

@@ -152,3 +152,20 @@ test "on the largest grid, a press can leave out most of the joins" {
     expect bo.is_visible("Joins open now: Rao (1)")
   })
 }
+
+test "on a phone, the suggestions' numbers can be read without zooming, whatever the grid" {
+  set_time_limit(2m)
+  (columns, rows) = each((15, 15), (3, 15), (15, 3), (9, 9), (3, 3))
+  play(() => {
+    street = new_street(grid: Grid { shape: :rectangle, columns, rows, symmetry: :mirror })
+    bo = street.bo.open_tab("/kolams/{street.id}")
+    for (width, height) in [(320, 568), (390, 800), (800, 390)] {
+      bo.resize(width, height)
+
+      // A digit of 13px text is just over 7px wide. Its height is rounded to the picture's units.
+      numbers = bo.bounding_boxes(css(".hint-marker text"))
+      expect numbers.size >= 3 and numbers.all(box => box.width >= 7.0 and box.height >= 13.0)
+      if columns == 15 and width < height { expect numbers.all(box => box.height <= 17.0) }
+    }
+  })
+}

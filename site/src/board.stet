@@ -1,7 +1,7 @@
 // A kolam whose gaps can be pressed.
 import extra/zoomable { Zoom, Zoomable }
 import ../../share/grid { Grid }
-import ../../share/paths { scale, tiles_path, view_box }
+import ../../share/paths { extent, scale, tiles_path, view_box }
 import ../../share/points { Point, copies, gaps, original }
 import ./wayfinding { gap_after, gap_name }
 
@@ -36,6 +36,9 @@ pub view Board(
         viewBox={view_box(grid)}
         role="group"
         aria-label="Gaps"
+        style.--across={extent(grid.columns)}
+        style.--down={extent(grid.rows)}
+        style.--zoom={@zoom.scale}
         on.pointerleave={@pointed = none}
       >
         children()
