@@ -8,6 +8,7 @@ import ../share/starts { Start, starting_drawing }
 import ./access
 import ./account
 import ./families { ShownFamily }
+import ./proposals { ShownProposal }
 import ./sections
 import ./state { Kolam, State, most_kolams_organized }
 
@@ -39,6 +40,7 @@ pub data ShownKolam {
   crossings: List<Point>,
   organizer: Text,
   families: List<ShownFamily>,
+  proposals: List<ShownProposal>,
   is_organizer: Bool,
   my_family_id: Text?,
 }
@@ -52,13 +54,15 @@ export query show(user: User, db: State, id: Text) -> ShownKolam {
 
   viewer = access.viewer(db, user, id)
   Kolam { title, organizer_id, grid } = viewer.kolam
-  proof is_rebuilt_from_crossings(db.drawing(id, grid))
+  saved = db.drawing(id, grid)
+  proof is_rebuilt_from_crossings(saved)
   ShownKolam {
     title,
     grid,
-    crossings: db.drawing(id, grid).crossings(),
+    crossings: saved.crossings(),
     organizer: account.name_of(db, organizer_id),
     families: families.all_shown(db, id, grid),
+    proposals: proposals.all_shown(db, id, saved),
     is_organizer: viewer.is_organizer,
     my_family_id: viewer.family_id,
   }
@@ -116,6 +120,7 @@ export mutation rename(user: User, edit db: State, id: Text, change: Edit<Title>
 export mutation delete(user: User, edit db: State, id: Text) {
   _ = access.kolam_to_organize(db, user, id)
   db.kolams.remove(id)
+  _ = db.proposals.remove_range(:under(id))
   _ = db.saves.remove_range(:under(id))
   _ = db.choices.remove_range(:under(id))
   _ = db.sections.remove_range(:under(id))

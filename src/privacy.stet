@@ -8,6 +8,7 @@ import ../share/points { Point }
 import ./families { ShownFamily }
 import ./invitations
 import ./kolams
+import ./proposals
 import ./saving
 import ./sections
 import ./state { FamilyName, Invitation, State, Title }
@@ -18,6 +19,7 @@ pub type Request =
   | history
   | codes
   | save(List<Change>, Outcome)
+  | propose(List<Change>)
   | leave
   | rename(Edit<Title>)
   | delete
@@ -35,6 +37,7 @@ fn send(request: Request, user: User, edit db: State, edit tx: Tx, id: Text) {
     :history => _ = saving.history(user, db, id)
     :codes => _ = invitations.codes(user, db, id)
     :save(changes, shown) => saving.save(user, edit db, edit tx, id, changes, shown)
+    :propose(changes) => _ = proposals.send(user, edit db, edit tx, id, changes)
     :leave => invitations.leave(user, edit db, id)
     :rename(change) => _ = kolams.rename(user, edit db, id, change)
     :delete => kolams.delete(user, edit db, id)

@@ -7,6 +7,7 @@ import ./families
 import ./invitations
 import ./kolams
 import ./people
+import ./proposals
 import ./reset
 import ./saving
 import ./sections
@@ -26,6 +27,7 @@ pub fn add(edit router: backend.Router) {
   invitations.add_routes(edit router)
   kolams.add_routes(edit router)
   people.add_routes(edit router)
+  proposals.add_routes(edit router)
   reset.add_routes(edit router)
   saving.add_routes(edit router)
   sections.add_routes(edit router)

@@ -116,7 +116,7 @@ spec fn shows_changes(
   }
 }
 
-fn differences(before: Drawing, after: Drawing) -> List<Change> {
+pub fn differences(before: Drawing, after: Drawing) -> List<Change> {
   claim if before.grid == after.grid { result.is_empty() == (before == after) }
   claim if before.grid == after.grid { is_difference(result, before, after) }
 

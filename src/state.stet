@@ -9,6 +9,7 @@ import ../share/drawing { Change, Choice, Drawing }
 import ../share/grid { Grid }
 import ../share/outcome { Outcome }
 import ../share/points { Point, is_gap, original, originals }
+import ../share/proposing { Aim }
 import ../share/dividing { most_families }
 import ./roles { Role }
 import ./rules
@@ -77,6 +78,28 @@ pub InvitationIndexes is store.Indexes<(Text, Text), Private<Invitation>> {
 // `family` is the name that the family had then, since it may have been removed.
 pub data Save { user_id: Text, family: Text, at: Moment, changes: List<Change>, outcome: Outcome }
 
+// A member, and the family that they acted for. They may have left it since.
+pub data Delegate { user_id: Text, family_id: Text }
+
+// One of a proposal's changes, and the family that had its gap when it was sent.
+pub data Part { change: Change, family_id: Text }
+
+// `agreed` has a member of each needed family that has agreed, which may be the sender.
+pub data Proposal { sender: Delegate, aim: Aim, parts: List<Part>, agreed: List<Delegate> }
+
+pub fn Proposal.changes(self) -> List<Change> { @parts.map(part => part.change) }
+
+pub fn Proposal.needs(self, family_id: Str) -> Bool { @parts.any(it => it.family_id == family_id) }
+
+pub data ProposalIndexes { sender: store.Index<(Text, Text)> }
+
+// A family has one open proposal at most.
+pub ProposalIndexes is store.Indexes<(Text, Text), Proposal> {
+  fn add_keys(edit self, key: (Text, Text), proposal: Proposal) {
+    @sender.add_unique((key.0, proposal.sender.family_id))
+  }
+}
+
 pub type State {
   // By user id. Show these to others, and not email addresses.
   pub names: store.Table<Text, UserName> = store.Table(),
@@ -100,6 +123,10 @@ pub type State {
 
   // By kolam, and then in order.
   pub saves: store.Table<(Text, Text), Save> = store.Table(),
+
+  // The open ones, by kolam and id.
+  pub proposals: store.Table<(Text, Text), Proposal, store.InMemory, ProposalIndexes> =
+    store.Table(),
 }
 
 pub State is store.Tables
@@ -134,6 +161,7 @@ pub State is saved_state.Stored {
       sections: _,
       choices: _,
       saves: _,
+      proposals: _,
     } = after
 
     user_id = copy tx.user_id
