@@ -5,7 +5,7 @@ import sha256
 import server/backend { User }
 import server/private_rows
 import ../share/points { Point }
-import ./state { Family, Kolam, State }
+import ./state { Ending, Family, Kolam, Proposal, State }
 
 // Someone who is part of a kolam. Only this module can make one.
 pub check Viewer {
@@ -49,6 +49,25 @@ pub fn check_in_section(db: State, family_id: Str, kolam_id: Str, gap: Point) {
   if db.holder_of(kolam_id, gap) != family_id {
     fail calls.forbidden("One of those gaps isn't in your family's section, so nothing was saved.")
   }
+}
+
+// A proposal's id is never used again, so an old screen can't answer one that it hasn't shown.
+pub fn open_proposal(db: State, user: User, kolam_id: Str, id: Str) -> Proposal {
+  _ = viewer(db, user, kolam_id)
+  db.proposals.get((kolam_id, id))
+    else fail calls.invalid("That proposal has already ended, so your answer altered nothing.")
+}
+
+// How the proposal ends if this user ends it.
+pub fn ending_by(db: State, user: User, kolam_id: Str, proposal: Proposal) -> Ending {
+  seen = viewer(db, user, kolam_id)
+  if seen.family_id is some(family_id) {
+    if family_id == proposal.sender.family_id { return :called_off(user.id) }
+    if proposal.needs(family_id) { return :refused(user.id, db.family_name(kolam_id, family_id)) }
+  }
+
+  if not seen.is_organizer { fail calls.forbidden("That proposal doesn't need your family.") }
+  :called_off(user.id)
 }
 
 pub fn kolam_to_organize(db: State, user: User, kolam_id: Str) -> Kolam {

@@ -6,6 +6,7 @@ import ../share/drawing { Change }
 import ../share/loops { count_loops }
 import ../share/points { Point, at, square }
 import ./account { joined }
+import ./endings { ShownEnding }
 import ./invitations
 import ./kolams
 import ./proposals { ShownProposal }
@@ -62,6 +63,10 @@ pub fn DeadEnd.loops(self) -> Int { count_loops(@street.drawing()) }
 pub fn DeadEnd.new_entries(self) -> List<saving.ShownSave> {
   saves = @ann.send(Server.saving.history(@id))
   saves[..saves.size - 3]
+}
+
+pub fn DeadEnd.last_ending(self, member: TestClient) -> ShownEnding? {
+  member.send(Server.kolams.show(@id)).my_last_ending
 }
 
 // Each open proposal, such as "rao for Rao: 3 to 1; Iyer by iyer, Das awaited".

@@ -83,6 +83,7 @@ export mutation remove(user: User, edit db: State, kolam_id: Text, seen: Seen<Sh
   release_members_and_gaps(edit db, kolam_id, id)
   db.invitations.remove((kolam_id, id))
   db.families.remove((kolam_id, id))
+  db.endings.remove((kolam_id, id))
 }
 
 fn release_members_and_gaps(edit db: State, kolam_id: Str, id: Str) {

@@ -7,6 +7,7 @@ import ../share/points { Point, is_original_number }
 import ../share/starts { Start, starting_drawing }
 import ./access
 import ./account
+import ./endings { ShownEnding }
 import ./families { ShownFamily }
 import ./proposals { ShownProposal }
 import ./sections
@@ -43,6 +44,7 @@ pub data ShownKolam {
   proposals: List<ShownProposal>,
   is_organizer: Bool,
   my_family_id: Text?,
+  my_last_ending: ShownEnding?,
 }
 
 export query show(user: User, db: State, id: Text) -> ShownKolam {
@@ -65,6 +67,7 @@ export query show(user: User, db: State, id: Text) -> ShownKolam {
     proposals: proposals.all_shown(db, id, saved),
     is_organizer: viewer.is_organizer,
     my_family_id: viewer.family_id,
+    my_last_ending: if viewer.family_id is some(mine) { endings.last_shown(db, id, mine) } else { none },
   }
 }
 
@@ -121,6 +124,7 @@ export mutation delete(user: User, edit db: State, id: Text) {
   _ = access.kolam_to_organize(db, user, id)
   db.kolams.remove(id)
   _ = db.proposals.remove_range(:under(id))
+  _ = db.endings.remove_range(:under(id))
   _ = db.saves.remove_range(:under(id))
   _ = db.choices.remove_range(:under(id))
   _ = db.sections.remove_range(:under(id))

@@ -7,6 +7,7 @@ import ../share/outcome { Outcome }
 import ../share/proposing { aim_of, proposal_refusal }
 import ./access
 import ./account
+import ./endings
 import ./saving { differences }
 import ./sections { checked_original }
 import ./state { Delegate, Part, Proposal, State }
@@ -41,7 +42,15 @@ export mutation send(
   var proposal = Proposal { sender, aim: aim_of(outcome), parts, agreed: [] }
   if proposal.needs(family_id) { proposal.agreed.push(sender) }
   db.proposals.insert((kolam_id, id), proposal)
+  db.endings.remove((kolam_id, family_id))
   id
+}
+
+// Says no to a proposal, or calls it off.
+export mutation end(user: User, edit db: State, kolam_id: Text, id: Text) {
+  proposal = access.open_proposal(db, user, kolam_id, id)
+  ending = access.ending_by(db, user, kolam_id, proposal)
+  endings.close(edit db, (kolam_id, id), proposal, ending)
 }
 
 fn outcome_of(saved: Drawing, changes: [Change]) -> Outcome {

@@ -100,6 +100,10 @@ pub ProposalIndexes is store.Indexes<(Text, Text), Proposal> {
   }
 }
 
+// A needed family refuses a proposal, and its sender's family or the organizer calls it off.
+// `family` is a name, as in a Save.
+pub type Ending = refused(user_id: Text, family: Text) | called_off(user_id: Text)
+
 pub type State {
   // By user id. Show these to others, and not email addresses.
   pub names: store.Table<Text, UserName> = store.Table(),
@@ -127,6 +131,9 @@ pub type State {
   // The open ones, by kolam and id.
   pub proposals: store.Table<(Text, Text), Proposal, store.InMemory, ProposalIndexes> =
     store.Table(),
+
+  // How each family's last proposal ended, by kolam and family.
+  pub endings: store.Table<(Text, Text), Ending> = store.Table(),
 }
 
 pub State is store.Tables
@@ -162,6 +169,7 @@ pub State is saved_state.Stored {
       choices: _,
       saves: _,
       proposals: _,
+      endings: _,
     } = after
 
     user_id = copy tx.user_id
