@@ -1,5 +1,8 @@
 // Whether a proposal may be sent, and what it has to go on doing.
+import ./drawing { Change, Drawing }
+import ./loops { count_loops }
 import ./outcome { Outcome }
+import ./points { Point }
 
 // What a proposal was sent to do.
 pub type Aim = fewer_loops | one_line
@@ -14,6 +17,18 @@ pub fn Aim.is_met_by(self, outcome: Outcome) -> Bool {
     :one_line => outcome.before == 1 and outcome.after == 1
   }
 }
+
+pub fn outcome_of(saved: Drawing, changes: [Change]) -> Outcome {
+  Outcome { before: count_loops(saved), after: count_loops(saved.after_all(changes)) }
+}
+
+// Why a proposal ended without anyone ending it.
+pub type Lapse =
+  | family_removed
+  | member_removed
+  | changed_hands(Point)
+  | altered(Point)
+  | missed_aim(Aim, Outcome)
 
 // `holders` has the family whose section each change is in, and `family_id` is the sender's.
 pub fn proposal_refusal(

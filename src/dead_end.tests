@@ -1,16 +1,18 @@
 // The kolam that the scenes about proposals begin with: four families at a dead end of 3 loops. Ann
 // organizes it, and is in no family. Each family's first member is named after it.
-import calls { CallError }
+import calls { CallError, Seen }
 import server/scenarios { TestClient }
 import ../share/drawing { Change }
 import ../share/loops { count_loops }
 import ../share/points { Point, at, square }
 import ./account { joined }
 import ./endings { ShownEnding }
+import ./families
 import ./invitations
 import ./kolams
 import ./proposals { ShownProposal }
 import ./saving
+import ./sections
 import ./state { FamilyName }
 import ./street { Street }
 
@@ -36,11 +38,11 @@ pub data DeadEnd {
 
 pub fn new_dead_end() -> DeadEnd {
   (ann, iyer, rao) = (joined("ann"), joined("iyer"), joined("rao"))
-  families: List<FamilyName> = ["Iyer", "Rao", "Nair", "Das"]
-  id = ann.send(Server.kolams.create("Pongal", square(5, :quarter_turn), :rings, families))
+  names: List<FamilyName> = ["Iyer", "Rao", "Nair", "Das"]
+  id = ann.send(Server.kolams.create("Pongal", square(5, :quarter_turn), :rings, names))
   street = Street { id, ann, bo: iyer, cy: rao }
   kolam = DeadEnd { id, street, ann, iyer, rao, nair: joined("nair"), das: joined("das") }
-  for i, member in [iyer, rao, kolam.nair, kolam.das] { kolam.join(member, families[i]) }
+  for i, member in [iyer, rao, kolam.nair, kolam.das] { kolam.join(member, names[i]) }
   kolam.flip(iyer, [row(1, 1), column(1, 1)])
   kolam.flip(rao, [row(1, 2), column(2, 1)])
   kolam.flip(kolam.nair, [row(3, 1), column(1, 2)])
@@ -55,6 +57,20 @@ pub fn DeadEnd.flip(self, member: TestClient, gaps: [Point]) { member.send(@stre
 
 pub fn DeadEnd.propose(self, member: TestClient, changes: [Change]) -> Text fails CallError {
   member.send(Server.proposals.send(@id, changes))
+}
+
+pub fn DeadEnd.give(self, gap: Point, family: Str) fails CallError {
+  @ann.send(Server.sections.assign(@id, gap, @street.family(family).id))
+}
+
+pub fn DeadEnd.remove_family(self, name: Str) {
+  @ann.send(Server.families.remove(@id, Seen.of(@street.family(name))))
+}
+
+pub fn DeadEnd.remove_member(self, name: Str, family_name: Str) {
+  family = @street.family(family_name)
+  member = family.members.first_where(it => it.name == name) else panic("they're in it")
+  @ann.send(Server.families.remove_member(@id, family.id, member.id))
 }
 
 pub fn DeadEnd.loops(self) -> Int { count_loops(@street.drawing()) }

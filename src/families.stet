@@ -7,6 +7,7 @@ import ../share/points { Point, originals }
 import ../share/dividing { most_families }
 import ./access
 import ./account
+import ./endings
 import ./invitations
 import ./state { Family, State }
 
@@ -80,10 +81,12 @@ export mutation remove(user: User, edit db: State, kolam_id: Text, seen: Seen<Sh
   family = access.family_to_organize(db, user, kolam_id, id)
   grid = access.kolam_to_organize(db, user, kolam_id).grid
   seen.check_unchanged(shown(db, kolam_id, grid, id, family))
+  members = db.memberships.all_with_key(it => it.family, (kolam_id, id)).keys().map(key => key.1)
   release_members_and_gaps(edit db, kolam_id, id)
   db.invitations.remove((kolam_id, id))
   db.families.remove((kolam_id, id))
   db.endings.remove((kolam_id, id))
+  endings.lapse_spoiled(edit db, kolam_id, removed: members)
 }
 
 fn release_members_and_gaps(edit db: State, kolam_id: Str, id: Str) {
@@ -137,4 +140,5 @@ export mutation remove_member(
   if db.family_of(kolam_id, member_id) != id { fail calls.invalid("They've already left.") }
   db.memberships.remove((kolam_id, member_id))
   invitations.issue(edit db, edit tx, kolam_id, id)
+  endings.lapse_spoiled(edit db, kolam_id, removed: [member_id])
 }

@@ -2,9 +2,8 @@
 import calls
 import server/backend { Tx, User }
 import ../share/drawing { Change, Drawing }
-import ../share/loops { count_loops }
 import ../share/outcome { Outcome }
-import ../share/proposing { aim_of, proposal_refusal }
+import ../share/proposing { aim_of, outcome_of, proposal_refusal }
 import ./access
 import ./account
 import ./endings
@@ -51,10 +50,6 @@ export mutation end(user: User, edit db: State, kolam_id: Text, id: Text) {
   proposal = access.open_proposal(db, user, kolam_id, id)
   ending = access.ending_by(db, user, kolam_id, proposal)
   endings.close(edit db, (kolam_id, id), proposal, ending)
-}
-
-fn outcome_of(saved: Drawing, changes: [Change]) -> Outcome {
-  Outcome { before: count_loops(saved), after: count_loops(saved.after_all(changes)) }
 }
 
 // A family that a proposal needs. It's awaited until `agreed_by` has a member's name.

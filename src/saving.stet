@@ -8,6 +8,7 @@ import ../share/outcome { Outcome, outcome_refusal }
 import ../share/points { Point, is_gap, is_original, original, originals }
 import ./access
 import ./account
+import ./endings
 import ./sections { checked_original }
 import ./state { Save, State }
 
@@ -69,6 +70,8 @@ export mutation save(
     changes: made,
     outcome,
   })
+
+  endings.lapse_spoiled(edit db, kolam_id)
 }
 
 fn put_choices(edit db: State, kolam_id: Str, grid: Grid, family_id: Str, changes: [Change]) {

@@ -5,6 +5,7 @@ import ../share/grid { Grid }
 import ../share/points { Point, is_gap, is_original_number, original }
 import ../share/dividing { even_sections }
 import ./access
+import ./endings
 import ./state { Holder, State }
 
 // Replaces the sections with even ones, but each family keeps the gaps that it has drawn in.
@@ -35,6 +36,8 @@ export mutation share_out(user: User, edit db: State, kolam_id: Text) {
       if not has_work(db, key) { give(edit db, key, family_ids[i]) }
     }
   }
+
+  endings.lapse_spoiled(edit db, kolam_id)
 }
 
 // Gives a gap and its copies to a family, or to nobody.
@@ -53,6 +56,8 @@ export mutation assign(user: User, edit db: State, kolam_id: Text, gap: Point, f
   } else {
     db.sections.remove(key)
   }
+
+  endings.lapse_spoiled(edit db, kolam_id)
 }
 
 // Whether this gap's family has left it different from how they found it, or may have.

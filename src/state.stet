@@ -9,7 +9,7 @@ import ../share/drawing { Change, Choice, Drawing }
 import ../share/grid { Grid }
 import ../share/outcome { Outcome }
 import ../share/points { Point, is_gap, original, originals }
-import ../share/proposing { Aim }
+import ../share/proposing { Aim, Lapse }
 import ../share/dividing { most_families }
 import ./roles { Role }
 import ./rules
@@ -91,6 +91,10 @@ pub fn Proposal.changes(self) -> List<Change> { @parts.map(part => part.change) 
 
 pub fn Proposal.needs(self, family_id: Str) -> Bool { @parts.any(it => it.family_id == family_id) }
 
+pub fn Proposal.is_backed_by(self, user_id: Str) -> Bool {
+  @sender.user_id == user_id or @agreed.any(it => it.user_id == user_id)
+}
+
 pub data ProposalIndexes { sender: store.Index<(Text, Text)> }
 
 // A family has one open proposal at most.
@@ -102,7 +106,9 @@ pub ProposalIndexes is store.Indexes<(Text, Text), Proposal> {
 
 // A needed family refuses a proposal, and its sender's family or the organizer calls it off.
 // `family` is a name, as in a Save.
-pub type Ending = refused(user_id: Text, family: Text) | called_off(user_id: Text)
+pub type Ending = refused(user_id: Text, family: Text) | called_off(user_id: Text) | lapsed(Lapse)
+
+pub data LastProposal { ending: Ending }
 
 pub type State {
   // By user id. Show these to others, and not email addresses.
@@ -133,7 +139,7 @@ pub type State {
     store.Table(),
 
   // How each family's last proposal ended, by kolam and family.
-  pub endings: store.Table<(Text, Text), Ending> = store.Table(),
+  pub endings: store.Table<(Text, Text), LastProposal> = store.Table(),
 }
 
 pub State is store.Tables
