@@ -58,6 +58,14 @@ pub fn open_proposal(db: State, user: User, kolam_id: Str, id: Str) -> Proposal 
     else fail calls.invalid("That proposal has already ended, so your answer altered nothing.")
 }
 
+pub fn family_to_agree_for(db: State, user: User, kolam_id: Str, proposal: Proposal) -> Text {
+  if viewer(db, user, kolam_id).family_id is some(family_id) and proposal.needs(family_id) {
+    return family_id
+  }
+
+  fail calls.forbidden("Only a family whose section it changes can agree to a proposal.")
+}
+
 // How the proposal ends if this user ends it.
 pub fn ending_by(db: State, user: User, kolam_id: Str, proposal: Proposal) -> Ending {
   seen = viewer(db, user, kolam_id)

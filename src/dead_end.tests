@@ -59,6 +59,10 @@ pub fn DeadEnd.propose(self, member: TestClient, changes: [Change]) -> Text fail
   member.send(Server.proposals.send(@id, changes))
 }
 
+pub fn DeadEnd.agree(self, member: TestClient, proposal_id: Str) fails CallError {
+  member.send(Server.proposals.agree(@id, proposal_id))
+}
+
 pub fn DeadEnd.give(self, gap: Point, family: Str) fails CallError {
   @ann.send(Server.sections.assign(@id, gap, @street.family(family).id))
 }

@@ -54,6 +54,7 @@ pub fn lapse_of(
 }
 
 pub type ShownEnding =
+  | saved
   | refused(person: Text, family: Text)
   | called_off(person: Text)
   | lapsed(Lapse)
@@ -61,6 +62,7 @@ pub type ShownEnding =
 // How this family's last proposal ended, unless it has sent another since.
 pub fn last_shown(db: State, kolam_id: Str, family_id: Str) -> ShownEnding? {
   match try db.endings.get((kolam_id, family_id))?.ending {
+    :saved => :saved
     :refused(user_id, family) => :refused(account.name_of(db, user_id), family)
     :called_off(user_id) => :called_off(account.name_of(db, user_id))
     :lapsed(lapse) => :lapsed(lapse)

@@ -20,6 +20,7 @@ pub type Request =
   | codes
   | save(List<Change>, Outcome)
   | propose(List<Change>)
+  | agree(Text)
   | end_proposal(Text)
   | leave
   | rename(Edit<Title>)
@@ -39,6 +40,7 @@ fn send(request: Request, user: User, edit db: State, edit tx: Tx, id: Text) {
     :codes => _ = invitations.codes(user, db, id)
     :save(changes, shown) => saving.save(user, edit db, edit tx, id, changes, shown)
     :propose(changes) => _ = proposals.send(user, edit db, edit tx, id, changes)
+    :agree(proposal) => proposals.agree(user, edit db, edit tx, id, proposal)
     :end_proposal(proposal) => proposals.end(user, edit db, id, proposal)
     :leave => invitations.leave(user, edit db, id)
     :rename(change) => _ = kolams.rename(user, edit db, id, change)

@@ -2,14 +2,15 @@
 import calls
 import server/backend { Tx, User }
 import ../share/drawing { Change, Drawing }
+import ../share/grid { Grid }
 import ../share/outcome { Outcome }
 import ../share/proposing { aim_of, outcome_of, proposal_refusal }
 import ./access
 import ./account
 import ./endings
-import ./saving { differences }
+import ./saving { differences, put_choices }
 import ./sections { checked_original }
-import ./state { Delegate, Part, Proposal, State }
+import ./state { Agreement, Delegate, Part, Proposal, Save, State }
 
 // Returns the proposal's id. A change that has been saved since the sender looked is left out.
 export mutation send(
@@ -43,6 +44,53 @@ export mutation send(
   db.proposals.insert((kolam_id, id), proposal)
   db.endings.remove((kolam_id, family_id))
   id
+}
+
+// The last agreement saves all of the proposal's changes.
+export mutation agree(user: User, edit db: State, edit tx: Tx, kolam_id: Text, id: Text) {
+  grid = access.viewer(db, user, kolam_id).kolam.grid
+  var proposal = access.open_proposal(db, user, kolam_id, id)
+  family_id = access.family_to_agree_for(db, user, kolam_id, proposal)
+  if proposal.has_agreed(family_id) { return }  // Someone in the same family got there first.
+
+  proposal.agreed.push(Delegate { user_id: user.id, family_id })
+  if proposal.parts.all(part => proposal.has_agreed(part.family_id)) {
+    save_agreed(edit db, edit tx, kolam_id, grid, id, proposal)
+  } else {
+    db.proposals.put((kolam_id, id), proposal)
+  }
+}
+
+fn save_agreed(
+  edit db: State,
+  edit tx: Tx,
+  kolam_id: Str,
+  grid: Grid,
+  id: Str,
+  proposal: Proposal,
+) {
+  before = db.drawing(kolam_id, grid)
+  if endings.lapse_of(db, kolam_id, before, proposal) is not none {
+    panic("a proposal lapses as soon as it's spoiled")
+  }
+
+  changes = proposal.changes()
+  put_choices(edit db, kolam_id, grid, changes)
+  db.saves.insert((kolam_id, tx.new_id()), Save {
+    user_id: proposal.sender.user_id,
+    family: db.family_name(kolam_id, proposal.sender.family_id),
+    at: tx.now,
+    changes: differences(before, db.drawing(kolam_id, grid)),
+    outcome: outcome_of(before, changes),
+    proposal_id: id,
+    agreed: proposal.agreed.map(it => Agreement {
+      user_id: it.user_id,
+      family: db.family_name(kolam_id, it.family_id),
+    }),
+  })
+
+  endings.close(edit db, (kolam_id, id), proposal, :saved)
+  endings.lapse_spoiled(edit db, kolam_id)
 }
 
 // Says no to a proposal, or calls it off.

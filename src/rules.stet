@@ -5,7 +5,7 @@ import server/private_rows { Private }
 import ../share/drawing { is_difference }
 import ../share/loops { count_loops }
 import ../share/points { is_original_number }
-import ./state { Invitation, State, most_kolams_organized }
+import ./state { Agreement, Invitation, Save, State, most_kolams_organized }
 
 // ## People
 
@@ -114,13 +114,19 @@ fn manages(before: State, after: State, user_id: Str, kolam_id: Str) -> Bool {
 // ## Drawing
 
 // The organizer lays out a kolam's start, and its choices go when it's deleted. In between, each
-// can only be changed by someone in the family that has that gap.
-pub fn alters_own_section(before: State, after: State, user_id: Str) -> Bool {
-  after.choices.all_changes(before.choices, (key, _, _) => {
+// can only be changed by someone in the family that has that gap, or by a proposal that the family
+// has agreed to, which then ends.
+pub fn alters_with_consent(before: State, after: State, user_id: Str) -> Bool {
+  after.choices.all_changes(before.choices, (key, _, choice) => {
     if not before.kolams.has(key.0) or not after.kolams.has(key.0) { return true }
-    before.sections.get(key) is some(holder)
-      and before.memberships.get((key.0, user_id)) is some(membership)
-      and membership.family_id == holder.family_id
+    holder = before.sections.get(key) else return false
+    if before.memberships.get((key.0, user_id))?.family_id == holder.family_id { return true }
+    before.proposals.all().under(key.0).keys().any(sent => {
+      not after.proposals.has(sent)
+        and before.proposals.get(sent) is some(proposal)
+        and proposal.agreed.any(it => it.family_id == holder.family_id)
+        and proposal.parts.any(it => it.change.gap.number() == key.1 and choice == it.change.choice)
+    })
   })
 }
 
@@ -147,12 +153,39 @@ fn is_one_line(db: State, kolam_id: Str) -> Bool {
   db.kolams.get(kolam_id) is some(kolam) and count_loops(db.drawing(kolam_id, kolam.grid)) == 1
 }
 
+// ## Proposals
+
+// Each change to a drawing has one entry, so this goes by that. Any entry but a proposal's keeps to
+// its own family's section, so part of a proposal can't pass for an ordinary save.
+pub fn saves_whole_proposals(before: State, after: State, user_id: Str) -> Bool {
+  after.saves.all_changes(before.saves, (key, _, entry) => {
+    save = entry else return true
+    kolam = before.kolams.get(key.0) else return false
+    family_id = before.family_of(key.0, user_id) else return false
+    id = save.proposal_id
+      else return save.changes.all(change => before.holder_of(key.0, change.gap) == family_id)
+
+    proposal = before.proposals.get((key.0, id)) else return false
+    (was, is_now) = (before.drawing(key.0, kolam.grid), after.drawing(key.0, kolam.grid))
+    (from, to) = (count_loops(was), count_loops(is_now))
+    not after.proposals.has((key.0, id))
+      and is_now == was.after_all(proposal.changes())
+      and (to < from or (from == 1 and to == 1))
+      and proposal.awaits(family_id)
+      and proposal.parts.all(part => {
+        before.holder_of(key.0, part.change.gap) == part.family_id
+          and (part.family_id == family_id or proposal.has_agreed(part.family_id))
+      })
+  })
+}
+
 // ## History
 
+// A proposal's entry is added by whoever agreed last.
 pub fn only_adds_own_history(before: State, after: State, user_id: Str) -> Bool {
   after.saves.all_changes(before.saves, (key, old_save, new_save) => {
     if new_save is some(save) {
-      old_save is none and save.user_id == user_id
+      old_save is none and (save.agreed.last()?.user_id else save.user_id) == user_id
     } else {
       not after.kolams.has(key.0)
     }
@@ -172,16 +205,37 @@ pub fn records_the_truth(before: State, after: State, now: Moment) -> Bool {
   after.saves.all_changes(before.saves, (key, _, entry) => {
     save = entry else return true
     kolam = before.kolams.get(key.0) else return false
-    membership = before.memberships.get((key.0, save.user_id)) else return false
     (was, is_now) = (before.drawing(key.0, kolam.grid), after.drawing(key.0, kolam.grid))
     after.saves.count_under(key.0) == before.saves.count_under(key.0) + 1
-      and before.families.get((key.0, membership.family_id))?.name == save.family
+      and names_the_right_people(before, key.0, save)
       and save.at == now
       and not save.changes.is_empty()
       and is_difference(save.changes, was, is_now)
       and save.outcome.before == count_loops(was)
       and save.outcome.after == count_loops(is_now)
   })
+}
+
+fn names_the_right_people(db: State, kolam_id: Str, save: Save) -> Bool {
+  id = save.proposal_id
+    else return save.agreed.is_empty() and is_in_family(db, kolam_id, save.user_id, save.family)
+
+  proposal = db.proposals.get((kolam_id, id)) else return false
+  last = save.agreed.last() else return false
+  earlier = proposal.agreed.map(it => Agreement {
+    user_id: it.user_id,
+    family: db.family_name(kolam_id, it.family_id),
+  })
+
+  save.user_id == proposal.sender.user_id
+    and db.families.get((kolam_id, proposal.sender.family_id))?.name == save.family
+    and save.agreed[..save.agreed.size - 1] == earlier
+    and is_in_family(db, kolam_id, last.user_id, last.family)
+}
+
+fn is_in_family(db: State, kolam_id: Str, user_id: Str, name: Str) -> Bool {
+  membership = db.memberships.get((kolam_id, user_id)) else return false
+  db.families.get((kolam_id, membership.family_id))?.name == name
 }
 
 pub fn records_in_order(before: State, after: State) -> Bool {

@@ -53,7 +53,8 @@ export mutation save(
   grid = access.viewer(db, user, kolam_id).kolam.grid
   family_id = access.family_to_draw_with(db, user, kolam_id)
   before = db.drawing(kolam_id, grid)
-  put_choices(edit db, kolam_id, grid, family_id, changes)
+  check_in_section(db, kolam_id, grid, family_id, changes)
+  put_choices(edit db, kolam_id, grid, changes)
   after = db.drawing(kolam_id, grid)
   proof is_settled_by_originals(after, before.after_all(changes))
   made = differences(before, after)
@@ -74,17 +75,23 @@ export mutation save(
   endings.lapse_spoiled(edit db, kolam_id)
 }
 
-fn put_choices(edit db: State, kolam_id: Str, grid: Grid, family_id: Str, changes: [Change]) {
-  claim succeeds == are_in_section(old db, kolam_id, grid, family_id, changes)
+fn check_in_section(db: State, kolam_id: Str, grid: Grid, family_id: Str, changes: [Change]) {
+  claim succeeds == are_in_section(db, kolam_id, grid, family_id, changes)
+
+  for change in changes {
+    access.check_in_section(db, family_id, kolam_id, checked_original(grid, change.gap))
+  }
+}
+
+// The caller has to have the say of each gap's family.
+pub fn put_choices(edit db: State, kolam_id: Str, grid: Grid, changes: [Change]) {
+  claim succeeds == changes.all(change => is_gap(grid, change.gap))
   claim if succeeds { shows_changes(old db, db, kolam_id, grid, changes) }
 
   for done, change in changes {
-    invariant are_in_section(db, kolam_id, grid, family_id, changes[..done])
     invariant shows_changes(old db, db, kolam_id, grid, changes[..done])
 
-    gap = checked_original(grid, change.gap)
-    access.check_in_section(db, family_id, kolam_id, gap)
-    db.choices.put((kolam_id, gap.number()), change.choice)
+    db.choices.put((kolam_id, checked_original(grid, change.gap).number()), change.choice)
   }
 }
 
@@ -131,6 +138,9 @@ pub fn differences(before: Drawing, after: Drawing) -> List<Change> {
   changed.map(gap => before.flip_at(gap))
 }
 
+pub data ShownAgreement { person: Text, family: Text }
+
+// `agreed` is empty unless it was a proposal, which `person` sent.
 pub data ShownSave {
   key id: Text,
   person: Text,
@@ -138,6 +148,7 @@ pub data ShownSave {
   at: Moment,
   changes: List<Change>,
   outcome: Outcome,
+  agreed: List<ShownAgreement>,
 }
 
 const most_saves_shown = 200
@@ -150,12 +161,17 @@ export query history(user: User, db: State, kolam_id: Text) -> List<ShownSave> {
         and (shown.family, shown.at, shown.changes, shown.outcome)
           == (save.family, save.at, save.changes, save.outcome)
         and shown.person == (db.names.row(save.user_id) else "")
+        and shown.agreed.size == save.agreed.size
+        and every i, it in save.agreed {
+          shown.agreed[i].family == it.family
+            and shown.agreed[i].person == (db.names.row(it.user_id) else "")
+        }
     }
   }
 
   _ = access.viewer(db, user, kolam_id)
   db.saves.all().under(kolam_id).reversed().limit(most_saves_shown).map(row => {
-    Save { user_id, family, at, changes, outcome } = row.value()
+    Save { user_id, family, at, changes, outcome, agreed, .. } = row.value()
     ShownSave {
       id: row.key().1,
       person: account.name_of(db, user_id),
@@ -163,6 +179,10 @@ export query history(user: User, db: State, kolam_id: Text) -> List<ShownSave> {
       at,
       changes,
       outcome,
+      agreed: agreed.map(it => ShownAgreement {
+        person: account.name_of(db, it.user_id),
+        family: it.family,
+      }),
     }
   })
 }

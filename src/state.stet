@@ -75,8 +75,19 @@ pub InvitationIndexes is store.Indexes<(Text, Text), Private<Invitation>> {
   }
 }
 
-// `family` is the name that the family had then, since it may have been removed.
-pub data Save { user_id: Text, family: Text, at: Moment, changes: List<Change>, outcome: Outcome }
+// `family` is the name that the family had then, since it may have been removed. A proposal's entry
+// is its sender's, and also has who agreed for each needed family.
+pub data Save {
+  user_id: Text,
+  family: Text,
+  at: Moment,
+  changes: List<Change>,
+  outcome: Outcome,
+  proposal_id: Text? = none,
+  agreed: List<Agreement> = [],
+}
+
+pub data Agreement { user_id: Text, family: Text }
 
 // A member, and the family that they acted for. They may have left it since.
 pub data Delegate { user_id: Text, family_id: Text }
@@ -90,6 +101,14 @@ pub data Proposal { sender: Delegate, aim: Aim, parts: List<Part>, agreed: List<
 pub fn Proposal.changes(self) -> List<Change> { @parts.map(part => part.change) }
 
 pub fn Proposal.needs(self, family_id: Str) -> Bool { @parts.any(it => it.family_id == family_id) }
+
+pub fn Proposal.has_agreed(self, family_id: Str) -> Bool {
+  @agreed.any(it => it.family_id == family_id)
+}
+
+pub fn Proposal.awaits(self, family_id: Str) -> Bool {
+  @needs(family_id) and not @has_agreed(family_id)
+}
 
 pub fn Proposal.is_backed_by(self, user_id: Str) -> Bool {
   @sender.user_id == user_id or @agreed.any(it => it.user_id == user_id)
@@ -106,7 +125,11 @@ pub ProposalIndexes is store.Indexes<(Text, Text), Proposal> {
 
 // A needed family refuses a proposal, and its sender's family or the organizer calls it off.
 // `family` is a name, as in a Save.
-pub type Ending = refused(user_id: Text, family: Text) | called_off(user_id: Text) | lapsed(Lapse)
+pub type Ending =
+  | saved
+  | refused(user_id: Text, family: Text)
+  | called_off(user_id: Text)
+  | lapsed(Lapse)
 
 pub data LastProposal { ending: Ending }
 
@@ -227,8 +250,8 @@ pub State is saved_state.Stored {
     proved require kept_families
 
     kept_sections = tx.keeps_rule(
-      "a family can alter only its own section",
-      rules.alters_own_section(before, after, user_id),
+      "a gap only changes if its family saves that or agrees to it",
+      rules.alters_with_consent(before, after, user_id),
     )
     proved require kept_sections
 
@@ -258,6 +281,12 @@ pub State is saved_state.Stored {
 
     kept_lines = tx.keeps_rule("one line stays one line", rules.keeps_lines_whole(before, after))
     proved require kept_lines
+
+    kept_whole = tx.keeps_rule(
+      "a proposal is saved whole and once, by its last agreement",
+      rules.saves_whole_proposals(before, after, user_id),
+    )
+    proved require kept_whole
 
     // These are only checked, since a proof doesn't know that each new id sorts after the others.
     tx.guard_rule("a new entry comes last", rules.records_in_order(before, after))

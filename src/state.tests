@@ -38,9 +38,8 @@ pub fn save_by(user_id: Str, holder: Str = "bo") -> Save {
   }
 }
 
-// Returns the first rule that stops `user_id` from making this edit, starting from a State in which
 // Ann organizes one kolam, with Bo in family 1 and Cy in family 2.
-fn broken_rule(user_id: Str, role: Int = 0, make_edit: fn(edit State)) -> Text? {
+pub fn two_families() -> State {
   var before = State {}
   before.kolams.insert("k", kolam_of("ann"))
   for number, member in ["bo", "cy"] {
@@ -51,6 +50,16 @@ fn broken_rule(user_id: Str, role: Int = 0, make_edit: fn(edit State)) -> Text? 
   }
 
   before.saves.insert(("k", "1"), save_by("bo"))
+  before
+}
+
+// Returns the first rule that stops `user_id` from making this edit.
+pub fn broken_rule(
+  user_id: Str,
+  role: Int = 0,
+  before: State = two_families(),
+  make_edit: fn(edit State),
+) -> Text? {
   var after = copy before, tx = saved_state.fake_tx(user_id, Moment.epoch(), role)
   make_edit(edit after)
   saved_state.run_rules(before, after, edit tx)
@@ -58,7 +67,7 @@ fn broken_rule(user_id: Str, role: Int = 0, make_edit: fn(edit State)) -> Text? 
 }
 
 fn is_allowed(user_id: Str, role: Int = 0, make_edit: fn(edit State)) -> Bool {
-  broken_rule(user_id, role, make_edit) is none
+  broken_rule(user_id, role: role, make_edit) is none
 }
 
 // Crosses a gap, and adds an entry to the history.
@@ -175,7 +184,8 @@ test "only the organizer gives out sections" {
 
 test "a family can alter only its own section, and the organizer can alter none" {
   (user, holder) = (each("ann", "bo", "cy", "di"), each("bo", "cy"))
-  (entry, rule) = (save_by(user, holder), "a family can alter only its own section")
+  (entry, rule) =
+    (save_by(user, holder), "a gap only changes if its family saves that or agrees to it")
   refusal = broken_rule(user, current => draw(edit current, gap_of(holder), entry))
   expect if user == holder { refusal is none } else { refusal == rule }
   expect broken_rule(user, current => draw(edit current, free_gap, entry)) == rule

@@ -1,0 +1,105 @@
+// These break each rule about proposals on purpose, as state.tests does for the others.
+import ../share/drawing { Change }
+import ../share/outcome { Outcome }
+import ../share/points { at }
+import ./state { Delegate, Part, Proposal, broken_rule, save_by, two_families }
+
+const bo = Delegate { user_id: "bo", family_id: "1" }
+const cy = Delegate { user_id: "cy", family_id: "2" }
+const bos_part = Part { change: Change { gap: at(-1, -2), choice: :cross }, family_id: "1" }
+const cys_part = Part { change: Change { gap: at(-1, 2), choice: :cross }, family_id: "2" }
+
+// Bo proposes that each family cross its gap, which takes 9 loops to 5. It awaits Cy.
+const sent = Proposal { sender: bo, aim: :fewer_loops, parts: [bos_part, cys_part], agreed: [bo] }
+const sent_key: (Text, Text) = ("k", "p")
+
+fn with_open(proposal: Proposal = sent) -> State {
+  var db = two_families()
+  db.proposals.insert(sent_key, proposal)
+  db
+}
+
+fn entry_for(proposal: Proposal, last: Delegate = cy) -> Save {
+  Save {
+    ..save_by("bo"),
+    changes: proposal.changes(),
+    outcome: Outcome { before: 9, after: 9 - 2 * proposal.parts.size },
+    proposal_id: sent_key.1,
+    agreed: (proposal.agreed + [last]).map(it => Agreement {
+      user_id: it.user_id,
+      family: "{it.user_id}'s",
+    }),
+  }
+}
+
+fn save(edit db: State, entry: Save) {
+  for change in entry.changes { db.choices.put(("k", change.gap.number()), change.choice) }
+  db.saves.put(("k", "2"), entry)
+  db.proposals.remove(sent_key)
+}
+
+test "another family's gap only changes by a proposal that has that change and its agreement" {
+  rule = "a gap only changes if its family saves that or agrees to it"
+  expect broken_rule("cy", before: with_open(), db => save(edit db, entry_for(sent))) is none
+
+  turning = Part { ..bos_part, change: Change { ..bos_part.change, choice: :turn } }
+  for other in [
+    Proposal { ..sent, agreed: [] },
+    Proposal { ..sent, parts: [cys_part] },
+    Proposal { ..sent, parts: [turning, cys_part] },
+  ] {
+    expect broken_rule("cy", before: with_open(other), db => save(edit db, entry_for(sent))) == rule
+  }
+
+  // Cy's family hasn't agreed.
+  entry = entry_for(sent, last: bo)
+  expect broken_rule("bo", before: with_open(), db => save(edit db, entry)) == rule
+}
+
+test "a proposal is saved whole and once" {
+  rule = "a proposal is saved whole and once, by its last agreement"
+  half = entry_for(Proposal { ..sent, parts: [each(bos_part, cys_part)] })
+  expect broken_rule("cy", before: with_open(), db => save(edit db, half)) == rule
+
+  // Nor can the half that Bo agreed to pass for Cy's own save.
+  expect broken_rule("cy", before: with_open(), db => {
+    save(edit db, Save { ..save_by("cy", "cy"), changes: [bos_part.change] })
+  }) == rule
+
+  only_cys = Proposal { ..sent, parts: [cys_part], agreed: [] }
+  var left_open = with_open(only_cys)
+  save(edit left_open, entry_for(only_cys))
+  expect saves_whole_proposals(with_open(only_cys), left_open, "cy")
+  left_open.proposals.put(sent_key, only_cys)
+  expect not saves_whole_proposals(with_open(only_cys), left_open, "cy")
+}
+
+test "a proposal that's saved lowers the count" {
+  turning = Part { ..cys_part, change: Change { ..cys_part.change, choice: :turn } }
+  proposal = Proposal { ..sent, parts: [turning], agreed: [] }
+  var before = with_open(proposal)
+  before.choices.put(("k", turning.change.gap.number()), :cross)
+  entry = Save { ..entry_for(proposal), outcome: Outcome { before: 7, after: 9 } }
+  expect broken_rule("cy", before: before, db => save(edit db, entry))
+    == "a proposal is saved whole and once, by its last agreement"
+}
+
+test "a proposal's entry names its real sender, and who really agreed" {
+  real = entry_for(sent)
+  for false_entry in [
+    Save { ..real, user_id: "cy" },
+    Save { ..real, family: "cy's" },
+    Save { ..real, agreed: real.agreed[1..] },
+    Save { ..real, agreed: [Agreement { user_id: "di", family: "bo's" }, real.agreed[1]] },
+    Save { ..real, agreed: [real.agreed[0], Agreement { user_id: "cy", family: "bo's" }] },
+    Save { ..real, proposal_id: none },
+    Save { ..real, proposal_id: "another" },
+  ] {
+    expect broken_rule("cy", before: with_open(), db => save(edit db, false_entry))
+      == "an entry has the real family, time, changes and counts"
+  }
+
+  by_another = entry_for(sent, last: Delegate { ..cy, user_id: "di" })
+  expect broken_rule("cy", before: with_open(), db => save(edit db, by_another))
+    == "the history says who saved, and is never rewritten"
+}
