@@ -5,7 +5,7 @@ import server/private_rows { Private }
 import ../share/drawing { is_difference }
 import ../share/loops { count_loops }
 import ../share/points { is_original_number }
-import ./state { Agreement, Invitation, Save, State, most_kolams_organized }
+import ./state { Agreement, Delegate, Invitation, Proposal, Save, State, most_kolams_organized }
 
 // ## People
 
@@ -155,6 +155,54 @@ fn is_one_line(db: State, kolam_id: Str) -> Bool {
 
 // ## Proposals
 
+pub fn answers_for_own_family(before: State, after: State, user_id: Str) -> Bool {
+  after.proposals.all_changes(before.proposals, (key, old_proposal, new_proposal) => {
+    proposal = new_proposal else return true
+    own = Delegate { user_id, family_id: before.family_of(key.0, user_id) else return false }
+    earlier =
+      old_proposal else return proposal.sender == own and proposal.agreed.all(it => it == own)
+
+    (proposal.sender, proposal.aim, proposal.parts) == (earlier.sender, earlier.aim, earlier.parts)
+      and proposal.agreed == earlier.agreed + [own]
+  })
+}
+
+// This doesn't ask endings.stet, or a mistake there would change the rule along with the code. A
+// removed family's proposals are left to the rules about references.
+pub fn leaves_no_spoiled_proposal(before: State, after: State, user_id: Str) -> Bool {
+  for_sections = after.sections.all_changes(before.sections, (key, _, holder) => {
+    open_in(after, key.0).all(proposal => {
+      proposal.parts.all(it => it.change.gap.number() != key.1 or holder?.family_id == it.family_id)
+    })
+  })
+
+  for_members = after.memberships.all_changes(before.memberships, (key, _, membership) => {
+    membership is not none
+      or key.1 == user_id
+      or open_in(after, key.0).all(proposal => not proposal.is_backed_by(key.1))
+  })
+
+  // Each change to a drawing has an entry.
+  for_drawings = after.saves.all_changes(before.saves, (key, _, _) => {
+    open_in(after, key.0).all(proposal => does_its_job(after, key.0, proposal))
+  })
+
+  for_sections and for_members and for_drawings
+}
+
+fn open_in(db: State, kolam_id: Str) -> List<Proposal> {
+  db.proposals.all().under(kolam_id).values()
+}
+
+// None of its gaps has been altered, and it would do what it was sent to.
+fn does_its_job(db: State, kolam_id: Str, proposal: Proposal) -> Bool {
+  kolam = db.kolams.get(kolam_id) else return false
+  saved = db.drawing(kolam_id, kolam.grid)
+  (from, to) = (count_loops(saved), count_loops(saved.after_all(proposal.changes())))
+  proposal.parts.all(it => saved.choice_at(it.change.gap) != it.change.choice)
+    and if proposal.aim is :fewer_loops { to < from } else { from == 1 and to == 1 }
+}
+
 // Each change to a drawing has one entry, so this goes by that. Any entry but a proposal's keeps to
 // its own family's section, so part of a proposal can't pass for an ordinary save.
 pub fn saves_whole_proposals(before: State, after: State, user_id: Str) -> Bool {
@@ -276,7 +324,15 @@ pub fn families_exist(before: State, after: State) -> Bool {
     link is none or after.families.has(key)
   })
 
-  for_members and for_sections and for_links
+  for_proposals = after.proposals.all_changes(before.proposals, (key, _, proposal) => {
+    proposal is not some(sent) or after.families.has((key.0, sent.sender.family_id))
+  })
+
+  for_endings = after.endings.all_changes(before.endings, (key, _, ending) => {
+    ending is none or after.families.has(key)
+  })
+
+  for_members and for_sections and for_links and for_proposals and for_endings
 }
 
 pub fn kolams_exist(before: State, after: State) -> Bool {
@@ -294,12 +350,14 @@ pub fn families_leave_nothing(before: State, after: State) -> Bool {
   after.families.all_changes(before.families, (key, _, family) => {
     family is not none
       or (not after.invitations.has(key)
+        and not after.endings.has(key)
+        and open_in(after, key.0).all(it => it.sender.family_id != key.1 and not it.needs(key.1))
         and after.memberships.all().under(key.0).values().all(it => it.family_id != key.1)
         and after.sections.all().under(key.0).values().all(it => it.family_id != key.1))
   })
 }
 
-// A kolam's members, sections and links go with its families.
+// A kolam's members, sections, links and proposals go with its families.
 pub fn kolams_leave_nothing(before: State, after: State) -> Bool {
   after.kolams.all_changes(before.kolams, (id, _, kolam) => {
     kolam is not none

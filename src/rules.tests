@@ -2,7 +2,7 @@
 import ../share/drawing { Change }
 import ../share/outcome { Outcome }
 import ../share/points { at }
-import ./state { Delegate, Part, Proposal, broken_rule, save_by, two_families }
+import ./state { Holder, LastProposal, Part, broken_rule, save_by, two_families }
 
 const bo = Delegate { user_id: "bo", family_id: "1" }
 const cy = Delegate { user_id: "cy", family_id: "2" }
@@ -102,4 +102,85 @@ test "a proposal's entry names its real sender, and who really agreed" {
   by_another = entry_for(sent, last: Delegate { ..cy, user_id: "di" })
   expect broken_rule("cy", before: with_open(), db => save(edit db, by_another))
     == "the history says who saved, and is never rewritten"
+}
+
+test "people send and agree only for their own family, and a proposal is never edited" {
+  rule = "people send and agree only for their own family, and a proposal is never edited"
+  expect broken_rule("bo", db => db.proposals.put(sent_key, sent)) is none
+  expect broken_rule(each("ann", "cy"), db => db.proposals.put(sent_key, sent)) == rule
+  for forged in [cy, Delegate { ..bo, family_id: "2" }] {
+    proposal = Proposal { ..sent, agreed: [bo, forged] }
+    expect broken_rule("bo", db => db.proposals.put(sent_key, proposal)) == rule
+    expect broken_rule("bo", before: with_open(), db => db.proposals.put(sent_key, proposal))
+      == rule
+  }
+
+  agreed = Proposal { ..sent, agreed: [bo, cy] }
+  expect broken_rule("cy", before: with_open(), db => db.proposals.put(sent_key, agreed)) is none
+  for edited in [
+    Proposal { ..agreed, parts: [bos_part] },
+    Proposal { ..agreed, aim: :one_line },
+    Proposal { ..agreed, sender: cy },
+    Proposal { ..agreed, agreed: [cy] },
+  ] {
+    expect broken_rule("cy", before: with_open(), db => db.proposals.put(sent_key, edited)) == rule
+  }
+}
+
+test "a proposal can't stay open once it's spoiled" {
+  rule = "a proposal lapses as soon as it's spoiled"
+  gap_key = (Text("k"), cys_part.change.gap.number())
+  expect broken_rule("ann", before: with_open(), db => db.sections.remove(gap_key)) == rule
+  expect broken_rule("ann", before: with_open(), db => {
+    db.sections.put(gap_key, Holder { family_id: "1", found: :turn })
+  }) == rule
+
+  var without_bo = with_open()
+  without_bo.memberships.remove(("k", "bo"))
+  expect not leaves_no_spoiled_proposal(with_open(), without_bo, "ann")
+  expect leaves_no_spoiled_proposal(with_open(), without_bo, "bo")
+
+  // Cy saves a cross, which only the first of these can outlast.
+  unharmed = Proposal { ..sent, parts: [bos_part] }
+  for proposal in [
+    unharmed,
+    sent,
+    Proposal { ..unharmed, aim: :one_line },
+    Proposal { ..sent, parts: [] },
+  ] {
+    refusal = broken_rule("cy", before: with_open(proposal), db => {
+      db.choices.put(gap_key, :cross)
+      db.saves.put(("k", "2"), save_by("cy", "cy"))
+    })
+
+    expect if proposal == unharmed { refusal is none } else { refusal == rule }
+  }
+}
+
+test "a proposal and its ending need their families" {
+  var bare = two_families()
+  bare.memberships.clear()
+  bare.sections.clear()
+  bare.invitations.clear()
+  var before = copy bare
+  family_id = match each("sent by", "needs", "ended") {
+    "sent by" => {
+      before.proposals.put(sent_key, Proposal { ..sent, parts: [cys_part] })
+      "1"
+    }
+    "needs" => {
+      before.proposals.put(sent_key, sent)
+      "2"
+    }
+    else => {
+      before.endings.put(("k", "1"), LastProposal { ending: :saved })
+      "1"
+    }
+  }
+
+  var after = copy before
+  after.families.remove(("k", family_id))
+  expect families_exist(bare, before) and not families_leave_nothing(before, after)
+  after.families.clear()
+  expect not families_exist(bare, after)
 }

@@ -288,6 +288,18 @@ pub State is saved_state.Stored {
     )
     proved require kept_whole
 
+    kept_answers = tx.keeps_rule(
+      "people send and agree only for their own family, and a proposal is never edited",
+      rules.answers_for_own_family(before, after, user_id),
+    )
+    proved require kept_answers
+
+    kept_fresh = tx.keeps_rule(
+      "a proposal lapses as soon as it's spoiled",
+      rules.leaves_no_spoiled_proposal(before, after, user_id),
+    )
+    proved require kept_fresh
+
     // These are only checked, since a proof doesn't know that each new id sorts after the others.
     tx.guard_rule("a new entry comes last", rules.records_in_order(before, after))
     tx.guard_rule("an old link never comes back", rules.links_only_move_on(before, after))
@@ -309,7 +321,7 @@ pub State is saved_state.Stored {
     proved require kept_deleting
 
     kept_families = checks.keeps_rule(
-      "a member's, a section's or a link's family exists",
+      "a member's, a section's, a link's or a proposal's family exists",
       rules.families_exist(before, after),
     )
     proved require kept_families
