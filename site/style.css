@@ -129,6 +129,31 @@ h2 { font-family: var(--font-heading); font-size: 1.35rem }
   .panel { padding-bottom: 5rem }
 }
 
+/* Proposals */
+.awaited {
+  position: sticky;
+  top: calc(var(--look-bars) + .25rem);
+  z-index: 4;
+  display: flex;
+  gap: .75rem;
+  align-items: center;
+  justify-content: space-between;
+  padding: .4rem .5rem .4rem 1rem;
+  border-radius: var(--radius);
+  background: var(--turmeric);
+  color: var(--floor);
+  font-weight: 600;
+}
+.awaited p { margin: 0 }
+.awaited, .proposals { overflow-wrap: anywhere }
+.proposals ul { display: grid; gap: .6rem; margin: 0; padding: 0; list-style: none; outline: none }
+.proposals ul:empty { display: none }
+.proposal { display: grid; gap: .6rem; margin: 0; padding: .85rem 1rem }
+.proposal > header { display: flex; gap: .5rem; align-items: center; justify-content: space-between; margin: 0 }
+.proposal .row { --gap: .4rem }
+.proposal .needs { --gap: .2rem 1rem }
+.proposal .status { white-space: normal }
+
 /* The families */
 .family-tiles { stroke: var(--floor); stroke-width: .6 }
 .family-tiles.copies { fill-opacity: .5 }
@@ -212,5 +237,5 @@ fieldset[name=code] { display: contents }
   .board .zoomable-picture { scale: none !important; translate: none !important; transition: none }
   .workspace .floor svg { max-height: 21cm }
   .lines path { stroke: #000; opacity: 1 !important }
-  .panel, .kolam-header nav, figcaption, button, .board svg[role=group] > :not(.lines) { display: none }
+  .panel, .awaited, .kolam-header nav, figcaption, button, .board svg[role=group] > :not(.lines) { display: none }
 }

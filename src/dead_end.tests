@@ -1,6 +1,7 @@
 // The kolam that the scenes about proposals begin with: four families at a dead end of 3 loops. Ann
 // organizes it, and is in no family. Each family's first member is named after it.
 import calls { CallError, Seen }
+import test_tabs { BrowserTab }
 import server/scenarios { TestClient }
 import ../share/drawing { Change }
 import ../share/loops { count_loops }
@@ -75,6 +76,10 @@ pub fn DeadEnd.remove_member(self, name: Str, family_name: Str) {
   family = @street.family(family_name)
   member = family.members.first_where(it => it.name == name) else panic("they're in it")
   @ann.send(Server.families.remove_member(@id, family.id, member.id))
+}
+
+pub fn DeadEnd.screen_of(self, person: TestClient) -> BrowserTab {
+  person.open_tab("/kolams/{@id}")
 }
 
 pub fn DeadEnd.loops(self) -> Int { count_loops(@street.drawing()) }

@@ -1,6 +1,7 @@
 import test_tabs { css }
 import server/scenarios { becomes_true, stored_rows }
 import ../share/points { at }
+import ./dead_end { detour, new_dead_end }
 import ./main { play }
 import ./street { new_street }
 
@@ -62,5 +63,21 @@ test "past 200 saves, the history has the latest, and replays back to just befor
     expect becomes_true(2s, () => tab.texts(css(".saves strong"))[0] == "cy for Rao")
     expect tab.count(css(".saves li")) == 200 and tab.count(css(".loop")) == 5
     expect stored_rows("saves").size == 203
+  })
+}
+
+test "a proposal is one entry that names everyone, and one step of the replay" {
+  play(() => {
+    kolam = new_dead_end()
+    id = kolam.propose(kolam.rao, detour)
+    for member in [kolam.iyer, kolam.das] { kolam.agree(member, id) }
+    tab = kolam.nair.open_tab("/kolams/{kolam.id}/history")
+    expect tab.count(css(".saves li")) == 4
+    expect tab.texts(css(".saves li:first-child :is(strong, .badge)"))
+      == ["rao for Rao", "3 → One line"]
+    expect tab.has_text(css(".saves li:first-child"), "2 changes")
+    expect tab.texts(css(".agreed")) == ["A proposal, agreed by iyer for Iyer, das for Das"]
+    tab.type("Replay the saves", "3")
+    expect tab.count(css(".loop")) == 3
   })
 }

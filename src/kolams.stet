@@ -15,7 +15,7 @@ import ./state { Kolam, State, most_kolams_organized }
 
 pub type Title = state.Title
 
-pub data ListedKolam { key id: Text, title: Text, grid: Grid, crossings: List<Point> }
+pub data ListedKolam { key id: Text, title: Text, grid: Grid, crossings: List<Point>, is_awaited: Bool }
 
 export query list(user: User, db: State) -> List<ListedKolam> {
   claim if succeeds {
@@ -31,6 +31,8 @@ export query list(user: User, db: State) -> List<ListedKolam> {
       title: kolam.title,
       grid: kolam.grid,
       crossings: db.drawing(id, kolam.grid).crossings(),
+      is_awaited: db.family_of(id, user.id) is some(mine)
+        and db.proposals_in(id).any(proposal => proposal.awaits(mine)),
     }
   })
 }

@@ -171,7 +171,7 @@ pub fn answers_for_own_family(before: State, after: State, user_id: Str) -> Bool
 // removed family's proposals are left to the rules about references.
 pub fn leaves_no_spoiled_proposal(before: State, after: State, user_id: Str) -> Bool {
   for_sections = after.sections.all_changes(before.sections, (key, _, holder) => {
-    open_in(after, key.0).all(proposal => {
+    after.proposals_in(key.0).all(proposal => {
       proposal.parts.all(it => it.change.gap.number() != key.1 or holder?.family_id == it.family_id)
     })
   })
@@ -179,19 +179,15 @@ pub fn leaves_no_spoiled_proposal(before: State, after: State, user_id: Str) -> 
   for_members = after.memberships.all_changes(before.memberships, (key, _, membership) => {
     membership is not none
       or key.1 == user_id
-      or open_in(after, key.0).all(proposal => not proposal.is_backed_by(key.1))
+      or after.proposals_in(key.0).all(proposal => not proposal.is_backed_by(key.1))
   })
 
   // Each change to a drawing has an entry.
   for_drawings = after.saves.all_changes(before.saves, (key, _, _) => {
-    open_in(after, key.0).all(proposal => does_its_job(after, key.0, proposal))
+    after.proposals_in(key.0).all(proposal => does_its_job(after, key.0, proposal))
   })
 
   for_sections and for_members and for_drawings
-}
-
-fn open_in(db: State, kolam_id: Str) -> List<Proposal> {
-  db.proposals.all().under(kolam_id).values()
 }
 
 // None of its gaps has been altered, and it would do what it was sent to.
@@ -351,7 +347,7 @@ pub fn families_leave_nothing(before: State, after: State) -> Bool {
     family is not none
       or (not after.invitations.has(key)
         and not after.endings.has(key)
-        and open_in(after, key.0).all(it => it.sender.family_id != key.1 and not it.needs(key.1))
+        and after.proposals_in(key.0).all(it => it.sender.family_id != key.1 and not it.needs(key.1))
         and after.memberships.all().under(key.0).values().all(it => it.family_id != key.1)
         and after.sections.all().under(key.0).values().all(it => it.family_id != key.1))
   })

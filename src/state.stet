@@ -359,3 +359,7 @@ pub fn State.family_name(self, kolam_id: Str, family_id: Str) -> Text {
 pub fn State.holder_of(self, kolam_id: Str, gap: Point) -> Text? {
   @sections.get((kolam_id, gap.number()))?.family_id
 }
+
+pub fn State.proposals_in(self, kolam_id: Str) -> List<Proposal> {
+  @proposals.all().under(kolam_id).values()
+}

@@ -15,6 +15,7 @@ import ./hint_list { HintList, HintMarkers }
 import ./kolam_layout { KolamLayout, my_family, whose }
 import ./loop_count { LoopCount }
 import ./picture { Lines }
+import ./proposal_list { AwaitedNotice, ProposalList }
 import ./save_bar { IdleBar, SaveBar }
 import ./wayfinding { gap_name }
 
@@ -57,6 +58,7 @@ view DrawScreen(id: Text) at "/kolams/{id}" in KolamLayout {
     (@picked_loop, @is_tracing) = (none, false)
   }
 
+  <AwaitedNotice kolam={@kolam}/>
   <div class="workspace">
     <figure class.finished={@is_finished}>
       <Board
@@ -91,6 +93,7 @@ view DrawScreen(id: Text) at "/kolams/{id}" in KolamLayout {
       } else if not @section.is_empty() {
         <IdleBar is_saving={@is_saving}/>
       }
+      <ProposalList id={id} kolam={@kolam}/>
       if @loops.size > 1 {
         if @shows_hints {
           <HintList

@@ -74,6 +74,10 @@ view SaveRow(save: ShownSave, is_shown: Bool, on.show) {
     <button class="plain" aria-pressed={is_shown} on.click={on.show()}>
       <span>
         <strong>"{save.person} for {save.family}"</strong>
+        if not save.agreed.is_empty() {
+          agreed = save.agreed.map(it => "{it.person} for {it.family}")
+          <small class="agreed">"A proposal, agreed by {agreed.join(", ")}"</small>
+        }
         <small>
           "{save.changes.size.with_noun("change", "changes")} · "
           <RelativeTime at={save.at} is_past={true}/>

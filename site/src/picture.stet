@@ -1,11 +1,16 @@
 // A kolam as it looks on the floor.
 import ../../share/drawing { Drawing }
 import ../../share/grid { Grid }
+import ../../share/outcome { Outcome }
 import ../../share/paths { DrawnLoop, dots_path, drawn_loops, view_box }
 import ../../share/points { dots }
 
 pub fn describe_count(loops: Int) -> Text {
   if loops == 1 { "One line" } else { "{loops} loops" }
+}
+
+pub fn describe_outcome(outcome: Outcome) -> Text {
+  "{describe_count(outcome.before)} → {describe_count(outcome.after)}"
 }
 
 // `children` are drawn under the line.

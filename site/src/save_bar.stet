@@ -2,7 +2,7 @@
 import ../../share/drawing { Change }
 import ../../share/outcome { Outcome, outcome_refusal }
 import ../../src/saving
-import ./picture { describe_count }
+import ./picture { describe_outcome }
 
 // A save that's on its way can't be called back, so Discard waits for it.
 pub view SaveBar(id: Text, changes: List<Change>, outcome: Outcome, is_saving: Bool, on.discard) {
@@ -11,9 +11,7 @@ pub view SaveBar(id: Text, changes: List<Change>, outcome: Outcome, is_saving: B
   <div class="save-bar">
     <p role="status">
       <strong>{changes.size.with_noun("unsaved change", "unsaved changes")}</strong>
-      <small>
-        {@refusal else "{describe_count(outcome.before)} → {describe_count(outcome.after)}"}
-      </small>
+      <small>{@refusal else describe_outcome(outcome)}</small>
     </p>
     <button class="ghost" disabled={is_saving} on.click={on.discard()}>"Discard"</button>
     <button
