@@ -32,7 +32,7 @@ h2 { font-family: var(--font-heading); font-size: 1.35rem }
 
 /* A kolam, with a panel beside it */
 .workspace { display: grid; grid-template-columns: minmax(0, 1fr); gap: 1.5rem 2.5rem; align-items: start }
-.workspace > figure { margin: 0; container-type: inline-size }
+.workspace > figure { margin: 0; scroll-margin-top: 4rem; container-type: inline-size }
 .workspace figcaption { margin-top: .75rem; text-align: center }
 .workspace .floor svg { --tallest: max(22rem, 100dvh - 16rem); max-height: var(--tallest) }
 @media (min-width: 56rem) {

@@ -1,4 +1,4 @@
-// Where a family tries out choices, and saves them.
+// Where a family tries out choices, and saves or proposes them.
 import router
 import widgets/toasts
 import ../../share/drawing { Change, Drawing }
@@ -13,8 +13,9 @@ import ./board { Board, with_copies }
 import ./finished { Finished, Trace }
 import ./hint_list { HintList, HintMarkers }
 import ./kolam_layout { KolamLayout, my_family, whose }
-import ./loop_count { LoopCount }
+import ./loop_count { LoopCount, Showing }
 import ./picture { Lines }
+import ./proposal_bar { ProposalBar }
 import ./proposal_list { AwaitedNotice, ProposalList }
 import ./save_bar { IdleBar, SaveBar }
 import ./wayfinding { gap_name }
@@ -25,13 +26,21 @@ view DrawScreen(id: Text) at "/kolams/{id}" in KolamLayout {
   live section = my_family(@kolam)?.section else []
   live saved = Drawing(@grid, @kolam.crossings)
 
+  // While it's a proposal, the draft may have any family's gaps.
+  var wants_to_propose = false
+  live is_proposing = @wants_to_propose and @kolam.my_family_id is not none
+  live pressable = if @is_proposing { @kolam.families.flat_map(it => it.section) } else { @section }
+
   // The draft is only this person's changes, and is laid over whatever has been saved meanwhile.
   var draft: List<Change> = []
-  live unsaved = @draft.filter(it => @section.has(it.gap) and @saved.choice_at(it.gap) != it.choice)
+  live unsaved = @draft.filter(it => (@is_proposing or @section.has(it.gap)) and @saved.choice_at(it.gap) != it.choice)
   live is_saving = not Server.saving.save.pending.is_empty()
   live drawing = @saved.after_all(@unsaved)
   live loops = drawn_loops(@drawing)
-  live is_finished = @loops.size == 1 and @unsaved.is_empty()
+  live outcome = Outcome { before: count_loops(@saved), after: @loops.size }
+  live is_finished = @loops.size == 1 and @unsaved.is_empty() and not @is_proposing
+  live showing: Showing =
+    if @is_proposing { :proposing } else if @unsaved.is_empty() { :saved } else { :unsaved }
   live hints = hints_for(@drawing, @section)
 
   var shows_hints = true
@@ -53,17 +62,36 @@ view DrawScreen(id: Text) at "/kolams/{id}" in KolamLayout {
   }
 
   fn try_change(change: Change) {
-    if not @section.has(change.gap) { return toasts.show(whose(@kolam, change.gap)) }
+    // A detour may have put in a gap that's nobody's, which can still be taken back.
+    if not @pressable.has(change.gap) and not @unsaved.any(it => it.gap == change.gap) {
+      return toasts.show(whose(@kolam, change.gap))
+    }
+
+    add_to_draft(change)
+  }
+
+  fn add_to_draft(change: Change) {
     @draft = @draft.filter(it => it.gap != change.gap) + [change]
     (@picked_loop, @is_tracing) = (none, false)
   }
 
+  fn propose(changes: List<Change>) {
+    @wants_to_propose = true
+    for change in changes { add_to_draft(change) }
+    Window.scroll_into_view("board")
+  }
+
+  fn forget_sent(sent: List<Change>) {
+    @draft.retain(change => not sent.has(change))
+    @wants_to_propose = false
+  }
+
   <AwaitedNotice kolam={@kolam}/>
   <div class="workspace">
-    <figure class.finished={@is_finished}>
+    <figure id="board" class.finished={@is_finished}>
       <Board
         grid={@grid}
-        enabled={@section}
+        enabled={@pressable}
         pressed={@drawing.crossings()}
         pointed={edit @pointed}
         on.press={try_change(@drawing.flip_at(value))}
@@ -77,23 +105,31 @@ view DrawScreen(id: Text) at "/kolams/{id}" in KolamLayout {
         }
         if @shows_hints { <HintMarkers hints={@hints}/> }
       </Board>
-      <figcaption class="muted">{caption(@kolam, @drawing, @pointed)}</figcaption>
+      <figcaption class="muted">{caption(@kolam, @drawing, @pointed, @showing)}</figcaption>
     </figure>
     <div class="panel">
-      <LoopCount loops={@loops} is_saved={@unsaved.is_empty()} picked={edit @picked_loop}/>
-      if not @unsaved.is_empty() {
-        outcome = Outcome { before: count_loops(@saved), after: @loops.size }
+      <LoopCount loops={@loops} showing={@showing} picked={edit @picked_loop}/>
+      if @is_proposing {
+        <ProposalBar
+          id={id}
+          kolam={@kolam}
+          changes={@unsaved}
+          outcome={@outcome}
+          on.cancel={@wants_to_propose = false}
+          on.sent={forget_sent(value)}
+        />
+      } else if not @unsaved.is_empty() {
         <SaveBar
           id={id}
           changes={@unsaved}
-          outcome={outcome}
+          outcome={@outcome}
           is_saving={@is_saving}
           on.discard={@draft = []}
         />
       } else if not @section.is_empty() {
         <IdleBar is_saving={@is_saving}/>
       }
-      <ProposalList id={id} kolam={@kolam}/>
+      <ProposalList id={id} kolam={@kolam} is_proposing={@is_proposing} on.start={propose([])}/>
       if @loops.size > 1 {
         if @shows_hints {
           <HintList
@@ -101,6 +137,7 @@ view DrawScreen(id: Text) at "/kolams/{id}" in KolamLayout {
             hints={@hints}
             pointed={edit @pointed}
             on.try={try_change(value)}
+            on.propose={propose(value)}
           />
         }
         <label>
@@ -113,10 +150,14 @@ view DrawScreen(id: Text) at "/kolams/{id}" in KolamLayout {
   </div>
 }
 
-fn caption(kolam: ShownKolam, drawing: Drawing, pointed: Point?) -> Text {
+fn caption(kolam: ShownKolam, drawing: Drawing, pointed: Point?, showing: Showing) -> Text {
   if pointed is some(gap) {
     verb = if drawing.choice_at(gap) is :cross { "crosses" } else { "turns away" }
     return "The line {verb} in {gap_name(kolam.grid, gap)}. {whose(kolam, gap)}"
+  }
+
+  if showing is :proposing {
+    return "Press gaps in any family's section. Only you see this until you send it."
   }
 
   family = my_family(kolam)

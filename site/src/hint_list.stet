@@ -15,7 +15,7 @@ pub view HintMarkers(hints: Hints) {
   }
 }
 
-pub view HintList(kolam: ShownKolam, hints: Hints, edit pointed: Point?, on.try: Change) {
+pub view HintList(kolam: ShownKolam, hints: Hints, edit pointed: Point?, on.try: Change, on.propose: List<Change>) {
   <section class="hints">
     if hints.is_detour {
       <h2>"Take a detour"</h2>
@@ -46,6 +46,10 @@ pub view HintList(kolam: ShownKolam, hints: Hints, edit pointed: Point?, on.try:
     </ol>
     if not hints.is_detour {
       <p class="muted joins-open">{joins_by_family(kolam, hints.open)}</p>
+    } else if kolam.my_family_id is not none {
+      <button on.click={on.propose(hints.listed.map(move => move.change))}>
+        "Propose this detour"
+      </button>
     }
   </section>
 }

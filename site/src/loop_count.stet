@@ -4,7 +4,14 @@ import ./picture { describe_count }
 
 const most_swatches = 30
 
-pub view LoopCount(loops: List<DrawnLoop>, is_saved: Bool, edit picked: Int?) {
+// Which drawing is on the board.
+pub table Showing | if_whole: Str {
+  saved | "You did it together! You can still reshape it, so long as it stays whole."
+  unsaved | "It's unbroken. Save it for everyone to see."
+  proposing | "It's unbroken. A proposal is saved once the families that it needs agree."
+}
+
+pub view LoopCount(loops: List<DrawnLoop>, showing: Showing, edit picked: Int?) {
   <section class="loop-count">
     <h2 aria-live="polite">{describe_count(loops.size)}</h2>
     if loops.size > 1 {
@@ -24,12 +31,8 @@ pub view LoopCount(loops: List<DrawnLoop>, is_saved: Bool, edit picked: Int?) {
           <span class="muted">"and {loops.size - most_swatches} more"</span>
         }
       </div>
-    } else if is_saved {
-      <p class="muted">
-        "You did it together! You can still reshape it, so long as it stays whole."
-      </p>
     } else {
-      <p class="muted">"It's unbroken. Save it for everyone to see."</p>
+      <p class="muted">{showing.if_whole}</p>
     }
   </section>
 }

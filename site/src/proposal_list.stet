@@ -7,10 +7,15 @@ import ../../src/proposals { ShownNeed, ShownProposal }
 import ./picture { describe_count, describe_outcome }
 import ./wayfinding { gap_name }
 
-pub view ProposalList(id: Text, kolam: ShownKolam) {
-  if kolam.proposals.is_empty() and kolam.my_last_ending is none { return }
+pub view ProposalList(id: Text, kolam: ShownKolam, is_proposing: Bool, on.start) {
+  if kolam.proposals.is_empty() and kolam.my_family_id is none { return }
   <section class="proposals">
-    <h2>"Proposals"</h2>
+    <div class="row">
+      <h2>"Proposals"</h2>
+      if kolam.my_family_id is not none {
+        <button class="end" disabled={is_proposing} on.click={on.start()}>"Start a proposal"</button>
+      }
+    </div>
     <ul tabindex="-1">
       for proposal in kolam.proposals {
         <ProposalCard id={id} kolam={kolam} proposal={proposal}/>

@@ -1,0 +1,46 @@
+// A proposal that hasn't been sent, and what it would do to the count.
+import ../../share/drawing { Change }
+import ../../share/outcome { Outcome }
+import ../../share/proposing { proposal_refusal }
+import ../../src/kolams { ShownKolam }
+import ../../src/proposals
+import ./kolam_layout { holder_of }
+import ./picture { describe_outcome }
+
+pub view ProposalBar(
+  id: Text,
+  kolam: ShownKolam,
+  changes: List<Change>,
+  outcome: Outcome,
+  on.cancel,
+  on.sent: List<Change>,
+) {
+  live is_sending = not Server.proposals.send.pending.is_empty()
+  live holders = changes.map(change => holder_of(kolam, change.gap)?.id)
+
+  fn send(sent: List<Change>) {
+    _ = await Server.proposals.send(id, sent)
+    await on.sent(sent)
+  }
+
+  family_id = kolam.my_family_id else return
+  has_one_open = kolam.proposals.any(it => it.family_id == family_id)
+  refusal = proposal_refusal(family_id, has_one_open, @holders, outcome)
+  others = kolam.families.filter(it => it.id != family_id and @holders.has(it.id))
+  <div class="save-bar">
+    <p role="status">
+      <strong>"Proposing {changes.size.with_noun("change", "changes")}"</strong>
+      <small>
+        if @is_sending {
+          "Sending…"
+        } else {
+          {refusal else "{describe_outcome(outcome)}, with {others.map(it => it.name).join(", ")}"}
+        }
+      </small>
+    </p>
+    <button class="ghost" disabled={@is_sending} on.click={on.cancel()}>"Cancel"</button>
+    <button class="primary" disabled={refusal is not none} on.click={await send(changes)}>
+      "Send"
+    </button>
+  </div>
+}
