@@ -43,7 +43,10 @@ pub fn proposal_refusal(
       and (any holder in holders { holder != family_id })
       and (outcome.after < outcome.before or (outcome.before == 1 and outcome.after == 1)))
 
-  if has_one_open { return "Your family already has an open proposal. End that one first." }
+  if has_one_open {
+    return "Your family already has an open proposal. End that one first."
+  }
+
   if holders.is_empty() { return "A proposal has to change a gap of another family's." }
   if holders.any(it => it is none) { return "One of these gaps is in nobody's section." }
   if holders.all(it => it == family_id) {
@@ -51,6 +54,9 @@ pub fn proposal_refusal(
   }
 
   if aim_of(outcome).is_met_by(outcome) { return none }
-  if outcome.before == 1 { return "The kolam is one line now, and these changes would break it." }
+  if outcome.before == 1 {
+    return "The kolam is one line now, and these changes would break it."
+  }
+
   "A proposal has to leave fewer than {outcome.before} loops, and this leaves {outcome.after}."
 }

@@ -9,6 +9,7 @@
   --floor: #3b1a16;
   --flour: #fff9eb;
   --turmeric: #ffc21a;
+  --peacock: #2fb5e8;
 }
 
 body { background: light-dark(#fdf9f2, var(--background)) }
@@ -32,7 +33,7 @@ h2 { font-family: var(--font-heading); font-size: 1.35rem }
 
 /* A kolam, with a panel beside it */
 .workspace { display: grid; grid-template-columns: minmax(0, 1fr); gap: 1.5rem 2.5rem; align-items: start }
-.workspace > figure { margin: 0; scroll-margin-top: 4rem; container-type: inline-size }
+.workspace > figure { margin: 0; scroll-margin-block: 7.5rem 4.5rem; container-type: inline-size }
 .workspace figcaption { margin-top: .75rem; text-align: center }
 .workspace .floor svg { --tallest: max(22rem, 100dvh - 16rem); max-height: var(--tallest) }
 @media (min-width: 56rem) {
@@ -110,7 +111,7 @@ h2 { font-family: var(--font-heading); font-size: 1.35rem }
   --growth: max(1, tan(atan2(13px / 5.2, var(--unit))));
 }
 .hint-marker circle { scale: var(--growth) }
-.hint-marker text { font-size: calc(5.2px * var(--growth)) }
+.hint-marker text { font-size: calc(5.2px * var(--growth)); dominant-baseline: auto; translate: 0 .35em }
 
 .save-bar {
   display: flex;
@@ -126,13 +127,13 @@ h2 { font-family: var(--font-heading); font-size: 1.35rem }
 @media (max-width: 56rem) {
   .save-bar.idle { display: none }
   .save-bar { position: fixed; inset: auto .75rem .75rem; z-index: 5; box-shadow: 0 4px 24px #0004 }
-  .panel { padding-bottom: 5rem }
+  .panel { padding-bottom: 7rem }
 }
 
 /* Proposals */
 .awaited {
   position: sticky;
-  top: calc(var(--look-bars) + .25rem);
+  top: 3.5rem;
   z-index: 4;
   display: flex;
   gap: .75rem;
@@ -145,7 +146,11 @@ h2 { font-family: var(--font-heading); font-size: 1.35rem }
   font-weight: 600;
 }
 .awaited p { margin: 0 }
+@media (min-width: 56rem) {
+  .awaited + .workspace > figure { top: 6.5rem }
+}
 .awaited, .proposals { overflow-wrap: anywhere }
+.proposals > .row { margin: 0 }
 .proposals ul { display: grid; gap: .6rem; margin: 0; padding: 0; list-style: none; outline: none }
 .proposals ul:empty { display: none }
 .proposal { display: grid; gap: .6rem; margin: 0; padding: .85rem 1rem }
@@ -153,6 +158,14 @@ h2 { font-family: var(--font-heading); font-size: 1.35rem }
 .proposal .row { --gap: .4rem }
 .proposal .needs { --gap: .2rem 1rem }
 .proposal .status { white-space: normal }
+.proposed { fill: var(--turmeric); fill-opacity: .3; stroke: var(--turmeric); stroke-width: .5; stroke-dasharray: 1.5 1.5 }
+.proposed.mine { fill: var(--peacock); fill-opacity: .45; stroke: var(--peacock); stroke-width: .9; stroke-dasharray: none }
+.preview-list h3 { margin: 0; padding-inline-start: .6rem; border-inline-start: 4px dashed var(--turmeric); font-size: 1rem; overflow-wrap: anywhere }
+.preview-list h3.mine { border-inline-start: 4px solid var(--peacock) }
+.preview-list ul { margin: 0 }
+.preview-bar { flex-wrap: wrap; justify-content: end }
+.preview-bar p { min-width: 7rem; overflow-wrap: anywhere }
+.preview-bar .row { --gap: .3rem }
 
 /* The families */
 .family-tiles { stroke: var(--floor); stroke-width: .6 }

@@ -71,10 +71,15 @@ pub fn ending_by(db: State, user: User, kolam_id: Str, proposal: Proposal) -> En
   seen = viewer(db, user, kolam_id)
   if seen.family_id is some(family_id) {
     if family_id == proposal.sender.family_id { return :called_off(user.id) }
-    if proposal.needs(family_id) { return :refused(user.id, db.family_name(kolam_id, family_id)) }
+    if proposal.needs(family_id) {
+      return :refused(user.id, db.family_name(kolam_id, family_id))
+    }
   }
 
-  if not seen.is_organizer { fail calls.forbidden("That proposal doesn't need your family.") }
+  if not seen.is_organizer {
+    fail calls.forbidden("That proposal doesn't need your family.")
+  }
+
   :called_off(user.id)
 }
 

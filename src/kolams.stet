@@ -15,7 +15,13 @@ import ./state { Kolam, State, most_kolams_organized }
 
 pub type Title = state.Title
 
-pub data ListedKolam { key id: Text, title: Text, grid: Grid, crossings: List<Point>, is_awaited: Bool }
+pub data ListedKolam {
+  key id: Text,
+  title: Text,
+  grid: Grid,
+  crossings: List<Point>,
+  is_awaited: Bool,
+}
 
 export query list(user: User, db: State) -> List<ListedKolam> {
   claim if succeeds {
@@ -69,7 +75,11 @@ export query show(user: User, db: State, id: Text) -> ShownKolam {
     proposals: proposals.all_shown(db, id, saved),
     is_organizer: viewer.is_organizer,
     my_family_id: viewer.family_id,
-    my_last_ending: if viewer.family_id is some(mine) { endings.last_shown(db, id, mine) } else { none },
+    my_last_ending: if viewer.family_id is some(mine) {
+      endings.last_shown(db, id, mine)
+    } else {
+      none
+    },
   }
 }
 

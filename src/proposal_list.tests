@@ -26,15 +26,21 @@ test "everyone sees a proposal, and only the awaited families are told that they
         == ["rao for Rao", "3 loops → One line", "Awaiting Iyer", "Awaiting Das"]
     }
 
-    expect tabs.map(tab => buttons(tab).join(", "))
-      == ["End it", "Say no, Agree", "End it", "", "Say no, Agree"]
+    expect tabs.map(tab => buttons(tab).join(", ")) == [
+      "Preview, End it",
+      "Preview, Say no, Agree",
+      "Preview, End it",
+      "Preview",
+      "Preview, Say no, Agree",
+    ]
     expect people.map(is_told_at_home) == [false, true, false, false, true]
     expect tabs.map(tab => tab.is_visible("Rao's proposal awaits your family."))
       == [false, true, false, false, true]
 
     tabs[1].click("Agree: Rao's proposal")
     expect tabs[1].texts(css(".proposal .status")) == ["iyer agreed for Iyer", "Awaiting Das"]
-    expect buttons(tabs[1]) == ["Say no"] and tabs[1].count(css(".awaited")) == 0
+    expect buttons(tabs[1]) == ["Preview", "Say no", "Agreed"]
+      and tabs[1].count(css(".awaited")) == 0
     expect people.map(is_told_at_home) == [false, false, false, false, true]
 
     kolam.agree(kolam.das, id)

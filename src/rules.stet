@@ -347,7 +347,8 @@ pub fn families_leave_nothing(before: State, after: State) -> Bool {
     family is not none
       or (not after.invitations.has(key)
         and not after.endings.has(key)
-        and after.proposals_in(key.0).all(it => it.sender.family_id != key.1 and not it.needs(key.1))
+        and after.proposals_in(key.0)
+          .all(it => it.sender.family_id != key.1 and not it.needs(key.1))
         and after.memberships.all().under(key.0).values().all(it => it.family_id != key.1)
         and after.sections.all().under(key.0).values().all(it => it.family_id != key.1))
   })

@@ -15,6 +15,7 @@ import ./hint_list { HintList, HintMarkers }
 import ./kolam_layout { KolamLayout, my_family, whose }
 import ./loop_count { LoopCount, Showing }
 import ./picture { Lines }
+import ./preview { PreviewBar, PreviewList, PreviewTiles }
 import ./proposal_bar { ProposalBar }
 import ./proposal_list { AwaitedNotice, ProposalList }
 import ./save_bar { IdleBar, SaveBar }
@@ -29,19 +30,29 @@ view DrawScreen(id: Text) at "/kolams/{id}" in KolamLayout {
   // While it's a proposal, the draft may have any family's gaps.
   var wants_to_propose = false
   live is_proposing = @wants_to_propose and @kolam.my_family_id is not none
-  live pressable = if @is_proposing { @kolam.families.flat_map(it => it.section) } else { @section }
+
+  // A preview is drawn in place of the draft, until it's closed or its proposal ends.
+  var previewed_id: Text? = none
+  live previewed = @kolam.proposals.first_where(it => @previewed_id == it.id)
 
   // The draft is only this person's changes, and is laid over whatever has been saved meanwhile.
   var draft: List<Change> = []
-  live unsaved = @draft.filter(it => (@is_proposing or @section.has(it.gap)) and @saved.choice_at(it.gap) != it.choice)
+  live unsaved = @draft.filter(it => {
+    (@is_proposing or @section.has(it.gap)) and @saved.choice_at(it.gap) != it.choice
+  })
+
   live is_saving = not Server.saving.save.pending.is_empty()
-  live drawing = @saved.after_all(@unsaved)
+  live drawing = @saved.after_all(@previewed?.changes else @unsaved)
   live loops = drawn_loops(@drawing)
   live outcome = Outcome { before: count_loops(@saved), after: @loops.size }
-  live is_finished = @loops.size == 1 and @unsaved.is_empty() and not @is_proposing
-  live showing: Showing =
-    if @is_proposing { :proposing } else if @unsaved.is_empty() { :saved } else { :unsaved }
+  live showing = showing_for(@previewed is not none, @is_proposing, @unsaved.is_empty())
+  live is_finished = @loops.size == 1 and @showing is :saved
   live hints = hints_for(@drawing, @section)
+  live pressable: List<Point> = match @showing {
+    :saved | :unsaved => @section
+    :proposing => @kolam.families.flat_map(family => family.section)
+    :previewing => []
+  }
 
   var shows_hints = true
   var is_tracing = false
@@ -62,6 +73,8 @@ view DrawScreen(id: Text) at "/kolams/{id}" in KolamLayout {
   }
 
   fn try_change(change: Change) {
+    if @showing is :previewing { return toasts.show("Close the preview to draw.") }
+
     // A detour may have put in a gap that's nobody's, which can still be taken back.
     if not @pressable.has(change.gap) and not @unsaved.any(it => it.gap == change.gap) {
       return toasts.show(whose(@kolam, change.gap))
@@ -76,7 +89,7 @@ view DrawScreen(id: Text) at "/kolams/{id}" in KolamLayout {
   }
 
   fn propose(changes: List<Change>) {
-    @wants_to_propose = true
+    (@wants_to_propose, @previewed_id) = (true, none)
     for change in changes { add_to_draft(change) }
     Window.scroll_into_view("board")
   }
@@ -86,7 +99,12 @@ view DrawScreen(id: Text) at "/kolams/{id}" in KolamLayout {
     @wants_to_propose = false
   }
 
-  <AwaitedNotice kolam={@kolam}/>
+  fn preview(proposal_id: Text) {
+    (@previewed_id, @picked_loop, @is_tracing) = (proposal_id, none, false)
+    Window.scroll_into_view("board")
+  }
+
+  <AwaitedNotice kolam={@kolam} previewed_id={@previewed_id} on.preview={preview(value)}/>
   <div class="workspace">
     <figure id="board" class.finished={@is_finished}>
       <Board
@@ -98,18 +116,30 @@ view DrawScreen(id: Text) at "/kolams/{id}" in KolamLayout {
       >
         <path class="my-copies" d={tiles_path(with_copies(@grid, @section))}/>
         <path class="my-section" d={tiles_path(@section)}/>
-        <path class="unsaved" d={tiles_path(with_copies(@grid, @unsaved.map(it => it.gap)))}/>
+        if @previewed is some(proposal) {
+          <PreviewTiles kolam={@kolam} proposal={proposal}/>
+        } else {
+          <path class="unsaved" d={tiles_path(with_copies(@grid, @unsaved.map(it => it.gap)))}/>
+        }
         <Lines grid={@grid} loops={@loops} picked={@picked_loop}/>
         if @is_tracing and @loops.size == 1 {
           <Trace line={@loops[0]} on.end={@is_tracing = false}/>
         }
-        if @shows_hints { <HintMarkers hints={@hints}/> }
+        if @shows_hints and @previewed is none { <HintMarkers hints={@hints}/> }
       </Board>
       <figcaption class="muted">{caption(@kolam, @drawing, @pointed, @showing)}</figcaption>
     </figure>
     <div class="panel">
       <LoopCount loops={@loops} showing={@showing} picked={edit @picked_loop}/>
-      if @is_proposing {
+      if @previewed is some(proposal) {
+        <PreviewBar
+          key={proposal.id}
+          id={id}
+          kolam={@kolam}
+          proposal={proposal}
+          on.close={@previewed_id = none}
+        />
+      } else if @is_proposing {
         <ProposalBar
           id={id}
           kolam={@kolam}
@@ -129,8 +159,16 @@ view DrawScreen(id: Text) at "/kolams/{id}" in KolamLayout {
       } else if not @section.is_empty() {
         <IdleBar is_saving={@is_saving}/>
       }
-      <ProposalList id={id} kolam={@kolam} is_proposing={@is_proposing} on.start={propose([])}/>
-      if @loops.size > 1 {
+      <ProposalList
+        id={id}
+        kolam={@kolam}
+        is_proposing={@is_proposing}
+        on.start={propose([])}
+        on.preview={preview(value)}
+      />
+      if @previewed is some(proposal) {
+        <PreviewList kolam={@kolam} proposal={proposal}/>
+      } else if @loops.size > 1 {
         if @shows_hints {
           <HintList
             kolam={@kolam}
@@ -150,10 +188,22 @@ view DrawScreen(id: Text) at "/kolams/{id}" in KolamLayout {
   </div>
 }
 
+table showing_for(is_previewing: Bool, is_proposing: Bool, is_all_saved: Bool) -> Showing {
+  true | _    | _    => :previewing
+  _    | true | _    => :proposing
+  _    | _    | true => :saved
+  _    | _    | _    => :unsaved
+}
+
 fn caption(kolam: ShownKolam, drawing: Drawing, pointed: Point?, showing: Showing) -> Text {
   if pointed is some(gap) {
     verb = if drawing.choice_at(gap) is :cross { "crosses" } else { "turns away" }
     return "The line {verb} in {gap_name(kolam.grid, gap)}. {whose(kolam, gap)}"
+  }
+
+  if showing is :previewing {
+    if kolam.my_family_id is none { return "This is a preview. The marked gaps would change." }
+    return "This is a preview. The marked gaps would change, and your family's are blue."
   }
 
   if showing is :proposing {

@@ -15,7 +15,13 @@ pub view HintMarkers(hints: Hints) {
   }
 }
 
-pub view HintList(kolam: ShownKolam, hints: Hints, edit pointed: Point?, on.try: Change, on.propose: List<Change>) {
+pub view HintList(
+  kolam: ShownKolam,
+  hints: Hints,
+  edit pointed: Point?,
+  on.try: Change,
+  on.propose: List<Change>,
+) {
   <section class="hints">
     if hints.is_detour {
       <h2>"Take a detour"</h2>

@@ -37,7 +37,9 @@ view KolamCard(kolam: kolams.ListedKolam) {
         <h2>{kolam.title}</h2>
         <span class="badge" class.success={@loops == 1}>{describe_count(@loops)}</span>
         <p class="muted">{kolam.grid.summary()}</p>
-        if kolam.is_awaited { <p class="status warning">"A proposal awaits your family"</p> }
+        if kolam.is_awaited {
+          <p class="status warning">"A proposal awaits your family"</p>
+        }
       </div>
     </a>
   </li>

@@ -6,9 +6,10 @@ const most_swatches = 30
 
 // Which drawing is on the board.
 pub table Showing | if_whole: Str {
-  saved | "You did it together! You can still reshape it, so long as it stays whole."
-  unsaved | "It's unbroken. Save it for everyone to see."
-  proposing | "It's unbroken. A proposal is saved once the families that it needs agree."
+  saved           | "You did it together! You can still reshape it, so long as it stays whole."
+  unsaved         | "It's unbroken. Save it for everyone to see."
+  proposing       | "It's unbroken. A proposal is saved once the families that it needs agree."
+  previewing      | "It would be unbroken, once the families that it needs agree."
 }
 
 pub view LoopCount(loops: List<DrawnLoop>, showing: Showing, edit picked: Int?) {

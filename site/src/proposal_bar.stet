@@ -27,6 +27,7 @@ pub view ProposalBar(
   has_one_open = kolam.proposals.any(it => it.family_id == family_id)
   refusal = proposal_refusal(family_id, has_one_open, @holders, outcome)
   others = kolam.families.filter(it => it.id != family_id and @holders.has(it.id))
+
   <div class="save-bar">
     <p role="status">
       <strong>"Proposing {changes.size.with_noun("change", "changes")}"</strong>

@@ -7,18 +7,25 @@ import ../../src/proposals { ShownNeed, ShownProposal }
 import ./picture { describe_count, describe_outcome }
 import ./wayfinding { gap_name }
 
-pub view ProposalList(id: Text, kolam: ShownKolam, is_proposing: Bool, on.start) {
+pub view ProposalList(id: Text, kolam: ShownKolam, is_proposing: Bool, on.start, on.preview: Text) {
   if kolam.proposals.is_empty() and kolam.my_family_id is none { return }
   <section class="proposals">
     <div class="row">
       <h2>"Proposals"</h2>
       if kolam.my_family_id is not none {
-        <button class="end" disabled={is_proposing} on.click={on.start()}>"Start a proposal"</button>
+        <button class="end" disabled={is_proposing} on.click={on.start()}>
+          "Start a proposal"
+        </button>
       }
     </div>
     <ul tabindex="-1">
       for proposal in kolam.proposals {
-        <ProposalCard id={id} kolam={kolam} proposal={proposal}/>
+        <ProposalCard
+          id={id}
+          kolam={kolam}
+          proposal={proposal}
+          on.preview={on.preview(proposal.id)}
+        />
       }
     </ul>
     if kolam.my_last_ending is some(ending) {
@@ -27,7 +34,7 @@ pub view ProposalList(id: Text, kolam: ShownKolam, is_proposing: Bool, on.start)
   </section>
 }
 
-view ProposalCard(id: Text, kolam: ShownKolam, proposal: ShownProposal) {
+view ProposalCard(id: Text, kolam: ShownKolam, proposal: ShownProposal, on.preview) {
   <li class="card proposal">
     <header>
       <strong>"{proposal.person} for {proposal.family}"</strong>
@@ -42,12 +49,17 @@ view ProposalCard(id: Text, kolam: ShownKolam, proposal: ShownProposal) {
         }
       }
     </div>
-    <div class="row"><Answers id={id} kolam={kolam} proposal={proposal}/></div>
+    <div class="row">
+      <button aria-label="Preview: {proposal.family}'s proposal" on.click={on.preview()}>
+        "Preview"
+      </button>
+      <Answers id={id} kolam={kolam} proposal={proposal}/>
+    </div>
   </li>
 }
 
 // The buttons for whatever this person may do about a proposal.
-view Answers(id: Text, kolam: ShownKolam, proposal: ShownProposal) {
+pub view Answers(id: Text, kolam: ShownKolam, proposal: ShownProposal) {
   live is_ours = kolam.my_family_id == proposal.family_id
   live is_needed = my_need(kolam, proposal) is not none
 
@@ -68,13 +80,19 @@ view Answers(id: Text, kolam: ShownKolam, proposal: ShownProposal) {
     >
       "Agree"
     </button>
+  } else if @is_needed {
+    // This holds its place, or a second tap on Agree could land on "Say no".
+    <button disabled>"Agreed"</button>
   }
 }
 
-pub view AwaitedNotice(kolam: ShownKolam) {
+// Its button previews the oldest of them. The preview's own bar then asks for the answer.
+pub view AwaitedNotice(kolam: ShownKolam, previewed_id: Text?, on.preview: Text) {
   live awaiting = kolam.proposals.filter(proposal => awaits_me(kolam, proposal))
 
   first = @awaiting.first() else return
+
+  if @awaiting.any(proposal => previewed_id == proposal.id) { return }
   <div class="awaited" role="status">
     <p>
       if @awaiting.size == 1 {
@@ -83,10 +101,11 @@ pub view AwaitedNotice(kolam: ShownKolam) {
         "{@awaiting.size} proposals await your family."
       }
     </p>
+    <button class="primary small" on.click={on.preview(first.id)}>"Preview"</button>
   </div>
 }
 
-fn my_need(kolam: ShownKolam, proposal: ShownProposal) -> ShownNeed? {
+pub fn my_need(kolam: ShownKolam, proposal: ShownProposal) -> ShownNeed? {
   proposal.needs.first_where(need => kolam.my_family_id == need.family_id)
 }
 
