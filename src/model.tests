@@ -5,18 +5,22 @@ import ../share/drawing { Change, Drawing }
 import ../share/loops { count_by_algebra }
 import ../share/outcome { Outcome }
 import ../share/points { Point, at }
+import ./account { joined }
 import ./families
 import ./invitations
+import ./kolams
 import ./main { play }
+import ./proposals { ShownProposal }
 import ./saving
 import ./sections
 import ./street { Street, new_street, small_grid }
 
-type Person = bo | cy
+type Person = bo | cy | di
 
 table Side | family: Str {
   iyer     | "Iyer"
   rao      | "Rao"
+  nair     | "Nair"
 }
 
 const gaps: List<Point> = [
@@ -33,11 +37,19 @@ fn Gaps.list(self) -> List<Gap> {
   }
 }
 
+// How many proposals have been sent since the one that's meant.
+type Age = Int where 0 <= it <= 2
+
 // A person's screen shows the kolam as it was when they last looked.
 type Step =
   | look(Person)
   | flip(Person, Gaps)
   | flip_own(Person, Gaps)
+  | propose(Person, Gaps)
+  | propose_well(Person, pick: u8)
+  | agree(Person, age: Age)
+  | agree_if_awaited(Person)
+  | end(Person?, age: Age)
   | leave(Person)
   | join(Person, Side, has_first_link: Bool)
   | remove(Person)
@@ -47,16 +59,32 @@ type Step =
 
 type Steps = List<Step> where it.size <= 24
 
-const even_holders: List<Side?> = [:iyer, :iyer, :iyer, :rao, :rao, :rao, :rao]
+const even_holders: List<Side?> = [:iyer, :iyer, :rao, :rao, :nair, :nair, :nair]
+
+// `holders` has each change's family, and `ending` is none while it's open.
+data Sent {
+  id: Text,
+  sender: (Person, Side),
+  changes: List<Change>,
+  holders: List<Side?>,
+  is_reshaping: Bool,
+  agreed: List<(Person, Side)>,
+  ending: Text? = none,
+}
+
+fn Sent.awaits(self, side: Side) -> Bool {
+  @ending is none and @holders.has(side) and not @agreed.any(it => it.1 == side)
+}
 
 // The kolam starts as rings, so each crossing is some family's work.
 data Model {
   crossings: List<Point> = [],
-  screens: List<List<Point>> = [[], []],
-  sides: List<Side?> = [:iyer, :rao],
+  screens: List<List<Point>> = [[], [], []],
+  sides: List<Side?> = [:iyer, :rao, :nair],
   holders: List<Side?> = even_holders,
   crossed_by: Map<Point, Side?> = Map(),
-  has_new_link: List<Bool> = [false, false],
+  has_new_link: List<Bool> = [false, false, false],
+  sent: List<Sent> = [],
   story: List<Text> = [],
 }
 
@@ -69,16 +97,17 @@ fn with_changes(crossings: [Point], changes: [Change]) -> List<Point> {
   )
 }
 
-fn Model.flip(edit self, street: Street, person: Person, picked: [Gap]) {
-  screen = copy @screens[Int(person)]
-  changes = picked.map(i => Change {
-    gap: gaps[i],
-    choice: if screen.has(gaps[i]) { :turn } else { :cross },
-  })
+fn flips(screen: [Point], picked: [Point]) -> List<Change> {
+  picked.map(gap => Change { gap, choice: if screen.has(gap) { :turn } else { :cross } })
+}
 
+fn Model.holder_of(self, gap: Point) -> Side? { @holders[gaps.find(gap) else panic("it's a gap")] }
+
+fn Model.flip(edit self, scene: Scene, person: Person, picked: [Gap]) {
+  screen = copy @screens[Int(person)]
+  changes = flips(screen, picked.map(i => gaps[i]))
   shown = Outcome { before: count_of(screen), after: count_of(with_changes(screen, changes)) }
-  is_saved =
-    accepts(() => street.client(person).send(Server.saving.save(street.id, changes, shown)))
+  is_saved = accepts(() => scene.client(person).send(Server.saving.save(scene.id, changes, shown)))
 
   side = @sides[Int(person)]
   wanted = with_changes(@crossings, changes)
@@ -101,42 +130,137 @@ fn Model.flip(edit self, street: Street, person: Person, picked: [Gap]) {
   }
 }
 
-fn Model.play(edit self, street: Street, first_codes: [Text], step: Step) {
+// What a proposal of these changes would be, or none if it has to be refused.
+fn Model.as_sent(self, person: Person, asked: [Change]) -> Sent? {
+  side = try @sides[Int(person)]
+  wanted = with_changes(@crossings, asked)
+  changes = flips(@crossings, gaps.filter(gap => wanted.has(gap) != @crossings.has(gap)))
+  holders = changes.map(change => @holder_of(change.gap))
+  (from, to) = (count_of(@crossings), count_of(wanted))
+  if @sent.any(it => it.sender.1 == side and it.ending is none) { return none }
+  if holders.has(none) or holders.all(it => it == side) { return none }
+  if if from == 1 { to > 1 } else { to >= from } { return none }
+  agreed: List<(Person, Side)> = if holders.has(side) { [(person, side)] } else { [] }
+  Sent { id: "", sender: (person, side), changes, holders, is_reshaping: from == 1, agreed }
+}
+
+fn Model.propose(edit self, scene: Scene, person: Person, changes: [Change]) {
+  var id: Text = ""
+  is_sent = accepts(() => {
+    id = scene.client(person).send(Server.proposals.send(scene.id, changes))
+  })
+
+  expected = @as_sent(person, changes)
+  expect is_sent == (expected is not none)
+  if expected is some(sent) { @sent.push(Sent { ..sent, id }) }
+}
+
+fn Model.agree(edit self, scene: Scene, person: Person, index: Int) {
+  var sent = copy @sent[index]
+  is_taken = accepts(() => scene.client(person).send(Server.proposals.agree(scene.id, sent.id)))
+  expect is_taken == (sent.ending is none and sent.holders.has(@sides[Int(person)]))
+  side = @sides[Int(person)] else return
+  if not sent.awaits(side) { return }
+  sent.agreed.push((person, side))
+  if not Side.all.any(it => sent.awaits(it)) {
+    for i, change in sent.changes {
+      // Nobody's work is undone without their say.
+      expect change.choice is :cross or sent.agreed.any(it => @crossed_by[change.gap] == it.1)
+      @crossed_by[change.gap] = sent.holders[i]
+    }
+
+    wanted = with_changes(@crossings, sent.changes)
+    (from, to) = (count_of(@crossings), count_of(wanted))
+    expect to < from or to == 1
+    names = sent.agreed.map(it => " {named(it)}").join("")
+    @story.insert(0, "{named(sent.sender)} {sent.changes.size} {from} {to}{names}")
+    (@crossings, sent.ending) = (wanted, "saved")
+  }
+
+  @sent[index] = sent
+}
+
+fn named(member: (Person, Side)) -> Text { "{member.0.name} {member.1.family}" }
+
+// With no person, it's the organizer who ends it.
+fn Model.end(edit self, scene: Scene, person: Person?, index: Int) {
+  sent = copy @sent[index]
+  client = if person is some(member) { scene.client(member) } else { scene.street.ann }
+  is_ended = accepts(() => client.send(Server.proposals.end(scene.id, sent.id)))
+  side = if person is some(member) { @sides[Int(member)] } else { none }
+  may_end = person is none or side == sent.sender.1 or sent.holders.has(side)
+  expect is_ended == (sent.ending is none and may_end)
+  if is_ended { @sent[index].ending = Text(person?.name else "ann") }
+}
+
+fn Model.lapse(edit self, removed: Person?) {
+  for i, sent in copy @sent {
+    (from, to) = (count_of(@crossings), count_of(with_changes(@crossings, sent.changes)))
+    stands = sent.changes == flips(@crossings, sent.changes.map(it => it.gap))
+      and sent.holders == sent.changes.map(it => @holder_of(it.gap))
+      and (if sent.is_reshaping { to == 1 } else { to < from })
+      and (sent.agreed + [sent.sender]).all(it => removed != it.0)
+    if sent.ending is none and not stands { @sent[i].ending = "lapsed" }
+  }
+}
+
+fn Model.play(edit self, scene: Scene, first_codes: [Text], step: Step) {
   match step {
     :look(person) => @screens[Int(person)] = copy @crossings
-    :flip(person, picked) => @flip(street, person, picked.list())
+    :flip(person, picked) => @flip(scene, person, picked.list())
     :flip_own(person, picked) => {
       own = gaps.filter_map(gap => gaps.find(gap)).filter(i => @holders[i] == @sides[Int(person)])
       if not own.is_empty() {
-        @flip(street, person, picked.list().map(i => Gap(own[i % own.size])))
+        @flip(scene, person, picked.list().map(i => Gap(own[i % own.size])))
       }
     }
+    :propose(person, picked) => {
+      changes = flips(@screens[Int(person)], picked.list().map(i => gaps[i]))
+      @propose(scene, person, changes)
+    }
+    :propose_well(person, pick) => {
+      pairs = gaps.flat_map(first => gaps.map(second => flips(@crossings, [first, second])))
+      good = pairs.filter(changes => @as_sent(person, changes) is not none)
+      if not good.is_empty() { @propose(scene, person, good[Int(pick) * 5 % good.size]) }
+    }
+    :agree(person, age) => if age < @sent.size { @agree(scene, person, @sent.size - 1 - age) }
+    :agree_if_awaited(person) => if @sides[Int(person)] is some(side)
+        and @sent.find_where(it => it.awaits(side)) is some(index) {
+      @agree(scene, person, index)
+    }
+    :end(person, age) => if age < @sent.size { @end(scene, person, @sent.size - 1 - age) }
     :leave(person) => {
-      has_left = accepts(() => street.client(person).send(Server.invitations.leave(street.id)))
+      has_left = accepts(() => scene.client(person).send(Server.invitations.leave(scene.id)))
       expect has_left == (@sides[Int(person)].take() is not none)
     }
     :join(person, side, has_first_link) => {
-      code = if has_first_link { copy first_codes[Int(side)] } else { street.code_of(side.family) }
-      has_joined = accepts(() => street.client(person).send(Server.invitations.accept(code)))
+      code = if has_first_link {
+        copy first_codes[Int(side)]
+      } else {
+        scene.street.code_of(side.family)
+      }
+
+      has_joined = accepts(() => scene.client(person).send(Server.invitations.accept(code)))
       is_current = not has_first_link or not @has_new_link[Int(side)]
       expect has_joined == (is_current and (@sides[Int(person)] else side) == side)
       if has_joined { @sides[Int(person)] = side }
     }
     :remove(person) => if @sides[Int(person)].take() is some(side) {
-      family = street.family(side.family)
+      family = scene.street.family(side.family)
       member = family.members.first_where(it => it.name == person.name) else panic("they're in it")
-      street.ann.send(Server.families.remove_member(street.id, family.id, member.id))
+      scene.street.ann.send(Server.families.remove_member(scene.id, family.id, member.id))
       @has_new_link[Int(side)] = true
+      @lapse(person)
     }
     :assign(i, side) => {
-      family_id = side.map(it => street.family(it.family).id)
+      family_id = side.map(it => scene.street.family(it.family).id)
       is_given =
-        accepts(() => street.ann.send(Server.sections.assign(street.id, gaps[i], family_id)))
+        accepts(() => scene.street.ann.send(Server.sections.assign(scene.id, gaps[i], family_id)))
       expect is_given == (@holders[i] == side or not @crossings.has(gaps[i]))
       if is_given { @holders[i] = side }
     }
     :share_out => {
-      street.ann.send(Server.sections.share_out(street.id))
+      scene.street.ann.send(Server.sections.share_out(scene.id))
       for i, gap in gaps {
         if not @crossings.has(gap) { @holders[i] = even_holders[i] }
       }
@@ -146,10 +270,12 @@ fn Model.play(edit self, street: Street, first_codes: [Text], step: Step) {
       start([])
     }
   }
+
+  @lapse(none)
 }
 
-fn Model.compare(self, street: Street) {
-  kolam = street.shown()
+fn Model.compare(self, scene: Scene) {
+  kolam = scene.street.shown()
   expect kolam.crossings == @crossings
   for side in Side.all {
     family = kolam.families[Int(side)]
@@ -159,18 +285,59 @@ fn Model.compare(self, street: Street) {
   }
 
   for person in Person.all {
-    may_look = accepts(() => _ = street.client(person).send(Server.saving.history(street.id)))
+    may_look = accepts(() => _ = scene.client(person).send(Server.saving.history(scene.id)))
     expect may_look == (@sides[Int(person)] is not none)
   }
 
-  saves = street.ann.send(Server.saving.history(street.id))
-  expect saves.map(
-    it => "{it.person} {it.family} {it.changes.size} {it.outcome.before} {it.outcome.after}"
-  ) == @story
+  saves = scene.street.ann.send(Server.saving.history(scene.id))
+  expect saves.map(it => {
+    names = it.agreed.map(by => " {by.person} {by.family}").join("")
+    Text("{it.person} {it.family} {it.changes.size} {it.outcome.before} {it.outcome.after}{names}")
+  }) == @story
+
+  @compare_proposals(scene, kolam.proposals)
 }
 
-fn Street.client(self, person: Person) -> scenarios.TestClient {
-  if person is :bo { @bo } else { @cy }
+fn Model.compare_proposals(self, scene: Scene, shown: [ShownProposal]) {
+  open = @sent.filter(it => it.ending is none)
+  expect shown.map(it => (it.id, it.changes)) == open.map(it => (it.id, it.changes))
+  for i, sent in open {
+    expect shown[i].outcome.after == count_of(with_changes(@crossings, sent.changes))
+    expect shown[i].needs.filter(it => it.agreed_by is none).map(it => it.family)
+      == Side.all.filter(side => sent.awaits(side)).map(side => Text(side.family))
+  }
+
+  for person in Person.all {
+    side = @sides[Int(person)] else continue
+    member = scene.client(person)
+    expect member.send(Server.kolams.list())[0].is_awaited == open.any(it => it.awaits(side))
+    ending = member.send(Server.kolams.show(scene.id)).my_last_ending.map(it => match it {
+      :saved => Text("saved")
+      :lapsed(_) => Text("lapsed")
+      :refused(name, _) | :called_off(name) => copy name
+    })
+
+    expect ending == @sent.last_where(it => it.sender.1 == side)?.ending
+  }
+}
+
+// The usual street, with Di as a third family.
+data Scene { id: Text, street: Street, di: scenarios.TestClient }
+
+fn new_scene() -> Scene {
+  (street, di) = (new_street(), joined("di"))
+  street.ann.send(Server.families.add(street.id, "Nair"))
+  street.ann.send(Server.sections.share_out(street.id))
+  di.send(Server.invitations.accept(street.code_of("Nair")))
+  Scene { id: street.id, street, di }
+}
+
+fn Scene.client(self, person: Person) -> scenarios.TestClient {
+  match person {
+    :bo => @street.bo
+    :cy => @street.cy
+    :di => @di
+  }
 }
 
 // A broken rule isn't a refusal, since the server should have seen it coming.
@@ -183,15 +350,37 @@ fn accepts(call: fn() fails calls.CallError) -> Bool {
   true
 }
 
-test "the server agrees with a plain model" (steps: Steps) with scenarios {
-  set_time_limit(5m)
+fn play_on_both(steps: [Step]) {
   play(() => {
-    street = new_street()
-    first_codes = Side.all.map(side => street.code_of(side.family))
+    scene = new_scene()
+    first_codes = Side.all.map(side => scene.street.code_of(side.family))
     var model = Model {}
     for step in steps {
-      model.play(street, first_codes, step)
-      model.compare(street)
+      model.play(scene, first_codes, step)
+      model.compare(scene)
     }
+
   })
+}
+
+test "the server agrees with a plain model" (steps: Steps) with scenarios {
+  set_time_limit(5m)
+  play_on_both(steps)
+}
+
+data Round { sender: Person, pick: u8, meanwhile: Step, answerer: Person }
+type Rounds = List<Round> where it.size <= 10
+
+// Left to chance, few steps would come while a proposal is open.
+test "it agrees too when each step comes between a proposal and an answer" (rounds: Rounds)
+    with scenarios {
+  set_time_limit(5m)
+  play_on_both(rounds.flat_map(it => {
+    steps: List<Step> = [
+      :propose_well(it.sender, it.pick),
+      it.meanwhile,
+      :agree_if_awaited(it.answerer),
+    ]
+    steps
+  }))
 }
