@@ -5,11 +5,13 @@ import server/scenarios { Call, TestClient, anonymous }
 import server/two_worlds
 import ../share/points { at }
 import ./account { joined, signed_in }
+import ./dead_end { cross }
 import ./families
 import ./invitations
 import ./kolams
 import ./main { play }
 import ./people { invited }
+import ./proposals
 import ./sections
 import ./street { Street, new_street, small_grid }
 
@@ -111,5 +113,17 @@ fn set_up_kolam(name: Str, organizer: TestClient) -> (Street, Call) {
   organizer.send(Server.sections.assign(id, at(-1, -2), street.family("Iyer {name}").id))
   street.bo.send(street.flipping([at(-1, -2)]))
   rao = street.family("Rao {name}")
+  set_up_proposals(street, street.family("Iyer {name}").id)
   (street, organizer.new_call(Server.families.remove_member(id, rao.id, rao.members[0].id)))
+}
+
+// Bo calls off his own, refuses one of Cy's, agrees to another, and leaves a third open.
+fn set_up_proposals(street: Street, iyer_id: Str) {
+  Street { id, ann, bo, cy } = street
+  for gap in [at(-2, -1), at(0, -1)] { ann.send(Server.sections.assign(id, gap, iyer_id)) }
+  bo.send(Server.proposals.end(id, bo.send(Server.proposals.send(id, [cross(at(-1, 2))]))))
+  for_iyer = Server.proposals.send(id, [cross(at(0, -1))])
+  bo.send(Server.proposals.end(id, cy.send(for_iyer)))
+  bo.send(Server.proposals.agree(id, cy.send(for_iyer)))
+  _ = cy.send(Server.proposals.send(id, [cross(at(-2, -1))]))
 }

@@ -214,6 +214,17 @@ test "a stranger is answered just as if the kolam didn't exist" {
   })
 }
 
+test "someone who has been removed can't send, answer or end one" {
+  play(() => {
+    kolam = new_dead_end()
+    id = kolam.propose(kolam.iyer, detour)
+    kolam.remove_member("das", "Das")
+    expect kolam.propose(kolam.das, detour) fails e and e.kind is :not_found
+    expect kolam.agree(kolam.das, id) fails e and e.kind is :not_found
+    expect kolam.das.send(Server.proposals.end(kolam.id, id)) fails e and e.kind is :not_found
+  })
+}
+
 test "of a last agreement and whatever would end the proposal at that moment, just one is made" {
   play(() => {
     kolam = new_dead_end()
