@@ -62,6 +62,11 @@ export query show(user: User, db: State, id: Text) -> ShownKolam {
       and Drawing(result.grid, result.crossings) == db.drawing(id, kolam.grid)
   }
 
+  // Each proposal comes with the changes that agreeing to it would save, and their exact counts.
+  claim if succeeds {
+    proposals.are_truly_shown(db, id, db.drawing(id, result.grid), result.proposals)
+  }
+
   viewer = access.viewer(db, user, id)
   Kolam { title, organizer_id, grid } = viewer.kolam
   saved = db.drawing(id, grid)

@@ -359,7 +359,6 @@ fn play_on_both(steps: [Step]) {
       model.play(scene, first_codes, step)
       model.compare(scene)
     }
-
   })
 }
 

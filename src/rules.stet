@@ -2,7 +2,7 @@
 // every change. Each compares the data before and after a change that `user_id` makes.
 import sha256
 import server/private_rows { Private }
-import ../share/drawing { is_difference }
+import ../share/drawing { Choice, is_difference }
 import ../share/loops { count_loops }
 import ../share/points { is_original_number }
 import ./state { Agreement, Delegate, Invitation, Proposal, Save, State, most_kolams_organized }
@@ -120,13 +120,31 @@ pub fn alters_with_consent(before: State, after: State, user_id: Str) -> Bool {
   after.choices.all_changes(before.choices, (key, _, choice) => {
     if not before.kolams.has(key.0) or not after.kolams.has(key.0) { return true }
     holder = before.sections.get(key) else return false
-    if before.memberships.get((key.0, user_id))?.family_id == holder.family_id { return true }
-    before.proposals.all().under(key.0).keys().any(sent => {
-      not after.proposals.has(sent)
-        and before.proposals.get(sent) is some(proposal)
-        and proposal.agreed.any(it => it.family_id == holder.family_id)
-        and proposal.parts.any(it => it.change.gap.number() == key.1 and choice == it.change.choice)
-    })
+    before.memberships.get((key.0, user_id))?.family_id == holder.family_id
+      or ends_a_proposal_of(before, after, key, choice, holder.family_id)
+  })
+}
+
+fn ends_a_proposal_of(
+  before: State,
+  after: State,
+  key: (Text, Int),
+  choice: Choice?,
+  family_id: Str,
+) -> Bool {
+  claim result == any sent: (Text, Text) {
+    sent.0 == key.0
+      and after.proposals.row(sent) is none
+      and before.proposals.row(sent) is some(proposal)
+      and proposal.has_agreed(family_id)
+      and proposal.makes(key.1, choice)
+  }
+
+  before.proposals.keys_in(:under(key.0)).any(sent => {
+    not after.proposals.has(sent)
+      and before.proposals.get(sent) is some(proposal)
+      and proposal.has_agreed(family_id)
+      and proposal.makes(key.1, choice)
   })
 }
 
@@ -320,8 +338,10 @@ pub fn families_exist(before: State, after: State) -> Bool {
     link is none or after.families.has(key)
   })
 
-  for_proposals = after.proposals.all_changes(before.proposals, (key, _, proposal) => {
-    proposal is not some(sent) or after.families.has((key.0, sent.sender.family_id))
+  for_proposals = after.proposals.all_changes(before.proposals, (key, earlier, proposal) => {
+    proposal is not some(sent)
+      or earlier?.sender == sent.sender
+      or after.families.has((key.0, sent.sender.family_id))
   })
 
   for_endings = after.endings.all_changes(before.endings, (key, _, ending) => {

@@ -38,6 +38,12 @@ export mutation save(
     (now == was or to - from <= most_added) and (from != 1 or to == 1)
   }
 
+  // It ends the proposals that it spoils, and no others.
+  claim if succeeds and not identical(db.saves, (old db).saves) {
+    endings.lapses_just_the_spoiled(old db, db, kolam_id, [])
+      and endings.all_stand(db, kolam_id, [])
+  }
+
   // A family's save in its own section is accepted if it lowers the count, or if the screen was up
   // to date and no finished line is broken.
   claim if (old db).kolams.row(kolam_id) is some(kolam)
@@ -58,11 +64,18 @@ export mutation save(
   after = db.drawing(kolam_id, grid)
   proof is_settled_by_originals(after, before.after_all(changes))
   made = differences(before, after)
+  prove if made.is_empty() {
+    every key: (Text, Int) {
+      (db.choices.row(key) else :turn) == ((old db).choices.row(key) else :turn)
+    }
+  }
+
   if made.is_empty() { return }  // Someone in the same family got there first.
 
   outcome = Outcome { before: count_loops(before), after: count_loops(after) }
   if outcome_refusal(shown, outcome) is some(reason) { fail calls.invalid(reason) }
 
+  prove every change in made { db.holder_of(kolam_id, change.gap) == family_id }
   family = db.family_name(kolam_id, family_id)
   db.saves.insert((kolam_id, tx.new_id()), Save {
     user_id: user.id,
@@ -73,6 +86,7 @@ export mutation save(
   })
 
   endings.lapse_spoiled(edit db, kolam_id)
+  prove db.saves.count_under(kolam_id) > (old db).saves.count_under(kolam_id)
 }
 
 fn check_in_section(db: State, kolam_id: Str, grid: Grid, family_id: Str, changes: [Change]) {
@@ -87,9 +101,11 @@ fn check_in_section(db: State, kolam_id: Str, grid: Grid, family_id: Str, change
 pub fn put_choices(edit db: State, kolam_id: Str, grid: Grid, changes: [Change]) {
   claim succeeds == changes.all(change => is_gap(grid, change.gap))
   claim if succeeds { shows_changes(old db, db, kolam_id, grid, changes) }
+  claim writes_only(old db, db, kolam_id, grid, changes)
 
   for done, change in changes {
     invariant shows_changes(old db, db, kolam_id, grid, changes[..done])
+    invariant writes_only(old db, db, kolam_id, grid, changes)
 
     db.choices.put((kolam_id, checked_original(grid, change.gap).number()), change.choice)
   }
@@ -105,6 +121,24 @@ spec fn are_in_section(
   every change in changes {
     key = (kolam_id, original(grid.symmetry, change.gap).number())
     is_gap(grid, change.gap) and db.sections.row(key)?.family_id == family_id
+  }
+}
+
+// Any row that's different is one of these changes.
+spec fn writes_only(
+  before: State,
+  after: State,
+  kolam_id: Str,
+  grid: Grid,
+  changes: [Change],
+) -> Bool {
+  every key: (Text, Int) {
+    after.choices.row(key) == before.choices.row(key)
+      or (key.0 == kolam_id and any change in changes {
+        is_gap(grid, change.gap)
+          and key.1 == original(grid.symmetry, change.gap).number()
+          and after.choices.row(key) == change.choice
+      })
   }
 }
 

@@ -21,6 +21,11 @@ export mutation share_out(user: User, edit db: State, kolam_id: Text) {
         and not has_work(old db, key))
   }
 
+  claim if succeeds {
+    endings.lapses_just_the_spoiled(old db, db, kolam_id, [])
+      and endings.all_stand(db, kolam_id, [])
+  }
+
   kolam = access.kolam_to_organize(db, user, kolam_id)
   family_ids = db.families.all().under(kolam_id).keys().map(key => key.1)
   if family_ids.is_empty() { fail calls.invalid("Add a family first.") }

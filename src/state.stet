@@ -102,6 +102,10 @@ pub fn Proposal.changes(self) -> List<Change> { @parts.map(part => part.change) 
 
 pub fn Proposal.needs(self, family_id: Str) -> Bool { @parts.any(it => it.family_id == family_id) }
 
+pub fn Proposal.makes(self, gap_number: Int, choice: Choice?) -> Bool {
+  @parts.any(it => it.change.gap.number() == gap_number and choice == it.change.choice)
+}
+
 pub fn Proposal.has_agreed(self, family_id: Str) -> Bool {
   @agreed.any(it => it.family_id == family_id)
 }
