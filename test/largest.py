@@ -1,6 +1,6 @@
 #!/usr/bin/env python3
-"""Solves the largest kolam in one save through the built server, starts as many more as one person
-may, and finds them after a restart."""
+"""Solves the largest kolam through the built server, once by a save and once by a proposal of
+twelve families. Starts as many more as one person may, and finds them after a restart."""
 import http.cookiejar
 import json
 import os
@@ -13,6 +13,7 @@ import uuid
 URL = os.environ["URL"]
 ACCOUNT = {"email": "admin@example.com", "password": "a-long-password"}
 GRID = {"shape": "rectangle", "columns": 15, "rows": 15, "symmetry": "mirror"}
+FAMILIES = [f"Door {door}" for door in range(12)]
 browser = urllib.request.build_opener(
     urllib.request.ProxyHandler({}), urllib.request.HTTPCookieProcessor(http.cookiejar.CookieJar())
 )
@@ -38,23 +39,56 @@ def start(data):
     raise SystemExit("the server didn't start")
 
 
+def comb(section):
+    """Crossing along every row and down the middle makes a comb, which is one line."""
+    return [{"gap": gap, "choice": "cross" if gap["y"] % 2 == 0 or gap["x"] == 0 else "turn"} for gap in section]
+
+
 def solve():
     id = call("kolams/create", title="Largest", grid=GRID, start="rings", family_names=["Iyer"])
     call("invitations/accept", code=call("invitations/codes", kolam_id=id)[0]["code"])
-
-    # Crossing along every row and down the middle makes a comb, which is one line.
-    section = call("kolams/show", id=id)["families"][0]["section"]
-    comb = [gap for gap in section if gap["y"] % 2 == 0 or gap["x"] == 0]
-    changes = [{"gap": gap, "choice": "cross" if gap in comb else "turn"} for gap in section]
+    changes = comb(call("kolams/show", id=id)["families"][0]["section"])
     assert len(changes) == 217
     call("saving/save", kolam_id=id, changes=changes, shown={"before": 225, "after": 1})
     return id
 
 
+def as_each_family(id):
+    for link in call("invitations/codes", kolam_id=id):
+        call("invitations/accept", code=link["code"])
+        yield
+        call("invitations/leave", kolam_id=id)
+
+
+def propose_the_most():
+    """Every family proposes the comb, and they all stay open through a save and a sharing out."""
+    id = call("kolams/create", title="Together", grid=GRID, start="rings", family_names=FAMILIES)
+    families = call("kolams/show", id=id)["families"]
+    changes = comb([gap for family in families for gap in family["section"]])
+    for number, _ in enumerate(as_each_family(id)):
+        call("proposals/send", kolam_id=id, changes=changes)
+        if number == 11:
+            spare = next(it["gap"] for it in comb(families[11]["section"]) if it["choice"] == "turn")
+            for choice, before, after in [("cross", 225, 223), ("turn", 223, 225)]:
+                shown = {"before": before, "after": after}
+                call("saving/save", kolam_id=id, changes=[{"gap": spare, "choice": choice}], shown=shown)
+    call("sections/share_out", kolam_id=id)
+    return id
+
+
+def agree_to_the_first(id):
+    proposals = call("kolams/show", id=id)["proposals"]
+    assert [len(it["needs"]) for it in proposals] == [12] * 12
+    for _ in as_each_family(id):
+        call("proposals/agree", kolam_id=id, id=proposals[0]["id"])
+    entry = call("saving/history", kolam_id=id)[0]
+    assert entry["outcome"] == {"before": 225, "after": 1} and len(entry["agreed"]) == 12
+    assert call("kolams/show", id=id)["proposals"] == []
+
+
 def start_the_most():
-    families = [f"Door {door}" for door in range(12)]
-    for seed in range(99):
-        call("kolams/create", title="More", grid=GRID, start={"woven": seed}, family_names=families)
+    for seed in range(98):
+        call("kolams/create", title="More", grid=GRID, start={"woven": seed}, family_names=FAMILIES)
 
 
 def check(id):
@@ -70,11 +104,13 @@ with tempfile.TemporaryDirectory() as folder:
     try:
         call("account/sign_in", **ACCOUNT)
         id = solve()
+        together = propose_the_most()
         start_the_most()
         server.kill()
         server.wait()
         server = start(data)
         check(id)
+        agree_to_the_first(together)
     finally:
         server.kill()
         server.wait()
