@@ -122,7 +122,7 @@ h2 { font-family: var(--font-heading); font-size: 1.35rem }
   border-radius: var(--radius);
   background: color-mix(in srgb, var(--turmeric) 16%, var(--card));
 }
-.save-bar p { display: grid; flex: 1 }
+.save-bar p { display: grid; flex: 1; overflow-wrap: anywhere }
 .save-bar.idle { border-color: var(--border); background: none; color: var(--muted-foreground) }
 @media (max-width: 56rem) {
   .save-bar.idle { display: none }
@@ -164,7 +164,7 @@ h2 { font-family: var(--font-heading); font-size: 1.35rem }
 .preview-list h3.mine { border-inline-start: 4px solid var(--peacock) }
 .preview-list ul { margin: 0 }
 .preview-bar { flex-wrap: wrap; justify-content: end }
-.preview-bar p { min-width: 7rem; overflow-wrap: anywhere }
+.preview-bar p { min-width: 7rem }
 .preview-bar .row { --gap: .3rem }
 
 /* The families */

@@ -1,7 +1,9 @@
 // Making a proposal through the page.
+import calls { Edit }
 import test_tabs { BrowserTab, css }
 import server/scenarios { becomes_true, wait }
 import ./dead_end { cross, detour, new_dead_end, row }
+import ./families
 import ./main { play }
 import ./sections
 
@@ -124,5 +126,25 @@ test "a family's own gap that's pressed while a proposal is on its way is an uns
     das.click(das_other)
     wait(5s)
     expect bar(das) == "1 unsaved change | 3 loops → 5 loops" and kolam.open().size == 1
+  })
+}
+
+test "Send stays on a phone's screen, however long or many the families' names are" {
+  play(() => {
+    kolam = new_dead_end()
+    renaming = Edit<families.FamilyName>.of("Das", "Venkatanarasimharajuvaripetalakshmi")
+    _ = kolam.ann.send(Server.families.rename(kolam.id, kolam.street.family("Das").id, renaming))
+    nair = kolam.screen_of(kolam.nair)
+    nair.resize(320, 568)
+    nair.click("Propose this detour")
+    send = nair.bounding_box("Send")
+    expect send.x + send.width <= 320.0
+
+    // With the detour, these also leave one line, and need Rao too.
+    for gap in ["column 2, between dots 1 and 2", "column 2, between dots 2 and 3"] {
+      nair.press_in(gap, "enter")
+    }
+
+    expect bar(nair) == "Proposing 4 changes | 3 loops → One line, with 3 families"
   })
 }

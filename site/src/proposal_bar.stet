@@ -28,6 +28,12 @@ pub view ProposalBar(
   refusal = proposal_refusal(family_id, has_one_open, @holders, outcome)
   others = kolam.families.filter(it => it.id != family_id and @holders.has(it.id))
 
+  who: Text = if others.size > 2 {
+    "{others.size} families"
+  } else {
+    others.map(it => it.name).join(", ")
+  }
+
   <div class="save-bar">
     <p role="status">
       <strong>"Proposing {changes.size.with_noun("change", "changes")}"</strong>
@@ -35,7 +41,7 @@ pub view ProposalBar(
         if @is_sending {
           "Sending…"
         } else {
-          {refusal else "{describe_outcome(outcome)}, with {others.map(it => it.name).join(", ")}"}
+          {refusal else "{describe_outcome(outcome)}, with {who}"}
         }
       </small>
     </p>
