@@ -107,7 +107,7 @@ together, and it *needs* each family whose section it changes.
   would do to the count now. An awaited family is told so in "Your kolams", and at the top of the
   drawing screen.
 - A preview shows a proposal on the saved drawing, with the family's own gaps told apart. Unsaved
-  changes are put aside until it's closed, and no gap can be pressed meanwhile.
+  changes are put aside until it's closed or its proposal ends, and no gap can be pressed meanwhile.
 - The longest loop is white. Colors go by length, so they may change as loops join. The first 16 are
   plainly different from each other and from the floor, in the downloaded picture too. The families'
   colors come from those 16.
