@@ -5,7 +5,7 @@ import ../share/drawing { Change, Drawing, choice_after, is_difference, is_settl
 import ../share/grid { Grid }
 import ../share/loops { count_loops }
 import ../share/outcome { Outcome, outcome_refusal }
-import ../share/points { Point, is_gap, is_original, original, originals }
+import ../share/points { Point, is_gap, is_original, is_original_number, original, originals }
 import ./access
 import ./account
 import ./endings
@@ -36,6 +36,35 @@ export mutation save(
     (from, to) = (count_loops(was), count_loops(now))
     most_added = if shown.after < shown.before { -1 } else { shown.after - shown.before }
     (now == was or to - from <= most_added) and (from != 1 or to == 1)
+  }
+
+  // It writes only this kolam's originals, and any entry that it adds keeps to the family's
+  // section.
+  claim if succeeds {
+    (old db).kolams.row(kolam_id) is some(kolam) and every key: (Text, Int) {
+      db.choices.row(key) == (old db).choices.row(key)
+        or (key.0 == kolam_id and is_original_number(kolam.grid, key.1))
+    }
+  }
+
+  claim if succeeds {
+    db.saves.count_under(kolam_id) > (old db).saves.count_under(kolam_id)
+      or every key: (Text, Int) {
+        (db.choices.row(key) else :turn) == ((old db).choices.row(key) else :turn)
+      }
+  }
+
+  claim if succeeds {
+    every key: (Text, Text) {
+      identical(db.saves.row(key), (old db).saves.row(key))
+        or (key.0 == kolam_id
+          and db.saves.row(key) is some(entry)
+          and entry.proposal_id is none
+          and (old db).family_of(kolam_id, user.id) is some(family_id)
+          and every change in entry.changes {
+            (old db).holder_of(kolam_id, change.gap) == family_id
+          })
+    }
   }
 
   // It ends the proposals that it spoils, and no others.
@@ -86,7 +115,6 @@ export mutation save(
   })
 
   endings.lapse_spoiled(edit db, kolam_id)
-  prove db.saves.count_under(kolam_id) > (old db).saves.count_under(kolam_id)
 }
 
 fn check_in_section(db: State, kolam_id: Str, grid: Grid, family_id: Str, changes: [Change]) {
