@@ -1,7 +1,9 @@
 # Notes
 
 ## Open questions
-There are none.
+- **Should a family be able to take back just its own part of a proposal?** Today it can't. A
+  proposal's entry is its sender's family's, and is refused whole while that would alter another
+  family's gap (rules 2 and 19). A family that only agreed isn't offered it.
 
 ## Rules that must always hold
 A *gap* is the place between two neighboring dots. Its *copies* are the gaps that the kolam's
@@ -42,7 +44,8 @@ together, and it *needs* each family whose section it changes.
 13. Joining a family takes its current link, and someone who has been removed from one can't get back
     in with that family's old link.
 14. The history has each change, with who really saved it and what it did to the count, and is never
-    rewritten. A proposal has one entry, which names its sender and who agreed for each family.
+    rewritten. A proposal has one entry, which names its sender and who agreed for each family. A
+    take-back has one too, in the name of whoever pressed it, which says whose save it took back.
 
 **Proposals**
 
@@ -58,6 +61,16 @@ together, and it *needs* each family whose section it changes.
     - the organizer removes a member who sent it or agreed to it.
 
     Any other change leaves it open with its agreements, as when that member leaves by themselves.
+
+**Taking back**
+
+19. A save is taken back all at once or not at all. Each gap that its entry changed goes back to what
+    it was just before that save, and no other gap changes.
+20. Any member of the family that an entry was saved for can take it back, and nobody else.
+21. A double press, or a reply that's lost, takes it back only once.
+22. A take-back is a save, so the rules above hold for it. It's refused, with the reason, if it would
+    alter a gap that isn't in the family's section now (2 and 4), break a finished line (8), or do
+    worse to the count than was shown (7). It lapses the proposals that it spoils (18).
 
 ## Other rules
 - A grid is a rectangle or a diamond, 3 to 15 dots each way. Its symmetry is a mirror, two mirrors,
@@ -111,4 +124,13 @@ together, and it *needs* each family whose section it changes.
 - The longest loop is white. Colors go by length, so they may change as loops join. The first 16 are
   plainly different from each other and from the floor, in the downloaded picture too. The families'
   colors come from those 16.
-- The history stays whole, however long it grows, and shows the latest 200 saves.
+- The history stays whole, however long it grows. It shows the latest 200 saves, and 200 more with
+  each press of "Show earlier saves", so that an old one can be taken back too.
+- Choosing one of the family's entries offers "Take back", with what that would do to the count now,
+  or says why it can't be taken back, or that nothing is left to. Opening the history or moving the
+  replay chooses none. After a take-back, the picture is the kolam as it is now.
+- A take-back may add loops, and can be taken back in its turn. A gap that's already as it was is left
+  alone, whoever has it now. Someone who presses when nothing is left is told so, and adds no entry.
+- An entry stays its family's through a change of name or of members, and isn't a later family's that
+  has the same name. Entries from before the server kept that can't be taken back.
+- A take-back's entry names the person and the family just as the entry that it took back does.
