@@ -21,6 +21,12 @@ pub fn rewound(drawing: Drawing, saves: [List<Change>]) -> Drawing {
   earlier
 }
 
+// What it takes to put back the gaps that one save changed, whatever has been saved since. Each had
+// the other choice before it.
+pub fn left_to_take_back(drawing: Drawing, saved: [Change]) -> List<Change> {
+  saved.filter(it => drawing.choice_at(it.gap) == it.choice).map(it => drawing.flip_at(it.gap))
+}
+
 // Newest first, each save has the changes between a stage and the one before it.
 pub spec fn is_history(stages: [Drawing], saves: [List<Change>]) -> Bool {
   stages.size == saves.size + 1

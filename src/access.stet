@@ -5,7 +5,7 @@ import sha256
 import server/backend { User }
 import server/private_rows
 import ../share/points { Point }
-import ./state { Ending, Family, Kolam, Proposal, State }
+import ./state { Ending, Family, Kolam, Proposal, Save, State }
 
 // Someone who is part of a kolam. Only this module can make one.
 pub check Viewer {
@@ -49,6 +49,18 @@ pub fn check_in_section(db: State, family_id: Str, kolam_id: Str, gap: Point) {
   if db.holder_of(kolam_id, gap) != family_id {
     fail calls.forbidden("One of those gaps isn't in your family's section, so nothing was saved.")
   }
+}
+
+// This goes by the family's id, since its name and its members may have changed.
+pub fn entry_to_take_back(db: State, user: User, kolam_id: Str, id: Str) -> Save {
+  family_id = family_to_draw_with(db, user, kolam_id)
+  entry = db.saves.get((kolam_id, id)) else fail calls.not_found("That save isn't in the history.")
+  if entry.family_id is none { fail calls.invalid("That save is too old to take back.") }
+  if entry.family_id != family_id {
+    fail calls.forbidden("Only the family that made a save can take it back.")
+  }
+
+  entry
 }
 
 // A proposal's id is never used again, so an old screen can't answer one that it hasn't shown.

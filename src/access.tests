@@ -112,6 +112,7 @@ fn set_up_kolam(name: Str, organizer: TestClient) -> (Street, Call) {
   organizer.send(Server.sections.share_out(id))
   organizer.send(Server.sections.assign(id, at(-1, -2), street.family("Iyer {name}").id))
   street.bo.send(street.flipping([at(-1, -2)]))
+  for number in [1, 2] { _ = street.bo.send(street.taking_back(number)) }
   rao = street.family("Rao {name}")
   set_up_proposals(street, street.family("Iyer {name}").id)
   (street, organizer.new_call(Server.families.remove_member(id, rao.id, rao.members[0].id)))

@@ -1,5 +1,5 @@
-// The kolam that the scenes about proposals begin with: four families at a dead end of 3 loops. Ann
-// organizes it, and is in no family. Each family's first member is named after it.
+// The kolam that the scenes about proposals and taking back begin with: four families at a dead end
+// of 3 loops. Ann organizes it, and is in no family. Each family's first member is named after it.
 import calls { CallError, Seen }
 import test_tabs { BrowserTab }
 import server/scenarios { TestClient }
@@ -55,6 +55,11 @@ pub fn DeadEnd.join(self, person: TestClient, family: Str) {
 }
 
 pub fn DeadEnd.flip(self, member: TestClient, gaps: [Point]) { member.send(@street.flipping(gaps)) }
+
+// Iyer's, Rao's and Nair's saves are numbers 1, 2 and 3.
+pub fn DeadEnd.take_back(self, member: TestClient, number: Int) -> Bool fails CallError {
+  member.send(@street.taking_back(number))
+}
 
 pub fn DeadEnd.propose(self, member: TestClient, changes: [Change]) -> Text fails CallError {
   member.send(Server.proposals.send(@id, changes))

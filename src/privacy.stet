@@ -19,6 +19,7 @@ pub type Request =
   | history
   | codes
   | save(List<Change>, Outcome)
+  | take_back(Text, Outcome)
   | propose(List<Change>)
   | agree(Text)
   | end_proposal(Text)
@@ -39,6 +40,7 @@ fn send(request: Request, user: User, edit db: State, edit tx: Tx, id: Text) {
     :history => _ = saving.history(user, db, id)
     :codes => _ = invitations.codes(user, db, id)
     :save(changes, shown) => saving.save(user, edit db, edit tx, id, changes, shown)
+    :take_back(entry, shown) => _ = saving.take_back(user, edit db, edit tx, id, entry, shown)
     :propose(changes) => _ = proposals.send(user, edit db, edit tx, id, changes)
     :agree(proposal) => proposals.agree(user, edit db, edit tx, id, proposal)
     :end_proposal(proposal) => proposals.end(user, edit db, id, proposal)

@@ -130,6 +130,7 @@ fn save_agreed(
       user_id: it.user_id,
       family: db.family_name(kolam_id, it.family_id),
     }),
+    family_id: proposal.sender.family_id,
   })
 
   endings.close(edit db, (kolam_id, id), proposal, :saved)

@@ -1,4 +1,4 @@
-// How a family saves its choices, and the history of those saves.
+// How a family saves its choices and takes them back, and the history of those saves.
 import calls
 import server/backend { Tx, User }
 import ../share/drawing { Change, Drawing, choice_after, is_difference, is_settled_by_originals }
@@ -6,6 +6,7 @@ import ../share/grid { Grid }
 import ../share/loops { count_loops }
 import ../share/outcome { Outcome, outcome_refusal }
 import ../share/points { Point, is_gap, is_original, is_original_number, original, originals }
+import ../share/replay { left_to_take_back }
 import ./access
 import ./account
 import ./endings
@@ -85,6 +86,36 @@ export mutation save(
     }
   }
 
+  save_changes(user, edit db, edit tx, kolam_id, changes, shown)
+}
+
+// Puts each gap that an entry changed back to what it was before. Returns false if they all were
+// already, as when a relative pressed first.
+export mutation take_back(
+  user: User,
+  edit db: State,
+  edit tx: Tx,
+  kolam_id: Text,
+  id: Text,
+  shown: Outcome,
+) -> Bool {
+  grid = access.viewer(db, user, kolam_id).kolam.grid
+  entry = access.entry_to_take_back(db, user, kolam_id, id)
+  changes = left_to_take_back(db.drawing(kolam_id, grid), entry.changes)
+  if changes.is_empty() { return false }
+  save_changes(user, edit db, edit tx, kolam_id, changes, shown, took_back: id)
+  true
+}
+
+fn save_changes(
+  user: User,
+  edit db: State,
+  edit tx: Tx,
+  kolam_id: Str,
+  changes: [Change],
+  shown: Outcome,
+  took_back: Text? = none,
+) {
   grid = access.viewer(db, user, kolam_id).kolam.grid
   family_id = access.family_to_draw_with(db, user, kolam_id)
   before = db.drawing(kolam_id, grid)
@@ -112,6 +143,8 @@ export mutation save(
     at: tx.now,
     changes: made,
     outcome,
+    family_id,
+    took_back,
   })
 
   endings.lapse_spoiled(edit db, kolam_id)
@@ -200,9 +233,11 @@ pub fn differences(before: Drawing, after: Drawing) -> List<Change> {
   changed.map(gap => before.flip_at(gap))
 }
 
-pub data ShownAgreement { person: Text, family: Text }
+// A person, and the family that they acted for.
+pub data ShownDelegate { person: Text, family: Text }
 
-// `agreed` is empty unless it was a proposal, which `person` sent.
+// `agreed` is empty unless it was a proposal, which `person` sent. `took_back` says whose save it
+// took back.
 pub data ShownSave {
   key id: Text,
   person: Text,
@@ -210,7 +245,9 @@ pub data ShownSave {
   at: Moment,
   changes: List<Change>,
   outcome: Outcome,
-  agreed: List<ShownAgreement>,
+  agreed: List<ShownDelegate>,
+  family_id: Text?,
+  took_back: ShownDelegate?,
 }
 
 const most_saves_shown = 200
@@ -233,7 +270,7 @@ export query history(user: User, db: State, kolam_id: Text) -> List<ShownSave> {
 
   _ = access.viewer(db, user, kolam_id)
   db.saves.all().under(kolam_id).reversed().limit(most_saves_shown).map(row => {
-    Save { user_id, family, at, changes, outcome, agreed, .. } = row.value()
+    Save { user_id, family, at, changes, outcome, agreed, family_id, took_back, .. } = row.value()
     ShownSave {
       id: row.key().1,
       person: account.name_of(db, user_id),
@@ -241,9 +278,14 @@ export query history(user: User, db: State, kolam_id: Text) -> List<ShownSave> {
       at,
       changes,
       outcome,
-      agreed: agreed.map(it => ShownAgreement {
+      agreed: agreed.map(it => ShownDelegate {
         person: account.name_of(db, it.user_id),
         family: it.family,
+      }),
+      family_id,
+      took_back: took_back.map(id => {
+        earlier = db.saves.get((kolam_id, id)) else panic("an entry only goes with its kolam")
+        ShownDelegate { person: account.name_of(db, earlier.user_id), family: earlier.family }
       }),
     }
   })

@@ -76,7 +76,8 @@ pub InvitationIndexes is store.Indexes<(Text, Text), Private<Invitation>> {
 }
 
 // `family` is the name that the family had then, since it may have been removed. A proposal's entry
-// is its sender's, and also has who agreed for each needed family.
+// is its sender's, and also has who agreed for each needed family. Entries from before `family_id`
+// was saved have none. `took_back` is the id of an earlier entry in the same kolam.
 pub data Save {
   user_id: Text,
   family: Text,
@@ -85,6 +86,8 @@ pub data Save {
   outcome: Outcome,
   proposal_id: Text? = none,
   agreed: List<Agreement> = [],
+  family_id: Text? = none,
+  took_back: Text? = none,
 }
 
 pub data Agreement { user_id: Text, family: Text }

@@ -6,6 +6,8 @@ import ../share/grid { Grid }
 import ../share/loops { count_loops }
 import ../share/outcome { Outcome }
 import ../share/points { Point, at }
+import ../share/proposing { outcome_of }
+import ../share/replay { left_to_take_back }
 import ./account { joined }
 import ./families { ShownFamily }
 import ./invitations
@@ -49,6 +51,15 @@ pub fn Street.flipping(self, gaps: [Point]) -> ExportCall<()> {
   changes = gaps.map(gap => drawing.flip_at(gap))
   shown = Outcome { before: count_loops(drawing), after: count_loops(drawing.after_all(changes)) }
   Server.saving.save(@id, changes, shown)
+}
+
+// The call that would take back a save, from a screen that shows the kolam as it is now. The oldest
+// save's `number` is 1.
+pub fn Street.taking_back(self, number: Int) -> ExportCall<Bool> {
+  (drawing, saves) = (@drawing(), @ann.send(Server.saving.history(@id)))
+  entry = saves[saves.size - number]
+  shown = outcome_of(drawing, left_to_take_back(drawing, entry.changes))
+  Server.saving.take_back(@id, entry.id, shown)
 }
 
 // Makes the small grid one line. The Iyers join the top row to the middle dot, and the Raos do the
