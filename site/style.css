@@ -191,10 +191,17 @@ figure > .alert { margin-top: .75rem }
 /* The history */
 .replay input { flex: 1; width: auto }
 .saves { display: grid; margin: 0 -.5rem; padding: 0; list-style: none }
-.saves button { display: flex; gap: .75rem; align-items: center; width: 100%; padding: .55rem .5rem; border-radius: var(--radius) }
-.saves button:hover { background: var(--muted) }
-.saves button[aria-pressed=true] { background: color-mix(in srgb, var(--turmeric) 20%, transparent) }
-.saves button > :first-child { display: grid; flex: 1; text-align: start; overflow-wrap: anywhere }
+.saves li > button { display: flex; gap: .75rem; align-items: center; width: 100%; padding: .55rem .5rem; border-radius: var(--radius) }
+.saves li > button:hover { background: var(--muted) }
+.saves li > button[aria-pressed=true] { background: color-mix(in srgb, var(--turmeric) 20%, transparent) }
+.saves li > button > :first-child { display: grid; flex: 1; text-align: start; overflow-wrap: anywhere }
+@media (min-width: 56rem) {
+  #take-back { margin-block: .35rem .6rem }
+}
+/* One take-back's toast would cover the next one's button. */
+@media (max-width: 56rem) {
+  body:has(#take-back) .toasts { --toasts-inset: auto .75rem 7.5rem auto }
+}
 
 /* The home screen */
 .kolam-cards {

@@ -1,4 +1,4 @@
-// Who saved what, and the kolam as it was after each save.
+// Who saved what, and the kolam as it was after each save. A family can take back its own.
 import widgets/relative_time { RelativeTime }
 import ../../share/drawing { Drawing }
 import ../../share/paths { tiles_path }
@@ -8,15 +8,17 @@ import ../../src/saving { ShownSave }
 import ./board { with_copies }
 import ./kolam_layout { KolamLayout }
 import ./picture { Picture, describe_count }
+import ./take_back_bar { TakeBackBar }
 
 // A new save moves the others down the list, so the one that's being looked at goes by its id.
-type Stop = latest | after(id: Text) | earliest
+// Only one that's `chosen` can be taken back, so the button never moves on to a newer save.
+type Stop = latest | after(id: Text) | chosen(id: Text) | earliest
 
 // How many of the saves came after this stop.
 fn Stop.saves_since(self, saves: [ShownSave]) -> Int {
   match self {
     :latest => 0
-    :after(id) => saves.find_where(save => save.id == id) else saves.size
+    :after(id) | :chosen(id) => saves.find_where(save => save.id == id) else saves.size
     :earliest => saves.size
   }
 }
@@ -60,7 +62,17 @@ view HistoryScreen(id: Text) at "/kolams/{id}/history" in KolamLayout {
       if @saves.is_empty() { <p class="empty">"Nobody has saved a change yet."</p> }
       <ol class="saves">
         for i, save in @saves key save.id {
-          <SaveRow save={save} is_shown={i == @since} on.show={@stop = stop_at(@saves, i)}/>
+          is_ours = save.family_id is not none and save.family_id == @kolam.my_family_id
+          <li>
+            <SaveRow
+              save={save}
+              is_shown={i == @since}
+              on.show={@stop = if is_ours { :chosen(save.id) } else { stop_at(@saves, i) }}
+            />
+            if is_ours and @stop == :chosen(save.id) {
+              <TakeBackBar id={id} kolam={@kolam} save={save} on.done={@stop = :latest}/>
+            }
+          </li>
         }
       </ol>
     </div>
@@ -70,22 +82,23 @@ view HistoryScreen(id: Text) at "/kolams/{id}/history" in KolamLayout {
 view SaveRow(save: ShownSave, is_shown: Bool, on.show) {
   live outcome = save.outcome
 
-  <li>
-    <button class="plain" aria-pressed={is_shown} on.click={on.show()}>
-      <span>
-        <strong>"{save.person} for {save.family}"</strong>
-        if not save.agreed.is_empty() {
-          agreed = save.agreed.map(it => "{it.person} for {it.family}")
-          <small class="agreed">"A proposal, agreed by {agreed.join(", ")}"</small>
-        }
-        <small>
-          "{save.changes.size.with_noun("change", "changes")} · "
-          <RelativeTime at={save.at} is_past={true}/>
-        </small>
-      </span>
-      <span class="badge" class.success={@outcome.after < @outcome.before}>
-        "{@outcome.before} → {describe_count(@outcome.after)}"
-      </span>
-    </button>
-  </li>
+  <button class="plain" aria-pressed={is_shown} on.click={on.show()}>
+    <span>
+      <strong>"{save.person} for {save.family}"</strong>
+      if not save.agreed.is_empty() {
+        agreed = save.agreed.map(it => "{it.person} for {it.family}")
+        <small class="agreed">"A proposal, agreed by {agreed.join(", ")}"</small>
+      }
+      if save.took_back is some(earlier) {
+        <small class="took-back">"Took back {earlier.family}'s save, made by {earlier.person}"</small>
+      }
+      <small>
+        "{save.changes.size.with_noun("change", "changes")} · "
+        <RelativeTime at={save.at} is_past={true}/>
+      </small>
+    </span>
+    <span class="badge" class.success={@outcome.after < @outcome.before}>
+      "{@outcome.before} → {describe_count(@outcome.after)}"
+    </span>
+  </button>
 }

@@ -1,0 +1,61 @@
+// What taking back one of the family's saves would do now, or why it can't be done.
+import widgets/toasts
+import ../../share/drawing { Change, Drawing }
+import ../../share/outcome { Outcome, outcome_refusal }
+import ../../share/proposing { outcome_of }
+import ../../share/replay { left_to_take_back }
+import ../../src/kolams { ShownKolam }
+import ../../src/saving { ShownSave }
+import ./kolam_layout { holder_of }
+import ./picture { describe_outcome }
+import ./wayfinding { gap_name }
+
+pub view TakeBackBar(id: Text, kolam: ShownKolam, save: ShownSave, on.done) {
+  live saved = Drawing(kolam.grid, kolam.crossings)
+  live changes = left_to_take_back(@saved, save.changes)
+  live outcome = outcome_of(@saved, @changes)
+  live refusal = refusal_of(kolam, @changes, @outcome)
+
+  // On a wide screen this is under its entry, which may be the last that's in sight.
+  task come_into_sight { Window.scroll_into_view("take-back") }
+
+  fn take_back() {
+    if await Server.saving.take_back(id, save.id, @outcome) {
+      toasts.show("That save has been taken back.", kind: :success)
+    } else {
+      toasts.show("Someone in your family got there first, so nothing was left to take back.")
+    }
+
+    await on.done()
+  }
+
+  <div id="take-back" class="save-bar">
+    <p role="status">
+      if @changes.is_empty() {
+        <strong>"Nothing is left to take back"</strong>
+        <small>"Its gaps are all as they were before it."</small>
+      } else if @refusal is some(reason) {
+        <strong>"This save can't be taken back"</strong>
+        <small>{reason}</small>
+      } else {
+        <strong>"{@changes.size.with_noun("gap", "gaps")} to put back"</strong>
+        <small>{describe_outcome(@outcome)}</small>
+      }
+    </p>
+    if not @changes.is_empty() and @refusal is none {
+      <button class="primary" on.click={await take_back()}>"Take back"</button>
+    }
+  </div>
+}
+
+fn refusal_of(kolam: ShownKolam, changes: [Change], outcome: Outcome) -> Text? {
+  for change in changes {
+    holder = holder_of(kolam, change.gap)
+    if holder?.id != kolam.my_family_id {
+      whose = holder.map(it => Text("is for {it.name}")) else "is in nobody's section"
+      return "The gap in {gap_name(kolam.grid, change.gap)}, {whose}."
+    }
+  }
+
+  outcome_refusal(outcome, outcome)
+}
