@@ -2,6 +2,9 @@
 import ./drawing { Change, Drawing, choice_after, is_difference, is_settled_by_originals }
 import ./points { Point, is_original }
 
+// The history shows this many saves at first, and as many more each time that it's asked to.
+pub const saves_at_a_time = 200
+
 // Takes back the latest saves, whose changes are given newest first.
 pub fn rewound(drawing: Drawing, saves: [List<Change>]) -> Drawing {
   // Whatever the kolam went through, this gives it as it was before those saves.

@@ -50,6 +50,7 @@ pub data ShownKolam {
   organizer: Text,
   families: List<ShownFamily>,
   proposals: List<ShownProposal>,
+  save_count: Int,
   is_organizer: Bool,
   my_family_id: Text?,
   my_last_ending: ShownEnding?,
@@ -78,6 +79,7 @@ export query show(user: User, db: State, id: Text) -> ShownKolam {
     organizer: account.name_of(db, organizer_id),
     families: families.all_shown(db, id, grid),
     proposals: proposals.all_shown(db, id, saved),
+    save_count: db.saves.count_under(id),
     is_organizer: viewer.is_organizer,
     my_family_id: viewer.family_id,
     my_last_ending: if viewer.family_id is some(mine) {

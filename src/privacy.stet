@@ -16,7 +16,7 @@ import ./state { FamilyName, Invitation, State, Title }
 // Every export that takes a kolam's id, with its other arguments. Add a case for each new one.
 pub type Request =
   | show
-  | history
+  | history(count: Size)
   | codes
   | save(List<Change>, Outcome)
   | take_back(Text, Outcome)
@@ -37,7 +37,7 @@ pub type Request =
 fn send(request: Request, user: User, edit db: State, edit tx: Tx, id: Text) {
   match request {
     :show => _ = kolams.show(user, db, id)
-    :history => _ = saving.history(user, db, id)
+    :history(count) => _ = saving.history(user, db, id, count: count)
     :codes => _ = invitations.codes(user, db, id)
     :save(changes, shown) => saving.save(user, edit db, edit tx, id, changes, shown)
     :take_back(entry, shown) => _ = saving.take_back(user, edit db, edit tx, id, entry, shown)
@@ -91,6 +91,7 @@ pub fn codes_stay_hidden(
   user: User,
   edit db: State,
   asked_id: Text,
+  count: Size,
   key: (Text, Text),
   other_code: Text,
 ) -> ProofOnly<Bool> fails nothing {
@@ -101,13 +102,13 @@ pub fn codes_stay_hidden(
   seen = (
     reply_of(() => kolams.list(user, db)),
     reply_of(() => kolams.show(user, db, asked_id)),
-    reply_of(() => saving.history(user, db, asked_id)),
+    reply_of(() => saving.history(user, db, asked_id, count: count)),
   )
   db.invitations.put(key, Private(link.owner, Invitation { code: other_code }))
   seen_then = (
     reply_of(() => kolams.list(user, db)),
     reply_of(() => kolams.show(user, db, asked_id)),
-    reply_of(() => saving.history(user, db, asked_id)),
+    reply_of(() => saving.history(user, db, asked_id, count: count)),
   )
   proof_only(identical(seen, seen_then))
 }

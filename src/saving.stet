@@ -6,7 +6,7 @@ import ../share/grid { Grid }
 import ../share/loops { count_loops }
 import ../share/outcome { Outcome, outcome_refusal }
 import ../share/points { Point, is_gap, is_original, is_original_number, original, originals }
-import ../share/replay { left_to_take_back }
+import ../share/replay { left_to_take_back, saves_at_a_time }
 import ./access
 import ./account
 import ./endings
@@ -250,10 +250,13 @@ pub data ShownSave {
   took_back: ShownDelegate?,
 }
 
-const most_saves_shown = 200
-
-// The latest saves, newest first.
-export query history(user: User, db: State, kolam_id: Text) -> List<ShownSave> {
+// The latest `count` saves, newest first.
+export query history(
+  user: User,
+  db: State,
+  kolam_id: Text,
+  count: Size = saves_at_a_time,
+) -> List<ShownSave> {
   claim if succeeds {
     every shown in result {
       db.saves.row((kolam_id, shown.id)) is some(save)
@@ -269,7 +272,7 @@ export query history(user: User, db: State, kolam_id: Text) -> List<ShownSave> {
   }
 
   _ = access.viewer(db, user, kolam_id)
-  db.saves.all().under(kolam_id).reversed().limit(most_saves_shown).map(row => {
+  db.saves.all().under(kolam_id).reversed().limit(count).map(row => {
     Save { user_id, family, at, changes, outcome, agreed, family_id, took_back, .. } = row.value()
     ShownSave {
       id: row.key().1,

@@ -111,6 +111,30 @@ test "the offer goes by the kolam as it is now, and not as it was" {
   })
 }
 
+test "a save can be found and taken back when 200 have come since" {
+  set_time_limit(2m)
+  play(() => {
+    kolam = new_dead_end()
+    for _ in 0..197 { kolam.flip(kolam.das, [column(2, 2)]) }
+    iyer = history_of(kolam, kolam.iyer)
+    expect iyer.count(css(".saves li")) == 200 and not iyer.is_visible("Show earlier saves")
+
+    kolam.flip(kolam.das, [column(2, 2)])
+    expect becomes_true(3s, () => iyer.is_visible("Show earlier saves"))
+    iyer.click("Show earlier saves")
+    expect becomes_true(3s, () => iyer.count(css(".saves li")) == 201)
+    expect not iyer.is_visible("Show earlier saves")
+    expect offer_for(iyer, 1) == ["2 gaps to put back", "3 loops → 9 loops", "Take back"]
+    expect loops_on(iyer) == 17
+    iyer.click("Take back")
+    expect loops_on(iyer) == 9 and iyer.count(css(".saves li")) == 202
+
+    // Ann's list doesn't reach back to the entry that it took back.
+    ann = history_of(kolam, kolam.ann)
+    expect ann.texts(css(".took-back")) == ["Took back Iyer's save, made by iyer"]
+  })
+}
+
 test "an entry whose gaps are all as they were says so, in place of the button" {
   play(() => {
     kolam = new_dead_end()

@@ -2,7 +2,7 @@
 import widgets/relative_time { RelativeTime }
 import ../../share/drawing { Drawing }
 import ../../share/paths { tiles_path }
-import ../../share/replay { rewound }
+import ../../share/replay { rewound, saves_at_a_time }
 import ../../src/kolams
 import ../../src/saving { ShownSave }
 import ./board { with_copies }
@@ -28,9 +28,12 @@ fn stop_at(saves: [ShownSave], saves_since: Int) -> Stop {
   if saves.get(saves_since) is some(save) { :after(save.id) } else { :earliest }
 }
 
-view HistoryScreen(id: Text) at "/kolams/{id}/history" in KolamLayout {
+view HistoryScreen(
+  id: Text,
+  edit count: Size = saves_at_a_time,
+) at "/kolams/{id}/history" in KolamLayout {
   live kolam = await Server.kolams.show(id)
-  live saves = await Server.saving.history(id)
+  live saves = await Server.saving.history(id, count: @count)
   var stop = Stop.latest
   live since = @stop.saves_since(@saves)
   live drawing =
@@ -75,6 +78,9 @@ view HistoryScreen(id: Text) at "/kolams/{id}/history" in KolamLayout {
           </li>
         }
       </ol>
+      if @kolam.save_count > @count {
+        <button on.click={@count += saves_at_a_time}>"Show earlier saves"</button>
+      }
     </div>
   </div>
 }
@@ -90,7 +96,9 @@ view SaveRow(save: ShownSave, is_shown: Bool, on.show) {
         <small class="agreed">"A proposal, agreed by {agreed.join(", ")}"</small>
       }
       if save.took_back is some(earlier) {
-        <small class="took-back">"Took back {earlier.family}'s save, made by {earlier.person}"</small>
+        <small class="took-back">
+          "Took back {earlier.family}'s save, made by {earlier.person}"
+        </small>
       }
       <small>
         "{save.changes.size.with_noun("change", "changes")} · "
