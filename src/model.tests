@@ -37,7 +37,7 @@ fn Gaps.list(self) -> List<Gap> {
   }
 }
 
-// How many proposals have been sent since the one that's meant.
+// How many proposals have been sent, or entries made, since the one that's meant.
 type Age = Int where 0 <= it <= 2
 
 // A person's screen shows the kolam as it was when they last looked.
@@ -45,6 +45,8 @@ type Step =
   | look(Person)
   | flip(Person, Gaps)
   | flip_own(Person, Gaps)
+  | take_back(Person, age: Age)
+  | take_back_own(Person, pick: u8)
   | propose(Person, Gaps)
   | propose_well(Person, pick: u8)
   | agree(Person, age: Age)
@@ -76,6 +78,9 @@ fn Sent.awaits(self, side: Side) -> Bool {
   @ending is none and @holders.has(side) and not @agreed.any(it => it.1 == side)
 }
 
+// An entry in the history, with the crossings just before it and just after.
+data Entry { by: (Person, Side), before: List<Point>, after: List<Point> }
+
 // The kolam starts as rings, so each crossing is some family's work.
 data Model {
   crossings: List<Point> = [],
@@ -85,6 +90,7 @@ data Model {
   crossed_by: Map<Point, Side?> = Map(),
   has_new_link: List<Bool> = [false, false, false],
   sent: List<Sent> = [],
+  entries: List<Entry> = [],
   story: List<Text> = [],
 }
 
@@ -111,22 +117,57 @@ fn Model.flip(edit self, scene: Scene, person: Person, picked: [Gap]) {
 
   side = @sides[Int(person)]
   wanted = with_changes(@crossings, changes)
-  (from, to) = (count_of(@crossings), count_of(wanted))
   is_theirs = side is not none and picked.all(i => @holders[i] == side)
+  expect is_saved == (is_theirs and @is_harmless(wanted, shown))
+  if is_saved { @save(person, wanted) }
+}
+
+fn Model.is_harmless(self, wanted: [Point], shown: Outcome) -> Bool {
+  (from, to) = (count_of(@crossings), count_of(wanted))
   keeps_promise =
     to < from or (shown.after >= shown.before and to - from <= shown.after - shown.before)
-  is_harmless = wanted == @crossings or (keeps_promise and (from > 1 or to == 1))
-  expect is_saved == (is_theirs and is_harmless)
-  if is_saved and wanted != @crossings {
-    changed = gaps.filter(gap => wanted.has(gap) != @crossings.has(gap))
-    for gap in changed {
-      // Whatever has happened to the sections, no save undoes another family's work.
-      expect wanted.has(gap) or @crossed_by[gap] == side
-      @crossed_by[gap] = side
-    }
+  wanted == @crossings or (keeps_promise and (from > 1 or to == 1))
+}
 
-    @story.insert(0, "{person.name} {side?.family else ""} {changed.size} {from} {to}")
-    (@crossings, @screens[Int(person)]) = (copy wanted, wanted)
+fn Model.save(edit self, person: Person, wanted: [Point], remark: Str = "") {
+  if wanted == @crossings { return }
+  side = @sides[Int(person)] else panic("only a member can save")
+  changed = gaps.filter(gap => wanted.has(gap) != @crossings.has(gap))
+  for gap in changed {
+    // Whatever has happened to the sections, no save undoes another family's work.
+    expect wanted.has(gap) or @crossed_by[gap] == side
+    @crossed_by[gap] = side
+  }
+
+  (from, to) = (count_of(@crossings), count_of(wanted))
+  @story.insert(0, "{named((person, side))} {changed.size} {from} {to}{remark}")
+  @entries.insert(0, Entry { by: (person, side), before: @crossings, after: wanted })
+  (@crossings, @screens[Int(person)]) = (wanted, wanted)
+}
+
+// Each gap that it changed is as it was just before, and the others are as in `crossings`.
+fn Entry.put_back(self, crossings: [Point]) -> List<Point> {
+  gaps.filter(gap => {
+    if @before.has(gap) != @after.has(gap) { @before.has(gap) } else { crossings.has(gap) }
+  })
+}
+
+fn Model.take_back(edit self, scene: Scene, person: Person, age: Int) {
+  (entry, screen) = (copy @entries[age], copy @screens[Int(person)])
+  shown = Outcome { before: count_of(screen), after: count_of(entry.put_back(screen)) }
+  id = copy scene.street.ann.send(Server.saving.history(scene.id))[age].id
+  var was_any_left = false
+  is_taken = accepts(() => {
+    was_any_left = scene.client(person).send(Server.saving.take_back(scene.id, id, shown))
+  })
+
+  (side, wanted) = (@sides[Int(person)], entry.put_back(@crossings))
+  is_theirs = side == entry.by.1
+    and gaps.all(gap => wanted.has(gap) == @crossings.has(gap) or @holder_of(gap) == side)
+  expect is_taken == (is_theirs and @is_harmless(wanted, shown))
+  expect was_any_left == (is_taken and wanted != @crossings)
+  if is_taken {
+    @save(person, wanted, remark: " took back {named(entry.by)}")
   }
 }
 
@@ -174,6 +215,7 @@ fn Model.agree(edit self, scene: Scene, person: Person, index: Int) {
     expect to < from or to == 1
     names = sent.agreed.map(it => " {named(it)}").join("")
     @story.insert(0, "{named(sent.sender)} {sent.changes.size} {from} {to}{names}")
+    @entries.insert(0, Entry { by: sent.sender, before: @crossings, after: wanted })
     (@crossings, sent.ending) = (wanted, "saved")
   }
 
@@ -213,6 +255,15 @@ fn Model.play(edit self, scene: Scene, first_codes: [Text], step: Step) {
       if not own.is_empty() {
         @flip(scene, person, picked.list().map(i => Gap(own[i % own.size])))
       }
+    }
+    :take_back(person, age) => if age < @entries.size { @take_back(scene, person, age) }
+    :take_back_own(person, pick) => {
+      var own = List<Int>()
+      for age, entry in @entries {
+        if @sides[Int(person)] == entry.by.1 { own.push(age) }
+      }
+
+      if not own.is_empty() { @take_back(scene, person, own[pick % own.size]) }
     }
     :propose(person, picked) => {
       changes = flips(@screens[Int(person)], picked.list().map(i => gaps[i]))
@@ -292,7 +343,8 @@ fn Model.compare(self, scene: Scene) {
   saves = scene.street.ann.send(Server.saving.history(scene.id))
   expect saves.map(it => {
     names = it.agreed.map(by => " {by.person} {by.family}").join("")
-    Text("{it.person} {it.family} {it.changes.size} {it.outcome.before} {it.outcome.after}{names}")
+    remark = it.took_back.map(by => Text(" took back {by.person} {by.family}")) else names
+    Text("{it.person} {it.family} {it.changes.size} {it.outcome.before} {it.outcome.after}{remark}")
   }) == @story
 
   @compare_proposals(scene, kolam.proposals)
@@ -379,6 +431,23 @@ test "it agrees too when each step comes between a proposal and an answer" (roun
       :propose_well(it.sender, it.pick),
       it.meanwhile,
       :agree_if_awaited(it.answerer),
+    ]
+    steps
+  }))
+}
+
+data Regret { person: Person, drawn: Gaps, meanwhile: Step, pick: u8 }
+type Regrets = List<Regret> where it.size <= 10
+
+// Left to chance, few families would have a save to take back.
+test "it agrees too when each step comes between a save and a take-back" (regrets: Regrets)
+    with scenarios {
+  set_time_limit(5m)
+  play_on_both(regrets.flat_map(it => {
+    steps: List<Step> = [
+      :flip_own(it.person, it.drawn),
+      it.meanwhile,
+      :take_back_own(it.person, it.pick),
     ]
     steps
   }))
