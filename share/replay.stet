@@ -1,6 +1,6 @@
 // Going back through a kolam's history.
 import ./drawing { Change, Drawing, choice_after, is_difference, is_settled_by_originals }
-import ./points { Point, is_original }
+import ./points { Point, is_original, original }
 
 // The history shows this many saves at first, and as many more each time that it's asked to.
 pub const saves_at_a_time = 200
@@ -27,7 +27,71 @@ pub fn rewound(drawing: Drawing, saves: [List<Change>]) -> Drawing {
 // What it takes to put back the gaps that one save changed, whatever has been saved since. Each had
 // the other choice before it.
 pub fn left_to_take_back(drawing: Drawing, saved: [Change]) -> List<Change> {
-  saved.filter(it => drawing.choice_at(it.gap) == it.choice).map(it => drawing.flip_at(it.gap))
+  claim result.is_empty() == saved.all(it => drawing.choice_at(it.gap) != it.choice)
+  claim if saved.all(it => is_original(drawing.grid, it.gap)) {
+    reverses(drawing, drawing.after_all(result), saved)
+  }
+
+  left =
+    saved.filter(it => drawing.choice_at(it.gap) == it.choice).map(it => drawing.flip_at(it.gap))
+  if saved.all(it => is_original(drawing.grid, it.gap)) {
+    prove every point: Point {
+      (choice_after(drawing, left, point) != drawing.choice_at(point))
+        == is_hit(drawing, left, point)
+    } by {
+      flips_at(drawing, left, point)
+    }
+  }
+
+  left
+}
+
+// Just the saved changes that still show are reversed, with their copies.
+pub spec fn reverses(was: Drawing, now: Drawing, saved: [Change]) -> Bool {
+  now.grid == was.grid and every point: Point {
+    (now.choice_at(point) != was.choice_at(point)) == any it in saved {
+      it.gap == original(was.grid.symmetry, point) and it.choice == was.choice_at(point)
+    }
+  }
+}
+
+spec fn is_hit(drawing: Drawing, changes: [Change], point: Point) -> Bool {
+  any it in changes { it.gap == original(drawing.grid.symmetry, point) }
+}
+
+proof fn flips_at(drawing: Drawing, flips: [Change], point: Point) {
+  require every it in flips {
+    is_original(drawing.grid, it.gap) and it.choice != drawing.choice_at(it.gap)
+  }
+
+  claim (choice_after(drawing, flips, point) != drawing.choice_at(point))
+    == is_hit(drawing, flips, point)
+
+  if flips.size > 0 { flips_at(drawing, flips[..flips.size - 1], point) }
+}
+
+// Each gap that a save changed is then as it was just before that save, and no other gap changes.
+pub proof fn puts_back(
+  was: Drawing,
+  now: Drawing,
+  saved: [Change],
+  before: Drawing,
+  after: Drawing,
+) {
+  require before.grid == was.grid
+    and is_difference(saved, before, after)
+    and reverses(was, now, saved)
+  claim every point: Point {
+    now.choice_at(point)
+      == if before.choice_at(point) != after.choice_at(point) {
+        before.choice_at(point)
+      } else {
+        was.choice_at(point)
+      }
+  }
+
+  // So doing it again would find nothing left.
+  claim every it in saved { now.choice_at(it.gap) != it.choice }
 }
 
 // Newest first, each save has the changes between a stage and the one before it.

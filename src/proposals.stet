@@ -263,6 +263,8 @@ spec fn adds_its_entry(
           and before.saves.row(key) is none
           and after.saves.row(key) is some(save)
           and save.proposal_id == id
+          and save.took_back is none
+          and save.family_id == proposal.sender.family_id
           and save.at == now
           and save.user_id == proposal.sender.user_id
           and before.families.row((kolam_id, proposal.sender.family_id))?.name == save.family

@@ -4,7 +4,7 @@ import sha256
 import server/private_rows { Private }
 import ../share/drawing { Choice, is_difference }
 import ../share/loops { count_loops }
-import ../share/points { is_original_number }
+import ../share/points { is_original_number, originals }
 import ./state { Agreement, Delegate, Invitation, Proposal, Save, State, most_kolams_organized }
 
 // ## People
@@ -241,6 +241,30 @@ pub fn saves_whole_proposals(before: State, after: State, user_id: Str) -> Bool 
   })
 }
 
+// ## Taking back
+
+// Only its family takes back a save. That reverses each of its changes that still shows, and
+// nothing else.
+pub fn takes_back_whole_saves(before: State, after: State, user_id: Str) -> Bool {
+  after.saves.all_changes(before.saves, (key, _, entry) => {
+    save = entry else return true
+    id = save.took_back else return true
+    earlier = before.saves.get((key.0, id)) else return false
+    kolam = before.kolams.get(key.0) else return false
+    family_id = before.family_of(key.0, user_id) else return false
+    (was, is_now) = (before.drawing(key.0, kolam.grid), after.drawing(key.0, kolam.grid))
+    earlier.family_id == family_id
+      and save.proposal_id is none
+      and earlier.changes.all(it => {
+        was.choice_at(it.gap) != it.choice or is_now.choice_at(it.gap) != it.choice
+      })
+      and originals(kolam.grid).all(gap => {
+        was.choice_at(gap) == is_now.choice_at(gap)
+          or earlier.changes.any(it => it.gap == gap and it.choice == was.choice_at(gap))
+      })
+  })
+}
+
 // ## History
 
 // A proposal's entry is added by whoever agreed last.
@@ -280,7 +304,9 @@ pub fn records_the_truth(before: State, after: State, now: Moment) -> Bool {
 
 fn names_the_right_people(db: State, kolam_id: Str, save: Save) -> Bool {
   id = save.proposal_id
-    else return save.agreed.is_empty() and is_in_family(db, kolam_id, save.user_id, save.family)
+    else return save.agreed.is_empty()
+      and is_in_family(db, kolam_id, save.user_id, save.family)
+      and save.family_id == db.family_of(kolam_id, save.user_id)
 
   proposal = db.proposals.get((kolam_id, id)) else return false
   last = save.agreed.last() else return false
@@ -290,6 +316,7 @@ fn names_the_right_people(db: State, kolam_id: Str, save: Save) -> Bool {
   })
 
   save.user_id == proposal.sender.user_id
+    and save.family_id == proposal.sender.family_id
     and db.families.get((kolam_id, proposal.sender.family_id))?.name == save.family
     and save.agreed[..save.agreed.size - 1] == earlier
     and is_in_family(db, kolam_id, last.user_id, last.family)

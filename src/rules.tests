@@ -1,7 +1,8 @@
-// These break each rule about proposals on purpose, as state.tests does for the others.
+// These break each rule about proposals and taking back on purpose, as state.tests does the others.
 import ../share/drawing { Change }
 import ../share/outcome { Outcome }
-import ../share/points { at }
+import ../share/points { Point, at }
+import ../share/proposing { outcome_of }
 import ./state { Holder, LastProposal, Part, broken_rule, save_by, two_families }
 
 const bo = Delegate { user_id: "bo", family_id: "1" }
@@ -89,6 +90,7 @@ test "a proposal's entry names its real sender, and who really agreed" {
   for false_entry in [
     Save { ..real, user_id: "cy" },
     Save { ..real, family: "cy's" },
+    Save { ..real, family_id: "2" },
     Save { ..real, agreed: real.agreed[1..] },
     Save { ..real, agreed: [Agreement { user_id: "di", family: "bo's" }, real.agreed[1]] },
     Save { ..real, agreed: [real.agreed[0], Agreement { user_id: "cy", family: "bo's" }] },
@@ -183,4 +185,43 @@ test "a proposal and its ending need their families" {
   expect families_exist(bare, before) and not families_leave_nothing(before, after)
   after.families.clear()
   expect not families_exist(bare, after)
+}
+
+const bos_gaps: List<Point> = [at(-1, -2), at(-2, -1), at(0, -1)]
+
+// Bo's family has crossed three gaps, and entry 1 has the first two.
+fn with_crosses(family_id: Text? = "1") -> State {
+  var db = two_families()
+  for gap in bos_gaps {
+    db.sections.put(("k", gap.number()), Holder { family_id: "1", found: :turn })
+    db.choices.put(("k", gap.number()), :cross)
+  }
+
+  changes = bos_gaps[..2].map(gap => Change { gap, choice: :cross })
+  db.saves.put(("k", "1"), Save { ..save_by("bo"), changes, family_id })
+  db
+}
+
+// The rule that stops Bo from flipping these gaps, and saying that it took back entry `id`.
+fn taking_back(before: State, gaps: [Point], id: Str = "1") -> Text? {
+  drawing = before.drawing("k", before.kolams.get("k")?.grid else panic("it's there"))
+  changes = gaps.map(gap => drawing.flip_at(gap))
+  entry = Save { ..save_by("bo"), changes, outcome: outcome_of(drawing, changes), took_back: id }
+  broken_rule("bo", before: before, db => save(edit db, entry))
+}
+
+test "a save is taken back whole, and only by its family" {
+  rule = "a save is taken back whole, and only by its family"
+  expect taking_back(with_crosses(), bos_gaps[..2]) is none
+  expect taking_back(with_crosses(), bos_gaps[..1]) == rule
+  expect taking_back(with_crosses(), bos_gaps) == rule
+  expect taking_back(with_crosses(), bos_gaps[..2], id: "another") == rule
+  expect taking_back(with_crosses(family_id: "2"), bos_gaps[..2]) == rule
+  expect taking_back(with_crosses(family_id: none), bos_gaps[..2]) == rule
+
+  // A gap that's already as it was has to be left alone.
+  var half_back = with_crosses()
+  half_back.choices.put(("k", bos_gaps[1].number()), :turn)
+  expect taking_back(half_back, bos_gaps[..1]) is none
+  expect taking_back(half_back, bos_gaps[..2]) == rule
 }

@@ -6,7 +6,7 @@ import ../share/grid { Grid }
 import ../share/loops { count_loops }
 import ../share/outcome { Outcome, outcome_refusal }
 import ../share/points { Point, is_gap, is_original, is_original_number, original, originals }
-import ../share/replay { left_to_take_back, saves_at_a_time }
+import ../share/replay { left_to_take_back, reverses, saves_at_a_time }
 import ./access
 import ./account
 import ./endings
@@ -23,68 +23,9 @@ export mutation save(
   changes: List<Change>,
   shown: Outcome,
 ) {
-  // Just what was asked for is saved.
-  claim if succeeds {
-    (old db).kolams.row(kolam_id) is some(kolam)
-      and db.drawing(kolam_id, kolam.grid)
-        == (old db).drawing(kolam_id, kolam.grid).after_all(changes)
-  }
-
-  // Unless it alters nothing, a save that was shown as a join lowers the count, and no other raises
-  // it by more than was shown. One line stays one line.
-  claim if succeeds and (old db).kolams.row(kolam_id) is some(kolam) {
-    (was, now) = ((old db).drawing(kolam_id, kolam.grid), db.drawing(kolam_id, kolam.grid))
-    (from, to) = (count_loops(was), count_loops(now))
-    most_added = if shown.after < shown.before { -1 } else { shown.after - shown.before }
-    (now == was or to - from <= most_added) and (from != 1 or to == 1)
-  }
-
-  // It writes only this kolam's originals, and any entry that it adds keeps to the family's
-  // section.
-  claim if succeeds {
-    (old db).kolams.row(kolam_id) is some(kolam) and every key: (Text, Int) {
-      db.choices.row(key) == (old db).choices.row(key)
-        or (key.0 == kolam_id and is_original_number(kolam.grid, key.1))
-    }
-  }
-
-  claim if succeeds {
-    db.saves.count_under(kolam_id) > (old db).saves.count_under(kolam_id)
-      or every key: (Text, Int) {
-        (db.choices.row(key) else :turn) == ((old db).choices.row(key) else :turn)
-      }
-  }
-
-  claim if succeeds {
-    every key: (Text, Text) {
-      identical(db.saves.row(key), (old db).saves.row(key))
-        or (key.0 == kolam_id
-          and db.saves.row(key) is some(entry)
-          and entry.proposal_id is none
-          and (old db).family_of(kolam_id, user.id) is some(family_id)
-          and every change in entry.changes {
-            (old db).holder_of(kolam_id, change.gap) == family_id
-          })
-    }
-  }
-
-  // It ends the proposals that it spoils, and no others.
-  claim if succeeds and not identical(db.saves, (old db).saves) {
-    endings.lapses_just_the_spoiled(old db, db, kolam_id, [])
-      and endings.all_stand(db, kolam_id, [])
-  }
-
-  // A family's save in its own section is accepted if it lowers the count, or if the screen was up
-  // to date and no finished line is broken.
-  claim if (old db).kolams.row(kolam_id) is some(kolam)
-      and (old db).memberships.row((kolam_id, user.id)) is some(membership)
-      and are_in_section(old db, kolam_id, kolam.grid, membership.family_id, changes) {
-    was = (old db).drawing(kolam_id, kolam.grid)
-    (from, to) = (count_loops(was), count_loops(was.after_all(changes)))
-    if to < from or (shown.before == from and shown.after == to and (from > 1 or to == 1)) {
-      succeeds
-    }
-  }
+  claim if succeeds { saves_just(changes, old db, db, kolam_id) }
+  claim if succeeds { does_no_worse_than(shown, old db, db, kolam_id) }
+  claim if is_acceptable(old db, user, kolam_id, changes, shown) { succeeds }
 
   save_changes(user, edit db, edit tx, kolam_id, changes, shown)
 }
@@ -99,8 +40,46 @@ export mutation take_back(
   id: Text,
   shown: Outcome,
 ) -> Bool {
+  // It reverses all that's left of the entry, and nothing else. `replay.puts_back` shows that each
+  // of its gaps is then as it was before that save.
+  claim if succeeds {
+    (old db).kolams.row(kolam_id) is some(kolam)
+      and (old db).saves.row((kolam_id, id)) is some(entry)
+      and reverses(
+        (old db).drawing(kolam_id, kolam.grid),
+        db.drawing(kolam_id, kolam.grid),
+        entry.changes,
+      )
+      and result == entry.changes.any(
+        it => (old db).drawing(kolam_id, kolam.grid).choice_at(it.gap) == it.choice
+      )
+  }
+
+  // That makes one entry, which says what it took back. With nothing left, it alters nothing.
+  claim if succeeds and result {
+    db.saves.count_under(kolam_id) == (old db).saves.count_under(kolam_id) + 1
+      and every key: (Text, Text) {
+        identical(db.saves.row(key), (old db).saves.row(key)) or db.saves.row(key)?.took_back == id
+      }
+  }
+
+  claim if succeeds and not result { identical(db, old db) }
+  claim if succeeds { does_no_worse_than(shown, old db, db, kolam_id) }
+
+  // Any member of its family can take it back, wherever they could have saved what's left of it.
+  claim if (old db).kolams.row(kolam_id) is some(kolam)
+      and (old db).saves.row((kolam_id, id)) is some(entry)
+      and entry.family_id == (old db).family_of(kolam_id, user.id) {
+    left = left_to_take_back((old db).drawing(kolam_id, kolam.grid), entry.changes)
+    if is_acceptable(old db, user, kolam_id, left, shown) { succeeds }
+  }
+
   grid = access.viewer(db, user, kolam_id).kolam.grid
   entry = access.entry_to_take_back(db, user, kolam_id, id)
+  if not entry.changes.all(it => is_original(grid, it.gap)) {
+    panic("it was saved with original gaps")
+  }
+
   changes = left_to_take_back(db.drawing(kolam_id, grid), entry.changes)
   if changes.is_empty() { return false }
   save_changes(user, edit db, edit tx, kolam_id, changes, shown, took_back: id)
@@ -116,6 +95,52 @@ fn save_changes(
   shown: Outcome,
   took_back: Text? = none,
 ) {
+  claim if succeeds { saves_just(changes, old db, db, kolam_id) }
+  claim if succeeds { does_no_worse_than(shown, old db, db, kolam_id) }
+  claim if is_acceptable(old db, user, kolam_id, changes, shown) { succeeds }
+
+  // It writes only this kolam's originals, and any entry that it adds keeps to the family's
+  // section.
+  claim if succeeds {
+    (old db).kolams.row(kolam_id) is some(kolam) and every key: (Text, Int) {
+      db.choices.row(key) == (old db).choices.row(key)
+        or (key.0 == kolam_id and is_original_number(kolam.grid, key.1))
+    }
+  }
+
+  claim if succeeds {
+    db.saves.count_under(kolam_id) == (old db).saves.count_under(kolam_id) + 1
+      or (identical(db.saves, (old db).saves) and every key: (Text, Int) {
+        (db.choices.row(key) else :turn) == ((old db).choices.row(key) else :turn)
+      })
+  }
+
+  claim if succeeds {
+    every key: (Text, Text) {
+      identical(db.saves.row(key), (old db).saves.row(key))
+        or (key.0 == kolam_id
+          and db.saves.row(key) is some(entry)
+          and entry.proposal_id is none
+          and entry.took_back == took_back
+          and (old db).kolams.row(kolam_id) is some(kolam)
+          and is_difference(
+            entry.changes,
+            (old db).drawing(kolam_id, kolam.grid),
+            db.drawing(kolam_id, kolam.grid),
+          )
+          and (old db).family_of(kolam_id, user.id) is some(family_id)
+          and every change in entry.changes {
+            (old db).holder_of(kolam_id, change.gap) == family_id
+          })
+    }
+  }
+
+  // It ends the proposals that it spoils, and no others.
+  claim if succeeds and not identical(db.saves, (old db).saves) {
+    endings.lapses_just_the_spoiled(old db, db, kolam_id, [])
+      and endings.all_stand(db, kolam_id, [])
+  }
+
   grid = access.viewer(db, user, kolam_id).kolam.grid
   family_id = access.family_to_draw_with(db, user, kolam_id)
   before = db.drawing(kolam_id, grid)
@@ -170,6 +195,40 @@ pub fn put_choices(edit db: State, kolam_id: Str, grid: Grid, changes: [Change])
 
     db.choices.put((kolam_id, checked_original(grid, change.gap).number()), change.choice)
   }
+}
+
+// Just what was asked for is saved.
+spec fn saves_just(changes: [Change], before: State, after: State, kolam_id: Str) -> Bool {
+  before.kolams.row(kolam_id) is some(kolam)
+    and after.drawing(kolam_id, kolam.grid)
+      == before.drawing(kolam_id, kolam.grid).after_all(changes)
+}
+
+// Unless it alters nothing, a save that was shown as a join lowers the count, and no other raises
+// it by more than was shown. One line stays one line.
+spec fn does_no_worse_than(shown: Outcome, before: State, after: State, kolam_id: Str) -> Bool {
+  kolam = before.kolams.row(kolam_id) else return true
+  (was, now) = (before.drawing(kolam_id, kolam.grid), after.drawing(kolam_id, kolam.grid))
+  (from, to) = (count_loops(was), count_loops(now))
+  most_added = if shown.after < shown.before { -1 } else { shown.after - shown.before }
+  (now == was or to - from <= most_added) and (from != 1 or to == 1)
+}
+
+// A family's save in its own section is accepted if it lowers the count, or if the screen was up to
+// date and no finished line is broken.
+spec fn is_acceptable(
+  db: State,
+  user: User,
+  kolam_id: Str,
+  changes: [Change],
+  shown: Outcome,
+) -> Bool {
+  kolam = db.kolams.row(kolam_id) else return false
+  membership = db.memberships.row((kolam_id, user.id)) else return false
+  was = db.drawing(kolam_id, kolam.grid)
+  (from, to) = (count_loops(was), count_loops(was.after_all(changes)))
+  are_in_section(db, kolam_id, kolam.grid, membership.family_id, changes)
+    and (to < from or (shown.before == from and shown.after == to and (from > 1 or to == 1)))
 }
 
 spec fn are_in_section(
@@ -263,6 +322,13 @@ export query history(
         and (shown.family, shown.at, shown.changes, shown.outcome)
           == (save.family, save.at, save.changes, save.outcome)
         and shown.person == (db.names.row(save.user_id) else "")
+        and shown.family_id == save.family_id
+        and (shown.took_back is none) == (save.took_back is none)
+        and (if save.took_back is some(id) {
+          db.saves.row((kolam_id, id)) is some(earlier)
+            and shown.took_back?.family == earlier.family
+            and shown.took_back?.person == (db.names.row(earlier.user_id) else "")
+        })
         and shown.agreed.size == save.agreed.size
         and every i, it in save.agreed {
           shown.agreed[i].family == it.family

@@ -307,6 +307,12 @@ pub State is saved_state.Stored {
     )
     proved require kept_fresh
 
+    kept_taking_back = tx.keeps_rule(
+      "a save is taken back whole, and only by its family",
+      rules.takes_back_whole_saves(before, after, user_id),
+    )
+    proved require kept_taking_back
+
     // These are only checked, since a proof doesn't know that each new id sorts after the others.
     tx.guard_rule("a new entry comes last", rules.records_in_order(before, after))
     tx.guard_rule("an old link never comes back", rules.links_only_move_on(before, after))

@@ -35,6 +35,7 @@ pub fn save_by(user_id: Str, holder: Str = "bo") -> Save {
     at: Moment.epoch(),
     changes: [Change { gap, choice: :cross }],
     outcome: Outcome { before: 9, after: 7 },
+    family_id: if holder == "bo" { "1" } else { "2" },
   }
 }
 
@@ -243,6 +244,8 @@ test "an entry has the real family, time, changes and counts" {
   gap = real.changes[0].gap
   for false_entry in [
     Save { ..real, family: "cy's" },
+    Save { ..real, family_id: "2" },
+    Save { ..real, family_id: none },
     Save { ..real, at: real.at + 1s },
     Save { ..real, changes: [] },
     Save { ..real, changes: [Change { gap, choice: :turn }] },

@@ -1,15 +1,18 @@
-// Taking back a save, through the server's exports. history_screen.tests does it through the page.
+// Taking back a save, through the server's exports. take_back_bar.tests does it through the page.
 import calls { Edit, ExportCall }
 import tasks
+import server/backend { fake_user }
 import server/scenarios { TestClient, kill, start }
 import ../share/drawing { Drawing }
 import ../share/points { Point, at }
+import ./access
 import ./account { joined }
 import ./dead_end { DeadEnd, column, cross, detour, new_dead_end, row, turn }
 import ./families
 import ./invitations
 import ./main { play }
 import ./saving { ShownSave }
+import ./state { Save, save_by, two_families }
 import ./street { new_street }
 
 with scenarios
@@ -103,6 +106,14 @@ test "nobody outside the family can take back its save, even the member who made
     kolam.join(kolam.nair, "Das")
     expect refusal_of(kolam, kolam.nair, call) == not_ours
   })
+}
+
+test "an entry from before its family's id was saved can't be taken back" {
+  var db = two_families()
+  db.saves.put(("k", "0"), Save { ..save_by("bo"), family_id: none })
+  expect access.entry_to_take_back(db, fake_user("bo"), "k", "1") == save_by("bo")
+  expect access.entry_to_take_back(db, fake_user("bo"), "k", "0") fails e
+    and e.message == "That save is too old to take back."
 }
 
 test "none of a save is taken back if that would undo another family's work" {
