@@ -1,6 +1,7 @@
 #!/usr/bin/env python3
 """Solves the largest kolam through the built server, once by a save and once by a proposal of
-twelve families. Starts as many more as one person may, and finds them after a restart."""
+twelve families. Takes back the largest save, from beyond the latest 200. Starts as many more kolams
+as one person may, and finds them after a restart."""
 import http.cookiejar
 import json
 import os
@@ -53,6 +54,21 @@ def solve():
     return id
 
 
+def take_back_the_largest():
+    """Crossing every gap leaves 15 loops. That's saved 201 times, and the first is taken back each time."""
+    id = call("kolams/create", title="Regretted", grid=GRID, start="rings", family_names=["Iyer"])
+    call("invitations/accept", code=call("invitations/codes", kolam_id=id)[0]["code"])
+    changes = [{"gap": gap, "choice": "cross"} for gap in call("kolams/show", id=id)["families"][0]["section"]]
+    first = None
+    for _ in range(201):
+        call("saving/save", kolam_id=id, changes=changes, shown={"before": 225, "after": 15})
+        first = first or call("saving/history", kolam_id=id)[0]["id"]
+        assert call("saving/take_back", kolam_id=id, id=first, shown={"before": 15, "after": 225})
+    saves = call("saving/history", kolam_id=id, count=1000)
+    assert len(saves) == 402 and len(saves[0]["changes"]) == 217 and saves[0]["took_back"]["family"] == "Iyer"
+    assert call("kolams/show", id=id)["crossings"] == []
+
+
 def as_each_family(id):
     for link in call("invitations/codes", kolam_id=id):
         call("invitations/accept", code=link["code"])
@@ -87,7 +103,7 @@ def agree_to_the_first(id):
 
 
 def start_the_most():
-    for seed in range(98):
+    for seed in range(97):
         call("kolams/create", title="More", grid=GRID, start={"woven": seed}, family_names=FAMILIES)
 
 
@@ -105,6 +121,7 @@ with tempfile.TemporaryDirectory() as folder:
         call("account/sign_in", **ACCOUNT)
         id = solve()
         together = propose_the_most()
+        take_back_the_largest()
         start_the_most()
         server.kill()
         server.wait()
