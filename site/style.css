@@ -200,7 +200,7 @@ figure > .alert { margin-top: .75rem }
 }
 /* One take-back's toast would cover the next one's button. */
 @media (max-width: 56rem) {
-  body:has(#take-back) .toasts { --toasts-inset: auto .75rem 7.5rem auto }
+  .toasts.over-history { --toasts-inset: auto .75rem 7.5rem auto }
 }
 
 /* The home screen */

@@ -1,5 +1,6 @@
 // What the screens share.
 import avatar { Avatar }
+import router
 import widgets/dialog
 import widgets/toasts
 import ../../src/account
@@ -13,7 +14,7 @@ pub view Layout(children: view()) {
   // An invisible screen keeps its typing and its scroll position.
   <div class.signed-out={Server.session_ended}>children()</div>
   <dialog.ConfirmDialog/>
-  <toasts.ToastList/>
+  <toasts.ToastList class.over-history={router.segments().last() == "history"}/>
 
   // The last title wins, and the screen's may be private.
   if Server.session_ended { <title>"Sign in again"</title> }
