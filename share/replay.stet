@@ -1,5 +1,7 @@
 // Going back through a kolam's history.
-import ./drawing { Change, Drawing, choice_after, is_difference, is_settled_by_originals }
+import ./drawing {
+  Change, Drawing, choice_after, is_changed_by_all, is_difference, is_settled_by_originals,
+}
 import ./points { Point, is_original, original }
 
 // The history shows this many saves at first, and as many more each time that it's asked to.
@@ -34,13 +36,8 @@ pub fn left_to_take_back(drawing: Drawing, saved: [Change]) -> List<Change> {
 
   left =
     saved.filter(it => drawing.choice_at(it.gap) == it.choice).map(it => drawing.flip_at(it.gap))
-  if saved.all(it => is_original(drawing.grid, it.gap)) {
-    prove every point: Point {
-      (choice_after(drawing, left, point) != drawing.choice_at(point))
-        == is_hit(drawing, left, point)
-    } by {
-      flips_at(drawing, left, point)
-    }
+  proof if saved.all(it => is_original(drawing.grid, it.gap)) {
+    flips_reverse(drawing, drawing.after_all(left), saved, left)
   }
 
   left
@@ -55,17 +52,42 @@ pub spec fn reverses(was: Drawing, now: Drawing, saved: [Change]) -> Bool {
   }
 }
 
-spec fn is_hit(drawing: Drawing, changes: [Change], point: Point) -> Bool {
-  any it in changes { it.gap == original(drawing.grid.symmetry, point) }
+proof fn flips_reverse(was: Drawing, now: Drawing, saved: [Change], flips: [Change]) {
+  require is_changed_by_all(was, now, flips) and are_flips(was, flips)
+  require every flip in flips {
+    any it in saved { it.gap == flip.gap and it.choice == was.choice_at(it.gap) }
+  }
+
+  require every it in saved {
+    if it.choice == was.choice_at(it.gap) { has_gap(flips, it.gap) }
+  }
+
+  claim reverses(was, now, saved)
+
+  prove every point: Point {
+    (now.choice_at(point) != was.choice_at(point))
+        == has_gap(flips, original(was.grid.symmetry, point))
+      and was.choice_at(original(was.grid.symmetry, point)) == was.choice_at(point)
+  } by {
+    flips_at(was, flips, point)
+  }
+}
+
+spec fn are_flips(drawing: Drawing, changes: [Change]) -> Bool {
+  every it in changes {
+    is_original(drawing.grid, it.gap) and it.choice != drawing.choice_at(it.gap)
+  }
+}
+
+spec fn has_gap(changes: [Change], gap: Point) -> Bool {
+  any it in changes { it.gap == gap }
 }
 
 proof fn flips_at(drawing: Drawing, flips: [Change], point: Point) {
-  require every it in flips {
-    is_original(drawing.grid, it.gap) and it.choice != drawing.choice_at(it.gap)
-  }
-
+  require are_flips(drawing, flips)
   claim (choice_after(drawing, flips, point) != drawing.choice_at(point))
-    == is_hit(drawing, flips, point)
+    == has_gap(flips, original(drawing.grid.symmetry, point))
+  claim drawing.choice_at(original(drawing.grid.symmetry, point)) == drawing.choice_at(point)
 
   if flips.size > 0 { flips_at(drawing, flips[..flips.size - 1], point) }
 }
