@@ -46,5 +46,5 @@ the three saves in TICKET.md's cases, which leave 3 loops.
 5. **Past 16 loops, some colors are near twins,** and a 5 by 5 of plain rings already has 25. Its 8th
    and 18th colors are 0.035 apart in Oklab, and its 2nd and 25th are 0.038, where the first 16 are
    at least 0.12 apart. SPEC.md asks for "every loop in its own color".
-6. **One account can fill the server,** as README.md warns. Nothing slowed or refused 1,000 of the
+6. **One account can fill the server,** as README.md warns. The server accepted 1,000 of the
    largest saves in a row. I didn't run it out of memory.
