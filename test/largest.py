@@ -2,42 +2,13 @@
 """Solves the largest kolam through the built server, once by a save and once by a proposal of
 twelve families. Takes back the largest save, from beyond the latest 200. Starts as many more kolams
 as one person may, and finds them after a restart."""
-import http.cookiejar
-import json
 import os
-import subprocess
 import tempfile
-import time
-import urllib.request
-import uuid
 
-URL = os.environ["URL"]
-ACCOUNT = {"email": "admin@example.com", "password": "a-long-password"}
+from serving import ACCOUNT, URL, browser, call, start
+
 GRID = {"shape": "rectangle", "columns": 15, "rows": 15, "symmetry": "mirror"}
 FAMILIES = [f"Door {door}" for door in range(12)]
-browser = urllib.request.build_opener(
-    urllib.request.ProxyHandler({}), urllib.request.HTTPCookieProcessor(http.cookiejar.CookieJar())
-)
-
-
-def call(export, **arguments):
-    headers = {"Content-Type": "application/json", "Idempotency-Key": str(uuid.uuid4())}
-    request = urllib.request.Request(f"{URL}/_calls/{export}", json.dumps(arguments).encode(), headers)
-    with browser.open(request, timeout=30) as reply:
-        return json.loads(reply.read() or "null")
-
-
-def start(data):
-    settings = {"DATA": data, "ADMIN_EMAIL": ACCOUNT["email"], "ADMIN_PASSWORD": ACCOUNT["password"]}
-    server = subprocess.Popen([os.environ["PROGRAM"]], env=os.environ | settings)
-    for _ in range(300):
-        try:
-            browser.open(f"{URL}/healthz", timeout=1).close()
-            return server
-        except OSError:
-            time.sleep(0.1)
-    server.kill()
-    raise SystemExit("the server didn't start")
 
 
 def comb(section):
