@@ -1,5 +1,5 @@
 #!/usr/bin/env python3
-"""Prints kolams from Chromium and counts the sheets, which a scene can't do."""
+"""Prints kolams from Chromium and counts the sheets, which the scenes in src/printing.tests can't do."""
 import base64
 import fcntl
 import json
@@ -13,7 +13,8 @@ import time
 from serving import ACCOUNT, URL, call, cookies, start
 
 CHROMIUM = os.environ.get("CHROME_PATH") or shutil.which("chromium")
-A4 = {"paperWidth": 8.27, "paperHeight": 11.69}
+PAPERS = {"A4": {"paperWidth": 8.27, "paperHeight": 11.69}, "US Letter": {"paperWidth": 8.5, "paperHeight": 11}}
+GRIDS = [("rectangle", 9, 7), ("diamond", 9, 9), ("rectangle", 15, 15), ("rectangle", 3, 15), ("rectangle", 15, 3)]
 
 
 class Tab:
@@ -86,10 +87,23 @@ def finished_kolam(title, shape, columns, rows):
     return f"/kolams/{id}"
 
 
-def print_a_wide_one(tab):
-    tab.visit(finished_kolam("Pongal", "rectangle", 9, 7))
-    sheets = tab.count_sheets(A4, landscape=True)
-    assert sheets == 1, f"a 9 by 7 takes {sheets} sheets of A4 in landscape"
+def expect_one_sheet(tab, what):
+    for name, paper in PAPERS.items():
+        for landscape in (True, False):
+            sheets = tab.count_sheets(paper, landscape)
+            assert sheets == 1, f"{what} takes {sheets} sheets of {name}, with landscape={landscape}"
+
+
+def print_each_kind(tab):
+    for grid in GRIDS:
+        for title in ("Pongal", "W" * 80):
+            path = finished_kolam(title, *grid)
+            for screen in ("/history", "/families", ""):
+                tab.visit(path + screen)
+                expect_one_sheet(tab, f"{grid} called {title}, on {screen or 'the board'},")
+            tab.send("Runtime.evaluate", expression="document.querySelector('[aria-label=\"Zoom in\"]').click()")
+            tab.wait_for("document.querySelector('.board svg[role=group]').style.getPropertyValue('--zoom') > 1")
+            expect_one_sheet(tab, f"{grid} called {title}, zoomed in,")
 
 
 def main():
@@ -103,7 +117,7 @@ def main():
             call("account/sign_in", **ACCOUNT)
             tab = Tab(os.path.join(folder, "profile"))
             try:
-                print_a_wide_one(tab)
+                print_each_kind(tab)
             finally:
                 tab.close()
         finally:
