@@ -72,6 +72,11 @@ together, and it *needs* each family whose section it changes.
     alter a gap that isn't in the family's section now (2 and 4), break a finished line (8), or do
     worse to the count than was shown (7). It lapses the proposals that it spoils (18).
 
+**What people are shown**
+
+23. A printout is the whole of the drawing that's on the screen. On the Families screen, that's the
+    saved one.
+
 ## Other rules
 - A grid is a rectangle or a diamond, 3 to 15 dots each way. Its symmetry is a mirror, two mirrors,
   a half turn or a quarter turn.
@@ -124,6 +129,8 @@ together, and it *needs* each family whose section it changes.
 - The longest loop is white. Colors go by length, so they may change as loops join. The first 16 are
   plainly different from each other and from the floor, in the downloaded picture too. The families'
   colors come from those 16.
+- Every grid prints on one sheet of A4 or US Letter, either way up, under its title and without the
+  site's top bar. The kolam is at least 12 cm along its longer side.
 - The history stays whole, however long it grows. It shows the latest 200 saves, and 200 more with
   each press of "Show earlier saves", so that an old one can be taken back too.
 - Choosing one of the family's entries offers "Take back", with what that would do to the count now,

@@ -251,11 +251,29 @@ figure > .alert { margin-top: .75rem }
 fieldset[name=code] { display: contents }
 
 /* A printout is a pattern to copy, so it's just dark dots and lines on white. */
+@media screen {
+  .print-only { display: none }
+}
 @media print {
   .workspace { display: block }
   .floor, .board .zoomable-frame { background: none }
   .board .zoomable-picture { scale: none !important; translate: none !important; transition: none }
-  .workspace .floor svg { max-height: 21cm }
   .lines path { stroke: #000; opacity: 1 !important }
-  .panel, .awaited, .kolam-header nav, figcaption, button, .board svg[role=group] > :not(.lines) { display: none }
+  .panel, .awaited, .kolam-header nav, figcaption, button, .board svg[role=group] > :not(.lines, .print-only) { display: none }
+
+  /* A kolam has one sheet, and its picture gets all that its title leaves. These heights fit both A4
+     and US Letter. The title is small so that a 3 by 3, which fills least of its picture, is 12cm. */
+  .shell:has(.kolam) { min-height: 0 }
+  .shell:has(.kolam) > header, .kolam figure > :not(.board, .floor) { display: none }
+  .kolam { display: flex; flex-direction: column; gap: 0; height: 18cm; padding: 0 }
+  @media (orientation: portrait) {
+    .kolam { height: 25cm }
+  }
+  .kolam-header { margin: 0 }
+  .kolam-header h1 { font-size: 14pt }
+  .kolam-header p { margin: 0; font-size: 8pt }
+  .kolam .workspace { flex: 1; margin: 0; container-type: size }
+  .kolam .workspace > figure { position: static }
+  .kolam .floor { padding: 0 }
+  .kolam .workspace .floor svg { height: 100cqh; max-height: none !important }
 }

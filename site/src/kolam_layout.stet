@@ -11,7 +11,7 @@ pub view KolamLayout(id: Text, children: view()) at "/kolams/{id}" in Shell {
   live screen = router.segments().get(2) else ""
 
   <title>{@kolam.title}</title>
-  <main class="flow">
+  <main class="flow kolam">
     <header class="kolam-header">
       <hgroup>
         <h1>{@kolam.title}</h1>

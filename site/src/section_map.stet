@@ -1,19 +1,22 @@
 // A map of the sections, on which the organizer gives them out.
 import icons { Icon }
 import widgets/dialog
+import ../../share/drawing { Drawing }
 import ../../share/grid { Grid }
-import ../../share/paths { dots_path, loop_color, tiles_path }
+import ../../share/paths { dots_path, drawn_loops, loop_color, tiles_path }
 import ../../share/points { Point, dots, gaps, originals }
 import ../../src/kolams { ShownKolam }
 import ../../src/sections
 import ./board { Board, Marker, with_copies }
 import ./kolam_layout { holder_of, whose }
+import ./picture { Lines }
 
 // What pressing a gap does to it.
 type Brush = look | give(family_id: Text) | take_back
 
 pub view SectionMap(id: Text, kolam: ShownKolam) {
   live spare = originals(kolam.grid).count(gap => holder_of(kolam, gap) is none)
+  live loops = drawn_loops(Drawing(kolam.grid, kolam.crossings))
   var pointed: Point? = none
   var brush = Brush.look
 
@@ -42,6 +45,9 @@ pub view SectionMap(id: Text, kolam: ShownKolam) {
         <SectionTiles grid={kolam.grid} number={family.number} section={family.section}/>
       }
       <g class="lines"><path class="dots" d={dots_path(dots(kolam.grid))}/></g>
+
+      // The tiles aren't printed, so a printout has the saved line in their place.
+      <g class="print-only"><Lines grid={kolam.grid} loops={@loops}/></g>
     </Board>
     <figcaption class="muted">
       if @pointed is some(gap) {
