@@ -1,8 +1,8 @@
 // "Download the picture".
 import test_tabs { BrowserTab, css }
 import server/scenarios { wait }
-import ../share/paths { loop_colors_in }
-import ./dead_end { detour, new_dead_end }
+import ../share/paths { loop_colors_in, parsed, svg_file }
+import ./dead_end { DeadEnd, column, detour, new_dead_end }
 import ./main { play }
 
 with scenarios, test_tabs
@@ -41,5 +41,73 @@ test "a download follows a preview and the replay, and the Families screen gives
     expect loops_downloaded(das) == 17
     das.click("Families")
     expect loops_downloaded(das) == 3
+  })
+}
+
+// Whatever can alter the picture. One that isn't on offer just then is skipped.
+table Press  | target: Str {
+  own_gap    | "row 2, between dots 2 and 3"
+  others_gap | "row 1, between dots 1 and 2"
+  save       | "Save"
+  discard    | "Discard"
+  propose    | "Start a proposal"
+  cancel     | "Cancel"
+  preview    | "Preview: Rao's proposal"
+  close      | "Close the preview"
+  draw       | "Draw"
+  families   | "Families"
+  history    | "History"
+}
+
+type Step = press(Press) | replay_to(u8) | go_back | relative_saves
+type Steps = List<Step> where it.size <= 12
+
+fn take_step(kolam: DeadEnd, das: BrowserTab, step: Step) {
+  match step {
+    :press(press) => if das.is_visible(press.target) and das.is_enabled(press.target) {
+      das.press_in(press.target, "enter")
+    }
+    :replay_to(position) => {
+      das.click("History")
+      das.type("Replay the saves", "{position % 4}")
+    }
+    :go_back => if das.address() != "/kolams/{kolam.id}" { das.back() }
+    :relative_saves => if kolam.loops() > 1 { kolam.flip(kolam.das, [column(2, 2)]) }
+  }
+
+  wait(3s)
+}
+
+// The dots come before the loops, on the screen and in the file.
+fn expect_the_screens_drawing(file: Str, tab: BrowserTab) {
+  (paths, colors) = (file.split_text("<path d='").list()[2..], loop_colors_in(file))
+  expect paths.size == tab.count(css(".loop"))
+  for i, path in paths {
+    drawn = css(".loop:nth-child({i + 2})")
+    expect tab.attribute(drawn, "d") == path.cut('\'').0
+    expect parsed(tab.attribute(drawn, "stroke") else "") == parsed(colors[i])
+  }
+}
+
+test "whatever has been done, a download is the drawing on the screen, in its colors" (
+  steps: Steps,
+) {
+  set_time_limit(2m)
+  play(() => {
+    kolam = new_dead_end()
+    _ = kolam.propose(kolam.rao, detour)
+    das = kolam.screen_of(kolam.das)
+    das.set_allowed(:dialogs, true)  // Das leaves unsaved changes behind.
+    for step in steps {
+      take_step(kolam, das, step)
+      (saved, file) = (kolam.street.drawing(), download(das))
+      if das.address().ends_with("/families") {
+        expect file == svg_file(saved)
+      } else {
+        expect_the_screens_drawing(file, das)
+      }
+
+      expect kolam.street.drawing() == saved
+    }
   })
 }
