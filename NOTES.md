@@ -74,8 +74,9 @@ together, and it *needs* each family whose section it changes.
 
 **What people are shown**
 
-23. A printout is the whole of the drawing that's on the screen. On the Families screen, that's the
-    saved one.
+23. A printout or a download is the whole of the drawing that's on the screen, with its unsaved
+    changes, or as a preview or the replay shows it. On the Families screen, that's the saved one. A
+    download has the same colors, and saves nothing.
 
 ## Other rules
 - A grid is a rectangle or a diamond, 3 to 15 dots each way. Its symmetry is a mirror, two mirrors,

@@ -13,6 +13,7 @@ import ./board { Board, with_copies }
 import ./finished { Finished, Trace }
 import ./hint_list { HintList, HintMarkers }
 import ./kolam_layout { KolamLayout, my_family, whose }
+import ./kolam_menu { OnScreen }
 import ./loop_count { LoopCount, Showing }
 import ./picture { Lines }
 import ./preview { PreviewBar, PreviewList, PreviewTiles }
@@ -104,6 +105,7 @@ view DrawScreen(id: Text) at "/kolams/{id}" in KolamLayout {
     Window.scroll_into_view("board")
   }
 
+  <OnScreen drawing={@drawing}/>
   <AwaitedNotice kolam={@kolam} previewed_id={@previewed_id} on.preview={preview(value)}/>
   <div class="workspace">
     <figure id="board" class.finished={@is_finished}>

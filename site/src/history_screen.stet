@@ -7,6 +7,7 @@ import ../../src/kolams
 import ../../src/saving { ShownSave }
 import ./board { with_copies }
 import ./kolam_layout { KolamLayout }
+import ./kolam_menu { OnScreen }
 import ./picture { Picture, describe_count }
 import ./take_back_bar { TakeBackBar }
 
@@ -40,6 +41,7 @@ view HistoryScreen(
     rewound(Drawing(@kolam.grid, @kolam.crossings), @saves[..@since].map(save => save.changes))
   live changed = (@saves.get(@since)?.changes else []).map(change => change.gap)
 
+  <OnScreen drawing={@drawing}/>
   <div class="workspace">
     <figure>
       <Picture drawing={@drawing}>

@@ -9,11 +9,25 @@ import ../../share/drawing { Drawing }
 import ../../share/paths { svg_file }
 import ../../src/kolams { ShownKolam }
 
+// The menu is in the layout, which can't see into its screen.
+var on_screen: Drawing? = none
+
+// A screen that may show anything but the saved drawing says so with this.
+pub view OnScreen(drawing: Drawing) {
+  task offer {
+    restart on drawing
+    _offered = on_exit(() => @on_screen = none)
+    @on_screen = drawing
+    await sleep(forever)
+  }
+}
+
 pub view KolamMenu(id: Text, kolam: ShownKolam) {
   var is_renaming = false
 
   fn download() {
-    Files.download(File([svg_file(Drawing(kolam.grid, kolam.crossings))], "kolam.svg"))
+    drawing = @on_screen else Drawing(kolam.grid, kolam.crossings)
+    Files.download(File([svg_file(drawing)], "kolam.svg"))
   }
 
   fn delete() {
