@@ -37,8 +37,8 @@ pub data DeadEnd {
   das: TestClient,
 }
 
-pub fn new_dead_end() -> DeadEnd {
-  (ann, iyer, rao) = (joined("ann"), joined("iyer"), joined("rao"))
+pub fn new_dead_end(iyer_called: Str? = none) -> DeadEnd {
+  (ann, iyer, rao) = (joined("ann"), joined("iyer", called: iyer_called), joined("rao"))
   names: List<FamilyName> = ["Iyer", "Rao", "Nair", "Das"]
   id = ann.send(Server.kolams.create("Pongal", square(5, :quarter_turn), :rings, names))
   street = Street { id, ann, bo: iyer, cy: rao }
