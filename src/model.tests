@@ -13,9 +13,14 @@ import ./main { play }
 import ./proposals { ShownProposal }
 import ./saving
 import ./sections
-import ./street { Street, new_street, small_grid }
+import ./street { Street, small_grid }
 
-type Person = bo | cy | di
+// Their accounts all have the organizer's name, and they first join in this order.
+table Person | called: Str {
+  bo         | "Ann (2)"
+  cy         | "Ann (3)"
+  di         | "Ann (4)"
+}
 
 table Side | family: Str {
   iyer     | "Iyer"
@@ -222,7 +227,7 @@ fn Model.agree(edit self, scene: Scene, person: Person, index: Int) {
   @sent[index] = sent
 }
 
-fn named(member: (Person, Side)) -> Text { "{member.0.name} {member.1.family}" }
+fn named(member: (Person, Side)) -> Text { "{member.0.called} {member.1.family}" }
 
 // With no person, it's the organizer who ends it.
 fn Model.end(edit self, scene: Scene, person: Person?, index: Int) {
@@ -232,7 +237,7 @@ fn Model.end(edit self, scene: Scene, person: Person?, index: Int) {
   side = if person is some(member) { @sides[Int(member)] } else { none }
   may_end = person is none or side == sent.sender.1 or sent.holders.has(side)
   expect is_ended == (sent.ending is none and may_end)
-  if is_ended { @sent[index].ending = Text(person?.name else "ann") }
+  if is_ended { @sent[index].ending = Text(person?.called else "Ann") }
 }
 
 fn Model.lapse(edit self, removed: Person?) {
@@ -298,7 +303,8 @@ fn Model.play(edit self, scene: Scene, first_codes: [Text], step: Step) {
     }
     :remove(person) => if @sides[Int(person)].take() is some(side) {
       family = scene.street.family(side.family)
-      member = family.members.first_where(it => it.name == person.name) else panic("they're in it")
+      member =
+        family.members.first_where(it => it.name == person.called) else panic("they're in it")
       scene.street.ann.send(Server.families.remove_member(scene.id, family.id, member.id))
       @has_new_link[Int(side)] = true
       @lapse(person)
@@ -331,7 +337,7 @@ fn Model.compare(self, scene: Scene) {
   for side in Side.all {
     family = kolam.families[Int(side)]
     members = Person.all.filter(person => @sides[Int(person)] == side)
-    expect family.members.map(it => it.name).sorted() == members.map(it => Text(it.name))
+    expect family.members.map(it => it.name).sorted() == members.map(it => Text(it.called))
     expect gaps.map(gap => family.section.has(gap)) == @holders.map(holder => holder == side)
   }
 
@@ -357,6 +363,9 @@ fn Model.compare_proposals(self, scene: Scene, shown: [ShownProposal]) {
     expect shown[i].outcome.after == count_of(with_changes(@crossings, sent.changes))
     expect shown[i].needs.filter(it => it.agreed_by is none).map(it => it.family)
       == Side.all.filter(side => sent.awaits(side)).map(side => Text(side.family))
+    expect shown[i].person == sent.sender.0.called
+    expect shown[i].needs.filter_map(it => it.agreed_by).sorted()
+      == sent.agreed.map(it => Text(it.0.called)).sorted()
   }
 
   for person in Person.all {
@@ -377,11 +386,15 @@ fn Model.compare_proposals(self, scene: Scene, shown: [ShownProposal]) {
 data Scene { id: Text, street: Street, di: scenarios.TestClient }
 
 fn new_scene() -> Scene {
-  (street, di) = (new_street(), joined("di"))
-  street.ann.send(Server.families.add(street.id, "Nair"))
-  street.ann.send(Server.sections.share_out(street.id))
-  di.send(Server.invitations.accept(street.code_of("Nair")))
-  Scene { id: street.id, street, di }
+  [ann, bo, cy, di] =
+    ["ann", "bo", "cy", "di"].map(it => joined(it, called: "Ann")) else panic("there are four")
+  id = ann.send(Server.kolams.create("Pongal", small_grid, :rings, ["Iyer", "Rao", "Nair"]))
+  street = Street { id, ann, bo, cy }
+  for i, member in [bo, cy, di] {
+    member.send(Server.invitations.accept(street.code_of(Side.all[i].family)))
+  }
+
+  Scene { id, street, di }
 }
 
 fn Scene.client(self, person: Person) -> scenarios.TestClient {

@@ -1,12 +1,15 @@
 // What people who share a name are called in a kolam.
+import calls { Seen }
 import test_tabs { css }
+import unicode
 import server/scenarios { kill, start }
 import ./account { joined }
 import ./dead_end { DeadEnd, new_dead_end }
+import ./families
 import ./invitations
 import ./kolams
 import ./main { play }
-import ./street { small_grid }
+import ./street { Street, small_grid }
 
 with scenarios, test_tabs
 
@@ -66,5 +69,87 @@ test "the organizer can tell which of two Ilas to remove" {
     ann.click("Remove")
     expect members_of(kolam, "Iyer") == ["Ila"]
     expect second.send(Server.kolams.list()).is_empty()
+  })
+}
+
+// Some of these match as families' names do, and some are what another might be numbered.
+table Name | spelled: Str {
+  ila      | "Ila"
+  capitals | "ILA"
+  padded   | " Ila "
+  second   | "Ila (2)"
+  third    | "ila (3)"
+  accented | "Il\u{e1}"
+  combined | "Ila\u{301}"
+}
+
+// The first of the five accounts is the organizer.
+type Account = Int where 0 <= it < 5
+type Step = join(Account, is_iyer: Bool) | leave(Account) | remove(Account) | remove_rao | restart
+type Steps = List<Step> where it.size <= 12
+
+fn expect_fair_name(called: Str, own_name: Str, earlier: [Text]) {
+  taken = earlier.map(it => unicode.name_key(it))
+  expect not taken.has(unicode.name_key(called))
+  if taken.has(unicode.name_key(own_name)) {
+    expect [2, 3, 4, 5].any(number => called == "{own_name.trim()} ({number})")
+  } else {
+    expect called == own_name
+  }
+}
+
+test "whoever comes and goes, each person keeps a name that's theirs alone" (
+  names: [Name; 5],
+  steps: Steps,
+) {
+  set_time_limit(2m)
+  play(() => {
+    people = List.filled_by(5, i => joined("person{i}", called: names[i].spelled))
+    id = people[0].send(Server.kolams.create("Pongal", small_grid, :rings, ["Iyer", "Rao"]))
+    street = Street { id, ann: people[0], bo: people[1], cy: people[2] }
+    var called = Map<Int, Text>(), family_of = Map<Int, Text>()
+    called[0] = names[0].spelled
+    for step in steps + [:join(1, true), :join(2, false), :join(3, true)] {
+      match step {
+        :join(account, is_iyer) => if not family_of.has(account) {
+          family = if is_iyer { "Iyer" } else { "Rao" }
+          earlier = street.family(family).members
+          people[account].send(Server.invitations.accept(street.code_of(family)))
+          family_of[account] = family
+          [newcomer] = street.family(family).members.filter(it => not earlier.has(it))
+            else panic("someone else's name has changed")
+          if not called.has(account) {
+            expect_fair_name(newcomer.name, names[account].spelled, called.values())
+            called[account] = newcomer.name
+          }
+        }
+        :leave(account) => if family_of.swap_remove(account) is not none {
+          people[account].send(Server.invitations.leave(id))
+        }
+        :remove(account) => if family_of.swap_remove(account) is some(name) {
+          family = street.family(name)
+          member = family.members.first_where(it => it.name == called[account]) else panic("gone")
+          street.ann.send(Server.families.remove_member(id, family.id, member.id))
+        }
+        :remove_rao => {
+          street.ann.send(Server.families.remove(id, Seen.of(street.family("Rao"))))
+          street.ann.send(Server.families.add(id, "Rao"))
+          family_of.retain((_, family) => family != "Rao")
+        }
+        :restart => {
+          kill()
+          start([])
+        }
+      }
+
+      kolam = street.shown()
+      expect kolam.organizer == called[0]
+      expect kolam.families.flat_map(it => it.members.map(member => member.name)).sorted()
+        == family_of.keys().map(account => called[account]).sorted()
+    }
+
+    for i, person in people {
+      expect person.send(Server.account.my_name()) == names[i].spelled
+    }
   })
 }
