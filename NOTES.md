@@ -77,6 +77,8 @@ together, and it *needs* each family whose section it changes.
 23. A printout or a download is the whole of the drawing that's on the screen, with its unsaved
     changes, or as a preview or the replay shows it. On the Families screen, that's the saved one. A
     download has the same colors, and saves nothing.
+24. No two people in a kolam or its history are shown by the same name. What a person is called there
+    stays theirs through leaving, rejoining, changing family and restarts.
 
 ## Other rules
 - A grid is a rectangle or a diamond, 3 to 15 dots each way. Its symmetry is a mirror, two mirrors,
@@ -86,6 +88,11 @@ together, and it *needs* each family whose section it changes.
   at a time, and join any number.
 - A kolam has up to 12 families, with different names. One that's added later has no section until
   the organizer gives it one.
+- Whoever was part of a kolam first keeps their plain name there, and the organizer counts as first.
+  A later person whose name matches, as families' names do, gets the lowest free number from 2 up:
+  "Ila (2)". If that's their account's own name and it's taken, they're "Ila (2) (2)". Nobody is
+  refused, and no account's name changes. In a kolam from before this rule, the organizer is first,
+  and then it goes by the history.
 - Sharing out again skips the gaps that have a family's work, so it may be uneven, or leave a family
   with none. If a family goes quiet, the organizer can draw with it, or remove it.
 - A gap that was given out before the server kept how it was found counts as its family's work once

@@ -2,7 +2,7 @@
 import ./drawing {
   Change, Drawing, choice_after, is_changed_by_all, is_difference, is_settled_by_originals,
 }
-import ./points { Point, is_original, original }
+import ./points { Point, is_original, original, originals }
 
 // The history shows this many saves at first, and as many more each time that it's asked to.
 pub const saves_at_a_time = 200
@@ -45,6 +45,14 @@ pub fn left_to_take_back(drawing: Drawing, saved: [Change]) -> List<Change> {
 
 // Just the saved changes that still show are reversed, with their copies.
 pub spec fn reverses(was: Drawing, now: Drawing, saved: [Change]) -> Bool {
+  // The rule about taking back needs this, and is slow to find it.
+  claim if result {
+    originals(was.grid).all(gap => {
+      was.choice_at(gap) == now.choice_at(gap)
+        or saved.any(it => it.gap == gap and it.choice == was.choice_at(gap))
+    })
+  }
+
   now.grid == was.grid and every point: Point {
     (now.choice_at(point) != was.choice_at(point)) == any it in saved {
       it.gap == original(was.grid.symmetry, point) and it.choice == was.choice_at(point)

@@ -2,7 +2,6 @@
 import ../share/drawing { Drawing }
 import ../share/loops { count_loops }
 import ../share/proposing { Lapse, outcome_of }
-import ./account
 import ./state { Ending, LastProposal, Proposal, State }
 
 pub fn close(edit db: State, key: (Text, Text), proposal: Proposal, ending: Ending) {
@@ -138,8 +137,8 @@ pub type ShownEnding =
 pub fn last_shown(db: State, kolam_id: Str, family_id: Str) -> ShownEnding? {
   match try db.endings.get((kolam_id, family_id))?.ending {
     :saved => :saved
-    :refused(user_id, family) => :refused(account.name_of(db, user_id), family)
-    :called_off(user_id) => :called_off(account.name_of(db, user_id))
+    :refused(user_id, family) => :refused(db.name_in(kolam_id, user_id), family)
+    :called_off(user_id) => :called_off(db.name_in(kolam_id, user_id))
     :lapsed(lapse) => :lapsed(lapse)
   }
 }

@@ -6,7 +6,6 @@ import ../share/grid { Grid }
 import ../share/points { Point, originals }
 import ../share/dividing { most_families }
 import ./access
-import ./account
 import ./endings
 import ./invitations
 import ./state { Family, State }
@@ -30,7 +29,7 @@ pub fn all_shown(db: State, kolam_id: Str, grid: Grid) -> List<ShownFamily> {
 
 fn shown(db: State, kolam_id: Str, grid: Grid, id: Str, family: Family) -> ShownFamily {
   member_keys = db.memberships.all_with_key(it => it.family, (kolam_id, id)).keys()
-  members = member_keys.map(key => Member { id: key.1, name: account.name_of(db, key.1) })
+  members = member_keys.map(key => Member { id: key.1, name: db.name_in(kolam_id, key.1) })
   section = originals(grid).filter(gap => db.holder_of(kolam_id, gap) == id)
   ShownFamily { id, name: family.name, number: family.number, members, section }
 }

@@ -4,7 +4,7 @@ import sha256
 import server/backend { Tx, User }
 import server/private_rows { Private }
 import ./access
-import ./account
+import ./naming
 import ./state { Invitation, Membership, State }
 
 // Gives the family a new code, which ends its old one. The caller has to be the organizer.
@@ -43,7 +43,7 @@ export query offer(user: User, db: State, code: Text) -> Offer {
   Offer {
     kolam_id,
     title: kolam.title,
-    organizer: account.name_of(db, kolam.organizer_id),
+    organizer: db.name_in(kolam_id, kolam.organizer_id),
     family: db.family_name(kolam_id, family_id),
     current_family: db.family_of(kolam_id, user.id).map(id => db.family_name(kolam_id, id)),
   }
@@ -65,6 +65,8 @@ export mutation accept(user: User, edit db: State, code: Text) {
     )
   }
 
+  if not db.kolams.has(kolam_id) { panic("a kolam's invitations go with it") }
+  naming.give_name(edit db, kolam_id, user.id)
   db.memberships.put((kolam_id, user.id), Membership {
     family_id,
     link: Private(user.id, Invitation { code }),

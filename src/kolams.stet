@@ -6,9 +6,9 @@ import ../share/grid { Grid }
 import ../share/points { Point, is_original_number }
 import ../share/starts { Start, starting_drawing }
 import ./access
-import ./account
 import ./endings { ShownEnding }
 import ./families { ShownFamily }
+import ./naming
 import ./proposals { ShownProposal }
 import ./sections
 import ./state { Kolam, State, most_kolams_organized }
@@ -76,7 +76,7 @@ export query show(user: User, db: State, id: Text) -> ShownKolam {
     title,
     grid,
     crossings: saved.crossings(),
-    organizer: account.name_of(db, organizer_id),
+    organizer: db.name_in(id, organizer_id),
     families: families.all_shown(db, id, grid),
     proposals: proposals.all_shown(db, id, saved),
     save_count: db.saves.count_under(id),
@@ -107,6 +107,7 @@ export mutation create(
 
   id = tx.new_id()
   db.kolams.insert(id, Kolam { title, organizer_id: user.id, grid })
+  naming.give_name(edit db, id, user.id)
   lay_out(edit db, id, starting_drawing(grid, start))
   for name in family_names {
     // No family goes, and a new link comes with its family.
@@ -148,6 +149,7 @@ export mutation delete(user: User, edit db: State, id: Text) {
   _ = db.choices.remove_range(:under(id))
   _ = db.sections.remove_range(:under(id))
   _ = db.memberships.remove_range(:under(id))
+  _ = db.kolam_names.remove_range(:under(id))
   _ = db.invitations.remove_range(:under(id))
   _ = db.families.remove_range(:under(id))
 }

@@ -13,6 +13,8 @@ import server/http
 import server/private_rows
 import server/saved_state
 import ./access
+import ./account
+import ./naming
 import ./people
 import ./privacy
 import ./routes
@@ -21,6 +23,9 @@ import ./state { database }
 // Only `invitation_code` gives out a family's code, which it does for the organizer alone. The
 // rules just compare codes.
 claim never uses private_rows.read_as except [access.invitation_code, state.State.rules]
+
+// Accounts may share a name, so a kolam only reads one to make a name of its own from it.
+claim never uses account.name_of except [account.my_name, people.list, naming.give_name]
 
 fn main() {
   system.private_file_modes()  // so that this machine's other users can't read what it saves
@@ -32,6 +37,7 @@ fn main() {
     // After a deploy, a returning visitor then downloads only what has changed in the scripts.
     earlier_pages.remember(edit page, database.upload_folder().path)
     people.add_first_admin()
+    naming.name_people_in_older_kolams()
 
     // Up to four cores serve requests. They share what's provided above, and each has its own
     // copy of anything that's created inside this call (stet doc SERVICE.cores).

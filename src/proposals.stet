@@ -8,7 +8,6 @@ import ../share/outcome { Outcome }
 import ../share/points { is_original, is_original_number }
 import ../share/proposing { aim_of, outcome_of, proposal_refusal }
 import ./access
-import ./account
 import ./endings
 import ./saving { differences, put_choices }
 import ./sections { checked_original }
@@ -173,7 +172,7 @@ pub fn all_shown(db: State, kolam_id: Str, saved: Drawing) -> List<ShownProposal
     proposal = row.value()
     ShownProposal {
       id: row.key().1,
-      person: account.name_of(db, proposal.sender.user_id),
+      person: db.name_in(kolam_id, proposal.sender.user_id),
       family_id: proposal.sender.family_id,
       family: db.family_name(kolam_id, proposal.sender.family_id),
       changes: proposal.changes(),
@@ -191,7 +190,7 @@ fn shown_needs(db: State, kolam_id: Str, proposal: Proposal) -> List<ShownNeed> 
       family_id,
       family: db.family_name(kolam_id, family_id),
       changes: proposal.parts.filter(it => it.family_id == family_id).map(it => it.change),
-      agreed_by: agreed.map(it => account.name_of(db, it.user_id)),
+      agreed_by: agreed.map(it => db.name_in(kolam_id, it.user_id)),
     }
   })
 }

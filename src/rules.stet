@@ -1,6 +1,7 @@
 // What each rule about the saved data means. `State.rules` and `State.invariants` apply them to
 // every change. Each compares the data before and after a change that `user_id` makes.
 import sha256
+import unicode
 import server/private_rows { Private }
 import ../share/drawing { Choice, is_difference }
 import ../share/loops { count_loops }
@@ -16,6 +17,35 @@ pub fn sets_own_name(before: State, after: State, user_id: Str) -> Bool {
 pub fn joins_by_choice(before: State, after: State, user_id: Str) -> Bool {
   after.memberships.all_changes(before.memberships, (key, _, membership) => {
     key.1 == user_id or (membership is none and organizes(before, user_id, key.0))
+  })
+}
+
+// Only members and organizers get into the history or a proposal, so they have names there too.
+pub fn names_people_for_good(before: State, after: State) -> Bool {
+  for_members = after.memberships.all_changes(before.memberships, (key, _, membership) => {
+    membership is none or after.kolam_names.has(key)
+  })
+
+  for_organizers = after.kolams.all_changes(before.kolams, (id, old_kolam, new_kolam) => {
+    (none, some(started)) = (old_kolam, new_kolam) else return true
+    after.kolam_names.has((id, started.organizer_id))
+  })
+
+  for_names = after.kolam_names.all_changes(before.kolam_names, (key, old_name, _) => {
+    old_name is none or not after.kolams.has(key.0)
+  })
+
+  for_members and for_organizers and for_names
+}
+
+pub fn tells_people_apart(before: State, after: State) -> Bool {
+  after.kolam_names.all_changes(before.kolam_names, (key, _, name) => {
+    given = name else return true
+    after.kolam_names.keys_in(:under(key.0)).all(other => {
+      other == key
+        or after.kolam_names.get(other) is not some(theirs)
+        or unicode.name_key(theirs) != unicode.name_key(given)
+    })
   })
 }
 
@@ -383,6 +413,10 @@ pub fn kolams_exist(before: State, after: State) -> Bool {
     before.families,
     (key, _, family) => family is none or after.kolams.has(key.0),
   )
+    and after.kolam_names.all_changes(
+      before.kolam_names,
+      (key, _, name) => name is none or after.kolams.has(key.0),
+    )
     and after.saves.all_changes(
       before.saves,
       (key, _, save) => save is none or after.kolams.has(key.0),
@@ -406,6 +440,7 @@ pub fn kolams_leave_nothing(before: State, after: State) -> Bool {
   after.kolams.all_changes(before.kolams, (id, _, kolam) => {
     kolam is not none
       or (after.families.count_under(id) == 0
+        and after.kolam_names.count_under(id) == 0
         and after.choices.count_under(id) == 0
         and after.saves.count_under(id) == 0)
   })

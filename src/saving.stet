@@ -8,7 +8,6 @@ import ../share/outcome { Outcome, outcome_refusal }
 import ../share/points { Point, is_gap, is_original, is_original_number, original, originals }
 import ../share/replay { left_to_take_back, reverses, saves_at_a_time }
 import ./access
-import ./account
 import ./endings
 import ./sections { checked_original }
 import ./state { Save, State }
@@ -59,10 +58,12 @@ export mutation take_back(
   claim if succeeds and result {
     db.saves.count_under(kolam_id) == (old db).saves.count_under(kolam_id) + 1
       and every key: (Text, Text) {
-        identical(db.saves.row(key), (old db).saves.row(key)) or db.saves.row(key)?.took_back == id
+        identical(db.saves.row(key), (old db).saves.row(key))
+          or (key.0 == kolam_id and db.saves.row(key)?.took_back == id)
       }
   }
 
+  claim if succeeds and result { endings.all_stand(db, kolam_id, []) }
   claim if succeeds and not result { identical(db, old db) }
   claim if succeeds { does_no_worse_than(shown, old db, db, kolam_id) }
 
@@ -321,18 +322,18 @@ export query history(
       db.saves.row((kolam_id, shown.id)) is some(save)
         and (shown.family, shown.at, shown.changes, shown.outcome)
           == (save.family, save.at, save.changes, save.outcome)
-        and shown.person == (db.names.row(save.user_id) else "")
+        and db.kolam_names.row((kolam_id, save.user_id)) == shown.person
         and shown.family_id == save.family_id
         and (shown.took_back is none) == (save.took_back is none)
         and (if save.took_back is some(id) {
           db.saves.row((kolam_id, id)) is some(earlier)
             and shown.took_back?.family == earlier.family
-            and shown.took_back?.person == (db.names.row(earlier.user_id) else "")
+            and db.kolam_names.row((kolam_id, earlier.user_id)) == shown.took_back?.person
         })
         and shown.agreed.size == save.agreed.size
         and every i, it in save.agreed {
           shown.agreed[i].family == it.family
-            and shown.agreed[i].person == (db.names.row(it.user_id) else "")
+            and db.kolam_names.row((kolam_id, it.user_id)) == shown.agreed[i].person
         }
     }
   }
@@ -342,19 +343,19 @@ export query history(
     Save { user_id, family, at, changes, outcome, agreed, family_id, took_back, .. } = row.value()
     ShownSave {
       id: row.key().1,
-      person: account.name_of(db, user_id),
+      person: db.name_in(kolam_id, user_id),
       family,
       at,
       changes,
       outcome,
       agreed: agreed.map(it => ShownDelegate {
-        person: account.name_of(db, it.user_id),
+        person: db.name_in(kolam_id, it.user_id),
         family: it.family,
       }),
       family_id,
       took_back: took_back.map(id => {
         earlier = db.saves.get((kolam_id, id)) else panic("an entry only goes with its kolam")
-        ShownDelegate { person: account.name_of(db, earlier.user_id), family: earlier.family }
+        ShownDelegate { person: db.name_in(kolam_id, earlier.user_id), family: earlier.family }
       }),
     }
   })

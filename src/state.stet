@@ -141,7 +141,7 @@ pub type Ending =
 pub data LastProposal { ending: Ending }
 
 pub type State {
-  // By user id. Show these to others, and not email addresses.
+  // By user id. Show these to others, and not email addresses, but in a kolam use `name_in`.
   pub names: store.Table<Text, UserName> = store.Table(),
   pub kolams: store.Table<Text, Kolam, store.InMemory, KolamIndexes> = store.Table(),
 
@@ -155,6 +155,9 @@ pub type State {
   // By kolam and user, so nobody can be in two of a kolam's families.
   pub memberships: store.Table<(Text, Text), Membership, store.InMemory, MembershipIndexes> =
     store.Table(),
+
+  // What each person is called, by kolam and user. It stays when they leave.
+  pub kolam_names: store.Table<(Text, Text), Text> = store.Table(),
 
   // By kolam, and the number of an original gap. A gap that has no row is nobody's, and the line
   // turns there.
@@ -201,6 +204,7 @@ pub State is saved_state.Stored {
       families: _,
       invitations: _,
       memberships: _,
+      kolam_names: _,
       sections: _,
       choices: _,
       saves: _,
@@ -313,6 +317,12 @@ pub State is saved_state.Stored {
     )
     proved require kept_taking_back
 
+    kept_names = tx.keeps_rule(
+      "whoever becomes part of a kolam has a name in it, for as long as it lasts",
+      rules.names_people_for_good(before, after),
+    )
+    proved require kept_names
+
     // These are only checked, since a proof doesn't know that each new id sorts after the others.
     tx.guard_rule("a new entry comes last", rules.records_in_order(before, after))
     tx.guard_rule("an old link never comes back", rules.links_only_move_on(before, after))
@@ -325,8 +335,16 @@ pub State is saved_state.Stored {
     )
     proved require kept_originals
 
-    kept_kolams =
-      checks.keeps_rule("a family's or a save's kolam exists", rules.kolams_exist(before, after))
+    kept_apart = checks.keeps_rule(
+      "no two people in a kolam share a name",
+      rules.tells_people_apart(before, after),
+    )
+    proved require kept_apart
+
+    kept_kolams = checks.keeps_rule(
+      "a family's, a name's or a save's kolam exists",
+      rules.kolams_exist(before, after),
+    )
     proved require kept_kolams
 
     kept_deleting =
@@ -367,6 +385,11 @@ pub fn State.family_of(self, kolam_id: Str, user_id: Str) -> Text? {
 
 pub fn State.family_name(self, kolam_id: Str, family_id: Str) -> Text {
   @families.get((kolam_id, family_id))?.name else panic("what refers to a family goes with it")
+}
+
+pub fn State.name_in(self, kolam_id: Str, user_id: Str) -> Text {
+  @kolam_names.get((kolam_id, user_id))
+    else panic("whoever has been part of a kolam has a name in it")
 }
 
 pub fn State.holder_of(self, kolam_id: Str, gap: Point) -> Text? {

@@ -50,6 +50,7 @@ pub fn two_families() -> State {
     before.memberships.insert(("k", member), joined_by(member, "{number + 1}", "code {number + 1}"))
   }
 
+  for person in ["ann", "bo", "cy"] { before.kolam_names.insert(("k", person), person) }
   before.saves.insert(("k", "1"), save_by("bo"))
   before
 }
@@ -97,7 +98,10 @@ test "only its organizer can change a kolam" {
 test "nobody organizes more than 100 kolams, unless they already did" {
   count = each(100, 101)
   expect is_allowed("bo", current => {
-    for i in 0..count { current.kolams.put("{i}", kolam_of("bo")) }
+    for i in 0..count {
+      current.kolams.put("{i}", kolam_of("bo"))
+      current.kolam_names.put(("{i}", "bo"), "Bo")
+    }
   }) == (count == 100)
 
   var before = State {}
@@ -130,14 +134,37 @@ fn remove_bo(edit db: State, code: Str) {
   db.invitations.put(("k", "1"), link_with(code))
 }
 
+fn add_di(edit db: State, name: Str = "Di") {
+  db.memberships.put(("k", "di"), joined_by("di", "1", "code 1"))
+  db.kolam_names.put(("k", "di"), name)
+}
+
 test "people join by themselves, and only the organizer can remove someone else" {
   membership = joined_by("di", "1", "code 1")
   rule = "people join by themselves, and only the organizer can remove them"
-  expect is_allowed("di", current => current.memberships.put(("k", "di"), membership))
+  expect is_allowed("di", current => add_di(edit current))
   expect broken_rule("ann", current => current.memberships.put(("k", "di"), membership)) == rule
   expect is_allowed("bo", current => current.memberships.remove(("k", "bo")))
   expect is_allowed("ann", current => remove_bo(edit current, "code 3"))
   expect broken_rule("cy", current => current.memberships.remove(("k", "bo"))) == rule
+}
+
+test "whoever becomes part of a kolam has a name in it, for as long as it lasts" {
+  rule = "whoever becomes part of a kolam has a name in it, for as long as it lasts"
+  membership = joined_by("di", "1", "code 1")
+  expect broken_rule("di", current => current.memberships.put(("k", "di"), membership)) == rule
+  expect broken_rule("di", current => current.kolams.put("new", kolam_of("di"))) == rule
+  expect broken_rule("bo", current => current.kolam_names.put(("k", "bo"), "Di")) == rule
+  expect broken_rule("bo", current => {
+    current.memberships.remove(("k", "bo"))
+    current.kolam_names.remove(("k", "bo"))
+  }) == rule
+}
+
+test "no two people in a kolam share a name" {
+  rule = "no two people in a kolam share a name"
+  expect broken_rule("di", current => add_di(edit current, name: each("bo", " BO", "Ann"))) == rule
+  expect is_allowed("di", current => add_di(edit current, name: "bo (2)"))
 }
 
 test "joining a family takes its current link" {
@@ -314,13 +341,14 @@ test "a family, a link, a member and a section each need what they belong to" {
     != (kolam_id == "k" and family_id == "1")
 }
 
-test "a family, a choice and a save each need their kolam" {
+test "a family, a choice, a name and a save each need their kolam" {
   var before = State {}
   before.kolams.insert("k", kolam_of("ann"))
   var after = copy before
-  match each(0..3) {
+  match each(0..4) {
     0 => after.families.put(("k", "1"), Family { name: "Iyer", number: 1 })
     1 => after.choices.put(("k", free_gap), :cross)
+    2 => after.kolam_names.put(("k", "bo"), "Bo")
     else => after.saves.put(("k", "1"), save_by("bo"))
   }
 
