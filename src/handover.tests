@@ -1,9 +1,13 @@
 // What someone is told when a handover drops their unsaved changes.
 import test_tabs { BrowserTab, css }
 import server/scenarios { wait }
-import ./dead_end { column, new_dead_end, row }
+import ../share/drawing { Change }
+import ../share/loops { count_loops }
+import ../share/points { Point }
+import ./dead_end { DeadEnd, column, new_dead_end, row }
 import ./main { play }
 import ./proposal_bar { bar }
+import ./sections
 
 with scenarios, test_tabs
 
@@ -27,4 +31,145 @@ test "someone is told that a handover dropped their change, and still is ten min
     wait(10m)
     expect bar(das) == "1 unsaved change | 3 loops → 5 loops" and das.is_visible(one_dropped)
   })
+}
+
+// The first three start as Das's, and the last as Rao's.
+table Gap | point: Point | label: Str {
+  other   | row(2, 2)    | das_other
+  step    | row(3, 2)    | das_step
+  spare   | column(2, 2) | "column 2, between dots 2 and 3"
+  raos    | row(2, 1)    | "row 2, between dots 1 and 2"
+}
+
+table Button | label: Str {
+  propose    | "Start a proposal"
+  cancel     | "Cancel"
+  save       | "Save"
+  discard    | "Discard"
+  dismiss    | "Dismiss"
+}
+
+type Taker = das | rao | nobody
+type Event = give(Gap, Taker) | share_out | relative_flips(Gap)
+type Step = press(Gap) | click(Button) | see(Event) | miss(Event, Event)
+type Steps = List<Step> where it.size <= 12
+
+// The server may refuse any of these, and the model goes by what it then has.
+fn cause(kolam: DeadEnd, event: Event) {
+  call = match event {
+    :give(gap, :das) => Server.sections.assign(kolam.id, gap.point, kolam.street.family("Das").id)
+    :give(gap, :rao) => Server.sections.assign(kolam.id, gap.point, kolam.street.family("Rao").id)
+    :give(gap, :nobody) => Server.sections.assign(kolam.id, gap.point, none)
+    :share_out => Server.sections.share_out(kolam.id)
+    :relative_flips(gap) => kolam.street.flipping([gap.point])
+  }
+
+  caller = if event is :relative_flips(_) { kolam.das } else { kolam.ann }
+  caller.send(call) catch refusal { expect refusal.kind is :invalid | :forbidden }
+}
+
+// A change that `was_ours` could have been saved by the family alone.
+data Tried { change: Change, was_ours: Bool }
+data Screen { draft: List<Tried> = [], is_proposing: Bool = false, dropped: Int = 0 }
+
+fn Screen.press(edit self, kolam: DeadEnd, gap: Point) {
+  @dropped = 0
+  holder = copy kolam.street.shown().families.first_where(it => it.section.has(gap))?.name
+  if @draft.any(it => it.change.gap == gap) {
+    @draft.retain(it => it.change.gap != gap)
+  } else if holder == "Das" or (@is_proposing and holder is not none) {
+    @draft.push(Tried { change: kolam.street.drawing().flip_at(gap), was_ours: holder == "Das" })
+  }
+}
+
+fn Screen.click(edit self, button: Button) {
+  match button {
+    :propose => @is_proposing = true
+    :cancel => @is_proposing = false
+    :save | :discard => (@draft, @dropped) = ([], 0)
+    :dismiss => @dropped = 0
+  }
+}
+
+fn Screen.catch_up(edit self, kolam: DeadEnd) {
+  (saved, section) = (kolam.street.drawing(), kolam.street.family("Das").section)
+  @draft.retain(it => saved.choice_at(it.change.gap) != it.change.choice)
+  if @is_proposing { return }
+  @dropped += @draft.count(it => it.was_ours and not section.has(it.change.gap))
+  @draft.retain(it => section.has(it.change.gap))
+  for edit tried in @draft { tried.was_ours = true }
+}
+
+fn notice_for(dropped: Int) -> List<Text> {
+  match dropped {
+    0 => []
+    1 => [one_dropped]
+    else => [
+      "{dropped} unsaved changes were dropped, because their gaps are no longer your family's.",
+    ]
+  }
+}
+
+fn notices_on(tab: BrowserTab) -> List<Text> {
+  tab.screen().lines().filter(it => it.contains("dropped")).map(it => Text(it.cut_text(" [").0))
+}
+
+fn play_on_both(steps: [Step]) {
+  play(() => {
+    kolam = new_dead_end()
+    das = kolam.screen_of(kolam.das)
+    var model = Screen {}
+    for step in steps {
+      match step {
+        :press(gap) => {
+          das.press_in(gap.label, "enter")
+          model.press(kolam, gap.point)
+        }
+        :click(button) => if das.is_visible(button.label) and das.is_enabled(button.label) {
+          das.press_in(button.label, "enter")
+          model.click(button)
+        }
+        :see(event) => cause(kolam, event)
+        :miss(first, second) => {
+          das.hide()
+          wait(1m)
+          for event in [first, second] { cause(kolam, event) }
+          das.show()
+        }
+      }
+
+      wait(10s)  // By now any other toast has gone.
+      model.catch_up(kolam)
+      expect notices_on(das) == notice_for(model.dropped)
+      expect das.count(css(".board .loop"))
+        == count_loops(kolam.street.drawing().after_all(model.draft.map(it => it.change)))
+    }
+  })
+}
+
+test "whatever happens, the notice counts just the changes that handovers dropped" (steps: Steps) {
+  set_time_limit(2m)
+  play_on_both([Step.press(:other), :press(:step)] + steps)
+}
+
+test "a change that's handed over while it's in a proposal is told of if Cancel then drops it" {
+  play_on_both([
+    :press(:step), :click(:propose), :press(:raos), :see(:give(:step, :rao)), :click(:cancel),
+  ])
+}
+
+test "there's no notice for a change that a relative saved, even if its gap then changed hands" {
+  play_on_both([
+    :see(:relative_flips(:spare)),
+    :press(:spare),
+    :miss(:relative_flips(:spare), :give(:spare, :rao)),
+  ])
+}
+
+test "the notice adds up handovers, and ends with a dismissal, a press, a save or a discard" {
+  ending: Step = each(:click(:dismiss), :press(:raos), :click(:save), :click(:discard))
+  play_on_both([
+    :press(:other), :press(:step), :press(:spare),
+    :see(:give(:step, :rao)), :see(:give(:spare, :nobody)), ending,
+  ])
 }
