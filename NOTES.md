@@ -79,6 +79,7 @@ together, and it *needs* each family whose section it changes.
     download has the same colors, and saves nothing.
 24. No two people in a kolam or its history are shown by the same name. What a person is called there
     stays theirs through leaving, rejoining, changing family and restarts.
+25. An unsaved change is never dropped because of a handover without its maker being told.
 
 ## Other rules
 - A grid is a rectangle or a diamond, 3 to 15 dots each way. Its symmetry is a mirror, two mirrors,
@@ -104,7 +105,11 @@ together, and it *needs* each family whose section it changes.
 - Removing a member ends only that family's link, and bars nobody, so they can still join by another
   family's. The organizer can replace any other link.
 - Changes are seen only by the person who is trying them, until they save. Unsaved ones don't
-  outlast the screen, which asks before it's left. One is dropped if its gap changes hands.
+  outlast the screen, which asks before it's left. One is dropped if its gap changes hands. In a
+  proposal that's being made it stays, and is dropped if that's canceled.
+- A notice says how many changes handovers have dropped. It stays until it's dismissed, or the person
+  presses any gap, saves, discards or leaves the screen. A change that's in the saved drawing by the
+  time that the screen hears of the handover isn't counted, whoever saved it.
 - A gap can be pressed while a save is on its way, and that becomes the next unsaved change. Discard
   waits for the save's answer.
 - A save is all or nothing. It may add loops on purpose, unless the kolam is already one line.

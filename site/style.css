@@ -198,9 +198,9 @@ figure > .alert { margin-top: .75rem }
 @media (min-width: 56rem) {
   #take-back { margin-block: .35rem .6rem }
 }
-/* One take-back's toast would cover the next one's button. */
+/* One take-back's toast would cover the next one's button, and a warning that stays would cover Save. */
 @media (max-width: 56rem) {
-  .toasts.over-history { --toasts-inset: auto .75rem 7.5rem auto }
+  .toasts.over-history, .toasts:has([data-kind=warning]) { --toasts-inset: auto .75rem 7.5rem auto }
 }
 
 /* The home screen */

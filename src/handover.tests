@@ -4,7 +4,7 @@ import server/scenarios { wait }
 import ../share/drawing { Change }
 import ../share/loops { count_loops }
 import ../share/points { Point }
-import ./dead_end { DeadEnd, column, new_dead_end, row }
+import ./dead_end { DeadEnd, column, detour, new_dead_end, row }
 import ./main { play }
 import ./proposal_bar { bar }
 import ./sections
@@ -30,6 +30,32 @@ test "someone is told that a handover dropped their change, and still is ten min
     kolam.give(row(3, 2), "Rao")
     wait(10m)
     expect bar(das) == "1 unsaved change | 3 loops → 5 loops" and das.is_visible(one_dropped)
+    notice = das.bounding_box(css(".toast"))
+    expect 0.0 <= notice.y and notice.y + notice.height <= F64(height)
+    expect not notice.overlaps(das.bounding_box(css(".save-bar")))
+    das.set_printing(true)
+    expect not das.is_visible(one_dropped)
+  })
+}
+
+test "someone is told too if the handover comes during a preview, or just before their save" {
+  play(() => {
+    kolam = new_dead_end()
+    _ = kolam.propose(kolam.rao, detour)
+    das = kolam.screen_of(kolam.das)
+    das.press_in(das_other, "enter")
+    if each("previewing", "saving") == "previewing" {
+      das.click("Preview")
+    } else {
+      das.set_network(:late_request(1900ms), only: "/_calls/saving/save")
+      das.click("Save")
+    }
+
+    kolam.give(row(2, 2), "Rao")
+    wait(1m)
+    expect das.is_visible(one_dropped) and kolam.new_entries().is_empty()
+    das.click("OK")
+    expect not das.is_visible(one_dropped)
   })
 }
 

@@ -42,6 +42,12 @@ view DrawScreen(id: Text) at "/kolams/{id}" in KolamLayout {
     (@is_proposing or @section.has(it.gap)) and @saved.choice_at(it.gap) != it.choice
   })
 
+  // The gaps that weren't the family's when they were pressed for this proposal.
+  var borrowed: List<Point> = []
+
+  // How many changes have been dropped by handovers since this person last did anything about it.
+  var dropped = 0
+
   live is_saving = not Server.saving.save.pending.is_empty()
   live drawing = @saved.after_all(@previewed?.changes else @unsaved)
   live loops = drawn_loops(@drawing)
@@ -65,7 +71,17 @@ view DrawScreen(id: Text) at "/kolams/{id}" in KolamLayout {
   task forget_settled {
     run while not @is_saving
     restart on @unsaved
-    if @draft != @unsaved { @draft = @unsaved }
+    if @draft == @unsaved { return }
+    @dropped += @draft.count(it => not @unsaved.has(it) and @saved.choice_at(it.gap) != it.choice)
+    @draft = @unsaved
+  }
+
+  // The toast goes whenever this stops.
+  task tell_of_dropped {
+    run while @dropped > 0
+    restart on @dropped
+    _ = await toasts.show_with_button(describe_dropped(@dropped), "OK", kind: :warning, duration: 0s)
+    @dropped = 0
   }
 
   task protect_draft {
@@ -74,6 +90,7 @@ view DrawScreen(id: Text) at "/kolams/{id}" in KolamLayout {
   }
 
   fn try_change(change: Change) {
+    @dropped = 0
     if @showing is :previewing { return toasts.show("Close the preview to draw.") }
 
     // A detour may have put in a gap that's nobody's, which can still be taken back.
@@ -86,6 +103,8 @@ view DrawScreen(id: Text) at "/kolams/{id}" in KolamLayout {
 
   fn add_to_draft(change: Change) {
     @draft = @draft.filter(it => it.gap != change.gap) + [change]
+    @borrowed.retain(gap => gap != change.gap)
+    if not @section.has(change.gap) { @borrowed.push(change.gap) }
     (@picked_loop, @is_tracing) = (none, false)
   }
 
@@ -97,7 +116,13 @@ view DrawScreen(id: Text) at "/kolams/{id}" in KolamLayout {
 
   fn forget_sent(sent: List<Change>) {
     @draft.retain(change => not sent.has(change))
-    @wants_to_propose = false
+    stop_proposing()
+  }
+
+  // Any other change that's outside the section has been handed over, and so counts as dropped.
+  fn stop_proposing() {
+    @draft.retain(it => @section.has(it.gap) or not @borrowed.has(it.gap))
+    (@wants_to_propose, @borrowed) = (false, [])
   }
 
   fn preview(proposal_id: Text) {
@@ -147,7 +172,7 @@ view DrawScreen(id: Text) at "/kolams/{id}" in KolamLayout {
           kolam={@kolam}
           changes={@unsaved}
           outcome={@outcome}
-          on.cancel={@wants_to_propose = false}
+          on.cancel={stop_proposing()}
           on.sent={forget_sent(value)}
         />
       } else if not @unsaved.is_empty() {
@@ -156,7 +181,8 @@ view DrawScreen(id: Text) at "/kolams/{id}" in KolamLayout {
           changes={@unsaved}
           outcome={@outcome}
           is_saving={@is_saving}
-          on.discard={@draft = []}
+          on.save={@dropped = 0}
+          on.discard={(@draft, @dropped) = ([], 0)}
         />
       } else if not @section.is_empty() {
         <IdleBar is_saving={@is_saving}/>
@@ -195,6 +221,14 @@ table showing_for(is_previewing: Bool, is_proposing: Bool, is_all_saved: Bool) -
   _    | true | _    => :proposing
   _    | _    | true => :saved
   _    | _    | _    => :unsaved
+}
+
+fn describe_dropped(count: Int) -> Text {
+  if count == 1 {
+    "1 unsaved change was dropped, because its gap is no longer your family's."
+  } else {
+    "{count} unsaved changes were dropped, because their gaps are no longer your family's."
+  }
 }
 
 fn caption(kolam: ShownKolam, drawing: Drawing, pointed: Point?, showing: Showing) -> Text {

@@ -5,7 +5,7 @@ import ../../src/saving
 import ./picture { describe_outcome }
 
 // A save that's on its way can't be called back, so Discard waits for it.
-pub view SaveBar(id: Text, changes: List<Change>, outcome: Outcome, is_saving: Bool, on.discard) {
+pub view SaveBar(id: Text, changes: List<Change>, outcome: Outcome, is_saving: Bool, on.save, on.discard) {
   live refusal = outcome_refusal(outcome, outcome)
 
   <div class="save-bar">
@@ -17,7 +17,10 @@ pub view SaveBar(id: Text, changes: List<Change>, outcome: Outcome, is_saving: B
     <button
       class="primary"
       disabled={@refusal is not none}
-      on.click={await Server.saving.save(id, changes, outcome)}
+      on.click={
+        on.save()
+        await Server.saving.save(id, changes, outcome)
+      }
     >
       "Save"
     </button>
