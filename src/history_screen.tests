@@ -1,7 +1,7 @@
-import test_tabs { css }
-import server/scenarios { becomes_true, stored_rows }
+import test_tabs { BrowserTab, css }
+import server/scenarios { becomes_true, stored_rows, wait }
 import ../share/points { at }
-import ./dead_end { detour, new_dead_end }
+import ./dead_end { column, detour, new_dead_end }
 import ./main { play }
 import ./street { new_street }
 
@@ -79,5 +79,32 @@ test "a proposal is one entry that names everyone, and one step of the replay" {
     expect tab.texts(css(".agreed")) == ["A proposal, agreed by iyer for Iyer, das for Das"]
     tab.type("Replay the saves", "3")
     expect tab.count(css(".loop")) == 3
+  })
+}
+
+// Scrolls just far enough to see the slider, and returns how far that was. The whole picture then
+// has to be in view too, below the top bar.
+fn scroll_to_replay(tab: BrowserTab, height: Int) -> F64 {
+  slider = tab.bounding_box("Replay the saves")
+  needed = max(0.0, (slider.y + slider.height - F64(height)).ceil())
+  tab.scroll_by(css("h1"), 0.0, needed)
+  wait(1s)
+  (picture, top_bar) = (tab.bounding_box(css(".floor")), tab.bounding_box(css(".shell > header")))
+  moved = tab.bounding_box("Replay the saves")
+  expect max(0.0, top_bar.y + top_bar.height) <= picture.y
+  expect picture.y + picture.height <= moved.y and moved.y + moved.height <= F64(height)
+  needed
+}
+
+test "on a phone held sideways, the whole picture and its slider are in view together" {
+  (width, height) = each((915, 412), (844, 390))
+  play(() => {
+    kolam = new_dead_end()
+    for _ in 0..27 { kolam.flip(kolam.das, [column(2, 2)]) }
+    tab = kolam.das.open_tab("/kolams/{kolam.id}/history")
+    tab.resize(width, height)
+    expect tab.count(css(".saves li")) == 30 and scroll_to_replay(tab, height) <= 200.0
+    tab.type("Replay the saves", "0")
+    expect tab.count(css(".loop")) == 25
   })
 }
