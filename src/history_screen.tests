@@ -1,9 +1,14 @@
 import test_tabs { BrowserTab, css }
 import server/scenarios { becomes_true, stored_rows, wait }
+import ../share/grid { Grid }
+import ../share/loops { count_loops }
 import ../share/points { at }
+import ./account { joined }
 import ./dead_end { column, detour, new_dead_end }
+import ./invitations
+import ./kolams
 import ./main { play }
-import ./street { new_street }
+import ./street { Street, new_street }
 
 with scenarios, test_tabs
 
@@ -106,5 +111,33 @@ test "on a phone held sideways, the whole picture and its slider are in view tog
     expect tab.count(css(".saves li")) == 30 and scroll_to_replay(tab, height) <= 200.0
     tab.type("Replay the saves", "0")
     expect tab.count(css(".loop")) == 25
+  })
+}
+
+type Width = Int where 320 <= it <= 1400
+type Height = Int where 320 <= it <= 900
+
+test "so they are for any grid in any window, once the heading is scrolled past" (
+  grid: Grid,
+  width: Width,
+  height: Height,
+) {
+  set_time_limit(2m)
+  play(() => {
+    ann = joined("ann")
+    id = ann.send(Server.kolams.create("Pongal", grid, :rings, ["Iyer"]))
+    street = Street { id, ann, bo: ann, cy: ann }
+    ann.send(Server.invitations.accept(street.code_of("Iyer")))
+
+    // On the smallest diamond, the first of these finishes the line.
+    for _ in 0..16 {
+      if count_loops(street.drawing()) == 1 { break }
+      ann.send(street.flipping(street.family("Iyer").section[..1]))
+    }
+
+    tab = ann.open_tab("/kolams/{id}/history")
+    tab.resize(width, height)
+    above_picture = tab.bounding_box(css(".floor")).y
+    expect scroll_to_replay(tab, height) <= above_picture
   })
 }
