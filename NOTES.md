@@ -146,6 +146,7 @@ together, and it *needs* each family whose section it changes.
   site's top bar. The kolam is at least 12 cm along its longer side.
 - The history stays whole, however long it grows. It shows the latest 200 saves, and 200 more with
   each press of "Show earlier saves", so that an old one can be taken back too.
+- The replay's whole picture and its slider fit in the window together, even on a phone held sideways.
 - Choosing one of the family's entries offers "Take back", with what that would do to the count now,
   or says why it can't be taken back, or that nothing is left to. Opening the history or moving the
   replay chooses none. After a take-back, the picture is the kolam as it is now.

@@ -189,6 +189,8 @@ figure > .alert { margin-top: .75rem }
 .invitation > .primary { place-self: center; height: auto; white-space: normal }
 
 /* The history */
+/* However short the window is, this leaves room for the top bar and the slider. */
+.workspace .replayed svg { max-height: min(var(--tallest), 100dvh - 10.5rem) }
 .replay input { flex: 1; width: auto }
 .saves { display: grid; margin: 0 -.5rem; padding: 0; list-style: none }
 .saves li > button { display: flex; gap: .75rem; align-items: center; width: 100%; padding: .55rem .5rem; border-radius: var(--radius) }

@@ -43,7 +43,7 @@ view HistoryScreen(
 
   <OnScreen drawing={@drawing}/>
   <div class="workspace">
-    <figure>
+    <figure class="replayed">
       <Picture drawing={@drawing}>
         <path class="changed" d={tiles_path(with_copies(@kolam.grid, @changed))}/>
       </Picture>
