@@ -4,6 +4,7 @@ import test_tabs { BoundingBox, BrowserTab, css }
 import server/scenarios
 import ../share/grid { Grid }
 import ./account { joined }
+import ./dead_end { detour, new_dead_end }
 import ./kolams
 import ./main { play }
 import ./state { Title }
@@ -102,4 +103,23 @@ test "so do the smallest, largest and tallest, under the widest title and name" 
     rectangle(3, 15),
   )
   print(grid, "W".repeat(80), "W".repeat(100), Screen.all, Sheet.all)
+}
+
+test "a printout has the unsaved changes, a preview or the replay, as the screen does" {
+  play(() => {
+    kolam = new_dead_end()
+    _ = kolam.propose(kolam.rao, detour)
+    das = kolam.screen_of(kolam.das)
+    das.set_allowed(:dialogs, true)  // Das leaves the unsaved change behind.
+    for (press, loop_count) in [
+      (Text("row 2, between dots 2 and 3"), 5),
+      ("Preview: Rao's proposal", 1),
+      ("History", 3),
+      (css(".saves li:last-child > button"), 17),
+      ("Families", 3),
+    ] {
+      das.press_in(press, "enter")
+      expect_whole_on(:a4_landscape, das, loop_count)
+    }
+  })
 }
