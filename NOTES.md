@@ -151,7 +151,8 @@ together, and it *needs* each family whose section it changes.
 - A take-back may add loops, and can be taken back in its turn. A gap that's already as it was is left
   alone, whoever has it now. Someone who presses when nothing is left is told so, and adds no entry.
 - A family can't take back just its own part of a proposal. That entry is its sender's family's, and
-  is refused whole while it would alter another family's gap. A family that only agreed isn't offered it.
+  is refused whole while it would alter another family's gap. A family that only agreed isn't
+  offered it.
 - An entry stays its family's through a change of name or of members, and isn't a later family's that
   has the same name. Entries from before the server kept that can't be taken back.
 - A take-back's entry names the person and the family just as the entry that it took back does.

@@ -252,10 +252,11 @@ figure > .alert { margin-top: .75rem }
 .sign-in-again::backdrop { background: var(--background) }
 fieldset[name=code] { display: contents }
 
-/* A printout is a pattern to copy, so it's just dark dots and lines on white. */
 @media screen {
   .print-only { display: none }
 }
+
+/* A printout is a pattern to copy, so it's just dark dots and lines on white. */
 @media print {
   .workspace { display: block }
   .floor, .board .zoomable-frame { background: none }

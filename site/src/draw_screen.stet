@@ -80,7 +80,12 @@ view DrawScreen(id: Text) at "/kolams/{id}" in KolamLayout {
   task tell_of_dropped {
     run while @dropped > 0
     restart on @dropped
-    _ = await toasts.show_with_button(describe_dropped(@dropped), "OK", kind: :warning, duration: 0s)
+    _ = await toasts.show_with_button(
+      describe_dropped(@dropped),
+      "OK",
+      kind: :warning,
+      duration: 0s,
+    )
     @dropped = 0
   }
 

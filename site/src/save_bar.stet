@@ -5,7 +5,14 @@ import ../../src/saving
 import ./picture { describe_outcome }
 
 // A save that's on its way can't be called back, so Discard waits for it.
-pub view SaveBar(id: Text, changes: List<Change>, outcome: Outcome, is_saving: Bool, on.save, on.discard) {
+pub view SaveBar(
+  id: Text,
+  changes: List<Change>,
+  outcome: Outcome,
+  is_saving: Bool,
+  on.save,
+  on.discard,
+) {
   live refusal = outcome_refusal(outcome, outcome)
 
   <div class="save-bar">
