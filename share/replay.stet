@@ -122,6 +122,13 @@ pub proof fn puts_back(
 
   // So doing it again would find nothing left.
   claim every it in saved { now.choice_at(it.gap) != it.choice }
+
+  prove every point: Point {
+    gap = original(was.grid.symmetry, point)
+    before.choice_at(gap) == before.choice_at(point)
+      and after.choice_at(gap) == after.choice_at(point)
+      and (before.choice_at(gap) == after.choice_at(gap) or originals(was.grid).has(gap))
+  }
 }
 
 // Newest first, each save has the changes between a stage and the one before it.
