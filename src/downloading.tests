@@ -2,8 +2,9 @@
 import test_tabs { BrowserTab, css }
 import server/scenarios { wait }
 import ../share/paths { loop_colors_in, parsed, svg_file }
-import ./dead_end { DeadEnd, column, detour, new_dead_end }
+import ./dead_end { column, detour, new_dead_end }
 import ./main { play }
+import ./test_kolam { TestKolam }
 
 with scenarios, test_tabs
 
@@ -19,7 +20,7 @@ fn loops_downloaded(tab: BrowserTab) -> Int { loop_colors_in(download(tab)).size
 test "a download has the unsaved changes, and doesn't save them" {
   play(() => {
     kolam = new_dead_end()
-    (das, rao) = (kolam.screen_of(kolam.das), kolam.screen_of(kolam.rao))
+    (das, rao) = (kolam.screen_of(kolam.das()), kolam.screen_of(kolam.rao()))
     for gap in ["row 2, between dots 2 and 3", "row 3, between dots 2 and 3"] { das.click(gap) }
     expect loops_downloaded(das) == 1
     wait(3s)
@@ -32,8 +33,8 @@ test "a download has the unsaved changes, and doesn't save them" {
 test "a download follows a preview and the replay, and the Families screen gives what's saved" {
   play(() => {
     kolam = new_dead_end()
-    _ = kolam.propose(kolam.rao, detour)
-    das = kolam.screen_of(kolam.das)
+    _ = kolam.propose(kolam.rao(), detour)
+    das = kolam.screen_of(kolam.das())
     das.click("Preview")
     expect loops_downloaded(das) == 1
     das.click("History")
@@ -62,7 +63,7 @@ table Press  | target: Str {
 type Step = press(Press) | replay_to(u8) | go_back | relative_saves
 type Steps = List<Step> where it.size <= 12
 
-fn take_step(kolam: DeadEnd, das: BrowserTab, step: Step) {
+fn take_step(kolam: TestKolam, das: BrowserTab, step: Step) {
   match step {
     :press(press) => if das.is_visible(press.target) and das.is_enabled(press.target) {
       das.press_in(press.target, "enter")
@@ -72,7 +73,7 @@ fn take_step(kolam: DeadEnd, das: BrowserTab, step: Step) {
       das.type("Replay the saves", "{position % 4}")
     }
     :go_back => if das.address() != "/kolams/{kolam.id}" { das.back() }
-    :relative_saves => if kolam.loops() > 1 { kolam.flip(kolam.das, [column(2, 2)]) }
+    :relative_saves => if kolam.loops() > 1 { kolam.flip(kolam.das(), [column(2, 2)]) }
   }
 
   wait(3s)
@@ -95,19 +96,19 @@ test "whatever has been done, a download is the drawing on the screen, in its co
   set_time_limit(2m)
   play(() => {
     kolam = new_dead_end()
-    _ = kolam.propose(kolam.rao, detour)
-    das = kolam.screen_of(kolam.das)
+    _ = kolam.propose(kolam.rao(), detour)
+    das = kolam.screen_of(kolam.das())
     das.set_allowed(:dialogs, true)  // Das leaves unsaved changes behind.
     for step in steps {
       take_step(kolam, das, step)
-      (saved, file) = (kolam.street.drawing(), download(das))
+      (saved, file) = (kolam.drawing(), download(das))
       if das.address().ends_with("/families") {
         expect file == svg_file(saved)
       } else {
         expect_the_screens_drawing(file, das)
       }
 
-      expect kolam.street.drawing() == saved
+      expect kolam.drawing() == saved
     }
   })
 }

@@ -4,10 +4,11 @@ import server/scenarios { wait }
 import ../share/drawing { Change }
 import ../share/loops { count_loops }
 import ../share/points { Point }
-import ./dead_end { DeadEnd, column, detour, new_dead_end, row }
+import ./dead_end { column, detour, new_dead_end, row }
 import ./main { play }
 import ./proposal_bar { bar }
 import ./sections
+import ./test_kolam { TestKolam }
 
 with scenarios, test_tabs
 
@@ -19,7 +20,7 @@ test "someone is told that a handover dropped their change, and still is ten min
   (width, height) = each((1280, 800), (320, 568), (844, 390))
   play(() => {
     kolam = new_dead_end()
-    das = kolam.screen_of(kolam.das)
+    das = kolam.screen_of(kolam.das())
     das.resize(width, height)
     for gap in [das_other, das_step] { das.press_in(gap, "enter") }
     kolam.give(column(2, 2), "Rao")
@@ -41,8 +42,8 @@ test "someone is told that a handover dropped their change, and still is ten min
 test "someone is told too if the handover comes during a preview, or just before their save" {
   play(() => {
     kolam = new_dead_end()
-    _ = kolam.propose(kolam.rao, detour)
-    das = kolam.screen_of(kolam.das)
+    _ = kolam.propose(kolam.rao(), detour)
+    das = kolam.screen_of(kolam.das())
     das.press_in(das_other, "enter")
     if each("previewing", "saving") == "previewing" {
       das.click("Preview")
@@ -81,16 +82,16 @@ type Step = press(Gap) | click(Button) | see(Event) | miss(Event, Event)
 type Steps = List<Step> where it.size <= 12
 
 // The server may refuse any of these, and the model goes by what it then has.
-fn cause(kolam: DeadEnd, event: Event) {
+fn cause(kolam: TestKolam, event: Event) {
   call = match event {
-    :give(gap, :das) => Server.sections.assign(kolam.id, gap.point, kolam.street.family("Das").id)
-    :give(gap, :rao) => Server.sections.assign(kolam.id, gap.point, kolam.street.family("Rao").id)
+    :give(gap, :das) => Server.sections.assign(kolam.id, gap.point, kolam.family("Das").id)
+    :give(gap, :rao) => Server.sections.assign(kolam.id, gap.point, kolam.family("Rao").id)
     :give(gap, :nobody) => Server.sections.assign(kolam.id, gap.point, none)
     :share_out => Server.sections.share_out(kolam.id)
-    :relative_flips(gap) => kolam.street.flipping([gap.point])
+    :relative_flips(gap) => kolam.flipping([gap.point])
   }
 
-  caller = if event is :relative_flips(_) { kolam.das } else { kolam.ann }
+  caller = if event is :relative_flips(_) { kolam.das() } else { kolam.ann }
   caller.send(call) catch refusal { expect refusal.kind is :invalid | :forbidden }
 }
 
@@ -98,13 +99,13 @@ fn cause(kolam: DeadEnd, event: Event) {
 data Tried { change: Change, was_ours: Bool }
 data Screen { draft: List<Tried> = [], is_proposing: Bool = false, dropped: Int = 0 }
 
-fn Screen.press(edit self, kolam: DeadEnd, gap: Point) {
+fn Screen.press(edit self, kolam: TestKolam, gap: Point) {
   @dropped = 0
-  holder = copy kolam.street.shown().families.first_where(it => it.section.has(gap))?.name
+  holder = copy kolam.shown().families.first_where(it => it.section.has(gap))?.name
   if @draft.any(it => it.change.gap == gap) {
     @draft.retain(it => it.change.gap != gap)
   } else if holder == "Das" or (@is_proposing and holder is not none) {
-    @draft.push(Tried { change: kolam.street.drawing().flip_at(gap), was_ours: holder == "Das" })
+    @draft.push(Tried { change: kolam.drawing().flip_at(gap), was_ours: holder == "Das" })
   }
 }
 
@@ -117,8 +118,8 @@ fn Screen.click(edit self, button: Button) {
   }
 }
 
-fn Screen.catch_up(edit self, kolam: DeadEnd) {
-  (saved, section) = (kolam.street.drawing(), kolam.street.family("Das").section)
+fn Screen.catch_up(edit self, kolam: TestKolam) {
+  (saved, section) = (kolam.drawing(), kolam.family("Das").section)
   @draft.retain(it => saved.choice_at(it.change.gap) != it.change.choice)
   if @is_proposing { return }
   @dropped += @draft.count(it => it.was_ours and not section.has(it.change.gap))
@@ -143,7 +144,7 @@ fn notices_on(tab: BrowserTab) -> List<Text> {
 fn play_on_both(steps: [Step]) {
   play(() => {
     kolam = new_dead_end()
-    das = kolam.screen_of(kolam.das)
+    das = kolam.screen_of(kolam.das())
     var model = Screen {}
     for step in steps {
       match step {
@@ -168,7 +169,7 @@ fn play_on_both(steps: [Step]) {
       model.catch_up(kolam)
       expect notices_on(das) == notice_for(model.dropped)
       expect das.count(css(".board .loop"))
-        == count_loops(kolam.street.drawing().after_all(model.draft.map(it => it.change)))
+        == count_loops(kolam.drawing().after_all(model.draft.map(it => it.change)))
     }
   })
 }

@@ -74,9 +74,9 @@ test "past 200 saves, the history has the latest, and replays back to just befor
 test "a proposal is one entry that names everyone, and one step of the replay" {
   play(() => {
     kolam = new_dead_end()
-    id = kolam.propose(kolam.rao, detour)
-    for member in [kolam.iyer, kolam.das] { kolam.agree(member, id) }
-    tab = kolam.nair.open_tab("/kolams/{kolam.id}/history")
+    id = kolam.propose(kolam.rao(), detour)
+    for member in [kolam.iyer(), kolam.das()] { kolam.agree(member, id) }
+    tab = kolam.nair().open_tab("/kolams/{kolam.id}/history")
     expect tab.count(css(".saves li")) == 4
     expect tab.texts(css(".saves li:first-child :is(strong, .badge)"))
       == ["rao for Rao", "3 → One line"]
@@ -105,8 +105,8 @@ test "on a phone held sideways, the whole picture and its slider are in view tog
   (width, height) = each((915, 412), (844, 390))
   play(() => {
     kolam = new_dead_end()
-    for _ in 0..27 { kolam.flip(kolam.das, [column(2, 2)]) }
-    tab = kolam.das.open_tab("/kolams/{kolam.id}/history")
+    for _ in 0..27 { kolam.flip(kolam.das(), [column(2, 2)]) }
+    tab = kolam.das().open_tab("/kolams/{kolam.id}/history")
     tab.resize(width, height)
     expect tab.count(css(".saves li")) == 30 and scroll_to_replay(tab, height) <= 200.0
     tab.type("Replay the saves", "0")

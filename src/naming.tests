@@ -4,31 +4,32 @@ import test_tabs { css }
 import unicode
 import server/scenarios { kill, start }
 import ./account { joined }
-import ./dead_end { DeadEnd, new_dead_end }
+import ./dead_end { new_dead_end }
 import ./families
 import ./invitations
 import ./kolams
 import ./main { play }
 import ./street { Street, small_grid }
+import ./test_kolam { TestKolam }
 
 with scenarios, test_tabs
 
-fn members_of(kolam: DeadEnd, family: Str) -> List<Text> {
-  kolam.street.family(family).members.map(it => it.name)
+fn members_of(kolam: TestKolam, family: Str) -> List<Text> {
+  kolam.family(family).members.map(it => it.name)
 }
 
 test "a second Ila is Ila (2) in that kolam, through leaving, a restart and another family" {
   play(() => {
     (kolam, second) = (new_dead_end(iyer_called: "Ila"), joined("second", called: "Ila"))
     kolam.join(second, "Iyer")
-    for person in [kolam.ann, kolam.iyer, second, kolam.das] {
+    for person in [kolam.ann, kolam.iyer(), second, kolam.das()] {
       tab = person.open_tab("/kolams/{kolam.id}/families")
       expect tab.texts(css(".family:first-child .member")) == ["Ila", "Ila (2)"]
     }
 
     expect kolam.take_back(second, 1) and kolam.loops() == 9
     second.send(Server.invitations.leave(kolam.id))
-    history = kolam.rao.open_tab("/kolams/{kolam.id}/history")
+    history = kolam.rao().open_tab("/kolams/{kolam.id}/history")
     expect history.texts(css(".saves li:first-child :is(strong, .took-back)"))
       == ["Ila (2) for Iyer", "Took back Iyer's save, made by Ila"]
 
@@ -46,10 +47,10 @@ test "a second Ila is Ila (2) in that kolam, through leaving, a restart and anot
 test "a name stays taken by someone who has left, by someone who was numbered, and by the organizer" {
   play(() => {
     kolam = new_dead_end(iyer_called: "Ila")
-    kolam.iyer.send(Server.invitations.leave(kolam.id))
+    kolam.iyer().send(Server.invitations.leave(kolam.id))
     kolam.join(joined("second", called: "Ila"), "Das")
     expect members_of(kolam, "Das") == ["das", "Ila (2)"]
-    history = kolam.rao.open_tab("/kolams/{kolam.id}/history")
+    history = kolam.rao().open_tab("/kolams/{kolam.id}/history")
     expect history.texts(css(".saves li:last-child strong")) == ["Ila for Iyer"]
 
     kolam.join(joined("third", called: "Ila (2)"), "Nair")

@@ -23,8 +23,8 @@ fn marked(tab: BrowserTab) -> List<Text> {
 test "a preview on a phone marks the family's own gaps apart, and keeps its unsaved changes" {
   play(() => {
     kolam = new_dead_end()
-    _ = kolam.propose(kolam.rao, detour)
-    _ = kolam.das.open_tab("/", browser: "phone")  // This signs the phone in.
+    _ = kolam.propose(kolam.rao(), detour)
+    _ = kolam.das().open_tab("/", browser: "phone")  // This signs the phone in.
     das = open_blank_tab(browser: "phone")
     das.add_touch_screen()
     das.resize(390, 800)
@@ -60,18 +60,18 @@ test "a preview on a phone marks the family's own gaps apart, and keeps its unsa
 test "anyone can preview a proposal, which follows the saves and closes when it ends" {
   play(() => {
     kolam = new_dead_end()
-    id = kolam.propose(kolam.rao, detour)
+    id = kolam.propose(kolam.rao(), detour)
     ann = kolam.screen_of(kolam.ann)
     ann.click("Preview: Rao's proposal")
     expect marked(ann)[0] == "" and marked(ann)[1].size == iyers_tiles.size + das_tiles.size
 
-    kolam.flip(kolam.das, [column(2, 2)])
+    kolam.flip(kolam.das(), [column(2, 2)])
     expect becomes_true(3s, () => bar(ann) == "Rao's proposal | 5 loops → 3 loops")
     expect loops_drawn(ann) == 3
 
     // Rao's next proposal doesn't take its place.
-    kolam.rao.send(Server.proposals.end(kolam.id, id))
-    _ = kolam.propose(kolam.rao, detour)
+    kolam.rao().send(Server.proposals.end(kolam.id, id))
+    _ = kolam.propose(kolam.rao(), detour)
     expect becomes_true(3s, () => loops_drawn(ann) == 5) and ann.count(css(".proposed")) == 0
   })
 }
@@ -79,8 +79,8 @@ test "anyone can preview a proposal, which follows the saves and closes when it 
 test "agreeing from a preview saves the proposal, and not the unsaved changes" {
   play(() => {
     kolam = new_dead_end()
-    _ = kolam.propose(kolam.iyer, detour)
-    das = kolam.screen_of(kolam.das)
+    _ = kolam.propose(kolam.iyer(), detour)
+    das = kolam.screen_of(kolam.das())
     das.click("column 2, between dots 2 and 3")
     das.click("Preview")
     das.click(css(".save-bar button", text: "Agree"))
@@ -92,8 +92,8 @@ test "agreeing from a preview saves the proposal, and not the unsaved changes" {
 test "a preview keeps a proposal that's being made" {
   play(() => {
     kolam = new_dead_end()
-    _ = kolam.propose(kolam.rao, detour)
-    nair = kolam.screen_of(kolam.nair)
+    _ = kolam.propose(kolam.rao(), detour)
+    nair = kolam.screen_of(kolam.nair())
     for target in ["Start a proposal", das_other, "Preview: Rao's proposal"] { nair.click(target) }
     expect loops_drawn(nair) == 1
     nair.click("Close the preview")

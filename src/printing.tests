@@ -108,8 +108,8 @@ test "so do the smallest, largest and tallest, under the widest title and name" 
 test "a printout has the unsaved changes, a preview or the replay, as the screen does" {
   play(() => {
     kolam = new_dead_end()
-    _ = kolam.propose(kolam.rao, detour)
-    das = kolam.screen_of(kolam.das)
+    _ = kolam.propose(kolam.rao(), detour)
+    das = kolam.screen_of(kolam.das())
     das.set_allowed(:dialogs, true)  // Das leaves the unsaved change behind.
     for (press, loop_count) in [
       (Text("row 2, between dots 2 and 3"), 5),

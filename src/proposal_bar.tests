@@ -20,7 +20,7 @@ pub fn loops_drawn(tab: BrowserTab) -> Int { tab.count(css(".board .loop")) }
 test "one press puts the detour in a proposal, which nobody else sees until it's sent" {
   play(() => {
     kolam = new_dead_end()
-    (ann, rao) = (kolam.screen_of(kolam.ann), kolam.screen_of(kolam.rao))
+    (ann, rao) = (kolam.screen_of(kolam.ann), kolam.screen_of(kolam.rao()))
     expect not ann.is_visible("Propose this detour") and not ann.is_visible("Start a proposal")
     rao.click("Propose this detour")
     expect bar(rao) == "Proposing 2 changes | 3 loops → One line, with Iyer, Das"
@@ -34,14 +34,14 @@ test "one press puts the detour in a proposal, which nobody else sees until it's
     rao.click("Send")
     expect becomes_true(30s, () => rao.is_visible("All saved"))
     expect loops_drawn(rao) == 3 and rao.count(css(".proposal")) == 1
-    expect kolam.street.shown().proposals.map(it => it.changes) == [detour]
+    expect kolam.shown().proposals.map(it => it.changes) == [detour]
   })
 }
 
 test "a proposal starts from the unsaved changes, and takes any family's gaps" {
   play(() => {
     kolam = new_dead_end()
-    iyer = kolam.screen_of(kolam.iyer)
+    iyer = kolam.screen_of(kolam.iyer())
     iyer.click(iyers_step)
     iyer.click(das_step)
     expect iyer.is_visible("That gap is for Das.") and loops_drawn(iyer) == 5
@@ -69,7 +69,7 @@ test "a proposal starts from the unsaved changes, and takes any family's gaps" {
 test "the page says why a proposal can't be sent" {
   play(() => {
     kolam = new_dead_end()
-    (iyer, das) = (kolam.screen_of(kolam.iyer), kolam.screen_of(kolam.das))
+    (iyer, das) = (kolam.screen_of(kolam.iyer()), kolam.screen_of(kolam.das()))
     for target in ["Start a proposal", iyers_step, "row 2, between dots 1 and 2"] {
       iyer.click(target)
     }
@@ -90,7 +90,7 @@ test "a detour through nobody's gap can't be sent, and that gap can only be take
   play(() => {
     kolam = new_dead_end()
     kolam.ann.send(Server.sections.assign(kolam.id, row(3, 2), none))
-    rao = kolam.screen_of(kolam.rao)
+    rao = kolam.screen_of(kolam.rao())
     rao.click("Propose this detour")
     expect rao.is_disabled("Send")
     expect bar(rao) == "Proposing 2 changes | One of these gaps is in nobody's section."
@@ -103,12 +103,12 @@ test "a detour through nobody's gap can't be sent, and that gap can only be take
 test "a proposal that's refused when it arrives stays on the screen" {
   play(() => {
     kolam = new_dead_end()
-    rao = kolam.screen_of(kolam.rao)
+    rao = kolam.screen_of(kolam.rao())
     rao.click("Propose this detour")
     rao.set_network(:late_request(1500ms), only: "/_calls/proposals/send")
     rao.click("Send")
     expect rao.is_disabled("Cancel")
-    kolam.flip(kolam.das, [row(2, 2)])
+    kolam.flip(kolam.das(), [row(2, 2)])
     wait(5s)
     expect bar(rao)
       == "Proposing 2 changes | A proposal has to leave fewer than 5 loops, and this leaves 5."
@@ -119,7 +119,7 @@ test "a proposal that's refused when it arrives stays on the screen" {
 test "a family's own gap that's pressed while a proposal is on its way is an unsaved change" {
   play(() => {
     kolam = new_dead_end()
-    das = kolam.screen_of(kolam.das)
+    das = kolam.screen_of(kolam.das())
     das.click("Propose this detour")
     das.set_network(:late_reply(1500ms), only: "/_calls/proposals/send")
     das.click("Send")
@@ -133,8 +133,8 @@ test "Send stays on a phone's screen, however long or many the families' names a
   play(() => {
     kolam = new_dead_end()
     renaming = Edit<families.FamilyName>.of("Das", "Venkatanarasimharajuvaripetalakshmi")
-    _ = kolam.ann.send(Server.families.rename(kolam.id, kolam.street.family("Das").id, renaming))
-    nair = kolam.screen_of(kolam.nair)
+    _ = kolam.ann.send(Server.families.rename(kolam.id, kolam.family("Das").id, renaming))
+    nair = kolam.screen_of(kolam.nair())
     nair.resize(320, 568)
     nair.click("Propose this detour")
     send = nair.bounding_box("Send")

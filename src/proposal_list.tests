@@ -3,7 +3,7 @@ import tasks
 import test_tabs { BrowserTab, css }
 import server/scenarios { TestClient, becomes_true, wait }
 import ./account { joined }
-import ./dead_end { DeadEnd, column, cross, detour, new_dead_end, row, turn }
+import ./dead_end { column, cross, detour, new_dead_end, row, turn }
 import ./main { play }
 import ./proposals
 
@@ -18,8 +18,8 @@ fn is_told_at_home(member: TestClient) -> Bool {
 test "everyone sees a proposal, and only the awaited families are told that they are" {
   play(() => {
     kolam = new_dead_end()
-    id = kolam.propose(kolam.rao, detour)
-    people = [kolam.ann, kolam.iyer, kolam.rao, kolam.nair, kolam.das]
+    id = kolam.propose(kolam.rao(), detour)
+    people = [kolam.ann, kolam.iyer(), kolam.rao(), kolam.nair(), kolam.das()]
     tabs = people.map(person => kolam.screen_of(person))
     for tab in tabs {
       expect tab.texts(css(".proposal :is(strong, .badge, .status)"))
@@ -43,7 +43,7 @@ test "everyone sees a proposal, and only the awaited families are told that they
       and tabs[1].count(css(".awaited")) == 0
     expect people.map(is_told_at_home) == [false, false, false, false, true]
 
-    kolam.agree(kolam.das, id)
+    kolam.agree(kolam.das(), id)
     wait(3s)
     expect tabs.all(tab => tab.count(css(".board .loop")) == 1 and tab.count(css(".proposal")) == 0)
     expect tabs.map(tab => tab.is_visible("Your family's last proposal was saved."))
@@ -54,11 +54,11 @@ test "everyone sees a proposal, and only the awaited families are told that they
 test "an awaited family is told without scrolling, even on a phone that has scrolled down" {
   play(() => {
     kolam = new_dead_end()
-    das = kolam.screen_of(kolam.das)
+    das = kolam.screen_of(kolam.das())
     das.resize(320, 568)
     if each(false, true) { das.focus("Show suggestions") }
-    _ = kolam.propose(kolam.rao, detour)
-    _ = kolam.propose(kolam.iyer, detour)
+    _ = kolam.propose(kolam.rao(), detour)
+    _ = kolam.propose(kolam.iyer(), detour)
     expect becomes_true(3s, () => das.is_visible("2 proposals await your family."))
     (notice, top_bar) =
       (das.bounding_box(css(".awaited")), das.bounding_box(css(".shell > header")))
@@ -70,16 +70,16 @@ test "an answer from an old screen alters nothing, and the person is told so" {
   play(() => {
     (kolam, relative) = (new_dead_end(), joined("uma"))
     kolam.join(relative, "Das")
-    _ = kolam.propose(kolam.iyer, detour)
+    _ = kolam.propose(kolam.iyer(), detour)
     (iyer, das, uma) =
-      (kolam.screen_of(kolam.iyer), kolam.screen_of(kolam.das), kolam.screen_of(relative))
+      (kolam.screen_of(kolam.iyer()), kolam.screen_of(kolam.das()), kolam.screen_of(relative))
     uma.set_network(:lost_request(100), only: "/_calls/live")
     uma.reload()  // From now on her screen hears of nothing.
     das.click("Say no: Iyer's proposal")
     said_no = "Your family's last proposal ended when das said no for Das."
     expect becomes_true(3s, () => iyer.is_visible(said_no))
 
-    _ = kolam.propose(kolam.iyer, detour)
+    _ = kolam.propose(kolam.iyer(), detour)
     uma.click(each("Agree: Iyer's proposal", "Say no: Iyer's proposal"))
     wait(3s)
     expect uma.is_visible("That proposal has already ended, so your answer altered nothing.")
@@ -91,11 +91,11 @@ test "an answer from an old screen alters nothing, and the person is told so" {
 test "someone whose answer arrives late is told, though the proposal has left their screen" {
   play(() => {
     kolam = new_dead_end()
-    id = kolam.propose(kolam.iyer, detour)
-    das = kolam.screen_of(kolam.das)
+    id = kolam.propose(kolam.iyer(), detour)
+    das = kolam.screen_of(kolam.das())
     das.set_network(:late_request(1900ms), only: "/_calls/proposals/agree")
     das.click("Agree: Iyer's proposal")
-    kolam.iyer.send(Server.proposals.end(kolam.id, id))
+    kolam.iyer().send(Server.proposals.end(kolam.id, id))
     wait(4s)
     expect das.is_visible("That proposal has already ended, so your answer altered nothing.")
     expect das.count(css(".proposal")) == 0 and kolam.loops() == 3
@@ -106,13 +106,13 @@ test "agreements that come at once save it once, even if a reply is lost" {
   play(() => {
     (kolam, relative) = (new_dead_end(), joined("uma"))
     kolam.join(relative, "Das")
-    agreeing = Server.proposals.agree(kolam.id, kolam.propose(kolam.rao, detour))
-    das = kolam.screen_of(kolam.das)
+    agreeing = Server.proposals.agree(kolam.id, kolam.propose(kolam.rao(), detour))
+    das = kolam.screen_of(kolam.das())
     das.set_network(:lost_reply(1), only: "/_calls/proposals/agree")
     simulate(only: [], () => {
       _ = tasks.all(
         () => das.click("Agree: Rao's proposal"),
-        () => kolam.iyer.send(agreeing),
+        () => kolam.iyer().send(agreeing),
         () => relative.post_call(agreeing),
       )
 
@@ -127,15 +127,15 @@ test "agreements that come at once save it once, even if a reply is lost" {
 test "a family is told who ended its proposal, or why it lapsed" {
   play(() => {
     kolam = new_dead_end()
-    id = kolam.propose(kolam.rao, detour)
-    kolam.agree(kolam.iyer, id)
+    id = kolam.propose(kolam.rao(), detour)
+    kolam.agree(kolam.iyer(), id)
     how = match each(0..7) {
       0 => {
         kolam.screen_of(kolam.ann).click("End it: Rao's proposal")
         "was ended by ann"
       }
       1 => {
-        kolam.flip(kolam.iyer, [row(1, 1)])
+        kolam.flip(kolam.iyer(), [row(1, 1)])
         "lapsed, because the gap in row 1, between dots 1 and 2, was altered"
       }
       2 => {
@@ -151,18 +151,18 @@ test "a family is told who ended its proposal, or why it lapsed" {
         "lapsed, because the organizer removed someone who sent it or agreed to it"
       }
       5 => {
-        kolam.flip(kolam.das, [row(2, 2)])
+        kolam.flip(kolam.das(), [row(2, 2)])
         "lapsed, because it no longer lowered the count (5 loops → 5 loops)"
       }
       else => {
-        kolam.agree(kolam.das, id)
-        _ = kolam.propose(kolam.rao, [turn(column(2, 1)), cross(column(2, 2))])
-        kolam.agree(kolam.das, kolam.propose(kolam.nair, [turn(row(3, 1)), cross(row(2, 2))]))
+        kolam.agree(kolam.das(), id)
+        _ = kolam.propose(kolam.rao(), [turn(column(2, 1)), cross(column(2, 2))])
+        kolam.agree(kolam.das(), kolam.propose(kolam.nair(), [turn(row(3, 1)), cross(row(2, 2))]))
         "lapsed, because it would have broken the line into 7 loops"
       }
     }
 
-    expect kolam.screen_of(kolam.rao).texts(css(".last-ending"))
+    expect kolam.screen_of(kolam.rao()).texts(css(".last-ending"))
       == ["Your family's last proposal {how}."]
   })
 }

@@ -3,12 +3,13 @@ import tasks
 import test_tabs { BrowserTab, css, open_blank_tab }
 import server/scenarios { TestClient, becomes_true, kill, start, wait }
 import ./account { joined }
-import ./dead_end { DeadEnd, column, detour, new_dead_end, row }
+import ./dead_end { column, detour, new_dead_end, row }
 import ./main { play }
+import ./test_kolam { TestKolam }
 
 with scenarios, test_tabs
 
-fn history_of(kolam: DeadEnd, person: TestClient) -> BrowserTab {
+fn history_of(kolam: TestKolam, person: TestClient) -> BrowserTab {
   person.open_tab("/kolams/{kolam.id}/history")
 }
 
@@ -32,7 +33,7 @@ const nothing_left: List<Text> = [
 test "on a phone, a family takes back its save, and then takes that back" {
   play(() => {
     kolam = new_dead_end()
-    _ = kolam.nair.open_tab("/", browser: "phone")  // This signs the phone in.
+    _ = kolam.nair().open_tab("/", browser: "phone")  // This signs the phone in.
     (nair, ann) = (open_blank_tab(browser: "phone"), kolam.screen_of(kolam.ann))
     nair.add_touch_screen()
     nair.resize(320, 568)
@@ -67,8 +68,8 @@ test "the button is in sight when an entry far down the list is chosen, on any s
   (width, height) = each((320, 568), (800, 390), (1280, 720))
   play(() => {
     kolam = new_dead_end()
-    for _ in 0..12 { kolam.flip(kolam.das, [column(2, 2)]) }
-    iyer = history_of(kolam, kolam.iyer)
+    for _ in 0..12 { kolam.flip(kolam.das(), [column(2, 2)]) }
+    iyer = history_of(kolam, kolam.iyer())
     iyer.resize(width, height)
     iyer.click(entry(1))
     wait(1s)
@@ -80,7 +81,7 @@ test "the button is in sight when an entry far down the list is chosen, on any s
 test "a double press on an entry only chooses it, though the button comes up on that very spot" {
   play(() => {
     kolam = new_dead_end()
-    nair = history_of(kolam, kolam.nair)
+    nair = history_of(kolam, kolam.nair())
     nair.resize(390, 740)
     (entry_box, x, y) = (nair.bounding_box(entry(3)), 330.0, 695.0)
     nair.point_at(entry(3), x - entry_box.x, y - entry_box.y)
@@ -95,14 +96,14 @@ test "a double press on an entry only chooses it, though the button comes up on 
 test "the offer goes by the kolam as it is now, and not as it was" {
   play(() => {
     kolam = new_dead_end()
-    (iyer, rao) = (history_of(kolam, kolam.iyer), history_of(kolam, kolam.rao))
+    (iyer, rao) = (history_of(kolam, kolam.iyer()), history_of(kolam, kolam.rao()))
     if each("oldest", "partly put back") == "oldest" {
       expect offer_for(iyer, 1) == ["2 gaps to put back", "3 loops → 9 loops", "Take back"]
       iyer.click("Take back")
       expect loops_on(iyer) == 9 and kolam.loops() == 9
     } else {
       rao.click(entry(2))
-      kolam.flip(kolam.rao, [column(2, 1)])
+      kolam.flip(kolam.rao(), [column(2, 1)])
       wait(3s)
       expect offer(rao) == ["1 gap to put back", "7 loops → 9 loops", "Take back"]
       rao.click("Take back")
@@ -115,11 +116,11 @@ test "a save can be found and taken back when 200 have come since" {
   set_time_limit(2m)
   play(() => {
     kolam = new_dead_end()
-    for _ in 0..197 { kolam.flip(kolam.das, [column(2, 2)]) }
-    iyer = history_of(kolam, kolam.iyer)
+    for _ in 0..197 { kolam.flip(kolam.das(), [column(2, 2)]) }
+    iyer = history_of(kolam, kolam.iyer())
     expect iyer.count(css(".saves li")) == 200 and not iyer.is_visible("Show earlier saves")
 
-    kolam.flip(kolam.das, [column(2, 2)])
+    kolam.flip(kolam.das(), [column(2, 2)])
     expect becomes_true(3s, () => iyer.is_visible("Show earlier saves"))
     iyer.click("Show earlier saves")
     expect becomes_true(3s, () => iyer.count(css(".saves li")) == 201)
@@ -138,8 +139,8 @@ test "a save can be found and taken back when 200 have come since" {
 test "an entry whose gaps are all as they were says so, in place of the button" {
   play(() => {
     kolam = new_dead_end()
-    for _ in 0..2 { kolam.flip(kolam.das, [column(2, 2)]) }
-    das = history_of(kolam, kolam.das)
+    for _ in 0..2 { kolam.flip(kolam.das(), [column(2, 2)]) }
+    das = history_of(kolam, kolam.das())
     expect offer_for(das, 4) == nothing_left
     expect offer_for(das, 5) == ["1 gap to put back", "3 loops → 5 loops", "Take back"]
   })
@@ -148,7 +149,7 @@ test "an entry whose gaps are all as they were says so, in place of the button" 
 test "people are offered only their own family's entries, and only when they choose one" {
   play(() => {
     kolam = new_dead_end()
-    for (person, own) in [(kolam.rao, 2), (kolam.nair, 3), (kolam.das, 0), (kolam.ann, 0)] {
+    for (person, own) in [(kolam.rao(), 2), (kolam.nair(), 3), (kolam.das(), 0), (kolam.ann, 0)] {
       tab = history_of(kolam, person)
       expect offer(tab).is_empty()
       for number in 1..=3 { expect offer_for(tab, number).is_empty() == (number != own) }
@@ -163,9 +164,9 @@ test "people are offered only their own family's entries, and only when they cho
 test "a family is told why a save can't be taken back" {
   play(() => {
     kolam = new_dead_end()
-    id = kolam.propose(kolam.rao, detour)
-    for member in [kolam.iyer, kolam.das] { kolam.agree(member, id) }
-    (rao, cannot) = (history_of(kolam, kolam.rao), Text("This save can't be taken back"))
+    id = kolam.propose(kolam.rao(), detour)
+    for member in [kolam.iyer(), kolam.das()] { kolam.agree(member, id) }
+    (rao, cannot) = (history_of(kolam, kolam.rao()), Text("This save can't be taken back"))
     expect offer_for(rao, 2)
       == [cannot, "The kolam is one line now, and these changes would break it."]
     expect offer_for(rao, 4) == [cannot, "The gap in row 1, between dots 1 and 2, is for Iyer."]
@@ -178,17 +179,17 @@ test "a family is told why a save can't be taken back" {
 test "someone whose press arrives late is told why it did nothing" {
   play(() => {
     kolam = new_dead_end()
-    nair = history_of(kolam, kolam.nair)
+    nair = history_of(kolam, kolam.nair())
     nair.click(entry(3))
     nair.set_network(:late_request(1900ms), only: "/_calls/saving/take_back")
     nair.click("Take back")
     why = if each("taken back", "handed on") == "taken back" {
-      expect kolam.take_back(kolam.nair, 3)
+      expect kolam.take_back(kolam.nair(), 3)
       "Someone in your family got there first, so nothing was left to take back."
     } else {
-      kolam.flip(kolam.nair, [row(3, 1)])
+      kolam.flip(kolam.nair(), [row(3, 1)])
       kolam.give(row(3, 1), "Das")
-      kolam.flip(kolam.das, [row(3, 1)])
+      kolam.flip(kolam.das(), [row(3, 1)])
       "One of those gaps isn't in your family's section, so nothing was saved."
     }
 
@@ -200,7 +201,7 @@ test "someone whose press arrives late is told why it did nothing" {
 test "a double press takes it back once, and the button doesn't move on to a relative's entry" {
   play(() => {
     kolam = new_dead_end()
-    (nair, other_tab) = (history_of(kolam, kolam.nair), history_of(kolam, kolam.nair))
+    (nair, other_tab) = (history_of(kolam, kolam.nair()), history_of(kolam, kolam.nair()))
     for tab in [nair, other_tab] { tab.click(entry(3)) }
     nair.double_click("Take back")
     wait(3s)
@@ -213,7 +214,7 @@ test "two members who press at once take it back once, even if a reply is lost" 
   play(() => {
     (kolam, meera) = (new_dead_end(), joined("meera"))
     kolam.join(meera, "Nair")
-    (nair, relative) = (history_of(kolam, kolam.nair), history_of(kolam, meera))
+    (nair, relative) = (history_of(kolam, kolam.nair()), history_of(kolam, meera))
     for tab in [nair, relative] { tab.click(entry(3)) }
     nair.set_network(:lost_reply(1), only: "/_calls/saving/take_back")
     simulate(only: [], () => {
@@ -228,7 +229,7 @@ test "a request that's sent again does nothing, even once a relative has restore
   play(() => {
     (kolam, meera) = (new_dead_end(), joined("meera"))
     kolam.join(meera, "Nair")
-    nair = history_of(kolam, kolam.nair)
+    nair = history_of(kolam, kolam.nair())
     nair.click(entry(3))
     nair.set_network(:lost_reply(3), only: "/_calls/saving/take_back")
     nair.click("Take back")

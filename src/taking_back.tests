@@ -7,19 +7,20 @@ import ../share/drawing { Drawing }
 import ../share/points { Point, at }
 import ./access
 import ./account { joined }
-import ./dead_end { DeadEnd, column, cross, detour, new_dead_end, row, turn }
+import ./dead_end { column, cross, detour, new_dead_end, row, turn }
 import ./families
 import ./invitations
 import ./main { play }
 import ./saving { ShownSave }
 import ./state { Save, save_by, two_families }
 import ./street { new_street }
+import ./test_kolam { TestKolam }
 
 with scenarios
 
 // Each new entry, newest first, such as "nair for Nair: 2 changes, 3 to 9, took back nair for
 // Nair".
-fn story(kolam: DeadEnd) -> List<Text> {
+fn story(kolam: TestKolam) -> List<Text> {
   kolam.new_entries().map(entry => {
     ShownSave { person, family, changes, outcome, .. } = entry
     whose = entry.took_back.map(it => Text(", took back {it.person} for {it.family}")) else ""
@@ -28,15 +29,15 @@ fn story(kolam: DeadEnd) -> List<Text> {
   })
 }
 
-fn crosses_just(kolam: DeadEnd, gaps: [Point]) -> Bool {
-  kolam.street.drawing() == Drawing(kolam.street.drawing().grid, gaps)
+fn crosses_just(kolam: TestKolam, gaps: [Point]) -> Bool {
+  kolam.drawing() == Drawing(kolam.drawing().grid, gaps)
 }
 
 // The refusal's message. It also checks that nothing has changed.
-fn refusal_of(kolam: DeadEnd, member: TestClient, call: ExportCall<Bool>) -> Text {
-  before = (kolam.street.shown(), kolam.new_entries())
+fn refusal_of(kolam: TestKolam, member: TestClient, call: ExportCall<Bool>) -> Text {
+  before = (kolam.shown(), kolam.new_entries())
   _ = member.send(call) catch refusal {
-    expect (kolam.street.shown(), kolam.new_entries()) == before
+    expect (kolam.shown(), kolam.new_entries()) == before
     return refusal.message
   }
 
@@ -49,10 +50,10 @@ const not_ours = "Only the family that made a save can take it back."
 test "taking back the oldest save leaves the later ones, and can be taken back in its turn" {
   play(() => {
     kolam = new_dead_end()
-    dead_end = kolam.street.drawing()
-    expect kolam.take_back(kolam.iyer, 1)
+    dead_end = kolam.drawing()
+    expect kolam.take_back(kolam.iyer(), 1)
     expect crosses_just(kolam, [row(1, 2), column(2, 1), row(3, 1), column(1, 2)])
-    expect kolam.take_back(kolam.iyer, 4) and kolam.street.drawing() == dead_end
+    expect kolam.take_back(kolam.iyer(), 4) and kolam.drawing() == dead_end
     expect story(kolam) == [
       "iyer for Iyer: 2 changes, 9 to 3, took back iyer for Iyer",
       "iyer for Iyer: 2 changes, 3 to 9, took back iyer for Iyer",
@@ -63,9 +64,9 @@ test "taking back the oldest save leaves the later ones, and can be taken back i
 test "a gap that's already as it was is left alone, even if it's another family's by now" {
   play(() => {
     kolam = new_dead_end()
-    kolam.flip(kolam.rao, [column(2, 1)])
+    kolam.flip(kolam.rao(), [column(2, 1)])
     if each(false, true) { kolam.give(column(2, 1), "Das") }
-    expect kolam.take_back(kolam.rao, 2) and not kolam.take_back(kolam.rao, 2)
+    expect kolam.take_back(kolam.rao(), 2) and not kolam.take_back(kolam.rao(), 2)
     expect story(kolam)
       == ["rao for Rao: 1 change, 7 to 9, took back rao for Rao", "rao for Rao: 1 change, 3 to 7"]
     expect kolam.new_entries()[0].changes == [turn(row(1, 2))]
@@ -76,7 +77,7 @@ test "a save stays its family's through a new name, a new member and a restart" 
   play(() => {
     (kolam, meera) = (new_dead_end(), joined("meera"))
     for (from, to) in [("Nair", "Menon"), ("Das", "Nair")] {
-      family_id = kolam.street.family(from).id
+      family_id = kolam.family(from).id
       _ = kolam.ann.send(Server.families.rename(kolam.id, family_id, Edit.of(from, to)))
     }
 
@@ -85,7 +86,7 @@ test "a save stays its family's through a new name, a new member and a restart" 
     start([])
 
     // The Dases have only taken its old name.
-    expect refusal_of(kolam, kolam.das, kolam.street.taking_back(3)) == not_ours
+    expect refusal_of(kolam, kolam.das(), kolam.taking_back(3)) == not_ours
     expect kolam.take_back(meera, 3) and kolam.loops() == 9
     expect story(kolam) == ["meera for Menon: 2 changes, 3 to 9, took back nair for Nair"]
   })
@@ -94,17 +95,17 @@ test "a save stays its family's through a new name, a new member and a restart" 
 test "nobody outside the family can take back its save, even the member who made it" {
   play(() => {
     kolam = new_dead_end()
-    call = kolam.street.taking_back(3)
-    expect refusal_of(kolam, kolam.rao, call) == not_ours
+    call = kolam.taking_back(3)
+    expect refusal_of(kolam, kolam.rao(), call) == not_ours
     expect refusal_of(kolam, kolam.ann, call) == "Join a family to draw."
-    kolam.nair.send(Server.invitations.leave(kolam.id))
-    expect kolam.nair.send(call) fails e and e.kind is :not_found
+    kolam.nair().send(Server.invitations.leave(kolam.id))
+    expect kolam.nair().send(call) fails e and e.kind is :not_found
 
     // Nor can a family that has been given its gaps.
     kolam.remove_family("Nair")
     for gap in [row(3, 1), column(1, 2)] { kolam.give(gap, "Das") }
-    kolam.join(kolam.nair, "Das")
-    expect refusal_of(kolam, kolam.nair, call) == not_ours
+    kolam.join(kolam.nair(), "Das")
+    expect refusal_of(kolam, kolam.nair(), call) == not_ours
   })
 }
 
@@ -119,12 +120,12 @@ test "an entry from before its family's id was saved can't be taken back" {
 test "none of a save is taken back if that would undo another family's work" {
   play(() => {
     kolam = new_dead_end()
-    kolam.flip(kolam.rao, [column(2, 1)])
-    from_old_screen = kolam.street.taking_back(2)
+    kolam.flip(kolam.rao(), [column(2, 1)])
+    from_old_screen = kolam.taking_back(2)
     kolam.give(column(2, 1), "Das")
-    kolam.flip(kolam.das, [column(2, 1)])
-    for call in [from_old_screen, kolam.street.taking_back(2)] {
-      expect refusal_of(kolam, kolam.rao, call) == not_in_section
+    kolam.flip(kolam.das(), [column(2, 1)])
+    for call in [from_old_screen, kolam.taking_back(2)] {
+      expect refusal_of(kolam, kolam.rao(), call) == not_in_section
     }
   })
 }
@@ -145,34 +146,35 @@ test "a finished line can't be broken by taking back, but a reshaping can be tak
 test "a take-back from an old screen adds no more loops than were shown" {
   play(() => {
     kolam = new_dead_end()
-    kolam.flip(kolam.rao, [column(2, 1)])
-    from_7_to_9 = kolam.street.taking_back(2)
-    kolam.flip(kolam.rao, [column(2, 1)])
-    expect refusal_of(kolam, kolam.rao, from_7_to_9).starts_with("Someone else has just saved")
+    kolam.flip(kolam.rao(), [column(2, 1)])
+    from_7_to_9 = kolam.taking_back(2)
+    kolam.flip(kolam.rao(), [column(2, 1)])
+    expect refusal_of(kolam, kolam.rao(), from_7_to_9).starts_with("Someone else has just saved")
   })
 }
 
 test "a proposal is its sender's to take back, once no other family's gap would change" {
   play(() => {
     kolam = new_dead_end()
-    kolam.flip(kolam.rao, [column(2, 1)])
-    kolam.agree(kolam.das, kolam.propose(kolam.rao, [cross(column(2, 1)), cross(row(3, 2))]))
-    expect refusal_of(kolam, kolam.das, kolam.street.taking_back(5)) == not_ours
-    expect refusal_of(kolam, kolam.rao, kolam.street.taking_back(5)) == not_in_section
+    kolam.flip(kolam.rao(), [column(2, 1)])
+    kolam.agree(kolam.das(), kolam.propose(kolam.rao(), [cross(column(2, 1)), cross(row(3, 2))]))
+    expect refusal_of(kolam, kolam.das(), kolam.taking_back(5)) == not_ours
+    expect refusal_of(kolam, kolam.rao(), kolam.taking_back(5)) == not_in_section
 
-    kolam.flip(kolam.das, [row(3, 2)])
-    expect kolam.take_back(kolam.rao, 5) and kolam.new_entries()[0].changes == [turn(column(2, 1))]
+    kolam.flip(kolam.das(), [row(3, 2)])
+    expect kolam.take_back(kolam.rao(), 5)
+      and kolam.new_entries()[0].changes == [turn(column(2, 1))]
   })
 }
 
 test "a take-back lapses a proposal that it spoils, and frees the gaps that it puts back" {
   play(() => {
     kolam = new_dead_end()
-    _ = kolam.propose(kolam.rao, detour)
-    expect kolam.take_back(kolam.iyer, 1) and kolam.open().is_empty()
-    expect kolam.last_ending(kolam.rao) == :lapsed(:altered(row(1, 1)))
+    _ = kolam.propose(kolam.rao(), detour)
+    expect kolam.take_back(kolam.iyer(), 1) and kolam.open().is_empty()
+    expect kolam.last_ending(kolam.rao()) == :lapsed(:altered(row(1, 1)))
     kolam.give(row(1, 1), "Das")
-    expect refusal_of(kolam, kolam.iyer, kolam.street.taking_back(4)) == not_in_section
+    expect refusal_of(kolam, kolam.iyer(), kolam.taking_back(4)) == not_in_section
   })
 }
 
@@ -180,9 +182,9 @@ test "relatives who take back a save at the same moment do it once" {
   play(() => {
     (kolam, meera) = (new_dead_end(), joined("meera"))
     kolam.join(meera, "Nair")
-    call = kolam.street.taking_back(3)
+    call = kolam.taking_back(3)
     simulate(only: [], () => {
-      (by_nair, by_meera) = tasks.all(() => kolam.nair.send(call), () => meera.send(call))
+      (by_nair, by_meera) = tasks.all(() => kolam.nair().send(call), () => meera.send(call))
       expect by_nair != by_meera and kolam.loops() == 9
       expect kolam.new_entries().map(it => it.person) == [if by_nair { "nair" } else { "meera" }]
     })
