@@ -7,13 +7,13 @@ import ../share/points { at }
 import ./account { joined, signed_in }
 import ./dead_end { cross }
 import ./families
-import ./invitations
 import ./kolams
 import ./main { play }
 import ./people { invited }
 import ./proposals
 import ./sections
-import ./street { Street, new_street, small_grid }
+import ./street { small_grid }
+import ./test_kolam { TestKolam }
 
 // This fails if a user can see or change what's another's, or use what's only for staff. It finds
 // each export by itself.
@@ -84,47 +84,48 @@ fn set_up_users(name: Str) -> Customer {
   admin.send(Server.people.invite("Guest", "guest-{name}@example.com", :member))
   (street, removal) = set_up_kolam(name, user)
   Customer {
-    people: [user, street.bo],
+    people: [user, street.iyer()],
     staff: [copy admin, copy clerk],
     staff_only: ["/_calls/people/*"],
     refused: [(signed_out, "/_calls/account/my_name"), (clerk, only_for_admins)],
     leavers: [
       (leaver, admin.new_call(Server.people.set_disabled(leaver_id, true))),
-      (street.cy, removal),
+      (street.rao(), removal),
     ],
   }
 }
 
 // Returns a kolam that has been drawn in, and the call that would remove one of its members.
-fn set_up_kolam(name: Str, organizer: TestClient) -> (Street, Call) {
+fn set_up_kolam(name: Str, organizer: TestClient) -> (TestKolam, Call) {
   id = organizer.send(Server.kolams.create("Pongal", small_grid, :rings, ["Nair", "Menon"]))
   _ = organizer.send(Server.kolams.rename(id, Edit.of("Pongal", "{name}'s Pongal")))
-  street = Street { id, ann: organizer, bo: joined("bo-{name}"), cy: joined("cy-{name}") }
+  members = [joined("iyer-{name}"), joined("rao-{name}")]
+  street = TestKolam { id, ann: organizer, members }
   _ = organizer.send(
     Server.families.rename(id, street.family("Nair").id, Edit.of("Nair", "Pillai"))
   )
-  for (member, family) in [(street.bo, "Iyer {name}"), (street.cy, "Rao {name}")] {
+  for (member, family) in [(street.iyer(), "Iyer {name}"), (street.rao(), "Rao {name}")] {
     organizer.send(Server.families.add(id, family))
-    member.send(Server.invitations.accept(street.code_of(family)))
+    street.join(member, family)
   }
 
   organizer.send(Server.families.remove(id, Seen.of(street.family("Menon"))))
   organizer.send(Server.sections.share_out(id))
   organizer.send(Server.sections.assign(id, at(-1, -2), street.family("Iyer {name}").id))
-  street.bo.send(street.flipping([at(-1, -2)]))
-  for number in [1, 2] { _ = street.bo.send(street.taking_back(number)) }
+  street.iyer().send(street.flipping([at(-1, -2)]))
+  for number in [1, 2] { _ = street.iyer().send(street.taking_back(number)) }
   rao = street.family("Rao {name}")
   set_up_proposals(street, street.family("Iyer {name}").id)
   (street, organizer.new_call(Server.families.remove_member(id, rao.id, rao.members[0].id)))
 }
 
-// Bo calls off his own, refuses one of Cy's, agrees to another, and leaves a third open.
-fn set_up_proposals(street: Street, iyer_id: Str) {
-  Street { id, ann, bo, cy } = street
+// Iyer calls off its own, refuses one of Rao's, agrees to another, and leaves a third open.
+fn set_up_proposals(street: TestKolam, iyer_id: Str) {
+  (id, ann, iyer, rao) = (street.id, street.ann, street.iyer(), street.rao())
   for gap in [at(-2, -1), at(0, -1)] { ann.send(Server.sections.assign(id, gap, iyer_id)) }
-  bo.send(Server.proposals.end(id, bo.send(Server.proposals.send(id, [cross(at(-1, 2))]))))
+  iyer.send(Server.proposals.end(id, iyer.send(Server.proposals.send(id, [cross(at(-1, 2))]))))
   for_iyer = Server.proposals.send(id, [cross(at(0, -1))])
-  bo.send(Server.proposals.end(id, cy.send(for_iyer)))
-  bo.send(Server.proposals.agree(id, cy.send(for_iyer)))
-  _ = cy.send(Server.proposals.send(id, [cross(at(-2, -1))]))
+  iyer.send(Server.proposals.end(id, rao.send(for_iyer)))
+  iyer.send(Server.proposals.agree(id, rao.send(for_iyer)))
+  _ = rao.send(Server.proposals.send(id, [cross(at(-2, -1))]))
 }

@@ -6,7 +6,7 @@ import ../share/points { at, square }
 import ./account { joined }
 import ./main { play }
 import ./sections
-import ./street { new_street }
+import ./street { finish, new_street }
 import ./saving
 
 with scenarios, test_tabs
@@ -25,27 +25,27 @@ fn count_shown(tab: BrowserTab) -> Int {
 test "a change and its copy show at once, and others see them once they're saved" {
   play(() => {
     street = new_street()
-    (bo, cy) =
-      (street.bo.open_tab("/kolams/{street.id}"), street.cy.open_tab("/kolams/{street.id}"))
-    bo.click(top_right)
-    expect bo.attribute(top_left, "aria-pressed") == "true" and bo.is_visible("9 loops → 7 loops")
-    expect count_shown(bo) == 7 and count_shown(cy) == 9
+    (iyer, rao) = (street.screen_of(street.iyer()), street.screen_of(street.rao()))
+    iyer.click(top_right)
+    expect iyer.attribute(top_left, "aria-pressed") == "true"
+      and iyer.is_visible("9 loops → 7 loops")
+    expect count_shown(iyer) == 7 and count_shown(rao) == 9
 
-    bo.click("Save")
-    expect not bo.is_visible("Save") and count_shown(bo) == 7
-    expect becomes_true(2s, () => count_shown(cy) == 7)
+    iyer.click("Save")
+    expect not iyer.is_visible("Save") and count_shown(iyer) == 7
+    expect becomes_true(2s, () => count_shown(rao) == 7)
   })
 }
 
 test "a draft is laid over another family's save, and doesn't undo it" {
   play(() => {
     street = new_street()
-    cy = street.cy.open_tab("/kolams/{street.id}")
-    cy.click(bottom_left)
-    street.bo.send(street.flipping([at(-1, -2)]))
-    expect becomes_true(2s, () => cy.is_visible("7 loops → 5 loops"))
+    rao = street.screen_of(street.rao())
+    rao.click(bottom_left)
+    street.iyer().send(street.flipping([at(-1, -2)]))
+    expect becomes_true(2s, () => rao.is_visible("7 loops → 5 loops"))
     wait(1s)
-    cy.click("Save")
+    rao.click("Save")
     expect street.shown().crossings == [at(-1, -2), at(-1, 2)]
   })
 }
@@ -53,32 +53,32 @@ test "a draft is laid over another family's save, and doesn't undo it" {
 test "a change can be taken back or discarded, and goes if its gap changes hands" {
   play(() => {
     street = new_street()
-    bo = street.bo.open_tab("/kolams/{street.id}")
-    bo.click(top_left)
-    bo.click(top_right)
-    expect not bo.is_visible("Save")
-    bo.click(top_left)
-    bo.click("Discard")
-    expect count_shown(bo) == 9
+    iyer = street.screen_of(street.iyer())
+    iyer.click(top_left)
+    iyer.click(top_right)
+    expect not iyer.is_visible("Save")
+    iyer.click(top_left)
+    iyer.click("Discard")
+    expect count_shown(iyer) == 9
 
-    bo.click(top_left)
+    iyer.click(top_left)
     street.ann.send(Server.sections.assign(street.id, at(-1, -2), none))
-    expect becomes_true(2s, () => count_shown(bo) == 9)
-    bo.click(top_left)
-    expect bo.is_visible("That gap hasn't been given to a family yet.")
+    expect becomes_true(2s, () => count_shown(iyer) == 9)
+    iyer.click(top_left)
+    expect iyer.is_visible("That gap hasn't been given to a family yet.")
   })
 }
 
 test "only the family's own gaps are lit, and pressing another says whose it is" {
   play(() => {
     street = new_street()
-    bo = street.bo.open_tab("/kolams/{street.id}")
-    expect bo.count(css(".gap")) == 12 and bo.count(css(".gap.enabled")) == 5
+    iyer = street.screen_of(street.iyer())
+    expect iyer.count(css(".gap")) == 12 and iyer.count(css(".gap.enabled")) == 5
     lit = [at(-1, -2), at(1, -2), at(-2, -1), at(0, -1), at(2, -1)]
-    expect bo.attribute(css(".my-copies"), "d") == tiles_path(lit)
-    bo.click(bottom_left)
-    expect bo.is_visible("That gap is for Rao.") and count_shown(bo) == 9
-    expect street.ann.open_tab("/kolams/{street.id}").count(css(".gap.enabled")) == 0
+    expect iyer.attribute(css(".my-copies"), "d") == tiles_path(lit)
+    iyer.click(bottom_left)
+    expect iyer.is_visible("That gap is for Rao.") and count_shown(iyer) == 9
+    expect street.screen_of(street.ann).count(css(".gap.enabled")) == 0
     expect joined("di")
       .open_tab("/kolams/{street.id}")
       .is_visible("That kolam has been deleted, or you aren't part of it.")
@@ -88,86 +88,86 @@ test "only the family's own gaps are lit, and pressing another says whose it is"
 test "the board works by the keys, and a swatch picks out one loop" {
   play(() => {
     street = new_street()
-    bo = street.bo.open_tab("/kolams/{street.id}")
-    bo.press_in(top_left, "down")
-    expect bo.is_visible(
+    iyer = street.screen_of(street.iyer())
+    iyer.press_in(top_left, "down")
+    expect iyer.is_visible(
       "The line turns away in column 2, between dots 1 and 2. That gap is yours."
     )
-    bo.press("enter")
-    expect count_shown(bo) == 8
-    bo.click("Follow loop 1")
-    expect bo.count(css(".loop.faded")) == 7
+    iyer.press("enter")
+    expect count_shown(iyer) == 8
+    iyer.click("Follow loop 1")
+    expect iyer.count(css(".loop.faded")) == 7
   })
 }
 
 test "a save whose reply is lost is made once" {
   play(() => {
     street = new_street()
-    bo = street.bo.open_tab("/kolams/{street.id}")
-    bo.click(top_left)
-    bo.set_network(:lost_reply(1), only: "/_calls/saving/save")
-    bo.click("Save")
-    expect becomes_true(30s, () => not bo.is_visible("Save"))
-    expect count_shown(bo) == 7 and street.bo.send(Server.saving.history(street.id)).size == 1
+    iyer = street.screen_of(street.iyer())
+    iyer.click(top_left)
+    iyer.set_network(:lost_reply(1), only: "/_calls/saving/save")
+    iyer.click("Save")
+    expect becomes_true(30s, () => not iyer.is_visible("Save"))
+    expect count_shown(iyer) == 7 and street.iyer().send(Server.saving.history(street.id)).size == 1
   })
 }
 
 test "a press that's made while a save is on its way isn't lost" {
   play(() => {
     street = new_street()
-    bo = street.bo.open_tab("/kolams/{street.id}")
-    bo.click(top_left)
-    bo.set_network(:late_reply(1500ms), only: "/_calls/saving/save")
-    bo.click("Save")
+    iyer = street.screen_of(street.iyer())
+    iyer.click(top_left)
+    iyer.set_network(:late_reply(1500ms), only: "/_calls/saving/save")
+    iyer.click("Save")
     wait(700ms)
-    bo.click(top_left)
-    expect count_shown(bo) == 9 and not bo.is_visible("All saved")
+    iyer.click(top_left)
+    expect count_shown(iyer) == 9 and not iyer.is_visible("All saved")
     wait(5s)
-    expect count_shown(bo) == 9 and bo.is_visible("7 loops → 9 loops")
+    expect count_shown(iyer) == 9 and iyer.is_visible("7 loops → 9 loops")
   })
 }
 
 test "Discard isn't offered for a save that's already on its way" {
   play(() => {
     street = new_street()
-    bo = street.bo.open_tab("/kolams/{street.id}")
-    bo.click(top_left)
-    bo.set_network(:late_request(1500ms), only: "/_calls/saving/save")
-    bo.click("Save")
-    expect bo.is_disabled("Discard")
+    iyer = street.screen_of(street.iyer())
+    iyer.click(top_left)
+    iyer.set_network(:late_request(1500ms), only: "/_calls/saving/save")
+    iyer.click("Save")
+    expect iyer.is_disabled("Discard")
     wait(5s)
-    expect count_shown(bo) == 7 and bo.is_visible("All saved")
+    expect count_shown(iyer) == 7 and iyer.is_visible("All saved")
   })
 }
 
 type Press = left_gap | middle_gap | save | slow_save | discard | pause
 type Presses = List<Press> where it.size <= 12
 
-// Bo is alone, so only his own presses may alter what he sees.
+// Nobody else is drawing, so only Iyer's own presses may alter the board.
 test "however slow a save is, the board stays as it was left" (presses: Presses) {
   set_time_limit(2m)
   play(() => {
     street = new_street()
-    bo = street.bo.open_tab("/kolams/{street.id}")
+    iyer = street.screen_of(street.iyer())
     gaps = [top_left, "column 2, between dots 1 and 2"]
     for press in [Press.left_gap, :slow_save] + presses + [:pause] {
       button = if press is :discard { "Discard" } else { "Save" }
-      can_press = bo.is_visible(button) and bo.is_enabled(button)
+      can_press = iyer.is_visible(button) and iyer.is_enabled(button)
       match press {
-        :left_gap => bo.click(gaps[0])
-        :middle_gap => bo.click(gaps[1])
-        :save | :discard => if can_press { bo.click(button) }
+        :left_gap => iyer.click(gaps[0])
+        :middle_gap => iyer.click(gaps[1])
+        :save | :discard => if can_press { iyer.click(button) }
         :slow_save => if can_press {
-          bo.set_network(:late_request(1900ms), only: "/_calls/saving/save", optional: true)
-          bo.click(button)
+          iyer.set_network(:late_request(1900ms), only: "/_calls/saving/save", optional: true)
+          iyer.click(button)
         }
         :pause => {}
       }
 
-      left = gaps.map(gap => bo.attribute(gap, "aria-pressed"))
+      left = gaps.map(gap => iyer.attribute(gap, "aria-pressed"))
       wait(if press is :pause { 5s } else { 600ms })
-      expect gaps.map(gap => bo.attribute(gap, "aria-pressed")) == left
-      if bo.is_visible("All saved") {
+      expect gaps.map(gap => iyer.attribute(gap, "aria-pressed")) == left
+      if iyer.is_visible("All saved") {
         saved = street.shown().crossings
         expect left == [at(-1, -2), at(0, -1)].map(gap => some(Text("{saved.has(gap)}")))
       }
@@ -178,41 +178,41 @@ test "however slow a save is, the board stays as it was left" (presses: Presses)
 test "a change that would break the finished line can't be saved" {
   play(() => {
     street = new_street()
-    street.finish()
-    bo = street.bo.open_tab("/kolams/{street.id}")
-    expect count_shown(bo) == 1
-    bo.click(top_left)
-    expect bo.is_disabled("Save")
-    expect bo.is_visible("The kolam is one line now, and these changes would break it.")
+    finish(street)
+    iyer = street.screen_of(street.iyer())
+    expect count_shown(iyer) == 1
+    iyer.click(top_left)
+    expect iyer.is_disabled("Save")
+    expect iyer.is_visible("The kolam is one line now, and these changes would break it.")
   })
 }
 
 test "a family is offered its own joins, and trying one gives the count that it promised" {
   play(() => {
     street = new_street()
-    bo = street.bo.open_tab("/kolams/{street.id}")
-    expect bo.texts(css(".hints strong"))
+    iyer = street.screen_of(street.iyer())
+    expect iyer.texts(css(".hints strong"))
       == ["Cross → 7 loops", "Cross → 7 loops", "Cross → 8 loops"]
-    expect bo.texts(css(".hints small"))[2] == "In column 2, between dots 1 and 2"
-    expect bo.attribute(css(".hint-marker", text: "3"), "transform") == "translate(0 -10)"
-    expect bo.is_visible("Joins open now: Iyer (3), Rao (4)")
+    expect iyer.texts(css(".hints small"))[2] == "In column 2, between dots 1 and 2"
+    expect iyer.attribute(css(".hint-marker", text: "3"), "transform") == "translate(0 -10)"
+    expect iyer.is_visible("Joins open now: Iyer (3), Rao (4)")
 
-    bo.click("Try 3")
-    expect count_shown(bo) == 8 and bo.is_visible("Joins open now: Iyer (2), Rao (4)")
-    bo.click("Show suggestions")
-    expect bo.count(css(".hints, .hint-marker")) == 0
+    iyer.click("Try 3")
+    expect count_shown(iyer) == 8 and iyer.is_visible("Joins open now: Iyer (2), Rao (4)")
+    iyer.click("Show suggestions")
+    expect iyer.count(css(".hints, .hint-marker")) == 0
   })
 }
 
 test "a family that has no joins left is shown whose turn it is" {
   play(() => {
     street = new_street()
-    street.bo.send(street.flipping([at(-1, -2), at(-2, -1), at(0, -1)]))
+    street.iyer().send(street.flipping([at(-1, -2), at(-2, -1), at(0, -1)]))
     street.ann.send(Server.sections.assign(street.id, at(0, 1), none))
-    bo = street.bo.open_tab("/kolams/{street.id}")
-    expect bo.texts(css(".hints .badge")) == ["Rao", "Rao", "Not given out"]
-    expect bo.is_visible("Joins open now: Rao (2), not given out (1)")
-      and not bo.is_visible("Try 1")
+    iyer = street.screen_of(street.iyer())
+    expect iyer.texts(css(".hints .badge")) == ["Rao", "Rao", "Not given out"]
+    expect iyer.is_visible("Joins open now: Rao (2), not given out (1)")
+      and not iyer.is_visible("Try 1")
   })
 }
 
@@ -221,28 +221,28 @@ test "where no single change helps, a detour is offered and isn't called a join"
     street = new_street()
 
     // A band of eight dots has two loops, and here the middle dot hangs from it.
-    street.bo.send(street.flipping([at(-1, -2), at(-2, -1), at(0, -1)]))
-    street.cy.send(street.flipping([at(-2, 1), at(-1, 2)]))
-    cy = street.cy.open_tab("/kolams/{street.id}")
-    expect cy.is_visible("Take a detour") and not cy.is_visible("Suggested joins")
-    expect cy.texts(css(".hints strong")) == ["Turn away → 2 loops", "Cross → One line"]
-    expect cy.texts(css(".hints .badge")) == ["Iyer", "Rao"]
+    street.iyer().send(street.flipping([at(-1, -2), at(-2, -1), at(0, -1)]))
+    street.rao().send(street.flipping([at(-2, 1), at(-1, 2)]))
+    rao = street.screen_of(street.rao())
+    expect rao.is_visible("Take a detour") and not rao.is_visible("Suggested joins")
+    expect rao.texts(css(".hints strong")) == ["Turn away → 2 loops", "Cross → One line"]
+    expect rao.texts(css(".hints .badge")) == ["Iyer", "Rao"]
 
-    street.bo.send(street.flipping([at(-1, -2)]))
-    expect becomes_true(2s, () => cy.is_visible("Suggested joins"))
+    street.iyer().send(street.flipping([at(-1, -2)]))
+    expect becomes_true(2s, () => rao.is_visible("Suggested joins"))
     wait(1s)
-    cy.click("Try 1")
-    cy.click("Save")
-    expect count_shown(cy) == 1 and cy.count(css(".hints")) == 0
+    rao.click("Try 1")
+    rao.click("Save")
+    expect count_shown(rao) == 1 and rao.count(css(".hints")) == 0
   })
 }
 
 test "a finished kolam can be watched being drawn, and downloaded" {
   play(() => {
     street = new_street()
-    ann = street.ann.open_tab("/kolams/{street.id}")
+    ann = street.screen_of(street.ann)
     expect not ann.is_visible("Watch it being drawn")
-    street.finish()
+    finish(street)
     expect becomes_true(2s, () => ann.is_visible("Watch it being drawn"))
     wait(1s)
     ann.click("Watch it being drawn")
@@ -260,12 +260,12 @@ test "a finished kolam can be watched being drawn, and downloaded" {
 test "a kolam is printed whole, even if the board is zoomed in" {
   play(() => {
     street = new_street()
-    street.finish()
-    bo = street.bo.open_tab("/kolams/{street.id}")
-    bo.click("Zoom in")
+    finish(street)
+    iyer = street.screen_of(street.iyer())
+    iyer.click("Zoom in")
     wait(1s)
-    bo.set_printing(true)
-    (line, frame) = (bo.bounding_box(css(".loop")), bo.bounding_box(css(".zoomable-frame")))
+    iyer.set_printing(true)
+    (line, frame) = (iyer.bounding_box(css(".loop")), iyer.bounding_box(css(".zoomable-frame")))
     expect frame.x <= line.x and line.x + line.width <= frame.x + frame.width
     expect frame.y <= line.y and line.y + line.height <= frame.y + frame.height
   })
@@ -281,78 +281,79 @@ test "nothing that's done to the view moves what's printed" {
   set_time_limit(2m)
   play(() => {
     street = new_street()
-    street.finish()
-    bo = street.bo.open_tab("/kolams/{street.id}")
-    bo.set_printing(true)
-    printed = place_on_paper(bo)
-    bo.set_printing(false)
-    for _ in 0..each(0..=2) { bo.click("Zoom in") }
+    finish(street)
+    iyer = street.screen_of(street.iyer())
+    iyer.set_printing(true)
+    printed = place_on_paper(iyer)
+    iyer.set_printing(false)
+    for _ in 0..each(0..=2) { iyer.click("Zoom in") }
     match each("pan", "point", "trace") {
-      "pan" => bo.press_in("The kolam", "left")
-      "point" => bo.focus(bottom_left)
-      else => bo.click("Watch it being drawn")
+      "pan" => iyer.press_in("The kolam", "left")
+      "point" => iyer.focus(bottom_left)
+      else => iyer.click("Watch it being drawn")
     }
 
     wait(1s)
-    bo.set_printing(true)
-    expect place_on_paper(bo) == printed
+    iyer.set_printing(true)
+    expect place_on_paper(iyer) == printed
   })
 }
 
 test "a finger can press a gap, even on a board that's zoomed in" {
   play(() => {
     street = new_street()
-    _ = street.bo.open_tab("/", browser: "phone")  // This signs the phone in.
-    bo = open_blank_tab(browser: "phone")
-    bo.add_touch_screen()
-    bo.resize(390, 800)
-    bo.visit("/kolams/{street.id}")
-    bo.tap(top_left)
-    expect count_shown(bo) == 7
-    bo.click("Zoom in")
-    bo.tap("column 2, between dots 1 and 2")
-    expect count_shown(bo) == 6
+    _ = street.iyer().open_tab("/", browser: "phone")  // This signs the phone in.
+    iyer = open_blank_tab(browser: "phone")
+    iyer.add_touch_screen()
+    iyer.resize(390, 800)
+    iyer.visit("/kolams/{street.id}")
+    iyer.tap(top_left)
+    expect count_shown(iyer) == 7
+    iyer.click("Zoom in")
+    iyer.tap("column 2, between dots 1 and 2")
+    expect count_shown(iyer) == 6
 
     // Dragging moves the board, and chooses nothing.
-    bo.drag("column 2, between dots 1 and 2", "column 2, between dots 2 and 3")
-    expect count_shown(bo) == 6
+    iyer.drag("column 2, between dots 1 and 2", "column 2, between dots 2 and 3")
+    expect count_shown(iyer) == 6
   })
 }
 
 test "a quick second press takes a change back, and doesn't zoom" {
   play(() => {
     street = new_street()
-    bo = street.bo.open_tab("/kolams/{street.id}")
-    width = bo.bounding_box(top_left).width
-    bo.double_click(top_left)
+    iyer = street.screen_of(street.iyer())
+    width = iyer.bounding_box(top_left).width
+    iyer.double_click(top_left)
     wait(1s)
-    expect count_shown(bo) == 9 and bo.bounding_box(top_left).width == width
+    expect count_shown(iyer) == 9 and iyer.bounding_box(top_left).width == width
   })
 }
 
 test "Save on a screen that's out of date says why it's refused, and keeps the draft" {
   play(() => {
     street = new_street()
-    street.bo.send(street.flipping([at(-1, -2), at(0, -1)]))
-    cy = street.cy.open_tab("/kolams/{street.id}")
-    cy.click("row 2, between dots 1 and 2")
-    cy.set_network(:late_request(5s), only: "/_calls/saving/save")
-    cy.click("Save")
-    street.bo.send(street.flipping([at(-2, -1)]))
-    expect becomes_true(30s, () => cy.has_text(css("body"), "Someone else has just saved"))
+    street.iyer().send(street.flipping([at(-1, -2), at(0, -1)]))
+    rao = street.screen_of(street.rao())
+    rao.click("row 2, between dots 1 and 2")
+    rao.set_network(:late_request(5s), only: "/_calls/saving/save")
+    rao.click("Save")
+    street.iyer().send(street.flipping([at(-2, -1)]))
+    expect becomes_true(30s, () => rao.has_text(css("body"), "Someone else has just saved"))
     wait(10s)  // The page's second try arrives late too.
-    expect cy.is_visible("4 loops → 4 loops")
-    expect street.cy.send(Server.saving.history(street.id)).size == 2
+    expect rao.is_visible("4 loops → 4 loops")
+    expect street.rao().send(Server.saving.history(street.id)).size == 2
   })
 }
 
 test "each loop is drawn in a color of its own" {
   play(() => {
     street = new_street()
-    bo = street.bo.open_tab("/kolams/{street.id}")
+    iyer = street.screen_of(street.iyer())
 
     // The dots come before the nine rings.
-    colors = List.filled_by(9, i => bo.attribute(css(".loop:nth-child({i + 2})"), "stroke") else "")
+    colors =
+      List.filled_by(9, i => iyer.attribute(css(".loop:nth-child({i + 2})"), "stroke") else "")
     expect Set.of(colors).size == 9 and colors[..2] == ["hsl(42 100% 96%)", "hsl(44 100% 55%)"]
   })
 }
@@ -360,7 +361,7 @@ test "each loop is drawn in a color of its own" {
 test "16 loops have plainly different colors, on the board, in the swatches and when downloaded" {
   play(() => {
     street = new_street(grid: square(4, :mirror))
-    ann = street.ann.open_tab("/kolams/{street.id}")
+    ann = street.screen_of(street.ann)
     expect count_shown(ann) == 16
     drawn =
       List.filled_by(16, i => ann.attribute(css(".loop:nth-child({i + 2})"), "stroke") else "")
@@ -389,10 +390,10 @@ fn floor_colors() -> List<Text> {
 test "a saved change doesn't come back when a relative reverses it" {
   play(() => {
     street = new_street()
-    bo = street.bo.open_tab("/kolams/{street.id}")
-    bo.click(top_left)
-    bo.click("Save")
-    street.bo.send(street.flipping([at(-1, -2)]))
-    expect becomes_true(2s, () => count_shown(bo) == 9) and bo.is_visible("All saved")
+    iyer = street.screen_of(street.iyer())
+    iyer.click(top_left)
+    iyer.click("Save")
+    street.iyer().send(street.flipping([at(-1, -2)]))
+    expect becomes_true(2s, () => count_shown(iyer) == 9) and iyer.is_visible("All saved")
   })
 }

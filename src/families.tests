@@ -14,7 +14,7 @@ test "a link lets someone into one family, and a stranger sees nothing" {
     expect di.send(Server.invitations.accept("a guess")) fails e and e.kind is :not_found
 
     for _ in 0..2 { di.send(Server.invitations.accept(street.code_of("Rao"))) }
-    expect street.family("Rao").members.map(it => it.name).sorted() == ["cy", "di"]
+    expect street.family("Rao").members.map(it => it.name).sorted() == ["di", "rao"]
     expect di.send(Server.kolams.list()).size == 1
     expect di.send(Server.invitations.accept(street.code_of("Iyer"))) fails e
       and e.message == "You already draw with Rao. Leave them first."
@@ -35,12 +35,12 @@ test "an organizer who joins a family has the kolam listed once" {
 test "someone who is removed can't get back in with the link that they had" {
   play(() => {
     street = new_street()
-    (rao, code) = (street.family("Rao"), street.code_of("Rao"))
-    removal = Server.families.remove_member(street.id, rao.id, rao.members[0].id)
+    (raos, code) = (street.family("Rao"), street.code_of("Rao"))
+    removal = Server.families.remove_member(street.id, raos.id, raos.members[0].id)
     street.ann.send(removal)
-    expect street.cy.send(Server.kolams.show(street.id)) fails e and e.kind is :not_found
-    expect street.cy.send(Server.kolams.list()).is_empty()
-    expect street.cy.send(Server.invitations.accept(code)) fails e and e.kind is :not_found
+    expect street.rao().send(Server.kolams.show(street.id)) fails e and e.kind is :not_found
+    expect street.rao().send(Server.kolams.list()).is_empty()
+    expect street.rao().send(Server.invitations.accept(code)) fails e and e.kind is :not_found
     expect street.ann.send(removal) fails e and e.message == "They've already left."
   })
 }
@@ -48,11 +48,13 @@ test "someone who is removed can't get back in with the link that they had" {
 test "someone who uses their link just as they're removed ends up outside" {
   play(() => {
     street = new_street()
-    (rao, code) = (street.family("Rao"), street.code_of("Rao"))
+    (raos, code) = (street.family("Rao"), street.code_of("Rao"))
     simulate(only: [], () => {
       _ = tasks.all(
-        () => street.ann.send(Server.families.remove_member(street.id, rao.id, rao.members[0].id)),
-        () => street.cy.post_call(Server.invitations.accept(code)),
+        () => street.ann.send(
+          Server.families.remove_member(street.id, raos.id, raos.members[0].id)
+        ),
+        () => street.rao().post_call(Server.invitations.accept(code)),
       )
       expect street.family("Rao").members.is_empty()
     })
@@ -68,8 +70,8 @@ test "a family's members and link go with it, unless it has changed since it was
       and e.message.contains("changed since you saw it")
 
     street.ann.send(Server.families.remove(street.id, Seen.of(street.family("Rao"))))
-    expect street.cy.send(Server.kolams.list()).is_empty()
-    expect street.cy.send(Server.invitations.offer(code)) fails e and e.kind is :not_found
+    expect street.rao().send(Server.kolams.list()).is_empty()
+    expect street.rao().send(Server.invitations.offer(code)) fails e and e.kind is :not_found
   })
 }
 
@@ -94,14 +96,14 @@ test "families have different names and numbers, and there's room for twelve" {
 test "a member can't manage the families, or see their links" {
   play(() => {
     street = new_street()
-    (bo, id, rao) = (street.bo, street.id, street.family("Rao"))
+    (iyer, id, raos) = (street.iyer(), street.id, street.family("Rao"))
     replies = [
-      bo.post_call(Server.families.add(id, "Nair")),
-      bo.post_call(Server.families.rename(id, rao.id, Edit.of("Rao", "Nair"))),
-      bo.post_call(Server.families.remove(id, Seen.of(rao))),
-      bo.post_call(Server.families.remove_member(id, rao.id, rao.members[0].id)),
-      bo.post_call(Server.invitations.renew(id, rao.id)),
-      bo.post_call(Server.invitations.codes(id)),
+      iyer.post_call(Server.families.add(id, "Nair")),
+      iyer.post_call(Server.families.rename(id, raos.id, Edit.of("Rao", "Nair"))),
+      iyer.post_call(Server.families.remove(id, Seen.of(raos))),
+      iyer.post_call(Server.families.remove_member(id, raos.id, raos.members[0].id)),
+      iyer.post_call(Server.invitations.renew(id, raos.id)),
+      iyer.post_call(Server.invitations.codes(id)),
     ]
 
     for reply in replies {

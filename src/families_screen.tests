@@ -29,7 +29,7 @@ test "a newcomer follows the link that the organizer copied, makes an account an
     expect di.is_visible("ann invites you to")
     di.click("Draw with Rao")
     expect di.count(css(".gap.enabled")) == 7
-    expect becomes_true(2s, () => ann.texts(css(".member")).sorted() == ["bo", "cy", "di"])
+    expect becomes_true(2s, () => ann.texts(css(".member")).sorted() == ["di", "iyer", "rao"])
 
     di.visit("/join/{street.code_of("Iyer")}")
     expect di.is_visible("You already draw with Rao. To join Iyer, leave them first.")
@@ -52,7 +52,7 @@ test "the organizer adds, renames, joins and removes a family, and removes a mem
     expect ann.texts(css(".family header small"))
       == ["3 gaps", "4 gaps", "No section yet · Your family"]
 
-    ann.click("Remove bo")
+    ann.click("Remove iyer")
     ann.click("Remove")
     ann.click("More for Rao")
     ann.click("Remove the family")
@@ -65,14 +65,14 @@ test "the organizer adds, renames, joins and removes a family, and removes a mem
 test "a member sees the sections but none of the organizer's tools, and can leave" {
   play(() => {
     street = new_street()
-    bo = street.bo.open_tab("/kolams/{street.id}/families")
-    expect bo.texts(css(".section-marker")) == ["1", "1", "1", "2", "2", "2", "2"]
-    expect bo.texts(css(".panel button")) == ["Leave"]
-    expect not bo.received_text().contains(street.code_of("Iyer"))
+    iyer = street.iyer().open_tab("/kolams/{street.id}/families")
+    expect iyer.texts(css(".section-marker")) == ["1", "1", "1", "2", "2", "2", "2"]
+    expect iyer.texts(css(".panel button")) == ["Leave"]
+    expect not iyer.received_text().contains(street.code_of("Iyer"))
 
-    bo.click("Leave Iyer")
-    bo.click(css("dialog button", text: "Leave"))
-    expect bo.is_visible("No kolams yet") and street.family("Iyer").members.is_empty()
+    iyer.click("Leave Iyer")
+    iyer.click(css("dialog button", text: "Leave"))
+    expect iyer.is_visible("No kolams yet") and street.family("Iyer").members.is_empty()
   })
 }
 
@@ -98,7 +98,7 @@ test "the organizer hands gaps over on the map, and shares them out again" {
     expect ann.texts(css(".family header small")) == ["3 gaps", "4 gaps"]
     expect ann.count(css(".alert")) == 0
 
-    street.bo.send(street.flipping([at(0, -1)]))
+    street.iyer().send(street.flipping([at(0, -1)]))
     ann.click("column 2, between dots 1 and 2")
     expect ann.has_text(css("body"), "That gap stays with Iyer")
   })

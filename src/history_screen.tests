@@ -1,14 +1,12 @@
 import test_tabs { BrowserTab, css }
 import server/scenarios { becomes_true, stored_rows, wait }
 import ../share/grid { Grid }
-import ../share/loops { count_loops }
 import ../share/points { at }
 import ./account { joined }
 import ./dead_end { column, detour, new_dead_end }
-import ./invitations
-import ./kolams
 import ./main { play }
-import ./street { Street, new_street }
+import ./street { new_street }
+import ./test_kolam { started_by }
 
 with scenarios, test_tabs
 
@@ -19,11 +17,11 @@ test "the history lists each save, and replays the kolam as it was then" {
     expect tab.is_visible("Nobody has saved a change yet.")
 
     // The same gap is changed twice, so the saves have to be taken back in the right order.
-    street.bo.send(street.flipping([at(-1, -2), at(0, -1)]))
-    street.cy.send(street.flipping([at(-1, 2)]))
-    street.bo.send(street.flipping([at(0, -1)]))
+    street.iyer().send(street.flipping([at(-1, -2), at(0, -1)]))
+    street.rao().send(street.flipping([at(-1, 2)]))
+    street.iyer().send(street.flipping([at(0, -1)]))
     expect becomes_true(2s, () => tab.count(css(".saves li")) == 3)
-    expect tab.texts(css(".saves strong")) == ["bo for Iyer", "cy for Rao", "bo for Iyer"]
+    expect tab.texts(css(".saves strong")) == ["iyer for Iyer", "rao for Rao", "iyer for Iyer"]
     expect tab.texts(css(".saves .badge")) == ["4 → 5 loops", "6 → 4 loops", "9 → 6 loops"]
 
     for position, loops in [9, 6, 4, 5] {
@@ -37,7 +35,7 @@ test "the history lists each save, and replays the kolam as it was then" {
       == "M-10 10l10 10 -10 10 -10 -10zM10 10l10 10 -10 10 -10 -10z"
 
     tab.type("Replay the saves", "1")
-    street.cy.send(street.flipping([at(-1, 0)]))
+    street.rao().send(street.flipping([at(-1, 0)]))
     expect becomes_true(2s, () => tab.count(css(".saves li")) == 4)
     expect tab.count(css(".loop")) == 6
   })
@@ -47,15 +45,15 @@ test "past 200 saves, the history has the latest, and replays back to just befor
   set_time_limit(2m)
   play(() => {
     street = new_street()
-    street.cy.send(street.flipping([at(-1, 2)]))
-    street.cy.send(street.flipping([at(0, 1)]))
-    street.bo.send(street.flipping([at(0, -1)]))
-    for _ in 0..199 { street.bo.send(street.flipping([at(-1, -2)])) }
+    street.rao().send(street.flipping([at(-1, 2)]))
+    street.rao().send(street.flipping([at(0, 1)]))
+    street.iyer().send(street.flipping([at(0, -1)]))
+    for _ in 0..199 { street.iyer().send(street.flipping([at(-1, -2)])) }
 
     // The Raos' two saves have dropped off the list, but what they drew stays.
     tab = street.ann.open_tab("/kolams/{street.id}/history")
     counts = tab.texts(css(".saves .badge"))
-    expect tab.texts(css(".saves strong")) == List.filled(200, Text("bo for Iyer"))
+    expect tab.texts(css(".saves strong")) == List.filled(200, Text("iyer for Iyer"))
     expect counts[..2] == ["5 → 3 loops", "3 → 5 loops"] and counts[199] == "6 → 5 loops"
     for (position, loops) in [(0, 6), (1, 5), (2, 3), (199, 5), (200, 3)] {
       tab.type("Replay the saves", "{position}")
@@ -64,8 +62,8 @@ test "past 200 saves, the history has the latest, and replays back to just befor
 
     // Someone is looking at the oldest save when it drops off too.
     tab.type("Replay the saves", "1")
-    street.cy.send(street.flipping([at(-1, 0)]))
-    expect becomes_true(2s, () => tab.texts(css(".saves strong"))[0] == "cy for Rao")
+    street.rao().send(street.flipping([at(-1, 0)]))
+    expect becomes_true(2s, () => tab.texts(css(".saves strong"))[0] == "rao for Rao")
     expect tab.count(css(".saves li")) == 200 and tab.count(css(".loop")) == 5
     expect stored_rows("saves").size == 203
   })
@@ -125,17 +123,15 @@ test "so they are for any grid in any window, once the heading is scrolled past"
   set_time_limit(2m)
   play(() => {
     ann = joined("ann")
-    id = ann.send(Server.kolams.create("Pongal", grid, :rings, ["Iyer"]))
-    street = Street { id, ann, bo: ann, cy: ann }
-    ann.send(Server.invitations.accept(street.code_of("Iyer")))
+    kolam = started_by(ann, [ann], grid)
 
     // On the smallest diamond, the first of these finishes the line.
     for _ in 0..16 {
-      if count_loops(street.drawing()) == 1 { break }
-      ann.send(street.flipping(street.family("Iyer").section[..1]))
+      if kolam.loops() == 1 { break }
+      kolam.flip(ann, kolam.family("Iyer").section[..1])
     }
 
-    tab = ann.open_tab("/kolams/{id}/history")
+    tab = ann.open_tab("/kolams/{kolam.id}/history")
     tab.resize(width, height)
     above_picture = tab.bounding_box(css(".floor")).y
     expect scroll_to_replay(tab, height) <= above_picture

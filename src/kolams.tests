@@ -4,7 +4,7 @@ import ../share/drawing { Drawing }
 import ../share/paths { drawn_loops }
 import ./account { joined }
 import ./main { play }
-import ./street { new_street, small_grid }
+import ./street { finish, new_street, small_grid }
 
 test "each person's home lists only their own kolams, newest first" with scenarios, test_tabs {
   play(() => {
@@ -30,7 +30,7 @@ test "one account can't fill the server with kolams" with scenarios {
 
     // They can still look after those, and it makes no difference to anyone else.
     _ = street.ann.send(Server.kolams.rename(street.id, Edit.of("Pongal", "Margazhi")))
-    _ = street.bo.send(starting)
+    _ = street.iyer().send(starting)
     street.ann.send(Server.kolams.delete(street.id))
     _ = street.ann.send(starting)
     expect street.ann.send(Server.kolams.list()).size == 100
@@ -93,13 +93,13 @@ test "only the organizer can rename or delete a kolam, and nothing of it is left
     with scenarios, test_tabs {
   play(() => {
     street = new_street()
-    street.finish()
-    other = street.bo.send(Server.kolams.create("Margazhi", small_grid, :rings, ["Nair"]))
-    expect street.bo.send(Server.kolams.delete(street.id)) fails e and e.kind is :forbidden
-    expect street.bo.send(Server.kolams.rename(street.id, Edit.of("Pongal", "Ours"))) fails e
+    finish(street)
+    other = street.iyer().send(Server.kolams.create("Margazhi", small_grid, :rings, ["Nair"]))
+    expect street.iyer().send(Server.kolams.delete(street.id)) fails e and e.kind is :forbidden
+    expect street.iyer().send(Server.kolams.rename(street.id, Edit.of("Pongal", "Ours"))) fails e
       and e.kind is :forbidden
 
-    ann = street.ann.open_tab("/kolams/{street.id}")
+    ann = street.screen_of(street.ann)
     ann.click("More for this kolam")
     ann.click("Rename the kolam")
     ann.type("Title", "Thai Pongal")
@@ -110,7 +110,7 @@ test "only the organizer can rename or delete a kolam, and nothing of it is left
     ann.click("Delete the kolam")
     ann.click("Delete")
     expect ann.is_visible("No kolams yet")
-    expect street.bo.send(Server.kolams.list()).map(it => it.id) == [other]
+    expect street.iyer().send(Server.kolams.list()).map(it => it.id) == [other]
     for table in ["families", "invitations", "memberships", "sections", "choices", "saves"] {
       expect not stored_rows(table).any(row => row.key.contains(street.id))
     }
@@ -120,10 +120,10 @@ test "only the organizer can rename or delete a kolam, and nothing of it is left
 test "a kolam's card has its count, and says when it's one line" with scenarios, test_tabs {
   play(() => {
     street = new_street()
-    tab = street.cy.open_tab("/")
+    tab = street.rao().open_tab("/")
     expect tab.texts(css(".kolam-cards .badge")) == ["9 loops"]
       and tab.is_visible("3 × 3 dots · Mirror")
-    street.finish()
+    finish(street)
     expect becomes_true(2s, () => tab.texts(css(".kolam-cards .badge")) == ["One line"])
   })
 }

@@ -1,6 +1,6 @@
 // Plays generated steps on the server and on a plain model of NOTES.md's rules, and compares them.
 import calls
-import server/scenarios { kill, start }
+import server/scenarios { TestClient, kill, start }
 import ../share/drawing { Change, Drawing }
 import ../share/loops { count_by_algebra }
 import ../share/outcome { Outcome }
@@ -13,7 +13,8 @@ import ./main { play }
 import ./proposals { ShownProposal }
 import ./saving
 import ./sections
-import ./street { Street, small_grid }
+import ./street { small_grid }
+import ./test_kolam { TestKolam, started_by }
 
 // Their accounts all have the organizer's name, and they first join in this order.
 table Person | called: Str {
@@ -114,11 +115,11 @@ fn flips(screen: [Point], picked: [Point]) -> List<Change> {
 
 fn Model.holder_of(self, gap: Point) -> Side? { @holders[gaps.find(gap) else panic("it's a gap")] }
 
-fn Model.flip(edit self, scene: Scene, person: Person, picked: [Gap]) {
+fn Model.flip(edit self, scene: TestKolam, person: Person, picked: [Gap]) {
   screen = copy @screens[Int(person)]
   changes = flips(screen, picked.map(i => gaps[i]))
   shown = Outcome { before: count_of(screen), after: count_of(with_changes(screen, changes)) }
-  is_saved = accepts(() => scene.client(person).send(Server.saving.save(scene.id, changes, shown)))
+  is_saved = accepts(() => client(scene, person).send(Server.saving.save(scene.id, changes, shown)))
 
   side = @sides[Int(person)]
   wanted = with_changes(@crossings, changes)
@@ -157,13 +158,13 @@ fn Entry.put_back(self, crossings: [Point]) -> List<Point> {
   })
 }
 
-fn Model.take_back(edit self, scene: Scene, person: Person, age: Int) {
+fn Model.take_back(edit self, scene: TestKolam, person: Person, age: Int) {
   (entry, screen) = (copy @entries[age], copy @screens[Int(person)])
   shown = Outcome { before: count_of(screen), after: count_of(entry.put_back(screen)) }
-  id = copy scene.street.ann.send(Server.saving.history(scene.id))[age].id
+  id = copy scene.ann.send(Server.saving.history(scene.id))[age].id
   var was_any_left = false
   is_taken = accepts(() => {
-    was_any_left = scene.client(person).send(Server.saving.take_back(scene.id, id, shown))
+    was_any_left = client(scene, person).send(Server.saving.take_back(scene.id, id, shown))
   })
 
   (side, wanted) = (@sides[Int(person)], entry.put_back(@crossings))
@@ -190,10 +191,10 @@ fn Model.as_sent(self, person: Person, asked: [Change]) -> Sent? {
   Sent { id: "", sender: (person, side), changes, holders, is_reshaping: from == 1, agreed }
 }
 
-fn Model.propose(edit self, scene: Scene, person: Person, changes: [Change]) {
+fn Model.propose(edit self, scene: TestKolam, person: Person, changes: [Change]) {
   var id: Text = ""
   is_sent = accepts(() => {
-    id = scene.client(person).send(Server.proposals.send(scene.id, changes))
+    id = client(scene, person).send(Server.proposals.send(scene.id, changes))
   })
 
   expected = @as_sent(person, changes)
@@ -201,9 +202,9 @@ fn Model.propose(edit self, scene: Scene, person: Person, changes: [Change]) {
   if expected is some(sent) { @sent.push(Sent { ..sent, id }) }
 }
 
-fn Model.agree(edit self, scene: Scene, person: Person, index: Int) {
+fn Model.agree(edit self, scene: TestKolam, person: Person, index: Int) {
   var sent = copy @sent[index]
-  is_taken = accepts(() => scene.client(person).send(Server.proposals.agree(scene.id, sent.id)))
+  is_taken = accepts(() => client(scene, person).send(Server.proposals.agree(scene.id, sent.id)))
   expect is_taken == (sent.ending is none and sent.holders.has(@sides[Int(person)]))
   side = @sides[Int(person)] else return
   if not sent.awaits(side) { return }
@@ -230,10 +231,10 @@ fn Model.agree(edit self, scene: Scene, person: Person, index: Int) {
 fn named(member: (Person, Side)) -> Text { "{member.0.called} {member.1.family}" }
 
 // With no person, it's the organizer who ends it.
-fn Model.end(edit self, scene: Scene, person: Person?, index: Int) {
+fn Model.end(edit self, scene: TestKolam, person: Person?, index: Int) {
   sent = copy @sent[index]
-  client = if person is some(member) { scene.client(member) } else { scene.street.ann }
-  is_ended = accepts(() => client.send(Server.proposals.end(scene.id, sent.id)))
+  caller = if person is some(member) { client(scene, member) } else { scene.ann }
+  is_ended = accepts(() => caller.send(Server.proposals.end(scene.id, sent.id)))
   side = if person is some(member) { @sides[Int(member)] } else { none }
   may_end = person is none or side == sent.sender.1 or sent.holders.has(side)
   expect is_ended == (sent.ending is none and may_end)
@@ -251,7 +252,7 @@ fn Model.lapse(edit self, removed: Person?) {
   }
 }
 
-fn Model.play(edit self, scene: Scene, first_codes: [Text], step: Step) {
+fn Model.play(edit self, scene: TestKolam, first_codes: [Text], step: Step) {
   match step {
     :look(person) => @screens[Int(person)] = copy @crossings
     :flip(person, picked) => @flip(scene, person, picked.list())
@@ -286,38 +287,33 @@ fn Model.play(edit self, scene: Scene, first_codes: [Text], step: Step) {
     }
     :end(person, age) => if age < @sent.size { @end(scene, person, @sent.size - 1 - age) }
     :leave(person) => {
-      has_left = accepts(() => scene.client(person).send(Server.invitations.leave(scene.id)))
+      has_left = accepts(() => client(scene, person).send(Server.invitations.leave(scene.id)))
       expect has_left == (@sides[Int(person)].take() is not none)
     }
     :join(person, side, has_first_link) => {
-      code = if has_first_link {
-        copy first_codes[Int(side)]
-      } else {
-        scene.street.code_of(side.family)
-      }
+      code = if has_first_link { copy first_codes[Int(side)] } else { scene.code_of(side.family) }
 
-      has_joined = accepts(() => scene.client(person).send(Server.invitations.accept(code)))
+      has_joined = accepts(() => client(scene, person).send(Server.invitations.accept(code)))
       is_current = not has_first_link or not @has_new_link[Int(side)]
       expect has_joined == (is_current and (@sides[Int(person)] else side) == side)
       if has_joined { @sides[Int(person)] = side }
     }
     :remove(person) => if @sides[Int(person)].take() is some(side) {
-      family = scene.street.family(side.family)
+      family = scene.family(side.family)
       member =
         family.members.first_where(it => it.name == person.called) else panic("they're in it")
-      scene.street.ann.send(Server.families.remove_member(scene.id, family.id, member.id))
+      scene.ann.send(Server.families.remove_member(scene.id, family.id, member.id))
       @has_new_link[Int(side)] = true
       @lapse(person)
     }
     :assign(i, side) => {
-      family_id = side.map(it => scene.street.family(it.family).id)
-      is_given =
-        accepts(() => scene.street.ann.send(Server.sections.assign(scene.id, gaps[i], family_id)))
+      family_id = side.map(it => scene.family(it.family).id)
+      is_given = accepts(() => scene.ann.send(Server.sections.assign(scene.id, gaps[i], family_id)))
       expect is_given == (@holders[i] == side or not @crossings.has(gaps[i]))
       if is_given { @holders[i] = side }
     }
     :share_out => {
-      scene.street.ann.send(Server.sections.share_out(scene.id))
+      scene.ann.send(Server.sections.share_out(scene.id))
       for i, gap in gaps {
         if not @crossings.has(gap) { @holders[i] = even_holders[i] }
       }
@@ -331,8 +327,8 @@ fn Model.play(edit self, scene: Scene, first_codes: [Text], step: Step) {
   @lapse(none)
 }
 
-fn Model.compare(self, scene: Scene) {
-  kolam = scene.street.shown()
+fn Model.compare(self, scene: TestKolam) {
+  kolam = scene.shown()
   expect kolam.crossings == @crossings
   for side in Side.all {
     family = kolam.families[Int(side)]
@@ -342,11 +338,11 @@ fn Model.compare(self, scene: Scene) {
   }
 
   for person in Person.all {
-    may_look = accepts(() => _ = scene.client(person).send(Server.saving.history(scene.id)))
+    may_look = accepts(() => _ = client(scene, person).send(Server.saving.history(scene.id)))
     expect may_look == (@sides[Int(person)] is not none)
   }
 
-  saves = scene.street.ann.send(Server.saving.history(scene.id))
+  saves = scene.ann.send(Server.saving.history(scene.id))
   expect saves.map(it => {
     names = it.agreed.map(by => " {by.person} {by.family}").join("")
     remark = it.took_back.map(by => Text(" took back {by.person} {by.family}")) else names
@@ -356,7 +352,7 @@ fn Model.compare(self, scene: Scene) {
   @compare_proposals(scene, kolam.proposals)
 }
 
-fn Model.compare_proposals(self, scene: Scene, shown: [ShownProposal]) {
+fn Model.compare_proposals(self, scene: TestKolam, shown: [ShownProposal]) {
   open = @sent.filter(it => it.ending is none)
   expect shown.map(it => (it.id, it.changes)) == open.map(it => (it.id, it.changes))
   for i, sent in open {
@@ -370,7 +366,7 @@ fn Model.compare_proposals(self, scene: Scene, shown: [ShownProposal]) {
 
   for person in Person.all {
     side = @sides[Int(person)] else continue
-    member = scene.client(person)
+    member = client(scene, person)
     expect member.send(Server.kolams.list())[0].is_awaited == open.any(it => it.awaits(side))
     ending = member.send(Server.kolams.show(scene.id)).my_last_ending.map(it => match it {
       :saved => Text("saved")
@@ -382,28 +378,12 @@ fn Model.compare_proposals(self, scene: Scene, shown: [ShownProposal]) {
   }
 }
 
-// The usual street, with Di as a third family.
-data Scene { id: Text, street: Street, di: scenarios.TestClient }
-
-fn new_scene() -> Scene {
-  [ann, bo, cy, di] =
-    ["ann", "bo", "cy", "di"].map(it => joined(it, called: "Ann")) else panic("there are four")
-  id = ann.send(Server.kolams.create("Pongal", small_grid, :rings, ["Iyer", "Rao", "Nair"]))
-  street = Street { id, ann, bo, cy }
-  for i, member in [bo, cy, di] {
-    member.send(Server.invitations.accept(street.code_of(Side.all[i].family)))
-  }
-
-  Scene { id, street, di }
+fn new_scene() -> TestKolam {
+  ann = joined("ann", called: "Ann")
+  started_by(ann, Person.all.map(person => joined(person.name, called: "Ann")), small_grid)
 }
 
-fn Scene.client(self, person: Person) -> scenarios.TestClient {
-  match person {
-    :bo => @street.bo
-    :cy => @street.cy
-    :di => @di
-  }
-}
+fn client(scene: TestKolam, person: Person) -> TestClient { scene.members[Int(person)] }
 
 // A broken rule isn't a refusal, since the server should have seen it coming.
 fn accepts(call: fn() fails calls.CallError) -> Bool {
@@ -418,7 +398,7 @@ fn accepts(call: fn() fails calls.CallError) -> Bool {
 fn play_on_both(steps: [Step]) {
   play(() => {
     scene = new_scene()
-    first_codes = Side.all.map(side => scene.street.code_of(side.family))
+    first_codes = Side.all.map(side => scene.code_of(side.family))
     var model = Model {}
     for step in steps {
       model.play(scene, first_codes, step)

@@ -9,7 +9,7 @@ import ./families
 import ./invitations
 import ./kolams
 import ./main { play }
-import ./street { Street, small_grid }
+import ./street { small_grid }
 import ./test_kolam { TestKolam }
 
 with scenarios, test_tabs
@@ -107,7 +107,7 @@ test "whoever comes and goes, each person keeps a name that's theirs alone" (
   play(() => {
     people = List.filled_by(5, i => joined("person{i}", called: names[i].spelled))
     id = people[0].send(Server.kolams.create("Pongal", small_grid, :rings, ["Iyer", "Rao"]))
-    street = Street { id, ann: people[0], bo: people[1], cy: people[2] }
+    street = TestKolam { id, ann: people[0], members: [] }
     var called = Map<Int, Text>(), family_of = Map<Int, Text>()
     called[0] = names[0].spelled
     for step in steps + [:join(1, true), :join(2, false), :join(3, true)] {

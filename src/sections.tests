@@ -1,13 +1,12 @@
 import calls { Seen }
 import server/scenarios
 import ../share/points { at }
-import ./account { joined }
 import ./families
 import ./kolams
 import ./main { play }
 import ./state { save_by }
-import ./street { Street, new_street, small_grid }
-import ./invitations
+import ./street { new_street, small_grid }
+import ./test_kolam { new_kolam }
 
 with scenarios
 
@@ -50,31 +49,29 @@ test "a family keeps a gap that it has drawn in, until it puts that back or is r
   play(() => {
     street = new_street()
     (ann, id, gap) = (street.ann, street.id, at(0, -1))
-    (iyer, rao) = (street.family("Iyer").id, street.family("Rao").id)
-    street.bo.send(street.flipping([gap]))
-    ann.send(Server.sections.assign(id, gap, iyer))
-    for other in [some(rao), none] {
+    (iyer_id, rao_id) = (street.family("Iyer").id, street.family("Rao").id)
+    street.iyer().send(street.flipping([gap]))
+    ann.send(Server.sections.assign(id, gap, iyer_id))
+    for other in [some(rao_id), none] {
       expect ann.send(Server.sections.assign(id, gap, other)) fails e
         and e.message == "That gap stays with Iyer, so that nobody can undo what they've drawn."
     }
 
-    street.bo.send(street.flipping([gap]))
-    ann.send(Server.sections.assign(id, gap, rao))
-    street.cy.send(street.flipping([gap]))
+    street.iyer().send(street.flipping([gap]))
+    ann.send(Server.sections.assign(id, gap, rao_id))
+    street.rao().send(street.flipping([gap]))
     ann.send(Server.families.remove(id, Seen.of(street.family("Rao"))))
-    ann.send(Server.sections.assign(id, gap, iyer))
+    ann.send(Server.sections.assign(id, gap, iyer_id))
     expect street.shown().crossings == [gap] and street.family("Iyer").section.has(gap)
   })
 }
 
 test "a tangle's own crossings are nobody's work, but turning one away is" {
   play(() => {
-    (ann, bo) = (joined("ann"), joined("bo"))
-    id = ann.send(Server.kolams.create("Pongal", small_grid, :woven(1), ["Iyer"]))
-    street = Street { id, ann, bo, cy: copy bo }
-    bo.send(Server.invitations.accept(street.code_of("Iyer")))
+    street = new_kolam(1, small_grid, start: :woven(1))
+    (ann, id) = (street.ann, street.id)
     turned = street.shown().crossings.last() else panic("it's a tangle")
-    bo.send(street.flipping([turned]))
+    street.iyer().send(street.flipping([turned]))
 
     ann.send(Server.families.add(id, "Rao"))
     ann.send(Server.sections.share_out(id))
@@ -96,9 +93,9 @@ test "only the organizer gives out sections, and only real gaps" {
   play(() => {
     street = new_street()
     iyer = street.family("Iyer").id
-    expect street.bo.send(Server.sections.assign(street.id, at(0, 1), iyer)) fails e
+    expect street.iyer().send(Server.sections.assign(street.id, at(0, 1), iyer)) fails e
       and e.kind is :forbidden
-    expect street.bo.send(Server.sections.share_out(street.id)) fails e and e.kind is :forbidden
+    expect street.iyer().send(Server.sections.share_out(street.id)) fails e and e.kind is :forbidden
     for point in [at(0, 0), at(1, 1), at(3, 0)] {
       expect street.ann.send(Server.sections.assign(street.id, point, iyer)) fails e
         and e.message == "That isn't a gap between two dots."

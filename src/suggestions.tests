@@ -6,11 +6,9 @@ import ../share/hints { drawn_as }
 import ../share/joins { joins }
 import ../share/points { square }
 import ../share/starts { Start }
-import ./account { joined }
-import ./invitations
-import ./kolams
 import ./main { play }
 import ./street { new_street }
+import ./test_kolam { new_kolam }
 
 with scenarios, test_tabs
 
@@ -18,15 +16,8 @@ const default_grid = Grid { shape: :diamond, columns: 9, rows: 9, symmetry: :qua
 
 // The screens of Iyer, Rao, Nair and Das, in a new kolam.
 fn four_screens(grid: Grid, start: Start) -> List<BrowserTab> {
-  ann = joined("ann")
-  id = ann.send(Server.kolams.create("Pongal", grid, start, ["Iyer", "Rao", "Nair", "Das"]))
-  codes = ann.send(Server.invitations.codes(id))
-  ann.send(Server.kolams.show(id)).families.map(family => {
-    member = joined(family.name.lower_ascii())
-    link = codes.first_where(it => it.family_id == family.id) else panic("each has a link")
-    member.send(Server.invitations.accept(link.code))
-    member.open_tab("/kolams/{id}")
-  })
+  kolam = new_kolam(4, grid, start: start)
+  kolam.members.map(member => kolam.screen_of(member))
 }
 
 // Presses these and saves, and gives the other screens time to follow.
@@ -142,14 +133,14 @@ test "on the largest grid, a press can leave out most of the joins" {
     grid = square(15, :quarter_turn)
     street = new_street(grid: grid)
     crossings = drawn_as(grid, picture).crossings()
-    for (name, member) in [("Iyer", street.bo), ("Rao", street.cy)] {
+    for (name, member) in [("Iyer", street.iyer()), ("Rao", street.rao())] {
       member.send(street.flipping(street.family(name).section.filter(gap => crossings.has(gap))))
     }
 
-    bo = street.bo.open_tab("/kolams/{street.id}")
-    for _ in 0..2 { bo.click("row 1, between dots 1 and 2") }
-    expect bo.is_visible("5 loops") and joins(street.drawing()).size == 79
-    expect bo.is_visible("Joins open now: Rao (1)")
+    iyer = street.screen_of(street.iyer())
+    for _ in 0..2 { iyer.click("row 1, between dots 1 and 2") }
+    expect iyer.is_visible("5 loops") and joins(street.drawing()).size == 79
+    expect iyer.is_visible("Joins open now: Rao (1)")
   })
 }
 
@@ -158,12 +149,12 @@ test "on a phone, the suggestions' numbers can be read without zooming, whatever
   (columns, rows) = each((15, 15), (3, 15), (15, 3), (9, 9), (3, 3))
   play(() => {
     street = new_street(grid: Grid { shape: :rectangle, columns, rows, symmetry: :mirror })
-    bo = street.bo.open_tab("/kolams/{street.id}")
+    iyer = street.screen_of(street.iyer())
     for (width, height) in [(320, 568), (390, 800), (800, 390)] {
-      bo.resize(width, height)
+      iyer.resize(width, height)
 
       // A digit of 13px text is just over 7px wide. Its height is rounded to the picture's units.
-      numbers = bo.bounding_boxes(css(".hint-marker text"))
+      numbers = iyer.bounding_boxes(css(".hint-marker text"))
       expect numbers.size >= 3 and numbers.all(box => box.width >= 7.0 and box.height >= 13.0)
       if columns == 15 and width < height { expect numbers.all(box => box.height <= 17.0) }
     }

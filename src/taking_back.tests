@@ -13,7 +13,7 @@ import ./invitations
 import ./main { play }
 import ./saving { ShownSave }
 import ./state { Save, save_by, two_families }
-import ./street { new_street }
+import ./street { finish, new_street }
 import ./test_kolam { TestKolam }
 
 with scenarios
@@ -133,13 +133,13 @@ test "none of a save is taken back if that would undo another family's work" {
 test "a finished line can't be broken by taking back, but a reshaping can be taken back" {
   play(() => {
     street = new_street()
-    street.finish()
+    finish(street)
     finished = street.drawing()
-    expect street.bo.send(street.taking_back(1)) fails e
+    expect street.iyer().send(street.taking_back(1)) fails e
       and e.message == "The kolam is one line now, and these changes would break it."
 
-    street.bo.send(street.flipping([at(-1, -2), at(-2, -1)]))
-    expect street.bo.send(street.taking_back(3)) and street.drawing() == finished
+    street.iyer().send(street.flipping([at(-1, -2), at(-2, -1)]))
+    expect street.iyer().send(street.taking_back(3)) and street.drawing() == finished
   })
 }
 
