@@ -14,6 +14,13 @@ pub fn turn(gap: Point) -> Change { Change { gap, choice: :turn } }
 // The first step is Iyer's, and the second is Das's.
 pub const detour: List<Change> = [turn(row(1, 1)), cross(row(3, 2))]
 
+// What the page calls the detour's two gaps, and the rest of Das's section. Das can also finish the
+// line alone, by crossing `das_step` and `das_other`.
+pub const iyers_step = "row 1, between dots 1 and 2"
+pub const das_step = "row 3, between dots 2 and 3"
+pub const das_other = "row 2, between dots 2 and 3"
+pub const das_spare = "column 2, between dots 2 and 3"
+
 // Iyer's, Rao's and Nair's saves are numbers 1, 2 and 3.
 pub fn new_dead_end(iyer_called: Str? = none) -> TestKolam {
   kolam = new_kolam(4, square(5, :quarter_turn), iyer_called: iyer_called)

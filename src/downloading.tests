@@ -2,18 +2,12 @@
 import test_tabs { BrowserTab, css }
 import server/scenarios { wait }
 import ../share/paths { loop_colors_in, parsed, svg_file }
-import ./dead_end { column, detour, new_dead_end }
+import ./dead_end { column, das_other, das_step, detour, iyers_step, new_dead_end }
 import ./main { play }
+import ./screens { download }
 import ./test_kolam { TestKolam }
 
 with scenarios, test_tabs
-
-fn download(tab: BrowserTab) -> Text {
-  earlier = tab.downloads().size
-  tab.click("More for this kolam")
-  tab.click("Download the picture")
-  tab.downloads()[earlier].text()
-}
 
 fn loops_downloaded(tab: BrowserTab) -> Int { loop_colors_in(download(tab)).size }
 
@@ -21,7 +15,7 @@ test "a download has the unsaved changes, and doesn't save them" {
   play(() => {
     kolam = new_dead_end()
     (das, rao) = (kolam.screen_of(kolam.das()), kolam.screen_of(kolam.rao()))
-    for gap in ["row 2, between dots 2 and 3", "row 3, between dots 2 and 3"] { das.click(gap) }
+    for gap in [das_other, das_step] { das.click(gap) }
     expect loops_downloaded(das) == 1
     wait(3s)
     expect loops_downloaded(rao) == 3 and kolam.new_entries().is_empty()
@@ -47,8 +41,8 @@ test "a download follows a preview and the replay, and the Families screen gives
 
 // Whatever can alter the picture. One that isn't on offer just then is skipped.
 table Press  | target: Str {
-  own_gap    | "row 2, between dots 2 and 3"
-  others_gap | "row 1, between dots 1 and 2"
+  own_gap    | das_other
+  others_gap | iyers_step
   save       | "Save"
   discard    | "Discard"
   propose    | "Start a proposal"

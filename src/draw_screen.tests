@@ -1,10 +1,11 @@
 // Drawing through the page.
-import test_tabs { BrowserTab, css, open_blank_tab }
+import test_tabs { BrowserTab, css }
 import server/scenarios { becomes_true, wait }
 import ../share/paths { expect_plainly_different, loop_colors_in, parsed, tiles_path }
 import ../share/points { at, square }
 import ./account { joined }
 import ./main { play }
+import ./screens { download, loops_drawn, open_on_phone }
 import ./sections
 import ./street { finish, new_street }
 import ./saving
@@ -15,13 +16,6 @@ const top_left = "row 1, between dots 1 and 2"
 const top_right = "row 1, between dots 2 and 3"
 const bottom_left = "row 3, between dots 1 and 2"
 
-// The count, once it's been checked against the number of loops that are drawn.
-fn count_shown(tab: BrowserTab) -> Int {
-  drawn = tab.count(css(".board .loop"))
-  expect tab.texts(css(".loop-count h2")) == [if drawn == 1 { "One line" } else { "{drawn} loops" }]
-  drawn
-}
-
 test "a change and its copy show at once, and others see them once they're saved" {
   play(() => {
     street = new_street()
@@ -29,11 +23,11 @@ test "a change and its copy show at once, and others see them once they're saved
     iyer.click(top_right)
     expect iyer.attribute(top_left, "aria-pressed") == "true"
       and iyer.is_visible("9 loops → 7 loops")
-    expect count_shown(iyer) == 7 and count_shown(rao) == 9
+    expect loops_drawn(iyer) == 7 and loops_drawn(rao) == 9
 
     iyer.click("Save")
-    expect not iyer.is_visible("Save") and count_shown(iyer) == 7
-    expect becomes_true(2s, () => count_shown(rao) == 7)
+    expect not iyer.is_visible("Save") and loops_drawn(iyer) == 7
+    expect becomes_true(2s, () => loops_drawn(rao) == 7)
   })
 }
 
@@ -59,11 +53,11 @@ test "a change can be taken back or discarded, and goes if its gap changes hands
     expect not iyer.is_visible("Save")
     iyer.click(top_left)
     iyer.click("Discard")
-    expect count_shown(iyer) == 9
+    expect loops_drawn(iyer) == 9
 
     iyer.click(top_left)
     street.ann.send(Server.sections.assign(street.id, at(-1, -2), none))
-    expect becomes_true(2s, () => count_shown(iyer) == 9)
+    expect becomes_true(2s, () => loops_drawn(iyer) == 9)
     iyer.click(top_left)
     expect iyer.is_visible("That gap hasn't been given to a family yet.")
   })
@@ -77,7 +71,7 @@ test "only the family's own gaps are lit, and pressing another says whose it is"
     lit = [at(-1, -2), at(1, -2), at(-2, -1), at(0, -1), at(2, -1)]
     expect iyer.attribute(css(".my-copies"), "d") == tiles_path(lit)
     iyer.click(bottom_left)
-    expect iyer.is_visible("That gap is for Rao.") and count_shown(iyer) == 9
+    expect iyer.is_visible("That gap is for Rao.") and loops_drawn(iyer) == 9
     expect street.screen_of(street.ann).count(css(".gap.enabled")) == 0
     expect joined("di")
       .open_tab("/kolams/{street.id}")
@@ -94,7 +88,7 @@ test "the board works by the keys, and a swatch picks out one loop" {
       "The line turns away in column 2, between dots 1 and 2. That gap is yours."
     )
     iyer.press("enter")
-    expect count_shown(iyer) == 8
+    expect loops_drawn(iyer) == 8
     iyer.click("Follow loop 1")
     expect iyer.count(css(".loop.faded")) == 7
   })
@@ -108,7 +102,7 @@ test "a save whose reply is lost is made once" {
     iyer.set_network(:lost_reply(1), only: "/_calls/saving/save")
     iyer.click("Save")
     expect becomes_true(30s, () => not iyer.is_visible("Save"))
-    expect count_shown(iyer) == 7 and street.iyer().send(Server.saving.history(street.id)).size == 1
+    expect loops_drawn(iyer) == 7 and street.iyer().send(Server.saving.history(street.id)).size == 1
   })
 }
 
@@ -121,9 +115,9 @@ test "a press that's made while a save is on its way isn't lost" {
     iyer.click("Save")
     wait(700ms)
     iyer.click(top_left)
-    expect count_shown(iyer) == 9 and not iyer.is_visible("All saved")
+    expect loops_drawn(iyer) == 9 and not iyer.is_visible("All saved")
     wait(5s)
-    expect count_shown(iyer) == 9 and iyer.is_visible("7 loops → 9 loops")
+    expect loops_drawn(iyer) == 9 and iyer.is_visible("7 loops → 9 loops")
   })
 }
 
@@ -136,7 +130,7 @@ test "Discard isn't offered for a save that's already on its way" {
     iyer.click("Save")
     expect iyer.is_disabled("Discard")
     wait(5s)
-    expect count_shown(iyer) == 7 and iyer.is_visible("All saved")
+    expect loops_drawn(iyer) == 7 and iyer.is_visible("All saved")
   })
 }
 
@@ -180,7 +174,7 @@ test "a change that would break the finished line can't be saved" {
     street = new_street()
     finish(street)
     iyer = street.screen_of(street.iyer())
-    expect count_shown(iyer) == 1
+    expect loops_drawn(iyer) == 1
     iyer.click(top_left)
     expect iyer.is_disabled("Save")
     expect iyer.is_visible("The kolam is one line now, and these changes would break it.")
@@ -198,7 +192,7 @@ test "a family is offered its own joins, and trying one gives the count that it 
     expect iyer.is_visible("Joins open now: Iyer (3), Rao (4)")
 
     iyer.click("Try 3")
-    expect count_shown(iyer) == 8 and iyer.is_visible("Joins open now: Iyer (2), Rao (4)")
+    expect loops_drawn(iyer) == 8 and iyer.is_visible("Joins open now: Iyer (2), Rao (4)")
     iyer.click("Show suggestions")
     expect iyer.count(css(".hints, .hint-marker")) == 0
   })
@@ -233,7 +227,7 @@ test "where no single change helps, a detour is offered and isn't called a join"
     wait(1s)
     rao.click("Try 1")
     rao.click("Save")
-    expect count_shown(rao) == 1 and rao.count(css(".hints")) == 0
+    expect loops_drawn(rao) == 1 and rao.count(css(".hints")) == 0
   })
 }
 
@@ -250,9 +244,7 @@ test "a finished kolam can be watched being drawn, and downloaded" {
     expect ann.attribute(css(".trace"), "d") == line
     expect becomes_true(10s, () => ann.is_visible("Watch it being drawn"))
 
-    ann.click("More for this kolam")
-    ann.click("Download the picture")
-    file = ann.downloads()[0].text()
+    file = download(ann)
     expect file.contains(line) and file.split_text("<path").list().size == 3
   })
 }
@@ -302,20 +294,16 @@ test "nothing that's done to the view moves what's printed" {
 test "a finger can press a gap, even on a board that's zoomed in" {
   play(() => {
     street = new_street()
-    _ = street.iyer().open_tab("/", browser: "phone")  // This signs the phone in.
-    iyer = open_blank_tab(browser: "phone")
-    iyer.add_touch_screen()
-    iyer.resize(390, 800)
-    iyer.visit("/kolams/{street.id}")
+    iyer = open_on_phone(street.iyer(), "/kolams/{street.id}", 390, 800)
     iyer.tap(top_left)
-    expect count_shown(iyer) == 7
+    expect loops_drawn(iyer) == 7
     iyer.click("Zoom in")
     iyer.tap("column 2, between dots 1 and 2")
-    expect count_shown(iyer) == 6
+    expect loops_drawn(iyer) == 6
 
     // Dragging moves the board, and chooses nothing.
     iyer.drag("column 2, between dots 1 and 2", "column 2, between dots 2 and 3")
-    expect count_shown(iyer) == 6
+    expect loops_drawn(iyer) == 6
   })
 }
 
@@ -326,7 +314,7 @@ test "a quick second press takes a change back, and doesn't zoom" {
     width = iyer.bounding_box(top_left).width
     iyer.double_click(top_left)
     wait(1s)
-    expect count_shown(iyer) == 9 and iyer.bounding_box(top_left).width == width
+    expect loops_drawn(iyer) == 9 and iyer.bounding_box(top_left).width == width
   })
 }
 
@@ -362,7 +350,7 @@ test "16 loops have plainly different colors, on the board, in the swatches and 
   play(() => {
     street = new_street(grid: square(4, :mirror))
     ann = street.screen_of(street.ann)
-    expect count_shown(ann) == 16
+    expect loops_drawn(ann) == 16
     drawn =
       List.filled_by(16, i => ann.attribute(css(".loop:nth-child({i + 2})"), "stroke") else "")
     expect drawn[0] == "hsl(42 100% 96%)"
@@ -372,9 +360,7 @@ test "16 loops have plainly different colors, on the board, in the swatches and 
     expect swatches.map(style => parsed(style.replace("color:", "").replace(";", "").trim()))
       == drawn.map(parsed)
 
-    ann.click("More for this kolam")
-    ann.click("Download the picture")
-    expect loop_colors_in(ann.downloads()[0].text()).map(parsed) == drawn.map(parsed)
+    expect loop_colors_in(download(ann)).map(parsed) == drawn.map(parsed)
   })
 }
 
@@ -394,6 +380,6 @@ test "a saved change doesn't come back when a relative reverses it" {
     iyer.click(top_left)
     iyer.click("Save")
     street.iyer().send(street.flipping([at(-1, -2)]))
-    expect becomes_true(2s, () => count_shown(iyer) == 9) and iyer.is_visible("All saved")
+    expect becomes_true(2s, () => loops_drawn(iyer) == 9) and iyer.is_visible("All saved")
   })
 }

@@ -4,16 +4,14 @@ import server/scenarios { wait }
 import ../share/drawing { Change }
 import ../share/loops { count_loops }
 import ../share/points { Point }
-import ./dead_end { column, detour, new_dead_end, row }
+import ./dead_end { column, das_other, das_spare, das_step, detour, new_dead_end, row }
 import ./main { play }
-import ./proposal_bar { bar }
+import ./screens { bar, loops_drawn }
 import ./sections
 import ./test_kolam { TestKolam }
 
 with scenarios, test_tabs
 
-const das_other = "row 2, between dots 2 and 3"
-const das_step = "row 3, between dots 2 and 3"
 const one_dropped = "1 unsaved change was dropped, because its gap is no longer your family's."
 
 test "someone is told that a handover dropped their change, and still is ten minutes later" {
@@ -25,12 +23,13 @@ test "someone is told that a handover dropped their change, and still is ten min
     for gap in [das_other, das_step] { das.press_in(gap, "enter") }
     kolam.give(column(2, 2), "Rao")
     wait(3s)
-    expect bar(das) == "2 unsaved changes | 3 loops → One line"
+    expect bar(das) == "2 unsaved changes | 3 loops → One line | Discard | Save"
     expect not das.has_text(css("body"), "dropped")
 
     kolam.give(row(3, 2), "Rao")
     wait(10m)
-    expect bar(das) == "1 unsaved change | 3 loops → 5 loops" and das.is_visible(one_dropped)
+    expect bar(das) == "1 unsaved change | 3 loops → 5 loops | Discard | Save"
+      and das.is_visible(one_dropped)
     notice = das.bounding_box(css(".toast"))
     expect 0.0 <= notice.y and notice.y + notice.height <= F64(height)
     expect not notice.overlaps(das.bounding_box(css(".save-bar")))
@@ -64,7 +63,7 @@ test "someone is told too if the handover comes during a preview, or just before
 table Gap | point: Point | label: Str {
   other   | row(2, 2)    | das_other
   step    | row(3, 2)    | das_step
-  spare   | column(2, 2) | "column 2, between dots 2 and 3"
+  spare   | column(2, 2) | das_spare
   raos    | row(2, 1)    | "row 2, between dots 1 and 2"
 }
 
@@ -168,7 +167,7 @@ fn play_on_both(steps: [Step]) {
       wait(10s)  // By now any other toast has gone.
       model.catch_up(kolam)
       expect notices_on(das) == notice_for(model.dropped)
-      expect das.count(css(".board .loop"))
+      expect loops_drawn(das)
         == count_loops(kolam.drawing().after_all(model.draft.map(it => it.change)))
     }
   })

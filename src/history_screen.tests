@@ -5,6 +5,7 @@ import ../share/points { at }
 import ./account { joined }
 import ./dead_end { column, detour, new_dead_end }
 import ./main { play }
+import ./screens { loops_drawn }
 import ./street { new_street }
 import ./test_kolam { started_by }
 
@@ -26,18 +27,18 @@ test "the history lists each save, and replays the kolam as it was then" {
 
     for position, loops in [9, 6, 4, 5] {
       tab.type("Replay the saves", "{position}")
-      expect tab.count(css(".loop")) == loops
+      expect loops_drawn(tab) == loops
     }
 
     tab.click(css(".saves li:nth-child(2) button"))
-    expect tab.count(css(".loop")) == 4
+    expect loops_drawn(tab) == 4
     expect tab.attribute(css(".changed"), "d")
       == "M-10 10l10 10 -10 10 -10 -10zM10 10l10 10 -10 10 -10 -10z"
 
     tab.type("Replay the saves", "1")
     street.rao().send(street.flipping([at(-1, 0)]))
     expect becomes_true(2s, () => tab.count(css(".saves li")) == 4)
-    expect tab.count(css(".loop")) == 6
+    expect loops_drawn(tab) == 6
   })
 }
 
@@ -57,14 +58,14 @@ test "past 200 saves, the history has the latest, and replays back to just befor
     expect counts[..2] == ["5 → 3 loops", "3 → 5 loops"] and counts[199] == "6 → 5 loops"
     for (position, loops) in [(0, 6), (1, 5), (2, 3), (199, 5), (200, 3)] {
       tab.type("Replay the saves", "{position}")
-      expect tab.count(css(".loop")) == loops
+      expect loops_drawn(tab) == loops
     }
 
     // Someone is looking at the oldest save when it drops off too.
     tab.type("Replay the saves", "1")
     street.rao().send(street.flipping([at(-1, 0)]))
     expect becomes_true(2s, () => tab.texts(css(".saves strong"))[0] == "rao for Rao")
-    expect tab.count(css(".saves li")) == 200 and tab.count(css(".loop")) == 5
+    expect tab.count(css(".saves li")) == 200 and loops_drawn(tab) == 5
     expect stored_rows("saves").size == 203
   })
 }
@@ -81,7 +82,7 @@ test "a proposal is one entry that names everyone, and one step of the replay" {
     expect tab.has_text(css(".saves li:first-child"), "2 changes")
     expect tab.texts(css(".agreed")) == ["A proposal, agreed by iyer for Iyer, das for Das"]
     tab.type("Replay the saves", "3")
-    expect tab.count(css(".loop")) == 3
+    expect loops_drawn(tab) == 3
   })
 }
 
@@ -108,7 +109,7 @@ test "on a phone held sideways, the whole picture and its slider are in view tog
     tab.resize(width, height)
     expect tab.count(css(".saves li")) == 30 and scroll_to_replay(tab, height) <= 200.0
     tab.type("Replay the saves", "0")
-    expect tab.count(css(".loop")) == 25
+    expect loops_drawn(tab) == 25
   })
 }
 

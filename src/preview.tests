@@ -1,16 +1,14 @@
 // Previewing a proposal on the board.
-import test_tabs { BrowserTab, css, open_blank_tab }
+import test_tabs { BrowserTab, css }
 import server/scenarios { becomes_true, wait }
 import ../share/paths { tiles_path }
 import ../share/points { at }
-import ./dead_end { column, detour, new_dead_end, row }
+import ./dead_end { column, das_other, das_spare, detour, new_dead_end, row }
 import ./main { play }
-import ./proposal_bar { bar, loops_drawn }
 import ./proposals
+import ./screens { bar, loops_drawn, open_on_phone }
 
 with scenarios, test_tabs
-
-const das_other = "row 2, between dots 2 and 3"
 
 // Each of the detour's gaps with its copies, in reading order.
 const iyers_tiles = tiles_path([row(1, 1), column(5, 1), column(1, 4), row(5, 4)])
@@ -24,18 +22,14 @@ test "a preview on a phone marks the family's own gaps apart, and keeps its unsa
   play(() => {
     kolam = new_dead_end()
     _ = kolam.propose(kolam.rao(), detour)
-    _ = kolam.das().open_tab("/", browser: "phone")  // This signs the phone in.
-    das = open_blank_tab(browser: "phone")
-    das.add_touch_screen()
-    das.resize(390, 800)
-    das.visit("/kolams/{kolam.id}")
+    das = open_on_phone(kolam.das(), "/kolams/{kolam.id}", 390, 800)
     das.tap(das_other)
     expect loops_drawn(das) == 5
 
     das.tap(each("Preview", "Preview: Rao's proposal"))
     wait(1s)
-    expect loops_drawn(das) == 1 and das.texts(css(".loop-count h2")) == ["One line"]
-    expect bar(das) == "Rao's proposal | 3 loops → One line"
+    expect loops_drawn(das) == 1
+    expect bar(das) == "Rao's proposal | 3 loops → One line | Close | Say no | Agree"
     expect marked(das) == [das_tiles, iyers_tiles] and das.count(css(".hint-marker")) == 0
     expect das.texts(css(".preview-list :is(h3, li)")) == [
       "For Das, your family",
@@ -53,7 +47,8 @@ test "a preview on a phone marks the family's own gaps apart, and keeps its unsa
     expect das.is_visible("Close the preview to draw.") and loops_drawn(das) == 1
     wait(10s)
     das.tap("Close the preview")
-    expect loops_drawn(das) == 5 and bar(das) == "1 unsaved change | 3 loops → 5 loops"
+    expect loops_drawn(das) == 5
+      and bar(das) == "1 unsaved change | 3 loops → 5 loops | Discard | Save"
   })
 }
 
@@ -66,7 +61,7 @@ test "anyone can preview a proposal, which follows the saves and closes when it 
     expect marked(ann)[0] == "" and marked(ann)[1].size == iyers_tiles.size + das_tiles.size
 
     kolam.flip(kolam.das(), [column(2, 2)])
-    expect becomes_true(3s, () => bar(ann) == "Rao's proposal | 5 loops → 3 loops")
+    expect becomes_true(3s, () => bar(ann) == "Rao's proposal | 5 loops → 3 loops | Close | End it")
     expect loops_drawn(ann) == 3
 
     // Rao's next proposal doesn't take its place.
@@ -81,7 +76,7 @@ test "agreeing from a preview saves the proposal, and not the unsaved changes" {
     kolam = new_dead_end()
     _ = kolam.propose(kolam.iyer(), detour)
     das = kolam.screen_of(kolam.das())
-    das.click("column 2, between dots 2 and 3")
+    das.click(das_spare)
     das.click("Preview")
     das.click(css(".save-bar button", text: "Agree"))
     expect kolam.loops() == 1 and kolam.new_entries().map(it => it.changes) == [detour]

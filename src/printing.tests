@@ -4,7 +4,7 @@ import test_tabs { BoundingBox, BrowserTab, css }
 import server/scenarios
 import ../share/grid { Grid }
 import ./account { joined }
-import ./dead_end { detour, new_dead_end }
+import ./dead_end { das_other, detour, new_dead_end }
 import ./kolams
 import ./main { play }
 import ./state { Title }
@@ -112,7 +112,7 @@ test "a printout has the unsaved changes, a preview or the replay, as the screen
     das = kolam.screen_of(kolam.das())
     das.set_allowed(:dialogs, true)  // Das leaves the unsaved change behind.
     for (press, loop_count) in [
-      (Text("row 2, between dots 2 and 3"), 5),
+      (Text(das_other), 5),
       ("Preview: Rao's proposal", 1),
       ("History", 3),
       (css(".saves li:last-child > button"), 17),

@@ -1,21 +1,14 @@
 // Making a proposal through the page.
 import calls { Edit }
-import test_tabs { BrowserTab, css }
+import test_tabs { css }
 import server/scenarios { becomes_true, wait }
-import ./dead_end { cross, detour, new_dead_end, row }
+import ./dead_end { cross, das_other, das_spare, das_step, detour, iyers_step, new_dead_end, row }
 import ./families
 import ./main { play }
+import ./screens { bar, loops_drawn }
 import ./sections
 
 with scenarios, test_tabs
-
-const iyers_step = "row 1, between dots 1 and 2"
-const das_step = "row 3, between dots 2 and 3"
-const das_other = "row 2, between dots 2 and 3"
-
-pub fn bar(tab: BrowserTab) -> Text { tab.texts(css(".save-bar :is(strong, small)")).join(" | ") }
-
-pub fn loops_drawn(tab: BrowserTab) -> Int { tab.count(css(".board .loop")) }
 
 test "one press puts the detour in a proposal, which nobody else sees until it's sent" {
   play(() => {
@@ -23,7 +16,7 @@ test "one press puts the detour in a proposal, which nobody else sees until it's
     (ann, rao) = (kolam.screen_of(kolam.ann), kolam.screen_of(kolam.rao()))
     expect not ann.is_visible("Propose this detour") and not ann.is_visible("Start a proposal")
     rao.click("Propose this detour")
-    expect bar(rao) == "Proposing 2 changes | 3 loops → One line, with Iyer, Das"
+    expect bar(rao) == "Proposing 2 changes | 3 loops → One line, with Iyer, Das | Cancel | Send"
     wait(3s)
     expect loops_drawn(rao) == 1 and loops_drawn(ann) == 3 and kolam.open().is_empty()
 
@@ -49,11 +42,11 @@ test "a proposal starts from the unsaved changes, and takes any family's gaps" {
     iyer.click("Start a proposal")
     expect iyer.count(css(".gap.enabled")) == 40
     iyer.click(das_step)
-    expect bar(iyer) == "Proposing 2 changes | 3 loops → One line, with Das"
+    expect bar(iyer) == "Proposing 2 changes | 3 loops → One line, with Das | Cancel | Send"
 
     // Canceling leaves Iyer's own change, and sending takes it along.
     iyer.click("Cancel")
-    expect bar(iyer) == "1 unsaved change | 3 loops → 5 loops"
+    expect bar(iyer) == "1 unsaved change | 3 loops → 5 loops | Discard | Save"
     iyer.click("Start a proposal")
     iyer.click(das_step)
     iyer.click("Send")
@@ -93,7 +86,8 @@ test "a detour through nobody's gap can't be sent, and that gap can only be take
     rao = kolam.screen_of(kolam.rao())
     rao.click("Propose this detour")
     expect rao.is_disabled("Send")
-    expect bar(rao) == "Proposing 2 changes | One of these gaps is in nobody's section."
+    expect bar(rao)
+      == "Proposing 2 changes | One of these gaps is in nobody's section. | Cancel | Send"
 
     for _ in 0..2 { rao.click(das_step) }
     expect rao.is_visible("That gap hasn't been given to a family yet.") and loops_drawn(rao) == 5
@@ -111,7 +105,7 @@ test "a proposal that's refused when it arrives stays on the screen" {
     kolam.flip(kolam.das(), [row(2, 2)])
     wait(5s)
     expect bar(rao)
-      == "Proposing 2 changes | A proposal has to leave fewer than 5 loops, and this leaves 5."
+      == "Proposing 2 changes | A proposal has to leave fewer than 5 loops, and this leaves 5. | Cancel | Send"
     expect kolam.open().is_empty()
   })
 }
@@ -125,7 +119,8 @@ test "a family's own gap that's pressed while a proposal is on its way is an uns
     das.click("Send")
     das.click(das_other)
     wait(5s)
-    expect bar(das) == "1 unsaved change | 3 loops → 5 loops" and kolam.open().size == 1
+    expect bar(das) == "1 unsaved change | 3 loops → 5 loops | Discard | Save"
+      and kolam.open().size == 1
   })
 }
 
@@ -141,10 +136,8 @@ test "Send stays on a phone's screen, however long or many the families' names a
     expect send.x + send.width <= 320.0
 
     // With the detour, these also leave one line, and need Rao too.
-    for gap in ["column 2, between dots 1 and 2", "column 2, between dots 2 and 3"] {
-      nair.press_in(gap, "enter")
-    }
+    for gap in ["column 2, between dots 1 and 2", das_spare] { nair.press_in(gap, "enter") }
 
-    expect bar(nair) == "Proposing 4 changes | 3 loops → One line, with 3 families"
+    expect bar(nair) == "Proposing 4 changes | 3 loops → One line, with 3 families | Cancel | Send"
   })
 }

@@ -6,6 +6,7 @@ import ./account { joined }
 import ./dead_end { column, cross, detour, new_dead_end, row, turn }
 import ./main { play }
 import ./proposals
+import ./screens { loops_drawn }
 
 with scenarios, test_tabs
 
@@ -45,7 +46,7 @@ test "everyone sees a proposal, and only the awaited families are told that they
 
     kolam.agree(kolam.das(), id)
     wait(3s)
-    expect tabs.all(tab => tab.count(css(".board .loop")) == 1 and tab.count(css(".proposal")) == 0)
+    expect tabs.all(tab => loops_drawn(tab) == 1 and tab.count(css(".proposal")) == 0)
     expect tabs.map(tab => tab.is_visible("Your family's last proposal was saved."))
       == [false, false, true, false, false]
   })
@@ -117,7 +118,7 @@ test "agreements that come at once save it once, even if a reply is lost" {
       )
 
       wait(30s)
-      expect das.count(css(".board .loop")) == 1 and kolam.open().is_empty()
+      expect loops_drawn(das) == 1 and kolam.open().is_empty()
       expect kolam.new_entries().map(it => it.agreed.map(by => by.family).sorted())
         == [["Das", "Iyer"]]
     })

@@ -1,10 +1,11 @@
 // Taking back a save through the page.
 import tasks
-import test_tabs { BrowserTab, css, open_blank_tab }
+import test_tabs { BrowserTab, css }
 import server/scenarios { TestClient, becomes_true, kill, start, wait }
 import ./account { joined }
 import ./dead_end { column, detour, new_dead_end, row }
 import ./main { play }
+import ./screens { bar, loops_drawn, open_on_phone }
 import ./test_kolam { TestKolam }
 
 with scenarios, test_tabs
@@ -16,50 +17,40 @@ fn history_of(kolam: TestKolam, person: TestClient) -> BrowserTab {
 // The oldest entry's `number` is 1.
 fn entry(number: Int) -> Text { css(".saves li:nth-last-child({number}) > button") }
 
-fn offer(tab: BrowserTab) -> List<Text> { tab.texts(css(".save-bar :is(strong, small, button)")) }
-
-fn offer_for(tab: BrowserTab, number: Int) -> List<Text> {
+fn offer_for(tab: BrowserTab, number: Int) -> Text {
   tab.click(entry(number))
-  offer(tab)
+  bar(tab)
 }
 
-fn loops_on(tab: BrowserTab) -> Int { tab.count(css(".loop")) }
-
-const nothing_left: List<Text> = [
-  "Nothing is left to take back",
-  "Its gaps are all as they were before it.",
-]
+const nothing_left = "Nothing is left to take back | Its gaps are all as they were before it."
 
 test "on a phone, a family takes back its save, and then takes that back" {
   play(() => {
     kolam = new_dead_end()
-    _ = kolam.nair().open_tab("/", browser: "phone")  // This signs the phone in.
-    (nair, ann) = (open_blank_tab(browser: "phone"), kolam.screen_of(kolam.ann))
-    nair.add_touch_screen()
-    nair.resize(320, 568)
-    nair.visit("/kolams/{kolam.id}/history")
+    nair = open_on_phone(kolam.nair(), "/kolams/{kolam.id}/history", 320, 568)
+    ann = kolam.screen_of(kolam.ann)
     nair.tap(entry(3))
-    expect offer(nair) == ["2 gaps to put back", "3 loops → 9 loops", "Take back"]
+    expect bar(nair) == "2 gaps to put back | 3 loops → 9 loops | Take back"
     button = nair.bounding_box("Take back")
     expect 0.0 <= button.y and button.y + button.height <= 568.0 and button.height >= 40.0
     expect kolam.loops() == 3 and not nair.overflows_horizontally(css("main"))
 
     wait(1s)
     nair.tap("Take back")
-    expect becomes_true(3s, () => loops_on(nair) == 9 and loops_on(ann) == 9)
-    expect nair.count(css(".saves li")) == 4 and offer(nair).is_empty()
+    expect becomes_true(3s, () => loops_drawn(nair) == 9 and loops_drawn(ann) == 9)
+    expect nair.count(css(".saves li")) == 4 and bar(nair).is_empty()
     expect nair.texts(css(".saves li:first-child :is(strong, .took-back, .badge)"))
       == ["nair for Nair", "Took back Nair's save, made by nair", "3 → 9 loops"]
     expect nair.has_text(entry(4), "2 changes")
 
     wait(1s)
-    expect offer_for(nair, 4) == ["2 gaps to put back", "9 loops → 3 loops", "Take back"]
+    expect offer_for(nair, 4) == "2 gaps to put back | 9 loops → 3 loops | Take back"
     wait(1s)
     nair.tap("Take back")
-    expect becomes_true(3s, () => loops_on(nair) == 3) and nair.count(css(".saves li")) == 5
+    expect becomes_true(3s, () => loops_drawn(nair) == 3) and nair.count(css(".saves li")) == 5
     for position, loops in [25, 17, 9, 3, 9, 3] {
       nair.type("Replay the saves", "{position}")
-      expect loops_on(nair) == loops
+      expect loops_drawn(nair) == loops
     }
   })
 }
@@ -98,16 +89,16 @@ test "the offer goes by the kolam as it is now, and not as it was" {
     kolam = new_dead_end()
     (iyer, rao) = (history_of(kolam, kolam.iyer()), history_of(kolam, kolam.rao()))
     if each("oldest", "partly put back") == "oldest" {
-      expect offer_for(iyer, 1) == ["2 gaps to put back", "3 loops → 9 loops", "Take back"]
+      expect offer_for(iyer, 1) == "2 gaps to put back | 3 loops → 9 loops | Take back"
       iyer.click("Take back")
-      expect loops_on(iyer) == 9 and kolam.loops() == 9
+      expect loops_drawn(iyer) == 9 and kolam.loops() == 9
     } else {
       rao.click(entry(2))
       kolam.flip(kolam.rao(), [column(2, 1)])
       wait(3s)
-      expect offer(rao) == ["1 gap to put back", "7 loops → 9 loops", "Take back"]
+      expect bar(rao) == "1 gap to put back | 7 loops → 9 loops | Take back"
       rao.click("Take back")
-      expect loops_on(rao) == 9 and rao.has_text(entry(5), "1 change ·")
+      expect loops_drawn(rao) == 9 and rao.has_text(entry(5), "1 change ·")
     }
   })
 }
@@ -125,10 +116,10 @@ test "a save can be found and taken back when 200 have come since" {
     iyer.click("Show earlier saves")
     expect becomes_true(3s, () => iyer.count(css(".saves li")) == 201)
     expect not iyer.is_visible("Show earlier saves")
-    expect offer_for(iyer, 1) == ["2 gaps to put back", "3 loops → 9 loops", "Take back"]
-    expect loops_on(iyer) == 17
+    expect offer_for(iyer, 1) == "2 gaps to put back | 3 loops → 9 loops | Take back"
+    expect loops_drawn(iyer) == 17
     iyer.click("Take back")
-    expect loops_on(iyer) == 9 and iyer.count(css(".saves li")) == 202
+    expect loops_drawn(iyer) == 9 and iyer.count(css(".saves li")) == 202
 
     // Ann's list doesn't reach back to the entry that it took back.
     ann = history_of(kolam, kolam.ann)
@@ -142,7 +133,7 @@ test "an entry whose gaps are all as they were says so, in place of the button" 
     for _ in 0..2 { kolam.flip(kolam.das(), [column(2, 2)]) }
     das = history_of(kolam, kolam.das())
     expect offer_for(das, 4) == nothing_left
-    expect offer_for(das, 5) == ["1 gap to put back", "3 loops → 5 loops", "Take back"]
+    expect offer_for(das, 5) == "1 gap to put back | 3 loops → 5 loops | Take back"
   })
 }
 
@@ -151,10 +142,10 @@ test "people are offered only their own family's entries, and only when they cho
     kolam = new_dead_end()
     for (person, own) in [(kolam.rao(), 2), (kolam.nair(), 3), (kolam.das(), 0), (kolam.ann, 0)] {
       tab = history_of(kolam, person)
-      expect offer(tab).is_empty()
+      expect bar(tab).is_empty()
       for number in 1..=3 { expect offer_for(tab, number).is_empty() == (number != own) }
       tab.type("Replay the saves", "2")
-      expect offer(tab).is_empty()
+      expect bar(tab).is_empty()
     }
 
     expect kolam.new_entries().is_empty()
@@ -166,13 +157,13 @@ test "a family is told why a save can't be taken back" {
     kolam = new_dead_end()
     id = kolam.propose(kolam.rao(), detour)
     for member in [kolam.iyer(), kolam.das()] { kolam.agree(member, id) }
-    (rao, cannot) = (history_of(kolam, kolam.rao()), Text("This save can't be taken back"))
+    (rao, cannot) = (history_of(kolam, kolam.rao()), "This save can't be taken back")
     expect offer_for(rao, 2)
-      == [cannot, "The kolam is one line now, and these changes would break it."]
-    expect offer_for(rao, 4) == [cannot, "The gap in row 1, between dots 1 and 2, is for Iyer."]
+      == "{cannot} | The kolam is one line now, and these changes would break it."
+    expect offer_for(rao, 4) == "{cannot} | The gap in row 1, between dots 1 and 2, is for Iyer."
     kolam.remove_family("Iyer")
     wait(3s)
-    expect offer(rao) == [cannot, "The gap in row 1, between dots 1 and 2, is in nobody's section."]
+    expect bar(rao) == "{cannot} | The gap in row 1, between dots 1 and 2, is in nobody's section."
   })
 }
 
@@ -205,7 +196,7 @@ test "a double press takes it back once, and the button doesn't move on to a rel
     for tab in [nair, other_tab] { tab.click(entry(3)) }
     nair.double_click("Take back")
     wait(3s)
-    expect not nair.is_visible("Take back") and offer(other_tab) == nothing_left
+    expect not nair.is_visible("Take back") and bar(other_tab) == nothing_left
     expect kolam.loops() == 9 and kolam.new_entries().size == 1
   })
 }
@@ -220,7 +211,7 @@ test "two members who press at once take it back once, even if a reply is lost" 
     simulate(only: [], () => {
       _ = tasks.all(() => nair.click("Take back"), () => relative.click("Take back"))
       wait(30s)
-      expect loops_on(nair) == 9 and loops_on(relative) == 9 and kolam.new_entries().size == 1
+      expect loops_drawn(nair) == 9 and loops_drawn(relative) == 9 and kolam.new_entries().size == 1
     })
   })
 }
