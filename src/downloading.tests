@@ -5,11 +5,29 @@ import ../share/paths { loop_colors_in, parsed, svg_file }
 import ./dead_end { column, das_other, das_step, detour, iyers_step, new_dead_end }
 import ./main { play }
 import ./screens { download }
+import ./street { finish, new_street }
 import ./test_kolam { TestKolam }
 
 with scenarios, test_tabs
 
 fn loops_downloaded(tab: BrowserTab) -> Int { loop_colors_in(download(tab)).size }
+
+test "a kolam that's finished while someone watches is downloaded as its dots and its one line" {
+  play(() => {
+    street = new_street()
+    ann = street.screen_of(street.ann)
+    finish(street)
+    wait(3s)
+    if each(false, true) {
+      ann.click("Watch it being drawn")
+      wait(10s)
+    }
+
+    line = ann.attribute(css(".loop"), "d") else panic("it's drawn")
+    file = download(ann)
+    expect file.contains(line) and file.split_text("<path").list().size == 3
+  })
+}
 
 test "a download has the unsaved changes, and doesn't save them" {
   play(() => {

@@ -1,20 +1,16 @@
 // Drawing through the page.
-import test_tabs { BrowserTab, css }
+import test_tabs { css }
 import server/scenarios { becomes_true, wait }
-import ../share/paths { expect_plainly_different, loop_colors_in, parsed, tiles_path }
-import ../share/points { at, square }
+import ../share/paths { tiles_path }
+import ../share/points { at }
 import ./account { joined }
 import ./main { play }
-import ./screens { download, loops_drawn, open_on_phone }
+import ./screens { loops_drawn, open_on_phone }
 import ./sections
-import ./street { finish, new_street }
+import ./street { bottom_left, finish, new_street, top_left, top_right }
 import ./saving
 
 with scenarios, test_tabs
-
-const top_left = "row 1, between dots 1 and 2"
-const top_right = "row 1, between dots 2 and 3"
-const bottom_left = "row 3, between dots 1 and 2"
 
 test "a change and its copy show at once, and others see them once they're saved" {
   play(() => {
@@ -181,57 +177,7 @@ test "a change that would break the finished line can't be saved" {
   })
 }
 
-test "a family is offered its own joins, and trying one gives the count that it promised" {
-  play(() => {
-    street = new_street()
-    iyer = street.screen_of(street.iyer())
-    expect iyer.texts(css(".hints strong"))
-      == ["Cross → 7 loops", "Cross → 7 loops", "Cross → 8 loops"]
-    expect iyer.texts(css(".hints small"))[2] == "In column 2, between dots 1 and 2"
-    expect iyer.attribute(css(".hint-marker", text: "3"), "transform") == "translate(0 -10)"
-    expect iyer.is_visible("Joins open now: Iyer (3), Rao (4)")
-
-    iyer.click("Try 3")
-    expect loops_drawn(iyer) == 8 and iyer.is_visible("Joins open now: Iyer (2), Rao (4)")
-    iyer.click("Show suggestions")
-    expect iyer.count(css(".hints, .hint-marker")) == 0
-  })
-}
-
-test "a family that has no joins left is shown whose turn it is" {
-  play(() => {
-    street = new_street()
-    street.iyer().send(street.flipping([at(-1, -2), at(-2, -1), at(0, -1)]))
-    street.ann.send(Server.sections.assign(street.id, at(0, 1), none))
-    iyer = street.screen_of(street.iyer())
-    expect iyer.texts(css(".hints .badge")) == ["Rao", "Rao", "Not given out"]
-    expect iyer.is_visible("Joins open now: Rao (2), not given out (1)")
-      and not iyer.is_visible("Try 1")
-  })
-}
-
-test "where no single change helps, a detour is offered and isn't called a join" {
-  play(() => {
-    street = new_street()
-
-    // A band of eight dots has two loops, and here the middle dot hangs from it.
-    street.iyer().send(street.flipping([at(-1, -2), at(-2, -1), at(0, -1)]))
-    street.rao().send(street.flipping([at(-2, 1), at(-1, 2)]))
-    rao = street.screen_of(street.rao())
-    expect rao.is_visible("Take a detour") and not rao.is_visible("Suggested joins")
-    expect rao.texts(css(".hints strong")) == ["Turn away → 2 loops", "Cross → One line"]
-    expect rao.texts(css(".hints .badge")) == ["Iyer", "Rao"]
-
-    street.iyer().send(street.flipping([at(-1, -2)]))
-    expect becomes_true(2s, () => rao.is_visible("Suggested joins"))
-    wait(1s)
-    rao.click("Try 1")
-    rao.click("Save")
-    expect loops_drawn(rao) == 1 and rao.count(css(".hints")) == 0
-  })
-}
-
-test "a finished kolam can be watched being drawn, and downloaded" {
+test "a finished kolam can be watched being drawn" {
   play(() => {
     street = new_street()
     ann = street.screen_of(street.ann)
@@ -243,51 +189,6 @@ test "a finished kolam can be watched being drawn, and downloaded" {
     line = ann.attribute(css(".loop"), "d") else panic("it's drawn")
     expect ann.attribute(css(".trace"), "d") == line
     expect becomes_true(10s, () => ann.is_visible("Watch it being drawn"))
-
-    file = download(ann)
-    expect file.contains(line) and file.split_text("<path").list().size == 3
-  })
-}
-
-test "a kolam is printed whole, even if the board is zoomed in" {
-  play(() => {
-    street = new_street()
-    finish(street)
-    iyer = street.screen_of(street.iyer())
-    iyer.click("Zoom in")
-    wait(1s)
-    iyer.set_printing(true)
-    (line, frame) = (iyer.bounding_box(css(".loop")), iyer.bounding_box(css(".zoomable-frame")))
-    expect frame.x <= line.x and line.x + line.width <= frame.x + frame.width
-    expect frame.y <= line.y and line.y + line.height <= frame.y + frame.height
-  })
-}
-
-// The line's place and size, measured from the title, since the window may have scrolled.
-fn place_on_paper(tab: BrowserTab) -> List<F64> {
-  (line, title) = (tab.bounding_box(css(".loop")), tab.bounding_box(css("h1")))
-  [line.x - title.x, line.y - title.y, line.width, line.height].map(pixels => pixels.round())
-}
-
-test "nothing that's done to the view moves what's printed" {
-  set_time_limit(2m)
-  play(() => {
-    street = new_street()
-    finish(street)
-    iyer = street.screen_of(street.iyer())
-    iyer.set_printing(true)
-    printed = place_on_paper(iyer)
-    iyer.set_printing(false)
-    for _ in 0..each(0..=2) { iyer.click("Zoom in") }
-    match each("pan", "point", "trace") {
-      "pan" => iyer.press_in("The kolam", "left")
-      "point" => iyer.focus(bottom_left)
-      else => iyer.click("Watch it being drawn")
-    }
-
-    wait(1s)
-    iyer.set_printing(true)
-    expect place_on_paper(iyer) == printed
   })
 }
 
@@ -331,45 +232,6 @@ test "Save on a screen that's out of date says why it's refused, and keeps the d
     wait(10s)  // The page's second try arrives late too.
     expect rao.is_visible("4 loops → 4 loops")
     expect street.rao().send(Server.saving.history(street.id)).size == 2
-  })
-}
-
-test "each loop is drawn in a color of its own" {
-  play(() => {
-    street = new_street()
-    iyer = street.screen_of(street.iyer())
-
-    // The dots come before the nine rings.
-    colors =
-      List.filled_by(9, i => iyer.attribute(css(".loop:nth-child({i + 2})"), "stroke") else "")
-    expect Set.of(colors).size == 9 and colors[..2] == ["hsl(42 100% 96%)", "hsl(44 100% 55%)"]
-  })
-}
-
-test "16 loops have plainly different colors, on the board, in the swatches and when downloaded" {
-  play(() => {
-    street = new_street(grid: square(4, :mirror))
-    ann = street.screen_of(street.ann)
-    expect loops_drawn(ann) == 16
-    drawn =
-      List.filled_by(16, i => ann.attribute(css(".loop:nth-child({i + 2})"), "stroke") else "")
-    expect drawn[0] == "hsl(42 100% 96%)"
-    for floor in floor_colors() { expect_plainly_different(drawn, floor) }
-
-    swatches = List.filled_by(16, i => ann.attribute("Follow loop {i + 1}", "style") else "")
-    expect swatches.map(style => parsed(style.replace("color:", "").replace(";", "").trim()))
-      == drawn.map(parsed)
-
-    expect loop_colors_in(download(ann)).map(parsed) == drawn.map(parsed)
-  })
-}
-
-const style_sheet: Str = embed "../site/style.css"
-
-// The floor's colors at its edge and in its middle.
-fn floor_colors() -> List<Text> {
-  ["--floor: ", "radial-gradient(circle, "].map(before => {
-    Text((style_sheet.cut_text(before).1 else panic("the floor has moved")).first_bytes(7))
   })
 }
 

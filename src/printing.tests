@@ -1,13 +1,14 @@
 // Printing a kolam. These measure the page in a window that's the size of a sheet within its
 // margins, and test/printing.py counts real sheets.
 import test_tabs { BoundingBox, BrowserTab, css }
-import server/scenarios
+import server/scenarios { wait }
 import ../share/grid { Grid }
 import ./account { joined }
 import ./dead_end { das_other, detour, new_dead_end }
 import ./kolams
 import ./main { play }
 import ./state { Title }
+import ./street { bottom_left, finish, new_street }
 
 with scenarios, test_tabs
 
@@ -121,5 +122,47 @@ test "a printout has the unsaved changes, a preview or the replay, as the screen
       das.press_in(press, "enter")
       expect_whole_on(:a4_landscape, das, loop_count)
     }
+  })
+}
+
+test "a kolam is printed whole, even if the board is zoomed in" {
+  play(() => {
+    street = new_street()
+    finish(street)
+    iyer = street.screen_of(street.iyer())
+    iyer.click("Zoom in")
+    wait(1s)
+    iyer.set_printing(true)
+    (line, frame) = (iyer.bounding_box(css(".loop")), iyer.bounding_box(css(".zoomable-frame")))
+    expect frame.x <= line.x and line.x + line.width <= frame.x + frame.width
+    expect frame.y <= line.y and line.y + line.height <= frame.y + frame.height
+  })
+}
+
+// The line's place and size, measured from the title, since the window may have scrolled.
+fn place_on_paper(tab: BrowserTab) -> List<F64> {
+  (line, title) = (tab.bounding_box(css(".loop")), tab.bounding_box(css("h1")))
+  [line.x - title.x, line.y - title.y, line.width, line.height].map(pixels => pixels.round())
+}
+
+test "nothing that's done to the view moves what's printed" {
+  set_time_limit(2m)
+  play(() => {
+    street = new_street()
+    finish(street)
+    iyer = street.screen_of(street.iyer())
+    iyer.set_printing(true)
+    printed = place_on_paper(iyer)
+    iyer.set_printing(false)
+    for _ in 0..each(0..=2) { iyer.click("Zoom in") }
+    match each("pan", "point", "trace") {
+      "pan" => iyer.press_in("The kolam", "left")
+      "point" => iyer.focus(bottom_left)
+      else => iyer.click("Watch it being drawn")
+    }
+
+    wait(1s)
+    iyer.set_printing(true)
+    expect place_on_paper(iyer) == printed
   })
 }

@@ -1,16 +1,68 @@
-// Four families following the page's suggestions.
+// Families following the page's suggestions.
 import test_tabs { BrowserTab, css }
-import server/scenarios { wait }
+import server/scenarios { becomes_true, wait }
 import ../share/grid { Grid }
 import ../share/hints { drawn_as }
 import ../share/joins { joins }
-import ../share/points { square }
+import ../share/points { at, square }
 import ../share/starts { Start }
 import ./main { play }
+import ./screens { loops_drawn }
+import ./sections
 import ./street { new_street }
 import ./test_kolam { new_kolam }
 
 with scenarios, test_tabs
+
+test "a family is offered its own joins, and trying one gives the count that it promised" {
+  play(() => {
+    street = new_street()
+    iyer = street.screen_of(street.iyer())
+    expect iyer.texts(css(".hints strong"))
+      == ["Cross → 7 loops", "Cross → 7 loops", "Cross → 8 loops"]
+    expect iyer.texts(css(".hints small"))[2] == "In column 2, between dots 1 and 2"
+    expect iyer.attribute(css(".hint-marker", text: "3"), "transform") == "translate(0 -10)"
+    expect iyer.is_visible("Joins open now: Iyer (3), Rao (4)")
+
+    iyer.click("Try 3")
+    expect loops_drawn(iyer) == 8 and iyer.is_visible("Joins open now: Iyer (2), Rao (4)")
+    iyer.click("Show suggestions")
+    expect iyer.count(css(".hints, .hint-marker")) == 0
+  })
+}
+
+test "a family that has no joins left is shown whose turn it is" {
+  play(() => {
+    street = new_street()
+    street.iyer().send(street.flipping([at(-1, -2), at(-2, -1), at(0, -1)]))
+    street.ann.send(Server.sections.assign(street.id, at(0, 1), none))
+    iyer = street.screen_of(street.iyer())
+    expect iyer.texts(css(".hints .badge")) == ["Rao", "Rao", "Not given out"]
+    expect iyer.is_visible("Joins open now: Rao (2), not given out (1)")
+      and not iyer.is_visible("Try 1")
+  })
+}
+
+test "where no single change helps, a detour is offered and isn't called a join" {
+  play(() => {
+    street = new_street()
+
+    // A band of eight dots has two loops, and here the middle dot hangs from it.
+    street.iyer().send(street.flipping([at(-1, -2), at(-2, -1), at(0, -1)]))
+    street.rao().send(street.flipping([at(-2, 1), at(-1, 2)]))
+    rao = street.screen_of(street.rao())
+    expect rao.is_visible("Take a detour") and not rao.is_visible("Suggested joins")
+    expect rao.texts(css(".hints strong")) == ["Turn away → 2 loops", "Cross → One line"]
+    expect rao.texts(css(".hints .badge")) == ["Iyer", "Rao"]
+
+    street.iyer().send(street.flipping([at(-1, -2)]))
+    expect becomes_true(2s, () => rao.is_visible("Suggested joins"))
+    wait(1s)
+    rao.click("Try 1")
+    rao.click("Save")
+    expect loops_drawn(rao) == 1 and rao.count(css(".hints")) == 0
+  })
+}
 
 const default_grid = Grid { shape: :diamond, columns: 9, rows: 9, symmetry: :quarter_turn }
 
