@@ -4,8 +4,10 @@ import server/scenarios { becomes_true, wait }
 import ../share/paths { tiles_path }
 import ../share/points { at }
 import ./account { joined }
+import ./dead_end { das_other, das_step, new_dead_end }
+import ./families
 import ./main { play }
-import ./screens { loops_drawn, open_on_phone }
+import ./screens { bar, loops_drawn, open_on_phone }
 import ./sections
 import ./street { bottom_left, finish, new_street, top_left, top_right }
 import ./saving
@@ -243,5 +245,55 @@ test "a saved change doesn't come back when a relative reverses it" {
     iyer.click("Save")
     street.iyer().send(street.flipping([at(-1, -2)]))
     expect becomes_true(2s, () => loops_drawn(iyer) == 9) and iyer.is_visible("All saved")
+  })
+}
+
+test "someone who declines to leave keeps their unsaved change, and it goes if they do leave" {
+  play(() => {
+    kolam = new_dead_end()
+    das = kolam.screen_of(kolam.das())
+    das.click(das_other)
+    das.set_allowed(:dialogs, false)
+    das.click("History")
+    expect das.address() == "/kolams/{kolam.id}"
+    expect bar(das) == "1 unsaved change | 3 loops → 5 loops | Discard | Save"
+
+    das.set_allowed(:dialogs, true)
+    das.click("History")
+    expect das.address() == "/kolams/{kolam.id}/history"
+    das.click("Draw")
+    expect das.is_visible("All saved") and loops_drawn(das) == 3
+  })
+}
+
+test "an unbroken line says whether it's unsaved, proposed or saved" {
+  play(() => {
+    kolam = new_dead_end()
+    das = kolam.screen_of(kolam.das())
+    for gap in [das_other, das_step] { das.click(gap) }
+    expect das.is_visible("It's unbroken. Save it for everyone to see.")
+    das.click("Start a proposal")
+    expect das.is_visible(
+      "It's unbroken. A proposal is saved once the families that it needs agree."
+    )
+    das.click("Cancel")
+    expect bar(das) == "2 unsaved changes | 3 loops → One line | Discard | Save"
+    das.click("Save")
+    expect das.is_visible(
+      "You did it together! You can still reshape it, so long as it stays whole."
+    )
+  })
+}
+
+test "someone who has no gaps to press is told why" {
+  play(() => {
+    (kolam, newcomer) = (new_dead_end(), joined("sen"))
+    kolam.ann.send(Server.families.add(kolam.id, "Sen"))
+    kolam.join(newcomer, "Sen")
+    (sen, ann) = (kolam.screen_of(newcomer), kolam.screen_of(kolam.ann))
+    expect sen.count(css(".gap.enabled")) == 0 and sen.attribute(css(".my-copies"), "d") == ""
+    expect sen.texts(css("figcaption")) == ["Sen has no section yet. Ask ann for one."]
+    expect ann.texts(css("figcaption"))
+      == ["You're watching. To draw too, go to Families, and join one from its menu."]
   })
 }

@@ -4,7 +4,7 @@ import server/scenarios { wait }
 import ../share/drawing { Change }
 import ../share/loops { count_loops }
 import ../share/points { Point }
-import ./dead_end { column, das_other, das_spare, das_step, detour, new_dead_end, row }
+import ./dead_end { column, das_other, das_spare, das_step, detour, iyers_step, new_dead_end, row }
 import ./main { play }
 import ./screens { bar, loops_drawn }
 import ./sections
@@ -56,6 +56,59 @@ test "someone is told too if the handover comes during a preview, or just before
     expect das.is_visible(one_dropped) and kolam.new_entries().is_empty()
     das.click("OK")
     expect not das.is_visible(one_dropped)
+  })
+}
+
+test "an organizer who removes the family that she's drawing with is told what she lost" {
+  play(() => {
+    kolam = new_dead_end()
+    kolam.join(kolam.ann, "Das")
+    ann = kolam.screen_of(kolam.ann)
+    for gap in [das_other, das_step] { ann.click(gap) }
+    kolam.remove_family("Das")
+    wait(3s)
+    expect loops_drawn(ann) == 3 and not ann.is_visible("Save") and kolam.new_entries().is_empty()
+    expect ann.is_visible(
+      "2 unsaved changes were dropped, because their gaps are no longer your family's."
+    )
+
+    ann.click("Families")
+    expect ann.is_visible("Nobody can draw in 3 gaps yet. The organizer gives them out.")
+  })
+}
+
+test "Cancel keeps a proposal's change if its gap has become the family's since" {
+  play(() => {
+    kolam = new_dead_end()
+    kolam.give(column(2, 2), "Rao")
+    das = kolam.screen_of(kolam.das())
+    for target in ["Start a proposal", das_spare, iyers_step] { das.click(target) }
+    kolam.give(column(2, 2), "Das")
+    wait(3s)
+    das.click("Cancel")
+    expect bar(das) == "1 unsaved change | 3 loops → 5 loops | Discard | Save"
+    expect notices_on(das).is_empty()
+
+    // From then on it's like any other of theirs.
+    kolam.give(column(2, 2), "Rao")
+    wait(3s)
+    expect notices_on(das) == [one_dropped]
+  })
+}
+
+test "a change that's on its way to being saved isn't counted as dropped by Cancel" {
+  play(() => {
+    kolam = new_dead_end()
+    kolam.flip(kolam.das(), [column(2, 2)])
+    das = kolam.screen_of(kolam.das())
+    das.click(das_spare)
+    das.set_network(:late_reply(1900ms), only: "/_calls/saving/save")
+    for target in ["Save", "Start a proposal"] { das.press_in(target, "enter") }
+    kolam.give(column(2, 2), "Rao")
+    wait(1s)
+    das.press_in("Cancel", "enter")
+    wait(10s)
+    expect notices_on(das).is_empty() and das.is_visible("All saved") and loops_drawn(das) == 3
   })
 }
 

@@ -4,11 +4,12 @@ import test_tabs { css }
 import unicode
 import server/scenarios { kill, start }
 import ./account { joined }
-import ./dead_end { new_dead_end }
+import ./dead_end { detour, new_dead_end }
 import ./families
 import ./invitations
 import ./kolams
 import ./main { play }
+import ./proposals
 import ./street { small_grid }
 import ./test_kolam { TestKolam }
 
@@ -70,6 +71,17 @@ test "the organizer can tell which of two Ilas to remove" {
     ann.click("Remove")
     expect members_of(kolam, "Iyer") == ["Ila"]
     expect second.send(Server.kolams.list()).is_empty()
+  })
+}
+
+test "a family is told which Ila said no, even once she has left" {
+  play(() => {
+    (kolam, second) = (new_dead_end(iyer_called: "Ila"), joined("second", called: "Ila"))
+    kolam.join(second, "Das")
+    second.send(Server.proposals.end(kolam.id, kolam.propose(kolam.rao(), detour)))
+    second.send(Server.invitations.leave(kolam.id))
+    expect kolam.screen_of(kolam.rao()).texts(css(".last-ending"))
+      == ["Your family's last proposal ended when Ila (2) said no for Das."]
   })
 }
 
