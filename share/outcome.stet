@@ -1,8 +1,14 @@
-// Whether a save may go ahead, going by what it does to the count.
+// What changes do to the count, and whether a save may go ahead because of that.
+import ./drawing { Change, Drawing }
+import ./loops { count_loops }
 
 pub type LoopCount = Int where 1 <= it <= 900
 
 pub data Outcome { before: LoopCount, after: LoopCount }
+
+pub fn outcome_of(saved: Drawing, changes: [Change]) -> Outcome {
+  Outcome { before: count_loops(saved), after: count_loops(saved.after_all(changes)) }
+}
 
 // `shown` is what the screen said that the changes would do, and `actual` is what they do now.
 // Those can differ, since a change in one section may reroute the line through all the others.
@@ -27,3 +33,7 @@ pub fn outcome_refusal(shown: Outcome, actual: Outcome) -> Text? {
   if actual.after - actual.before <= max(shown.after - shown.before, -1) { return none }
   "Someone else has just saved, so your changes would now take the loops from {actual.before} to {actual.after}. Have another look before you save."
 }
+
+// The refusal that a screen can foresee. It can't know of a save that it hasn't heard of yet, so it
+// takes what it shows for what will happen.
+pub fn foreseen_refusal(shown: Outcome) -> Text? { outcome_refusal(shown, shown) }

@@ -1,6 +1,4 @@
 // Whether a proposal may be sent, and what it has to go on doing.
-import ./drawing { Change, Drawing }
-import ./loops { count_loops }
 import ./outcome { Outcome }
 import ./points { Point }
 
@@ -16,10 +14,6 @@ pub fn Aim.is_met_by(self, outcome: Outcome) -> Bool {
     :fewer_loops => outcome.after < outcome.before
     :one_line => outcome.before == 1 and outcome.after == 1
   }
-}
-
-pub fn outcome_of(saved: Drawing, changes: [Change]) -> Outcome {
-  Outcome { before: count_loops(saved), after: count_loops(saved.after_all(changes)) }
 }
 
 // Why a proposal ended without anyone ending it.

@@ -1,4 +1,4 @@
-// Going back through a kolam's history.
+// Going back through a kolam's history: rewinding the replay, and taking back one save.
 import ./drawing {
   Change, Drawing, choice_after, is_changed_by_all, is_difference, is_settled_by_originals,
 }
@@ -7,7 +7,7 @@ import ./points { Point, is_original, original, originals }
 // The history shows this many saves at first, and as many more each time that it's asked to.
 pub const saves_at_a_time = 200
 
-// Takes back the latest saves, whose changes are given newest first.
+// The drawing as it was before its latest saves, whose changes are given newest first.
 pub fn rewound(drawing: Drawing, saves: [List<Change>]) -> Drawing {
   // Whatever the kolam went through, this gives it as it was before those saves.
   claim every stages: List<Drawing> {
@@ -20,7 +20,7 @@ pub fn rewound(drawing: Drawing, saves: [List<Change>]) -> Drawing {
       if is_history(stages, saves) and stages[0] == drawing { earlier == stages[done] }
     }
 
-    earlier = taken_back(earlier, changes)
+    earlier = before_save(earlier, changes)
   }
 
   earlier
@@ -137,7 +137,8 @@ pub spec fn is_history(stages: [Drawing], saves: [List<Change>]) -> Bool {
     and every i, changes in saves { is_difference(changes, stages[i + 1], stages[i]) }
 }
 
-fn taken_back(drawing: Drawing, changes: [Change]) -> Drawing {
+// One step of the rewinding, where `changes` are those of the save that led to this drawing.
+fn before_save(drawing: Drawing, changes: [Change]) -> Drawing {
   claim every earlier: Drawing {
     if is_difference(changes, earlier, drawing) { result == earlier }
   }

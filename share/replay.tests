@@ -1,6 +1,8 @@
 import ./points { originals, square }
 
-test "each save can be taken back, even where several changed one gap" (flips: List<List<u8>>) {
+test "the replay rewinds through each save, even where several changed one gap" (
+  flips: List<List<u8>>,
+) {
   grid = square(3, each(:mirror, :quarter_turn))
   gaps = originals(grid)
   var stages: List<Drawing> = [Drawing(grid, [])], saves = List<List<Change>>()

@@ -42,7 +42,7 @@ test "a draft is laid over another family's save, and doesn't undo it" {
   })
 }
 
-test "a change can be taken back or discarded, and goes if its gap changes hands" {
+test "a change can be undone or discarded, and goes if its gap changes hands" {
   play(() => {
     street = new_street()
     iyer = street.screen_of(street.iyer())
@@ -210,7 +210,7 @@ test "a finger can press a gap, even on a board that's zoomed in" {
   })
 }
 
-test "a quick second press takes a change back, and doesn't zoom" {
+test "a quick second press undoes a change, and doesn't zoom" {
   play(() => {
     street = new_street()
     iyer = street.screen_of(street.iyer())

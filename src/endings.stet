@@ -1,7 +1,8 @@
 // How a proposal ends, and what its family is then told.
 import ../share/drawing { Drawing }
 import ../share/loops { count_loops }
-import ../share/proposing { Lapse, outcome_of }
+import ../share/outcome { outcome_of }
+import ../share/proposing { Lapse }
 import ./state { Ending, LastProposal, Proposal, State }
 
 pub fn close(edit db: State, key: (Text, Text), proposal: Proposal, ending: Ending) {

@@ -17,7 +17,7 @@ test "the history lists each save, and replays the kolam as it was then" {
     tab = street.ann.open_tab("/kolams/{street.id}/history")
     expect tab.is_visible("Nobody has saved a change yet.")
 
-    // The same gap is changed twice, so the saves have to be taken back in the right order.
+    // The same gap is changed twice, so the saves have to be rewound in the right order.
     street.iyer().send(street.flipping([at(-1, -2), at(0, -1)]))
     street.rao().send(street.flipping([at(-1, 2)]))
     street.iyer().send(street.flipping([at(0, -1)]))

@@ -79,7 +79,7 @@ test "the page says why a proposal can't be sent" {
   })
 }
 
-test "a detour through nobody's gap can't be sent, and that gap can only be taken back" {
+test "a detour through nobody's gap can't be sent, and that change can only be undone" {
   play(() => {
     kolam = new_dead_end()
     kolam.ann.send(Server.sections.assign(kolam.id, row(3, 2), none))

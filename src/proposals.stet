@@ -4,9 +4,9 @@ import server/backend { Tx, User }
 import ../share/drawing { Change, Drawing, is_difference, is_settled_by_originals }
 import ../share/grid { Grid }
 import ../share/loops { count_loops }
-import ../share/outcome { Outcome }
+import ../share/outcome { Outcome, outcome_of }
 import ../share/points { is_original, is_original_number }
-import ../share/proposing { aim_of, outcome_of, proposal_refusal }
+import ../share/proposing { aim_of, proposal_refusal }
 import ./access
 import ./endings
 import ./saving { differences, put_choices }

@@ -49,7 +49,7 @@ test "a proposal has just the gaps that it alters, each once" {
   play(() => {
     kolam = new_dead_end()
 
-    // One has been saved already, one is taken back, and one is a copy of the detour's.
+    // One has been saved already, one is undone, and one is a copy of the detour's.
     idle = [cross(row(1, 2)), turn(row(3, 1)), cross(row(3, 1)), cross(row(3, 3))]
     _ = kolam.propose(kolam.rao(), idle + detour)
     [sent] = kolam.shown().proposals else panic("one was sent")

@@ -5,9 +5,8 @@ import server/saved_state
 import ../share/drawing { Change }
 import ../share/grid { Grid }
 import ../share/joins
-import ../share/outcome { Outcome }
+import ../share/outcome { Outcome, outcome_of }
 import ../share/points { Point, at }
-import ../share/proposing { outcome_of }
 import ./kolams
 import ./roles { Role }
 import ./state {

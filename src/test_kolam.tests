@@ -6,9 +6,8 @@ import server/scenarios { TestClient }
 import ../share/drawing { Change, Drawing }
 import ../share/grid { Grid }
 import ../share/loops { count_loops }
-import ../share/outcome { Outcome }
+import ../share/outcome { Outcome, outcome_of }
 import ../share/points { Point }
-import ../share/proposing { outcome_of }
 import ../share/replay { left_to_take_back }
 import ../share/starts { Start }
 import ./account { joined }

@@ -67,7 +67,7 @@ view DrawScreen(id: Text) at "/kolams/{id}" in KolamLayout {
   var picked_loop: Int? = none
 
   // Otherwise a change that has been saved would come back if a relative later reversed it. But
-  // while a save is on its way, one that matches what's saved may be taking that save back.
+  // while a save is on its way, one that matches what's saved may be reversing that save.
   task forget_settled {
     run while not @is_saving
     restart on @unsaved
@@ -98,7 +98,7 @@ view DrawScreen(id: Text) at "/kolams/{id}" in KolamLayout {
     @dropped = 0
     if @showing is :previewing { return toasts.show("Close the preview to draw.") }
 
-    // A detour may have put in a gap that's nobody's, which can still be taken back.
+    // A detour may have put in a gap that's nobody's, which can still be pressed to undo that.
     if not @pressable.has(change.gap) and not @unsaved.any(it => it.gap == change.gap) {
       return toasts.show(whose(@kolam, change.gap))
     }

@@ -1,6 +1,6 @@
 // The changes that haven't been saved, and what they'd do to the count.
 import ../../share/drawing { Change }
-import ../../share/outcome { Outcome, outcome_refusal }
+import ../../share/outcome { Outcome, foreseen_refusal }
 import ../../src/saving
 import ./picture { describe_outcome }
 
@@ -13,7 +13,7 @@ pub view SaveBar(
   on.save,
   on.discard,
 ) {
-  live refusal = outcome_refusal(outcome, outcome)
+  live refusal = foreseen_refusal(outcome)
 
   <div class="save-bar">
     <p role="status">

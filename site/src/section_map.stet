@@ -12,7 +12,7 @@ import ./kolam_layout { holder_of, whose }
 import ./picture { Lines }
 
 // What pressing a gap does to it.
-type Brush = look | give(family_id: Text) | take_back
+type Brush = look | give(family_id: Text) | give_to_nobody
 
 pub view SectionMap(id: Text, kolam: ShownKolam) {
   live spare = originals(kolam.grid).count(gap => holder_of(kolam, gap) is none)
@@ -27,7 +27,7 @@ pub view SectionMap(id: Text, kolam: ShownKolam) {
     match used {
       :look => return
       :give(family_id) => await Server.sections.assign(id, gap, family_id)
-      :take_back => await Server.sections.assign(id, gap, none)
+      :give_to_nobody => await Server.sections.assign(id, gap, none)
     }
   }
 
@@ -81,7 +81,7 @@ view Brushes(id: Text, kolam: ShownKolam, edit brush: Brush) {
         "{family.number} · {family.name}"
       </BrushButton>
     }
-    <BrushButton choice={:take_back} brush={edit @brush}>"Nobody"</BrushButton>
+    <BrushButton choice={:give_to_nobody} brush={edit @brush}>"Nobody"</BrushButton>
     <button class="small ghost end" on.click={await share_out()}>
       <Icon name={icons.chart_pie}/>"Share out evenly"
     </button>

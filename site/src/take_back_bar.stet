@@ -1,8 +1,7 @@
 // What taking back one of the family's saves would do now, or why it can't be done.
 import widgets/toasts
 import ../../share/drawing { Change, Drawing }
-import ../../share/outcome { Outcome, outcome_refusal }
-import ../../share/proposing { outcome_of }
+import ../../share/outcome { Outcome, foreseen_refusal, outcome_of }
 import ../../share/replay { left_to_take_back }
 import ../../src/kolams { ShownKolam }
 import ../../src/saving { ShownSave }
@@ -57,5 +56,5 @@ fn refusal_of(kolam: ShownKolam, changes: [Change], outcome: Outcome) -> Text? {
     }
   }
 
-  outcome_refusal(outcome, outcome)
+  foreseen_refusal(outcome)
 }
