@@ -162,7 +162,9 @@ pub proof fn is_rebuilt_from_crossings(drawing: Drawing) {
   is_settled_by_originals(Drawing(drawing.grid, drawing.crossings()), drawing)
 }
 
-// Changes can be made all at once, or a few at a time.
+// Changes can be made all at once, or a few at a time. A proof's lists have no limit, but
+// `after_all` is ordinary code, and can only be given one that a program could hold. So the test of
+// their size leaves out no real case.
 pub proof fn follows_on(drawing: Drawing, earlier: [Change], later: [Change]) {
   claim if earlier.size + later.size <= Size.max_items() {
     drawing.after_all(earlier + later) == drawing.after_all(earlier).after_all(later)
