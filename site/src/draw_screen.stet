@@ -12,7 +12,7 @@ import ../../src/saving
 import ./board { Board, with_copies }
 import ./finished { Finished, Trace }
 import ./hint_list { HintList, HintMarkers }
-import ./kolam_layout { KolamLayout, my_family, whose }
+import ./kolam_layout { KolamLayout }
 import ./kolam_menu { OnScreen }
 import ./loop_count { LoopCount, Showing }
 import ./picture { Lines }
@@ -20,13 +20,14 @@ import ./preview { PreviewBar, PreviewList, PreviewTiles }
 import ./proposal_bar { ProposalBar }
 import ./proposal_list { AwaitedNotice, ProposalList }
 import ./save_bar { IdleBar, SaveBar }
+import ./shown_kolam { my_family, saved_drawing, whose }
 import ./wayfinding { gap_name }
 
 view DrawScreen(id: Text) at "/kolams/{id}" in KolamLayout {
   live kolam = await Server.kolams.show(id)
   live grid = @kolam.grid
   live section = my_family(@kolam)?.section else []
-  live saved = Drawing(@grid, @kolam.crossings)
+  live saved = saved_drawing(@kolam)
 
   // While it's a proposal, the draft may have any family's gaps.
   var wants_to_propose = false

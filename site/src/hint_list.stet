@@ -5,8 +5,8 @@ import ../../share/joins { Move }
 import ../../share/points { Point }
 import ../../src/kolams { ShownKolam }
 import ./board { Marker }
-import ./kolam_layout { holder_of }
 import ./picture { describe_count }
+import ./shown_kolam { holder_of }
 import ./wayfinding { gap_name }
 
 pub view HintMarkers(hints: Hints) {

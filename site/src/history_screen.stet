@@ -1,6 +1,5 @@
 // Who saved what, and the kolam as it was after each save. A family can take back its own.
 import widgets/relative_time { RelativeTime }
-import ../../share/drawing { Drawing }
 import ../../share/paths { tiles_path }
 import ../../share/replay { rewound, saves_at_a_time }
 import ../../src/kolams
@@ -9,6 +8,7 @@ import ./board { with_copies }
 import ./kolam_layout { KolamLayout }
 import ./kolam_menu { OnScreen }
 import ./picture { Picture, describe_count }
+import ./shown_kolam { saved_drawing }
 import ./take_back_bar { TakeBackBar }
 
 // A new save moves the others down the list, so the one that's being looked at goes by its id.
@@ -37,8 +37,7 @@ view HistoryScreen(
   live saves = await Server.saving.history(id, count: @count)
   var stop = Stop.latest
   live since = @stop.saves_since(@saves)
-  live drawing =
-    rewound(Drawing(@kolam.grid, @kolam.crossings), @saves[..@since].map(save => save.changes))
+  live drawing = rewound(saved_drawing(@kolam), @saves[..@since].map(save => save.changes))
   live changed = (@saves.get(@since)?.changes else []).map(change => change.gap)
 
   <OnScreen drawing={@drawing}/>

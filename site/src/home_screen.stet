@@ -1,10 +1,10 @@
 // The kolams that someone organizes or draws in.
 import icons { Icon }
-import ../../share/drawing { Drawing }
 import ../../share/loops { count_loops }
 import ../../src/kolams
 import ./layout { Shell }
 import ./picture { Picture, describe_count }
+import ./shown_kolam { listed_drawing }
 
 view HomeScreen() at "/" in Shell {
   live listed = await Server.kolams.list()
@@ -27,7 +27,7 @@ view HomeScreen() at "/" in Shell {
 }
 
 view KolamCard(kolam: kolams.ListedKolam) {
-  live drawing = Drawing(kolam.grid, kolam.crossings)
+  live drawing = listed_drawing(kolam)
   live loops = count_loops(@drawing)
 
   <li>

@@ -1,8 +1,6 @@
-// What a kolam's screens share.
+// The title, links and menu that go around a kolam's screens.
 import router
-import ../../share/points { Point, original }
-import ../../src/families { ShownFamily }
-import ../../src/kolams { ShownKolam }
+import ../../src/kolams
 import ./kolam_menu { KolamMenu }
 import ./layout { Shell }
 
@@ -32,22 +30,4 @@ pub view KolamLayout(id: Text, children: view()) at "/kolams/{id}" in Shell {
     </header>
     children()
   </main>
-}
-
-pub fn my_family(kolam: ShownKolam) -> ShownFamily? {
-  kolam.families.first_where(family => kolam.my_family_id == family.id)
-}
-
-// The family whose section has this gap, or has it as a copy.
-pub fn holder_of(kolam: ShownKolam, gap: Point) -> ShownFamily? {
-  kolam.families.first_where(family => family.section.has(original(kolam.grid.symmetry, gap)))
-}
-
-pub fn whose(kolam: ShownKolam, gap: Point) -> Text {
-  family = holder_of(kolam, gap) else return "That gap hasn't been given to a family yet."
-  if kolam.my_family_id == family.id {
-    "That gap is yours."
-  } else {
-    "That gap is for {family.name}."
-  }
 }

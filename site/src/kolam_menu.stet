@@ -8,6 +8,7 @@ import widgets/menus
 import ../../share/drawing { Drawing }
 import ../../share/paths { svg_file }
 import ../../src/kolams { ShownKolam }
+import ./shown_kolam { saved_drawing }
 
 // The menu is in the layout, which can't see into its screen.
 var on_screen: Drawing? = none
@@ -26,7 +27,7 @@ pub view KolamMenu(id: Text, kolam: ShownKolam) {
   var is_renaming = false
 
   fn download() {
-    drawing = @on_screen else Drawing(kolam.grid, kolam.crossings)
+    drawing = @on_screen else saved_drawing(kolam)
     Files.download(File([svg_file(drawing)], "kolam.svg"))
   }
 

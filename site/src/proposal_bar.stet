@@ -4,8 +4,8 @@ import ../../share/outcome { Outcome }
 import ../../share/proposing { proposal_refusal }
 import ../../src/kolams { ShownKolam }
 import ../../src/proposals
-import ./kolam_layout { holder_of }
 import ./picture { describe_outcome }
+import ./shown_kolam { holder_of }
 
 pub view ProposalBar(
   id: Text,

@@ -1,22 +1,21 @@
 // A map of the sections, on which the organizer gives them out.
 import icons { Icon }
 import widgets/dialog
-import ../../share/drawing { Drawing }
 import ../../share/grid { Grid }
 import ../../share/paths { dots_path, drawn_loops, loop_color, tiles_path }
 import ../../share/points { Point, dots, gaps, originals }
 import ../../src/kolams { ShownKolam }
 import ../../src/sections
 import ./board { Board, Marker, with_copies }
-import ./kolam_layout { holder_of, whose }
 import ./picture { Lines }
+import ./shown_kolam { holder_of, saved_drawing, whose }
 
 // What pressing a gap does to it.
 type Brush = look | give(family_id: Text) | give_to_nobody
 
 pub view SectionMap(id: Text, kolam: ShownKolam) {
   live spare = originals(kolam.grid).count(gap => holder_of(kolam, gap) is none)
-  live loops = drawn_loops(Drawing(kolam.grid, kolam.crossings))
+  live loops = drawn_loops(saved_drawing(kolam))
   var pointed: Point? = none
   var brush = Brush.look
 

@@ -1,16 +1,16 @@
 // What taking back one of the family's saves would do now, or why it can't be done.
 import widgets/toasts
-import ../../share/drawing { Change, Drawing }
+import ../../share/drawing { Change }
 import ../../share/outcome { Outcome, foreseen_refusal, outcome_of }
 import ../../share/replay { left_to_take_back }
 import ../../src/kolams { ShownKolam }
 import ../../src/saving { ShownSave }
-import ./kolam_layout { holder_of }
 import ./picture { describe_outcome }
+import ./shown_kolam { holder_of, saved_drawing }
 import ./wayfinding { gap_name }
 
 pub view TakeBackBar(id: Text, kolam: ShownKolam, save: ShownSave, on.done) {
-  live saved = Drawing(kolam.grid, kolam.crossings)
+  live saved = saved_drawing(kolam)
   live changes = left_to_take_back(@saved, save.changes)
   live outcome = outcome_of(@saved, @changes)
   live refusal = refusal_of(kolam, @changes, @outcome)
