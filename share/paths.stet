@@ -1,4 +1,5 @@
 // The shapes and colors that a kolam is drawn with, in SVG's terms.
+import colors
 import ./drawing { Drawing }
 import ./grid { Grid }
 import ./loops { Loop, count_loops, find_loops }
@@ -12,6 +13,17 @@ pub const scale = 10
 const margin = 4
 
 pub data Color { hue: Int, saturation: Int, lightness: Int }
+
+// A style takes a `colors.Color`, but not text. This is CSS's own formula for `hsl(…)`, since
+// `colors.parse` would add 9 KB to the page.
+pub fn Color.rgb(self) -> colors.Color { colors.rgb(@channel(0), @channel(240), @channel(120)) }
+
+fn Color.channel(self, offset: Int) -> u8 {
+  angle = (@hue + offset) % 360
+  slope = min(angle - 90, 270 - angle).clamp(-30, 30)
+  amount = 3000 * @lightness - @saturation * min(@lightness, 100 - @lightness) * slope
+  u8((255 * amount + 150_000) / 300_000)
+}
 
 pub data DrawnLoop { path: Text, color: Color, strands: Int }
 

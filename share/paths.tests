@@ -1,4 +1,3 @@
-import colors
 import palette
 import ./dividing { most_families }
 import ./points { at, square }
@@ -20,6 +19,19 @@ test "a crossing makes a figure of eight, which goes the other way round the sec
 test "even on the largest grid, no two loops have the same color" {
   loops = drawn_loops(Drawing(square(15, :mirror), []))
   expect loops.size == 225 and Set.of(loops.map(it => it.color)).size == 225
+}
+
+// These have a channel of exactly 229.5 or 127.5, which Chromium rounds up and the parser down.
+const rounded_up = [25, 205]
+
+test "a loop's color on the screen is what its hsl(…) in a download means" {
+  for position in 0..225 {
+    color = loop_color(position)
+    (shown, meant) =
+      (color.rgb(), parsed("hsl({color.hue},{color.saturation}%,{color.lightness}%)"))
+    green = meant.green() + u8(rounded_up.has(position))
+    expect shown == colors.rgb(meant.red(), green, meant.blue())
+  }
 }
 
 // How different two CSS colors look: their distance in Oklab, where black is 1 from white, and 0.02
@@ -65,11 +77,7 @@ test "in a downloaded picture, the first 16 colors are plainly different, and th
 
 // The families' colors come from the same list.
 test "no two families look alike, and their numbers can be read" {
-  drawn = List.filled_by(most_families, i => {
-    Color { hue, saturation, lightness } = loop_color(i + 1)
-    Text("hsl({hue} {saturation}% {lightness}%)")
-  })
-
+  drawn = List.filled_by(most_families, i => Text("{loop_color(i + 1).rgb()}"))
   expect_plainly_different(drawn, "#3b1a16")
   for color in drawn {
     expect palette.contrast(parsed(color), parsed("#3b1a16")) >= 4.5

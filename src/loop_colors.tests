@@ -18,7 +18,8 @@ test "each loop is drawn in a color of its own" {
     // The dots come before the nine rings.
     colors =
       List.filled_by(9, i => iyer.attribute(css(".loop:nth-child({i + 2})"), "stroke") else "")
-    expect Set.of(colors).size == 9 and colors[..2] == ["hsl(42 100% 96%)", "hsl(44 100% 55%)"]
+    expect Set.of(colors).size == 9
+      and colors[..2].map(parsed) == ["hsl(42 100% 96%)", "hsl(44 100% 55%)"].map(parsed)
   })
 }
 
@@ -29,7 +30,7 @@ test "16 loops have plainly different colors, on the board, in the swatches and 
     expect loops_drawn(ann) == 16
     drawn =
       List.filled_by(16, i => ann.attribute(css(".loop:nth-child({i + 2})"), "stroke") else "")
-    expect drawn[0] == "hsl(42 100% 96%)"
+    expect parsed(drawn[0]) == parsed("hsl(42 100% 96%)")
     for floor in floor_colors() { expect_plainly_different(drawn, floor) }
 
     swatches = List.filled_by(16, i => ann.attribute("Follow loop {i + 1}", "style") else "")

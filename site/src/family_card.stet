@@ -13,7 +13,6 @@ import ../../src/invitations
 import ../../src/kolams { ShownKolam }
 
 pub view FamilyCard(id: Text, kolam: ShownKolam, family: ShownFamily) {
-  live color = loop_color(family.number)
   live is_mine = kolam.my_family_id == family.id
   var is_renaming = false
 
@@ -26,10 +25,7 @@ pub view FamilyCard(id: Text, kolam: ShownKolam, family: ShownFamily) {
 
   <li class="card family">
     <header>
-      <span
-        class="family-number"
-        style.background-color="hsl({@color.hue} {@color.saturation}% {@color.lightness}%)"
-      >
+      <span class="family-number" style.background-color="{loop_color(family.number).rgb()}">
         {family.number}
       </span>
       <div>

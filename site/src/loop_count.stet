@@ -19,12 +19,11 @@ pub view LoopCount(loops: List<DrawnLoop>, showing: Showing, edit picked: Int?) 
       <p class="muted">"Join them into one. Press a color to follow its loop."</p>
       <div class="swatches">
         for i, drawn in loops[..min(loops.size, most_swatches)] key i {
-          color = drawn.color
           <button
             class="plain"
             aria-label="Follow loop {i + 1}"
             aria-pressed={@picked == i}
-            style.color="hsl({color.hue} {color.saturation}% {color.lightness}%)"
+            style.color="{drawn.color.rgb()}"
             on.click={@picked = if @picked == i { none } else { some(i) }}
           ></button>
         }

@@ -34,12 +34,11 @@ pub view Lines(grid: Grid, loops: List<DrawnLoop>, picked: Int? = none) {
   <g class="lines">
     <path class="dots" d={dots_path(dots(grid))}/>
     for i, drawn in loops key i {
-      color = drawn.color
       <path
         class="loop"
         class.faded={picked is some(chosen) and chosen != i and chosen < loops.size}
         d={drawn.path}
-        stroke="hsl({color.hue} {color.saturation}% {color.lightness}%)"
+        stroke="{drawn.color.rgb()}"
       />
     }
   </g>

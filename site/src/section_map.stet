@@ -98,9 +98,7 @@ view BrushButton(choice: Brush, edit brush: Brush, children: view()) {
 }
 
 view SectionTiles(grid: Grid, number: Int, section: List<Point>) {
-  live color = loop_color(number)
-
-  <g class="section-{number}" fill="hsl({@color.hue} {@color.saturation}% {@color.lightness}%)">
+  <g class="section-{number}" fill="{loop_color(number).rgb()}">
     <path class="family-tiles copies" d={tiles_path(with_copies(grid, section))}/>
     <path class="family-tiles" d={tiles_path(section)}/>
     for gap in section key gap.number() {
