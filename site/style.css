@@ -113,7 +113,7 @@ h2 { font-family: var(--font-heading); font-size: 1.35rem }
 .hint-marker circle { scale: var(--growth) }
 .hint-marker text { font-size: calc(5.2px * var(--growth)); dominant-baseline: auto; translate: 0 .35em }
 
-.save-bar {
+.action-bar {
   display: flex;
   gap: .5rem;
   align-items: center;
@@ -122,11 +122,11 @@ h2 { font-family: var(--font-heading); font-size: 1.35rem }
   border-radius: var(--radius);
   background: color-mix(in srgb, var(--turmeric) 16%, var(--card));
 }
-.save-bar p { display: grid; flex: 1; overflow-wrap: anywhere }
-.save-bar.idle { border-color: var(--border); background: none; color: var(--muted-foreground) }
+.action-bar p { display: grid; flex: 1; overflow-wrap: anywhere }
+.action-bar.idle { border-color: var(--border); background: none; color: var(--muted-foreground) }
 @media (max-width: 56rem) {
-  .save-bar.idle { display: none }
-  .save-bar { position: fixed; inset: auto .75rem .75rem; z-index: 5; box-shadow: 0 4px 24px #0004 }
+  .action-bar.idle { display: none }
+  .action-bar { position: fixed; inset: auto .75rem .75rem; z-index: 5; box-shadow: 0 4px 24px #0004 }
   .panel { padding-bottom: 7rem }
 }
 

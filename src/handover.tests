@@ -32,7 +32,7 @@ test "someone is told that a handover dropped their change, and still is ten min
       and das.is_visible(one_dropped)
     notice = das.bounding_box(css(".toast"))
     expect 0.0 <= notice.y and notice.y + notice.height <= F64(height)
-    expect not notice.overlaps(das.bounding_box(css(".save-bar")))
+    expect not notice.overlaps(das.bounding_box(css(".action-bar")))
     das.set_printing(true)
     expect not das.is_visible(one_dropped)
   })

@@ -41,7 +41,7 @@ test "a preview on a phone marks the family's own gaps apart, and keeps its unsa
     // The whole board is in view, and nothing covers it.
     (board, top_bar) = (das.bounding_box(css(".board")), das.bounding_box(css(".shell > header")))
     expect max(0.0, top_bar.y + top_bar.height) <= board.y
-    expect board.y + board.height <= das.bounding_box(css(".save-bar")).y
+    expect board.y + board.height <= das.bounding_box(css(".action-bar")).y
 
     das.tap(das_other)
     expect das.is_visible("Close the preview to draw.") and loops_drawn(das) == 1
@@ -78,7 +78,7 @@ test "agreeing from a preview saves the proposal, and not the unsaved changes" {
     das = kolam.screen_of(kolam.das())
     das.click(das_spare)
     das.click("Preview")
-    das.click(css(".save-bar button", text: "Agree"))
+    das.click(css(".action-bar button", text: "Agree"))
     expect kolam.loops() == 1 and kolam.new_entries().map(it => it.changes) == [detour]
     expect das.is_visible("1 unsaved change") and loops_drawn(das) == 3
   })

@@ -15,7 +15,7 @@ pub fn loops_drawn(tab: BrowserTab) -> Int {
 
 // The bar's two lines and then its buttons, or nothing if there's no bar.
 pub fn bar(tab: BrowserTab) -> Text {
-  tab.texts(css(".save-bar :is(strong, small, button)")).join(" | ")
+  tab.texts(css(".action-bar :is(strong, small, button)")).join(" | ")
 }
 
 pub fn download(tab: BrowserTab) -> Text {

@@ -3,6 +3,7 @@ import ../../share/paths { tiles_path }
 import ../../share/points { Point }
 import ../../src/kolams { ShownKolam }
 import ../../src/proposals { ShownProposal }
+import ./action_bar { ActionBar }
 import ./board { with_copies }
 import ./picture { describe_outcome }
 import ./proposal_list { Answers, my_need }
@@ -18,16 +19,16 @@ pub view PreviewTiles(kolam: ShownKolam, proposal: ShownProposal) {
 }
 
 pub view PreviewBar(id: Text, kolam: ShownKolam, proposal: ShownProposal, on.close) {
-  <div class="save-bar preview-bar">
-    <p role="status">
-      <strong>"{proposal.family}'s proposal"</strong>
-      <small>{describe_outcome(proposal.outcome)}</small>
-    </p>
+  <ActionBar
+    class="preview-bar"
+    title="{proposal.family}'s proposal"
+    detail={describe_outcome(proposal.outcome)}
+  >
     <div class="row">
       <button class="ghost" aria-label="Close the preview" on.click={on.close()}>"Close"</button>
       <Answers id={id} kolam={kolam} proposal={proposal}/>
     </div>
-  </div>
+  </ActionBar>
 }
 
 // The same changes in words, with the family's own first.

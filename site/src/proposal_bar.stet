@@ -4,6 +4,7 @@ import ../../share/outcome { Outcome }
 import ../../share/proposing { proposal_refusal }
 import ../../src/kolams { ShownKolam }
 import ../../src/proposals
+import ./action_bar { ActionBar }
 import ./picture { describe_outcome }
 import ./shown_kolam { holder_of }
 
@@ -34,20 +35,16 @@ pub view ProposalBar(
     others.map(it => it.name).join(", ")
   }
 
-  <div class="save-bar">
-    <p role="status">
-      <strong>"Proposing {changes.size.with_noun("change", "changes")}"</strong>
-      <small>
-        if @is_sending {
-          "Sending…"
-        } else {
-          {refusal else "{describe_outcome(outcome)}, with {who}"}
-        }
-      </small>
-    </p>
+  detail: Text = if @is_sending {
+    "Sending…"
+  } else {
+    refusal else "{describe_outcome(outcome)}, with {who}"
+  }
+
+  <ActionBar title="Proposing {changes.size.with_noun("change", "changes")}" detail={detail}>
     <button class="ghost" disabled={@is_sending} on.click={on.cancel()}>"Cancel"</button>
     <button class="primary" disabled={refusal is not none} on.click={await send(changes)}>
       "Send"
     </button>
-  </div>
+  </ActionBar>
 }

@@ -2,6 +2,7 @@
 import ../../share/drawing { Change }
 import ../../share/outcome { Outcome, foreseen_refusal }
 import ../../src/saving
+import ./action_bar { ActionBar }
 import ./picture { describe_outcome }
 
 // A save that's on its way can't be called back, so Discard waits for it.
@@ -15,11 +16,10 @@ pub view SaveBar(
 ) {
   live refusal = foreseen_refusal(outcome)
 
-  <div class="save-bar">
-    <p role="status">
-      <strong>{changes.size.with_noun("unsaved change", "unsaved changes")}</strong>
-      <small>{@refusal else describe_outcome(outcome)}</small>
-    </p>
+  <ActionBar
+    title={changes.size.with_noun("unsaved change", "unsaved changes")}
+    detail={@refusal else describe_outcome(outcome)}
+  >
     <button class="ghost" disabled={is_saving} on.click={on.discard()}>"Discard"</button>
     <button
       class="primary"
@@ -31,17 +31,14 @@ pub view SaveBar(
     >
       "Save"
     </button>
-  </div>
+  </ActionBar>
 }
 
 // This holds the bar's place, so that the suggestions below it don't jump.
 pub view IdleBar(is_saving: Bool) {
-  <div class="save-bar idle">
-    <p>
-      <strong>
-        if is_saving { "Saving…" } else { "All saved" }
-      </strong>
-      <small>"Only you see a change until you save it."</small>
-    </p>
-  </div>
+  <ActionBar
+    title={if is_saving { "Saving…" } else { "All saved" }}
+    detail="Only you see a change until you save it."
+    is_idle={true}
+  />
 }

@@ -5,6 +5,7 @@ import ../../share/outcome { Outcome, foreseen_refusal, outcome_of }
 import ../../share/replay { left_to_take_back }
 import ../../src/kolams { ShownKolam }
 import ../../src/saving { ShownSave }
+import ./action_bar { ActionBar }
 import ./picture { describe_outcome }
 import ./shown_kolam { holder_of, saved_drawing }
 import ./wayfinding { gap_name }
@@ -28,23 +29,19 @@ pub view TakeBackBar(id: Text, kolam: ShownKolam, save: ShownSave, on.done) {
     await on.done()
   }
 
-  <div id="take-back" class="save-bar">
-    <p role="status">
-      if @changes.is_empty() {
-        <strong>"Nothing is left to take back"</strong>
-        <small>"Its gaps are all as they were before it."</small>
-      } else if @refusal is some(reason) {
-        <strong>"This save can't be taken back"</strong>
-        <small>{reason}</small>
-      } else {
-        <strong>"{@changes.size.with_noun("gap", "gaps")} to put back"</strong>
-        <small>{describe_outcome(@outcome)}</small>
-      }
-    </p>
+  (title, detail): (Text, Text) = if @changes.is_empty() {
+    ("Nothing is left to take back", "Its gaps are all as they were before it.")
+  } else if @refusal is some(reason) {
+    ("This save can't be taken back", reason)
+  } else {
+    ("{@changes.size.with_noun("gap", "gaps")} to put back", describe_outcome(@outcome))
+  }
+
+  <ActionBar id="take-back" title={title} detail={detail}>
     if not @changes.is_empty() and @refusal is none {
       <button class="primary" on.click={await take_back()}>"Take back"</button>
     }
-  </div>
+  </ActionBar>
 }
 
 fn refusal_of(kolam: ShownKolam, changes: [Change], outcome: Outcome) -> Text? {
