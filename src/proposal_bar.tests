@@ -141,3 +141,20 @@ test "Send stays on a phone's screen, however long or many the families' names a
     expect bar(nair) == "Proposing 4 changes | 3 loops → One line, with 3 families | Cancel | Send"
   })
 }
+
+test "a proposal is sent and cleared, even if its bar has gone by the time that it's answered" {
+  play(() => {
+    kolam = new_dead_end()
+    _ = kolam.propose(kolam.rao(), detour)
+    nair = kolam.screen_of(kolam.nair())
+    nair.set_allowed(:dialogs, true)
+    nair.click("Propose this detour")
+    nair.set_network(:late_reply(1500ms), only: "/_calls/proposals/send")
+    (away, back) = each(("Preview: Rao's proposal", "Close the preview"), ("History", "Draw"))
+    for target in ["Send", away] { nair.press_in(target, "enter") }
+    wait(3s)
+    nair.press_in(back, "enter")
+    expect nair.is_visible("All saved") and loops_drawn(nair) == 3 and kolam.open().size == 2
+    expect nair.count(css(".toast, [role=alert]:not(:empty)")) == 0
+  })
+}

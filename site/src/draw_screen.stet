@@ -1,5 +1,4 @@
-// Where a family tries out choices, and saves or proposes them.
-import router
+// Where a family tries out choices, and saves or proposes them. draft.stet keeps those choices.
 import widgets/toasts
 import ../../share/drawing { Change, Drawing }
 import ../../share/hints { hints_for }
@@ -8,8 +7,8 @@ import ../../share/outcome { Outcome }
 import ../../share/paths { drawn_loops, tiles_path }
 import ../../share/points { Point }
 import ../../src/kolams { ShownKolam }
-import ../../src/saving
 import ./board { Board, with_copies }
+import ./draft { draft_over }
 import ./finished { Finished, Trace }
 import ./hint_list { HintList, HintMarkers }
 import ./kolam_layout { KolamLayout }
@@ -28,32 +27,16 @@ view DrawScreen(id: Text) at "/kolams/{id}" in KolamLayout {
   live grid = @kolam.grid
   live section = my_family(@kolam)?.section else []
   live saved = saved_drawing(@kolam)
-
-  // While it's a proposal, the draft may have any family's gaps.
-  var wants_to_propose = false
-  live is_proposing = @wants_to_propose and @kolam.my_family_id is not none
+  live draft = draft_over(id, @saved, @section, @kolam.my_family_id is not none)
 
   // A preview is drawn in place of the draft, until it's closed or its proposal ends.
   var previewed_id: Text? = none
   live previewed = @kolam.proposals.first_where(it => @previewed_id == it.id)
 
-  // The draft is only this person's changes, and is laid over whatever has been saved meanwhile.
-  var draft: List<Change> = []
-  live unsaved = @draft.filter(it => {
-    (@is_proposing or @section.has(it.gap)) and @saved.choice_at(it.gap) != it.choice
-  })
-
-  // The gaps that weren't the family's when they were pressed for this proposal.
-  var borrowed: List<Point> = []
-
-  // How many changes have been dropped by handovers since this person last did anything about it.
-  var dropped = 0
-
-  live is_saving = not Server.saving.save.pending.is_empty()
-  live drawing = @saved.after_all(@previewed?.changes else @unsaved)
+  live drawing = @saved.after_all(@previewed?.changes else @draft.unsaved)
   live loops = drawn_loops(@drawing)
   live outcome = Outcome { before: count_loops(@saved), after: @loops.size }
-  live showing = showing_for(@previewed is not none, @is_proposing, @unsaved.is_empty())
+  live showing = showing_for(@previewed is not none, @draft.is_proposing, @draft.unsaved.is_empty())
   live is_finished = @loops.size == 1 and @showing is :saved
   live hints = hints_for(@drawing, @section)
   live pressable: List<Point> = match @showing {
@@ -67,68 +50,28 @@ view DrawScreen(id: Text) at "/kolams/{id}" in KolamLayout {
   var pointed: Point? = none
   var picked_loop: Int? = none
 
-  // Otherwise a change that has been saved would come back if a relative later reversed it. But
-  // while a save is on its way, one that matches what's saved may be reversing that save.
-  task forget_settled {
-    run while not @is_saving
-    restart on @unsaved
-    if @draft == @unsaved { return }
-    @dropped += @draft.count(it => not @unsaved.has(it) and @saved.choice_at(it.gap) != it.choice)
-    @draft = @unsaved
-  }
-
-  // The toast goes whenever this stops.
-  task tell_of_dropped {
-    run while @dropped > 0
-    restart on @dropped
-    _ = await toasts.show_with_button(
-      describe_dropped(@dropped),
-      "OK",
-      kind: :warning,
-      duration: 0s,
-    )
-    @dropped = 0
-  }
-
-  task protect_draft {
-    run while not @draft.is_empty()
-    await router.ask_before_leaving("Leave without saving your changes?")
-  }
-
   fn try_change(change: Change) {
-    @dropped = 0
+    @draft.dismiss_notice()
     if @showing is :previewing { return toasts.show("Close the preview to draw.") }
 
     // A detour may have put in a gap that's nobody's, which can still be pressed to undo that.
-    if not @pressable.has(change.gap) and not @unsaved.any(it => it.gap == change.gap) {
+    if not @pressable.has(change.gap) and not @draft.unsaved.any(it => it.gap == change.gap) {
       return toasts.show(whose(@kolam, change.gap))
     }
 
-    add_to_draft(change)
+    draw(change)
   }
 
-  fn add_to_draft(change: Change) {
-    @draft = @draft.filter(it => it.gap != change.gap) + [change]
-    @borrowed.retain(gap => gap != change.gap)
-    if not @section.has(change.gap) { @borrowed.push(change.gap) }
+  fn draw(change: Change) {
+    @draft.add(change)
     (@picked_loop, @is_tracing) = (none, false)
   }
 
   fn propose(changes: List<Change>) {
-    (@wants_to_propose, @previewed_id) = (true, none)
-    for change in changes { add_to_draft(change) }
+    @draft.start_proposing()
+    @previewed_id = none
+    for change in changes { draw(change) }
     Window.scroll_into_view("board")
-  }
-
-  fn forget_sent(sent: List<Change>) {
-    @draft.retain(change => not sent.has(change))
-    stop_proposing()
-  }
-
-  // Any other change that's outside the section has been handed over, and so counts as dropped.
-  fn stop_proposing() {
-    @draft.retain(it => @section.has(it.gap) or not @borrowed.has(it.gap))
-    (@wants_to_propose, @borrowed) = (false, [])
   }
 
   fn preview(proposal_id: Text) {
@@ -152,7 +95,10 @@ view DrawScreen(id: Text) at "/kolams/{id}" in KolamLayout {
         if @previewed is some(proposal) {
           <PreviewTiles kolam={@kolam} proposal={proposal}/>
         } else {
-          <path class="unsaved" d={tiles_path(with_copies(@grid, @unsaved.map(it => it.gap)))}/>
+          <path
+            class="unsaved"
+            d={tiles_path(with_copies(@grid, @draft.unsaved.map(it => it.gap)))}
+          />
         }
         <Lines grid={@grid} loops={@loops} picked={@picked_loop}/>
         if @is_tracing and @loops.size == 1 {
@@ -172,31 +118,17 @@ view DrawScreen(id: Text) at "/kolams/{id}" in KolamLayout {
           proposal={proposal}
           on.close={@previewed_id = none}
         />
-      } else if @is_proposing {
-        <ProposalBar
-          id={id}
-          kolam={@kolam}
-          changes={@unsaved}
-          outcome={@outcome}
-          on.cancel={stop_proposing()}
-          on.sent={forget_sent(value)}
-        />
-      } else if not @unsaved.is_empty() {
-        <SaveBar
-          id={id}
-          changes={@unsaved}
-          outcome={@outcome}
-          is_saving={@is_saving}
-          on.save={@dropped = 0}
-          on.discard={(@draft, @dropped) = ([], 0)}
-        />
+      } else if @draft.is_proposing {
+        <ProposalBar id={id} kolam={@kolam} draft={@draft} outcome={@outcome}/>
+      } else if not @draft.unsaved.is_empty() {
+        <SaveBar draft={@draft} outcome={@outcome}/>
       } else if not @section.is_empty() {
-        <IdleBar is_saving={@is_saving}/>
+        <IdleBar is_saving={@draft.is_saving}/>
       }
       <ProposalList
         id={id}
         kolam={@kolam}
-        is_proposing={@is_proposing}
+        is_proposing={@draft.is_proposing}
         on.start={propose([])}
         on.preview={preview(value)}
       />
@@ -227,14 +159,6 @@ table showing_for(is_previewing: Bool, is_proposing: Bool, is_all_saved: Bool) -
   _    | true | _    => :proposing
   _    | _    | true => :saved
   _    | _    | _    => :unsaved
-}
-
-fn describe_dropped(count: Int) -> Text {
-  if count == 1 {
-    "1 unsaved change was dropped, because its gap is no longer your family's."
-  } else {
-    "{count} unsaved changes were dropped, because their gaps are no longer your family's."
-  }
 }
 
 fn caption(kolam: ShownKolam, drawing: Drawing, pointed: Point?, showing: Showing) -> Text {

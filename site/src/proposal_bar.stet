@@ -5,23 +5,17 @@ import ../../share/proposing { proposal_refusal }
 import ../../src/kolams { ShownKolam }
 import ../../src/proposals
 import ./action_bar { ActionBar }
+import ./draft { draft_over }
 import ./picture { describe_outcome }
 import ./shown_kolam { holder_of }
 
-pub view ProposalBar(
-  id: Text,
-  kolam: ShownKolam,
-  changes: List<Change>,
-  outcome: Outcome,
-  on.cancel,
-  on.sent: List<Change>,
-) {
+pub view ProposalBar(id: Text, kolam: ShownKolam, draft: draft_over, outcome: Outcome) {
   live is_sending = not Server.proposals.send.pending.is_empty()
-  live holders = changes.map(change => holder_of(kolam, change.gap)?.id)
+  live holders = draft.unsaved.map(change => holder_of(kolam, change.gap)?.id)
 
   fn send(sent: List<Change>) {
     _ = await Server.proposals.send(id, sent)
-    await on.sent(sent)
+    draft.forget_sent(sent)
   }
 
   family_id = kolam.my_family_id else return
@@ -41,9 +35,9 @@ pub view ProposalBar(
     refusal else "{describe_outcome(outcome)}, with {who}"
   }
 
-  <ActionBar title="Proposing {changes.size.with_noun("change", "changes")}" detail={detail}>
-    <button class="ghost" disabled={@is_sending} on.click={on.cancel()}>"Cancel"</button>
-    <button class="primary" disabled={refusal is not none} on.click={await send(changes)}>
+  <ActionBar title="Proposing {draft.unsaved.size.with_noun("change", "changes")}" detail={detail}>
+    <button class="ghost" disabled={@is_sending} on.click={draft.stop_proposing()}>"Cancel"</button>
+    <button class="primary" disabled={refusal is not none} on.click={await send(draft.unsaved)}>
       "Send"
     </button>
   </ActionBar>

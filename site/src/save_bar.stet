@@ -1,34 +1,19 @@
 // The changes that haven't been saved, and what they'd do to the count.
-import ../../share/drawing { Change }
 import ../../share/outcome { Outcome, foreseen_refusal }
-import ../../src/saving
 import ./action_bar { ActionBar }
+import ./draft { draft_over }
 import ./picture { describe_outcome }
 
 // A save that's on its way can't be called back, so Discard waits for it.
-pub view SaveBar(
-  id: Text,
-  changes: List<Change>,
-  outcome: Outcome,
-  is_saving: Bool,
-  on.save,
-  on.discard,
-) {
+pub view SaveBar(draft: draft_over, outcome: Outcome) {
   live refusal = foreseen_refusal(outcome)
 
   <ActionBar
-    title={changes.size.with_noun("unsaved change", "unsaved changes")}
+    title={draft.unsaved.size.with_noun("unsaved change", "unsaved changes")}
     detail={@refusal else describe_outcome(outcome)}
   >
-    <button class="ghost" disabled={is_saving} on.click={on.discard()}>"Discard"</button>
-    <button
-      class="primary"
-      disabled={@refusal is not none}
-      on.click={
-        on.save()
-        await Server.saving.save(id, changes, outcome)
-      }
-    >
+    <button class="ghost" disabled={draft.is_saving} on.click={draft.discard()}>"Discard"</button>
+    <button class="primary" disabled={@refusal is not none} on.click={await draft.save(outcome)}>
       "Save"
     </button>
   </ActionBar>
