@@ -29,17 +29,34 @@ h2 { font-family: var(--font-heading); font-size: 1.35rem }
 .lines { fill: none; stroke-linecap: round; stroke-linejoin: round; pointer-events: none }
 .dots { stroke: var(--flour); stroke-width: 2.8 }
 .loop { stroke-width: 1.5; transition: opacity .2s }
-.loop.faded { opacity: .15 }
+@media screen {
+  .loop.faded { opacity: .15 }
+  .lines:has(+ .trace) .loop { opacity: .2 }
+}
 
 /* A kolam, with a panel beside it */
 .workspace { display: grid; grid-template-columns: minmax(0, 1fr); gap: 1.5rem 2.5rem; align-items: start }
 .workspace > figure { margin: 0; scroll-margin-block: 7.5rem 4.5rem; container-type: inline-size }
 .workspace figcaption { margin-top: .75rem; text-align: center }
-.workspace .floor svg { --tallest: max(22rem, 100dvh - 16rem); max-height: var(--tallest) }
 @media (min-width: 56rem) {
   .workspace { grid-template-columns: minmax(0, 1fr) 23rem }
   .workspace > figure { position: sticky; top: 4.5rem }
 }
+
+/* The picture's height. It gets the window less what's around it, but in a short window it stays
+   large enough to press. The replay isn't pressed, so it shrinks further to stay with its slider. */
+.workspace {
+  --enough-to-press: 22rem;
+  --top-bar-title-and-caption: 16rem;
+  --row-of-brushes: 3rem;
+  --top-bar-and-slider: 10.5rem;
+
+  --least-height: var(--enough-to-press);
+  --around-picture: var(--top-bar-title-and-caption);
+}
+.brushes ~ .board { --around-picture: calc(var(--top-bar-title-and-caption) + var(--row-of-brushes)) }
+.replayed { --least-height: min(var(--enough-to-press), 100dvh - var(--top-bar-and-slider)) }
+.workspace .floor svg { --tallest: max(var(--least-height), 100dvh - var(--around-picture)); max-height: var(--tallest) }
 
 .panel { display: grid; gap: 1.25rem }
 .panel section { display: grid; gap: .6rem; margin: 0; padding: 0; border: 0 }
@@ -62,7 +79,6 @@ h2 { font-family: var(--font-heading); font-size: 1.35rem }
 .unsaved, .changed { fill: var(--turmeric); fill-opacity: .3 }
 .pointed { fill: none; stroke: var(--turmeric); stroke-width: .7; stroke-linejoin: round }
 
-.lines:has(+ .trace) .loop { opacity: .2 }
 .trace {
   fill: none;
   stroke: var(--turmeric);
@@ -113,6 +129,7 @@ h2 { font-family: var(--font-heading); font-size: 1.35rem }
 .hint-marker circle { scale: var(--growth) }
 .hint-marker text { font-size: calc(5.2px * var(--growth)); dominant-baseline: auto; translate: 0 .35em }
 
+/* The bar */
 .action-bar {
   display: flex;
   gap: .5rem;
@@ -128,6 +145,7 @@ h2 { font-family: var(--font-heading); font-size: 1.35rem }
   .action-bar.idle { display: none }
   .action-bar { position: fixed; inset: auto .75rem .75rem; z-index: 5; box-shadow: 0 4px 24px #0004 }
   .panel { padding-bottom: 7rem }
+  .toasts.over-bar { --toasts-inset: auto .75rem 7.5rem auto }
 }
 
 /* Proposals */
@@ -175,7 +193,6 @@ h2 { font-family: var(--font-heading); font-size: 1.35rem }
 .family-names { --gap: .4rem }
 .brushes { --gap: .4rem; margin-bottom: .75rem }
 .brushes [aria-pressed=true] { background: var(--primary); color: var(--primary-foreground) }
-.workspace .brushes ~ .board svg[role=group] { max-height: max(22rem, 100dvh - 19rem) }
 figure > .alert { margin-top: .75rem }
 .families { display: grid; gap: .75rem; margin: 0; padding: 0; list-style: none; outline: none }
 .family { display: grid; gap: .6rem; padding: .85rem 1rem; overflow-wrap: anywhere }
@@ -189,8 +206,6 @@ figure > .alert { margin-top: .75rem }
 .invitation > .primary { place-self: center; height: auto; white-space: normal }
 
 /* The history */
-/* However short the window is, this leaves room for the top bar and the slider. */
-.workspace .replayed svg { max-height: min(var(--tallest), 100dvh - 10.5rem) }
 .replay input { flex: 1; width: auto }
 .saves { display: grid; margin: 0 -.5rem; padding: 0; list-style: none }
 .saves li > button { display: flex; gap: .75rem; align-items: center; width: 100%; padding: .55rem .5rem; border-radius: var(--radius) }
@@ -199,10 +214,6 @@ figure > .alert { margin-top: .75rem }
 .saves li > button > :first-child { display: grid; flex: 1; text-align: start; overflow-wrap: anywhere }
 @media (min-width: 56rem) {
   #take-back { margin-block: .35rem .6rem }
-}
-/* One take-back's toast would cover the next one's button, and a warning that stays would cover Save. */
-@media (max-width: 56rem) {
-  .toasts.over-history, .toasts:has([data-kind=warning]) { --toasts-inset: auto .75rem 7.5rem auto }
 }
 
 /* The home screen */
@@ -252,31 +263,42 @@ figure > .alert { margin-top: .75rem }
 .sign-in-again::backdrop { background: var(--background) }
 fieldset[name=code] { display: contents }
 
+/* A printout is a pattern to copy, so it's just a title over dark dots and lines, on one sheet. */
 @media screen {
   .print-only { display: none }
 }
-
-/* A printout is a pattern to copy, so it's just dark dots and lines on white. */
 @media print {
-  .workspace { display: block }
-  .floor, .board .zoomable-frame { background: none }
-  .board .zoomable-picture { scale: none !important; translate: none !important; transition: none }
-  .lines path { stroke: #000; opacity: 1 !important }
-  .panel, .awaited, .kolam-header nav, figcaption, button, .board svg[role=group] > :not(.lines, .print-only) { display: none }
+  .shell:has(.kolam) > header,
+  .kolam-header nav,
+  .awaited,
+  .panel,
+  .kolam figure > :not(.board, .floor),
+  .board svg[role=group] > :not(.lines, .print-only),
+  figcaption,
+  button { display: none }
 
-  /* A kolam has one sheet, and its picture gets all that its title leaves. These heights fit both A4
-     and US Letter. The title is small so that a 3 by 3, which fills least of its picture, is 12cm. */
+  .floor, .board .zoomable-frame { background: none }
+  .lines path { stroke: #000 }
+
+  /* The zoom is in the element's own style, which only !important can override. */
+  .board .zoomable-picture { scale: none !important; translate: none !important; transition: none }
+
+  /* These heights fit both A4 and US Letter. */
   .shell:has(.kolam) { min-height: 0 }
-  .shell:has(.kolam) > header, .kolam figure > :not(.board, .floor) { display: none }
   .kolam { display: flex; flex-direction: column; gap: 0; height: 18cm; padding: 0 }
   @media (orientation: portrait) {
     .kolam { height: 25cm }
   }
+
+  /* The title is small so that a 3 by 3, which fills least of its picture, is 12cm. */
   .kolam-header { margin: 0 }
   .kolam-header h1 { font-size: 14pt }
   .kolam-header p { margin: 0; font-size: 8pt }
+
+  /* The picture gets all of the sheet that the title leaves. */
+  .workspace { display: block }
   .kolam .workspace { flex: 1; margin: 0; container-type: size }
   .kolam .workspace > figure { position: static }
   .kolam .floor { padding: 0 }
-  .kolam .workspace .floor svg { height: 100cqh; max-height: none !important }
+  .kolam .workspace .floor svg { height: 100cqh; max-height: none }
 }

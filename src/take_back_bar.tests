@@ -231,3 +231,16 @@ test "a request that's sent again does nothing, even once a relative has restore
     expect kolam.loops() == 3 and kolam.new_entries().size == 2
   })
 }
+
+test "on a phone, one take-back's toast doesn't cover the next one's button" {
+  play(() => {
+    kolam = new_dead_end()
+    nair = open_on_phone(kolam.nair(), "/kolams/{kolam.id}/history", 390, 740)
+    for target in [entry(3), "Take back", entry(4)] {
+      nair.press_in(target, "enter")
+      wait(1s)
+    }
+
+    expect not nair.bounding_box(css(".toast")).overlaps(nair.bounding_box(css(".action-bar")))
+  })
+}

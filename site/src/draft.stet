@@ -23,6 +23,7 @@ pub helper draft_over(id: Text, saved: Drawing, section: List<Point>, is_in_fami
 
   pub live is_proposing = @wants_to_propose and is_in_family
   pub live is_saving = not Server.saving.save.pending.is_empty()
+  pub live has_notice = @dropped_count > 0
   pub live unsaved = @tried.map(it => it.change).filter(change => fate_of(change) is :unsaved)
 
   // A proposal may have any family's gaps.
@@ -81,7 +82,7 @@ pub helper draft_over(id: Text, saved: Drawing, section: List<Point>, is_in_fami
 
   // The toast goes whenever this stops.
   task tell_of_dropped {
-    run while @dropped_count > 0
+    run while @has_notice
     restart on @dropped_count
     notice = describe_dropped(@dropped_count)
     _ = await toasts.show_with_button(notice, "OK", kind: :warning, duration: 0s)

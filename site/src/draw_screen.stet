@@ -7,6 +7,7 @@ import ../../share/outcome { Outcome }
 import ../../share/paths { drawn_loops, tiles_path }
 import ../../share/points { Point }
 import ../../src/kolams { ShownKolam }
+import ./action_bar { ToastsOverBar }
 import ./board { Board, with_copies }
 import ./draft { draft_over }
 import ./finished { Finished, Trace }
@@ -80,6 +81,7 @@ view DrawScreen(id: Text) at "/kolams/{id}" in KolamLayout {
   }
 
   <OnScreen drawing={@drawing}/>
+  if @draft.has_notice { <ToastsOverBar/> }  // The notice stays, and would cover Save.
   <AwaitedNotice kolam={@kolam} previewed_id={@previewed_id} on.preview={preview(value)}/>
   <div class="workspace">
     <figure id="board" class.finished={@is_finished}>

@@ -4,6 +4,7 @@ import ../../share/paths { tiles_path }
 import ../../share/replay { rewound, saves_at_a_time }
 import ../../src/kolams
 import ../../src/saving { ShownSave }
+import ./action_bar { ToastsOverBar }
 import ./board { with_copies }
 import ./kolam_layout { KolamLayout }
 import ./kolam_menu { OnScreen }
@@ -41,6 +42,7 @@ view HistoryScreen(
   live changed = (@saves.get(@since)?.changes else []).map(change => change.gap)
 
   <OnScreen drawing={@drawing}/>
+  <ToastsOverBar/>  // One take-back's toast would cover the next one's button.
   <div class="workspace">
     <figure class="replayed">
       <Picture drawing={@drawing}>

@@ -1,9 +1,8 @@
 // What the screens share.
 import avatar { Avatar }
-import router
 import widgets/dialog
-import widgets/toasts
 import ../../src/account
+import ./action_bar { Toasts }
 import ./sign_in { SignInAgain }
 
 // Goes around every screen.
@@ -14,7 +13,7 @@ pub view Layout(children: view()) {
   // An invisible screen keeps its typing and its scroll position.
   <div class.signed-out={Server.session_ended}>children()</div>
   <dialog.ConfirmDialog/>
-  <toasts.ToastList class.over-history={router.segments().last() == "history"}/>
+  <Toasts/>
 
   // The last title wins, and the screen's may be private.
   if Server.session_ended { <title>"Sign in again"</title> }
