@@ -123,6 +123,19 @@ pub fn is_difference(changes: [Change], before: Drawing, after: Drawing) -> Bool
   })
 }
 
+// The changes that turn one drawing into the other.
+pub fn differences(before: Drawing, after: Drawing) -> List<Change> {
+  claim if before.grid == after.grid { result.is_empty() == (before == after) }
+  claim if before.grid == after.grid { is_difference(result, before, after) }
+
+  changed = originals(before.grid).filter(gap => before.choice_at(gap) != after.choice_at(gap))
+  proof if changed.is_empty() and before.grid == after.grid {
+    is_settled_by_originals(before, after)
+  }
+
+  changed.map(gap => before.flip_at(gap))
+}
+
 // The change that would make the other choice at this gap.
 pub fn Drawing.flip_at(self, gap: Point) -> Change {
   claim result.gap == gap and result.choice != @choice_at(gap)

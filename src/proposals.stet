@@ -1,7 +1,7 @@
 // Changes that several families make together.
 import calls
 import server/backend { Tx, User }
-import ../share/drawing { Change, Drawing, is_difference, is_settled_by_originals }
+import ../share/drawing { Change, Drawing, differences, is_difference, is_settled_by_originals }
 import ../share/grid { Grid }
 import ../share/loops { count_loops }
 import ../share/outcome { Outcome, outcome_of }
@@ -9,7 +9,7 @@ import ../share/points { is_original, is_original_number }
 import ../share/proposing { aim_of, proposal_refusal }
 import ./access
 import ./endings
-import ./saving { differences, put_choices }
+import ./saving { put_choices }
 import ./sections { checked_original }
 import ./state { Agreement, Delegate, Part, Proposal, Save, State }
 

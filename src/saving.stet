@@ -1,7 +1,9 @@
 // How a family saves its choices and takes them back, and the history of those saves.
 import calls
 import server/backend { Tx, User }
-import ../share/drawing { Change, Drawing, choice_after, is_difference, is_settled_by_originals }
+import ../share/drawing {
+  Change, choice_after, differences, is_difference, is_settled_by_originals,
+}
 import ../share/grid { Grid }
 import ../share/loops { count_loops }
 import ../share/outcome { Outcome, outcome_refusal }
@@ -9,6 +11,7 @@ import ../share/points { Point, is_gap, is_original, is_original_number, origina
 import ../share/replay { left_to_take_back, reverses, saves_at_a_time }
 import ./access
 import ./endings
+import ./entries { ShownSave }
 import ./sections { checked_original }
 import ./state { Save, State }
 
@@ -87,6 +90,19 @@ export mutation take_back(
   true
 }
 
+// The latest `count` saves, newest first.
+export query history(
+  user: User,
+  db: State,
+  kolam_id: Text,
+  count: Size = saves_at_a_time,
+) -> List<ShownSave> {
+  claim if succeeds { entries.are_truly_shown(db, kolam_id, result) }
+
+  _ = access.viewer(db, user, kolam_id)
+  entries.latest_shown(db, kolam_id, count)
+}
+
 fn save_changes(
   user: User,
   edit db: State,
@@ -145,7 +161,7 @@ fn save_changes(
   grid = access.viewer(db, user, kolam_id).kolam.grid
   family_id = access.family_to_draw_with(db, user, kolam_id)
   before = db.drawing(kolam_id, grid)
-  check_in_section(db, kolam_id, grid, family_id, changes)
+  check_each_gap(db, kolam_id, grid, family_id, changes)
   put_choices(edit db, kolam_id, grid, changes)
   after = db.drawing(kolam_id, grid)
   proof is_settled_by_originals(after, before.after_all(changes))
@@ -176,7 +192,7 @@ fn save_changes(
   endings.lapse_spoiled(edit db, kolam_id)
 }
 
-fn check_in_section(db: State, kolam_id: Str, grid: Grid, family_id: Str, changes: [Change]) {
+fn check_each_gap(db: State, kolam_id: Str, grid: Grid, family_id: Str, changes: [Change]) {
   claim succeeds == are_in_section(db, kolam_id, grid, family_id, changes)
 
   for change in changes {
@@ -279,84 +295,4 @@ spec fn shows_changes(
       after.choices.row(key) == before.choices.row(key)
     }
   }
-}
-
-pub fn differences(before: Drawing, after: Drawing) -> List<Change> {
-  claim if before.grid == after.grid { result.is_empty() == (before == after) }
-  claim if before.grid == after.grid { is_difference(result, before, after) }
-
-  changed = originals(before.grid).filter(gap => before.choice_at(gap) != after.choice_at(gap))
-  proof if changed.is_empty() and before.grid == after.grid {
-    is_settled_by_originals(before, after)
-  }
-
-  changed.map(gap => before.flip_at(gap))
-}
-
-// A person, and the family that they acted for.
-pub data ShownDelegate { person: Text, family: Text }
-
-// `agreed` is empty unless it was a proposal, which `person` sent. `took_back` says whose save it
-// took back.
-pub data ShownSave {
-  key id: Text,
-  person: Text,
-  family: Text,
-  at: Moment,
-  changes: List<Change>,
-  outcome: Outcome,
-  agreed: List<ShownDelegate>,
-  family_id: Text?,
-  took_back: ShownDelegate?,
-}
-
-// The latest `count` saves, newest first.
-export query history(
-  user: User,
-  db: State,
-  kolam_id: Text,
-  count: Size = saves_at_a_time,
-) -> List<ShownSave> {
-  claim if succeeds {
-    every shown in result {
-      db.saves.row((kolam_id, shown.id)) is some(save)
-        and (shown.family, shown.at, shown.changes, shown.outcome)
-          == (save.family, save.at, save.changes, save.outcome)
-        and db.kolam_names.row((kolam_id, save.user_id)) == shown.person
-        and shown.family_id == save.family_id
-        and (shown.took_back is none) == (save.took_back is none)
-        and (if save.took_back is some(id) {
-          db.saves.row((kolam_id, id)) is some(earlier)
-            and shown.took_back?.family == earlier.family
-            and db.kolam_names.row((kolam_id, earlier.user_id)) == shown.took_back?.person
-        })
-        and shown.agreed.size == save.agreed.size
-        and every i, it in save.agreed {
-          shown.agreed[i].family == it.family
-            and db.kolam_names.row((kolam_id, it.user_id)) == shown.agreed[i].person
-        }
-    }
-  }
-
-  _ = access.viewer(db, user, kolam_id)
-  db.saves.all().under(kolam_id).reversed().limit(count).map(row => {
-    Save { user_id, family, at, changes, outcome, agreed, family_id, took_back, .. } = row.value()
-    ShownSave {
-      id: row.key().1,
-      person: db.name_in(kolam_id, user_id),
-      family,
-      at,
-      changes,
-      outcome,
-      agreed: agreed.map(it => ShownDelegate {
-        person: db.name_in(kolam_id, it.user_id),
-        family: it.family,
-      }),
-      family_id,
-      took_back: took_back.map(id => {
-        earlier = db.saves.get((kolam_id, id)) else panic("an entry only goes with its kolam")
-        ShownDelegate { person: db.name_in(kolam_id, earlier.user_id), family: earlier.family }
-      }),
-    }
-  })
 }

@@ -8,10 +8,10 @@ import ../share/points { Point, at }
 import ./access
 import ./account { joined }
 import ./dead_end { column, cross, detour, new_dead_end, row, turn }
+import ./entries { ShownSave }
 import ./families
 import ./invitations
 import ./main { play }
-import ./saving { ShownSave }
 import ./state { Save, save_by, two_families }
 import ./street { finish, new_street }
 import ./test_kolam { TestKolam }

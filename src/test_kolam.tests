@@ -12,11 +12,12 @@ import ../share/replay { left_to_take_back }
 import ../share/starts { Start }
 import ./account { joined }
 import ./endings { ShownEnding }
+import ./entries { ShownSave }
 import ./families { ShownFamily }
 import ./invitations
 import ./kolams { ShownKolam }
 import ./proposals { ShownProposal }
-import ./saving { ShownSave }
+import ./saving
 import ./sections
 import ./state { FamilyName }
 

@@ -2,8 +2,9 @@
 import widgets/relative_time { RelativeTime }
 import ../../share/paths { tiles_path }
 import ../../share/replay { rewound, saves_at_a_time }
+import ../../src/entries { ShownSave }
 import ../../src/kolams
-import ../../src/saving { ShownSave }
+import ../../src/saving
 import ./action_bar { ToastsOverBar }
 import ./board { with_copies }
 import ./kolam_layout { KolamLayout }

@@ -3,8 +3,9 @@ import widgets/toasts
 import ../../share/drawing { Change }
 import ../../share/outcome { Outcome, foreseen_refusal, outcome_of }
 import ../../share/replay { left_to_take_back }
+import ../../src/entries { ShownSave }
 import ../../src/kolams { ShownKolam }
-import ../../src/saving { ShownSave }
+import ../../src/saving
 import ./action_bar { ActionBar }
 import ./picture { describe_outcome }
 import ./shown_kolam { holder_of, saved_drawing }
