@@ -118,6 +118,14 @@ pub spec fn lapses_just_the_spoiled(
   }
 }
 
+// No proposal is added or edited.
+pub spec fn only_ends_proposals(before: State, after: State) -> Bool {
+  only_tells_families(before, after) and every key: (Text, Text) {
+    after.proposals.row(key) is none
+      or identical(after.proposals.row(key), before.proposals.row(key))
+  }
+}
+
 spec fn only_tells_families(before: State, after: State) -> Bool {
   every key: (Text, Text) {
     after.families.has(key)

@@ -1,7 +1,7 @@
 // Changes that several families make together.
 import calls
 import server/backend { Tx, User }
-import ../share/drawing { Change, Drawing, differences, is_difference, is_settled_by_originals }
+import ../share/drawing { Change, Drawing, differences, is_difference }
 import ../share/grid { Grid }
 import ../share/loops { count_loops }
 import ../share/outcome { Outcome, outcome_of }
@@ -9,9 +9,9 @@ import ../share/points { is_original, is_original_number }
 import ../share/proposing { aim_of, proposal_refusal }
 import ./access
 import ./endings
-import ./saving { put_choices }
+import ./recording { Origin, record }
 import ./sections { checked_original }
-import ./state { Agreement, Delegate, Part, Proposal, Save, State }
+import ./state { Agreement, Delegate, Part, Proposal, State }
 
 // Returns the proposal's id. A change that has been saved since the sender looked is left out.
 export mutation send(
@@ -113,27 +113,18 @@ fn save_agreed(
 
   changes = proposal.changes()
   if not changes.all(it => is_original(grid, it.gap)) { panic("it was sent with original gaps") }
-  put_choices(edit db, kolam_id, grid, changes)
-  after = db.drawing(kolam_id, grid)
-  proof is_settled_by_originals(after, before.after_all(changes))
   spec last = changes[changes.size - 1]
-  prove after.choice_at(last.gap) != before.choice_at(last.gap)
-  db.saves.insert((kolam_id, tx.new_id()), Save {
-    user_id: proposal.sender.user_id,
-    family: db.family_name(kolam_id, proposal.sender.family_id),
-    at: tx.now,
-    changes: differences(before, after),
-    outcome: Outcome { before: count_loops(before), after: count_loops(after) },
-    proposal_id: id,
-    agreed: proposal.agreed.map(it => Agreement {
-      user_id: it.user_id,
-      family: db.family_name(kolam_id, it.family_id),
-    }),
-    family_id: proposal.sender.family_id,
+  prove before.after_all(changes).choice_at(last.gap) != before.choice_at(last.gap)
+
+  // It ends first, or its own changes would lapse it.
+  endings.close(edit db, (kolam_id, id), proposal, :saved)
+  agreed = proposal.agreed.map(it => Agreement {
+    user_id: it.user_id,
+    family: db.family_name(kolam_id, it.family_id),
   })
 
-  endings.close(edit db, (kolam_id, id), proposal, :saved)
-  endings.lapse_spoiled(edit db, kolam_id)
+  origin = Origin { by: proposal.sender, proposal_id: id, agreed }
+  record(edit db, edit tx, kolam_id, before, changes, origin)
 }
 
 // Says no to a proposal, or calls it off.

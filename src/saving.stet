@@ -1,19 +1,20 @@
-// How a family saves its choices and takes them back, and the history of those saves.
-import calls
+// When a family may save its choices or take a save back, and who may see the history.
+// recording.stet then makes the changes, and entries.stet lists them. The three exports share this
+// file because it's part of their addresses, which pages that are already open go on calling.
 import server/backend { Tx, User }
-import ../share/drawing {
-  Change, choice_after, differences, is_difference, is_settled_by_originals,
-}
+import ../share/drawing { Change, is_difference }
 import ../share/grid { Grid }
 import ../share/loops { count_loops }
-import ../share/outcome { Outcome, outcome_refusal }
-import ../share/points { Point, is_gap, is_original, is_original_number, original, originals }
+import ../share/outcome { Outcome }
+import ../share/points { is_gap, is_original, is_original_number, original }
 import ../share/replay { left_to_take_back, reverses, saves_at_a_time }
 import ./access
 import ./endings
 import ./entries { ShownSave }
+import ./recording { Origin, record }
+import ./rules
 import ./sections { checked_original }
-import ./state { Save, State }
+import ./state { Delegate, State }
 
 // The page sends only the gaps that it changed, so an old screen can't put anything else back.
 // Either all of them are saved or none is.
@@ -70,6 +71,9 @@ export mutation take_back(
   claim if succeeds and not result { identical(db, old db) }
   claim if succeeds { does_no_worse_than(shown, old db, db, kolam_id) }
 
+  // The proof of this rule for every change is near the prover's limit, and needs it said here.
+  claim if succeeds { rules.takes_back_whole_saves(old db, db, user.id) }
+
   // Any member of its family can take it back, wherever they could have saved what's left of it.
   claim if (old db).kolams.row(kolam_id) is some(kolam)
       and (old db).saves.row((kolam_id, id)) is some(entry)
@@ -87,6 +91,10 @@ export mutation take_back(
   changes = left_to_take_back(db.drawing(kolam_id, grid), entry.changes)
   if changes.is_empty() { return false }
   save_changes(user, edit db, edit tx, kolam_id, changes, shown, took_back: id)
+  prove db.drawing(kolam_id, grid) != (old db).drawing(kolam_id, grid)
+  prove db.saves.count_under(kolam_id) == (old db).saves.count_under(kolam_id) + 1
+  prove endings.all_stand(db, kolam_id, [])
+  prove rules.takes_back_whole_saves(old db, db, user.id)
   true
 }
 
@@ -103,6 +111,7 @@ export query history(
   entries.latest_shown(db, kolam_id, count)
 }
 
+// A take-back is a save too, so both come through here.
 fn save_changes(
   user: User,
   edit db: State,
@@ -116,8 +125,7 @@ fn save_changes(
   claim if succeeds { does_no_worse_than(shown, old db, db, kolam_id) }
   claim if is_acceptable(old db, user, kolam_id, changes, shown) { succeeds }
 
-  // It writes only this kolam's originals, and any entry that it adds keeps to the family's
-  // section.
+  // It writes only this kolam's originals, and only those in the family's section.
   claim if succeeds {
     (old db).kolams.row(kolam_id) is some(kolam) and every key: (Text, Int) {
       db.choices.row(key) == (old db).choices.row(key)
@@ -126,10 +134,17 @@ fn save_changes(
   }
 
   claim if succeeds {
+    every key: (Text, Int) {
+      db.choices.row(key) == (old db).choices.row(key)
+        or ((old db).sections.row(key) is some(holder)
+          and (old db).family_of(kolam_id, user.id) == holder.family_id)
+    }
+  }
+
+  // Unless it alters nothing, it adds one entry, which keeps to that section too.
+  claim if succeeds {
     db.saves.count_under(kolam_id) == (old db).saves.count_under(kolam_id) + 1
-      or (identical(db.saves, (old db).saves) and every key: (Text, Int) {
-        (db.choices.row(key) else :turn) == ((old db).choices.row(key) else :turn)
-      })
+      or recording.alters_nothing(old db, db)
   }
 
   claim if succeeds {
@@ -153,6 +168,7 @@ fn save_changes(
   }
 
   // It ends the proposals that it spoils, and no others.
+  claim if succeeds { endings.only_ends_proposals(old db, db) }
   claim if succeeds and not identical(db.saves, (old db).saves) {
     endings.lapses_just_the_spoiled(old db, db, kolam_id, [])
       and endings.all_stand(db, kolam_id, [])
@@ -160,36 +176,9 @@ fn save_changes(
 
   grid = access.viewer(db, user, kolam_id).kolam.grid
   family_id = access.family_to_draw_with(db, user, kolam_id)
-  before = db.drawing(kolam_id, grid)
   check_each_gap(db, kolam_id, grid, family_id, changes)
-  put_choices(edit db, kolam_id, grid, changes)
-  after = db.drawing(kolam_id, grid)
-  proof is_settled_by_originals(after, before.after_all(changes))
-  made = differences(before, after)
-  prove if made.is_empty() {
-    every key: (Text, Int) {
-      (db.choices.row(key) else :turn) == ((old db).choices.row(key) else :turn)
-    }
-  }
-
-  if made.is_empty() { return }  // Someone in the same family got there first.
-
-  outcome = Outcome { before: count_loops(before), after: count_loops(after) }
-  if outcome_refusal(shown, outcome) is some(reason) { fail calls.invalid(reason) }
-
-  prove every change in made { db.holder_of(kolam_id, change.gap) == family_id }
-  family = db.family_name(kolam_id, family_id)
-  db.saves.insert((kolam_id, tx.new_id()), Save {
-    user_id: user.id,
-    family,
-    at: tx.now,
-    changes: made,
-    outcome,
-    family_id,
-    took_back,
-  })
-
-  endings.lapse_spoiled(edit db, kolam_id)
+  origin = Origin { by: Delegate { user_id: user.id, family_id }, took_back }
+  record(edit db, edit tx, kolam_id, db.drawing(kolam_id, grid), changes, origin, shown: shown)
 }
 
 fn check_each_gap(db: State, kolam_id: Str, grid: Grid, family_id: Str, changes: [Change]) {
@@ -200,19 +189,7 @@ fn check_each_gap(db: State, kolam_id: Str, grid: Grid, family_id: Str, changes:
   }
 }
 
-// The caller has to have the say of each gap's family.
-pub fn put_choices(edit db: State, kolam_id: Str, grid: Grid, changes: [Change]) {
-  claim succeeds == changes.all(change => is_gap(grid, change.gap))
-  claim if succeeds { shows_changes(old db, db, kolam_id, grid, changes) }
-  claim writes_only(old db, db, kolam_id, grid, changes)
-
-  for done, change in changes {
-    invariant shows_changes(old db, db, kolam_id, grid, changes[..done])
-    invariant writes_only(old db, db, kolam_id, grid, changes)
-
-    db.choices.put((kolam_id, checked_original(grid, change.gap).number()), change.choice)
-  }
-}
+// ## What the claims mean
 
 // Just what was asked for is saved.
 spec fn saves_just(changes: [Change], before: State, after: State, kolam_id: Str) -> Bool {
@@ -258,41 +235,5 @@ spec fn are_in_section(
   every change in changes {
     key = (kolam_id, original(grid.symmetry, change.gap).number())
     is_gap(grid, change.gap) and db.sections.row(key)?.family_id == family_id
-  }
-}
-
-// Any row that's different is one of these changes.
-spec fn writes_only(
-  before: State,
-  after: State,
-  kolam_id: Str,
-  grid: Grid,
-  changes: [Change],
-) -> Bool {
-  every key: (Text, Int) {
-    after.choices.row(key) == before.choices.row(key)
-      or (key.0 == kolam_id and any change in changes {
-        is_gap(grid, change.gap)
-          and key.1 == original(grid.symmetry, change.gap).number()
-          and after.choices.row(key) == change.choice
-      })
-  }
-}
-
-// The rows for this kolam's originals have the changes, and all other rows are as they were.
-spec fn shows_changes(
-  before: State,
-  after: State,
-  kolam_id: Str,
-  grid: Grid,
-  changes: [Change],
-) -> Bool {
-  every key: (Text, Int) {
-    if key.0 == kolam_id and Point.numbered(key.1) is some(gap) and is_original(grid, gap) {
-      (after.choices.row(key) else :turn)
-        == choice_after(before.drawing(kolam_id, grid), changes, gap)
-    } else {
-      after.choices.row(key) == before.choices.row(key)
-    }
   }
 }
