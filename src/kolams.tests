@@ -1,9 +1,10 @@
-import test_tabs { css }
+import test_tabs { css, open_tab }
 import server/scenarios { anonymous, becomes_true, stored_rows }
 import ../share/drawing { Drawing }
 import ../share/paths { drawn_loops }
-import ./account { joined }
+import ./account { join_by_form, joined }
 import ./main { play }
+import ./screens { loops_drawn }
 import ./street { finish, new_street, small_grid }
 
 test "each person's home lists only their own kolams, newest first" with scenarios, test_tabs {
@@ -125,5 +126,37 @@ test "a kolam's card has its count, and says when it's one line" with scenarios,
       and tab.is_visible("3 × 3 dots · Mirror")
     finish(street)
     expect becomes_true(2s, () => tab.texts(css(".kolam-cards .badge")) == ["One line"])
+  })
+}
+
+test "README.md's first kolam goes as it says" with scenarios, test_tabs {
+  play(() => {
+    tab = open_tab("/")
+    join_by_form(tab, "ann")
+    tab.click("Start a kolam")
+    tab.type("Title", "Pongal")
+    tab.click("Rectangle")
+    tab.type("Symmetry", "Mirror")
+    for slider in ["Dots across", "Dots down"] { tab.type(slider, "3") }
+    tab.click("Plain rings")
+    tab.paste("Families", "Iyer,")
+    for target in ["Lay the dots", "More for Iyer", "Draw with this family", "Draw"] {
+      tab.click(target)
+    }
+
+    expect loops_drawn(tab) == 9
+    for (gap, loops) in [
+      ("row 1, between dots 1 and 2", 7),
+      ("row 2, between dots 1 and 2", 5),
+      ("row 3, between dots 1 and 2", 3),
+      ("column 2, between dots 1 and 2", 2),
+      ("column 2, between dots 2 and 3", 1),
+    ] {
+      tab.click(gap)
+      expect loops_drawn(tab) == loops
+    }
+
+    tab.click("Save")
+    expect tab.has_text(css(".loop-count"), "You did it together!")
   })
 }
