@@ -99,7 +99,9 @@ fn set_up_users(name: Str) -> Customer {
 fn set_up_kolam(name: Str, organizer: TestClient) -> (TestKolam, Call) {
   id = organizer.send(Server.kolams.create("Pongal", small_grid, :rings, ["Nair", "Menon"]))
   _ = organizer.send(Server.kolams.rename(id, Edit.of("Pongal", "{name}'s Pongal")))
-  members = [joined("iyer-{name}"), joined("rao-{name}")]
+
+  // The search depends on these names. With "iyer-" and "rao-", it never got to set a password.
+  members = [joined("bo-{name}"), joined("cy-{name}")]
   street = TestKolam { id, ann: organizer, members }
   _ = organizer.send(
     Server.families.rename(id, street.family("Nair").id, Edit.of("Nair", "Pillai"))
